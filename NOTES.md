@@ -1,0 +1,36 @@
+# Notes
+
+## Open questions about the spec
+- **Does an admission need a reason, or only a refusal?** "Admits or refuses it with a reason" reads both ways. Both need one.
+- **Is a refusal final?** Breeders may change an application "before admission", so a refused one can be corrected and sent back.
+- **Which markers?** The brief says "a few". Every animal is tested at the same six of ISAG's cattle markers: BM1824, BM2113, ETH10, ETH225, INRA23 and TGLA227. A result that lacks one can't be entered.
+- **Who may see an animal's markers?** Everyone who is signed in, so that a breeder can see why a check failed. A dishonest breeder could then invent results that pass. The app can't tell, so an application names its lab report, for the registrar to compare.
+- **Is there a least share for admission?** The brief gives none, so the registrar decides.
+- **Must a breeder own the parents?** No, since semen and embryos are sold. Any bull and cow in the book may be named.
+- **What if an admission was a mistake?** It can't be undone, since later calves' records rest on it.
+- **Should the screens be in Spanish?** They're in the brief's language, English.
+
+## Rules that must always hold
+### Who may see and do what
+- A visitor sees nothing but the forms to sign in and join. Whoever joins is a breeder.
+- A breeder reads the whole herd book, applies to enter calves, and sees only their own applications.
+- A registrar also enters founding animals, sees every application, and admits or refuses them.
+- An admin is a registrar who also gives out roles.
+
+### The herd book
+- A calf gets into the book only if, at every marker, one of its values can come from its sire and the other from its dam.
+- A calf's share of the breed is exactly the average of its parents' shares. It's never rounded.
+- A calf's sire is a bull in the book and its dam is a cow in the book, and both were born before it.
+- Only a registrar writes in the book.
+- A calf gets into the book only when its application is admitted, and exactly as it was applied for.
+- No animal leaves the book, and an admitted calf's record never changes.
+- Once a founder has a calf in the book, its sex, birth date, markers and share never change.
+- No two animals in the book have the same ear tag.
+
+### Applications
+- Only its own breeder can make, change or withdraw an application.
+- An admitted application never changes.
+- Only a registrar admits or refuses an application, only while it's waiting, and never their own.
+- Every decision has a reason.
+- A registrar never decides on an application that has changed since they read it.
+- An application's history says who did what and when, and is only ever added to.
