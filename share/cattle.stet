@@ -1,0 +1,32 @@
+// How an animal is described, whether it's a founder or a calf. A form shows the message that
+// follows each `where`.
+import time
+
+pub type Name = Text
+  where not it.is_blank() and it.char_count() <= 60, "Enter a name of up to 60 characters."
+
+pub type EarTag = Text
+  where is_ear_tag(it), "Enter up to 20 letters and digits. Spaces and hyphens are fine."
+
+pub table Sex | label: Str {
+  bull        | "Bull"
+  cow         | "Cow"
+}
+
+pub data Particulars { name: Name, tag: EarTag, sex: Sex, born: time.Date, estancia: Name }
+
+fn is_ear_tag(text: Str) -> Bool {
+  text.size <= 20
+    and text.bytes.all(byte => byte is 'a'..='z' | 'A'..='Z' | '0'..='9' | ' ' | '-')
+    and not tag_key(text).is_empty()
+}
+
+// People write the same tag in several ways, so tags are compared by this.
+pub fn tag_key(tag: Str) -> Text { tag.upper_ascii().replace(" ", "").replace("-", "") }
+
+expect tag_key(" lm-204 a") == "LM204A"
+expect EarTag.of("LM 204-a") is not none
+expect EarTag.of(each("", " - ", "LM·204", "123456789012345678901")) is none
+
+// An animal's number in the herd book, as it's printed.
+pub fn book_number(number: Int) -> Text { "HB {number.zero_pad(4)}" }

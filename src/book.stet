@@ -1,0 +1,56 @@
+// Reading the herd book.
+import fields
+import text_search
+import time
+import extra/data_table { Query, ServerPage }
+import extra/text_order
+import server/backend { User }
+import ../share/cattle { Sex }
+import ./access
+import ./state { Animal, State }
+
+// An animal, as a list shows it.
+pub data Listed {
+  key number: Int,
+  name: Text,
+  tag: Text,
+  sex: Sex,
+  born: time.Date,
+  estancia: Text,
+}
+
+pub Listed is fields.Fields
+
+pub fn Listed.new(number: Int, animal: Animal) -> Listed {
+  cattle.Particulars { name, tag, sex, born, estancia, .. } = animal.particulars
+  Listed { number, name, tag, sex, born, estancia }
+}
+
+fn Listed.has_words(self, words: [Text]) -> Bool {
+  text = "{cattle.book_number(@number)} {@name} {@tag} {cattle.tag_key(@tag)} {@estancia}"
+  words.all(word => text_search.contains(text, word))
+}
+
+export query list(user: User, db: State, query: Query) -> ServerPage<Listed> {
+  (words, sexes) = (query.search_words(), query.filter_values("sex"))
+  var found = access.herd_book(db, user).map(((number, animal)) => Listed(number, animal))
+  found.retain(animal => animal.has_words(words))
+  found.retain(animal => sexes.is_empty() or sexes.has(animal.sex.name))
+
+  order = query.order("-number")
+  sort_by_column(edit found, order.field)
+  if order.is_descending { found.reverse() }
+  query.page_of(found)
+}
+
+// The animals come in the order of their numbers, which settles ties.
+fn sort_by_column(edit animals: List<Listed>, column: Str) {
+  match column {
+    "name" => text_order.sort_by(edit animals, animal => animal.name)
+    "tag" => text_order.sort_by(edit animals, animal => animal.tag)
+    "estancia" => text_order.sort_by(edit animals, animal => animal.estancia)
+    "sex" => animals.sort_by(animal => Int(animal.sex))
+    "born" => animals.sort_by(animal => animal.born)
+    else => {}
+  }
+}
