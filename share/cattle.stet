@@ -1,6 +1,7 @@
 // How an animal is described, whether it's a founder or a calf. A form shows the message that
 // follows each `where`.
 import time
+import ./markers { Profile }
 
 pub type Name = Text
   where not it.is_blank() and it.char_count() <= 60, "Enter a name of up to 60 characters."
@@ -13,7 +14,22 @@ pub table Sex | label: Str {
   cow         | "Cow"
 }
 
-pub data Particulars { name: Name, tag: EarTag, sex: Sex, born: time.Date, estancia: Name }
+// The limit catches a year that was typed with two digits.
+pub type BirthDate = time.Date where it.year >= 1900, "Enter the year in full."
+
+pub type LabReport = Text
+  where not it.is_blank() and it.char_count() <= 60,
+    "Enter the report's number, in up to 60 characters."
+
+pub data Particulars {
+  name: Name,
+  tag: EarTag,
+  sex: Sex,
+  born: BirthDate,
+  estancia: Name,
+  lab_report: LabReport,
+  profile: Profile,
+}
 
 fn is_ear_tag(text: Str) -> Bool {
   text.size <= 20

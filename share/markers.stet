@@ -2,12 +2,12 @@
 
 // These are six of ISAG's standard markers for cattle. `example` shows the size of a usual value.
 pub table Marker | label: Str | example: Int {
-  bm1824  | "BM1824"  | 182
-  bm2113  | "BM2113"  | 133
-  eth10   | "ETH10"   | 217
-  eth225  | "ETH225"  | 148
-  inra23  | "INRA23"  | 206
-  tgla227 | "TGLA227" | 89
+  bm1824         | "BM1824"   | 182
+  bm2113         | "BM2113"   | 133
+  eth10          | "ETH10"    | 217
+  eth225         | "ETH225"   | 148
+  inra23         | "INRA23"   | 206
+  tgla227        | "TGLA227"  | 89
 }
 
 // A value is the length of a piece of DNA, which labs report in up to three digits.

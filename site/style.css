@@ -3,7 +3,12 @@
 /* The red of a Hereford's coat, on warm paper. */
 @palette { color: #8c3420; gray: warm }
 
-:root { --font-heading: "Iowan Old Style", "Palatino Linotype", Palatino, Georgia, serif }
+:root {
+  --font-size: 15px;
+  --font-heading: "Iowan Old Style", "Palatino Linotype", Palatino, Georgia, serif;
+}
+
+h2 { font-family: var(--font-heading); font-size: 1.3rem }
 
 .brand { font-family: var(--font-heading); font-size: 1.15rem }
 .me { display: flex; align-items: center; gap: .5rem; color: inherit; text-decoration: none; line-height: 1.15 }
@@ -32,3 +37,21 @@
 .sign-in-again > .row { order: -1 }
 .sign-in-again::backdrop { background: var(--background) }
 fieldset[name=code] { display: contents }
+
+/* Forms */
+.long-form { max-width: 54rem }
+.fields { display: grid; gap: 1rem; grid-template-columns: repeat(auto-fill, minmax(13rem, 1fr)) }
+input.short { max-width: 10rem }
+.pairs { display: grid; gap: .5rem }
+.pair { display: grid; grid-template-columns: 5rem 6.5rem 6.5rem 1fr; gap: .25rem .5rem; align-items: baseline }
+.pair input { width: 100%; font-variant-numeric: tabular-nums }
+@media (max-width: 44rem) {
+  .pair { grid-template-columns: 5rem 1fr 1fr }
+  .pair .beside { grid-column: 1 / -1 }
+}
+
+/* A share of the breed */
+.share { display: inline-flex; align-items: center; gap: .5rem }
+.meter { flex: none; width: 3rem; height: .45rem; border-radius: 1rem; background: var(--border); overflow: hidden }
+.meter > span { display: block; height: 100%; background: var(--primary) }
+.fraction { font-variant-numeric: tabular-nums; overflow-wrap: anywhere }

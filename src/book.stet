@@ -5,6 +5,7 @@ import time
 import extra/data_table { Query, ServerPage }
 import extra/text_order
 import server/backend { User }
+import ../share/breed { Share }
 import ../share/cattle { Sex }
 import ./access
 import ./state { Animal, State }
@@ -17,13 +18,14 @@ pub data Listed {
   sex: Sex,
   born: time.Date,
   estancia: Text,
+  share: Share,
 }
 
 pub Listed is fields.Fields
 
 pub fn Listed.new(number: Int, animal: Animal) -> Listed {
   cattle.Particulars { name, tag, sex, born, estancia, .. } = animal.particulars
-  Listed { number, name, tag, sex, born, estancia }
+  Listed { number, name, tag, sex, born, estancia, share: animal.share }
 }
 
 fn Listed.has_words(self, words: [Text]) -> Bool {
@@ -51,6 +53,7 @@ fn sort_by_column(edit animals: List<Listed>, column: Str) {
     "estancia" => text_order.sort_by(edit animals, animal => animal.estancia)
     "sex" => animals.sort_by(animal => Int(animal.sex))
     "born" => animals.sort_by(animal => animal.born)
+    "share" => animals.sort_with((a, b) => a.share.is_less_than(b.share))
     else => {}
   }
 }

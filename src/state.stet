@@ -5,6 +5,7 @@ part rules
 import server/members
 import server/saved_state
 import server/store
+import ../share/breed { Share }
 import ../share/cattle { Particulars }
 import ./roles { Role }
 
@@ -12,7 +13,7 @@ pub type UserName = Text
   where not it.is_blank() and it.char_count() <= 100, "Enter a name of up to 100 characters."
 
 // An entry in the herd book.
-pub data Animal { particulars: Particulars, entered_by: Text, entered_at: Moment }
+pub data Animal { particulars: Particulars, share: Share, entered_by: Text, entered_at: Moment }
 
 pub data AnimalIndexes { tag: store.Index<Text> }
 

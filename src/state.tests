@@ -1,6 +1,7 @@
 // These tests break each rule in rules.stet on purpose. The mutations never do, so nothing else
 // would notice if a rule were weakened or removed.
-import time
+import ../share/breed { share_of }
+import ./herd { founding_herd }
 
 // Returns the name of the rule that stops this person's edit, or none if it's allowed.
 fn broken_rule(user_id: Str, make_edit: fn(edit State)) -> Text? {
@@ -19,9 +20,14 @@ test "only a registrar can set someone else's name" {
 }
 
 test "only a registrar writes in the book" {
-  born = time.Date { year: 2020, month: 9, day: 1 }
-  particulars = Particulars { name: "Pampero", tag: "LM 1", sex: :bull, born, estancia: "La Paz" }
-  animal = Animal { particulars, entered_by: "rita", entered_at: Moment.epoch() }
+  particulars = copy founding_herd()[0].particulars
+  animal = Animal {
+    particulars,
+    share: share_of("1"),
+    entered_by: "rita",
+    entered_at: Moment.epoch(),
+  }
+
   expect broken_rule("rita", db => db.animals.put(1, animal)) is none
   expect broken_rule("ana", db => db.animals.put(1, animal))
     == "only a registrar writes in the book"

@@ -1,8 +1,11 @@
 // The herd book, as a table that the server searches, sorts and pages.
+import locale
 import extra/data_table { DataTable, Query, column }
 import ../../share/cattle { Sex }
+import ../../src/account
 import ../../src/book
 import ./layout { Shell }
+import ./share_meter { ShareMeter }
 
 view BookScreen(
   edit search: Text = "",
@@ -11,6 +14,7 @@ view BookScreen(
   edit page: Int = 1,
   edit page_size: Int = 25,
 ) at "/" in Shell {
+  live me = await Server.account.me()
   live query = Query {
     search: @search,
     filter: @filter,
@@ -44,12 +48,17 @@ view BookScreen(
       <h1>"The herd book"</h1>
       <p>"Every founder, and every calf that has been admitted."</p>
     </hgroup>
+    if @me.is_registrar {
+      <a class="button primary" href="/book/new-founder">"Enter a founder"</a>
+    }
   </header>
   <DataTable table={@table} label="Animals" empty="The book has no animals yet.">
     view cell(animal, field) {
       match field {
         "number" => "{cattle.book_number(animal.number)}"
         "sex" => "{animal.sex.label}"
+        "born" => "{locale.date(animal.born)}"
+        "share" => <ShareMeter share={animal.share}/>
         else => "{@table.cell_text(animal, field)}"
       }
     }
@@ -65,5 +74,6 @@ fn columns() -> List<data_table.Column> {
     column("sex", "Sex", options: sexes),
     column("born", "Born"),
     column("estancia", "Estancia"),
+    column("share", "Share of the breed"),
   ]
 }

@@ -1,0 +1,89 @@
+// The animals that the tests share. Their numbers in the book are their places in `founding_herd`.
+import time
+import server/scenarios { TestClient }
+import ../share/cattle { Particulars, Sex }
+import ../share/markers { Pair, Profile }
+import ./account { signed_in }
+import ./founders { Founder }
+
+pub const pampero = 1
+pub const aurora = 2
+pub const cacique = 3
+pub const mora = 4
+
+pub fn founding_herd() -> List<Founder> {
+  [
+    Founder {
+      particulars: animal(
+        "Pampero",
+        "LM 101",
+        :bull,
+        "2018-09-02",
+        "180/182 133/135 217/219 148/150 206/208 89/91",
+      ),
+      share: "1",
+    },
+    Founder {
+      particulars: animal(
+        "Aurora",
+        "LM 87",
+        :cow,
+        "2019-08-15",
+        "182/188 125/139 217/221 140/146 208/214 81/93",
+      ),
+      share: "3/4",
+    },
+    Founder {
+      particulars: animal(
+        "Cacique",
+        "SR 12",
+        :bull,
+        "2017-10-20",
+        "178/180 131/133 213/223 144/152 198/206 83/97",
+      ),
+      share: "7/8",
+    },
+    Founder {
+      particulars: animal(
+        "Mora",
+        "SR 40",
+        :cow,
+        "2019-07-01",
+        "178/190 127/137 215/219 146/150 200/210 77/87",
+      ),
+      share: "0",
+    },
+  ]
+}
+
+// Enters the founding herd, and returns the registrar who did.
+pub fn found_herd() -> TestClient {
+  registrar = signed_in("admin")
+  for founder in founding_herd() { _ = registrar.send(Server.founders.enter(founder)) }
+  registrar
+}
+
+pub fn animal(name: Str, tag: Str, sex: Sex, born: Str, results: Str) -> Particulars {
+  Particulars {
+    name,
+    tag,
+    sex,
+    born: date(born),
+    estancia: if tag.starts_with("SR") { "Santa Rita" } else { "La Martina" },
+    lab_report: "Report {tag}",
+    profile: profile(results),
+  }
+}
+
+pub fn date(text: Str) -> time.Date { time.Date.parse(text) else panic("that isn't a date") }
+
+pub fn profile(results: Str) -> Profile {
+  [bm1824, bm2113, eth10, eth225, inra23, tgla227] =
+    results.words().list().map(word => pair(word)) else panic("a profile has six pairs")
+  Profile { bm1824, bm2113, eth10, eth225, inra23, tgla227 }
+}
+
+pub fn pair(text: Str) -> Pair {
+  (first, second) = text.cut('/')
+  Pair { first: first.to_int() else never, second: second?.to_int() else never }
+}
