@@ -1,10 +1,61 @@
 // Who may see and do what. Queries and mutations get their rows from these functions, and don't
 // test the user themselves.
+import calls
 import server/backend { User }
+import server/private_rows { Private }
+import ../share/applying { Status }
 import ./roles { Role }
-import ./state { Animal, State }
+import ./state { Animal, Application, State }
 
 pub fn is_registrar(user: User) -> Bool { user.role >= Role.registrar.rank() }
 
 // The herd book is open to everyone who is signed in.
 pub fn herd_book(db: State, _user: User) -> List<(Int, Animal)> { db.animals.all().to_list() }
+
+// An application that someone has been allowed to read.
+pub data Filed { id: Text, breeder_id: Text, application: Application }
+
+// This is the only way to look inside a saved application, as main.stet claims.
+pub fn open(user: User, id: Str, stored: Private<Application>) -> Filed? {
+  claim (result is not none) == (stored.owner == user.id or user.role >= Role.registrar.rank())
+
+  owner = if is_registrar(user) { stored.owner } else { user.id }
+  application = try stored.read(private_rows.read_as(owner))
+  Filed { id, breeder_id: stored.owner, application }
+}
+
+// Another breeder gets the same answer as for an id that doesn't exist.
+pub fn application(db: State, user: User, id: Str) -> Filed {
+  if db.applications.get(id) is some(stored) and open(user, id, stored) is some(filed) {
+    return filed
+  }
+
+  fail calls.not_found("That application wasn't found.")
+}
+
+pub fn own_applications(db: State, user: User) -> List<Filed> {
+  rows = db.applications.all_with_key(it => it.breeder, user.id).to_list()
+  rows.filter_map(((id, stored)) => open(user, id, stored))
+}
+
+pub type Action = change | withdraw
+
+// Returns the application if `user` may do `action` to it, and otherwise tells them why not.
+pub fn application_for(db: State, user: User, id: Str, action: Action) -> Filed {
+  filed = application(db, user, id)
+  if refusal(user, filed, action) is some(reason) { fail calls.forbidden(reason) }
+  filed
+}
+
+// Screens ask this too, so they offer only what the server would allow.
+pub fn refusal(user: User, filed: Filed, action: Action) -> Str? {
+  refusals(action, is_own: filed.breeder_id == user.id, status: filed.application.status())
+}
+
+// The first row that matches wins.
+table refusals(action: Action, is_own: Bool, status: Status) -> Str? {
+  _         | _     | :admitted  => "This calf has been admitted, so its application is closed."
+  _         | false | _          => "Only its breeder can change an application."
+  :withdraw | true  | :withdrawn => "This application has already been withdrawn."
+  _         | true  | _          => none
+}

@@ -2,15 +2,16 @@ import server/access_test { Customer }
 import server/scenarios { anonymous }
 import server/two_worlds
 import ./account { joined, signed_in }
-import ./main { play }
+import ./applications { change_to }
+import ./herd { lucero, paloma }
+import ./main { play_with_herd }
 import ./people { invited }
 
 // This fails if a user can see or change what's another's, or use what's only for staff. It finds
-// each export by itself, so keep it when you replace the example. If the app is meant to share
-// something, list that here.
+// each export by itself. Whatever the app is meant to share is listed here.
 test "each route keeps users apart" with scenarios {
   set_time_limit(5m)
-  access_test.run(play, set_up_users, [
+  access_test.run(play_with_herd, set_up_users, [
     :shared("/_calls/account/join"),
     :shared("/_calls/reset/*"),
     :shared("/_calls/book/*"),
@@ -18,11 +19,10 @@ test "each route keeps users apart" with scenarios {
 }
 
 // The test above lets a `:shared` route send anything. This one plays a scene twice, changing only
-// a secret, and fails if any route then sends an outsider something different. Copy it for each
-// thing that your app hides, such as a private title or a bid.
+// a secret, and fails if any route then sends an outsider something different.
 test "only staff can tell what a member's email address is" with scenarios {
   set_time_limit(5m)
-  two_worlds.run(play, worlds => {
+  two_worlds.run(play_with_herd, worlds => {
     (admin, (bo, _)) = (signed_in("admin"), invited("bo"))
     _ = worlds.secretly_either(
       owner: admin,
@@ -30,6 +30,21 @@ test "only staff can tell what a member's email address is" with scenarios {
       () => admin.post_call(Server.people.invite("Ann", "ann@example.com", :breeder)),
       () => admin.post_call(Server.people.invite("Ann", "amy@example.com", :breeder)),
     )
+    _ = bo.send(Server.applications.apply(lucero()))
+  })
+}
+
+test "a breeder can't tell what another has applied for" with scenarios {
+  set_time_limit(5m)
+  two_worlds.run(play_with_herd, worlds => {
+    (ana, (beto, _)) = (joined("ana"), invited("beto"))
+    _ = worlds.secretly_either(
+      owner: ana,
+      outsiders: [beto, anonymous()],
+      () => ana.post_call(Server.applications.apply(lucero())),
+      () => ana.post_call(Server.applications.apply(paloma())),
+    )
+    change_to(beto, beto.send(Server.applications.apply(lucero())), paloma())
   })
 }
 
@@ -46,6 +61,10 @@ fn set_up_users(name: Str) -> Customer {
   expect signed_out.post("/_calls/sign_out", "").status() == 204
   ((clerk, _), (leaver, leaver_id)) =
     (invited("clerk-{name}", :registrar), invited("left-{name}", :registrar))
+  var calf = lucero()
+  calf.particulars.name = "Calf of {name}"
+  calf.particulars.tag = name
+  _ = user.send(Server.applications.apply(calf))
   Customer {
     people: [user],
     staff: [copy admin, copy clerk],  // They may see every user's data.

@@ -2,7 +2,8 @@
 import calls
 import time
 import tzdata
-import ../share/cattle { Particulars }
+import ../share/applying { Calf }
+import ../share/cattle { Particulars, Sex }
 import ./state { State }
 
 // The book keeps Argentina's calendar, whose evening is already tomorrow in UTC.
@@ -30,3 +31,16 @@ pub fn tag_conflict(db: State, tag: Str, own_number: Int? = none) -> Text? {
 
 // No animal ever leaves the book, so the numbers have no gaps.
 pub fn next_number(db: State) -> Int { db.animals.size() + 1 }
+
+// Says why the animal with this number can't be the calf's sire, if `sex` is bull, or else its dam.
+pub fn parent_problem(db: State, calf: Calf, number: Int, sex: Sex) -> Text? {
+  role = if sex is :bull { "sire" } else { "dam" }
+  animal = db.animals.get(number) else return "The {role} isn't in the herd book."
+  parent = animal.particulars
+  if parent.sex != sex {
+    return "{parent.name} is a {parent.sex.name}, so can't be the {role}."
+  }
+
+  if parent.born >= calf.particulars.born { return "{parent.name} wasn't born before this calf." }
+  none
+}

@@ -1,6 +1,7 @@
 // The animals that the tests share. Their numbers in the book are their places in `founding_herd`.
 import time
 import server/scenarios { TestClient }
+import ../share/applying { Calf }
 import ../share/cattle { Particulars, Sex }
 import ../share/markers { Pair, Profile }
 import ./account { signed_in }
@@ -86,4 +87,24 @@ pub fn profile(results: Str) -> Profile {
 pub fn pair(text: Str) -> Pair {
   (first, second) = text.cut('/')
   Pair { first: first.to_int() else never, second: second?.to_int() else never }
+}
+
+// A true calf of Pampero and Aurora.
+pub fn lucero() -> Calf {
+  results = "180/188 125/133 217/217 140/150 206/214 91/93"
+  Calf {
+    particulars: animal("Lucero", "LM 204", :bull, "2021-09-10", results),
+    sire: pampero,
+    dam: aurora,
+  }
+}
+
+// She is claimed as Pampero's, but is really a calf of Cacique and Mora.
+pub fn paloma() -> Calf {
+  results = "178/180 133/137 213/215 146/152 200/206 83/87"
+  Calf {
+    particulars: animal("Paloma", "SR 77", :cow, "2021-10-03", results),
+    sire: pampero,
+    dam: mora,
+  }
 }

@@ -1,7 +1,7 @@
 // Scenes run the real main on a simulated network, disk and clock.
 import server/scenarios
-import ./account { joined }   // so that stet eval has it
-import ./herd { found_herd }  // so that stet eval has it
+import ./account { joined }  // so that stet eval has it
+import ./herd { found_herd }
 
 // Starts the server and runs a scene. Put any settings that the server needs here, as in "LIMIT=5".
 pub fn play(scene: fn()) {
@@ -14,4 +14,12 @@ pub fn play(scene: fn()) {
   ]
 
   scenarios.run(main, settings: settings, scene)
+}
+
+// The same, with the founding herd already in the book.
+pub fn play_with_herd(scene: fn()) {
+  play(() => {
+    _ = found_herd()
+    scene()
+  })
 }

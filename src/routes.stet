@@ -3,7 +3,9 @@ import server/backend
 import server/http
 import ./account
 import ./account_mail
+import ./applications
 import ./book
+import ./case_files
 import ./founders
 import ./people
 import ./reset
@@ -19,7 +21,9 @@ pub fn config() -> http.Config {
 // A file's add_routes serves its queries and mutations.
 pub fn add(edit router: backend.Router) {
   account.add_routes(edit router)
+  applications.add_routes(edit router)
   book.add_routes(edit router)
+  case_files.add_routes(edit router)
   founders.add_routes(edit router)
   people.add_routes(edit router)
   reset.add_routes(edit router)

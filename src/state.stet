@@ -3,8 +3,10 @@
 part rules
 
 import server/members
+import server/private_rows { Private }
 import server/saved_state
 import server/store
+import ../share/applying { Calf, Status, Step }
 import ../share/breed { Share }
 import ../share/cattle { Particulars }
 import ./roles { Role }
@@ -23,12 +25,35 @@ pub AnimalIndexes is store.Indexes<Int, Animal> {
   }
 }
 
+// One line of an application's history. `by` is a user's id.
+pub data Event { step: Step, by: Text, at: Moment }
+
+pub data Application { calf: Calf, latest: Event, earlier: List<Event> = [] }
+
+pub fn Application.status(self) -> Status { @latest.step.status() }
+
+pub fn Application.revision(self) -> Int { @earlier.size + 1 }
+
+pub fn Application.after(self, event: Event) -> Application {
+  Application { calf: @calf, latest: event, earlier: @earlier + [@latest] }
+}
+
+pub data ApplicationIndexes { breeder: store.Index<Text> }
+
+pub ApplicationIndexes is store.Indexes<Text, Private<Application>> {
+  fn add_keys(edit self, _id: Text, stored: Private<Application>) { @breeder.add(stored.owner) }
+}
+
 pub type State {
   // By user id. Show these to others, and not email addresses.
   pub names: store.Table<Text, UserName> = store.Table(),
 
   // By herd book number. Everyone who is signed in may read these.
   pub animals: store.Table<Int, Animal, store.InMemory, AnimalIndexes> = store.Table(),
+
+  // By id, which sorts them from the oldest. Each one's owner is its breeder.
+  pub applications: store.Table<Text, Private<Application>, store.InMemory, ApplicationIndexes> =
+    store.Table(),
 }
 
 pub State is store.Tables

@@ -1,0 +1,33 @@
+// What a breeder applies for, and the steps that an application goes through.
+import ./cattle { Particulars }
+
+pub type Note = Text where it.char_count() <= 1_000, "Keep the note to 1,000 characters."
+
+pub type Reason = Text
+  where not it.is_blank() and it.char_count() <= 1_000, "Give a reason, in up to 1,000 characters."
+
+// The parents are given by their numbers in the book.
+pub data Calf { particulars: Particulars, sire: Int, dam: Int, note: Note = "" }
+
+// A decision holds its reason, so there can't be one without.
+pub type Step =
+  | applied
+  | changed
+  | withdrawn
+  | refused(reason: Reason)
+  | admitted(reason: Reason, number: Int)
+
+pub table Status | label: Str  | tone: Literal {
+  waiting        | "Waiting"   | "warning"
+  refused        | "Refused"   | "danger"
+  admitted       | "Admitted"  | "success"
+  withdrawn      | "Withdrawn" | ""
+}
+
+// An application's status follows from its latest step.
+pub table Step.status(self) -> Status {
+  :applied or :changed => :waiting
+  :withdrawn           => :withdrawn
+  :refused(_)          => :refused
+  :admitted(_, _)      => :admitted
+}

@@ -1,0 +1,70 @@
+// What a breeder does with their own applications.
+import calls { Edit, Seen }
+import server/backend { Tx, User }
+import server/private_rows { Private }
+import ../share/applying { Calf }
+import ../share/cattle { Sex }
+import ./access
+import ./entries
+import ./state { Application, Event, State }
+
+// An application as someone saw it when they chose to withdraw it. Every step makes a new revision.
+pub data Version { id: Text, revision: Int }
+
+// Returns the application's id. A calf whose markers don't fit may still be applied for, since
+// it's the registrar who refuses.
+export mutation apply(user: User, edit db: State, edit tx: Tx, calf: Calf) -> Text {
+  id = tx.new_id()
+  check_calf(db, user, id, calf, tx.now)
+  latest = Event { step: :applied, by: user.id, at: tx.now }
+  db.applications.insert(id, Private(user.id, Application { calf, latest }))
+  id
+}
+
+// An application that was refused or withdrawn goes back to the registrar.
+export mutation change(
+  user: User,
+  edit db: State,
+  edit tx: Tx,
+  id: Text,
+  change: Edit<Calf>,
+) -> Calf {
+  saved = access.application_for(db, user, id, :change).application
+  calf = change.over(saved.calf)
+  if calf == saved.calf and saved.status() is :waiting { return calf }
+
+  check_calf(db, user, id, calf, tx.now)
+  changed = Application { ..saved.after(Event { step: :changed, by: user.id, at: tx.now }), calf }
+  db.applications.put(id, Private(user.id, changed))
+  calf
+}
+
+export mutation withdraw(user: User, edit db: State, edit tx: Tx, seen: Seen<Version>) {
+  id = seen.value.id
+  saved = access.application_for(db, user, id, :withdraw).application
+  seen.check_unchanged(Version { id, revision: saved.revision() })
+  withdrawn = saved.after(Event { step: :withdrawn, by: user.id, at: tx.now })
+  db.applications.put(id, Private(user.id, withdrawn))
+}
+
+fn check_calf(db: State, user: User, id: Str, calf: Calf, now: Moment) {
+  entries.check(db, calf.particulars, now)
+  if entries.parent_problem(db, calf, calf.sire, :bull) is some(problem) {
+    fail calls.invalid(problem, field: "sire")
+  }
+
+  if entries.parent_problem(db, calf, calf.dam, :cow) is some(problem) {
+    fail calls.invalid(problem, field: "dam")
+  }
+
+  // Only the breeder's own are compared, since a refusal mustn't reveal anyone else's.
+  tag = cattle.tag_key(calf.particulars.tag)
+  for other in access.own_applications(db, user) {
+    particulars = other.application.calf.particulars
+    is_open = other.application.status() is :waiting | :refused
+    if other.id != id and is_open and cattle.tag_key(particulars.tag) == tag {
+      message = "You've already applied for {particulars.name} with that ear tag."
+      fail calls.invalid(message, field: "particulars.tag")
+    }
+  }
+}

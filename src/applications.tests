@@ -1,0 +1,94 @@
+import server/scenarios { TestClient, kill, start }
+import ../share/applying { Status, Step }
+import ./account { joined, signed_in }
+import ./case_files { CaseFile }
+import ./herd { aurora, cacique, date, lucero, paloma, pampero }
+import ./main { play_with_herd }
+
+with scenarios
+
+pub fn case_file(member: TestClient, id: Str) -> CaseFile { member.send(Server.case_files.get(id)) }
+
+pub fn change_to(breeder: TestClient, id: Str, calf: Calf) {
+  _ = breeder.send(Server.applications.change(id, Edit.of(case_file(breeder, id).calf, calf)))
+}
+
+pub fn withdraw_now(breeder: TestClient, id: Str) {
+  breeder.send(Server.applications.withdraw(Seen.of(case_file(breeder, id).version)))
+}
+
+test "a breeder changes, withdraws and sends back an application, and each step is kept" {
+  play_with_herd(() => {
+    ana = joined("ana")
+    id = ana.send(Server.applications.apply(paloma()))
+    change_to(ana, id, paloma())  // Saving it as it was isn't a step.
+    corrected = Calf { ..paloma(), sire: cacique }
+    change_to(ana, id, corrected)
+    withdraw_now(ana, id)
+    expect case_file(ana, id).status is :withdrawn
+    expect withdraw_now(ana, id) fails e and e.message.contains("already been withdrawn")
+    change_to(ana, id, corrected)
+
+    file = case_file(ana, id)
+    expect file.status is :waiting and file.calf == corrected
+    expect file.history.map(line => line.step) == [Step.applied, :changed, :withdrawn, :changed]
+  })
+}
+
+test "the parents have to be a bull and a cow in the book, who are older than the calf" {
+  play_with_herd(() => {
+    ana = joined("ana")
+    var same_age = lucero()
+    same_age.particulars.born = date("2019-08-15")
+    (calf, message) = each(
+      (Calf { ..lucero(), sire: 99 }, "The sire isn't in the herd book."),
+      (Calf { ..lucero(), sire: aurora }, "Aurora is a cow, so can't be the sire."),
+      (Calf { ..lucero(), dam: pampero }, "Pampero is a bull, so can't be the dam."),
+      (same_age, "Aurora wasn't born before this calf."),
+    )
+    expect ana.send(Server.applications.apply(calf)) fails e and e.message == message
+    id = ana.send(Server.applications.apply(lucero()))
+    expect change_to(ana, id, calf) fails e and e.message == message
+  })
+}
+
+test "a breeder can't apply twice for one ear tag, until they withdraw the first" {
+  play_with_herd(() => {
+    ana = joined("ana")
+    first = ana.send(Server.applications.apply(lucero()))
+    var again = lucero()
+    again.particulars.tag = "lm-204"
+    expect ana.send(Server.applications.apply(again)) fails e
+      and e.message == "You've already applied for Lucero with that ear tag."
+    withdraw_now(ana, first)
+    _ = ana.send(Server.applications.apply(again))
+    expect change_to(ana, first, lucero()) fails e and e.kind is :invalid
+  })
+}
+
+test "another breeder can't find an application, and a registrar can read but not change it" {
+  play_with_herd(() => {
+    (registrar, ana, beto) = (signed_in("admin"), joined("ana"), joined("beto"))
+    id = ana.send(Server.applications.apply(lucero()))
+    file = case_file(registrar, id)
+    expect not file.may_change and not file.may_withdraw
+    changing = Server.applications.change(id, Edit.of(lucero(), paloma()))
+    withdrawing = Server.applications.withdraw(Seen.of(file.version))
+
+    expect case_file(beto, id) fails e and e.kind is :not_found
+    expect beto.send(changing) fails e and e.kind is :not_found
+    expect beto.send(withdrawing) fails e and e.kind is :not_found
+    expect registrar.send(changing) fails e and e.kind is :forbidden
+    expect registrar.send(withdrawing) fails e and e.kind is :forbidden
+  })
+}
+
+test "an application is made once, even if it's sent again after the server is killed" {
+  play_with_herd(() => {
+    ana = joined("ana").with_header("idempotency-key", "first")
+    id = ana.send(Server.applications.apply(lucero()))
+    kill()
+    start([])
+    expect ana.send(Server.applications.apply(lucero())) == id
+  })
+}
