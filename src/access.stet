@@ -38,7 +38,7 @@ pub fn own_applications(db: State, user: User) -> List<Filed> {
   rows.filter_map(((id, stored)) => open(user, id, stored))
 }
 
-pub type Action = change | withdraw
+pub type Action = change | withdraw | decide
 
 // Returns the application if `user` may do `action` to it, and otherwise tells them why not.
 pub fn application_for(db: State, user: User, id: Str, action: Action) -> Filed {
@@ -49,13 +49,29 @@ pub fn application_for(db: State, user: User, id: Str, action: Action) -> Filed 
 
 // Screens ask this too, so they offer only what the server would allow.
 pub fn refusal(user: User, filed: Filed, action: Action) -> Str? {
-  refusals(action, is_own: filed.breeder_id == user.id, status: filed.application.status())
+  standing: Standing = if filed.breeder_id == user.id {
+    :owner
+  } else if is_registrar(user) {
+    :registrar
+  } else {
+    :stranger
+  }
+
+  refusals(action, standing, filed.application.status())
 }
 
+// A registrar who has applied for a calf is just that application's owner.
+type Standing = owner | registrar | stranger
+
 // The first row that matches wins.
-table refusals(action: Action, is_own: Bool, status: Status) -> Str? {
-  _         | _     | :admitted  => "This calf has been admitted, so its application is closed."
-  _         | false | _          => "Only its breeder can change an application."
-  :withdraw | true  | :withdrawn => "This application has already been withdrawn."
-  _         | true  | _          => none
+table refusals(action: Action, standing: Standing, status: Status) -> Str? {
+  _         | :stranger  | _          => "That isn't your application."
+  _         | _          | :admitted  => "This calf has been admitted, so its application is closed."
+  :decide   | :owner     | _          => "Nobody can decide on their own application."
+  :decide   | :registrar | :refused   => "This application has already been refused."
+  :decide   | :registrar | :withdrawn => "Its breeder has withdrawn this application."
+  :decide   | :registrar | :waiting   => none
+  _         | :registrar | _          => "Only its breeder can change an application."
+  :withdraw | :owner     | :withdrawn => "This application has already been withdrawn."
+  _         | :owner     | _          => none
 }

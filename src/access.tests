@@ -3,6 +3,7 @@ import server/scenarios { anonymous }
 import server/two_worlds
 import ./account { joined, signed_in }
 import ./applications { change_to }
+import ./decisions { admitting }
 import ./herd { lucero, paloma }
 import ./main { play_with_herd }
 import ./people { invited }
@@ -30,7 +31,7 @@ test "only staff can tell what a member's email address is" with scenarios {
       () => admin.post_call(Server.people.invite("Ann", "ann@example.com", :breeder)),
       () => admin.post_call(Server.people.invite("Ann", "amy@example.com", :breeder)),
     )
-    _ = bo.send(Server.applications.apply(lucero()))
+    _ = bo.post_call(admitting(bo, bo.send(Server.applications.apply(lucero()))))
   })
 }
 
@@ -68,7 +69,7 @@ fn set_up_users(name: Str) -> Customer {
   Customer {
     people: [user],
     staff: [copy admin, copy clerk],  // They may see every user's data.
-    staff_only: ["/_calls/people/*", "/_calls/founders/*"],
+    staff_only: ["/_calls/people/*", "/_calls/founders/*", "/_calls/decisions/*"],
     refused: [(signed_out, "/_calls/account/me"), (clerk, only_for_admins)],
     leavers: [(leaver, admin.new_call(Server.people.set_disabled(leaver_id, true)))],
   }

@@ -14,7 +14,7 @@ pub fn change_to(breeder: TestClient, id: Str, calf: Calf) {
 }
 
 pub fn withdraw_now(breeder: TestClient, id: Str) {
-  breeder.send(Server.applications.withdraw(Seen.of(case_file(breeder, id).version)))
+  breeder.send(Server.applications.withdraw(Seen.of(case_file(breeder, id).evidence.version)))
 }
 
 test "a breeder changes, withdraws and sends back an application, and each step is kept" {
@@ -73,7 +73,7 @@ test "another breeder can't find an application, and a registrar can read but no
     file = case_file(registrar, id)
     expect not file.may_change and not file.may_withdraw
     changing = Server.applications.change(id, Edit.of(lucero(), paloma()))
-    withdrawing = Server.applications.withdraw(Seen.of(file.version))
+    withdrawing = Server.applications.withdraw(Seen.of(file.evidence.version))
 
     expect case_file(beto, id) fails e and e.kind is :not_found
     expect beto.send(changing) fails e and e.kind is :not_found

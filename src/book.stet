@@ -6,9 +6,17 @@ import extra/data_table { Query, ServerPage }
 import extra/text_order
 import server/backend { User }
 import ../share/breed { Share }
-import ../share/cattle { Sex }
+import ../share/cattle { Particulars, Sex }
 import ./access
 import ./state { Animal, State }
+
+// An animal, with all that the book says about it alone.
+pub data Entry { key number: Int, particulars: Particulars, share: Share }
+
+pub fn entry(db: State, number: Int) -> Entry {
+  Animal { particulars, share, .. } = db.animal(number)
+  Entry { number, particulars, share }
+}
 
 // An animal, as a list shows it.
 pub data Listed {
@@ -24,7 +32,7 @@ pub data Listed {
 pub Listed is fields.Fields
 
 pub fn Listed.new(number: Int, animal: Animal) -> Listed {
-  cattle.Particulars { name, tag, sex, born, estancia, .. } = animal.particulars
+  Particulars { name, tag, sex, born, estancia, .. } = animal.particulars
   Listed { number, name, tag, sex, born, estancia, share: animal.share }
 }
 

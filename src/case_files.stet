@@ -1,19 +1,35 @@
 // Reading one application, with all that a breeder or a registrar needs to know about it.
 import server/backend { User }
 import ../share/applying { Calf, Status, Step }
-import ./access
+import ./access { Filed }
 import ./account
 import ./applications { Version }
+import ./book { Entry }
+import ./entries
 import ./state { State }
 
 pub data HistoryLine { step: Step, by: Text, at: Moment }
 
+// What a decision rests on. A registrar's page sends it back, to show that it wasn't out of date.
+pub data Evidence { version: Version, sire: Entry, dam: Entry }
+
+pub fn evidence(db: State, filed: Filed) -> Evidence {
+  calf = filed.application.calf
+  Evidence {
+    version: Version { id: filed.id, revision: filed.application.revision() },
+    sire: book.entry(db, calf.sire),
+    dam: book.entry(db, calf.dam),
+  }
+}
+
 pub data CaseFile {
-  version: Version,
+  evidence: Evidence,
   calf: Calf,
   breeder: Text,
   status: Status,
   history: List<HistoryLine>,  // The oldest comes first.
+  obstacle: Text?,             // This says what would keep the calf out of the book.
+  may_decide: Bool,
   may_change: Bool,
   may_withdraw: Bool,
 }
@@ -21,8 +37,9 @@ pub data CaseFile {
 export query get(user: User, db: State, id: Text) -> CaseFile {
   filed = access.application(db, user, id)
   application = filed.application
+  is_admitted = application.status() is :admitted
   CaseFile {
-    version: Version { id, revision: application.revision() },
+    evidence: evidence(db, filed),
     calf: application.calf,
     breeder: account.name_of(db, filed.breeder_id),
     status: application.status(),
@@ -31,6 +48,8 @@ export query get(user: User, db: State, id: Text) -> CaseFile {
       by: account.name_of(db, event.by),
       at: event.at,
     }),
+    obstacle: if is_admitted { none } else { entries.obstacle(db, application.calf) },
+    may_decide: access.refusal(user, filed, :decide) is none,
     may_change: access.refusal(user, filed, :change) is none,
     may_withdraw: access.refusal(user, filed, :withdraw) is none,
   }

@@ -4,6 +4,7 @@ import time
 import tzdata
 import ../share/applying { Calf }
 import ../share/cattle { Particulars, Sex }
+import ../share/parentage
 import ./state { State }
 
 // The book keeps Argentina's calendar, whose evening is already tomorrow in UTC.
@@ -43,4 +44,29 @@ pub fn parent_problem(db: State, calf: Calf, number: Int, sex: Sex) -> Text? {
 
   if parent.born >= calf.particulars.born { return "{parent.name} wasn't born before this calf." }
   none
+}
+
+// Says what keeps a calf out of the book. The book may have changed since it was applied for.
+pub fn obstacle(db: State, calf: Calf) -> Text? {
+  // The store's rules would all hold if every calf were kept out, so this says just when one is.
+  claim (result is none)
+    == (db.animals.row(calf.sire) is some(bull)
+      and db.animals.row(calf.dam) is some(cow)
+      and bull.particulars.sex is :bull
+      and cow.particulars.sex is :cow
+      and bull.particulars.born < calf.particulars.born
+      and cow.particulars.born < calf.particulars.born
+      and parentage.passes(
+        calf.particulars.profile, bull.particulars.profile, cow.particulars.profile,
+      )
+      and tag_conflict(db, calf.particulars.tag) is none)
+
+  if parent_problem(db, calf, calf.sire, :bull) is some(problem) { return problem }
+  if parent_problem(db, calf, calf.dam, :cow) is some(problem) { return problem }
+  (sire, dam) = (db.animal(calf.sire).particulars, db.animal(calf.dam).particulars)
+  if not parentage.passes(calf.particulars.profile, sire.profile, dam.profile) {
+    return "The calf's markers don't fit its claimed parents."
+  }
+
+  tag_conflict(db, calf.particulars.tag)
 }

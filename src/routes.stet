@@ -6,6 +6,7 @@ import ./account_mail
 import ./applications
 import ./book
 import ./case_files
+import ./decisions
 import ./founders
 import ./people
 import ./reset
@@ -24,6 +25,7 @@ pub fn add(edit router: backend.Router) {
   applications.add_routes(edit router)
   book.add_routes(edit router)
   case_files.add_routes(edit router)
+  decisions.add_routes(edit router)
   founders.add_routes(edit router)
   people.add_routes(edit router)
   reset.add_routes(edit router)

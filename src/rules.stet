@@ -8,6 +8,7 @@ pub State is saved_state.Stored {
   keeps_jobs = true
   staff_role = Role.registrar.rank()  // This is the lowest rank for an export that takes `Staff`.
 
+  // In each closure, `was` is none for a row that's added, and `now` for one that's removed.
   fn rules(before: State, after: State, edit tx: saved_state.Tx) {
     State { names, animals, applications } = after
     is_registrar = tx.role >= Role.registrar.rank()
@@ -19,6 +20,10 @@ pub State is saved_state.Stored {
     kept_by_registrar = tx.keeps_rule("only a registrar writes in the book", by_registrar)
     proved require kept_by_registrar
 
+    book_lasts = animals.all_old_rows(before.animals, _ => false)
+    kept_book = tx.keeps_rule("what's in the book stays as it is", book_lasts)
+    proved require kept_book
+
     history_grows = applications.all_changes(before.applications, (_, was, now) => {
       now is some(stored) and adds_one_event(was, stored, tx.user_id, tx.now)
     })
@@ -26,15 +31,83 @@ pub State is saved_state.Stored {
     kept_history = tx.keeps_rule("an application's history is only added to", history_grows)
     proved require kept_history
 
+    is_open =
+      applications.all_old_rows(before.applications, was => contents(was).status() is not :admitted)
+    kept_closed = tx.keeps_rule("an admitted application never changes", is_open)
+    proved require kept_closed
+
     by_breeder = applications.all_changes(before.applications, (_, was, now) => {
       stored = now else return false
-      stored.owner == tx.user_id and (was is none or was?.owner == stored.owner)
+      is_decided(stored)
+        or (stored.owner == tx.user_id and (was is none or was?.owner == stored.owner))
     })
 
     kept_by_breeder =
       tx.keeps_rule("only its breeder makes, changes or withdraws an application", by_breeder)
     proved require kept_by_breeder
+
+    fairly_decided = applications.all_changes(before.applications, (_, was, now) => {
+      stored = now else return false
+      not is_decided(stored)
+        or (is_registrar and stored.owner != tx.user_id and was_waiting_as_it_is(was, stored))
+    })
+
+    kept_fair = tx.keeps_rule(
+      "a registrar only decides on someone else's waiting application",
+      fairly_decided,
+    )
+    proved require kept_fair
+
+    as_applied_for = animals.all_changes(before.animals, (number, _, now) => {
+      admission = now?.admission else return true
+      after.admission_agrees(admission.application_id, number)
+    })
+      and applications.all_changes(before.applications, (id, _, now) => {
+        stored = now else return true
+        :admitted(_, number) = contents(stored).latest.step else return true
+        after.admission_agrees(id, number)
+      })
+
+    kept_as_applied_for =
+      tx.keeps_rule("an admitted calf is in the book as it was applied for", as_applied_for)
+    proved require kept_as_applied_for
   }
+
+  // A new release also tests these on all the rows that it starts with.
+  fn invariants(before: State, after: State, edit checks: saved_state.Checks) {
+    is_sound = after.animals.all_changes(before.animals, (_, _, now) => {
+      after.fits_parents(now else return true)
+    })
+
+    kept_sound = checks.keeps_rule("a calf's markers, share and birth fit its parents", is_sound)
+    proved require kept_sound
+  }
+}
+
+// A founder has no parents to fit.
+fn State.fits_parents(self, calf: Animal) -> Bool {
+  admission = calf.admission else return true
+  sire = @animals.get(admission.sire) else return false
+  dam = @animals.get(admission.dam) else return false
+  (young, bull, cow) = (calf.particulars, sire.particulars, dam.particulars)
+
+  parentage.passes(young.profile, bull.profile, cow.profile)
+    and calf.share == breed.average(sire.share, dam.share)
+    and bull.sex is :bull
+    and cow.sex is :cow
+    and bull.born < young.born
+    and cow.born < young.born
+}
+
+// Whether this application was admitted as this animal, and the two say the same.
+fn State.admission_agrees(self, application_id: Str, number: Int) -> Bool {
+  animal = @animals.get(number) else return false
+  Application { calf, latest, .. } = contents(@applications.get(application_id) else return false)
+
+  latest.step is :admitted(_, admitted_as)
+    and admitted_as == number
+    and animal.particulars == calf.particulars
+    and animal.admission == Admission { sire: calf.sire, dam: calf.dam, application_id }
 }
 
 fn adds_one_event(
@@ -47,6 +120,17 @@ fn adds_one_event(
   if application.latest.by != by or application.latest.at != at { return false }
   previous = contents(was else return application.earlier.is_empty())
   application.earlier == previous.earlier + [previous.latest]
+}
+
+fn is_decided(stored: Private<Application>) -> Bool {
+  contents(stored).status() is :admitted | :refused
+}
+
+fn was_waiting_as_it_is(was: Private<Application>?, stored: Private<Application>) -> Bool {
+  previous = was else return false
+  previous.owner == stored.owner
+    and contents(previous).status() is :waiting
+    and contents(previous).calf == contents(stored).calf
 }
 
 // The rules read every breeder's rows, and main.stet keeps any other code from calling this.

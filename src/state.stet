@@ -9,13 +9,23 @@ import server/store
 import ../share/applying { Calf, Status, Step }
 import ../share/breed { Share }
 import ../share/cattle { Particulars }
+import ../share/parentage
 import ./roles { Role }
 
 pub type UserName = Text
   where not it.is_blank() and it.char_count() <= 100, "Enter a name of up to 100 characters."
 
-// An entry in the herd book.
-pub data Animal { particulars: Particulars, share: Share, entered_by: Text, entered_at: Moment }
+// How a calf came into the book. Its parents are given by their numbers.
+pub data Admission { sire: Int, dam: Int, application_id: Text }
+
+// An entry in the herd book. A founder has no admission.
+pub data Animal {
+  particulars: Particulars,
+  share: Share,
+  admission: Admission? = none,
+  entered_by: Text,
+  entered_at: Moment,
+}
 
 pub data AnimalIndexes { tag: store.Index<Text> }
 
@@ -57,6 +67,11 @@ pub type State {
 }
 
 pub State is store.Tables
+
+// This is for a number that a saved row gives, such as a parent's.
+pub fn State.animal(self, number: Int) -> Animal {
+  @animals.get(number) else panic("no animal ever leaves the book")
+}
 
 pub const database = saved_state.Database<State>.new()
 

@@ -2,7 +2,7 @@
 // would notice if a rule were weakened or removed. Ana and Beto are breeders, and Rita is a
 // registrar.
 import ../share/breed { share_of }
-import ./herd { founding_herd, lucero, paloma }
+import ./herd { aurora, date, founding_herd, lucero, paloma, pampero }
 
 const noon = Moment.epoch() + 12h
 
@@ -81,4 +81,85 @@ test "an application's history is only added to, in the name of whoever acts" {
   )
   expect broken_rule("ana", sample(), db => file(edit db, "ana", forged)) == rule
   expect broken_rule("ana", sample(), db => db.applications.remove("lucero")) == rule
+}
+
+// Admits Lucero as Rita would. Each test then spoils one thing.
+fn admit(edit db: State, calf: Calf = lucero(), share: Str = "7/8") {
+  admitted = applied("ana").after(event(:admitted("In order.", 5), "rita"))
+  file(edit db, "ana", Application { ..admitted, calf })
+  db.animals.put(5, Animal {
+    particulars: calf.particulars,
+    share: share_of(share),
+    admission: Admission { sire: calf.sire, dam: calf.dam, application_id: "lucero" },
+    entered_by: "rita",
+    entered_at: noon,
+  })
+}
+
+fn after_admission() -> State {
+  var db = sample()
+  admit(edit db)
+  db
+}
+
+test "what's in the book stays as it is" {
+  rule = "what's in the book stays as it is"
+  expect broken_rule("rita", sample(), db => db.animals.remove(4)) == rule
+  expect broken_rule("rita", after_admission(), db => {
+    _ = db.animals.update(each(1, 5), animal => { animal.share = share_of("1/2") })
+  }) == rule
+}
+
+test "an admitted application never changes" {
+  admitted = contents(after_admission().applications.get("lucero") else never)
+  changed = admitted.after(event(:changed, "ana"))
+  expect broken_rule("ana", after_admission(), db => file(edit db, "ana", changed))
+    == "an admitted application never changes"
+}
+
+test "a registrar only decides on someone else's waiting application" {
+  rule = "a registrar only decides on someone else's waiting application"
+  refused = applied("ana").after(event(:refused("No."), "rita"))
+  expect broken_rule("rita", sample(), db => file(edit db, "ana", refused)) is none
+  expect broken_rule("rita", sample(), db => file(edit db, "beto", refused)) == rule
+  altered = Application { ..refused, calf: paloma() }
+  expect broken_rule("rita", sample(), db => file(edit db, "ana", altered)) == rule
+
+  (user, breeder_id, previous) = each(
+    ("beto", "ana", applied("ana")),
+    ("rita", "rita", applied("rita")),
+    ("rita", "ana", applied("ana").after(event(:withdrawn, "ana"))),
+  )
+  var before = sample()
+  file(edit before, breeder_id, previous)
+  decided = previous.after(event(:refused("No."), user))
+  expect broken_rule(user, before, db => file(edit db, breeder_id, decided)) == rule
+}
+
+test "an admitted calf is in the book as it was applied for" {
+  expect broken_rule("rita", sample(), db => admit(edit db)) is none
+  expect broken_rule("rita", sample(), db => {
+    admit(edit db)
+    match each(1, 2, 3) {
+      1 => db.animals.remove(5)
+      2 => file(edit db, "ana", applied("ana"))
+      else => _ = db.animals.update(5, animal => { animal.particulars.name = "Another" })
+    }
+  }) == "an admitted calf is in the book as it was applied for"
+}
+
+test "a calf's markers, share and birth fit its parents" {
+  var premature = lucero()
+  premature.particulars.born = date("2019-08-15")
+  (calf, share) = each(
+    (paloma(), "1/2"),
+    (lucero(), "1"),
+    (Calf { ..lucero(), sire: aurora, dam: pampero }, "7/8"),
+    (Calf { ..lucero(), sire: 99 }, "7/8"),
+    (premature, "7/8"),
+  )
+  var before = sample()
+  file(edit before, "ana", Application { ..applied("ana"), calf })
+  expect broken_rule("rita", before, db => admit(edit db, calf, share))
+    == "a calf's markers, share and birth fit its parents"
 }

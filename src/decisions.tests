@@ -1,0 +1,128 @@
+import calls { ExportCall }
+import tasks
+import extra/data_table { Query }
+import server/scenarios { TestClient }
+import ../share/applying { Calf }
+import ./account { joined, signed_in }
+import ./applications { case_file, change_to, withdraw_now }
+import ./book
+import ./herd { cacique, lucero, paloma }
+import ./main { play_with_herd }
+import ./people { invited }
+
+with scenarios
+
+// These calls decide on the application as it is when they're made, however late they're sent.
+pub fn admitting(registrar: TestClient, id: Str) -> ExportCall<Int> {
+  Server.decisions.admit(Seen.of(case_file(registrar, id).evidence), "The report is in order.")
+}
+
+pub fn refusing(registrar: TestClient, id: Str) -> ExportCall<()> {
+  Server.decisions.refuse(Seen.of(case_file(registrar, id).evidence), "The sire is ruled out.")
+}
+
+// Has the breeder apply and the admin admit, and returns the calf's number.
+pub fn admit_calf(breeder: TestClient, calf: Calf) -> Int {
+  registrar = signed_in("admin")
+  registrar.send(admitting(registrar, breeder.send(Server.applications.apply(calf))))
+}
+
+fn book_size(member: TestClient) -> Int { member.send(Server.book.list(Query {})).total }
+
+test "an admitted calf is in the book with its parents' average, and its application is closed" {
+  play_with_herd(() => {
+    (registrar, ana) = (signed_in("admin"), joined("ana"))
+    id = ana.send(Server.applications.apply(lucero()))
+    expect registrar.send(admitting(registrar, id)) == 5
+    newest = copy ana.send(Server.book.list(Query {})).rows[0]
+    expect newest.name == "Lucero" and newest.share.fraction() == "7/8"
+
+    file = case_file(ana, id)
+    expect file.status is :admitted and not file.may_change and not file.may_withdraw
+    closed = "This calf has been admitted, so its application is closed."
+    expect change_to(ana, id, paloma()) fails e and e.message == closed
+    expect withdraw_now(ana, id) fails e and e.message == closed
+    expect registrar.send(refusing(registrar, id)) fails e and e.message == closed
+  })
+}
+
+test "a calf whose markers don't fit is refused, and admitted once its sire is corrected" {
+  play_with_herd(() => {
+    (registrar, ana) = (signed_in("admin"), joined("ana"))
+    id = ana.send(Server.applications.apply(paloma()))
+    expect registrar.send(admitting(registrar, id)) fails e
+      and e.message == "The calf's markers don't fit its claimed parents."
+    registrar.send(refusing(registrar, id))
+    expect case_file(ana, id).status is :refused and book_size(ana) == 4
+
+    change_to(ana, id, Calf { ..paloma(), sire: cacique })
+    expect registrar.send(admitting(registrar, id)) == 5
+  })
+}
+
+test "nothing is decided on an application that has changed or been withdrawn since it was read" {
+  play_with_herd(() => {
+    (registrar, ana) = (signed_in("admin"), joined("ana"))
+    id = ana.send(Server.applications.apply(lucero()))
+    (admit_old, refuse_old) = (admitting(registrar, id), refusing(registrar, id))
+    change_to(ana, id, Calf { ..paloma(), sire: cacique })
+    expect registrar.send(admit_old) fails e and e.code == "changed_elsewhere"
+    expect registrar.send(refuse_old) fails e and e.code == "changed_elsewhere"
+
+    withdraw_now(ana, id)
+    expect registrar.send(admitting(registrar, id)) fails e
+      and e.message == "Its breeder has withdrawn this application."
+  })
+}
+
+test "a breeder can't decide, and nor can a registrar on their own application" {
+  play_with_herd(() => {
+    (applicant, _) = invited("rita", each(:breeder, :registrar))
+    id = applicant.send(Server.applications.apply(lucero()))
+    expect not case_file(applicant, id).may_decide
+    expect applicant.send(admitting(applicant, id)) fails e and e.kind is :forbidden
+    expect applicant.send(refusing(applicant, id)) fails e and e.kind is :forbidden
+  })
+}
+
+test "of two breeders' calves with one ear tag, only the first is admitted" {
+  play_with_herd(() => {
+    registrar = signed_in("admin")
+    second = joined("beto").send(Server.applications.apply(lucero()))
+    _ = admit_calf(joined("ana"), lucero())
+    expect registrar.send(admitting(registrar, second)) fails e
+      and e.message == "That ear tag belongs to Lucero (HB 0005)."
+  })
+}
+
+test "when two registrars and the breeder act at once, just one of them succeeds" {
+  play_with_herd(() => {
+    (admin, (rita, _), ana) = (signed_in("admin"), invited("rita", :registrar), joined("ana"))
+    id = ana.send(Server.applications.apply(lucero()))
+    (admit_it, refuse_it) = (admitting(admin, id), refusing(rita, id))
+    withdraw_it = Server.applications.withdraw(Seen.of(case_file(ana, id).evidence.version))
+    replies = simulate(only: [], () => {
+      tasks.map_index(4, i => match i {
+        0 => admin.post_call(admit_it)
+        1 => rita.post_call(admit_it)
+        2 => rita.post_call(refuse_it)
+        else => ana.post_call(withdraw_it)
+      })
+    })
+
+    file = case_file(ana, id)
+    expect replies.count(reply => reply.status() < 300) == 1 and file.history.size == 2
+    expect book_size(ana) == (if file.status is :admitted { 5 } else { 4 })
+  })
+}
+
+test "a calf is admitted once, even if the server crashes or its disk fails" {
+  play_with_herd(() => {
+    (registrar, ana) = (signed_in("admin"), joined("ana"))
+    id = ana.send(Server.applications.apply(lucero()))
+    (sender, call) = (registrar.with_header("idempotency-key", "admit"), admitting(registrar, id))
+    _ = simulate(() => sender.post_call(call))
+    expect sender.send(call) == 5
+    expect book_size(ana) == 5 and case_file(ana, id).status is :admitted
+  })
+}
