@@ -3,7 +3,7 @@ import ./markers { Marker, Pair, Profile }
 
 // What one marker says about the claimed parents.
 pub type Finding =
-  | fits
+  | fits(from_sire: Int, from_dam: Int)
   | not_sire  // Neither of the calf's values is the sire's.
   | not_dam
   | neither
@@ -21,14 +21,15 @@ spec fn can_inherit(calf: Pair, sire: Pair, dam: Pair) -> Bool {
 }
 
 pub fn examine(calf: Pair, sire: Pair, dam: Pair) -> Finding {
-  claim (result is :fits) == can_inherit(calf, sire, dam)
+  claim (result is :fits(_, _)) == can_inherit(calf, sire, dam)
+  claim if result is :fits(from_sire, from_dam) { sire.has(from_sire) and dam.has(from_dam) }
 
   // A parent is blamed just when they share no value with the calf.
   claim (result is :not_sire | :neither) == (every n: Int { not (calf.has(n) and sire.has(n)) })
   claim (result is :not_dam | :neither) == (every n: Int { not (calf.has(n) and dam.has(n)) })
 
-  if sire.has(calf.first) and dam.has(calf.second) { return :fits }
-  if sire.has(calf.second) and dam.has(calf.first) { return :fits }
+  if sire.has(calf.first) and dam.has(calf.second) { return :fits(calf.first, calf.second) }
+  if sire.has(calf.second) and dam.has(calf.first) { return :fits(calf.second, calf.first) }
   match (shares_a_value(calf, sire), shares_a_value(calf, dam)) {
     (true, true) => :not_together
     (false, true) => :not_sire
@@ -43,7 +44,7 @@ fn shares_a_value(calf: Pair, parent: Pair) -> Bool {
 
 pub fn failing_markers(calf: Profile, sire: Profile, dam: Profile) -> List<Marker> {
   Marker.all.filter(marker => {
-    examine(calf.at(marker), sire.at(marker), dam.at(marker)) is not :fits
+    examine(calf.at(marker), sire.at(marker), dam.at(marker)) is not :fits(_, _)
   })
 }
 

@@ -3,7 +3,8 @@ import ./markers { Allele }
 fn pair(first: Allele, second: Allele) -> Pair { Pair { first, second } }
 
 test "a calf fits with one value from each parent, in either order" {
-  expect examine(each(pair(1, 3), pair(3, 1), pair(2, 4)), pair(1, 2), pair(3, 4)) is :fits
+  expect examine(each(pair(1, 3), pair(3, 1)), pair(1, 2), pair(3, 4)) is :fits(1, 3)
+  expect examine(pair(2, 4), pair(1, 2), pair(3, 4)) is :fits(2, 4)
 }
 
 test "both values can't come from the same parent" {
@@ -17,7 +18,7 @@ test "one value can't count for both parents" {
 }
 
 test "a calf with the same value twice needs it from both parents" {
-  expect examine(pair(1, 1), pair(1, 2), pair(3, 1)) is :fits
+  expect examine(pair(1, 1), pair(1, 2), pair(3, 1)) is :fits(1, 1)
   expect examine(pair(1, 1), pair(1, 1), pair(3, 4)) is :not_dam
 }
 

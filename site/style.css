@@ -6,6 +6,10 @@
 :root {
   --font-size: 15px;
   --font-heading: "Iowan Old Style", "Palatino Linotype", Palatino, Georgia, serif;
+  --sire: light-dark(#1d4f86, #a9cdf5);
+  --sire-tint: light-dark(#dfecfa, #1c3550);
+  --dam: light-dark(#7a5200, #f0d089);
+  --dam-tint: light-dark(#faedc8, #453510);
 }
 
 h2 { font-family: var(--font-heading); font-size: 1.3rem }
@@ -55,3 +59,26 @@ input.short { max-width: 10rem }
 .meter { flex: none; width: 3rem; height: .45rem; border-radius: 1rem; background: var(--border); overflow: hidden }
 .meter > span { display: block; height: 100%; background: var(--primary) }
 .fraction { font-variant-numeric: tabular-nums; overflow-wrap: anywhere }
+.card > .meter { width: 100%; height: .6rem }
+.large-share strong { font: 600 2.4rem/1.1 var(--font-heading); color: var(--primary-text); margin-inline-end: .4rem }
+
+/* An animal or an application */
+h1 .badge { margin-inline-start: .75rem; vertical-align: middle; font-family: var(--font-sans); letter-spacing: 0 }
+.facts { display: flex; flex-wrap: wrap; gap: .75rem 2.25rem }
+.facts dt { color: var(--muted-foreground); font-size: .85rem; font-weight: 400 }
+.facts dd { margin: 0; font-weight: 500; overflow-wrap: anywhere }
+.typed { white-space: pre-line; overflow-wrap: anywhere }
+blockquote.typed small { display: block }
+.with-sidebar { display: grid; gap: 1rem; grid-template-columns: minmax(0, 1fr); align-items: start }
+@media (min-width: 62rem) { .with-sidebar { grid-template-columns: minmax(0, 1fr) 22rem } }
+.history { list-style: none; margin: 0; padding: 0; display: grid; gap: .75rem }
+.history li { margin: 0; border-inline-start: 2px solid var(--border); padding-inline-start: .75rem }
+.history li:last-child { border-color: var(--primary) }
+
+/* Markers. What comes from the sire is always blue, and what comes from the dam is gold. */
+.values { white-space: nowrap; font-variant-numeric: tabular-nums }
+.values > span { display: inline-block; min-width: 2.6em; padding: .1em .35em; border-radius: .35em; text-align: center; background: var(--muted) }
+.values > .from-sire { background: var(--sire-tint); color: var(--sire); font-weight: 600 }
+.values > .from-dam { background: var(--dam-tint); color: var(--dam); font-weight: 600 }
+.finding { display: inline-flex; align-items: center; gap: .35rem; font-size: .9rem }
+.finding svg { flex: none }

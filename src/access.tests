@@ -1,9 +1,9 @@
 import server/access_test { Customer }
-import server/scenarios { anonymous }
+import server/scenarios { TestClient, anonymous }
 import server/two_worlds
 import ./account { joined, signed_in }
 import ./applications { change_to }
-import ./decisions { admitting }
+import ./decisions { admitting, refusing }
 import ./herd { lucero, paloma }
 import ./main { play_with_herd }
 import ./people { invited }
@@ -31,7 +31,7 @@ test "only staff can tell what a member's email address is" with scenarios {
       () => admin.post_call(Server.people.invite("Ann", "ann@example.com", :breeder)),
       () => admin.post_call(Server.people.invite("Ann", "amy@example.com", :breeder)),
     )
-    _ = bo.post_call(admitting(bo, bo.send(Server.applications.apply(lucero()))))
+    try_each_write(bo)
   })
 }
 
@@ -45,8 +45,16 @@ test "a breeder can't tell what another has applied for" with scenarios {
       () => ana.post_call(Server.applications.apply(lucero())),
       () => ana.post_call(Server.applications.apply(paloma())),
     )
-    change_to(beto, beto.send(Server.applications.apply(lucero())), paloma())
+    try_each_write(beto)
   })
+}
+
+// two_worlds can't make up arguments for these calls by itself.
+fn try_each_write(breeder: TestClient) {
+  id = breeder.send(Server.applications.apply(lucero()))
+  change_to(breeder, id, paloma())
+  _ = breeder.post_call(admitting(breeder, id))
+  _ = breeder.post_call(refusing(breeder, id))
 }
 
 // List what a lower role may use after `except`, so that a route that's added later is refused too.

@@ -5,6 +5,7 @@ import site
 import ./layout { Doorway, Layout }
 import ./account_screen
 import ./book_screen
+import ./case_screen
 import ./founder_screens
 import ./people_screen
 import ./reset_screens

@@ -1,0 +1,112 @@
+// One application: what the checks found, what has happened to it, and what can be done next.
+import calls
+import locale
+import widgets/dialog
+import ../../share/cattle
+import ../../src/applications
+import ../../src/case_files { CaseFile, HistoryLine }
+import ./facts { AnimalLink, Facts, StatusBadge }
+import ./layout { Shell }
+import ./marker_table { MarkerTable, Verdict }
+import ./share_meter { ShareWorking }
+
+view CaseScreen(id: Text) at "/applications/{id}" in Shell {
+  live file = await Server.case_files.get(id)
+  live calf = @file.calf.particulars
+  live sire = @file.evidence.sire
+  live dam = @file.evidence.dam
+
+  <title>"Application for {@calf.name}"</title>
+  <header>
+    <hgroup>
+      <h1>{@calf.name} <StatusBadge status={@file.status}/></h1>
+      <p>"{@file.breeder}'s application to enter this calf in the herd book"</p>
+    </hgroup>
+    <BreederButtons file={@file}/>
+  </header>
+  <Outcome file={@file}/>
+  <Facts animal={@calf}>
+    <div><dt>"Sire"</dt><dd><AnimalLink animal={@sire}/></dd></div>
+    <div><dt>"Dam"</dt><dd><AnimalLink animal={@dam}/></dd></div>
+  </Facts>
+  if not @file.calf.note.is_blank() {
+    <blockquote class="typed"><small>"The breeder's note"</small> {@file.calf.note}</blockquote>
+  }
+  <div class="with-sidebar">
+    <div class="card stack">
+      <h2>"Parentage"</h2>
+      <Verdict
+        calf={@calf.profile}
+        sire={@sire.particulars.profile}
+        dam={@dam.particulars.profile}
+      />
+      <MarkerTable
+        calf={@calf.profile}
+        sire={@sire.particulars.profile}
+        dam={@dam.particulars.profile}
+      />
+    </div>
+    <div class="stack">
+      <div class="card stack">
+        <h2>"Share of the breed"</h2>
+        <ShareWorking sire={@sire.share} dam={@dam.share}/>
+      </div>
+      <History lines={@file.history}/>
+    </div>
+  </div>
+}
+
+view BreederButtons(file: CaseFile) {
+  live decision = calls.deciding_on(file.evidence.version)
+
+  <div class="row">
+    if file.may_withdraw {
+      <button
+        on.click={
+          question = "Withdraw the application for {file.calf.particulars.name}?"
+          if await dialog.confirm(
+            question,
+            detail: "You can send it back later.",
+            accept: "Withdraw it",
+          ) {
+            await Server.applications.withdraw(@decision.seen)
+          }
+        }
+      >
+        "Withdraw"
+      </button>
+    }
+  </div>
+}
+
+view Outcome(file: CaseFile) {
+  latest = file.history.last() else return
+
+  match latest.step {
+    :refused(reason) => <p class="alert danger outcome typed">"Refused by {latest.by}: {reason}"</p>
+    :admitted(reason, number) => <p class="alert success outcome typed">
+      "Admitted as {cattle.book_number(number)} by {latest.by}: {reason}"
+    </p>
+    else => {}
+  }
+}
+
+view History(lines: List<HistoryLine>) {
+  <div class="card stack">
+    <h2>"History"</h2>
+    <ol class="history">
+      for i, line in lines key i {
+        <li>
+          match line.step {
+            :applied => <p>"{line.by} applied"</p>
+            :changed => <p>"{line.by} sent it again"</p>
+            :withdrawn => <p>"{line.by} withdrew it"</p>
+            :refused(reason) => <p class="typed">"{line.by} refused it: “{reason}”"</p>
+            :admitted(reason, _) => <p class="typed">"{line.by} admitted it: “{reason}”"</p>
+          }
+          <small class="muted">{locale.date_time(line.at)}</small>
+        </li>
+      }
+    </ol>
+  </div>
+}
