@@ -31,3 +31,12 @@ pub table Step.status(self) -> Status {
   :refused(_)          => :refused
   :admitted(_, _)      => :admitted
 }
+
+// The ways to list applications. Those that have waited longest are decided first.
+pub table Tray | label: Str  | status: Status? | usual_order: Str {
+  everything   | "All"       | none            | "-updated"
+  waiting      | "Waiting"   | :waiting        | "updated"
+  refused      | "Refused"   | :refused        | "-updated"
+  admitted     | "Admitted"  | :admitted       | "-updated"
+  withdrawn    | "Withdrawn" | :withdrawn      | "-updated"
+}

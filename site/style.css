@@ -82,3 +82,7 @@ blockquote.typed small { display: block }
 .values > .from-dam { background: var(--dam-tint); color: var(--dam); font-weight: 600 }
 .finding { display: inline-flex; align-items: center; gap: .35rem; font-size: .9rem }
 .finding svg { flex: none }
+
+/* Lists */
+.count { color: var(--muted-foreground); font-variant-numeric: tabular-nums; font-weight: 400 }
+.row-link { font-weight: 600 }

@@ -3,7 +3,7 @@
 import calls
 import server/backend { User }
 import server/private_rows { Private }
-import ../share/applying { Status }
+import ../share/applying { Status, Tray }
 import ./roles { Role }
 import ./state { Animal, Application, State }
 
@@ -36,6 +36,27 @@ pub fn application(db: State, user: User, id: Str) -> Filed {
 pub fn own_applications(db: State, user: User) -> List<Filed> {
   rows = db.applications.all_with_key(it => it.breeder, user.id).to_list()
   rows.filter_map(((id, stored)) => open(user, id, stored))
+}
+
+// A registrar's trays have everyone's applications, and a breeder's have their own.
+pub fn applications_in(db: State, user: User, tray: Tray) -> List<Filed> {
+  if not is_registrar(user) {
+    return own_applications(db, user)
+      .filter(filed => tray.status is none or tray.status == filed.application.status())
+  }
+
+  rows = match tray.status {
+    some(status) => db.applications.all_with_key(it => it.status, status.name).to_list()
+    none => db.applications.all().to_list()
+  }
+
+  rows.filter_map(((id, stored)) => open(user, id, stored))
+}
+
+pub fn count_in(db: State, user: User, tray: Tray) -> Int {
+  if not is_registrar(user) { return applications_in(db, user, tray).size }
+  status = tray.status else return db.applications.size()
+  db.applications.count_by(it => it.status, status.name)
 }
 
 pub type Action = change | withdraw | decide

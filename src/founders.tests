@@ -11,7 +11,7 @@ with scenarios
 
 test "a registrar enters a founder once, even if the reply is lost" with test_tabs {
   play(() => {
-    tab = signed_in("admin").open_tab("/")
+    tab = signed_in("admin").open_tab("/book")
     tab.click("Enter a founder")
     type_particulars(tab, founding_herd()[1].particulars)
     tab.type("Share of the breed", "6/8")
@@ -60,7 +60,7 @@ test "a birth can't be later than today in Argentina" {
 test "a breeder can't enter a founder" with test_tabs {
   play(() => {
     ana = joined("ana")
-    expect not ana.open_tab("/").is_visible("Enter a founder")
+    expect not ana.open_tab("/book").is_visible("Enter a founder")
     expect ana.open_tab("/book/new-founder").is_visible("Only a registrar can enter a founder.")
     expect ana.send(Server.founders.enter(founding_herd()[0])) fails e and e.kind is :forbidden
     expect ana.send(Server.book.list(Query {})).total == 0

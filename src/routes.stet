@@ -7,6 +7,7 @@ import ./applications
 import ./book
 import ./case_files
 import ./decisions
+import ./desk
 import ./founders
 import ./people
 import ./reset
@@ -26,6 +27,7 @@ pub fn add(edit router: backend.Router) {
   book.add_routes(edit router)
   case_files.add_routes(edit router)
   decisions.add_routes(edit router)
+  desk.add_routes(edit router)
   founders.add_routes(edit router)
   people.add_routes(edit router)
   reset.add_routes(edit router)

@@ -48,10 +48,14 @@ pub fn Application.after(self, event: Event) -> Application {
   Application { calf: @calf, latest: event, earlier: @earlier + [@latest] }
 }
 
-pub data ApplicationIndexes { breeder: store.Index<Text> }
+pub data ApplicationIndexes { breeder: store.Index<Text>, status: store.Index<Text> }
 
 pub ApplicationIndexes is store.Indexes<Text, Private<Application>> {
-  fn add_keys(edit self, _id: Text, stored: Private<Application>) { @breeder.add(stored.owner) }
+  fn add_keys(edit self, _id: Text, stored: Private<Application>) {
+    @breeder.add(stored.owner)
+    status = stored.read_for_index(@status).status()
+    @status.add(status.name)
+  }
 }
 
 pub type State {

@@ -6,6 +6,7 @@ import ./layout { Doorway, Layout }
 import ./account_screen
 import ./book_screen
 import ./case_screen
+import ./desk_screen
 import ./founder_screens
 import ./people_screen
 import ./reset_screens

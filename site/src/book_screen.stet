@@ -13,7 +13,7 @@ view BookScreen(
   edit sort: Text = "",
   edit page: Int = 1,
   edit page_size: Int = 25,
-) at "/" in Shell {
+) at "/book" in Shell {
   live me = await Server.account.me()
   live query = Query {
     search: @search,

@@ -35,7 +35,7 @@ view NewFounder() at "/book/new-founder" in Shell {
     <FounderFields founder={edit @draft}/>
     <footer>
       <button class="primary">"Enter in the book"</button>
-      <a class="button" href="/">"Back to the book"</a>
+      <a class="button" href="/book">"Back to the book"</a>
     </footer>
   </form>
 }

@@ -44,7 +44,12 @@ pub view Shell(children: view()) in Layout {
     <header>
       <a class="brand" href="/"><Icon name={icons.book_marked}/>"Herd Book"</a>
       <nav>
-        <a href="/" aria-current={current_in("")}><Icon name={icons.book_open}/>"The book"</a>
+        <a href="/" aria-current={current_in("applications")}>
+          <Icon name={icons.inbox}/>"Applications"
+        </a>
+        <a href="/book" aria-current={current_in("book")}>
+          <Icon name={icons.book_open}/>"The book"
+        </a>
         if @me.is_registrar {
           <a href="/people" aria-current={current_in("people")}>
             <Icon name={icons.users}/>
@@ -68,7 +73,7 @@ pub view Shell(children: view()) in Layout {
 
 // Marks the link to the part of the app that's open.
 fn current_in(section: Str) -> Literal? {
-  if (router.segments().first() else "") == section { "page" } else { none }
+  if (router.segments().first() else "applications") == section { "page" } else { none }
 }
 
 // An input and its label. If what's typed is refused, Stet puts the reason after the label, inside

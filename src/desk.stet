@@ -1,0 +1,79 @@
+// The list of applications. A breeder's has their own, and a registrar's has everyone's.
+import fields
+import text_search
+import extra/data_table { Query, ServerPage }
+import extra/text_order
+import server/backend { User }
+import ../share/applying { Status, Tray }
+import ../share/breed { Share }
+import ../share/parentage
+import ./access { Filed }
+import ./account
+import ./state { State }
+
+pub data Row {
+  key id: Text,
+  name: Text,
+  tag: Text,
+  breeder: Text,
+  parents: Text,
+  passes: Bool,
+  share: Share,
+  status: Status,
+  updated: Moment,
+}
+
+pub Row is fields.Fields
+
+pub data TrayCount { tray: Tray, count: Int }
+pub data Desk { tray: Tray, counts: List<TrayCount>, page: ServerPage<Row> }
+
+// Until they choose a tray, a registrar sees what's waiting, and a breeder sees everything.
+export query list(user: User, db: State, chosen: Tray?, query: Query) -> Desk {
+  tray = chosen else if access.is_registrar(user) { Tray.waiting } else { Tray.everything }
+  words = query.search_words()
+  var rows = access.applications_in(db, user, tray).map(filed => Row(db, filed))
+  rows.retain(row => row.has_words(words))
+
+  order = query.order(tray.usual_order)
+  sort_by_column(edit rows, order.field)
+  if order.is_descending { rows.reverse() }
+
+  counts = Tray.all.map(each_tray => TrayCount {
+    tray: each_tray,
+    count: access.count_in(db, user, each_tray),
+  })
+
+  Desk { tray, counts, page: query.page_of(rows) }
+}
+
+fn Row.new(db: State, filed: Filed) -> Row {
+  calf = filed.application.calf
+  (sire, dam) = (db.animal(calf.sire), db.animal(calf.dam))
+  Row {
+    id: filed.id,
+    name: calf.particulars.name,
+    tag: calf.particulars.tag,
+    breeder: account.name_of(db, filed.breeder_id),
+    parents: "{sire.particulars.name} × {dam.particulars.name}",
+    passes: parentage.passes(
+      calf.particulars.profile, sire.particulars.profile, dam.particulars.profile,
+    ),
+    share: breed.average(sire.share, dam.share),
+    status: filed.application.status(),
+    updated: filed.application.latest.at,
+  }
+}
+
+fn Row.has_words(self, words: [Text]) -> Bool {
+  words.all(word => text_search.contains("{@name} {@tag} {@breeder} {@parents}", word))
+}
+
+fn sort_by_column(edit rows: List<Row>, column: Str) {
+  match column {
+    "name" => text_order.sort_by(edit rows, row => row.name)
+    "breeder" => text_order.sort_by(edit rows, row => row.breeder)
+    "passes" => rows.sort_by(row => row.passes)
+    else => rows.sort_by(row => row.updated)
+  }
+}

@@ -1,0 +1,53 @@
+import test_tabs { css }
+import server/scenarios { wait }
+import ../share/applying { Calf }
+import ./account { joined, signed_in }
+import ./applications { change_to }
+import ./decisions { admit_calf, refusing }
+import ./herd { lucero, paloma }
+import ./main { play_with_herd }
+
+with scenarios, test_tabs
+
+test "a breeder's list and counts have only their own applications" {
+  play_with_herd(() => {
+    (ana, beto) = (joined("ana"), joined("beto"))
+    tab = ana.open_tab("/")
+    _ = beto.send(Server.applications.apply(paloma()))
+    expect tab.is_visible("There are no applications here.")
+
+    _ = admit_calf(ana, lucero())
+    _ = ana.send(Server.applications.apply(paloma()))
+    wait(2s)
+    expect tab.texts(css("[role=tab]"))
+      == ["All 2", "Waiting 1", "Refused 0", "Admitted 1", "Withdrawn 0"]
+    expect tab.texts(css("td")).chunks(7).map(cells => cells.join(" | ")) == [
+      "Paloma | Waiting | SR 77 | Pampero × Mora | Fails | 1/2 | Mar 1, 2027",
+      "Lucero | Admitted | LM 204 | Pampero × Aurora | Passes | 7/8 | Mar 1, 2027",
+    ]
+    tab.click("Admitted 1")
+    expect tab.texts(css(".row-link")) == ["Lucero"]
+    tab.click("Lucero")
+    expect tab.is_visible("Parentage passes at all 6 markers.")
+  })
+}
+
+test "a registrar starts with what's waiting, the longest first" {
+  play_with_herd(() => {
+    (registrar, ana, beto) = (signed_in("admin"), joined("ana"), joined("beto"))
+    first = ana.send(Server.applications.apply(lucero()))
+    _ = beto.send(Server.applications.apply(paloma()))
+    registrar.send(refusing(registrar, ana.send(Server.applications.apply(paloma()))))
+    tab = registrar.open_tab("/")
+    expect tab.texts(css("[role=tab]"))
+      == ["All 3", "Waiting 2", "Refused 1", "Admitted 0", "Withdrawn 0"]
+    expect tab.texts(css(".row-link")) == ["Lucero", "Paloma"]
+
+    change_to(ana, first, Calf { ..lucero(), note: "One more thing." })
+    wait(2s)
+    expect tab.texts(css(".row-link")) == ["Paloma", "Lucero"]
+    tab.type("Search", "beto")
+    wait(1s)
+    expect tab.texts(css(".row-link")) == ["Paloma"]
+  })
+}
