@@ -86,3 +86,12 @@ blockquote.typed small { display: block }
 /* Lists */
 .count { color: var(--muted-foreground); font-variant-numeric: tabular-nums; font-weight: 400 }
 .row-link { font-weight: 600 }
+
+/* An animal's card has its sex's color, in a form and in the family tree. */
+.kin { border: 1px solid var(--border); border-inline-start: 4px solid var(--edge); border-radius: var(--radius); padding: .5rem .75rem; background: var(--card) }
+.kin.bull { --edge: var(--sire) }
+.kin.cow { --edge: light-dark(#c8921a, #f0d089) }
+.kin small, .candidate small { display: block; color: var(--muted-foreground) }
+.parent-picker { display: grid; gap: .35rem; align-content: start }
+.parent-picker .role { font-weight: 500 }
+.chosen { display: flex; flex-wrap: wrap; justify-content: space-between; align-items: center; gap: .5rem }

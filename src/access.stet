@@ -12,6 +12,8 @@ pub fn is_registrar(user: User) -> Bool { user.role >= Role.registrar.rank() }
 // The herd book is open to everyone who is signed in.
 pub fn herd_book(db: State, _user: User) -> List<(Int, Animal)> { db.animals.all().to_list() }
 
+pub fn animal(db: State, _user: User, number: Int) -> Animal? { db.animals.get(number) }
+
 // An application that someone has been allowed to read.
 pub data Filed { id: Text, breeder_id: Text, application: Application }
 

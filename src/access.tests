@@ -3,6 +3,7 @@ import server/scenarios { TestClient, anonymous }
 import server/two_worlds
 import ./account { joined, signed_in }
 import ./applications { change_to }
+import ./book
 import ./decisions { admitting, refusing }
 import ./herd { lucero, paloma }
 import ./main { play_with_herd }
@@ -31,7 +32,7 @@ test "only staff can tell what a member's email address is" with scenarios {
       () => admin.post_call(Server.people.invite("Ann", "ann@example.com", :breeder)),
       () => admin.post_call(Server.people.invite("Ann", "amy@example.com", :breeder)),
     )
-    try_each_write(bo)
+    try_other_calls(bo)
   })
 }
 
@@ -45,16 +46,17 @@ test "a breeder can't tell what another has applied for" with scenarios {
       () => ana.post_call(Server.applications.apply(lucero())),
       () => ana.post_call(Server.applications.apply(paloma())),
     )
-    try_each_write(beto)
+    try_other_calls(beto)
   })
 }
 
-// two_worlds can't make up arguments for these calls by itself.
-fn try_each_write(breeder: TestClient) {
+// two_worlds can't make up good arguments for these calls by itself.
+fn try_other_calls(breeder: TestClient) {
   id = breeder.send(Server.applications.apply(lucero()))
   change_to(breeder, id, paloma())
   _ = breeder.post_call(admitting(breeder, id))
   _ = breeder.post_call(refusing(breeder, id))
+  _ = breeder.send(Server.book.suggest(:bull, "Lucero"))
 }
 
 // List what a lower role may use after `except`, so that a route that's added later is refused too.

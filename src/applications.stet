@@ -47,6 +47,11 @@ export mutation withdraw(user: User, edit db: State, edit tx: Tx, seen: Seen<Ver
   db.applications.put(id, Private(user.id, withdrawn))
 }
 
+// Gives the estancia of the breeder's newest application, to start the next one with.
+export query usual_estancia(user: User, db: State) -> Text {
+  access.own_applications(db, user).last()?.application.calf.particulars.estancia else ""
+}
+
 fn check_calf(db: State, user: User, id: Str, calf: Calf, now: Moment) {
   entries.check(db, calf.particulars, now)
   if entries.parent_problem(db, calf, calf.sire, :bull) is some(problem) {

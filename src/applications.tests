@@ -71,7 +71,7 @@ test "another breeder can't find an application, and a registrar can read but no
     (registrar, ana, beto) = (signed_in("admin"), joined("ana"), joined("beto"))
     id = ana.send(Server.applications.apply(lucero()))
     file = case_file(registrar, id)
-    expect not file.may_change and not file.may_withdraw
+    expect file.change_refusal is not none and not file.may_withdraw
     changing = Server.applications.change(id, Edit.of(lucero(), paloma()))
     withdrawing = Server.applications.withdraw(Seen.of(file.evidence.version))
 

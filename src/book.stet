@@ -13,10 +13,11 @@ import ./state { Animal, State }
 // An animal, with all that the book says about it alone.
 pub data Entry { key number: Int, particulars: Particulars, share: Share }
 
-pub fn entry(db: State, number: Int) -> Entry {
-  Animal { particulars, share, .. } = db.animal(number)
-  Entry { number, particulars, share }
+pub fn Entry.new(number: Int, animal: Animal) -> Entry {
+  Entry { number, particulars: animal.particulars, share: animal.share }
 }
+
+pub fn entry(db: State, number: Int) -> Entry { Entry(number, db.animal(number)) }
 
 // An animal, as a list shows it.
 pub data Listed {
@@ -64,4 +65,25 @@ fn sort_by_column(edit animals: List<Listed>, column: Str) {
     "share" => animals.sort_with((a, b) => a.share.is_less_than(b.share))
     else => {}
   }
+}
+
+// This takes none too, for a form in which no animal has been chosen yet.
+export query find(user: User, db: State, number: Int?) -> Entry? {
+  chosen = try number
+  Entry(chosen, try access.animal(db, user, chosen))
+}
+
+const max_suggestions = 20
+
+// Gives the newest bulls or cows that match what has been typed.
+export query suggest(user: User, db: State, sex: Sex, typed: Text) -> List<Entry> {
+  words = Query { search: typed }.search_words()
+  var found = List<Entry>()
+  for _, (number, animal) in reverse access.herd_book(db, user) {
+    if animal.particulars.sex != sex or not Listed(number, animal).has_words(words) { continue }
+    found.push(Entry(number, animal))
+    if found.size == max_suggestions { break }
+  }
+
+  found
 }

@@ -30,8 +30,8 @@ pub data CaseFile {
   history: List<HistoryLine>,  // The oldest comes first.
   obstacle: Text?,             // This says what would keep the calf out of the book.
   may_decide: Bool,
-  may_change: Bool,
   may_withdraw: Bool,
+  change_refusal: Text?,  // This is none if the user may change it.
 }
 
 export query get(user: User, db: State, id: Text) -> CaseFile {
@@ -50,7 +50,7 @@ export query get(user: User, db: State, id: Text) -> CaseFile {
     }),
     obstacle: if is_admitted { none } else { entries.obstacle(db, application.calf) },
     may_decide: access.refusal(user, filed, :decide) is none,
-    may_change: access.refusal(user, filed, :change) is none,
+    change_refusal: access.refusal(user, filed, :change).map(reason => Text(reason)),
     may_withdraw: access.refusal(user, filed, :withdraw) is none,
   }
 }

@@ -38,7 +38,7 @@ test "an admitted calf is in the book with its parents' average, and its applica
     expect newest.name == "Lucero" and newest.share.fraction() == "7/8"
 
     file = case_file(ana, id)
-    expect file.status is :admitted and not file.may_change and not file.may_withdraw
+    expect file.status is :admitted and file.change_refusal is not none and not file.may_withdraw
     closed = "This calf has been admitted, so its application is closed."
     expect change_to(ana, id, paloma()) fails e and e.message == closed
     expect withdraw_now(ana, id) fails e and e.message == closed

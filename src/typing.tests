@@ -1,5 +1,5 @@
 // Filling in the page's forms, for the scenes.
-import test_tabs { BrowserTab }
+import test_tabs { BrowserTab, css, wait }
 import ../share/cattle { Particulars }
 import ../share/markers { Marker }
 
@@ -14,4 +14,11 @@ pub fn type_particulars(tab: BrowserTab, animal: Particulars) {
     tab.type("{marker.label} first value", "{animal.profile.at(marker).first}")
     tab.type("{marker.label} second value", "{animal.profile.at(marker).second}")
   }
+}
+
+pub fn pick_parent(tab: BrowserTab, role: Str, typed: Str) {
+  tab.type(role, typed)
+  wait(1s)
+  tab.click(css("[role=option]"))
+  wait(1s)
 }

@@ -76,6 +76,15 @@ view BreederButtons(file: CaseFile) {
         "Withdraw"
       </button>
     }
+    if file.change_refusal is none {
+      <a
+        class="button"
+        class.primary={file.status is not :waiting}
+        href="/applications/{file.evidence.version.id}/change"
+      >
+        if file.status is :waiting { "Change" } else { "Correct and send again" }
+      </a>
+    }
   </div>
 }
 

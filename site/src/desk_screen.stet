@@ -48,6 +48,9 @@ view DeskScreen(
         <p>"You can change one until its calf is admitted."</p>
       }
     </hgroup>
+    <a class="button" class.primary={not @me.is_registrar} href="/applications/new">
+      "Apply for a calf"
+    </a>
   </header>
   <tabs.Tabs
     id="trays"

@@ -1,0 +1,70 @@
+// Chooses a bull or a cow from the book, by its name, ear tag or number.
+import calls
+import editing { Draft }
+import widgets/combobox
+import ../../share/cattle { Sex }
+import ../../src/book { Entry }
+import ./share_meter { ShareMeter, share_name }
+
+// `chosen` is the animal that has `number`, once the server has sent it.
+pub view ParentPicker(sex: Sex, edit number: Draft<Int>, chosen: Entry?) {
+  var typed = ""
+  var was_changed = false
+  live role = if sex is :bull { "Sire" } else { "Dam" }
+  live latest = Server.book.suggest(sex, @typed)
+  live matches = calls.keep_previous(@latest)
+
+  <div class="parent-picker">
+    if chosen is some(animal) {
+      <span class="role">{@role}</span>
+      <div class="chosen kin {sex.name}">
+        <div>
+          <strong>{animal.particulars.name}</strong>
+          <small>{identity(animal)}</small>
+          <ShareMeter share={animal.share}/>
+        </div>
+        <button
+          type="button"
+          class="small"
+          aria-label="Change the {@role.lower_ascii()}"
+          form-part={edit @number}
+          autofocus={@was_changed}
+          on.click={
+            editing.enter(edit @number, "")
+            (@typed, @was_changed) = ("", true)
+          }
+        >
+          "Change"
+        </button>
+      </div>
+    } else {
+      <label class="role" for="pick-{sex.name}">{@role}</label>
+      <combobox.Combobox
+        id="pick-{sex.name}"
+        placeholder="Name, ear tag or number"
+        form-part={edit @number}
+        autofocus={@was_changed}
+        mode={:auto_highlight}
+        no_options="No {sex.name} in the book matches."
+        text={@typed}
+        options={@matches.value else []}
+        on.input={@typed = value}
+        on.pick={
+          @number.set(value.number)
+          @was_changed = true
+        }
+      >
+        view row(animal) {
+          <div class="candidate">
+            <strong>{animal.particulars.name}</strong>
+            <small>"{identity(animal)} · {share_name(animal.share)}"</small>
+          </div>
+        }
+      </combobox.Combobox>
+    }
+  </div>
+}
+
+fn identity(animal: Entry) -> Text {
+  "{cattle.book_number(animal.number)} · {animal.particulars.tag} · born {animal.particulars.born.year}"
+}
