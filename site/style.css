@@ -95,3 +95,6 @@ blockquote.typed small { display: block }
 .parent-picker { display: grid; gap: .35rem; align-content: start }
 .parent-picker .role { font-weight: 500 }
 .chosen { display: flex; flex-wrap: wrap; justify-content: space-between; align-items: center; gap: .5rem }
+.decision { border-top: 3px solid var(--primary) }
+.decision textarea { min-height: 5rem }
+.decision .row > button { flex: 1 }

@@ -77,3 +77,10 @@ fn sort_by_column(edit rows: List<Row>, column: Str) {
     else => rows.sort_by(row => row.updated)
   }
 }
+
+// Gives the id of the application that has waited longest, of those that the user may decide on.
+export query next_to_decide(user: User, db: State) -> Text? {
+  waiting = access.applications_in(db, user, :waiting)
+  decidable = waiting.filter(filed => access.refusal(user, filed, :decide) is none)
+  decidable.min_by(filed => filed.application.latest.at)?.id
+}

@@ -5,6 +5,8 @@ import widgets/dialog
 import ../../share/cattle
 import ../../src/applications
 import ../../src/case_files { CaseFile, HistoryLine }
+import ../../src/desk
+import ./decision_form { DecisionForm }
 import ./facts { AnimalLink, Facts, StatusBadge }
 import ./layout { Shell }
 import ./marker_table { MarkerTable, Verdict }
@@ -12,6 +14,7 @@ import ./share_meter { ShareWorking }
 
 view CaseScreen(id: Text) at "/applications/{id}" in Shell {
   live file = await Server.case_files.get(id)
+  live next_id = await Server.desk.next_to_decide()
   live calf = @file.calf.particulars
   live sire = @file.evidence.sire
   live dam = @file.evidence.dam
@@ -23,6 +26,9 @@ view CaseScreen(id: Text) at "/applications/{id}" in Shell {
       <p>"{@file.breeder}'s application to enter this calf in the herd book"</p>
     </hgroup>
     <BreederButtons file={@file}/>
+    if not @file.may_decide and @next_id is some(next_id) {
+      <a class="button" href="/applications/{next_id}">"Next waiting application"</a>
+    }
   </header>
   <Outcome file={@file}/>
   <Facts animal={@calf}>
@@ -47,6 +53,7 @@ view CaseScreen(id: Text) at "/applications/{id}" in Shell {
       />
     </div>
     <div class="stack">
+      if @file.may_decide { <DecisionForm file={@file}/> }
       <div class="card stack">
         <h2>"Share of the breed"</h2>
         <ShareWorking sire={@sire.share} dam={@dam.share}/>
