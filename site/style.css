@@ -98,3 +98,9 @@ blockquote.typed small { display: block }
 .decision { border-top: 3px solid var(--primary) }
 .decision textarea { min-height: 5rem }
 .decision .row > button { flex: 1 }
+.kin.subject { --edge: var(--primary); background: color-mix(in srgb, var(--primary) 7%, var(--card)) }
+
+@media print {
+  .no-print { display: none }
+  .meter, .values > span { print-color-adjust: exact }
+}

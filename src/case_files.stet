@@ -6,6 +6,7 @@ import ./account
 import ./applications { Version }
 import ./book { Entry }
 import ./entries
+import ./pedigree { Ancestor }
 import ./state { State }
 
 pub data HistoryLine { step: Step, by: Text, at: Moment }
@@ -25,6 +26,7 @@ pub fn evidence(db: State, filed: Filed) -> Evidence {
 pub data CaseFile {
   evidence: Evidence,
   calf: Calf,
+  ancestors: List<Ancestor>,
   breeder: Text,
   status: Status,
   history: List<HistoryLine>,  // The oldest comes first.
@@ -41,6 +43,7 @@ export query get(user: User, db: State, id: Text) -> CaseFile {
   CaseFile {
     evidence: evidence(db, filed),
     calf: application.calf,
+    ancestors: pedigree.ancestors(db, application.calf.sire, application.calf.dam),
     breeder: account.name_of(db, filed.breeder_id),
     status: application.status(),
     history: (application.earlier + [application.latest]).map(event => HistoryLine {

@@ -9,6 +9,7 @@ import ./case_files
 import ./decisions
 import ./desk
 import ./founders
+import ./pedigree
 import ./people
 import ./reset
 import ./state { database }
@@ -29,6 +30,7 @@ pub fn add(edit router: backend.Router) {
   decisions.add_routes(edit router)
   desk.add_routes(edit router)
   founders.add_routes(edit router)
+  pedigree.add_routes(edit router)
   people.add_routes(edit router)
   reset.add_routes(edit router)
   backend.add_sign_out(edit router, database)

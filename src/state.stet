@@ -27,11 +27,14 @@ pub data Animal {
   entered_at: Moment,
 }
 
-pub data AnimalIndexes { tag: store.Index<Text> }
+pub data AnimalIndexes { tag: store.Index<Text>, parent: store.Index<Int> }
 
 pub AnimalIndexes is store.Indexes<Int, Animal> {
   fn add_keys(edit self, _number: Int, animal: Animal) {
     @tag.add_unique(cattle.tag_key(animal.particulars.tag))
+    admission = animal.admission else return
+    @parent.add(admission.sire)
+    @parent.add(admission.dam)
   }
 }
 

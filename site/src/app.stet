@@ -4,6 +4,7 @@ import calls { CallError }
 import site
 import ./layout { Doorway, Layout }
 import ./account_screen
+import ./animal_screen
 import ./apply_screens
 import ./book_screen
 import ./case_screen

@@ -1,11 +1,9 @@
 // The herd book, as a table that the server searches, sorts and pages.
-import locale
-import extra/data_table { DataTable, Query, column }
-import ../../share/cattle { Sex }
+import extra/data_table { DataTable, Query }
 import ../../src/account
 import ../../src/book
+import ./animal_table { AnimalCell, animal_columns }
 import ./layout { Shell }
-import ./share_meter { ShareMeter }
 
 view BookScreen(
   edit search: Text = "",
@@ -34,7 +32,7 @@ view BookScreen(
   live table = data_table.table(
     @found.rows,
     animal => "{animal.number}",
-    columns(),
+    animal_columns(),
     @query,
     default_sort: "-number",
     server_total: @found.total,
@@ -52,28 +50,5 @@ view BookScreen(
       <a class="button primary" href="/book/new-founder">"Enter a founder"</a>
     }
   </header>
-  <DataTable table={@table} label="Animals" empty="The book has no animals yet.">
-    view cell(animal, field) {
-      match field {
-        "number" => "{cattle.book_number(animal.number)}"
-        "sex" => "{animal.sex.label}"
-        "born" => "{locale.date(animal.born)}"
-        "share" => <ShareMeter share={animal.share}/>
-        else => "{@table.cell_text(animal, field)}"
-      }
-    }
-  </DataTable>
-}
-
-fn columns() -> List<data_table.Column> {
-  sexes = Sex.all.map(sex => data_table.FilterOption { value: sex.name, label: sex.label })
-  [
-    column("name", "Name"),
-    column("number", "Number"),
-    column("tag", "Ear tag"),
-    column("sex", "Sex", options: sexes),
-    column("born", "Born"),
-    column("estancia", "Estancia"),
-    column("share", "Share of the breed"),
-  ]
+  <DataTable table={@table} label="Animals" empty="The book has no animals yet." cell={AnimalCell}/>
 }

@@ -2,12 +2,14 @@
 import calls
 import locale
 import widgets/dialog
+import ../../share/breed
 import ../../share/cattle
 import ../../src/applications
 import ../../src/case_files { CaseFile, HistoryLine }
 import ../../src/desk
 import ./decision_form { DecisionForm }
 import ./facts { AnimalLink, Facts, StatusBadge }
+import ./family_tree { CalfCard, FamilyTree }
 import ./layout { Shell }
 import ./marker_table { MarkerTable, Verdict }
 import ./share_meter { ShareWorking }
@@ -61,6 +63,9 @@ view CaseScreen(id: Text) at "/applications/{id}" in Shell {
       <History lines={@file.history}/>
     </div>
   </div>
+  <FamilyTree ancestors={@file.ancestors}>
+    <CalfCard name={@calf.name} share={breed.average(@sire.share, @dam.share)}/>
+  </FamilyTree>
 }
 
 view BreederButtons(file: CaseFile) {
@@ -101,7 +106,11 @@ view Outcome(file: CaseFile) {
   match latest.step {
     :refused(reason) => <p class="alert danger outcome typed">"Refused by {latest.by}: {reason}"</p>
     :admitted(reason, number) => <p class="alert success outcome typed">
-      "Admitted as {cattle.book_number(number)} by {latest.by}: {reason}"
+      <span>
+        "Admitted as "
+        <a href="/book/{number}">{cattle.book_number(number)}</a>
+        " by {latest.by}: {reason}"
+      </span>
     </p>
     else => {}
   }

@@ -17,7 +17,9 @@ pub view Facts(animal: Particulars, children: view()) {
 }
 
 pub view AnimalLink(animal: Entry) {
-  "{animal.particulars.name} ({cattle.book_number(animal.number)})"
+  <a href="/book/{animal.number}">
+    "{animal.particulars.name} ({cattle.book_number(animal.number)})"
+  </a>
 }
 
 pub view StatusBadge(status: Status) { <span class="badge {status.tone}">{status.label}</span> }

@@ -24,6 +24,10 @@ pub view LargeShare(share: Share) {
 // A calf's share, and the sum that gives it.
 pub view ShareWorking(sire: Share, dam: Share) {
   <LargeShare share={breed.average(sire, dam)}/>
+  <Working sire={sire} dam={dam}/>
+}
+
+pub view Working(sire: Share, dam: Share) {
   <p class="working muted fraction">
     "The average of the sire's {sire.fraction()} and the dam's {dam.fraction()}."
   </p>

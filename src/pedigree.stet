@@ -1,0 +1,60 @@
+// An animal's page in the book, and the family tree that other screens draw too.
+import calls
+import server/backend { User }
+import ./access
+import ./account
+import ./book { Entry, Listed }
+import ./state { State }
+
+// Places are numbered as genealogists do it. The calf is 1, and the parents of whoever is at place
+// n are at 2n and 2n + 1, with the sire first.
+pub data Ancestor { key place: Int, animal: Listed, is_founder: Bool }
+
+// The tree goes back to the great-grandparents, who are at 8 to 15.
+const last_place = 15
+
+pub fn ancestors(db: State, sire: Int, dam: Int) -> List<Ancestor> {
+  line_of(db, sire, place: 2) + line_of(db, dam, place: 3)
+}
+
+fn line_of(db: State, number: Int, place: Int = 1) -> List<Ancestor> {
+  if place > last_place { return [] }
+  animal = db.animal(number)
+  var line: List<Ancestor> = [
+    Ancestor { place, animal: Listed(number, animal), is_founder: animal.admission is none },
+  ]
+  if animal.admission is some(admission) {
+    line += line_of(db, admission.sire, place: 2 * place)
+    line += line_of(db, admission.dam, place: 2 * place + 1)
+  }
+
+  line
+}
+
+pub data Parents { sire: Entry, dam: Entry }
+
+pub data AnimalPage {
+  entry: Entry,
+  parents: Parents?,
+  ancestors: List<Ancestor>,
+  calves: List<Listed>,
+  entered_by: Text,
+  entered_at: Moment,
+}
+
+export query page(user: User, db: State, number: Int) -> AnimalPage {
+  animal = access.animal(db, user, number)
+    else fail calls.not_found("No animal in the book has that number.")
+  calves = db.animals.all_with_key(it => it.parent, number).to_list()
+  AnimalPage {
+    entry: Entry(number, animal),
+    parents: animal.admission.map(it => Parents {
+      sire: book.entry(db, it.sire),
+      dam: book.entry(db, it.dam),
+    }),
+    ancestors: animal.admission.map(it => ancestors(db, it.sire, it.dam)) else [],
+    calves: calves.map(((calf_number, calf)) => Listed(calf_number, calf)),
+    entered_by: account.name_of(db, animal.entered_by),
+    entered_at: animal.entered_at,
+  }
+}
