@@ -1,4 +1,5 @@
 // The founding animals, which a registrar enters with no parents.
+import calls { Edit }
 import server/backend { Staff, Tx }
 import ../share/breed { Share, ShareText }
 import ../share/cattle { Particulars }
@@ -6,6 +7,13 @@ import ./entries
 import ./state { Animal, State }
 
 pub data Founder { particulars: Particulars, share: ShareText }
+
+fn Founder.new(animal: Animal) -> Founder {
+  Founder {
+    particulars: animal.particulars,
+    share: ShareText.of(animal.share.fraction()) else panic("a founder's share was typed"),
+  }
+}
 
 fn Founder.exact_share(self) -> Share { Share.parse(@share) else panic("ShareText always parses") }
 
@@ -21,4 +29,42 @@ export mutation enter(registrar: Staff, edit db: State, edit tx: Tx, founder: Fo
   })
 
   number
+}
+
+// A founder's facts are what its calves were checked against, so they're fixed by its first calf.
+export mutation correct(
+  _: Staff,
+  edit db: State,
+  edit tx: Tx,
+  number: Int,
+  change: Edit<Founder>,
+) -> Founder {
+  saved = founder_at(db, number)
+  founder = change.over(Founder(saved))
+  corrected = Animal { ..saved, particulars: founder.particulars, share: founder.exact_share() }
+  if db.has_calves(number) and not corrected.breeds_like(saved) {
+    fail calls.invalid(
+      "It has a calf in the book, so its sex, birth date, share and markers can't change."
+    )
+  }
+
+  entries.check(db, founder.particulars, tx.now, own_number: number)
+  db.animals.put(number, corrected)
+  Founder(corrected)
+}
+
+pub data SavedFounder { founder: Founder, has_calves: Bool }
+
+export query get(_: Staff, db: State, number: Int) -> SavedFounder {
+  SavedFounder { founder: Founder(founder_at(db, number)), has_calves: db.has_calves(number) }
+}
+
+fn founder_at(db: State, number: Int) -> Animal {
+  animal =
+    db.animals.get(number) else fail calls.not_found("No animal in the book has that number.")
+  if animal.admission is not none {
+    fail calls.forbidden("An admitted calf's record can't be changed.")
+  }
+
+  animal
 }

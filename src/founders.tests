@@ -1,8 +1,10 @@
 import test_tabs { css }
 import extra/data_table { Query }
-import server/scenarios { wait }
+import server/scenarios { TestClient, wait }
 import ./account { joined, signed_in }
-import ./herd { date, found_herd, founding_herd }
+import ./applications { case_file }
+import ./decisions { admit_calf, admitting }
+import ./herd { aurora, date, found_herd, founding_herd, lucero, pampero }
 import ./main { play }
 import ./typing { type_particulars }
 import ./book
@@ -64,5 +66,63 @@ test "a breeder can't enter a founder" with test_tabs {
     expect ana.open_tab("/book/new-founder").is_visible("Only a registrar can enter a founder.")
     expect ana.send(Server.founders.enter(founding_herd()[0])) fails e and e.kind is :forbidden
     expect ana.send(Server.book.list(Query {})).total == 0
+  })
+}
+
+fn correct_now(registrar: TestClient, number: Int, make_edit: fn(edit Founder)) {
+  was = registrar.send(Server.founders.get(number)).founder
+  var now = copy was
+  make_edit(edit now)
+  _ = registrar.send(Server.founders.correct(number, Edit.of(was, now)))
+}
+
+test "a founder's share can be corrected until its first calf, and its name at any time"
+    with test_tabs {
+  play(() => {
+    tab = found_herd().open_tab("/book/{aurora}")
+    tab.click("Correct")
+    tab.type("Share of the breed", "2/4")
+    tab.click("Save")
+    expect tab.texts(css(".large-share")) == ["1/2 50%"]
+
+    calf = admit_calf(joined("ana"), lucero())
+    tab.visit("/book/{aurora}/correct")
+    tab.type("Share of the breed", "1")
+    tab.click("Save")
+    expect tab.texts(css(".form-error"))
+      == ["It has a calf in the book, so its sex, birth date, share and markers can't change."]
+    tab.type("Share of the breed", "1/2")
+    tab.type("Name", "Alborada")
+    tab.click("Save")
+    tab.visit("/book/{calf}")
+    expect tab.is_visible("Alborada (HB 0002)") and tab.texts(css(".large-share")) == ["3/4 75%"]
+    expect not tab.is_visible("Correct")
+  })
+}
+
+test "a breeder can't correct a founder, and nobody can correct a calf" with test_tabs {
+  play(() => {
+    (registrar, ana) = (found_herd(), joined("ana"))
+    expect not ana.open_tab("/book/{pampero}").is_visible("Correct")
+    change = Edit.of(founding_herd()[0], Founder { ..founding_herd()[0], share: "0" })
+    expect ana.send(Server.founders.correct(pampero, change)) fails e and e.kind is :forbidden
+    calf = admit_calf(ana, lucero())
+    expect registrar.send(Server.founders.correct(calf, change)) fails e
+      and e.message == "An admitted calf's record can't be changed."
+  })
+}
+
+test "a waiting application is checked again when a parent is corrected" {
+  play(() => {
+    registrar = found_herd()
+    id = joined("ana").send(Server.applications.apply(lucero()))
+    admit_as_read = admitting(registrar, id)
+    correct_now(registrar, pampero, founder => { founder.share = "1/2" })
+    expect registrar.send(admit_as_read) fails e and e.code == "changed_elsewhere"
+
+    correct_now(registrar, pampero, founder => { founder.particulars.sex = :cow })
+    obstacle = "Pampero is a cow, so can't be the sire."
+    expect case_file(registrar, id).obstacle == obstacle
+    expect registrar.send(admitting(registrar, id)) fails e and e.message == obstacle
   })
 }

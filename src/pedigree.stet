@@ -38,6 +38,7 @@ pub data AnimalPage {
   parents: Parents?,
   ancestors: List<Ancestor>,
   calves: List<Listed>,
+  may_correct: Bool,
   entered_by: Text,
   entered_at: Moment,
 }
@@ -54,6 +55,7 @@ export query page(user: User, db: State, number: Int) -> AnimalPage {
     }),
     ancestors: animal.admission.map(it => ancestors(db, it.sire, it.dam)) else [],
     calves: calves.map(((calf_number, calf)) => Listed(calf_number, calf)),
+    may_correct: access.is_registrar(user) and animal.admission is none,
     entered_by: account.name_of(db, animal.entered_by),
     entered_at: animal.entered_at,
   }

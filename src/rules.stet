@@ -20,8 +20,16 @@ pub State is saved_state.Stored {
     kept_by_registrar = tx.keeps_rule("only a registrar writes in the book", by_registrar)
     proved require kept_by_registrar
 
-    book_lasts = animals.all_old_rows(before.animals, _ => false)
-    kept_book = tx.keeps_rule("what's in the book stays as it is", book_lasts)
+    book_lasts = animals.all_changes(before.animals, (number, was, now) => {
+      previous = was else return true
+      corrected = now else return false
+      previous.admission is none
+        and corrected.admission is none
+        and (corrected.breeds_like(previous) or not before.has_calves(number))
+    })
+
+    kept_book =
+      tx.keeps_rule("only a founder is corrected, and not in what its calves rest on", book_lasts)
     proved require kept_book
 
     history_grows = applications.all_changes(before.applications, (_, was, now) => {

@@ -27,6 +27,15 @@ pub data Animal {
   entered_at: Moment,
 }
 
+// Whether the two agree in all that a calf is checked against.
+pub fn Animal.breeds_like(self, other: Animal) -> Bool {
+  (mine, theirs) = (@particulars, other.particulars)
+  @share == other.share
+    and mine.profile == theirs.profile
+    and mine.sex == theirs.sex
+    and mine.born == theirs.born
+}
+
 pub data AnimalIndexes { tag: store.Index<Text>, parent: store.Index<Int> }
 
 pub AnimalIndexes is store.Indexes<Int, Animal> {
@@ -78,6 +87,10 @@ pub State is store.Tables
 // This is for a number that a saved row gives, such as a parent's.
 pub fn State.animal(self, number: Int) -> Animal {
   @animals.get(number) else panic("no animal ever leaves the book")
+}
+
+pub fn State.has_calves(self, number: Int) -> Bool {
+  @animals.count_by(it => it.parent, number) > 0
 }
 
 pub const database = saved_state.Database<State>.new()

@@ -2,7 +2,7 @@
 // would notice if a rule were weakened or removed. Ana and Beto are breeders, and Rita is a
 // registrar.
 import ../share/breed { share_of }
-import ./herd { aurora, date, founding_herd, lucero, paloma, pampero }
+import ./herd { aurora, date, founding_herd, lucero, mora, paloma, pampero }
 
 const noon = Moment.epoch() + 12h
 
@@ -102,12 +102,23 @@ fn after_admission() -> State {
   db
 }
 
-test "what's in the book stays as it is" {
-  rule = "what's in the book stays as it is"
-  expect broken_rule("rita", sample(), db => db.animals.remove(4)) == rule
-  expect broken_rule("rita", after_admission(), db => {
-    _ = db.animals.update(each(1, 5), animal => { animal.share = share_of("1/2") })
-  }) == rule
+test "only a founder is corrected, and not in what its calves rest on" {
+  rule = "only a founder is corrected, and not in what its calves rest on"
+  expect broken_rule("rita", sample(), db => db.animals.remove(mora)) == rule
+
+  (number, part) = (each(pampero, aurora, mora, 5), each("name", "share", "markers", "born", "sex"))
+  broken = broken_rule("rita", after_admission(), db => {
+    _ = db.animals.update(number, animal => match part {
+      "name" => animal.particulars.name = "Another"
+      "share" => animal.share = share_of("1/2")
+      "markers" => animal.particulars.profile = paloma().particulars.profile
+      "born" => animal.particulars.born = date("2010-01-01")
+      else => animal.particulars.sex = if animal.particulars.sex is :bull { :cow } else { :bull }
+    })
+  })
+
+  is_allowed = number == mora or (number != 5 and part == "name")
+  expect if is_allowed { broken is none } else { broken == rule }
 }
 
 test "an admitted application never changes" {

@@ -25,6 +25,9 @@ view AnimalScreen(number: Int) at "/book/{number}" in Shell {
       <p>"{how} by {@record.entered_by} on {locale.moment_date(@record.entered_at)}"</p>
     </hgroup>
     <div class="row no-print">
+      if @record.may_correct {
+        <a class="button" href="/book/{number}/correct">"Correct"</a>
+      }
       <button on.click={Window.print()}><Icon name={icons.printer}/>"Print"</button>
     </div>
   </header>

@@ -42,7 +42,9 @@ view AncestorCard(ancestor: Ancestor, ancestors: List<Ancestor>) {
     <strong>{@animal.name}</strong>
     <span class="row">
       <ShareMeter share={@animal.share}/>
-      if @times > 1 { <span class="badge" title="It appears {@times} times in this tree">"{@times} times"</span> }
+      if @times > 1 {
+        <span class="badge" title="It appears {@times} times in this tree">"{@times} times"</span>
+      }
     </span>
   </a>
 }

@@ -1,5 +1,6 @@
-// Where a registrar enters a founding animal.
+// Where a registrar enters a founding animal, or corrects one.
 import editing { Draft }
+import router
 import widgets/toasts
 import ../../share/cattle
 import ../../src/account
@@ -36,6 +37,34 @@ view NewFounder() at "/book/new-founder" in Shell {
     <footer>
       <button class="primary">"Enter in the book"</button>
       <a class="button" href="/book">"Back to the book"</a>
+    </footer>
+  </form>
+}
+
+view CorrectFounder(number: Int) at "/book/{number}/correct" in Shell {
+  live saved = await Server.founders.get(number)
+  var draft = Draft.of(@saved.founder)
+
+  <title>"Correct a founder"</title>
+  <h1>"Correct {@saved.founder.particulars.name}"</h1>
+  if @saved.has_calves {
+    <p class="alert warning long-form">
+      "It has a calf in the book, so its sex, birth date, share and markers can no longer change."
+    </p>
+  }
+  <form
+    class="long-form"
+    edits={edit @draft}
+    key={number}
+    on.submit={
+      await Server.founders.correct(number, form)
+      router.push("/book/{number}")
+    }
+  >
+    <FounderFields founder={edit @draft}/>
+    <footer>
+      <button class="primary">"Save"</button>
+      <button type="button" on.click={router.push("/book/{number}")}>"Cancel"</button>
     </footer>
   </form>
 }
