@@ -14,21 +14,24 @@ pub data Ancestor { key place: Int, animal: Listed, is_founder: Bool }
 const last_place = 15
 
 pub fn ancestors(db: State, sire: Int, dam: Int) -> List<Ancestor> {
-  line_of(db, sire, place: 2) + line_of(db, dam, place: 3)
-}
+  var numbers = Map<Int, Int>(), found = List<Ancestor>()
+  numbers[2] = sire
+  numbers[3] = dam
+  for place in 2..=last_place {
+    number = copy (numbers.get(place) else continue)
+    animal = db.animal(number)
+    found.push(Ancestor {
+      place,
+      animal: Listed(number, animal),
+      is_founder: animal.admission is none,
+    })
 
-fn line_of(db: State, number: Int, place: Int = 1) -> List<Ancestor> {
-  if place > last_place { return [] }
-  animal = db.animal(number)
-  var line: List<Ancestor> = [
-    Ancestor { place, animal: Listed(number, animal), is_founder: animal.admission is none },
-  ]
-  if animal.admission is some(admission) {
-    line += line_of(db, admission.sire, place: 2 * place)
-    line += line_of(db, admission.dam, place: 2 * place + 1)
+    admission = animal.admission else continue
+    numbers[2 * place] = admission.sire
+    numbers[2 * place + 1] = admission.dam
   }
 
-  line
+  found
 }
 
 pub data Parents { sire: Entry, dam: Entry }
