@@ -20,15 +20,16 @@ pub fn Share.parse(text: Str) -> Share? {
   Share { numerator, denominator }.in_lowest_terms()
 }
 
+// The rule from the brief, which is (a/b + c/d) / 2, multiplied out.
+pub spec fn Share.is_average_of(self, sire: Share, dam: Share) -> Bool {
+  (a, b) = (sire.numerator.value(), sire.denominator.value())
+  (c, d) = (dam.numerator.value(), dam.denominator.value())
+  @equals(a * d + c * b, 2 * b * d)
+}
+
 // A calf's share, given its parents'.
 pub fn average(sire: Share, dam: Share) -> Share {
-  spec a = sire.numerator.value()
-  spec b = sire.denominator.value()
-  spec c = dam.numerator.value()
-  spec d = dam.denominator.value()
-
-  // This is (a/b + c/d) / 2, multiplied out.
-  claim result.equals(a * d + c * b, 2 * b * d)
+  claim result.is_average_of(sire, dam)
 
   // The harm would be for a calf to pass as purebred when a parent isn't.
   claim result.is_whole() == (sire.is_whole() and dam.is_whole())

@@ -79,21 +79,51 @@ pub State is saved_state.Stored {
     kept_as_applied_for =
       tx.keeps_rule("an admitted calf is in the book as it was applied for", as_applied_for)
     proved require kept_as_applied_for
+
+    // Each rule looks only at the rows that changed. This shows that no change spoils another
+    // animal's record either, as correcting its parent might.
+    if not tx.skips_proof {
+      proved require if before.is_sound() { after.is_sound() }
+    }
   }
 
   // A new release also tests these on all the rows that it starts with.
   fn invariants(before: State, after: State, edit checks: saved_state.Checks) {
-    is_sound = after.animals.all_changes(before.animals, (_, _, now) => {
+    calves_fit = after.animals.all_changes(before.animals, (_, _, now) => {
       after.fits_parents(now else return true)
     })
 
-    kept_sound = checks.keeps_rule("a calf's markers, share and birth fit its parents", is_sound)
-    proved require kept_sound
+    kept_fit = checks.keeps_rule("a calf's markers, share and birth fit its parents", calves_fit)
+    proved require kept_fit
   }
 }
 
+spec fn State.is_sound(self) -> Bool {
+  every number: Int {
+    if @animals.row(number) is some(animal) { @is_true_to_parents(animal) }
+  }
+}
+
+spec fn State.is_true_to_parents(self, calf: Animal) -> Bool {
+  admission = calf.admission else return true
+  @animals.row(admission.sire) is some(sire)
+    and @animals.row(admission.dam) is some(dam)
+    and parentage.passes(
+      calf.particulars.profile, sire.particulars.profile, dam.particulars.profile,
+    )
+    and calf.share.is_average_of(sire.share, dam.share)
+    and sire.particulars.sex is :bull
+    and dam.particulars.sex is :cow
+    and sire.particulars.born < calf.particulars.born
+    and dam.particulars.born < calf.particulars.born
+}
+
+pub proof fn an_empty_book_is_sound() { claim State {}.is_sound() }
+
 // A founder has no parents to fit.
 fn State.fits_parents(self, calf: Animal) -> Bool {
+  claim if result { @is_true_to_parents(calf) }
+
   admission = calf.admission else return true
   sire = @animals.get(admission.sire) else return false
   dam = @animals.get(admission.dam) else return false
