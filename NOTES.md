@@ -34,3 +34,17 @@
 - Every decision has a reason.
 - A registrar never decides on an application that has changed since they read it.
 - An application's history says who did what and when, and is only ever added to.
+
+## Other rules that a user would notice
+- Ear tags are compared without their spaces, hyphens or case.
+- A marker's value is a whole number from 1 to 999.
+- A founder's share is any fraction from 0 to 1. A percentage is cut at three decimals and never rounded up, so only a purebred shows 100%.
+- A birth can't be before 1900, or later than today in Argentina.
+- Animals are numbered in the order that they enter the book.
+- A founder's name, ear tag, estancia and lab report can always be corrected.
+- An application whose markers don't fit can be sent, but can't be admitted. It lists up to six animals that would fit in one parent's place.
+- A waiting application is checked against the book as it is now, so correcting a founder can change its result.
+- A breeder can have only one waiting or refused application for an ear tag. Two breeders can each have one, and the first to be admitted takes the tag.
+- Changing an application puts it at the back of the queue. One that was withdrawn can be sent back in the same way.
+- An application is flagged, but can still be admitted, if a parent was under 18 months old, or if the dam has a calf in the book with the same markers or born within 9 months. Births a day apart count as twins.
+- The family tree goes back to the great-grandparents, and each ancestor links to its own.

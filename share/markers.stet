@@ -38,3 +38,11 @@ pub fn Profile.at(self, marker: Marker) -> Pair {
     :tgla227 => @tgla227
   }
 }
+
+// Unlike `==`, this ignores the order within each pair.
+pub fn Profile.is_same_as(self, other: Profile) -> Bool {
+  Marker.all.all(marker => {
+    (mine, theirs) = (@at(marker), other.at(marker))
+    mine == theirs or mine == Pair { first: theirs.second, second: theirs.first }
+  })
+}

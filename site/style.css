@@ -104,3 +104,4 @@ blockquote.typed small { display: block }
   .no-print { display: none }
   .meter, .values > span { print-color-adjust: exact }
 }
+.hints ul { margin: .25rem 0 0; padding-inline-start: 1.25rem; list-style: disc }

@@ -6,20 +6,23 @@ import ./account
 import ./applications { Version }
 import ./book { Entry }
 import ./entries
+import ./hints
 import ./pedigree { Ancestor }
 import ./state { State }
 
 pub data HistoryLine { step: Step, by: Text, at: Moment }
 
 // What a decision rests on. A registrar's page sends it back, to show that it wasn't out of date.
-pub data Evidence { version: Version, sire: Entry, dam: Entry }
+pub data Evidence { version: Version, sire: Entry, dam: Entry, cautions: List<Text> }
 
 pub fn evidence(db: State, filed: Filed) -> Evidence {
   calf = filed.application.calf
+  is_admitted = filed.application.status() is :admitted
   Evidence {
     version: Version { id: filed.id, revision: filed.application.revision() },
     sire: book.entry(db, calf.sire),
     dam: book.entry(db, calf.dam),
+    cautions: if is_admitted { [] } else { hints.cautions(db, calf) },
   }
 }
 
@@ -27,6 +30,7 @@ pub data CaseFile {
   evidence: Evidence,
   calf: Calf,
   ancestors: List<Ancestor>,
+  alternative_parents: List<Entry>,
   breeder: Text,
   status: Status,
   history: List<HistoryLine>,  // The oldest comes first.
@@ -44,6 +48,7 @@ export query get(user: User, db: State, id: Text) -> CaseFile {
     evidence: evidence(db, filed),
     calf: application.calf,
     ancestors: pedigree.ancestors(db, application.calf.sire, application.calf.dam),
+    alternative_parents: hints.alternative_parents(db, application.calf),
     breeder: account.name_of(db, filed.breeder_id),
     status: application.status(),
     history: (application.earlier + [application.latest]).map(event => HistoryLine {

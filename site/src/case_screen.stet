@@ -10,6 +10,7 @@ import ../../src/desk
 import ./decision_form { DecisionForm }
 import ./facts { AnimalLink, Facts, StatusBadge }
 import ./family_tree { CalfCard, FamilyTree }
+import ./hint_lists { Alternatives, Cautions }
 import ./layout { Shell }
 import ./marker_table { MarkerTable, Verdict }
 import ./share_meter { ShareWorking }
@@ -48,6 +49,8 @@ view CaseScreen(id: Text) at "/applications/{id}" in Shell {
         sire={@sire.particulars.profile}
         dam={@dam.particulars.profile}
       />
+      <Alternatives animals={@file.alternative_parents}/>
+      <Cautions cautions={@file.evidence.cautions}/>
       <MarkerTable
         calf={@calf.profile}
         sire={@sire.particulars.profile}

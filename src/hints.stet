@@ -1,0 +1,72 @@
+// What the book suggests about an application. None of it keeps a calf out.
+import time
+import ../share/applying { Calf }
+import ../share/cattle { Particulars }
+import ../share/parentage
+import ./book { Entry }
+import ./state { State }
+
+const months_of_gestation = 9
+const youngest_parent_in_months = 18
+
+// Gives what's unusual enough for a registrar to ask about.
+pub fn cautions(db: State, calf: Calf) -> List<Text> {
+  (young, dam) = (calf.particulars, db.animal(calf.dam).particulars)
+  var found = List<Text>()
+  for parent in [db.animal(calf.sire).particulars, copy dam] {
+    if is_within(youngest_parent_in_months, parent.born, young.born) {
+      found.push("{parent.name} was under {youngest_parent_in_months} months old at this birth.")
+    }
+  }
+
+  for row in db.animals.all_with_key(it => it.parent, calf.dam) {
+    sibling = row.value().particulars
+    name = "{sibling.name} ({cattle.book_number(row.key())})"
+    if sibling.profile.is_same_as(young.profile) {
+      found.push("{name} has the same markers, so this may be the same animal.")
+    }
+
+    if are_too_close(sibling.born, young.born) {
+      found.push("{dam.name} had {name} within {months_of_gestation} months of this birth.")
+    }
+  }
+
+  found
+}
+
+// Twins may be born on either side of midnight.
+fn are_too_close(a: time.Date, b: time.Date) -> Bool {
+  (earlier, later) = if a < b { (a, b) } else { (b, a) }
+  later.day_number() - earlier.day_number() > 1 and is_within(months_of_gestation, earlier, later)
+}
+
+fn is_within(months: Int, earlier: time.Date, later: time.Date) -> Bool {
+  limit = earlier.plus_months(months) else return true
+  later < limit
+}
+
+const max_alternatives = 6
+
+// Where several bulls run with one herd, the wrong one is often named. So if the check fails, this
+// gives animals that would pass it in the place of one claimed parent, with the newest first.
+pub fn alternative_parents(db: State, calf: Calf) -> List<Entry> {
+  young = calf.particulars
+  (sire, dam) = (db.animal(calf.sire).particulars, db.animal(calf.dam).particulars)
+  if parentage.passes(young.profile, sire.profile, dam.profile) { return [] }
+
+  var found = List<Entry>()
+  for row in db.animals.all().reversed() {
+    animal = row.value()
+    if would_fit(animal.particulars, young, sire, dam) { found.push(Entry(row.key(), animal)) }
+    if found.size == max_alternatives { break }
+  }
+
+  found
+}
+
+fn would_fit(other: Particulars, calf: Particulars, sire: Particulars, dam: Particulars) -> Bool {
+  other.born < calf.born and match other.sex {
+    :bull => parentage.passes(calf.profile, other.profile, dam.profile)
+    :cow => parentage.passes(calf.profile, sire.profile, other.profile)
+  }
+}

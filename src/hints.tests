@@ -1,0 +1,64 @@
+import test_tabs { css }
+import server/scenarios
+import ./account { joined, signed_in }
+import ./applications { case_file }
+import ./decisions { admit_calf, admitting }
+import ./herd { aurora, cacique, date, lucero, mora, pair, paloma }
+import ./main { play_with_herd }
+
+with scenarios, test_tabs
+
+test "a failed check names the bull or the cow that would fit" {
+  play_with_herd(() => {
+    ana = joined("ana")
+    (calf, expected) = each(
+      (paloma(), "Cacique (HB 0003) as the sire"),
+      (Calf { ..lucero(), dam: mora }, "Aurora (HB 0002) as the dam"),
+      (Calf { ..lucero(), sire: cacique, dam: mora }, ""),
+      (Calf { ..lucero(), dam: aurora }, ""),
+    )
+    tab = ana.open_tab("/applications/{ana.send(Server.applications.apply(calf))}")
+    expect tab.texts(css(".alternatives li")).join(", ") == expected
+  })
+}
+
+test "a young parent, or a dam's calves that are too close, are pointed out" {
+  play_with_herd(() => {
+    ana = joined("ana")
+    _ = admit_calf(ana, lucero())  // He was born on 2021-09-10, and Aurora on 2019-08-15.
+    too_close = "Aurora had Lucero (HB 0005) within 9 months of this birth."
+    (born, expected) = each(
+      ("2021-09-11", ""),
+      ("2021-09-12", too_close),
+      ("2022-06-09", too_close),
+      ("2022-06-10", ""),
+      ("2021-02-15", too_close),
+      ("2020-12-10", "Aurora was under 18 months old at this birth."),
+    )
+    var calf = lucero()
+    calf.particulars.tag = "LM 205"
+    calf.particulars.born = date(born)
+    calf.particulars.profile.eth10 = pair("219/221")
+    tab = ana.open_tab("/applications/{ana.send(Server.applications.apply(calf))}")
+    expect tab.texts(css(".cautions li")).join(" ") == expected
+  })
+}
+
+test "the same calf under a new ear tag is pointed out, but not on its own application" {
+  play_with_herd(() => {
+    ana = joined("ana")
+    first = ana.send(Server.applications.apply(lucero()))
+    var again = lucero()
+    again.particulars.tag = "LM 999"
+    again.particulars.profile.bm1824 = pair("188/180")
+    second = ana.send(Server.applications.apply(again))
+    registrar = signed_in("admin")
+    admit_second = admitting(registrar, second)
+    _ = registrar.send(admitting(registrar, first))
+
+    expect case_file(ana, first).evidence.cautions.is_empty()
+    expect case_file(ana, second).evidence.cautions
+      == ["Lucero (HB 0005) has the same markers, so this may be the same animal."]
+    expect registrar.send(admit_second) fails e and e.code == "changed_elsewhere"
+  })
+}
