@@ -4,8 +4,10 @@ import server/backend { Tx, User }
 import server/private_rows { Private }
 import ../share/applying { Reason, Step }
 import ../share/breed
+import ../share/cattle
 import ./access { Filed }
 import ./case_files { Evidence }
+import ./decision_mail
 import ./entries
 import ./state { Admission, Animal, Event, State }
 
@@ -31,6 +33,7 @@ export mutation admit(
   })
 
   record(edit db, tx, filed, :admitted(reason, number))
+  decision_mail.queue(edit tx, filed, "admitted as {cattle.book_number(number)}", reason)
   number
 }
 
@@ -43,6 +46,7 @@ export mutation refuse(
 ) {
   filed = waiting_as_seen(db, user, seen)
   record(edit db, tx, filed, :refused(reason))
+  decision_mail.queue(edit tx, filed, "refused", reason)
 }
 
 fn waiting_as_seen(db: State, user: User, seen: Seen<Evidence>) -> Filed {

@@ -1,0 +1,47 @@
+import server/scenarios { Checkpoint, checkpoint, kill, last_as_reply, start, wait }
+import ./account { joined, signed_in }
+import ./applications
+import ./decisions { admit_calf, refusing }
+import ./herd { lucero, paloma }
+import ./main { play_with_herd }
+import ./people { invited }
+
+with scenarios
+
+fn mail_to(name: Str, since: Checkpoint) -> List<Text> {
+  wait(2m)
+  calls = since.outgoing_calls("MAIL {name}@example.com")
+  if calls.is_empty() { return [] }
+  last_as_reply(calls).body.lines().filter(line => not line.is_blank()).map(line => Text(line))
+}
+
+test "a breeder is mailed each decision with its reason, even across a restart" {
+  play_with_herd(() => {
+    (registrar, ana, _) = (signed_in("admin"), joined("ana"), joined("beto"))
+    since = checkpoint()
+    id = ana.send(Server.applications.apply(paloma()))
+    registrar.send(refusing(registrar, id))
+    kill()
+    start([])
+    expect mail_to("ana", since) == [
+      "Your application for ear tag SR 77 was refused. The registrar's reason:",
+      "The sire is ruled out.",
+      "https://app.example/applications/{id}",
+    ]
+
+    _ = admit_calf(ana, lucero())
+    expect mail_to("ana", since)[0].contains("LM 204 was admitted as HB 0005.")
+    expect mail_to("beto", since).is_empty()
+  })
+}
+
+test "a breeder whose account is disabled isn't mailed" {
+  play_with_herd(() => {
+    (registrar, (ana, ana_id)) = (signed_in("admin"), invited("ana"))
+    id = ana.send(Server.applications.apply(paloma()))
+    registrar.send(Server.people.set_disabled(ana_id, true))
+    since = checkpoint()
+    registrar.send(refusing(registrar, id))
+    expect mail_to("ana", since).is_empty()
+  })
+}
