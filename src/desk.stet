@@ -26,7 +26,7 @@ pub data Row {
 pub Row is fields.Fields
 
 pub data TrayCount { tray: Tray, count: Int }
-pub data Desk { tray: Tray, counts: List<TrayCount>, page: ServerPage<Row> }
+pub data Desk { tray: Tray, counts: List<TrayCount>, page: ServerPage<Row>, is_book_empty: Bool }
 
 // Until they choose a tray, a registrar sees what's waiting, and a breeder sees everything.
 export query list(user: User, db: State, chosen: Tray?, query: Query) -> Desk {
@@ -44,7 +44,7 @@ export query list(user: User, db: State, chosen: Tray?, query: Query) -> Desk {
     count: access.count_in(db, user, each_tray),
   })
 
-  Desk { tray, counts, page: query.page_of(rows) }
+  Desk { tray, counts, page: query.page_of(rows), is_book_empty: db.animals.size() == 0 }
 }
 
 fn Row.new(db: State, filed: Filed) -> Row {

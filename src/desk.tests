@@ -5,7 +5,7 @@ import ./account { joined, signed_in }
 import ./applications { change_to }
 import ./decisions { admit_calf, refusing }
 import ./herd { lucero, paloma }
-import ./main { play_with_herd }
+import ./main { play, play_with_herd }
 
 with scenarios, test_tabs
 
@@ -49,5 +49,16 @@ test "a registrar starts with what's waiting, the longest first" {
     tab.type("Search", "beto")
     wait(1s)
     expect tab.texts(css(".row-link")) == ["Paloma"]
+  })
+}
+
+test "an empty book tells each person what comes first" {
+  play(() => {
+    expect joined("ana")
+      .open_tab("/", browser: "ana's")
+      .is_visible("You can apply for a calf once the registrar has entered its parents.")
+    tab = signed_in("admin").open_tab("/")
+    tab.click("Enter a founder")
+    expect tab.address() == "/book/new-founder"
   })
 }

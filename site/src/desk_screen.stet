@@ -1,4 +1,5 @@
 // The first screen, which lists a breeder's own applications, or everyone's for a registrar.
+import icons { Icon }
 import locale
 import extra/data_table { Query, column }
 import widgets/tabs
@@ -38,6 +39,11 @@ view DeskScreen(
   )
 
   <title>"Applications"</title>
+  if @found.is_book_empty {
+    <EmptyBook is_registrar={@me.is_registrar}/>
+    return
+  }
+
   <header>
     <hgroup>
       if @me.is_registrar {
@@ -74,6 +80,21 @@ view DeskScreen(
     />
     <data_table.Footer table={@table}/>
   </tabs.Panel>
+}
+
+view EmptyBook(is_registrar: Bool) {
+  <div class="empty">
+    <Icon name={icons.book_open}/>
+    <h1>"The book has no founders yet"</h1>
+    if is_registrar {
+      <p>
+        "Every calf's parents have to be in the book, so it begins with the animals that you enter."
+      </p>
+      <a class="button primary" href="/book/new-founder">"Enter a founder"</a>
+    } else {
+      <p>"You can apply for a calf once the registrar has entered its parents."</p>
+    }
+  </div>
 }
 
 fn columns(is_registrar: Bool) -> List<data_table.Column> {
