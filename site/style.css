@@ -17,21 +17,22 @@ h2 { font-family: var(--font-heading); font-size: 1.3rem }
 .brand { font-family: var(--font-heading); font-size: 1.15rem }
 .me { display: flex; align-items: center; gap: .5rem; color: inherit; text-decoration: none; line-height: 1.15 }
 .me small { display: block; color: var(--muted-foreground); text-transform: capitalize }
+.alert { max-width: none }
 .short-form { max-width: 30rem }
 
 /* Signing in */
 .doorway { display: grid; min-height: 100dvh; grid-template-rows: auto 1fr }
 .doorway > aside {
-  display: grid; gap: 1rem; align-content: center; padding: 2rem 1.5rem 3rem; color: #fff6ea; font-size: 1.1rem;
-  background: linear-gradient(#4a1a12, #8c3420 62%, #d9893d 86%, #3d3a1c 86.2%, #23240f);
+  display: grid; gap: 1rem; align-content: center; padding: 2rem 1.5rem 35vw; color: #fff6ea; font-size: 1.1rem;
+  background: url(./pampas.svg) bottom / 100% auto no-repeat, linear-gradient(#4a1a12, #8c3420 58%, #e0913f 92%);
 }
-.doorway > aside p { max-width: 26rem }
+.doorway > aside p { max-width: 26rem; margin: 0 }
 .doorway > main { width: 100%; max-width: 27rem; margin: 0 auto auto; padding: 1.5rem }
 .wordmark { display: flex; align-items: center; gap: .6rem; font: 600 2.5rem var(--font-heading) }
 .wordmark svg { width: 2.4rem; height: 2.4rem }
 @media (min-width: 52rem) {
   .doorway { grid-template: 1fr / 1fr 1fr }
-  .doorway > aside { padding: 4rem 4rem 12rem }
+  .doorway > aside { padding: 4rem 4rem 20vw }
   .doorway > main { margin: auto }
 }
 .sign-in { width: 100%; max-width: 24rem; margin-inline: auto }
@@ -67,24 +68,38 @@ h1 .badge { margin-inline-start: .75rem; vertical-align: middle; font-family: va
 .facts { display: flex; flex-wrap: wrap; gap: .75rem 2.25rem }
 .facts dt { color: var(--muted-foreground); font-size: .85rem; font-weight: 400 }
 .facts dd { margin: 0; font-weight: 500; overflow-wrap: anywhere }
+.facts .note { flex-basis: 100% }
+.facts .note dd { font-weight: 400 }
+main > .facts { margin-block: 1.25rem 1.5rem }
 .typed { white-space: pre-line; overflow-wrap: anywhere }
-blockquote.typed small { display: block }
-.with-sidebar { display: grid; gap: 1rem; grid-template-columns: minmax(0, 1fr); align-items: start }
+.with-sidebar { display: grid; gap: 1rem; grid-template-columns: minmax(0, 1fr) }
+.with-sidebar > * { align-content: start }
 @media (min-width: 62rem) { .with-sidebar { grid-template-columns: minmax(0, 1fr) 22rem } }
 .history { list-style: none; margin: 0; padding: 0; display: grid; gap: .75rem }
 .history li { margin: 0; border-inline-start: 2px solid var(--border); padding-inline-start: .75rem }
+.history p { margin: 0 }
 .history li:last-child { border-color: var(--primary) }
+.hints ul { margin: .25rem 0 0; padding-inline-start: 1.25rem; list-style: disc }
+
+/* A registrar's decision. The app's own red would read as a refusal, so Admit is green. */
+.decision { border-top: 3px solid var(--primary) }
+.decision p { margin: 0 }
+.decision textarea { min-height: 5rem; margin-bottom: .35rem }
+.decision .row > button { flex: 1 }
+.decision button[value=admit] { background: #2f6b3a; color: white }
 
 /* Markers. What comes from the sire is always blue, and what comes from the dam is gold. */
 .values { white-space: nowrap; font-variant-numeric: tabular-nums }
 .values > span { display: inline-block; min-width: 2.6em; padding: .1em .35em; border-radius: .35em; text-align: center; background: var(--muted) }
 .values > .from-sire { background: var(--sire-tint); color: var(--sire); font-weight: 600 }
 .values > .from-dam { background: var(--dam-tint); color: var(--dam); font-weight: 600 }
-.finding { display: inline-flex; align-items: center; gap: .35rem; font-size: .9rem }
+.finding { display: inline-flex; vertical-align: middle; align-items: center; gap: .35rem; font-size: .9rem }
+.verdict { font-weight: 600 }
 .finding svg { flex: none }
 
 /* Lists */
 .count { color: var(--muted-foreground); font-variant-numeric: tabular-nums; font-weight: 400 }
+@media (min-width: 44rem) { [role=tabpanel] input[type=search] { max-width: 22rem } }
 .row-link { font-weight: 600 }
 
 /* An animal's card has its sex's color, in a form and in the family tree. */
@@ -92,16 +107,13 @@ blockquote.typed small { display: block }
 .kin.bull { --edge: var(--sire) }
 .kin.cow { --edge: light-dark(#c8921a, #f0d089) }
 .kin small, .candidate small { display: block; color: var(--muted-foreground) }
+.candidate { padding-block: .3rem }
 .parent-picker { display: grid; gap: .35rem; align-content: start }
 .parent-picker .role { font-weight: 500 }
 .chosen { display: flex; flex-wrap: wrap; justify-content: space-between; align-items: center; gap: .5rem }
-.decision { border-top: 3px solid var(--primary) }
-.decision textarea { min-height: 5rem }
-.decision .row > button { flex: 1 }
 .kin.subject { --edge: var(--primary); background: color-mix(in srgb, var(--primary) 7%, var(--card)) }
 
 @media print {
   .no-print { display: none }
   .meter, .values > span { print-color-adjust: exact }
 }
-.hints ul { margin: .25rem 0 0; padding-inline-start: 1.25rem; list-style: disc }

@@ -20,7 +20,7 @@ view AnimalScreen(number: Int) at "/book/{number}" in Shell {
   <title>"{@animal.name}, {cattle.book_number(number)}"</title>
   <header>
     <hgroup>
-      <h1>{@animal.name} <span class="badge primary">{cattle.book_number(number)}</span></h1>
+      <h1>{@animal.name} <span class="badge">{cattle.book_number(number)}</span></h1>
       how = if @record.parents is none { "Entered as a founder" } else { "Admitted" }
       <p>"{how} by {@record.entered_by} on {locale.moment_date(@record.entered_at)}"</p>
     </hgroup>

@@ -37,38 +37,39 @@ view CaseScreen(id: Text) at "/applications/{id}" in Shell {
   <Facts animal={@calf}>
     <div><dt>"Sire"</dt><dd><AnimalLink animal={@sire}/></dd></div>
     <div><dt>"Dam"</dt><dd><AnimalLink animal={@dam}/></dd></div>
+    if not @file.calf.note.is_blank() {
+      <div class="note"><dt>"The breeder's note"</dt><dd class="typed">{@file.calf.note}</dd></div>
+    }
   </Facts>
-  if not @file.calf.note.is_blank() {
-    <blockquote class="typed"><small>"The breeder's note"</small> {@file.calf.note}</blockquote>
-  }
   <div class="with-sidebar">
-    <div class="card stack">
-      <h2>"Parentage"</h2>
-      <Verdict
-        calf={@calf.profile}
-        sire={@sire.particulars.profile}
-        dam={@dam.particulars.profile}
-      />
-      <Alternatives animals={@file.alternative_parents}/>
-      <Cautions cautions={@file.evidence.cautions}/>
-      <MarkerTable
-        calf={@calf.profile}
-        sire={@sire.particulars.profile}
-        dam={@dam.particulars.profile}
-      />
-    </div>
+    <Parentage file={@file}/>
     <div class="stack">
       if @file.may_decide { <DecisionForm file={@file}/> }
       <div class="card stack">
         <h2>"Share of the breed"</h2>
         <ShareWorking sire={@sire.share} dam={@dam.share}/>
       </div>
-      <History lines={@file.history}/>
+      if not @file.may_decide { <History lines={@file.history}/> }
     </div>
   </div>
   <FamilyTree ancestors={@file.ancestors}>
     <CalfCard name={@calf.name} share={breed.average(@sire.share, @dam.share)}/>
   </FamilyTree>
+  if @file.may_decide { <History lines={@file.history}/> }
+}
+
+view Parentage(file: CaseFile) {
+  live calf = file.calf.particulars.profile
+  live sire = file.evidence.sire.particulars.profile
+  live dam = file.evidence.dam.particulars.profile
+
+  <div class="card stack">
+    <h2>"Parentage"</h2>
+    <Verdict calf={@calf} sire={@sire} dam={@dam}/>
+    <Alternatives animals={file.alternative_parents}/>
+    <Cautions cautions={file.evidence.cautions}/>
+    <MarkerTable calf={@calf} sire={@sire} dam={@dam}/>
+  </div>
 }
 
 view BreederButtons(file: CaseFile) {

@@ -44,7 +44,7 @@ pub view ParentPicker(sex: Sex, edit number: Draft<Int>, chosen: Entry?) {
         placeholder="Name, ear tag or number"
         form-part={edit @number}
         autofocus={@was_changed}
-        mode={:auto_highlight}
+        mode={if @matches.is_stale { :suggest } else { :auto_highlight }}
         no_options="No {sex.name} in the book matches."
         text={@typed}
         options={@matches.value else []}
