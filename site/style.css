@@ -115,5 +115,8 @@ main > .facts { margin-block: 1.25rem 1.5rem }
 
 @media print {
   .no-print { display: none }
+  /* This gives the family tree as much room across a sheet as it has on a wide screen. */
+  .shell > main { zoom: .62 }
+  .with-sidebar { grid-template-columns: minmax(0, 1fr) 22rem }
   .meter, .values > span { print-color-adjust: exact }
 }
