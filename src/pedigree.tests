@@ -1,12 +1,13 @@
 import test_tabs { css }
-import server/scenarios { TestClient }
+import server/scenarios { TestClient, kill, start }
 import ../share/applying { Calf }
 import ../share/cattle { Sex }
 import ../share/markers { Marker }
-import ./account { joined }
-import ./decisions { admit_calf }
-import ./herd { animal, cacique, lucero, mora, paloma }
-import ./main { play_with_herd }
+import ./account { joined, signed_in }
+import ./decisions { admit_calf, admitting }
+import ./founders { Founder }
+import ./herd { animal, aurora, cacique, date, founding_herd, lucero, mora, paloma, pampero }
+import ./main { play, play_with_herd }
 import ./applications
 
 with scenarios, test_tabs
@@ -71,5 +72,29 @@ test "a founder's page has its markers and its calves, and no tree" {
     expect tab.texts(css(".row-link")) == ["Paloma"]
     tab.visit("/book/9")
     expect tab.is_visible("No animal in the book has that number.")
+  })
+}
+
+test "after seventy generations a share is still exact, on the disk and on the page" {
+  set_time_limit(2m)
+  play(() => {
+    (registrar, ana) = (signed_in("admin"), joined("ana"))
+    for i, share in ["1", "0"] {
+      var founder = Founder { ..founding_herd()[i], share }
+      founder.particulars.born = date("1900-01-01")
+      _ = registrar.send(Server.founders.enter(founder))
+    }
+
+    var dam = aurora
+    for generation in 1..=70 {
+      var calf = calf_of(ana, "G{generation}", :cow, pampero, dam)
+      calf.particulars.born = date("{1900 + generation}-06-01")
+      dam = registrar.send(admitting(registrar, ana.send(Server.applications.apply(calf))))
+    }
+
+    kill()
+    start([])
+    expect ana.open_tab("/book/{dam}").texts(css(".large-share"))
+      == ["1180591620717411303423/1180591620717411303424 99.999…%"]
   })
 }
