@@ -36,7 +36,7 @@ test "a registrar starts with what's waiting, the longest first" {
   play_with_herd(() => {
     (registrar, ana, beto) = (signed_in("admin"), joined("ana"), joined("beto"))
     first = ana.send(Server.applications.apply(lucero()))
-    _ = beto.send(Server.applications.apply(paloma()))
+    second = beto.send(Server.applications.apply(paloma()))
     registrar.send(refusing(registrar, ana.send(Server.applications.apply(paloma()))))
     tab = registrar.open_tab("/")
     expect tab.texts(css("[role=tab]"))
@@ -46,6 +46,7 @@ test "a registrar starts with what's waiting, the longest first" {
     change_to(ana, first, Calf { ..lucero(), note: "One more thing." })
     wait(2s)
     expect tab.texts(css(".row-link")) == ["Paloma", "Lucero"]
+    expect registrar.send(Server.desk.next_to_decide()) == second
     tab.type("Search", "beto")
     wait(1s)
     expect tab.texts(css(".row-link")) == ["Paloma"]

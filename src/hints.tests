@@ -62,3 +62,15 @@ test "the same calf under a new ear tag is pointed out, but not on its own appli
     expect registrar.send(admit_second) fails e and e.code == "changed_elsewhere"
   })
 }
+
+test "a younger brother isn't suggested as the sire, though his markers would fit" {
+  play_with_herd(() => {
+    ana = joined("ana")
+    _ = admit_calf(ana, lucero())
+    var elder = Calf { ..lucero(), sire: cacique }
+    elder.particulars.tag = "LM 150"
+    elder.particulars.born = date("2021-09-09")
+    file = case_file(ana, ana.send(Server.applications.apply(elder)))
+    expect file.alternative_parents.map(animal => animal.particulars.name) == ["Pampero"]
+  })
+}

@@ -47,6 +47,9 @@ test "the tree has each ancestor in its place, with its share" {
     ]
     expect tab.texts(css(".tree .badge")) == ["2 times", "2 times"]
     expect tab.texts(css(".large-share")) == ["49/64 76.562…%"]
+    expect tab.is_visible("The average of the sire's 7/8 and the dam's 21/32.")
+    expect tab.attribute(css(".card > .meter > span"), "style")?.contains("width: 76%") == true
+    expect tab.texts(css(".markers .values"))[..3] == ["178 180", "178 180", "180 178"]
   })
 }
 
@@ -55,7 +58,9 @@ test "an application's tree stops at the great-grandparents" {
     ana = joined("ana")
     breed_three_generations(ana)
     id = ana.send(Server.applications.apply(calf_of(ana, "Nube", :cow, 8, mora)))
-    expect ana.open_tab("/applications/{id}").texts(css(".tree strong"))
+    tab = ana.open_tab("/applications/{id}")
+    expect tab.texts(css(".subject .fraction")) == ["49/128"]
+    expect tab.texts(css(".tree strong"))
       == ["Nube", "Trueno", "Cacique", "Estrella", "Lucero", "Paloma", "Mora"]
   })
 }
