@@ -32,6 +32,13 @@ pub table Step.status(self) -> Status {
   :admitted(_, _)      => :admitted
 }
 
+// The screens, the trays and the refusals all go by that table.
+claim every step: Step {
+  (step.status() is :admitted) == (step is :admitted(_, _))
+    and (step.status() is :refused) == (step is :refused(_))
+    and (step.status() is :withdrawn) == (step is :withdrawn)
+}
+
 // The ways to list applications. Those that have waited longest are decided first.
 pub table Tray | label: Str  | status: Status? | usual_order: Str {
   everything   | "All"       | none            | "-updated"

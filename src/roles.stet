@@ -11,6 +11,9 @@ pub table Role.rank(self) -> Int {
   :admin     => 5
 }
 
+// The code and the rules both go by these ranks. Whoever joins has the rank 0.
+claim 0 == Role.breeder.rank() < Role.registrar.rank() < Role.admin.rank()
+
 pub fn with_rank(rank: Int) -> Role {
   Role.all.filter(role => role.rank() <= rank).max_by(role => role.rank()) else :breeder
 }

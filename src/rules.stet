@@ -1,6 +1,9 @@
 // The rules that run after every change, whichever mutation, job or sign-up made it. If one is
 // broken, nothing is saved. Each `proved require` also has the prover show that no mutation can
 // break it. state.tests shows that each rule refuses what it should.
+//
+// The rules read an application's steps themselves. If they asked for its status, as the mutations
+// do, one slip in that table would change both.
 part of state
 
 pub State is saved_state.Stored {
@@ -25,7 +28,7 @@ pub State is saved_state.Stored {
       corrected = now else return false
       previous.admission is none
         and corrected.admission is none
-        and (corrected.breeds_like(previous) or not before.has_calves(number))
+        and (passes_on_the_same(previous, corrected) or not before.has_calves(number))
     })
 
     kept_book =
@@ -39,8 +42,10 @@ pub State is saved_state.Stored {
     kept_history = tx.keeps_rule("an application's history is only added to", history_grows)
     proved require kept_history
 
-    is_open =
-      applications.all_old_rows(before.applications, was => contents(was).status() is not :admitted)
+    is_open = applications.all_old_rows(before.applications, was => {
+      contents(was).latest.step is not :admitted(_, _)
+    })
+
     kept_closed = tx.keeps_rule("an admitted application never changes", is_open)
     proved require kept_closed
 
@@ -137,6 +142,15 @@ fn State.fits_parents(self, calf: Animal) -> Bool {
     and cow.born < young.born
 }
 
+// A correction is checked by `Animal.breeds_like`. This doesn't call that, and lists what may
+// change instead, so a detail that's added later is fixed until someone says otherwise.
+fn passes_on_the_same(previous: Animal, corrected: Animal) -> Bool {
+  Particulars { name, tag, estancia, lab_report, .. } = corrected.particulars
+  corrected.share == previous.share
+    and corrected.particulars
+      == Particulars { ..previous.particulars, name, tag, estancia, lab_report }
+}
+
 // Whether this application was admitted as this animal, and the two say the same.
 fn State.admission_agrees(self, application_id: Str, number: Int) -> Bool {
   animal = @animals.get(number) else return false
@@ -161,13 +175,13 @@ fn adds_one_event(
 }
 
 fn is_decided(stored: Private<Application>) -> Bool {
-  contents(stored).status() is :admitted | :refused
+  contents(stored).latest.step is :admitted(_, _) | :refused(_)
 }
 
 fn was_waiting_as_it_is(was: Private<Application>?, stored: Private<Application>) -> Bool {
   previous = was else return false
   previous.owner == stored.owner
-    and contents(previous).status() is :waiting
+    and contents(previous).latest.step is :applied | :changed
     and contents(previous).calf == contents(stored).calf
 }
 

@@ -90,10 +90,9 @@ pub fn State.animal(self, number: Int) -> Animal {
 }
 
 pub fn State.has_calves(self, number: Int) -> Bool {
-  claim result or every other: Int {
-    if @animals.row(other)?.admission is some(admission) {
-      admission.sire != number and admission.dam != number
-    }
+  claim result == any other: Int {
+    @animals.row(other)?.admission is some(admission)
+      and (admission.sire == number or admission.dam == number)
   }
 
   @animals.count_by(it => it.parent, number) > 0

@@ -106,10 +106,14 @@ test "only a founder is corrected, and not in what its calves rest on" {
   rule = "only a founder is corrected, and not in what its calves rest on"
   expect broken_rule("rita", sample(), db => db.animals.remove(mora)) == rule
 
-  (number, part) = (each(pampero, aurora, mora, 5), each("name", "share", "markers", "born", "sex"))
+  number = each(pampero, aurora, mora, 5)
+  part = each("name", "tag", "estancia", "report", "share", "markers", "born", "sex")
   broken = broken_rule("rita", after_admission(), db => {
     _ = db.animals.update(number, animal => match part {
       "name" => animal.particulars.name = "Another"
+      "tag" => animal.particulars.tag = "Another"
+      "estancia" => animal.particulars.estancia = "Another"
+      "report" => animal.particulars.lab_report = "Another"
       "share" => animal.share = share_of("1/2")
       "markers" => animal.particulars.profile = paloma().particulars.profile
       "born" => animal.particulars.born = date("2010-01-01")
@@ -117,14 +121,15 @@ test "only a founder is corrected, and not in what its calves rest on" {
     })
   })
 
-  is_allowed = number == mora or (number != 5 and part == "name")
+  is_allowed = number == mora or (number != 5 and part is "name" | "tag" | "estancia" | "report")
   expect if is_allowed { broken is none } else { broken == rule }
 }
 
 test "an admitted application never changes" {
   admitted = contents(after_admission().applications.get("lucero") else never)
-  changed = admitted.after(event(:changed, "ana"))
-  expect broken_rule("ana", after_admission(), db => file(edit db, "ana", changed))
+  (user, step) = each(("ana", Step.changed), ("ana", Step.withdrawn), ("rita", Step.refused("No.")))
+  changed = admitted.after(event(step, user))
+  expect broken_rule(user, after_admission(), db => file(edit db, "ana", changed))
     == "an admitted application never changes"
 }
 
@@ -140,6 +145,7 @@ test "a registrar only decides on someone else's waiting application" {
     ("beto", "ana", applied("ana")),
     ("rita", "rita", applied("rita")),
     ("rita", "ana", applied("ana").after(event(:withdrawn, "ana"))),
+    ("rita", "ana", refused),
   )
   var before = sample()
   file(edit before, breeder_id, previous)
