@@ -71,6 +71,13 @@ pub State is saved_state.Stored {
     )
     proved require kept_fair
 
+    is_truthful = applications.all_changes(before.applications, (_, was, now) => {
+      now is some(stored) and step_says_what_was_done(was, stored)
+    })
+
+    kept_truthful = tx.keeps_rule("an application's history says what was done", is_truthful)
+    proved require kept_truthful
+
     as_applied_for = animals.all_changes(before.animals, (number, _, now) => {
       admission = now?.admission else return true
       after.admission_agrees(admission.application_id, number)
@@ -172,6 +179,12 @@ fn adds_one_event(
   if application.latest.by != by or application.latest.at != at { return false }
   previous = contents(was else return application.earlier.is_empty())
   application.earlier == previous.earlier + [previous.latest]
+}
+
+fn step_says_what_was_done(was: Private<Application>?, stored: Private<Application>) -> Bool {
+  Application { calf, latest, .. } = contents(stored)
+  previous = contents(was else return latest.step is :applied)
+  latest.step is not :applied and (calf == previous.calf or latest.step is :changed)
 }
 
 fn is_decided(stored: Private<Application>) -> Bool {

@@ -83,6 +83,17 @@ test "an application's history is only added to, in the name of whoever acts" {
   expect broken_rule("ana", sample(), db => db.applications.remove("lucero")) == rule
 }
 
+test "an application's history says what was done" {
+  rule = "an application's history says what was done"
+  first = Application { calf: lucero(), latest: event(each(Step.changed, Step.withdrawn), "ana") }
+  expect broken_rule("ana", sample(), db => file(edit db, "ana", first, "new")) == rule
+
+  step = each(Step.applied, Step.changed, Step.withdrawn)
+  swapped = Application { ..applied("ana").after(event(step, "ana")), calf: paloma() }
+  broken = broken_rule("ana", sample(), db => file(edit db, "ana", swapped))
+  expect if step is :changed { broken is none } else { broken == rule }
+}
+
 // Admits Lucero as Rita would. Each test then spoils one thing.
 fn admit(edit db: State, calf: Calf = lucero(), share: Str = "7/8") {
   admitted = applied("ana").after(event(:admitted("In order.", 5), "rita"))
