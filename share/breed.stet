@@ -12,7 +12,26 @@ pub type ShareText = Text
 
 const max_typed_digits = 20
 
+// The numbers above and below the line, if the text is written like "7/8", " 14 / 16 " or "1".
+spec fn typed_fraction(text: Str) -> (Int, Int)? {
+  line = text.bytes.find('/') else return (try typed_number(text.bytes), 1)
+  (try typed_number(text.bytes[..line]), try typed_number(text.bytes[line + 1..]))
+}
+
+spec fn typed_number(text: [u8]) -> Int? {
+  digits = text.trim()
+  is_number = 1 <= digits.size <= 20 and every digit in digits { '0' <= digit <= '9' }
+  if is_number { value_of_digits(digits, 10) } else { none }
+}
+
+pub spec fn Share.is_typed_as(self, text: Str) -> Bool {
+  typed_fraction(text) is some((top, bottom)) and bottom > 0 and @equals(top, bottom)
+}
+
 pub fn Share.parse(text: Str) -> Share? {
+  claim if result is some(share) { share.is_typed_as(text) }
+  claim (result is not none) == (typed_fraction(text) is some((a, b)) and b > 0 and a <= b)
+
   (top, bottom) = text.cut('/')
   numerator = try Nat.parse_decimal(top.trim(), max_typed_digits)
   denominator = try Nat.parse_decimal((bottom else "1").trim(), max_typed_digits)
@@ -32,12 +51,14 @@ pub fn average(sire: Share, dam: Share) -> Share {
   claim result.is_average_of(sire, dam)
 
   // The harm would be for a calf to pass as purebred when a parent isn't.
-  claim result.is_whole() == (sire.is_whole() and dam.is_whole())
+  claim result.is_one() == (sire.is_one() and dam.is_one())
 
   numerator = sire.numerator.mul(dam.denominator).add(dam.numerator.mul(sire.denominator))
   denominator = sire.denominator.mul(dam.denominator).mul(Nat.from_u64(2))
   Share { numerator, denominator }.in_lowest_terms()
 }
+
+pub spec fn Share.is_one(self) -> Bool { @numerator.value() == @denominator.value() }
 
 spec fn Share.equals(self, numerator: Int, denominator: Int) -> Bool {
   @numerator.value() * denominator == numerator * @denominator.value()
@@ -62,7 +83,11 @@ fn divide_exactly(number: Nat, divisor: Nat) -> Nat? {
   if division.remainder.is_zero() { division.quotient } else { none }
 }
 
-pub fn Share.is_whole(self) -> Bool { @numerator.compare(@denominator) == 0 }
+pub fn Share.is_whole(self) -> Bool {
+  claim result == @is_one()
+
+  @numerator.compare(@denominator) == 0
+}
 
 pub fn Share.is_less_than(self, other: Share) -> Bool {
   @numerator.mul(other.denominator).compare(other.numerator.mul(@denominator)) < 0
@@ -70,24 +95,46 @@ pub fn Share.is_less_than(self, other: Share) -> Bool {
 
 // This is written as `parse` reads it: "7/8", "1" or "0".
 pub fn Share.fraction(self) -> Text {
+  spec top = decimal(@numerator.value())
+  spec bottom = @denominator.value()
+  claim result == if bottom == 1 { top } else { top + "/" + decimal(bottom) }
+
   if @denominator.to_u64() == some(1) { "{@numerator}" } else { "{@numerator}/{@denominator}" }
 }
 
 // This has up to three decimals, and then "…" if there are more. It's never rounded up, so only a
 // purebred shows as 100%.
 pub fn Share.percent(self) -> Text {
+  claim if @is_one() { result == "100%" } else { not result.starts_with("100") }
+
   (thousandths, is_exact) = @thousandths_of_percent()
   var decimals = (thousandths % 1000).zero_pad(3)
-  while is_exact and decimals.ends_with("0") { decimals.truncate(decimals.size - 1) }
+  while is_exact and decimals.ends_with("0") {
+    invariant if @is_one() {
+      every digit in decimals.bytes { digit == '0' }
+    }
+
+    decimals.truncate(decimals.size - 1)
+  }
+
   point = if decimals.is_empty() { "" } else { "." }
   "{thousandths / 1000}{point}{decimals}{if is_exact { "" } else { "…" }}%"
 }
 
 // How full to draw a bar, from 0 to 100.
-pub fn Share.whole_percent(self) -> Int { @thousandths_of_percent().0 / 1000 }
+pub fn Share.whole_percent(self) -> Int {
+  claim 0 <= result <= 100 and (result == 100) == @is_one()
+
+  @thousandths_of_percent().0 / 1000
+}
 
 // Rounds down, and says whether that lost nothing.
 fn Share.thousandths_of_percent(self) -> (Int, Bool) {
+  spec exact = @numerator.value() * 100_000
+  claim result.0 * @denominator.value() <= exact < (result.0 + 1) * @denominator.value()
+  claim result.1 == (result.0 * @denominator.value() == exact)
+  claim 0 <= result.0 <= 100_000 and (result.0 == 100_000) == @is_one()
+
   scaled = @numerator.mul(Nat.from_u64(100_000))
   division = scaled.div_rem(@denominator) else panic("a share's denominator isn't zero")
   thousandths = division.quotient.to_u64() else panic("a share is at most 1")

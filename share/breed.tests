@@ -45,3 +45,18 @@ test "the average is in lowest terms, and lies between the parents" (a: u8, b: u
   expect sire.is_less_than(calf) == calf.is_less_than(dam)
   expect sire.is_less_than(dam) == ((Int(a) * (Int(c) + d + 1)) < Int(c) * (Int(a) + b + 1))
 }
+
+test "a percentage reads back as the share, cut at three decimals" (a: u16, b: u16) {
+  (top, bottom) = (Int(a), max(1, Int(a) + b))
+  shown = share_of("{top}/{bottom}").percent()
+  (digits, more) = (shown.strip_suffix("%") else never).cut_text("…")
+  (whole, decimals) = digits.cut('.')
+  expect "{whole}{(decimals else "").pad_end(3, '0')}".to_int() == top * 100_000 / bottom
+  expect (more is none) == (top * 100_000 % bottom == 0)
+}
+
+test "the longest share that can be typed reads back, and isn't taken for a purebred" {
+  longest = "99999999999999999998/99999999999999999999"
+  expect share_of(longest).fraction() == longest and share_of(longest).percent() == "99.999…%"
+  expect Share.parse("1/100000000000000000000") is none
+}

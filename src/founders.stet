@@ -17,8 +17,18 @@ fn Founder.new(animal: Animal) -> Founder {
 
 fn Founder.exact_share(self) -> Share { Share.parse(@share) else panic("ShareText always parses") }
 
+spec fn is_saved_as_typed(animal: Animal, founder: Founder) -> Bool {
+  animal.particulars == founder.particulars
+    and animal.share.is_typed_as(founder.share)
+    and animal.admission is none
+}
+
 // Returns the founder's number in the book.
 export mutation enter(registrar: Staff, edit db: State, edit tx: Tx, founder: Founder) -> Int {
+  claim if succeeds {
+    db.animals.row(result) is some(animal) and is_saved_as_typed(animal, founder)
+  }
+
   entries.check(db, founder.particulars, tx.now)
   number = entries.next_number(db)
   db.animals.insert(number, Animal {
@@ -39,6 +49,13 @@ export mutation correct(
   number: Int,
   change: Edit<Founder>,
 ) -> Founder {
+  claim if succeeds {
+    (old db).animals.row(number) is some(was)
+      and change.over(Founder(was)) returns typed
+      and db.animals.row(number) is some(animal)
+      and is_saved_as_typed(animal, typed)
+  }
+
   saved = founder_at(db, number)
   founder = change.over(Founder(saved))
   corrected = Animal { ..saved, particulars: founder.particulars, share: founder.exact_share() }

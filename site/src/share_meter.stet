@@ -9,6 +9,8 @@ pub view ShareMeter(share: Share) {
 }
 
 pub fn share_name(share: Share) -> Text {
+  claim (result == "Purebred") == share.is_one()
+
   if share.is_whole() { "Purebred" } else { share.fraction() }
 }
 
