@@ -38,7 +38,20 @@ fn is_ear_tag(text: Str) -> Bool {
 }
 
 // People write the same tag in several ways, so tags are compared by this.
-pub fn tag_key(tag: Str) -> Text { tag.upper_ascii().replace(" ", "").replace("-", "") }
+pub fn tag_key(tag: Str) -> Text {
+  claim result == tag.upper_ascii().bytes.filter(byte => byte != ' ').filter(byte => byte != '-')
+
+  proof replacing_with_nothing_filters(tag.upper_ascii().bytes, ' ')
+  proof replacing_with_nothing_filters(tag.upper_ascii().replace(" ", "").bytes, '-')
+  tag.upper_ascii().replace(" ", "").replace("-", "")
+}
+
+proof fn replacing_with_nothing_filters(text: [u8], unwanted: u8) {
+  claim text.replace([unwanted], []) == text.filter(byte => byte != unwanted)
+
+  at = text.find_bytes([unwanted]) else return
+  replacing_with_nothing_filters(text[at + 1..], unwanted)
+}
 
 expect tag_key(" lm-204 a") == "LM204A"
 expect EarTag.of("LM 204-a") is not none

@@ -25,6 +25,9 @@ pub fn check(db: State, particulars: Particulars, now: Moment, own_number: Int? 
 }
 
 pub fn tag_conflict(db: State, tag: Str, own_number: Int? = none) -> Text? {
+  claim if db.has_distinct_tags() { (result is none) == db.is_tag_free(tag, own_number) }
+  claim if result is none { db.is_tag_free(tag, own_number) }
+
   (number, wearer) = try db.animals.find(it => it.tag, cattle.tag_key(tag))
   if own_number == number { return none }
   "That ear tag belongs to {wearer.particulars.name} ({cattle.book_number(number)})."

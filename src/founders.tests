@@ -1,10 +1,11 @@
+import tasks
 import test_tabs { css }
 import extra/data_table { Query }
 import server/scenarios { TestClient, wait }
 import ./account { joined, signed_in }
 import ./applications { case_file }
 import ./decisions { admit_calf, admitting }
-import ./herd { aurora, date, found_herd, founding_herd, lucero, pampero }
+import ./herd { aurora, date, found_herd, founding_herd, lucero, mora, pampero }
 import ./main { play }
 import ./typing { type_particulars }
 import ./book
@@ -124,5 +125,27 @@ test "a waiting application is checked again when a parent is corrected" {
     obstacle = "Pampero is a cow, so can't be the sire."
     expect case_file(registrar, id).obstacle == obstacle
     expect registrar.send(admitting(registrar, id)) fails e and e.message == obstacle
+  })
+}
+
+test "when an admission, a founder and a correction want one ear tag, just one gets it" {
+  play(() => {
+    registrar = found_herd()
+    admit_it = admitting(registrar, joined("ana").send(Server.applications.apply(lucero())))
+    var newcomer = copy founding_herd()[0], retagged = copy founding_herd()[mora - 1]
+    newcomer.particulars.tag = "lm-204"
+    retagged.particulars.tag = "L M204"
+    correct_it = Server.founders.correct(mora, Edit.of(founding_herd()[mora - 1], retagged))
+    replies = simulate(only: [], () => {
+      tasks.map_index(3, i => match i {
+        0 => registrar.post_call(admit_it)
+        1 => registrar.post_call(Server.founders.enter(newcomer))
+        else => registrar.post_call(correct_it)
+      })
+    })
+
+    expect replies.count(reply => reply.status() < 300) == 1
+    expect replies.count(reply => reply.contains("That ear tag belongs to")) == 2
+    expect registrar.send(Server.book.list(Query { search: "LM204" })).total == 1
   })
 }

@@ -93,9 +93,10 @@ pub State is saved_state.Stored {
     proved require kept_as_applied_for
 
     // Each rule looks only at the rows that changed. This shows that no change spoils another
-    // animal's record either, as correcting its parent might.
+    // animal's record either, as correcting its parent might, or takes its ear tag.
     if not tx.skips_proof {
       proved require if before.is_sound() { after.is_sound() }
+      proved require if before.has_distinct_tags() { after.has_distinct_tags() }
     }
   }
 
@@ -130,7 +131,22 @@ spec fn State.is_true_to_parents(self, calf: Animal) -> Bool {
     and dam.particulars.born < calf.particulars.born
 }
 
-pub proof fn an_empty_book_is_sound() { claim State {}.is_sound() }
+// Whether no animal in the book wears this tag, apart from the one with `own_number`.
+pub spec fn State.is_tag_free(self, tag: Str, own_number: Int?) -> Bool {
+  every number: Int {
+    if @animals.row(number) is some(animal) and own_number != number {
+      cattle.tag_key(animal.particulars.tag) != cattle.tag_key(tag)
+    }
+  }
+}
+
+pub spec fn State.has_distinct_tags(self) -> Bool {
+  every number: Int {
+    if @animals.row(number) is some(animal) { @is_tag_free(animal.particulars.tag, number) }
+  }
+}
+
+pub proof fn an_empty_book_is_sound() { claim State {}.is_sound() and State {}.has_distinct_tags() }
 
 // A founder has no parents to fit.
 fn State.fits_parents(self, calf: Animal) -> Bool {
