@@ -17,6 +17,12 @@ pub fn animal(db: State, _user: User, number: Int) -> Animal? { db.animals.get(n
 // An application that someone has been allowed to read.
 pub data Filed { id: Text, breeder_id: Text, application: Application }
 
+pub spec fn is_saved(db: State, filed: Filed) -> Bool {
+  db.applications.row(filed.id)?.owner == filed.breeder_id
+    and db.application(filed.id) is some(saved)
+    and identical(saved, filed.application)
+}
+
 // This is the only way to look inside a saved application, as main.stet claims.
 pub fn open(user: User, id: Str, stored: Private<Application>) -> Filed? {
   claim (result is not none) == (stored.owner == user.id or user.role >= Role.registrar.rank())
@@ -63,8 +69,24 @@ pub fn count_in(db: State, user: User, tray: Tray) -> Int {
 
 pub type Action = change | withdraw | decide
 
+// The rules from NOTES.md, in terms of the saved steps. The code goes by the table below.
+pub spec fn may(db: State, user: User, id: Str, action: Action) -> Bool {
+  stored = db.applications.row(id) else return false
+  saved = db.application(id) else return false
+  step = saved.latest.step
+  is_own = stored.owner == user.id
+  match action {
+    :change => is_own and step is not :admitted(_, _)
+    :withdraw => is_own and step is :applied | :changed | :refused(_)
+    :decide => not is_own and user.role >= Role.registrar.rank() and step is :applied | :changed
+  }
+}
+
 // Returns the application if `user` may do `action` to it, and otherwise tells them why not.
 pub fn application_for(db: State, user: User, id: Str, action: Action) -> Filed {
+  claim succeeds == may(db, user, id, action)
+  claim if succeeds { result.id == id and is_saved(db, result) }
+
   filed = application(db, user, id)
   if refusal(user, filed, action) is some(reason) { fail calls.forbidden(reason) }
   filed

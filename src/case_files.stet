@@ -41,6 +41,14 @@ pub data CaseFile {
 }
 
 export query get(user: User, db: State, id: Text) -> CaseFile {
+  // What's shown is the revision that a decision will name.
+  claim if succeeds {
+    db.application(id) is some(saved)
+      and result.calf == saved.calf
+      and result.evidence.version.id == id
+      and result.evidence.version.revision == saved.earlier.size + 1
+  }
+
   filed = access.application(db, user, id)
   application = filed.application
   is_admitted = application.status() is :admitted

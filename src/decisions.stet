@@ -6,10 +6,26 @@ import ../share/applying { Reason, Step }
 import ../share/breed
 import ../share/cattle
 import ./access { Filed }
+import ./book { Entry }
 import ./case_files { Evidence }
 import ./decision_mail
 import ./entries
 import ./state { Admission, Animal, Event, State }
+
+// Every change to an application adds a step to its history, as rules.stet proves. So if it has as
+// many steps as the registrar read, it hasn't changed. Nor have its parents.
+spec fn is_as_read(db: State, shown: Evidence) -> Bool {
+  db.application(shown.version.id) is some(application)
+    and shown.version.revision == application.earlier.size + 1
+    and is_as_shown(db, application.calf.sire, shown.sire)
+    and is_as_shown(db, application.calf.dam, shown.dam)
+}
+
+spec fn is_as_shown(db: State, number: Int, shown: Entry) -> Bool {
+  db.animals.row(number) is some(animal)
+    and shown.particulars == animal.particulars
+    and shown.share == animal.share
+}
 
 // Returns the calf's number in the book.
 export mutation admit(
@@ -19,6 +35,12 @@ export mutation admit(
   seen: Seen<Evidence>,
   reason: Reason,
 ) -> Int {
+  spec id = seen.value.version.id
+  claim if succeeds { is_as_read(old db, seen.value) }
+  claim if succeeds {
+    db.application(id)?.latest.step == Step.admitted(reason, result)
+  }
+
   filed = waiting_as_seen(db, user, seen)
   calf = filed.application.calf
   if entries.obstacle(db, calf) is some(obstacle) { fail calls.invalid(obstacle) }
@@ -44,18 +66,33 @@ export mutation refuse(
   seen: Seen<Evidence>,
   reason: Reason,
 ) {
+  spec id = seen.value.version.id
+  claim if succeeds { is_as_read(old db, seen.value) }
+  claim if succeeds { db.application(id)?.latest.step == Step.refused(reason) }
+
   filed = waiting_as_seen(db, user, seen)
   record(edit db, tx, filed, :refused(reason))
   decision_mail.queue(edit tx, filed, "refused", reason)
 }
 
 fn waiting_as_seen(db: State, user: User, seen: Seen<Evidence>) -> Filed {
+  spec id = seen.value.version.id
+  claim if succeeds {
+    access.may(db, user, id, :decide) and is_as_read(db, seen.value)
+  }
+
+  claim if succeeds { result.id == id and access.is_saved(db, result) }
+
   filed = access.application_for(db, user, seen.value.version.id, :decide)
   seen.check_unchanged(case_files.evidence(db, filed))
   filed
 }
 
 fn record(edit db: State, tx: Tx, filed: Filed, step: Step) {
+  proved require access.is_saved(db, filed)
+  claim db.has_next_step(old db, filed.id, Event { step, by: tx.user_id, at: tx.now })
+  claim identical(db.animals, old db.animals) and identical(db.names, old db.names)
+
   decided = filed.application.after(Event { step, by: tx.user_id, at: tx.now })
   db.applications.put(filed.id, Private(filed.breeder_id, decided))
 }

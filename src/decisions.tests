@@ -75,6 +75,29 @@ test "nothing is decided on an application that has changed or been withdrawn si
   })
 }
 
+test "an application that was changed and then put back still has to be read again" {
+  play_with_herd(() => {
+    (registrar, ana) = (signed_in("admin"), joined("ana"))
+    id = ana.send(Server.applications.apply(lucero()))
+    admit_old = admitting(registrar, id)
+    if each(true, false) { withdraw_now(ana, id) } else { change_to(ana, id, paloma()) }
+    change_to(ana, id, lucero())
+    expect registrar.send(admit_old) fails e and e.code == "changed_elsewhere"
+    expect registrar.send(admitting(registrar, id)) == 5
+  })
+}
+
+test "the server refuses a blank reason that the page wouldn't send" {
+  play_with_herd(() => {
+    (registrar, ana) = (signed_in("admin"), joined("ana"))
+    id = ana.send(Server.applications.apply(lucero()))
+    var call = registrar.new_call(refusing(registrar, id))
+    call.body = call.body.replace("The sire is ruled out.", each("", " ", "\u{a0}\u{200b}"))
+    expect call.send().contains("Give a reason")
+    expect case_file(ana, id).status is :waiting
+  })
+}
+
 test "a breeder can't decide, and nor can a registrar on their own application" {
   play_with_herd(() => {
     (applicant, _) = invited("rita", each(:breeder, :registrar))

@@ -71,6 +71,17 @@ pub State is saved_state.Stored {
     )
     proved require kept_fair
 
+    // `Reason` can't be blank, so no test can break this. It's for the day that type is loosened.
+    has_reason = applications.all_changes(before.applications, (_, _, now) => {
+      match contents(now else return true).latest.step {
+        :refused(reason) | :admitted(reason, _) => not reason.is_blank()
+        :applied | :changed | :withdrawn => true
+      }
+    })
+
+    kept_reason = tx.keeps_rule("every decision has a reason", has_reason)
+    proved require kept_reason
+
     is_truthful = applications.all_changes(before.applications, (_, was, now) => {
       now is some(stored) and step_says_what_was_done(was, stored)
     })
@@ -212,6 +223,20 @@ fn was_waiting_as_it_is(was: Private<Application>?, stored: Private<Application>
   previous.owner == stored.owner
     and contents(previous).latest.step is :applied | :changed
     and contents(previous).calf == contents(stored).calf
+}
+
+// This is for claims, which can look inside anyone's application since they never run.
+pub spec fn State.application(self, id: Str) -> Application? { contents(try @applications.row(id)) }
+
+// Whether this application has taken one more step since `before`, and no other has changed.
+pub spec fn State.has_next_step(self, before: State, id: Str, event: Event) -> Bool {
+  @applications.differs_only_at(before.applications, id)
+    and @applications.row(id) is some(stored)
+    and before.applications.row(id) is some(was)
+    and stored.owner == was.owner
+    and contents(stored).calf == contents(was).calf
+    and contents(stored).latest == event
+    and contents(stored).earlier == contents(was).earlier + [contents(was).latest]
 }
 
 // The rules read every breeder's rows, and main.stet keeps any other code from calling this.
