@@ -42,6 +42,13 @@ pub fn application(db: State, user: User, id: Str) -> Filed {
 }
 
 pub fn own_applications(db: State, user: User) -> List<Filed> {
+  claim every filed in result { filed.breeder_id == user.id and is_saved(db, filed) }
+  claim every id: Text {
+    if db.applications.row(id)?.owner == user.id {
+      any filed in result { filed.id == id }
+    }
+  }
+
   rows = db.applications.all_with_key(it => it.breeder, user.id).to_list()
   rows.filter_map(((id, stored)) => open(user, id, stored))
 }

@@ -2,7 +2,7 @@
 import calls { Edit, Seen }
 import server/backend { Tx, User }
 import server/private_rows { Private }
-import ../share/applying { Calf }
+import ../share/applying { Calf, Step }
 import ../share/cattle { Sex }
 import ./access
 import ./entries
@@ -11,9 +11,31 @@ import ./state { Application, Event, State }
 // An application as someone saw it when they chose to withdraw it. Every step makes a new revision.
 pub data Version { id: Text, revision: Int }
 
+// The store's rules would all hold if every call were refused. So each mutation claims just when it
+// succeeds, and what it then saves. `own_id` is the application that's being changed, if any.
+spec fn is_valid(db: State, user: User, own_id: Str?, calf: Calf, now: Moment) -> Bool {
+  entries.may_enter(db, calf.particulars, now, none)
+    and entries.has_possible_parents(db, calf)
+    and every id: Text {
+      own_id == id or not is_open_with_tag(db, user, id, calf.particulars.tag)
+    }
+}
+
+spec fn is_open_with_tag(db: State, user: User, id: Str, tag: Str) -> Bool {
+  db.applications.row(id)?.owner == user.id
+    and db.application(id) is some(other)
+    and other.latest.step is :applied | :changed | :refused(_)
+    and cattle.tag_key(other.calf.particulars.tag) == cattle.tag_key(tag)
+}
+
 // Returns the application's id. A calf whose markers don't fit may still be applied for, since
 // it's the registrar who refuses.
 export mutation apply(user: User, edit db: State, edit tx: Tx, calf: Calf) -> Text {
+  claim succeeds == is_valid(old db, user, none, calf, old tx.now)
+  claim if succeeds {
+    db.application(result) is some(saved) and saved.calf == calf and saved.latest.step is :applied
+  }
+
   id = tx.new_id()
   check_calf(db, user, id, calf, tx.now)
   latest = Event { step: :applied, by: user.id, at: tx.now }
@@ -29,6 +51,19 @@ export mutation change(
   id: Text,
   change: Edit<Calf>,
 ) -> Calf {
+  claim succeeds
+    == (access.may(old db, user, id, :change)
+      and (old db).application(id) is some(was)
+      and change.over(was.calf) returns typed
+      and (is_valid(old db, user, id, typed, old tx.now)
+        or (typed == was.calf and was.latest.step is :applied | :changed)))
+  claim if succeeds {
+    (old db).application(id) is some(was)
+      and db.application(id) is some(saved)
+      and saved.calf == change.over(was.calf)
+      and saved.latest.step is :applied | :changed
+  }
+
   saved = access.application_for(db, user, id, :change).application
   calf = change.over(saved.calf)
   if calf == saved.calf and saved.status() is :waiting { return calf }
@@ -40,6 +75,13 @@ export mutation change(
 }
 
 export mutation withdraw(user: User, edit db: State, edit tx: Tx, seen: Seen<Version>) {
+  spec shown = seen.value
+  claim succeeds
+    == (access.may(old db, user, shown.id, :withdraw)
+      and (old db).application(shown.id) is some(was)
+      and shown.revision == was.earlier.size + 1)
+  claim if succeeds { db.application(shown.id)?.latest.step == Step.withdrawn }
+
   id = seen.value.id
   saved = access.application_for(db, user, id, :withdraw).application
   seen.check_unchanged(Version { id, revision: saved.revision() })
@@ -53,6 +95,8 @@ export query usual_estancia(user: User, db: State) -> Text {
 }
 
 fn check_calf(db: State, user: User, id: Str, calf: Calf, now: Moment) {
+  claim succeeds == is_valid(db, user, id, calf, now)
+
   entries.check(db, calf.particulars, now)
   if entries.parent_problem(db, calf, calf.sire, :bull) is some(problem) {
     fail calls.invalid(problem, field: "sire")

@@ -14,7 +14,13 @@ fn today(now: Moment) -> time.Date {
 }
 
 // `own_number` is the animal's number if it's in the book already.
+pub spec fn may_enter(db: State, animal: Particulars, now: Moment, own_number: Int?) -> Bool {
+  animal.born <= today(now) and db.is_tag_free(animal.tag, own_number)
+}
+
 pub fn check(db: State, particulars: Particulars, now: Moment, own_number: Int? = none) {
+  claim succeeds == may_enter(db, particulars, now, own_number)
+
   if particulars.born > today(now) {
     fail calls.invalid("That date is in the future.", field: "particulars.born")
   }
@@ -25,8 +31,7 @@ pub fn check(db: State, particulars: Particulars, now: Moment, own_number: Int? 
 }
 
 pub fn tag_conflict(db: State, tag: Str, own_number: Int? = none) -> Text? {
-  claim if db.has_distinct_tags() { (result is none) == db.is_tag_free(tag, own_number) }
-  claim if result is none { db.is_tag_free(tag, own_number) }
+  claim (result is none) == db.is_tag_free(tag, own_number)
 
   (number, wearer) = try db.animals.find(it => it.tag, cattle.tag_key(tag))
   if own_number == number { return none }
@@ -49,20 +54,28 @@ pub fn parent_problem(db: State, calf: Calf, number: Int, sex: Sex) -> Text? {
   none
 }
 
+pub spec fn has_possible_parents(db: State, calf: Calf) -> Bool {
+  db.animals.row(calf.sire) is some(bull)
+    and db.animals.row(calf.dam) is some(cow)
+    and bull.particulars.sex is :bull
+    and cow.particulars.sex is :cow
+    and bull.particulars.born < calf.particulars.born
+    and cow.particulars.born < calf.particulars.born
+}
+
+pub spec fn may_be_admitted(db: State, calf: Calf) -> Bool {
+  has_possible_parents(db, calf)
+    and db.animals.row(calf.sire) is some(bull)
+    and db.animals.row(calf.dam) is some(cow)
+    and parentage.passes(
+      calf.particulars.profile, bull.particulars.profile, cow.particulars.profile,
+    )
+    and db.is_tag_free(calf.particulars.tag, none)
+}
+
 // Says what keeps a calf out of the book. The book may have changed since it was applied for.
 pub fn obstacle(db: State, calf: Calf) -> Text? {
-  // The store's rules would all hold if every calf were kept out, so this says just when one is.
-  claim (result is none)
-    == (db.animals.row(calf.sire) is some(bull)
-      and db.animals.row(calf.dam) is some(cow)
-      and bull.particulars.sex is :bull
-      and cow.particulars.sex is :cow
-      and bull.particulars.born < calf.particulars.born
-      and cow.particulars.born < calf.particulars.born
-      and parentage.passes(
-        calf.particulars.profile, bull.particulars.profile, cow.particulars.profile,
-      )
-      and tag_conflict(db, calf.particulars.tag) is none)
+  claim (result is none) == may_be_admitted(db, calf)
 
   if parent_problem(db, calf, calf.sire, :bull) is some(problem) { return problem }
   if parent_problem(db, calf, calf.dam, :cow) is some(problem) { return problem }
