@@ -2,7 +2,7 @@
 import calls { Edit, Seen }
 import server/backend { Tx, User }
 import server/private_rows { Private }
-import ../share/applying { Calf, Step }
+import ../share/applying { Calf }
 import ../share/cattle { Sex }
 import ./access
 import ./entries
@@ -36,6 +36,8 @@ export mutation apply(user: User, edit db: State, edit tx: Tx, calf: Calf) -> Te
     db.application(result) is some(saved) and saved.calf == calf and saved.latest.step is :applied
   }
 
+  claim if succeeds { db.applications.differs_only_at(old db.applications, result) }
+
   id = tx.new_id()
   check_calf(db, user, id, calf, tx.now)
   latest = Event { step: :applied, by: user.id, at: tx.now }
@@ -64,6 +66,10 @@ export mutation change(
       and saved.latest.step is :applied | :changed
   }
 
+  claim every other: Text {
+    other == id or identical(db.applications.row(other), (old db).applications.row(other))
+  }
+
   saved = access.application_for(db, user, id, :change).application
   calf = change.over(saved.calf)
   if calf == saved.calf and saved.status() is :waiting { return calf }
@@ -80,7 +86,9 @@ export mutation withdraw(user: User, edit db: State, edit tx: Tx, seen: Seen<Ver
     == (access.may(old db, user, shown.id, :withdraw)
       and (old db).application(shown.id) is some(was)
       and shown.revision == was.earlier.size + 1)
-  claim if succeeds { db.application(shown.id)?.latest.step == Step.withdrawn }
+  claim if succeeds {
+    db.has_next_step(old db, shown.id, Event { step: :withdrawn, by: user.id, at: tx.now })
+  }
 
   id = seen.value.id
   saved = access.application_for(db, user, id, :withdraw).application

@@ -8,6 +8,7 @@ import ./book { Entry }
 import ./entries
 import ./hints
 import ./pedigree { Ancestor }
+import ./roles { Role }
 import ./state { State }
 
 pub data HistoryLine { step: Step, by: Text, at: Moment }
@@ -26,6 +27,13 @@ pub fn evidence(db: State, filed: Filed) -> Evidence {
   }
 }
 
+pub spec fn is_current(db: State, shown: Evidence) -> Bool {
+  id = shown.version.id
+  db.applications.row(id) is some(stored)
+    and db.application(id) is some(application)
+    and shown == evidence(db, Filed { id, breeder_id: stored.owner, application })
+}
+
 pub data CaseFile {
   evidence: Evidence,
   calf: Calf,
@@ -41,6 +49,11 @@ pub data CaseFile {
 }
 
 export query get(user: User, db: State, id: Text) -> CaseFile {
+  claim succeeds
+    == (db.applications.row(id) is some(stored)
+      and (stored.owner == user.id or user.role >= Role.registrar.rank()))
+  claim if succeeds { is_current(db, result.evidence) }
+
   // What's shown is the revision that a decision will name.
   claim if succeeds {
     db.application(id) is some(saved)

@@ -12,6 +12,11 @@ import ./decision_mail
 import ./entries
 import ./state { Admission, Animal, Event, State }
 
+// Whether the user may decide, and has sent back the evidence that they'd be shown now.
+spec fn may_decide_on(db: State, user: User, shown: Evidence) -> Bool {
+  access.may(db, user, shown.version.id, :decide) and case_files.is_current(db, shown)
+}
+
 // Every change to an application adds a step to its history, as rules.stet proves. So if it has as
 // many steps as the registrar read, it hasn't changed. Nor have its parents.
 spec fn is_as_read(db: State, shown: Evidence) -> Bool {
@@ -36,9 +41,17 @@ export mutation admit(
   reason: Reason,
 ) -> Int {
   spec id = seen.value.version.id
+  claim succeeds
+    == (may_decide_on(old db, user, seen.value)
+      and (old db).application(id) is some(waiting)
+      and entries.may_be_admitted(old db, waiting.calf))
   claim if succeeds { is_as_read(old db, seen.value) }
   claim if succeeds {
-    db.application(id)?.latest.step == Step.admitted(reason, result)
+    db.has_next_step(old db, id, Event {
+      step: :admitted(reason, result),
+      by: tx.user_id,
+      at: tx.now,
+    })
   }
 
   filed = waiting_as_seen(db, user, seen)
@@ -67,8 +80,11 @@ export mutation refuse(
   reason: Reason,
 ) {
   spec id = seen.value.version.id
+  claim succeeds == may_decide_on(old db, user, seen.value)
   claim if succeeds { is_as_read(old db, seen.value) }
-  claim if succeeds { db.application(id)?.latest.step == Step.refused(reason) }
+  claim if succeeds {
+    db.has_next_step(old db, id, Event { step: :refused(reason), by: tx.user_id, at: tx.now })
+  }
 
   filed = waiting_as_seen(db, user, seen)
   record(edit db, tx, filed, :refused(reason))
@@ -77,6 +93,7 @@ export mutation refuse(
 
 fn waiting_as_seen(db: State, user: User, seen: Seen<Evidence>) -> Filed {
   spec id = seen.value.version.id
+  claim succeeds == may_decide_on(db, user, seen.value)
   claim if succeeds {
     access.may(db, user, id, :decide) and is_as_read(db, seen.value)
   }

@@ -25,6 +25,7 @@ spec fn is_saved_as_typed(animal: Animal, founder: Founder) -> Bool {
 
 // Returns the founder's number in the book.
 export mutation enter(registrar: Staff, edit db: State, edit tx: Tx, founder: Founder) -> Int {
+  claim succeeds == entries.may_enter(old db, founder.particulars, old tx.now, none)
   claim if succeeds {
     db.animals.row(result) is some(animal) and is_saved_as_typed(animal, founder)
   }
@@ -41,6 +42,13 @@ export mutation enter(registrar: Staff, edit db: State, edit tx: Tx, founder: Fo
   number
 }
 
+spec fn keeps_the_facts(saved: Animal, typed: Founder) -> Bool {
+  Share.parse(typed.share) == saved.share
+    and typed.particulars.sex == saved.particulars.sex
+    and typed.particulars.born == saved.particulars.born
+    and typed.particulars.profile == saved.particulars.profile
+}
+
 // A founder's facts are what its calves were checked against, so they're fixed by its first calf.
 export mutation correct(
   _: Staff,
@@ -49,6 +57,12 @@ export mutation correct(
   number: Int,
   change: Edit<Founder>,
 ) -> Founder {
+  claim succeeds
+    == ((old db).animals.row(number) is some(was)
+      and was.admission is none
+      and change.over(Founder(was)) returns typed
+      and entries.may_enter(old db, typed.particulars, old tx.now, number)
+      and (keeps_the_facts(was, typed) or not (old db).has_calves(number)))
   claim if succeeds {
     (old db).animals.row(number) is some(was)
       and change.over(Founder(was)) returns typed
