@@ -1,0 +1,347 @@
+// Two breeders and two registrars take a long run of drawn steps, on the real server and on the
+// register in model.tests. Each step has to get the same answer from both, and leave everyone
+// seeing the same.
+import calls { CallError, Edit, ExportCall, Seen }
+import random { Rng }
+import extra/data_table { Query }
+import server/scenarios { TestClient, power_loss, start, wait }
+import ../share/applying { Calf, Reason, Tray }
+import ../share/cattle { Particulars, Sex }
+import ./account { joined, signed_in }
+import ./applications { case_file }
+import ./book
+import ./case_files { CaseFile }
+import ./decisions
+import ./desk
+import ./founders { Founder }
+import ./herd { animal, date, founding_herd }
+import ./main { play_with_herd }
+import ./model { Answer, Beast, Case, Person, Register, whole }
+import ./pedigree
+import ./people { invited }
+
+with scenarios
+
+test "the server agrees with a plain register" (seed: u32) {
+  set_time_limit(5m)
+  play_with_herd(() => { _ = run_steps(seed, 60) })
+}
+
+// The test above would pass if nearly every step that it drew were refused.
+test "a long run meets every answer to every kind of step, and breeds several generations" {
+  set_time_limit(5m)
+  play_with_herd(() => {
+    run = run_steps(1, 600)
+    for move in Move.all {
+      expect Answer.all.filter(answer => run.met.has((move, answer))) == move.answers
+    }
+
+    expect run.register.book.any(beast => beast.share % (whole / 64) != 0)
+  })
+}
+
+table Move | weight: F64 | answers: [Answer] {
+  apply    | 5.0         | [:done, :invalid]
+  change   | 4.0         | [:done, :not_found, :forbidden, :invalid, :out_of_date]
+  withdraw | 2.0         | [:done, :not_found, :forbidden, :out_of_date]
+  admit    | 6.0         | [:done, :not_found, :forbidden, :invalid, :out_of_date]
+  refuse   | 2.0         | [:done, :not_found, :forbidden, :out_of_date]
+  enter    | 1.0         | [:done, :forbidden, :invalid]
+  correct  | 2.0         | [:done, :forbidden, :invalid]
+}
+
+// An application as it was read, with what the register then had for it.
+data Reading { file: CaseFile, step_count: Int, calf: Calf, parents: (Beast, Beast) }
+
+data Run {
+  rng: Rng,
+  clients: List<TestClient>,  // by Person
+  register: Register,
+  ids: List<Text> = [],
+  first_readings: List<Reading> = [],
+  met: Set<(Move, Answer)> = Set(),
+}
+
+fn run_steps(seed: u32, count: Int) -> Run {
+  book = founding_herd().map(founder => {
+    (top, bottom) = founder.share.cut('/')
+    share = whole * (top.to_int() else never) / (bottom?.to_int() else 1)
+    Beast { particulars: founder.particulars, share }
+  })
+
+  var run = Run {
+    rng: random.new(seed),
+    clients: [joined("ana"), joined("beto"), invited("rita", :registrar).0, signed_in("admin")],
+    register: Register { book },
+  }
+
+  for _ in 0..count {
+    run.take_step()
+    if run.rng.chance(0.02) {
+      power_loss()
+      start([])
+    }
+
+    wait(1s)
+    run.compare_desk(run.anyone())
+  }
+
+  for who in Person.all { run.compare_desk(who) }
+  for at in 0..run.ids.size { run.compare_case(at) }
+  for number in 1..=run.register.book.size { run.compare_animal(number) }
+  run
+}
+
+// ## Taking a step
+
+fn Run.take_step(edit self) {
+  drawn = Move.all[@rng.weighted(Move.all.map(move => move.weight)) else never]
+  move = if @ids.is_empty() { Move.apply } else { drawn }
+  (expected, answer) = match move {
+    :apply => @apply()
+    :enter => @enter()
+    :correct => @correct()
+    else => @act_on_case(move)
+  }
+
+  expect (move, answer) == (move, expected)
+  @met.add((move, answer))
+}
+
+fn Run.apply(edit self) -> (Answer, Answer) {
+  (who, calf) = (@anyone(), @draw_calf())
+  expected = @register.apply(who, calf)
+  id = @client(who).send(Server.applications.apply(calf)) catch e {
+    return (expected, answer_for(e))
+  }
+
+  if expected is :done {
+    @ids.push(id)
+    @first_readings.push(@read(@ids.size - 1))
+    @compare_case(@ids.size - 1)
+  }
+
+  (expected, :done)
+}
+
+// This is usually the right person acting on a recent application that they've just read.
+fn Run.act_on_case(edit self, move: Move) -> (Answer, Answer) {
+  at = @ids.size - 1 - @rng.below(if @rng.chance(0.8) { min(3, @ids.size) } else { @ids.size })
+  breeder = @register.cases[at].breeder
+  who = if @rng.chance(0.25) {
+    @anyone()
+  } else if move is :change | :withdraw {
+    breeder
+  } else {
+    @a_registrar()
+  }
+
+  now = @read(at)
+  seen = if @rng.chance(0.3) { copy @first_readings[at] } else { copy now }
+  has_moved = seen.step_count != now.step_count
+  evidence = seen.file.evidence
+  is_stale =
+    has_moved or seen.parents != now.parents or evidence.cautions != now.file.evidence.cautions
+  reason: Reason = "Reason {@rng.below(1000)}"
+  client = @client(who)
+
+  answers = match move {
+    :change => {
+      calf = if @rng.chance(0.3) { copy now.calf } else { @draw_calf() }
+      expected = @register.change(who, at, calf, seen.calf != now.calf)
+      (expected, ask(client, Server.applications.change(@ids[at], Edit.of(seen.calf, calf))))
+    }
+    :withdraw => {
+      expected = @register.withdraw(who, at, has_moved)
+      (expected, ask(client, Server.applications.withdraw(Seen.of(evidence.version))))
+    }
+    :admit => {
+      expected = @register.admit(who, at, reason, is_stale)
+      (expected, ask(client, Server.decisions.admit(Seen.of(evidence), reason)))
+    }
+    else => {
+      expected = @register.refuse(who, at, reason, is_stale)
+      (expected, ask(client, Server.decisions.refuse(Seen.of(evidence), reason)))
+    }
+  }
+
+  if answers.0 == answers.1 { @compare_case(at) }
+  answers
+}
+
+fn Run.enter(edit self) -> (Answer, Answer) {
+  who = if @rng.chance(0.25) { @anyone() } else { @a_registrar() }
+  founder = @draw_founder()
+  (@register.enter(who, founder), ask(@client(who), Server.founders.enter(typed(founder))))
+}
+
+fn Run.correct(edit self) -> (Answer, Answer) {
+  who = if @rng.chance(0.25) { @anyone() } else { @a_registrar() }
+  number = @rng.between(1, @register.book.size)
+  (was, other) = (@register.beast(number), @draw_founder())
+  var now = copy was
+  match @rng.below(7) {
+    0 => now.share = other.share
+    1 => now.particulars.sex = other.particulars.sex
+    2 => now.particulars.born = other.particulars.born
+    3 => now.particulars.profile = other.particulars.profile
+    4 => now.particulars.tag = other.particulars.tag
+    5 => now.particulars.name = other.particulars.name
+    else => now.particulars.lab_report = other.particulars.lab_report
+  }
+
+  call = Server.founders.correct(number, Edit.of(typed(was), typed(now)))
+  (@register.correct(who, number, now), ask(@client(who), call))
+}
+
+fn typed(founder: Beast) -> Founder {
+  Founder { particulars: founder.particulars, share: model.fraction(founder.share) }
+}
+
+fn ask<T: Owned>(client: TestClient, call: ExportCall<T>) -> Answer {
+  _ = client.send(call) catch e { return answer_for(e) }
+  :done
+}
+
+fn answer_for(error: CallError) -> Answer {
+  if error.code == "changed_elsewhere" { return :out_of_date }
+  match error.kind {
+    :not_found => :not_found
+    :forbidden => :forbidden
+    :invalid => :invalid
+    else => panic("the server broke: {error}")
+  }
+}
+
+fn Run.client(self, who: Person) -> TestClient { @clients[Int(who)] }
+
+fn Run.read(self, at: Int) -> Reading {
+  Case { calf, steps, .. } = @register.cases[at]
+  Reading {
+    file: case_file(@client(:admin), @ids[at]),
+    step_count: steps.size,
+    calf,
+    parents: (@register.beast(calf.sire), @register.beast(calf.dam)),
+  }
+}
+
+// ## Drawing people and animals
+
+fn Run.anyone(edit self) -> Person { @rng.choice(Person.all) else never }
+
+fn Run.a_registrar(edit self) -> Person {
+  if @rng.chance(0.5) { :rita } else { :admin }
+}
+
+// Most calves are true to their parents, and the rest have one thing wrong.
+fn Run.draw_calf(edit self) -> Calf {
+  (sire, dam) = (@draw_parent(:bull), @draw_parent(:cow))
+  (bull, cow) = (@register.beast(sire).particulars, @register.beast(dam).particulars)
+  var results = List<Text>()
+  for i, pair in model.pairs(bull.profile) {
+    var inherited = [pair, model.pairs(cow.profile)[i]].map(it => model.values(it)[@rng.below(2)])
+    if @rng.chance(0.03) { inherited = model.values(pair) }
+    @rng.shuffle(edit inherited)
+    results.push("{inherited[0]}/{inherited[1]}")
+  }
+
+  younger = if bull.born < cow.born { cow.born } else { bull.born }
+  born =
+    younger.plus_days(@rng.choice([0, 1, 1, 30, 30, 30, 200, 200, 200, 600]) else never) else never
+  particulars = @draw_particulars("{born}", results.join(" "))
+  Calf { particulars, sire: if @rng.chance(0.02) { 999 } else { sire }, dam }
+}
+
+// Newer animals are likelier, so that pedigrees grow deep.
+fn Run.draw_parent(edit self, sex: Sex) -> Int {
+  for i, beast in reverse @register.book {
+    if @rng.chance(if beast.particulars.sex == sex { 0.4 } else { 0.02 }) { return i + 1 }
+  }
+
+  Int(sex) + 1
+}
+
+fn Run.draw_founder(edit self) -> Beast {
+  born =
+    @rng.choice(["2015-05-05", "2016-02-29", "2020-01-01", "2027-03-01", "2027-03-02"]) else never
+  var results = List<Text>()
+  for _ in 0..6 { results.push("{@rng.between(1, 3)}/{@rng.between(1, 3)}") }
+  Beast {
+    particulars: @draw_particulars(born, results.join(" ")),
+    share: whole / 24 * @rng.between(0, 24),
+  }
+}
+
+// Tags come from a small range that moves on as the book grows, so they often clash.
+fn Run.draw_particulars(edit self, born: Str, results: Str) -> Particulars {
+  spelling = @rng.choice(["T ", "t", "T-"]) else never
+  tag = "{spelling}{@register.book.size * 3 + @rng.below(8)}"
+  animal("Calf {@rng.below(1000)}", tag, @rng.choice(Sex.all) else never, born, results)
+}
+
+// ## Comparing what people see
+
+fn Run.compare_desk(self, who: Person) {
+  cases = @register.cases
+  own = List
+    .filled_by(cases.size, at => at)
+    .filter(at => who.is_registrar or cases[at].breeder == who)
+  newest_first = own.sorted_by(at => -cases[at].turn)
+  desk = @client(who).send(Server.desk.list(:everything, Query { page_size: 10 }))
+  expect desk.page.rows.map(row => (row.id, row.status, row.passes, row.share.fraction()))
+    == newest_first[..min(10, own.size)].map(at => {
+      calf = cases[at].calf
+      (
+        @ids[at],
+        cases[at].status,
+        @register.markers_fit(calf),
+        model.fraction(@register.share_of(calf)),
+      )
+    })
+
+  for counted in desk.counts {
+    tray = counted.tray
+    expect counted.count
+      == own.count(at => tray is :everything or cases[at].status.name == tray.name)
+  }
+
+  longest_waiting = newest_first.last_where(at => @register.bar_to_deciding(who, at, false) is none)
+  expect @client(who).send(Server.desk.next_to_decide()) == longest_waiting.map(at => @ids[at])
+  newest = cases.last_where(case => case.breeder == who)
+  expect @client(who).send(Server.applications.usual_estancia())
+    == (newest?.calf.particulars.estancia else "")
+}
+
+fn Run.compare_case(self, at: Int) {
+  case = @register.cases[at]
+  for who in Person.all {
+    if who != case.breeder and not who.is_registrar {
+      expect case_file(@client(who), @ids[at]) fails e and e.kind is :not_found
+      continue
+    }
+
+    file = case_file(@client(who), @ids[at])
+    expect file.calf == case.calf and file.status == case.status
+    expect file.history.map(line => (line.step, line.by.lower_ascii()))
+      == case.steps.map(((step, by)) => (step, Text(by.name)))
+    expect (file.obstacle is none)
+      == (case.status is :admitted or @register.is_admissible(case.calf))
+    expect file.may_decide == (@register.bar_to_deciding(who, at, false) is none)
+    expect file.may_withdraw == (who == case.breeder and case.status is :waiting | :refused)
+    expect (file.change_refusal is none) == (who == case.breeder and case.status is not :admitted)
+  }
+}
+
+fn Run.compare_animal(self, number: Int) {
+  (beast, page) = (@register.beast(number), @client(:ana).send(Server.pedigree.page(number)))
+  expect page.entry.particulars == beast.particulars
+  expect page.entry.share.fraction() == model.fraction(beast.share)
+  expect page.calves.map(calf => calf.number) == @register.calves_of(number)
+  expect page.ancestors.map(it => (it.place, it.animal.number)) == @tree(number, 1).sorted()[1..]
+}
+
+fn Run.tree(self, number: Int, place: Int) -> List<(Int, Int)> {
+  if place >= 16 { return [] }
+  (sire, dam) = @register.beast(number).parents else return [(place, number)]
+  [(place, number)] + @tree(sire, 2 * place) + @tree(dam, 2 * place + 1)
+}

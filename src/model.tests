@@ -1,0 +1,177 @@
+// A herd book in two plain lists, written from NOTES.md. long_run.tests compares the server with
+// it, so it mustn't call any of the server's own checks or arithmetic.
+import ../share/applying { Calf, Reason, Status, Step }
+import ../share/cattle { Particulars, Sex }
+import ../share/markers { Pair, Profile }
+import ./herd { date }
+
+pub table Person | is_registrar: Bool {
+  ana            | false
+  beto           | false
+  rita           | true
+  admin          | true
+}
+
+pub type Answer = done | not_found | forbidden | invalid | out_of_date
+
+// Shares are counted in parts of this, which can be halved more often than a run has generations.
+pub const whole = 3 * (1 << 50)
+
+pub data Beast { particulars: Particulars, share: Int, parents: (Int, Int)? = none }
+
+// `turn` counts up with each step of any application, so it gives the order of the queue.
+pub data Case { breeder: Person, calf: Calf, status: Status, steps: List<(Step, Person)>, turn: Int }
+
+// An animal's number is its place in `book`, counting from 1. A case is named by its index.
+pub data Register { book: List<Beast>, cases: List<Case> = [] }
+
+pub fn Register.beast(self, number: Int) -> Beast { @book[number - 1] }
+
+pub fn Register.apply(edit self, who: Person, calf: Calf) -> Answer {
+  if not @is_valid(who, calf, none) { return :invalid }
+  @cases.push(Case { breeder: who, calf, status: :waiting, steps: [], turn: 0 })
+  @add_step(@cases.size - 1, who, :applied, :waiting)
+}
+
+pub fn Register.change(edit self, who: Person, at: Int, calf: Calf, is_stale: Bool) -> Answer {
+  case = copy @cases[at]
+  if who != case.breeder { return if who.is_registrar { :forbidden } else { :not_found } }
+  if case.status is :admitted { return :forbidden }
+  if is_stale { return :out_of_date }
+  if case.status is :waiting and calf == case.calf { return :done }
+  if not @is_valid(who, calf, at) { return :invalid }
+  @cases[at].calf = calf
+  @add_step(at, who, :changed, :waiting)
+}
+
+pub fn Register.withdraw(edit self, who: Person, at: Int, is_stale: Bool) -> Answer {
+  case = copy @cases[at]
+  if who != case.breeder { return if who.is_registrar { :forbidden } else { :not_found } }
+  if case.status is :admitted | :withdrawn { return :forbidden }
+  if is_stale { return :out_of_date }
+  @add_step(at, who, :withdrawn, :withdrawn)
+}
+
+pub fn Register.refuse(edit self, who: Person, at: Int, reason: Reason, is_stale: Bool) -> Answer {
+  if @bar_to_deciding(who, at, is_stale) is some(answer) { return answer }
+  @add_step(at, who, :refused(reason), :refused)
+}
+
+pub fn Register.admit(edit self, who: Person, at: Int, reason: Reason, is_stale: Bool) -> Answer {
+  if @bar_to_deciding(who, at, is_stale) is some(answer) { return answer }
+  calf = copy @cases[at].calf
+  if not @is_admissible(calf) { return :invalid }
+  share = @share_of(calf)
+  @book.push(Beast { particulars: calf.particulars, share, parents: (calf.sire, calf.dam) })
+  @add_step(at, who, :admitted(reason, @book.size), :admitted)
+}
+
+pub fn Register.enter(edit self, who: Person, founder: Beast) -> Answer {
+  if not who.is_registrar { return :forbidden }
+  if not @may_be_in_book(founder.particulars, none) { return :invalid }
+  @book.push(founder)
+  :done
+}
+
+pub fn Register.correct(edit self, who: Person, number: Int, founder: Beast) -> Answer {
+  was = @beast(number)
+  if not who.is_registrar or was.parents is not none { return :forbidden }
+  (a, b) = (was.particulars, founder.particulars)
+  keeps_facts = (was.share, a.sex, a.born, a.profile) == (founder.share, b.sex, b.born, b.profile)
+  if not (keeps_facts or @calves_of(number).is_empty()) { return :invalid }
+  if not @may_be_in_book(founder.particulars, number) { return :invalid }
+  @book[number - 1] = founder
+  :done
+}
+
+pub fn Register.calves_of(self, number: Int) -> List<Int> {
+  List.filled_by(@book.size, i => i + 1).filter(calf => {
+    @beast(calf).parents is some((sire, dam)) and (sire == number or dam == number)
+  })
+}
+
+pub fn Register.share_of(self, calf: Calf) -> Int {
+  (@beast(calf.sire).share + @beast(calf.dam).share) / 2
+}
+
+pub fn Register.markers_fit(self, calf: Calf) -> Bool {
+  bull = pairs(@beast(calf.sire).particulars.profile)
+  cow = pairs(@beast(calf.dam).particulars.profile)
+  for i, pair in pairs(calf.particulars.profile) {
+    possible = values(bull[i]).flat_map(a => values(cow[i]).map(b => (min(a, b), max(a, b))))
+    if not possible.has((min(pair.first, pair.second), max(pair.first, pair.second))) { return false }
+  }
+
+  true
+}
+
+pub fn Register.is_admissible(self, calf: Calf) -> Bool {
+  @has_parents(calf) and @markers_fit(calf) and @may_be_in_book(calf.particulars, none)
+}
+
+pub fn Register.bar_to_deciding(self, who: Person, at: Int, is_stale: Bool) -> Answer? {
+  case = @cases[at]
+  if who == case.breeder { return :forbidden }
+  if not who.is_registrar { return :not_found }
+  if case.status is not :waiting { return :forbidden }
+  if is_stale { :out_of_date } else { none }
+}
+
+fn Register.add_step(edit self, at: Int, who: Person, step: Step, status: Status) -> Answer {
+  turn = @cases.sum(case => case.steps.size)
+  edit case = @cases[at]
+  case.steps.push((step, who))
+  case.status = status
+  case.turn = turn
+  :done
+}
+
+fn Register.is_valid(self, who: Person, calf: Calf, own_index: Int?) -> Bool {
+  for at, other in @cases {
+    is_rival = own_index != at and other.breeder == who and other.status is :waiting | :refused
+    if is_rival and have_one_tag(other.calf.particulars, calf.particulars) { return false }
+  }
+
+  @has_parents(calf) and @may_be_in_book(calf.particulars, none)
+}
+
+fn Register.has_parents(self, calf: Calf) -> Bool {
+  [(calf.sire, Sex.bull), (calf.dam, Sex.cow)].all(((number, sex)) => {
+    @book.get(number - 1) is some(parent)
+      and parent.particulars.sex == sex
+      and parent.particulars.born < calf.particulars.born
+  })
+}
+
+// A scene starts on this date, and a run is over in minutes.
+fn Register.may_be_in_book(self, animal: Particulars, own_number: Int?) -> Bool {
+  for i, other in @book {
+    if own_number != i + 1 and have_one_tag(other.particulars, animal) { return false }
+  }
+
+  animal.born <= date("2027-03-01")
+}
+
+fn have_one_tag(a: Particulars, b: Particulars) -> Bool {
+  a.tag.bytes.filter(byte => byte >= '0').equals_no_case_ascii(b.tag.bytes.filter(byte => byte >= '0'))
+}
+
+pub fn pairs(profile: Profile) -> List<Pair> {
+  Profile { bm1824, bm2113, eth10, eth225, inra23, tgla227 } = profile
+  [bm1824, bm2113, eth10, eth225, inra23, tgla227]
+}
+
+pub fn values(pair: Pair) -> List<Int> { [pair.first, pair.second] }
+
+// Writes a share in its lowest terms, as in "7/8" or "1".
+pub fn fraction(share: Int) -> Text {
+  var top = share, bottom = whole
+  for factor in [2, 3] {
+    while top % factor == 0 and bottom % factor == 0 {
+      top /= factor
+      bottom /= factor
+    }
+  }
+
+  if bottom == 1 { "{top}" } else { "{top}/{bottom}" }
+}
