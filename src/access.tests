@@ -1,13 +1,17 @@
+import calls { Edit, Seen }
 import server/access_test { Customer }
-import server/scenarios { TestClient, anonymous }
+import server/scenarios { Reply, TestClient, anonymous, wait }
 import server/two_worlds
+import ../share/applying { Calf, Reason }
 import ./account { joined, signed_in }
-import ./applications { change_to }
+import ./applications { Version, case_file, change_to, withdraw_now }
 import ./book
+import ./case_files { Evidence }
 import ./decisions { admitting, refusing }
 import ./herd { lucero, paloma }
 import ./main { play_with_herd }
 import ./people { invited }
+import ./pedigree
 
 // This fails if a user can see or change what's another's, or use what's only for staff. It finds
 // each export by itself. Whatever the app is meant to share is listed here.
@@ -49,6 +53,88 @@ test "a breeder can't tell what another has applied for" with scenarios {
     )
     try_other_calls(beto)
   })
+}
+
+test "a breeder can't tell whether another has applications, in any status" with scenarios {
+  set_time_limit(5m)
+  two_worlds.run(play_with_herd, worlds => {
+    (registrar, ana, (beto, _)) = (signed_in("admin"), joined("ana"), invited("beto"))
+    _ = worlds.secretly(owner: ana, outsiders: [beto, anonymous()], () => {
+      withdraw_now(ana, ana.send(Server.applications.apply(lucero())))
+      registrar.send(refusing(registrar, ana.send(Server.applications.apply(paloma()))))
+      ana.post_call(Server.applications.apply(lucero()))
+    })
+
+    try_other_calls(beto)
+  })
+}
+
+test "a breeder who has its id can't tell what became of another's application" with scenarios {
+  set_time_limit(5m)
+  two_worlds.run(play_with_herd, worlds => {
+    (registrar, ana, (beto, _)) = (signed_in("admin"), joined("ana"), invited("beto"))
+    id = ana.send(Server.applications.apply(lucero()))
+    evidence = case_file(ana, id).evidence
+    _ = worlds.secretly_either(
+      owner: ana,
+      outsiders: [beto, anonymous()],
+      () => registrar.post_call(refusing(registrar, id)),
+      () => {
+        change_to(ana, id, paloma())
+        ana.post_call(Server.applications.withdraw(Seen.of(case_file(ana, id).evidence.version)))
+      },
+    )
+
+    guess_at(beto, evidence)
+    try_other_calls(beto)
+  })
+}
+
+// The book shows everyone the calf and when it was entered, so those are the same in both worlds.
+test "a breeder can't tell an admitted calf's note, history or reason" with scenarios {
+  set_time_limit(5m)
+  two_worlds.run(play_with_herd, worlds => {
+    (registrar, ana, (beto, _)) = (signed_in("admin"), joined("ana"), invited("beto"))
+    id = ana.send(Server.applications.apply(lucero()))
+    (evidence, due) = (case_file(ana, id).evidence, Clock.now() + 1s)
+    _ = worlds.secretly_either(
+      owner: ana,
+      outsiders: [beto, anonymous()],
+      () => {
+        registrar.send(refusing(registrar, id))
+        change_to(ana, id, Calf { ..lucero(), note: "The first sample was spoiled." })
+        admit_at(due, registrar, id, "The second sample fits.")
+      },
+      () => admit_at(due, registrar, id, "In order."),
+    )
+
+    guess_at(beto, evidence)
+    _ = beto.send(Server.pedigree.page(5))
+    for word in ["Lucero", "sample"] { _ = beto.send(Server.book.suggest(:bull, word)) }
+  })
+}
+
+fn admit_at(due: Moment, registrar: TestClient, id: Str, reason: Reason) -> Reply {
+  call = Server.decisions.admit(Seen.of(case_file(registrar, id).evidence), reason)
+  wait(due - Clock.now())
+  registrar.post_call(call)
+}
+
+// A write is refused if what it sends back is out of date. That mustn't confirm a stranger's guess
+// at the calf, or at the length of its history.
+fn guess_at(stranger: TestClient, evidence: Evidence) {
+  id = evidence.version.id
+  _ = stranger.post_call(Server.case_files.get(id))
+  for calf in [lucero(), paloma()] {
+    _ = stranger.post_call(Server.applications.change(id, Edit.of(calf, calf)))
+  }
+
+  for revision in 1..=4 {
+    guess = Evidence { ..evidence, version: Version { id, revision } }
+    _ = stranger.post_call(Server.applications.withdraw(Seen.of(guess.version)))
+    _ = stranger.post_call(Server.decisions.admit(Seen.of(guess), "A guess."))
+    _ = stranger.post_call(Server.decisions.refuse(Seen.of(guess), "A guess."))
+  }
 }
 
 // two_worlds can't make up good arguments for these calls by itself.
