@@ -49,7 +49,17 @@ pub fn own_applications(db: State, user: User) -> List<Filed> {
     }
   }
 
+  claim result.strictly_sorted((a, b) => a.id < b.id)
+
   rows = db.applications.all_with_key(it => it.breeder, user.id).to_list()
+  prove every j in 0..rows.size {
+    every i in 0..j { rows[i].0 != rows[j].0 }
+  }
+
+  prove every j in 0..rows.size {
+    every i in 0..j { rows[i].0 < rows[j].0 }
+  }
+
   rows.filter_map(((id, stored)) => open(user, id, stored))
 }
 

@@ -4,7 +4,7 @@ import server/backend { Tx, User }
 import server/private_rows { Private }
 import ../share/applying { Calf }
 import ../share/cattle { Sex }
-import ./access
+import ./access { Filed }
 import ./entries
 import ./state { Application, Event, State }
 
@@ -115,8 +115,12 @@ fn check_calf(db: State, user: User, id: Str, calf: Calf, now: Moment) {
   }
 
   // Only the breeder's own are compared, since a refusal mustn't reveal anyone else's.
+  check_not_applied_for(access.own_applications(db, user), id, calf)
+}
+
+fn check_not_applied_for(others: [Filed], id: Str, calf: Calf) {
   tag = cattle.tag_key(calf.particulars.tag)
-  for other in access.own_applications(db, user) {
+  for other in others {
     particulars = other.application.calf.particulars
     is_open = other.application.status() is :waiting | :refused
     if other.id != id and is_open and cattle.tag_key(particulars.tag) == tag {

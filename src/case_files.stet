@@ -62,7 +62,10 @@ export query get(user: User, db: State, id: Text) -> CaseFile {
       and result.evidence.version.revision == saved.earlier.size + 1
   }
 
-  filed = access.application(db, user, id)
+  CaseFile(db, user, access.application(db, user, id))
+}
+
+fn CaseFile.new(db: State, user: User, filed: Filed) -> CaseFile {
   application = filed.application
   is_admitted = application.status() is :admitted
   CaseFile {

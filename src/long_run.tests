@@ -9,7 +9,6 @@ import ../share/applying { Calf, Reason, Tray }
 import ../share/cattle { Particulars, Sex }
 import ./account { joined, signed_in }
 import ./applications { case_file }
-import ./book
 import ./case_files { CaseFile }
 import ./decisions
 import ./desk

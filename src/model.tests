@@ -20,7 +20,13 @@ pub const whole = 3 * (1 << 50)
 pub data Beast { particulars: Particulars, share: Int, parents: (Int, Int)? = none }
 
 // `turn` counts up with each step of any application, so it gives the order of the queue.
-pub data Case { breeder: Person, calf: Calf, status: Status, steps: List<(Step, Person)>, turn: Int }
+pub data Case {
+  breeder: Person,
+  calf: Calf,
+  status: Status,
+  steps: List<(Step, Person)>,
+  turn: Int,
+}
 
 // An animal's number is its place in `book`, counting from 1. A case is named by its index.
 pub data Register { book: List<Beast>, cases: List<Case> = [] }
@@ -35,7 +41,10 @@ pub fn Register.apply(edit self, who: Person, calf: Calf) -> Answer {
 
 pub fn Register.change(edit self, who: Person, at: Int, calf: Calf, is_stale: Bool) -> Answer {
   case = copy @cases[at]
-  if who != case.breeder { return if who.is_registrar { :forbidden } else { :not_found } }
+  if who != case.breeder {
+    return if who.is_registrar { :forbidden } else { :not_found }
+  }
+
   if case.status is :admitted { return :forbidden }
   if is_stale { return :out_of_date }
   if case.status is :waiting and calf == case.calf { return :done }
@@ -46,7 +55,10 @@ pub fn Register.change(edit self, who: Person, at: Int, calf: Calf, is_stale: Bo
 
 pub fn Register.withdraw(edit self, who: Person, at: Int, is_stale: Bool) -> Answer {
   case = copy @cases[at]
-  if who != case.breeder { return if who.is_registrar { :forbidden } else { :not_found } }
+  if who != case.breeder {
+    return if who.is_registrar { :forbidden } else { :not_found }
+  }
+
   if case.status is :admitted | :withdrawn { return :forbidden }
   if is_stale { return :out_of_date }
   @add_step(at, who, :withdrawn, :withdrawn)
@@ -99,7 +111,9 @@ pub fn Register.markers_fit(self, calf: Calf) -> Bool {
   cow = pairs(@beast(calf.dam).particulars.profile)
   for i, pair in pairs(calf.particulars.profile) {
     possible = values(bull[i]).flat_map(a => values(cow[i]).map(b => (min(a, b), max(a, b))))
-    if not possible.has((min(pair.first, pair.second), max(pair.first, pair.second))) { return false }
+    if not possible.has((min(pair.first, pair.second), max(pair.first, pair.second))) {
+      return false
+    }
   }
 
   true
@@ -153,7 +167,9 @@ fn Register.may_be_in_book(self, animal: Particulars, own_number: Int?) -> Bool 
 }
 
 fn have_one_tag(a: Particulars, b: Particulars) -> Bool {
-  a.tag.bytes.filter(byte => byte >= '0').equals_no_case_ascii(b.tag.bytes.filter(byte => byte >= '0'))
+  a.tag.bytes
+    .filter(byte => byte >= '0')
+    .equals_no_case_ascii(b.tag.bytes.filter(byte => byte >= '0'))
 }
 
 pub fn pairs(profile: Profile) -> List<Pair> {
