@@ -35,7 +35,8 @@ test "a long run meets every answer to every kind of step, and breeds several ge
       expect Answer.all.filter(answer => run.met.has((move, answer))) == move.answers
     }
 
-    expect run.register.book.any(beast => beast.share % (whole / 64) != 0)
+    numbers = List.filled_by(run.register.book.size, i => i + 1)
+    expect numbers.any(number => run.tree(number, 1).any(((place, _)) => place >= 8))
   })
 }
 
@@ -82,10 +83,10 @@ fn run_steps(seed: u32, count: Int) -> Run {
     }
 
     wait(1s)
-    run.compare_desk(run.anyone())
+    run.compare_desk(run.anyone(), run.rng.choice(Tray.all) else never)
   }
 
-  for who in Person.all { run.compare_desk(who) }
+  for who in Person.all { run.compare_desk(who, :everything) }
   for at in 0..run.ids.size { run.compare_case(at) }
   for number in 1..=run.register.book.size { run.compare_animal(number) }
   run
@@ -94,6 +95,7 @@ fn run_steps(seed: u32, count: Int) -> Run {
 // ## Taking a step
 
 fn Run.take_step(edit self) {
+  @register.now = Moment.checked_from_ms(Clock.now().ms()) else never  // as the store keeps it
   drawn = Move.all[@rng.weighted(Move.all.map(move => move.weight)) else never]
   move = if @ids.is_empty() { Move.apply } else { drawn }
   (expected, answer) = match move {
@@ -275,41 +277,43 @@ fn Run.draw_founder(edit self) -> Beast {
 fn Run.draw_particulars(edit self, born: Str, results: Str) -> Particulars {
   spelling = @rng.choice(["T ", "t", "T-"]) else never
   tag = "{spelling}{@register.book.size * 3 + @rng.below(8)}"
-  animal("Calf {@rng.below(1000)}", tag, @rng.choice(Sex.all) else never, born, results)
+  drawn = animal("Calf {@rng.below(1000)}", tag, @rng.choice(Sex.all) else never, born, results)
+  Particulars { ..drawn, estancia: "Estancia {@rng.below(1000)}" }
 }
 
 // ## Comparing what people see
 
-fn Run.compare_desk(self, who: Person) {
+fn Run.compare_desk(self, who: Person, tray: Tray) {
   cases = @register.cases
-  own = List
-    .filled_by(cases.size, at => at)
-    .filter(at => who.is_registrar or cases[at].breeder == who)
-  newest_first = own.sorted_by(at => -cases[at].turn)
-  desk = @client(who).send(Server.desk.list(:everything, Query { page_size: 10 }))
-  expect desk.page.rows.map(row => (row.id, row.status, row.passes, row.share.fraction()))
-    == newest_first[..min(10, own.size)].map(at => {
-      calf = cases[at].calf
-      (
-        @ids[at],
-        cases[at].status,
-        @register.markers_fit(calf),
-        model.fraction(@register.share_of(calf)),
-      )
-    })
+  visible =
+    List.filled_by(cases.size, at => at).filter(at => who.is_registrar or cases[at].breeder == who)
+  oldest_first = visible.sorted_by(at => cases[at].updated())
+  var listed = oldest_first.filter(at => is_in(tray, cases[at]))
+  if tray is not :waiting { listed.reverse() }
+  listed.truncate(10)
 
-  for counted in desk.counts {
-    tray = counted.tray
-    expect counted.count
-      == own.count(at => tray is :everything or cases[at].status.name == tray.name)
+  desk = @client(who).send(Server.desk.list(tray, Query { page_size: 10 }))
+  expect desk.page.rows.map(row => row.id) == listed.map(at => @ids[at])
+  for i, row in desk.page.rows {
+    case = cases[listed[i]]
+    expect row.status == case.status and row.breeder.lower_ascii() == case.breeder.name
+    expect row.passes == @register.markers_fit(case.calf)
+    expect row.share.fraction() == model.fraction(@register.share_of(case.calf))
   }
 
-  longest_waiting = newest_first.last_where(at => @register.bar_to_deciding(who, at, false) is none)
+  for counted in desk.counts {
+    expect counted.count == visible.count(at => is_in(counted.tray, cases[at]))
+  }
+
+  longest_waiting =
+    oldest_first.first_where(at => @register.bar_to_deciding(who, at, false) is none)
   expect @client(who).send(Server.desk.next_to_decide()) == longest_waiting.map(at => @ids[at])
   newest = cases.last_where(case => case.breeder == who)
   expect @client(who).send(Server.applications.usual_estancia())
     == (newest?.calf.particulars.estancia else "")
 }
+
+fn is_in(tray: Tray, case: Case) -> Bool { tray is :everything or case.status.name == tray.name }
 
 fn Run.compare_case(self, at: Int) {
   case = @register.cases[at]
@@ -322,7 +326,9 @@ fn Run.compare_case(self, at: Int) {
     file = case_file(@client(who), @ids[at])
     expect file.calf == case.calf and file.status == case.status
     expect file.history.map(line => (line.step, line.by.lower_ascii()))
-      == case.steps.map(((step, by)) => (step, Text(by.name)))
+      == case.steps.map(line => (line.step, Text(line.by.name)))
+    for i, line in case.steps { expect line.at <= file.history[i].at < line.at + 1s }
+    expect file.breeder.lower_ascii() == case.breeder.name
     expect (file.obstacle is none)
       == (case.status is :admitted or @register.is_admissible(case.calf))
     expect file.may_decide == (@register.bar_to_deciding(who, at, false) is none)
@@ -335,6 +341,7 @@ fn Run.compare_animal(self, number: Int) {
   (beast, page) = (@register.beast(number), @client(:ana).send(Server.pedigree.page(number)))
   expect page.entry.particulars == beast.particulars
   expect page.entry.share.fraction() == model.fraction(beast.share)
+  expect page.entered_by.lower_ascii() == beast.entered_by.name
   expect page.calves.map(calf => calf.number) == @register.calves_of(number)
   expect page.ancestors.map(it => (it.place, it.animal.number)) == @tree(number, 1).sorted()[1..]
 }

@@ -17,25 +17,22 @@ pub type Answer = done | not_found | forbidden | invalid | out_of_date
 // Shares are counted in parts of this, which can be halved more often than a run has generations.
 pub const whole = 3 * (1 << 50)
 
-pub data Beast { particulars: Particulars, share: Int, parents: (Int, Int)? = none }
+pub data Beast { particulars: Particulars, share: Int, parents: (Int, Int)? = none, entered_by: Person = :admin }
 
-// `turn` counts up with each step of any application, so it gives the order of the queue.
-pub data Case {
-  breeder: Person,
-  calf: Calf,
-  status: Status,
-  steps: List<(Step, Person)>,
-  turn: Int,
-}
+pub data Line { step: Step, by: Person, at: Moment }
+
+pub data Case { breeder: Person, calf: Calf, status: Status, steps: List<Line> }
+
+pub fn Case.updated(self) -> Moment { (@steps.last() else never).at }
 
 // An animal's number is its place in `book`, counting from 1. A case is named by its index.
-pub data Register { book: List<Beast>, cases: List<Case> = [] }
+pub data Register { book: List<Beast>, cases: List<Case> = [], now: Moment = Moment.epoch() }
 
 pub fn Register.beast(self, number: Int) -> Beast { @book[number - 1] }
 
 pub fn Register.apply(edit self, who: Person, calf: Calf) -> Answer {
   if not @is_valid(who, calf, none) { return :invalid }
-  @cases.push(Case { breeder: who, calf, status: :waiting, steps: [], turn: 0 })
+  @cases.push(Case { breeder: who, calf, status: :waiting, steps: [] })
   @add_step(@cases.size - 1, who, :applied, :waiting)
 }
 
@@ -74,14 +71,14 @@ pub fn Register.admit(edit self, who: Person, at: Int, reason: Reason, is_stale:
   calf = copy @cases[at].calf
   if not @is_admissible(calf) { return :invalid }
   share = @share_of(calf)
-  @book.push(Beast { particulars: calf.particulars, share, parents: (calf.sire, calf.dam) })
+  @book.push(Beast { particulars: calf.particulars, share, parents: (calf.sire, calf.dam), entered_by: who })
   @add_step(at, who, :admitted(reason, @book.size), :admitted)
 }
 
 pub fn Register.enter(edit self, who: Person, founder: Beast) -> Answer {
   if not who.is_registrar { return :forbidden }
   if not @may_be_in_book(founder.particulars, none) { return :invalid }
-  @book.push(founder)
+  @book.push(Beast { ..founder, entered_by: who })
   :done
 }
 
@@ -132,11 +129,8 @@ pub fn Register.bar_to_deciding(self, who: Person, at: Int, is_stale: Bool) -> A
 }
 
 fn Register.add_step(edit self, at: Int, who: Person, step: Step, status: Status) -> Answer {
-  turn = @cases.sum(case => case.steps.size)
-  edit case = @cases[at]
-  case.steps.push((step, who))
-  case.status = status
-  case.turn = turn
+  @cases[at].steps.push(Line { step, by: who, at: @now })
+  @cases[at].status = status
   :done
 }
 
