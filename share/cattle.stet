@@ -17,6 +17,9 @@ pub table Sex | label: Str {
 // The limit catches a year that was typed with two digits.
 pub type BirthDate = time.Date where it.year >= 1900, "Enter the year in full."
 
+expect BirthDate.of(time.Date.parse("1900-01-01") else never) is not none
+expect BirthDate.of(time.Date.parse("1899-12-31") else never) is none
+
 pub type LabReport = Text
   where not it.is_blank() and it.char_count() <= 60,
     "Enter the report's number, in up to 60 characters."

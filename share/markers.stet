@@ -13,6 +13,9 @@ pub table Marker | label: Str | example: Int {
 // A value is the length of a piece of DNA, which labs report in up to three digits.
 pub type Allele = Int where 1 <= it <= 999, "Enter 1 to 999."
 
+expect Allele.of(each(1, 999)) is not none
+expect Allele.of(each(0, 1000)) is none
+
 // A lab can't tell which value came from which parent, so their order means nothing.
 pub data Pair { first: Allele, second: Allele }
 

@@ -1,7 +1,8 @@
+import calls { Edit }
 import test_tabs { BrowserTab, css }
 import server/scenarios { becomes_true, wait }
 import ./account { joined, signed_in }
-import ./decisions { refusing }
+import ./decisions { admitting, refusing }
 import ./herd { lucero, paloma, pair }
 import ./main { play_with_herd }
 
@@ -73,5 +74,17 @@ test "a breeder sees a refusal arrive, and withdraws" {
     expect tab.texts(css("h1 .badge")) == ["Withdrawn"]
     expect tab.texts(css(".history p"))
       == ["ana applied", "Admin refused it: “The sire is ruled out.”", "ana withdrew it"]
+  })
+}
+
+test "a history and the book show a person's current name" {
+  play_with_herd(() => {
+    (registrar, ana) = (signed_in("admin"), joined("ana"))
+    id = ana.send(Server.applications.apply(lucero()))
+    number = registrar.send(admitting(registrar, id))
+    _ = registrar.send(Server.account.rename(Edit.of("Admin", "Rita Etchart")))
+    expect ana.send(Server.case_files.get(id)).history.map(line => line.by)
+      == ["ana", "Rita Etchart"]
+    expect ana.send(Server.pedigree.page(number)).entered_by == "Rita Etchart"
   })
 }

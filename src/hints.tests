@@ -3,8 +3,9 @@ import server/scenarios
 import ./account { joined, signed_in }
 import ./applications { case_file }
 import ./decisions { admit_calf, admitting }
-import ./herd { aurora, cacique, date, lucero, mora, pair, paloma }
+import ./herd { aurora, cacique, date, founding_herd, lucero, mora, pair, paloma }
 import ./main { play_with_herd }
+import ./founders
 
 with scenarios, test_tabs
 
@@ -19,6 +20,31 @@ test "a failed check names the bull or the cow that would fit" {
     )
     tab = ana.open_tab("/applications/{ana.send(Server.applications.apply(calf))}")
     expect tab.texts(css(".alternatives li")).join(", ") == expected
+  })
+}
+
+test "of seven bulls that would fit, the six newest are named" {
+  play_with_herd(() => {
+    (registrar, ana) = (signed_in("admin"), joined("ana"))
+    for i in 1..=6 {
+      var twin = copy founding_herd()[cacique - 1]
+      twin.particulars.tag = "SR 12-{i}"
+      _ = registrar.send(Server.founders.enter(twin))
+    }
+
+    file = case_file(ana, ana.send(Server.applications.apply(paloma())))
+    expect file.alternative_parents.map(animal => animal.number) == [10, 9, 8, 7, 6, 5]
+  })
+}
+
+test "a sire is pointed out until the day that he's 18 months old" {
+  play_with_herd(() => {
+    ana = joined("ana")
+    var calf = Calf { ..paloma(), sire: admit_calf(ana, lucero()) }  // He was born on 2021-09-10.
+    (born, count) = each(("2023-03-09", 1), ("2023-03-10", 0))
+    calf.particulars.born = date(born)
+    expect case_file(ana, ana.send(Server.applications.apply(calf))).evidence.cautions
+      == List.filled(count, Text("Lucero was under 18 months old at this birth."))
   })
 }
 
