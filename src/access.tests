@@ -1,6 +1,6 @@
 import calls { Edit, Seen }
 import server/access_test { Customer }
-import server/scenarios { Reply, TestClient, anonymous, wait }
+import server/scenarios { Reply, TestClient, anonymous, served_routes, wait }
 import server/two_worlds
 import ../share/applying { Calf, Reason }
 import ./account { joined, signed_in }
@@ -25,7 +25,20 @@ test "each route keeps users apart" with scenarios {
   ])
 }
 
-// The test above lets a `:shared` route send anything. This one plays a scene twice, changing only
+// The book is `:shared` above, which would let it be opened to visitors unnoticed.
+// /_calls/live is Stet's, and runs each query with the checks of that query's own route.
+test "a visitor can only load the page, join, sign in and reset a password" with scenarios {
+  play_with_herd(() => {
+    open = served_routes()
+      .filter(((method, path)) => anonymous().call(method, path, "\{}").status() != 401)
+    expect open.map(((_, path)) => path).sorted() == [
+      "/*", "/_calls/account/join", "/_calls/account/sign_in", "/_calls/live",
+      "/_calls/reset/send_link", "/_calls/reset/set_password", "/assets/*", "/healthz",
+    ]
+  })
+}
+
+// The first test lets a `:shared` route send anything. This one plays a scene twice, changing only
 // a secret, and fails if any route then sends an outsider something different.
 test "only staff can tell what a member's email address is" with scenarios {
   set_time_limit(5m)

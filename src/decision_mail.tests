@@ -1,7 +1,8 @@
 import server/scenarios { Checkpoint, checkpoint, kill, last_as_reply, start, wait }
+import ../share/applying { Calf }
 import ./account { joined, signed_in }
 import ./applications
-import ./decisions { admit_calf, refusing }
+import ./decisions { admit_calf, admitting, refusing }
 import ./herd { lucero, paloma }
 import ./main { play_with_herd }
 import ./people { invited }
@@ -43,5 +44,18 @@ test "a breeder whose account is disabled isn't mailed" {
     since = checkpoint()
     registrar.send(refusing(registrar, id))
     expect mail_to("ana", since).is_empty()
+  })
+}
+
+test "a reason goes only to its breeder's mail, and a breeder's note to no mail or log" {
+  play_with_herd(() => {
+    (registrar, ana, _) = (signed_in("admin"), joined("ana"), joined("beto"))
+    (since, note) = (checkpoint(), "The first sample was spoiled.")
+    id = ana.send(Server.applications.apply(Calf { ..paloma(), note }))
+    expect registrar.send(admitting(registrar, id)) fails e and e.kind is :invalid
+    registrar.send(refusing(registrar, id))
+    wait(2m)
+    expect since.places_reached("The sire is ruled out.") == [:mail("ana@example.com")]
+    expect since.places_reached(note).is_empty()
   })
 }
