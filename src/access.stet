@@ -52,10 +52,8 @@ pub fn own_applications(db: State, user: User) -> List<Filed> {
   claim result.strictly_sorted((a, b) => a.id < b.id)
 
   rows = db.applications.all_with_key(it => it.breeder, user.id).to_list()
-  prove every j in 0..rows.size {
-    every i in 0..j { rows[i].0 != rows[j].0 }
-  }
 
+  // The order is claimed so that privacy.stet can show that two such lists are the same.
   prove every j in 0..rows.size {
     every i in 0..j { rows[i].0 < rows[j].0 }
   }

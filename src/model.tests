@@ -17,7 +17,12 @@ pub type Answer = done | not_found | forbidden | invalid | out_of_date
 // Shares are counted in parts of this, which can be halved more often than a run has generations.
 pub const whole = 3 * (1 << 50)
 
-pub data Beast { particulars: Particulars, share: Int, parents: (Int, Int)? = none, entered_by: Person = :admin }
+pub data Beast {
+  particulars: Particulars,
+  share: Int,
+  parents: (Int, Int)? = none,
+  entered_by: Person = :admin,
+}
 
 pub data Line { step: Step, by: Person, at: Moment }
 
@@ -71,7 +76,13 @@ pub fn Register.admit(edit self, who: Person, at: Int, reason: Reason, is_stale:
   calf = copy @cases[at].calf
   if not @is_admissible(calf) { return :invalid }
   share = @share_of(calf)
-  @book.push(Beast { particulars: calf.particulars, share, parents: (calf.sire, calf.dam), entered_by: who })
+  @book.push(Beast {
+    particulars: calf.particulars,
+    share,
+    parents: (calf.sire, calf.dam),
+    entered_by: who,
+  })
+
   @add_step(at, who, :admitted(reason, @book.size), :admitted)
 }
 

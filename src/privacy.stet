@@ -54,14 +54,6 @@ fn replace_hidden(edit db: State, trial: Trial) {
   }
 
   after = access.own_applications(db, trial.user)
-  prove every filed in before {
-    any other in after { identical(filed, other) }
-  }
-
-  prove every filed in after {
-    any other in before { identical(filed, other) }
-  }
-
   proof same_members_sorted(before, after, (a, b) => a.id < b.id)
 }
 
