@@ -13,7 +13,7 @@
 ## Rules that must always hold
 ### Who may see and do what
 - A visitor sees nothing but the forms to sign in and join. Whoever joins is a breeder.
-- A breeder reads the whole herd book, applies to enter calves, and sees only their own applications.
+- A breeder reads the whole herd book, applies to enter calves, and sees only their own applications. No count, list or refusal tells them of another's, and an admitted calf's note, history and reason stay private.
 - A registrar also enters founding animals, sees every application, and admits or refuses them.
 - An admin is a registrar who also gives out roles.
 

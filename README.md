@@ -11,32 +11,54 @@ That needs Node 22.15 or later. Open http://127.0.0.1:8081, sign in as the admin
 Anyone can join as a breeder, unless share/joining.stet says otherwise. Registrars can invite and disable breeders. Admins give out roles, and can demote or disable each other.
 
 ## What's proved
-`stet prove` shows these for every input, and for every change that the server can save. It takes the store and Stet's other libraries at their word.
-- The parentage check passes just when, at every marker, one of the calf's values can be the sire's and the other the dam's.
-- Every calf in the book passes that check, has exactly the average of its parents' shares, and has a bull and a cow born before it as its parents. That stays true when a founder is corrected.
-- The average is purebred only if both parents are.
-- The checks at admission find no fault with a calf that fits its parents, unless its ear tag is found in the book. Finding the tag, and that the admission then goes through, are only tested.
-- Only a registrar writes in the book. No animal leaves it, and an admitted calf is there as it was applied for and never changes.
-- Only its breeder makes, changes or withdraws an application, and never once it's admitted.
-- Only a registrar decides, only on a waiting application, and never on their own.
-- An application's history is only added to, in the name of whoever acts.
-- An application can only be opened for its breeder or a registrar. That nothing about it leaks in another way, as through a count or a refusal, is only tested.
+`stet prove` shows these for every input.
 
-The rules about applications share one small table with the code, which gives each step's status. That table is only tested.
+**The check and the arithmetic**
+- The parentage check passes just when, at every marker, one of the calf's values can be the sire's and the other the dam's.
+- A calf's share is exactly the average of its parents', and is 1 only if both of theirs are.
+- A founder's share is the fraction that was typed. Any fraction from 0 to 1 is accepted, with up to 20 digits above and below the line.
+- A share is written as "Purebred" or as 100% just when it's exactly 1. The digits of other percentages are only tested.
+
+**Every change that the server can save,** even by a mutation that's added later
+- Every calf in the book passes the check, has the average of its parents' shares, and has a bull and a cow born before it as its parents.
+- No two animals have the same ear tag, ignoring spaces, hyphens and case.
+- Only a registrar writes in the book. No animal leaves it, and an admitted calf is there as it was applied for and never changes.
+- Once a founder has a calf, its sex, birth date, markers and share never change.
+- Only its breeder makes, changes or withdraws an application, and never once it's admitted.
+- Only a registrar decides, only on a waiting application, never on their own, and always with a reason.
+- An application's history is only added to, with the name and time of whoever acts. It begins with applying, and only a step that says "changed" alters the calf.
+
+**Each of today's mutations**
+- Applying, changing, withdrawing, admitting, refusing, and entering or correcting a founder are each refused just when a rule in NOTES.md says so, or when what the caller saw is out of date. Otherwise each saves what was asked for.
+- Nothing is admitted or refused if the application or either parent differs from the version that the registrar sends back. That the page sends back the version that it showed is only tested.
+
+**What a breeder can learn**
+- An application can only be opened for its breeder or a registrar.
+- Adding, changing or removing someone else's application makes no difference to the reply or the refusal that a breeder gets from any export that's listed in src/privacy.stet. Those are all that a breeder may call and that read the app's tables. An admitted calf is in the book, which everyone reads.
+
+### Where the proofs stop
+- They take the store and Stet's other libraries at their word, including who is signed in and with what role.
+- They're about calls that return. That a valid call doesn't panic is only tested, and so is working out today's date in Argentina.
+- The store's rules are about changes. When a release starts on rows that another saved, it checks that each calf fits its parents and that no ear tag is used twice, and takes the rest on trust.
+- The privacy proof doesn't cover timing, mail or the log. A new export is only covered once it's added to src/privacy.stet, though the tests find it by themselves.
+
+One rule isn't proved, but is checked at each change: only a registrar can set someone else's name.
 
 ## What's only tested
 `stet test` runs the real server and page together, with several people, lost replies, races and crashes.
-- All that the screens show, including the family tree, the percentages, the searches and the suggested parents.
-- Reading a founder's share, and that fractions are in their lowest terms.
-- That a decision has a reason, and is refused if the application or a parent has changed since it was read.
-- That ear tags are unique, that no birth is in the future, and which of a founder's details are fixed by its first calf.
-- Signing in, giving out roles, and mail.
+- Long runs of drawn steps by two breeders and two registrars, with power cuts. Every answer, and the trays, histories and family trees, are compared with a plain register in src/model.tests.
+- All that the screens show, including the family tree, the searches, the suggested parents and the flags on unusual births.
+- That fractions are in their lowest terms, and the limits on a marker's value and a birth date.
+- That the whole server sends a breeder the same bytes whatever another's applications, refusals, notes and histories are, and that a reason is mailed only to its breeder.
+- That a visitor is turned away, and signing in, giving out roles, and mail.
+
+A test run has two notes under "Not tested". The access test can't judge `desk/next_to_decide`, which never gives a breeder anything, and two_worlds doesn't try every input of `book/suggest`. The privacy proof covers both, as far as applications go.
 
 Searches read the whole book. With 20,000 animals, one took about 20 ms when measured by hand.
 
 ## Reading the code
 - share/ has the parentage check and the arithmetic, which the page and the server both run.
-- src/ is the server. Start with state.stet, rules.stet and access.stet.
+- src/ is the server. Start with state.stet, rules.stet and access.stet. Each mutation's claims are at its top, and privacy.stet is only a proof.
 - site/src/ is the page, which starts in app.stet.
 
 The page uses Stet's look, data tables, combobox, tabs, dialogs and toasts. The family tree is drawn by hand. extra/tree_view is an outline that folds, where breeders expect a bracket that prints, and extra/zoomable isn't needed, since the tree rearranges itself on a phone. The People screen is still the starter's list.
