@@ -52,7 +52,7 @@ One rule isn't proved, but is checked at each change: only a registrar can set s
 - That the whole server sends a breeder the same bytes whatever another's applications, refusals, notes and histories are, and that a reason is mailed only to its breeder.
 - That a visitor is turned away, and signing in, giving out roles, and mail.
 
-A test run has two notes under "Not tested". The access test can't judge `desk/next_to_decide`, which never gives a breeder anything, and two_worlds doesn't try every input of `book/suggest`. The privacy proof covers both, as far as applications go.
+A test run has two kinds of note under "Not tested". The access test can't judge `desk/next_to_decide`, which never gives a breeder anything, and two_worlds doesn't try every input of `book/suggest`. The privacy proof covers both, as far as applications go.
 
 Searches read the whole book. With 20,000 animals, one took about 20 ms when measured by hand.
 
