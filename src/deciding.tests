@@ -3,7 +3,7 @@ import test_tabs { css }
 import server/scenarios { wait }
 import ../share/applying { Calf }
 import ./account { joined, signed_in }
-import ./applications { case_file, change_to }
+import ./applications { case_file, change_to, withdraw_now }
 import ./herd { cacique, lucero, paloma }
 import ./main { play_with_herd }
 
@@ -58,5 +58,22 @@ test "a registrar is stopped if the application changes while they're confirming
     tab.click("Admit the calf")
     expect tab.has_text(css("body"), "has changed since")
     expect case_file(ana, id).status is :waiting
+  })
+}
+
+test "a registrar is stopped if the application was withdrawn and came back as another calf" {
+  play_with_herd(() => {
+    ana = joined("ana")
+    id = ana.send(Server.applications.apply(lucero()))
+    tab = signed_in("admin").open_tab("/applications/{id}")
+    withdraw_now(ana, id)
+    wait(1s)
+    change_to(ana, id, Calf { ..paloma(), sire: cacique })
+    wait(2s)
+    tab.type("Reason", "It agrees with the lab's report.")
+    tab.click("Admit")
+    tab.click("Admit the calf")
+    expect case_file(ana, id).status is :waiting
+    expect tab.has_text(css("body"), "has changed since")
   })
 }
