@@ -1,10 +1,12 @@
 // Admitting and refusing, through the page.
-import test_tabs { css }
-import server/scenarios { wait }
+import test_tabs { BrowserTab, css }
+import server/scenarios { TestClient, wait }
 import ../share/applying { Calf }
 import ./account { joined, signed_in }
 import ./applications { case_file, change_to, withdraw_now }
-import ./herd { cacique, lucero, paloma }
+import ./decisions { refusing }
+import ./founders { correct_now }
+import ./herd { cacique, lucero, paloma, pampero }
 import ./main { play_with_herd }
 
 with scenarios, test_tabs
@@ -76,4 +78,52 @@ test "a registrar is stopped if the application was withdrawn and came back as a
     expect case_file(ana, id).status is :waiting
     expect tab.has_text(css("body"), "has changed since")
   })
+}
+
+type Interruption = change | withdrawal | refusal | correction
+
+// The registrar's own steps here are made on another device, so their page didn't make them.
+test "whatever happens after the screen opens, the first press is stopped and the second decides" (
+  before_opening: Interruption,
+  first: Interruption,
+  later: [Interruption?; 2],
+  admits: Bool,
+) {
+  set_time_limit(5m)
+  play_with_herd(() => {
+    (registrar, ana) = (signed_in("admin"), joined("ana"))
+    id = ana.send(Server.applications.apply(lucero()))
+    interrupt(registrar, ana, id, before_opening)
+    tab = registrar.open_tab("/applications/{id}")
+    interrupt(registrar, ana, id, first)
+    for next in later { interrupt(registrar, ana, id, next else continue) }
+    if case_file(ana, id).status is not :waiting { interrupt(registrar, ana, id, :change) }
+
+    decide_by_form(tab, admits)
+    expect case_file(ana, id).status is :waiting
+    expect tab.has_text(css("body"), "has changed since")
+    decide_by_form(tab, admits)
+    expect case_file(ana, id).status == if admits { :admitted } else { :refused }
+  })
+}
+
+fn interrupt(registrar: TestClient, breeder: TestClient, id: Str, interruption: Interruption) {
+  is_waiting = case_file(breeder, id).status is :waiting
+  match interruption {
+    :withdrawal if is_waiting => withdraw_now(breeder, id)
+    :refusal if is_waiting => registrar.send(refusing(registrar, id))
+    :correction => correct_now(registrar, pampero, sire => {
+      sire.particulars.name = "{sire.particulars.name}I"
+    })
+    else => change_to(breeder, id, Calf { ..lucero(), note: "Sent at {Clock.now()}." })
+  }
+
+  wait(2s)
+}
+
+fn decide_by_form(tab: BrowserTab, admits: Bool) {
+  tab.type("Reason", "I've read it.")
+  tab.click(if admits { "Admit" } else { "Refuse" })
+  if admits { tab.click("Admit the calf") }
+  wait(2s)
 }

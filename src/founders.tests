@@ -70,7 +70,7 @@ test "a breeder can't enter a founder" with test_tabs {
   })
 }
 
-fn correct_now(registrar: TestClient, number: Int, make_edit: fn(edit Founder)) {
+pub fn correct_now(registrar: TestClient, number: Int, make_edit: fn(edit Founder)) {
   was = registrar.send(Server.founders.get(number)).founder
   var now = copy was
   make_edit(edit now)
