@@ -22,6 +22,10 @@ view CaseScreen(id: Text) at "/applications/{id}" in Shell {
   live sire = @file.evidence.sire
   live dam = @file.evidence.dam
 
+  // The decision form is only drawn while the application is waiting, so `calls.deciding_on` would
+  // miss the change that brings the form back.
+  var opened_on = @file.evidence
+
   <title>"Application for {@calf.name}"</title>
   <header>
     <hgroup>
@@ -44,7 +48,7 @@ view CaseScreen(id: Text) at "/applications/{id}" in Shell {
   <div class="with-sidebar">
     <Parentage file={@file}/>
     <div class="stack">
-      if @file.may_decide { <DecisionForm file={@file}/> }
+      if @file.may_decide { <DecisionForm file={@file} opened_on={edit @opened_on}/> }
       <div class="card stack">
         <h2>"Share of the breed"</h2>
         <ShareWorking sire={@sire.share} dam={@dam.share}/>

@@ -1,26 +1,26 @@
 // Where a registrar admits or refuses the application that's on the screen.
-import calls
+import calls { Seen }
 import form_state
 import widgets/dialog
 import ../../share/applying { Reason }
 import ../../share/markers { Marker }
 import ../../share/parentage
-import ../../src/case_files { CaseFile }
+import ../../src/case_files { CaseFile, Evidence }
 import ../../src/decisions
 import ./marker_table { marker_list }
 
 type Choice = admit | refuse
 
-pub view DecisionForm(file: CaseFile) {
-  live decision = calls.deciding_on(file.evidence)
-
+// `opened_on` is the evidence that the registrar started from. It only moves on once they've been
+// told that it has changed.
+pub view DecisionForm(file: CaseFile, edit opened_on: Evidence) {
   action decide(choice: Choice, reason: Reason) {
     skip if running
 
-    if choice is :refuse {
-      await Server.decisions.refuse(@decision.seen, reason)
-    } else if await is_sure(file.calf.particulars.name) {
-      _ = await Server.decisions.admit(@decision.seen, reason)
+    if choice is :admit and not await is_sure(file.calf.particulars.name) { return }
+    await send(choice, Seen.of(@opened_on), reason) catch error {
+      if error.code == "changed_elsewhere" { @opened_on = file.evidence }
+      fail error
     }
   }
 
@@ -48,6 +48,13 @@ pub view DecisionForm(file: CaseFile) {
       <button name="choice" value="refuse">"Refuse"</button>
     </div>
   </form>
+}
+
+fn send(choice: Choice, seen: Seen<Evidence>, reason: Reason) {
+  match choice {
+    :admit => _ = await Server.decisions.admit(seen, reason)
+    :refuse => await Server.decisions.refuse(seen, reason)
+  }
 }
 
 fn is_sure(name: Str) -> Bool {
