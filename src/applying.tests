@@ -2,7 +2,7 @@
 import test_tabs { BrowserTab, css }
 import server/scenarios { becomes_true, wait }
 import ./account { joined, signed_in }
-import ./applications { case_file }
+import ./applications { case_file, withdraw_now }
 import ./decisions { admitting, refusing }
 import ./herd { cacique, lucero, paloma }
 import ./main { play_with_herd }
@@ -94,5 +94,23 @@ test "a change that arrives just after the admission is refused" {
     wait(10s)
     expect tab.has_text(css("main"), "This calf has been admitted, so its application is closed.")
     expect case_file(ana, id).calf == lucero()
+  })
+}
+
+test "a change that arrives after its breeder has withdrawn doesn't undo the withdrawal" {
+  play_with_herd(() => {
+    ana = joined("ana")
+    id = ana.send(Server.applications.apply(lucero()))
+    tab = ana.open_tab("/applications/{id}/change")
+    tab.type("Name", "Lucerito")
+    tab.set_network(:late_request(2s))
+    tab.click("Send to the registrar")
+    withdraw_now(ana, id)
+    wait(10s)
+    expect case_file(ana, id).status is :withdrawn
+    expect tab.has_text(css("main"), "has changed since")
+
+    tab.click("Send to the registrar")
+    expect tab.texts(css("h1")) == ["LuceritoWaiting"]
   })
 }
