@@ -149,7 +149,7 @@ fn Run.act_on_case(edit self, move: Move) -> (Answer, Answer) {
   answers = match move {
     :change => {
       calf = if @rng.chance(0.3) { copy now.calf } else { @draw_calf() }
-      expected = @register.change(who, at, calf, seen.calf != now.calf)
+      expected = @register.change(who, at, calf, has_moved)
       (expected, ask(client, Server.applications.change(@ids[at], Edit.of(seen.calf, calf))))
     }
     :withdraw => {
