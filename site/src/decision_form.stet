@@ -18,6 +18,8 @@ pub view DecisionForm(file: CaseFile, edit opened_on: Evidence) {
     skip if running
 
     if choice is :admit and not await is_sure(file.calf.particulars.name) { return }
+
+    // allow(unchecked-edit): a refresh doesn't change `opened_on`
     await send(choice, Seen.of(@opened_on), reason) catch error {
       if error.code == "changed_elsewhere" { @opened_on = file.evidence }
       fail error
