@@ -29,6 +29,7 @@
 
 ### Applications
 - Only its own breeder can make, change or withdraw an application.
+- A change never undoes a withdrawal or a refusal that came after the breeder opened the form, until they've been told.
 - An admitted application never changes.
 - Only a registrar admits or refuses an application, only while it's waiting, and never their own.
 - Every decision has a reason.

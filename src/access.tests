@@ -3,6 +3,7 @@ import server/access_test { Customer }
 import server/scenarios { Reply, TestClient, anonymous, served_routes, wait }
 import server/two_worlds
 import ../share/applying { Calf, Reason }
+import ../share/cattle { Sex }
 import ./account { joined, signed_in }
 import ./applications { Version, case_file, change_to, withdraw_now }
 import ./book
@@ -138,11 +139,11 @@ fn admit_at(due: Moment, registrar: TestClient, id: Str, reason: Reason) -> Repl
 fn guess_at(stranger: TestClient, evidence: Evidence) {
   id = evidence.version.id
   _ = stranger.post_call(Server.case_files.get(id))
-  for calf in [lucero(), paloma()] {
-    _ = stranger.post_call(Server.applications.change(id, Edit.of(calf, calf)))
-  }
-
   for revision in 1..=4 {
+    for calf in [lucero(), paloma()] {
+      _ = stranger.post_call(Server.applications.change(id, Seen.of(revision), Edit.of(calf, calf)))
+    }
+
     guess = Evidence { ..evidence, version: Version { id, revision } }
     _ = stranger.post_call(Server.applications.withdraw(Seen.of(guess.version)))
     _ = stranger.post_call(Server.decisions.admit(Seen.of(guess), "A guess."))
@@ -175,7 +176,12 @@ fn set_up_users(name: Str) -> Customer {
   var calf = lucero()
   calf.particulars.name = "Calf of {name}"
   calf.particulars.tag = name
-  _ = user.send(Server.applications.apply(calf))
+  id = user.send(Server.applications.apply(calf))
+  for sex in Sex.all {
+    calf.particulars.sex = sex
+    change_to(user, id, calf)
+  }
+
   Customer {
     people: [user],
     staff: [copy admin, copy clerk],  // They may see every user's data.

@@ -45,17 +45,20 @@ export mutation apply(user: User, edit db: State, edit tx: Tx, calf: Calf) -> Te
   id
 }
 
-// An application that was refused or withdrawn goes back to the registrar.
+// An application that was refused or withdrawn goes back to the registrar. Neither of those alters
+// the calf, so it takes `revision` to tell that the breeder knew of them.
 export mutation change(
   user: User,
   edit db: State,
   edit tx: Tx,
   id: Text,
+  revision: Seen<Int>,
   change: Edit<Calf>,
 ) -> Calf {
   claim succeeds
     == (access.may(old db, user, id, :change)
       and (old db).application(id) is some(was)
+      and revision.value == was.earlier.size + 1
       and change.over(was.calf) returns typed
       and (is_valid(old db, user, id, typed, old tx.now)
         or (typed == was.calf and was.latest.step is :applied | :changed)))
@@ -72,6 +75,7 @@ export mutation change(
 
   saved = access.application_for(db, user, id, :change).application
   calf = change.over(saved.calf)
+  revision.check_unchanged(saved.revision())
   if calf == saved.calf and saved.status() is :waiting { return calf }
 
   check_calf(db, user, id, calf, tx.now)

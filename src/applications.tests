@@ -10,7 +10,9 @@ with scenarios
 pub fn case_file(member: TestClient, id: Str) -> CaseFile { member.send(Server.case_files.get(id)) }
 
 pub fn change_to(breeder: TestClient, id: Str, calf: Calf) {
-  _ = breeder.send(Server.applications.change(id, Edit.of(case_file(breeder, id).calf, calf)))
+  file = case_file(breeder, id)
+  revision = Seen.of(file.evidence.version.revision)
+  _ = breeder.send(Server.applications.change(id, revision, Edit.of(file.calf, calf)))
 }
 
 pub fn withdraw_now(breeder: TestClient, id: Str) {
@@ -72,7 +74,7 @@ test "another breeder can't find an application, and a registrar can read but no
     id = ana.send(Server.applications.apply(lucero()))
     file = case_file(registrar, id)
     expect file.change_refusal is not none and not file.may_withdraw
-    changing = Server.applications.change(id, Edit.of(lucero(), paloma()))
+    changing = Server.applications.change(id, Seen.of(1), Edit.of(lucero(), paloma()))
     withdrawing = Server.applications.withdraw(Seen.of(file.evidence.version))
 
     expect case_file(beto, id) fails e and e.kind is :not_found

@@ -75,7 +75,9 @@ test "a breeder corrects a refused application's sire" {
     expect tab.is_visible("It was refused: The sire is ruled out.")
     tab.click("Change the sire")
     pick_parent(tab, "Sire", "cacique")
+    tab.set_network(each(:ok, :lost_reply(1)))
     tab.click("Send to the registrar")
+    wait(5s)
     expect tab.texts(css("h1 .badge")) == ["Waiting"]
       and tab.texts(css(".large-share")) == ["7/16 43.75%"]
     expect case_file(ana, id).calf.sire == cacique

@@ -150,7 +150,8 @@ fn Run.act_on_case(edit self, move: Move) -> (Answer, Answer) {
     :change => {
       calf = if @rng.chance(0.3) { copy now.calf } else { @draw_calf() }
       expected = @register.change(who, at, calf, has_moved)
-      (expected, ask(client, Server.applications.change(@ids[at], Edit.of(seen.calf, calf))))
+      (revision, change) = (Seen.of(evidence.version.revision), Edit.of(seen.calf, calf))
+      (expected, ask(client, Server.applications.change(@ids[at], revision, change)))
     }
     :withdraw => {
       expected = @register.withdraw(who, at, has_moved)

@@ -156,12 +156,13 @@ pub fn change(
   tx: Tx,
   trial: Trial,
   id: Text,
+  revision: Seen<Int>,
   edited: Edit<Calf>,
 ) -> ProofOnly<Bool> {
   claim result
 
   is_unmoved(edit db, trial, saved => dry_run(saved, tx, (state, own_tx) => {
-    applications.change(trial.user, edit state, edit own_tx, id, edited)
+    applications.change(trial.user, edit state, edit own_tx, id, revision, edited)
   }))
 }
 

@@ -1,4 +1,5 @@
 // Where a breeder applies for a calf, or changes an application.
+import calls
 import drafts
 import editing { Draft }
 import router
@@ -52,6 +53,7 @@ view ApplyScreen() at "/applications/new" in Shell {
 
 view ChangeScreen(id: Text) at "/applications/{id}/change" in Shell {
   live file = await Server.case_files.get(id)
+  live revision = calls.deciding_on(@file.evidence.version.revision)
   var draft = Draft.of(@file.calf)
 
   <title>"Change an application"</title>
@@ -70,7 +72,7 @@ view ChangeScreen(id: Text) at "/applications/{id}/change" in Shell {
     edits={edit @draft}
     key={id}
     on.submit={
-      await Server.applications.change(id, form)
+      await Server.applications.change(id, @revision.seen, form)
       router.push("/applications/{id}")
     }
   >
