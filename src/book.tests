@@ -1,8 +1,9 @@
 import test_tabs { open_tab }
 import server/scenarios { TestClient, anonymous }
 import ./account { join_by_form }
-import ./herd { found_herd }
+import ./herd { found_herd, founding_herd }
 import ./main { play }
+import ./founders
 
 test "the book starts empty, and is closed to visitors" with scenarios, test_tabs {
   play(() => {
@@ -29,5 +30,20 @@ test "the book is searched by name, number, tag or estancia, and sorted" with sc
     expect names_for(reader, Query { sort: "born" }) == ["Cacique", "Pampero", "Mora", "Aurora"]
     expect names_for(reader, Query { sort: "tag" }) == ["Aurora", "Pampero", "Cacique", "Mora"]
     expect names_for(reader, Query { sort: "name", page: 2, page_size: 3 }) == ["Pampero"]
+  })
+}
+
+test "an old bull is offered first for his own ear tag, though newer tags contain it"
+    with scenarios {
+  play(() => {
+    registrar = found_herd()
+    var bull = copy founding_herd()[2]  // Cacique's tag is SR 12.
+    for number in 1200..1220 {
+      (bull.particulars.name, bull.particulars.tag) = ("Another", "SR {number}")
+      _ = registrar.send(Server.founders.enter(bull))
+    }
+
+    offered = registrar.send(Server.book.suggest(:bull, each("SR 12", "sr-12")))
+    expect offered.first()?.particulars.name == "Cacique"
   })
 }
