@@ -37,7 +37,8 @@
 - An application's history says who did what and when, and is only ever added to.
 
 ## Other rules that a user would notice
-- Ear tags are compared without their spaces, hyphens or case.
+- Ear tags are compared and searched without their spaces, hyphens or case.
+- A parent's picker offers up to 20 animals. First come those whose whole ear tag, number or name was typed, in that order, and then the newest that match.
 - A marker's value is a whole number from 1 to 999.
 - A founder's share is any fraction from 0 to 1. A percentage is cut at three decimals and never rounded up, so only a purebred shows 100%.
 - A birth can't be before 1900, or later than today in Argentina.

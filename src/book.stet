@@ -8,6 +8,7 @@ import server/backend { User }
 import ../share/breed { Share }
 import ../share/cattle { Particulars, Sex }
 import ./access
+import ./searching { Search }
 import ./state { Animal, State }
 
 // An animal, with all that the book says about it alone.
@@ -37,15 +38,14 @@ pub fn Listed.new(number: Int, animal: Animal) -> Listed {
   Listed { number, name, tag, sex, born, estancia, share: animal.share }
 }
 
-fn Listed.has_words(self, words: [Text]) -> Bool {
-  text = "{cattle.book_number(@number)} {@name} {@tag} {cattle.tag_key(@tag)} {@estancia}"
-  words.all(word => text_search.contains(text, word))
+fn Listed.is_found_by(self, search: Search) -> Bool {
+  search.finds("{cattle.book_number(@number)} {@name} {@estancia}", @tag)
 }
 
 export query list(user: User, db: State, query: Query) -> ServerPage<Listed> {
-  (words, sexes) = (query.search_words(), query.filter_values("sex"))
+  (search, sexes) = (Search(query.search), query.filter_values("sex"))
   var found = access.herd_book(db, user).map(((number, animal)) => Listed(number, animal))
-  found.retain(animal => animal.has_words(words))
+  found.retain(animal => animal.is_found_by(search))
   found.retain(animal => sexes.is_empty() or sexes.has(animal.sex.name))
 
   order = query.order("-number")
@@ -75,15 +75,27 @@ export query find(user: User, db: State, number: Int?) -> Entry? {
 
 const max_suggestions = 20
 
-// Gives the newest bulls or cows that match what has been typed.
+// Gives the bulls or cows that match what has been typed. One whose whole ear tag, number or name
+// that is comes first, however old it is. The rest are the newest that have its words.
 export query suggest(user: User, db: State, sex: Sex, typed: Text) -> List<Entry> {
-  words = Query { search: typed }.search_words()
-  var found = List<Entry>()
+  (search, tag, name) = (Search(typed), cattle.tag_key(typed), name_key(typed))
+  typed_number = (tag.strip_prefix("HB") else tag).to_int()
+
+  var found = List<(Int, Int)>()  // Each is a rank and an animal's number.
   for _, (number, animal) in reverse access.herd_book(db, user) {
-    if animal.particulars.sex != sex or not Listed(number, animal).has_words(words) { continue }
-    found.push(Entry(number, animal))
-    if found.size == max_suggestions { break }
+    if animal.particulars.sex != sex { continue }
+    likenesses = [
+      cattle.tag_key(animal.particulars.tag) == tag,
+      typed_number == number,
+      name_key(animal.particulars.name) == name,
+      Listed(number, animal).is_found_by(search),
+    ]
+    found.push((likenesses.find(true) else continue, number))
   }
 
-  found
+  found.sort_by(((rank, _)) => rank)
+  found.truncate(max_suggestions)
+  found.map(((_, number)) => entry(db, number))
 }
+
+fn name_key(name: Str) -> Text { text_search.fold(name.trim()) }

@@ -1,6 +1,5 @@
 // The list of applications. A breeder's has their own, and a registrar's has everyone's.
 import fields
-import text_search
 import extra/data_table { Query, ServerPage }
 import extra/text_order
 import server/backend { User }
@@ -9,6 +8,7 @@ import ../share/breed { Share }
 import ../share/parentage
 import ./access { Filed }
 import ./account
+import ./searching { Search }
 import ./state { State }
 
 pub data Row {
@@ -31,9 +31,9 @@ pub data Desk { tray: Tray, counts: List<TrayCount>, page: ServerPage<Row>, is_b
 // Until they choose a tray, a registrar sees what's waiting, and a breeder sees everything.
 export query list(user: User, db: State, chosen: Tray?, query: Query) -> Desk {
   tray = chosen else if access.is_registrar(user) { Tray.waiting } else { Tray.everything }
-  words = query.search_words()
+  search = Search(query.search)
   var rows = access.applications_in(db, user, tray).map(filed => Row(db, filed))
-  rows.retain(row => row.has_words(words))
+  rows.retain(row => search.finds("{row.name} {row.breeder} {row.parents}", row.tag))
 
   order = query.order(tray.usual_order)
   sort_by_column(edit rows, order.field)
@@ -63,10 +63,6 @@ fn Row.new(db: State, filed: Filed) -> Row {
     status: filed.application.status(),
     updated: filed.application.latest.at,
   }
-}
-
-fn Row.has_words(self, words: [Text]) -> Bool {
-  words.all(word => text_search.contains("{@name} {@tag} {@breeder} {@parents}", word))
 }
 
 fn sort_by_column(edit rows: List<Row>, column: Str) {
