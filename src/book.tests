@@ -1,3 +1,4 @@
+import tasks
 import test_tabs { open_tab }
 import server/scenarios { TestClient, anonymous }
 import ./account { join_by_form }
@@ -46,4 +47,14 @@ test "an old bull is offered first for his own ear tag, though newer tags contai
     offered = registrar.send(Server.book.suggest(:bull, each("SR 12", "sr-12")))
     expect offered.first()?.particulars.name == "Cacique"
   })
+}
+
+test "a list that's asked for with 100,000 filters or orders is still answered at once" {
+  names = List.filled_by(100_000, i => "sex:{i}").join(",")
+  query = each(Query { filter: names }, Query { sort: names })
+  page = tasks.isolated(limits: tasks.Limits { cpu: :total(1s) }, () => {
+    list(backend.fake_user("ana"), State {}, query)
+  })
+
+  expect page.query == query
 }
