@@ -4,6 +4,7 @@
 import cores
 import settings
 import system
+import extra/data_table { Query }
 import server/backend
 import server/built_page
 import server/compression
@@ -16,10 +17,16 @@ import ./access
 import ./people
 import ./privacy  // so that its claims are proved
 import ./routes
+import ./searching
 import ./state { database }
 
 // Only access.open and the store's rules can look inside a saved application.
 claim never uses private_rows.read_as except [access.open, state.State.rules]
+
+// A table's query is only read by the functions that limit its length.
+claim never uses Query.filter_values except [searching.filter_values]
+claim never uses Query.orders except [searching.order]
+claim never uses Query.search_words except [searching.Search.new]
 
 fn main() {
   system.private_file_modes()  // so that this machine's other users can't read what it saves

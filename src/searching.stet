@@ -1,14 +1,20 @@
-// How every list is searched.
+// How every list is searched, filtered and sorted.
 import text_search
-import extra/data_table { Query }
+import extra/data_table { Query, Sort }
 import ../share/cattle
+
+// A caller can send a query of any length, and the time to read it grows with the square of that.
+// This is far more than the page's controls make, so the rest is dropped.
+const max_bytes = 1_000
 
 data Word { text: Text, as_tag: Text }
 
 pub type Search { words: List<Word> }
 
 pub fn Search.new(typed: Str) -> Search {
-  words = Query { search: typed }.search_words()
+  claim before Query.search_words(asked) { asked.search.size <= 1_000 }
+
+  words = Query { search: typed.first_bytes(max_bytes) }.search_words()
   Search { words: words.map(text => Word { text, as_tag: cattle.tag_key(text) }) }
 }
 
@@ -16,4 +22,16 @@ pub fn Search.new(typed: Str) -> Search {
 pub fn Search.finds(self, text: Str, tag: Str) -> Bool {
   key = cattle.tag_key(tag)
   @words.all(word => key.contains(word.as_tag) or text_search.contains(text, word.text))
+}
+
+pub fn filter_values(query: Query, column: Str) -> List<Text> {
+  claim before Query.filter_values(asked, _) { asked.filter.size <= 1_000 }
+
+  Query { filter: query.filter.first_bytes(max_bytes) }.filter_values(column)
+}
+
+pub fn order(query: Query, usual: Str) -> Sort {
+  claim before Query.order(asked, _) { asked.sort.size <= 1_000 }
+
+  Query { sort: query.sort.first_bytes(max_bytes) }.order(usual)
 }
