@@ -43,12 +43,12 @@ fn Listed.is_found_by(self, search: Search) -> Bool {
 }
 
 export query list(user: User, db: State, query: Query) -> ServerPage<Listed> {
-  (search, sexes) = (Search(query.search), query.filter_values("sex"))
+  (search, sexes) = (Search(query.search), searching.filter_values(query, "sex"))
   var found = access.herd_book(db, user).map(((number, animal)) => Listed(number, animal))
   found.retain(animal => animal.is_found_by(search))
   found.retain(animal => sexes.is_empty() or sexes.has(animal.sex.name))
 
-  order = query.order("-number")
+  order = searching.order(query, "-number")
   sort_by_column(edit found, order.field)
   if order.is_descending { found.reverse() }
   query.page_of(found)

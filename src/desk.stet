@@ -35,7 +35,7 @@ export query list(user: User, db: State, chosen: Tray?, query: Query) -> Desk {
   var rows = access.applications_in(db, user, tray).map(filed => Row(db, filed))
   rows.retain(row => search.finds("{row.name} {row.breeder} {row.parents}", row.tag))
 
-  order = query.order(tray.usual_order)
+  order = searching.order(query, tray.usual_order)
   sort_by_column(edit rows, order.field)
   if order.is_descending { rows.reverse() }
 
