@@ -76,7 +76,12 @@ def check(log):
     with ThreadPoolExecutor(8) as pool:
         list(pool.map(apply_often, breeders))
 
-    assert desk(registrar, "waiting")["total"] == 32_000
+    totals = dict(everything=32_000, waiting=32_000, refused=0, admitted=0, withdrawn=0)
+    for tray, total in totals.items():
+        for sort in ["", "name", "-breeder", "passes", "-updated"]:
+            assert desk(registrar, tray, sort=sort)["total"] == total
+            assert desk(registrar, tray, "breeder007", sort)["total"] == min(total, 200)
+
     oldest = registrar.call("case_files/get", id=registrar.call("desk/next_to_decide"))
     assert registrar.call("decisions/admit", seen=oldest["evidence"], reason="In order.") == 3
 
