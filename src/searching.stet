@@ -5,16 +5,18 @@ import ../share/cattle
 
 // A caller can send a query of any length, and the time to read it grows with the square of that.
 // This is far more than the page's controls make, so the rest is dropped.
-const max_bytes = 1_000
+fn limited(text: Str) -> Text {
+  claim result.size <= 1_000
+
+  text.first_bytes(1_000)
+}
 
 data Word { text: Text, as_tag: Text }
 
 pub type Search { words: List<Word> }
 
 pub fn Search.new(typed: Str) -> Search {
-  claim before Query.search_words(asked) { asked.search.size <= 1_000 }
-
-  words = Query { search: typed.first_bytes(max_bytes) }.search_words()
+  words = Query { search: limited(typed) }.search_words()
   Search { words: words.map(text => Word { text, as_tag: cattle.tag_key(text) }) }
 }
 
@@ -25,13 +27,9 @@ pub fn Search.finds(self, text: Str, tag: Str) -> Bool {
 }
 
 pub fn filter_values(query: Query, column: Str) -> List<Text> {
-  claim before Query.filter_values(asked, _) { asked.filter.size <= 1_000 }
-
-  Query { filter: query.filter.first_bytes(max_bytes) }.filter_values(column)
+  Query { filter: limited(query.filter) }.filter_values(column)
 }
 
 pub fn order(query: Query, usual: Str) -> Sort {
-  claim before Query.order(asked, _) { asked.sort.size <= 1_000 }
-
-  Query { sort: query.sort.first_bytes(max_bytes) }.order(usual)
+  Query { sort: limited(query.sort) }.order(usual)
 }
