@@ -61,23 +61,29 @@ pub fn own_applications(db: State, user: User) -> List<Filed> {
   rows.filter_map(((id, stored)) => open(user, id, stored))
 }
 
-// A registrar's trays have everyone's applications, and a breeder's have their own.
-pub fn applications_in(db: State, user: User, tray: Tray) -> List<Filed> {
-  if not is_registrar(user) {
-    return own_applications(db, user)
-      .filter(filed => tray.status is none or tray.status == filed.application.status())
+// A registrar's trays have everyone's applications, and a breeder's have their own. Everyone's
+// notes and histories wouldn't fit in a request's memory, so only what `summarize` gives is kept.
+pub fn summaries_in<T: Owned>(db: State, user: User, tray: Tray, summarize: fn(Filed) -> T) -> List<T> {
+  if not is_registrar(user) { return own_in(db, user, tray).map(summarize) }
+
+  ids = match tray.status {
+    some(status) => db.applications.all_with_key(it => it.status, status.name).keys()
+    none => db.applications.all().keys()
   }
 
-  rows = match tray.status {
-    some(status) => db.applications.all_with_key(it => it.status, status.name).to_list()
-    none => db.applications.all().to_list()
-  }
+  ids.filter_map(id => {
+    stored = db.applications.get(id) else panic("the id was just listed")
+    open(user, id, stored).map(summarize)
+  })
+}
 
-  rows.filter_map(((id, stored)) => open(user, id, stored))
+fn own_in(db: State, user: User, tray: Tray) -> List<Filed> {
+  own_applications(db, user)
+    .filter(filed => tray.status is none or tray.status == filed.application.status())
 }
 
 pub fn count_in(db: State, user: User, tray: Tray) -> Int {
-  if not is_registrar(user) { return applications_in(db, user, tray).size }
+  if not is_registrar(user) { return own_in(db, user, tray).size }
   status = tray.status else return db.applications.size()
   db.applications.count_by(it => it.status, status.name)
 }

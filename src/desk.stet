@@ -32,7 +32,7 @@ pub data Desk { tray: Tray, counts: List<TrayCount>, page: ServerPage<Row>, is_b
 export query list(user: User, db: State, chosen: Tray?, query: Query) -> Desk {
   tray = chosen else if access.is_registrar(user) { Tray.waiting } else { Tray.everything }
   search = Search(query.search)
-  var rows = access.applications_in(db, user, tray).map(filed => Row(db, filed))
+  var rows = access.summaries_in(db, user, tray, filed => Row(db, filed))
   rows.retain(row => search.finds("{row.name} {row.breeder} {row.parents}", row.tag))
 
   order = searching.order(query, tray.usual_order)
@@ -74,9 +74,15 @@ fn sort_by_column(edit rows: List<Row>, column: Str) {
   }
 }
 
+data Queued { id: Text, since: Moment, may_decide: Bool }
+
 // Gives the id of the application that has waited longest, of those that the user may decide on.
 export query next_to_decide(user: User, db: State) -> Text? {
-  waiting = access.applications_in(db, user, :waiting)
-  decidable = waiting.filter(filed => access.refusal(user, filed, :decide) is none)
-  decidable.min_by(filed => filed.application.latest.at)?.id
+  waiting = access.summaries_in(db, user, :waiting, filed => Queued {
+    id: filed.id,
+    since: filed.application.latest.at,
+    may_decide: access.refusal(user, filed, :decide) is none,
+  })
+
+  waiting.filter(queued => queued.may_decide).min_by(queued => queued.since)?.id
 }
