@@ -1,9 +1,13 @@
+import time
+import server/saved_state
 import server/scenarios { TestClient, kill, start }
 import ../share/applying { Status, Step }
 import ./account { joined, signed_in }
 import ./case_files { CaseFile }
+import ./decisions { refusing }
 import ./herd { aurora, cacique, date, lucero, paloma, pampero }
 import ./main { play_with_herd }
+import ./state { with_backlog }
 
 with scenarios
 
@@ -92,5 +96,34 @@ test "an application is made once, even if it's sent again after the server is k
     kill()
     start([])
     expect ana.send(Server.applications.apply(lucero())) == id
+  })
+}
+
+test "a breeder can have 2,000 applications that aren't admitted, and no more" {
+  (breeder, backlog, is_accepted) =
+    each(("ana", 1_999, true), ("ana", 2_000, false), ("beto", 2_000, true))
+  var db = with_backlog(backlog)
+  var tx = saved_state.fake_tx(breeder, time.parse("2027-03-01T12:00:00Z") else never)
+  user = backend.fake_user(breeder)
+  if is_accepted {
+    id = apply(user, edit db, edit tx, lucero())
+    expect db.applications.has(id)
+  } else {
+    expect apply(user, edit db, edit tx, lucero()) fails calls.CallError(e)
+      and e.message.contains("2,000")
+    expect change(user, edit db, edit tx, "old 3", Seen.of(1), Edit.of(paloma(), lucero()))
+      == lucero()
+  }
+}
+
+test "an application with 100 steps can't be changed, but can still be decided or withdrawn" {
+  play_with_herd(() => {
+    (registrar, ana) = (signed_in("admin"), joined("ana"))
+    id = ana.send(Server.applications.apply(lucero()))
+    for step in 2..=100 { change_to(ana, id, Calf { ..lucero(), note: "Step {step}" }) }
+    expect change_to(ana, id, lucero()) fails e and e.message.contains("too many times")
+    registrar.send(refusing(registrar, id))
+    withdraw_now(ana, id)
+    _ = ana.send(Server.applications.apply(lucero()))
   })
 }

@@ -6,8 +6,8 @@ import ./herd { aurora, date, founding_herd, lucero, mora, paloma, pampero }
 
 const noon = Moment.epoch() + 12h
 
-// The founding herd is in the book, and Ana's application for Lucero is waiting.
-fn sample() -> State {
+// The founding herd is in the book.
+fn founded() -> State {
   var db = State {}
   for i, founder in founding_herd() {
     share = share_of(founder.share)
@@ -19,7 +19,25 @@ fn sample() -> State {
     })
   }
 
+  db
+}
+
+// Ana's application for Lucero is waiting too.
+fn sample() -> State {
+  var db = founded()
   file(edit db, "ana", applied("ana"))
+  db
+}
+
+// Ana has had 100 calves admitted, and has this many more that are waiting, refused or withdrawn.
+pub fn with_backlog(count: Int) -> State {
+  var db = founded()
+  steps = [Step.applied, :changed, :refused("No."), :withdrawn]
+  for i in 0..count + 100 {
+    step = if i < count { steps[i % 4] } else { Step.admitted("In order.", i) }
+    file(edit db, "ana", Application { calf: paloma(), latest: event(step, "ana") }, "old {i}")
+  }
+
   db
 }
 
