@@ -89,6 +89,20 @@ pub State is saved_state.Stored {
     kept_truthful = tx.keeps_rule("an application's history says what was done", is_truthful)
     proved require kept_truthful
 
+    is_within_limits = applications.all_changes(before.applications, (_, was, now) => {
+      stored = now else return true
+      if was is none {
+        return applications.count_by(it => it.unadmitted, stored.owner) <= max_unadmitted
+      }
+
+      Application { latest, earlier, .. } = contents(stored)
+      latest.step is not :changed or earlier.size < max_steps_to_change
+    })
+
+    kept_limits =
+      tx.keeps_rule("no breeder saves applications or changes without end", is_within_limits)
+    proved require kept_limits
+
     as_applied_for = animals.all_changes(before.animals, (number, _, now) => {
       admission = now?.admission else return true
       after.admission_agrees(admission.application_id, number)

@@ -60,13 +60,23 @@ pub fn Application.after(self, event: Event) -> Application {
   Application { calf: @calf, latest: event, earlier: @earlier + [@latest] }
 }
 
-pub data ApplicationIndexes { breeder: store.Index<Text>, status: store.Index<Text> }
+// Anyone can join and no application is ever removed, so there are limits on what one breeder can
+// save without a registrar.
+pub const max_unadmitted = 2_000
+pub const max_steps_to_change = 100
+
+pub data ApplicationIndexes {
+  breeder: store.Index<Text>,
+  unadmitted: store.Index<Text>,  // by breeder too
+  status: store.Index<Text>,
+}
 
 pub ApplicationIndexes is store.Indexes<Text, Private<Application>> {
   fn add_keys(edit self, _id: Text, stored: Private<Application>) {
     @breeder.add(stored.owner)
     status = stored.read_for_index(@status).status()
     @status.add(status.name)
+    if status is not :admitted { @unadmitted.add(stored.owner) }
   }
 }
 

@@ -209,3 +209,17 @@ test "a calf's markers, share and birth fit its parents" {
   expect broken_rule("rita", before, db => admit(edit db, calf, share))
     == "a calf's markers, share and birth fit its parents"
 }
+
+test "no breeder saves applications or changes without end" {
+  rule = "no breeder saves applications or changes without end"
+  expect broken_rule("ana", with_backlog(1_999), db => file(edit db, "ana", applied("ana"))) is none
+  expect broken_rule("ana", with_backlog(2_000), db => file(edit db, "ana", applied("ana"))) == rule
+
+  steps = each(99, 100)
+  var before = sample(), long = applied("ana")
+  for _ in 1..steps { long = long.after(event(:changed, "ana")) }
+  file(edit before, "ana", long)
+  broken =
+    broken_rule("ana", before, db => file(edit db, "ana", long.after(event(:changed, "ana"))))
+  expect if steps == 99 { broken is none } else { broken == rule }
+}
