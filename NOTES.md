@@ -47,6 +47,8 @@
 - An application whose markers don't fit can be sent, but can't be admitted. It lists up to six animals that would fit in one parent's place.
 - A waiting application is checked against the book as it is now, so correcting a founder can change its result.
 - A breeder can have only one waiting or refused application for an ear tag. Two breeders can each have one, and the first to be admitted takes the tag.
+- A breeder can have up to 2,000 applications that aren't admitted, counting refused and withdrawn ones, which can be changed to another calf.
+- An application with 100 steps in its history can't be changed again. It can still be decided or withdrawn.
 - Changing an application puts it at the back of the queue. One that was withdrawn can be sent back in the same way.
 - An application is flagged, but can still be admitted, if a parent was under 18 months old, or if the dam has a calf in the book with the same markers or born within 9 months. Births a day apart count as twins.
 - The family tree goes back to the great-grandparents, and each ancestor links to its own.

@@ -61,6 +61,10 @@ pub fn own_applications(db: State, user: User) -> List<Filed> {
   rows.filter_map(((id, stored)) => open(user, id, stored))
 }
 
+pub fn own_unadmitted_count(db: State, user: User) -> Int {
+  db.applications.count_by(it => it.unadmitted, user.id)
+}
+
 // A registrar's trays have everyone's applications, and a breeder's have their own. Everyone's
 // notes and histories wouldn't fit in a request's memory, so only what `summarize` gives is kept.
 pub fn summaries_in<T: Owned>(db: State, user: User, tray: Tray, summarize: fn(Filed) -> T) -> List<T> {

@@ -6,7 +6,7 @@ import ../share/applying { Calf }
 import ../share/cattle { Sex }
 import ./access { Filed }
 import ./entries
-import ./state { Application, Event, State }
+import ./state { Application, Event, State, max_steps_to_change, max_unadmitted }
 
 // An application as someone saw it when they chose to withdraw it. Every step makes a new revision.
 pub data Version { id: Text, revision: Int }
@@ -31,12 +31,19 @@ spec fn is_open_with_tag(db: State, user: User, id: Str, tag: Str) -> Bool {
 // Returns the application's id. A calf whose markers don't fit may still be applied for, since
 // it's the registrar who refuses.
 export mutation apply(user: User, edit db: State, edit tx: Tx, calf: Calf) -> Text {
-  claim succeeds == is_valid(old db, user, none, calf, old tx.now)
+  claim succeeds
+    == (is_valid(old db, user, none, calf, old tx.now)
+      and access.own_unadmitted_count(old db, user) < 2_000)
   claim if succeeds {
     db.application(result) is some(saved) and saved.calf == calf and saved.latest.step is :applied
   }
 
   claim if succeeds { db.applications.differs_only_at(old db.applications, result) }
+
+  if access.own_unadmitted_count(db, user) >= max_unadmitted {
+    count = "You have {max_unadmitted.with_commas()} applications that haven't been admitted."
+    fail calls.invalid("{count} Wait for the registrar, or change one that you no longer need.")
+  }
 
   id = tx.new_id()
   check_calf(db, user, id, calf, tx.now)
@@ -60,7 +67,7 @@ export mutation change(
       and (old db).application(id) is some(was)
       and revision.value == was.earlier.size + 1
       and change.over(was.calf) returns typed
-      and (is_valid(old db, user, id, typed, old tx.now)
+      and ((is_valid(old db, user, id, typed, old tx.now) and was.earlier.size + 1 < 100)
         or (typed == was.calf and was.latest.step is :applied | :changed)))
   claim if succeeds {
     (old db).application(id) is some(was)
@@ -77,6 +84,9 @@ export mutation change(
   calf = change.over(saved.calf)
   revision.check_unchanged(saved.revision())
   if calf == saved.calf and saved.status() is :waiting { return calf }
+  if saved.revision() >= max_steps_to_change {
+    fail calls.invalid("This has been changed too many times. Once it's withdrawn, apply afresh.")
+  }
 
   check_calf(db, user, id, calf, tx.now)
   changed = Application { ..saved.after(Event { step: :changed, by: user.id, at: tx.now }), calf }
