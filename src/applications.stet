@@ -40,6 +40,8 @@ export mutation apply(user: User, edit db: State, edit tx: Tx, calf: Calf) -> Te
 
   claim if succeeds { db.applications.differs_only_at(old db.applications, result) }
 
+  claim identical(db.animals, old db.animals)
+
   if access.own_unadmitted_count(db, user) >= max_unadmitted {
     count = "You have {max_unadmitted.with_commas()} applications that haven't been admitted."
     fail calls.invalid("{count} Wait for the registrar, or change one that you no longer need.")
@@ -80,6 +82,8 @@ export mutation change(
     other == id or identical(db.applications.row(other), (old db).applications.row(other))
   }
 
+  claim identical(db.animals, old db.animals)
+
   saved = access.application_for(db, user, id, :change).application
   calf = change.over(saved.calf)
   revision.check_unchanged(saved.revision())
@@ -103,6 +107,8 @@ export mutation withdraw(user: User, edit db: State, edit tx: Tx, seen: Seen<Ver
   claim if succeeds {
     db.has_next_step(old db, shown.id, Event { step: :withdrawn, by: user.id, at: tx.now })
   }
+
+  claim identical(db.animals, old db.animals)
 
   id = seen.value.id
   saved = access.application_for(db, user, id, :withdraw).application

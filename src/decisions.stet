@@ -54,6 +54,8 @@ export mutation admit(
     })
   }
 
+  claim if succeeds { db.animals.differs_only_at(old db.animals, result) }
+
   filed = waiting_as_seen(db, user, seen)
   calf = filed.application.calf
   if entries.obstacle(db, calf) is some(obstacle) { fail calls.invalid(obstacle) }
@@ -85,6 +87,8 @@ export mutation refuse(
   claim if succeeds {
     db.has_next_step(old db, id, Event { step: :refused(reason), by: tx.user_id, at: tx.now })
   }
+
+  claim identical(db.animals, old db.animals)
 
   filed = waiting_as_seen(db, user, seen)
   record(edit db, tx, filed, :refused(reason))

@@ -24,18 +24,24 @@ spec fn is_saved_as_typed(animal: Animal, founder: Founder) -> Bool {
 }
 
 // Returns the founder's number in the book.
-export mutation enter(registrar: Staff, edit db: State, edit tx: Tx, founder: Founder) -> Int {
+export mutation enter(_: Staff, edit db: State, edit tx: Tx, founder: Founder) -> Int {
   claim succeeds == entries.may_enter(old db, founder.particulars, old tx.now, none)
   claim if succeeds {
     db.animals.row(result) is some(animal) and is_saved_as_typed(animal, founder)
   }
+
+  claim if succeeds {
+    (old db).animals.row(result) is none and db.animals.differs_only_at(old db.animals, result)
+  }
+
+  claim identical(db.applications, old db.applications)
 
   entries.check(db, founder.particulars, tx.now)
   number = entries.next_number(db)
   db.animals.insert(number, Animal {
     particulars: founder.particulars,
     share: founder.exact_share(),
-    entered_by: registrar.id,
+    entered_by: tx.user_id,
     entered_at: tx.now,
   })
 
@@ -69,6 +75,9 @@ export mutation correct(
       and db.animals.row(number) is some(animal)
       and is_saved_as_typed(animal, typed)
   }
+
+  claim if succeeds { db.animals.differs_only_at(old db.animals, number) }
+  claim identical(db.applications, old db.applications)
 
   saved = founder_at(db, number)
   founder = change.over(Founder(saved))

@@ -35,6 +35,15 @@ pub State is saved_state.Stored {
       tx.keeps_rule("only a founder is corrected, and not in what its calves rest on", book_lasts)
     proved require kept_book
 
+    is_signed = animals.all_changes(before.animals, (_, was, now) => {
+      animal = now else return true
+      animal.entered_by == (was?.entered_by else tx.user_id)
+        and animal.entered_at == (was?.entered_at else tx.now)
+    })
+
+    kept_signed = tx.keeps_rule("the book says who entered each animal, and when", is_signed)
+    proved require kept_signed
+
     history_grows = applications.all_changes(before.applications, (_, was, now) => {
       now is some(stored) and adds_one_event(was, stored, tx.user_id, tx.now)
     })

@@ -77,6 +77,16 @@ test "only a registrar writes in the book" {
     == "only a registrar writes in the book"
 }
 
+test "the book says who entered each animal, and when" {
+  var animal = sample().animal(mora)
+  animal.particulars.tag = "Another"
+  number = each(mora, 5)
+  forged = each(Animal { ..animal, entered_by: "ana" }, Animal { ..animal, entered_at: noon - 1h })
+  expect broken_rule("rita", sample(), db => db.animals.put(number, animal)) is none
+  expect broken_rule("rita", sample(), db => db.animals.put(number, forged))
+    == "the book says who entered each animal, and when"
+}
+
 test "only its breeder makes, changes or withdraws an application" {
   rule = "only its breeder makes, changes or withdraws an application"
   expect broken_rule("beto", sample(), db => file(edit db, "beto", applied("beto"), "new")) is none
