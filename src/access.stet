@@ -67,7 +67,12 @@ pub fn own_unadmitted_count(db: State, user: User) -> Int {
 
 // A registrar's trays have everyone's applications, and a breeder's have their own. Everyone's
 // notes and histories wouldn't fit in a request's memory, so only what `summarize` gives is kept.
-pub fn summaries_in<T: Owned>(db: State, user: User, tray: Tray, summarize: fn(Filed) -> T) -> List<T> {
+pub fn summaries_in<T: Owned>(
+  db: State,
+  user: User,
+  tray: Tray,
+  summarize: fn(Filed) -> T,
+) -> List<T> {
   if not is_registrar(user) { return own_in(db, user, tray).map(summarize) }
 
   ids = match tray.status {

@@ -41,7 +41,8 @@ fn replace_hidden(edit db: State, trial: Trial) {
     access.own_applications(db, trial.user),
     access.own_applications(old db, trial.user),
   )
-  claim access.own_unadmitted_count(db, trial.user) == access.own_unadmitted_count(old db, trial.user)
+  claim access.own_unadmitted_count(db, trial.user)
+    == access.own_unadmitted_count(old db, trial.user)
   claim every id: Text {
     id == trial.id or identical(db.applications.row(id), (old db).applications.row(id))
   }

@@ -30,6 +30,4 @@ pub fn filter_values(query: Query, column: Str) -> List<Text> {
   Query { filter: limited(query.filter) }.filter_values(column)
 }
 
-pub fn order(query: Query, usual: Str) -> Sort {
-  Query { sort: limited(query.sort) }.order(usual)
-}
+pub fn order(query: Query, usual: Str) -> Sort { Query { sort: limited(query.sort) }.order(usual) }
