@@ -6,6 +6,7 @@ import ./applications { change_to }
 import ./decisions { admit_calf, refusing }
 import ./herd { lucero, paloma }
 import ./main { play, play_with_herd }
+import ./people { invited }
 
 with scenarios, test_tabs
 
@@ -61,5 +62,24 @@ test "an empty book tells each person what comes first" {
     tab = signed_in("admin").open_tab("/")
     tab.click("Enter a founder")
     expect tab.address() == "/book/new-founder"
+  })
+}
+
+test "a registrar's open screen is sent no more applications once they're demoted or disabled" {
+  play_with_herd(() => {
+    (admin, ana, (rita, rita_id)) = (signed_in("admin"), joined("ana"), invited("rita", :registrar))
+    tab = rita.open_tab("/")
+    _ = ana.send(Server.applications.apply(paloma()))
+    wait(2s)
+    expect tab.is_visible("Paloma")
+
+    admin.send(
+      each(Server.people.set_role(rita_id, :breeder), Server.people.set_disabled(rita_id, true))
+    )
+    _ = ana.send(Server.applications.apply(lucero()))
+    for _ in 0..100 {
+      wait(100ms)
+      expect not tab.screen().contains("Lucero")
+    }
   })
 }
