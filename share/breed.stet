@@ -29,6 +29,7 @@ pub spec fn Share.is_typed_as(self, text: Str) -> Bool {
 }
 
 pub fn Share.parse(text: Str) -> Share? {
+  claim never panics except ["deep recursion"]
   claim if result is some(share) { share.is_typed_as(text) }
   claim (result is not none) == (typed_fraction(text) is some((a, b)) and b > 0 and a <= b)
 
@@ -48,6 +49,7 @@ pub spec fn Share.is_average_of(self, sire: Share, dam: Share) -> Bool {
 
 // A calf's share, given its parents'.
 pub fn average(sire: Share, dam: Share) -> Share {
+  claim never panics except ["deep recursion"]
   claim result.is_average_of(sire, dam)
 
   // The harm would be for a calf to pass as purebred when a parent isn't.
@@ -105,6 +107,7 @@ pub fn Share.fraction(self) -> Text {
 // This has up to three decimals, and then "…" if there are more. It's never rounded up, so only a
 // purebred shows as 100%.
 pub fn Share.percent(self) -> Text {
+  claim never panics except ["deep recursion"]
   claim if @is_one() { result == "100%" } else { not result.starts_with("100") }
 
   (thousandths, is_exact) = @thousandths_of_percent()

@@ -67,5 +67,7 @@ pub fn passes(calf: Profile, sire: Profile, dam: Profile) -> Bool {
     }
   }
 
+  claim never panics
+
   failing_markers(calf, sire, dam).is_empty()
 }

@@ -17,7 +17,9 @@ pub State is saved_state.Stored {
     is_registrar = tx.role >= Role.registrar.rank()
 
     only_own_name = names.all_changes(before.names, (member_id, _, _) => member_id == tx.user_id)
-    tx.guard_rule("only a registrar can set someone else's name", only_own_name or is_registrar)
+    kept_names =
+      tx.keeps_rule("only a registrar can set someone else's name", only_own_name or is_registrar)
+    proved require kept_names
 
     by_registrar = animals.all_changes(before.animals, (_, _, _) => is_registrar)
     kept_by_registrar = tx.keeps_rule("only a registrar writes in the book", by_registrar)
