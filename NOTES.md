@@ -1,6 +1,13 @@
 # Notes
 
 ## Open questions about the spec
+- **Should anyone be able to join?** They can, and each breeder is limited to 2,000 applications that aren't admitted. Someone with a hundred or so addresses could still fill a tray until it won't load, and it can only be emptied one refusal at a time. share/joining.stet can make it by invitation only.
+- **Are 2,000 unadmitted applications, and 100 steps in each, enough?** The brief has no limits. These keep one account from filling the server.
+- **Should a correction to a founder leave a record?** It leaves none. Until its first calf, any registrar can change its markers or share, even so that their own application passes, and the book still names only whoever entered it. A registrar can also enter their own animal as a founder, with nobody else's approval.
+- **Should an impossible birth be refused?** A parent that's one day older than its calf is only flagged. One animal applied for twice is only flagged if both name the same dam, and a lab report that's used twice isn't flagged.
+- **Should a registrar see who a breeder really is?** An application shows only a name, which its breeder can change to anyone else's. It could show their email address too.
+- **Should invisible characters be refused?** A name or a reason may hold them, such as the marks that reverse text, and may even hold nothing else. Refusing them would need the saved rows to be checked first.
+- **Should two changes to one account be checked against each other?** If a role is given or an account enabled from two devices, the last to arrive wins, even if it was sent first.
 - **Does an admission need a reason, or only a refusal?** "Admits or refuses it with a reason" reads both ways. Both need one.
 - **Is a refusal final?** Breeders may change an application "before admission", so a refused one can be corrected and sent back.
 - **Which markers?** The brief says "a few". Every animal is tested at the same six of ISAG's cattle markers: BM1824, BM2113, ETH10, ETH225, INRA23 and TGLA227. A result that lacks one can't be entered.
@@ -25,6 +32,7 @@
 - A calf gets into the book only when its application is admitted, and exactly as it was applied for.
 - No animal leaves the book, and an admitted calf's record never changes.
 - Once a founder has a calf in the book, its sex, birth date, markers and share never change.
+- The book says who entered each animal and when, and that never changes.
 - No two animals in the book have the same ear tag.
 
 ### Applications
@@ -33,12 +41,13 @@
 - An admitted application never changes.
 - Only a registrar admits or refuses an application, only while it's waiting, and never their own.
 - Every decision has a reason.
-- A registrar never decides on an application that has changed since they read it.
+- A registrar never decides on an application that has changed since they opened it, until they've been told.
 - An application's history says who did what and when, and is only ever added to.
 
 ## Other rules that a user would notice
 - Ear tags are compared and searched without their spaces, hyphens or case.
 - A parent's picker offers up to 20 animals. First come those whose whole ear tag, number or name was typed, in that order, and then the newest that match.
+- A search uses only its first 1,000 bytes.
 - A marker's value is a whole number from 1 to 999.
 - A founder's share is any fraction from 0 to 1. A percentage is cut at three decimals and never rounded up, so only a purebred shows 100%.
 - A birth can't be before 1900, or later than today in Argentina.

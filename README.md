@@ -18,19 +18,23 @@ Anyone can join as a breeder, unless share/joining.stet says otherwise. Registra
 - A calf's share is exactly the average of its parents', and is 1 only if both of theirs are.
 - A founder's share is the fraction that was typed. Any fraction from 0 to 1 is accepted, with up to 20 digits above and below the line.
 - A share is written as "Purebred" or as 100% just when it's exactly 1. The digits of other percentages are only tested.
+- The check, and reading, averaging and writing a share as a percentage, never panic, short of running out of stack or memory.
 
 **Every change that the server can save,** even by a mutation that's added later
 - Every calf in the book passes the check, has the average of its parents' shares, and has a bull and a cow born before it as its parents.
 - No two animals have the same ear tag, ignoring spaces, hyphens and case.
 - Only a registrar writes in the book. No animal leaves it, and an admitted calf is there as it was applied for and never changes.
+- The book names whoever entered each animal, and when.
 - Once a founder has a calf, its sex, birth date, markers and share never change.
 - Only its breeder makes, changes or withdraws an application, and never once it's admitted.
 - Only a registrar decides, only on a waiting application, never on their own, and always with a reason.
 - An application's history is only added to, with the name and time of whoever acts. It begins with applying, and only a step that says "changed" alters the calf.
+- No new application takes a breeder past 2,000 that aren't admitted, and none with 100 steps is changed. That the count is of the right applications is only tested.
+- Only a registrar can set someone else's name.
 
 **Each of today's mutations**
-- Applying, changing, withdrawing, admitting, refusing, and entering or correcting a founder are each refused just when a rule in NOTES.md says so, or when what the caller saw is out of date. Otherwise each saves what was asked for.
-- Nothing is admitted or refused if the application or either parent differs from the version that the registrar sends back. That the page sends back the version that it showed is only tested.
+- Applying, changing, withdrawing, admitting, refusing, and entering or correcting a founder are each refused just when a rule in NOTES.md says so, or when what the caller saw is out of date. Otherwise each saves what was asked for, and changes no other animal or application.
+- Nothing is admitted or refused if the application or either parent differs from the version that the registrar sends back. That the page sends back the version that it opened on, until it has warned of a change, is only tested. Leaving the screen and coming back counts as opening it again.
 
 **What a breeder can learn**
 - An application can only be opened for its breeder or a registrar.
@@ -38,11 +42,9 @@ Anyone can join as a breeder, unless share/joining.stet says otherwise. Registra
 
 ### Where the proofs stop
 - They take the store and Stet's other libraries at their word, including who is signed in and with what role.
-- They're about calls that return. That a valid call doesn't panic is only tested, and so is working out today's date in Argentina.
+- Most are about calls that return. That a valid call to the server doesn't panic is only tested, and so is working out today's date in Argentina.
 - The store's rules are about changes. When a release starts on rows that another saved, it checks that each calf fits its parents and that no ear tag is used twice, and takes the rest on trust.
 - The privacy proof doesn't cover timing, mail or the log. A new export is only covered once it's added to src/privacy.stet, though the tests find it by themselves.
-
-One rule isn't proved, but is checked at each change: only a registrar can set someone else's name.
 
 ## What's only tested
 `stet test` runs the real server and page together, with several people, lost replies, races and crashes.
@@ -50,7 +52,8 @@ One rule isn't proved, but is checked at each change: only a registrar can set s
 - All that the screens show, including the family tree, the searches, the suggested parents and the flags on unusual births.
 - That fractions are in their lowest terms, and the limits on a marker's value and a birth date.
 - That the whole server sends a breeder the same bytes whatever another's applications, refusals, notes and histories are, and that a reason is mailed only to its breeder.
-- That a visitor is turned away, and signing in, giving out roles, and mail.
+- That a registrar can still list and decide with 32,000 of the largest applications waiting. test/crowded.py tries that on the built server, and needs Python 3.9 or later.
+- That a visitor is turned away, and signing in, giving out roles, and mail. So is that an open screen gets no more of others' applications once its registrar is demoted.
 
 A test run has two kinds of note under "Not tested". The access test can't judge `desk/next_to_decide`, which never gives a breeder anything, and two_worlds doesn't try every input of `book/suggest`. The privacy proof covers both, as far as applications go.
 
