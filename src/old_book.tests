@@ -1,0 +1,77 @@
+// test/old_book is a store that the server saved when it took any text that wasn't blank, and any
+// parent that was born before its calf. Today's server can't save such rows, so don't remake it.
+import extra/data_table { Query }
+import server/scenarios { TestClient }
+import ../share/cattle { Particulars }
+import ./account { signed_in }
+import ./applications { case_file }
+import ./book
+import ./decisions { admitting }
+import ./desk
+import ./herd { aurora, date, founding_herd, lucero, mora, pampero }
+import ./main { play }
+import ./pedigree
+import ./people
+
+with scenarios
+
+const first_file: [u8] = embed "../test/old_book/state.0"
+const journal: [u8] = embed "../test/old_book/state.1"
+const journal_end: [u8] = embed "../test/old_book/state.end"
+
+fn play_with_old_book(scene: fn()) {
+  files: [(Str, [u8])] = [
+    ("data/state.0", first_file),
+    ("data/state.1", journal),
+    ("data/state.end", journal_end),
+  ]
+  play(files: files, scene)
+}
+
+fn application_for(registrar: TestClient, tag: Str) -> Text {
+  copy registrar.send(Server.desk.list(:everything, Query { search: tag })).page.rows[0].id
+}
+
+test "an old book opens with every animal, application and account as it was" {
+  play_with_old_book(() => {
+    rita = signed_in("rita")
+    expect rita.send(Server.book.list(Query {})).total == 5
+    var founders = founding_herd()
+    edit odd = founders[mora - 1].particulars
+    (odd.name, odd.estancia, odd.lab_report) = ("Mora\u{202e}", "?", "-")
+    for i, founder in founders {
+      entry = rita.send(Server.pedigree.page(i + 1)).entry
+      expect entry.particulars == founder.particulars and entry.share.fraction() == founder.share
+    }
+
+    // He was born one day after his dam.
+    calf = rita.send(Server.pedigree.page(5))
+    expect calf.entry.particulars
+      == Particulars { ..lucero().particulars, born: date("2019-08-16") }
+    expect (calf.parents?.sire.number, calf.parents?.dam.number) == (some(pampero), some(aurora))
+    expect case_file(rita, application_for(rita, "LM204")).history.map(line => line.step)
+      == [:applied, :admitted("\u{3164}", 5)]
+
+    rows = rita.send(Server.desk.list(:everything, Query {})).page.rows
+    expect rows.map(row => "{row.name}, {row.breeder}, {row.status.name}")
+      == ["Paloma, ana, waiting", "\u{3164}, \u{202e}, waiting", "Lucero, ana, admitted"]
+    accounts = rita.send(Server.people.list()).sorted_by(it => it.email[..])
+    expect accounts.map(it => "{it.name}, {it.role.name}, {it.is_invited}, {it.is_disabled}") == [
+      "Admin, admin, false, false",
+      "ana, breeder, false, false",
+      "\u{202e}, breeder, false, false",
+      "cy, breeder, false, true",
+      "di, breeder, true, false",
+      "rita, registrar, false, false",
+    ]
+  })
+}
+
+test "someone with an invisible name still signs in, and a calf with one is still admitted" {
+  play_with_old_book(() => {
+    (rita, bo) = (signed_in("rita"), signed_in("bo"))
+    expect bo.send(Server.account.me()).name == "\u{202e}"
+    expect rita.send(admitting(rita, application_for(rita, "SR77"))) == 6
+    expect bo.send(Server.pedigree.page(6)).entry.particulars.name == "\u{3164}"
+  })
+}

@@ -1,0 +1,2 @@
+
+1298366769 22837 41 2 4819
