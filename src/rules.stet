@@ -13,7 +13,7 @@ pub State is saved_state.Stored {
 
   // In each closure, `was` is none for a row that's added, and `now` for one that's removed.
   fn rules(before: State, after: State, edit tx: saved_state.Tx) {
-    State { names, animals, applications } = after
+    State { names, animals, corrections, applications } = after
     is_registrar = tx.role >= Role.registrar.rank()
 
     only_own_name = names.all_changes(before.names, (member_id, _, _) => member_id == tx.user_id)
@@ -45,6 +45,31 @@ pub State is saved_state.Stored {
 
     kept_signed = tx.keeps_rule("the book says who entered each animal, and when", is_signed)
     proved require kept_signed
+
+    is_recorded = animals.all_changes(before.animals, (number, was, now) => {
+      (previous, corrected) = (was else return true, now else return true)
+      next = (number, before.corrections.count_under(number))
+      (previous.particulars == corrected.particulars and previous.share == corrected.share)
+        or (corrections.has(next) and not before.corrections.has(next))
+    })
+
+    kept_recorded = tx.keeps_rule("every change to a founder is on its record", is_recorded)
+    proved require kept_recorded
+
+    record_grows = corrections.all_changes(before.corrections, ((number, place), was, now) => {
+      correction = now else return false
+      was is none
+        and place == before.corrections.count_under(number)
+        and correction.by == tx.user_id
+        and correction.at == tx.now
+        and correction.was != correction.now
+        and before.has_details(number, correction.was)
+        and after.has_details(number, correction.now)
+    })
+
+    kept_record =
+      tx.keeps_rule("a founder's record is only added to, and says what was done", record_grows)
+    proved require kept_record
 
     history_grows = applications.all_changes(before.applications, (_, was, now) => {
       now is some(stored) and adds_one_event(was, stored, tx.user_id, tx.now)
@@ -208,6 +233,11 @@ fn passes_on_the_same(previous: Animal, corrected: Animal) -> Bool {
   corrected.share == previous.share
     and corrected.particulars
       == Particulars { ..previous.particulars, name, tag, estancia, lab_report }
+}
+
+fn State.has_details(self, number: Int, details: Details) -> Bool {
+  animal = @animals.get(number) else return false
+  animal.particulars == details.particulars and animal.share == details.share
 }
 
 // Whether this application was admitted as this animal, and the two say the same.

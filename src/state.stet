@@ -36,6 +36,14 @@ pub fn Animal.breeds_like(self, other: Animal) -> Bool {
     and mine.born == theirs.born
 }
 
+// All that a correction can change.
+pub data Details { particulars: Particulars, share: Share }
+
+pub fn Animal.details(self) -> Details { Details { particulars: @particulars, share: @share } }
+
+// One line of a founder's record. `by` is a user's id.
+pub data Correction { was: Details, now: Details, by: Text, at: Moment }
+
 pub data AnimalIndexes { tag: store.Index<Text>, parent: store.Index<Int> }
 
 pub AnimalIndexes is store.Indexes<Int, Animal> {
@@ -86,6 +94,10 @@ pub type State {
 
   // By herd book number. Everyone who is signed in may read these.
   pub animals: store.Table<Int, Animal, store.InMemory, AnimalIndexes> = store.Table(),
+
+  // By the founder's number, and then by how many of its corrections came before. These are as
+  // open as the book. They're apart from it so that a search doesn't copy them.
+  pub corrections: store.Table<(Int, Int), Correction> = store.Table(),
 
   // By id, which sorts them from the oldest. Each one's owner is its breeder.
   pub applications: store.Table<Text, Private<Application>, store.InMemory, ApplicationIndexes> =

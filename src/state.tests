@@ -58,6 +58,14 @@ fn broken_rule(user_id: Str, before: State, make_edit: fn(edit State)) -> Text? 
   tx.broken_rule.map(rule => "{rule.text()}")
 }
 
+// Changes an animal as Rita would, and adds that to its record.
+fn correct(edit db: State, number: Int, make_edit: fn(edit Animal)) {
+  was = db.animal(number).details()
+  _ = db.animals.update(number, make_edit)
+  correction = Correction { was, now: db.animal(number).details(), by: "rita", at: noon }
+  db.corrections.put((number, db.corrections.count_under(number)), correction)
+}
+
 test "only a registrar can set someone else's name" {
   expect broken_rule(each("ana", "rita"), sample(), db => db.names.put("ana", "Ana")) is none
   expect broken_rule("beto", sample(), db => db.names.put("ana", "Ana"))
@@ -82,7 +90,14 @@ test "the book says who entered each animal, and when" {
   animal.particulars.tag = "Another"
   number = each(mora, 5)
   forged = each(Animal { ..animal, entered_by: "ana" }, Animal { ..animal, entered_at: noon - 1h })
-  expect broken_rule("rita", sample(), db => db.animals.put(number, animal)) is none
+  expect broken_rule("rita", sample(), db => {
+    if number == mora {
+      correct(edit db, mora, it => { it = copy animal })
+    } else {
+      db.animals.put(number, animal)
+    }
+  }) is none
+
   expect broken_rule("rita", sample(), db => db.animals.put(number, forged))
     == "the book says who entered each animal, and when"
 }
@@ -148,7 +163,7 @@ test "only a founder is corrected, and not in what its calves rest on" {
   number = each(pampero, aurora, mora, 5)
   part = each("name", "tag", "estancia", "report", "share", "markers", "born", "sex")
   broken = broken_rule("rita", after_admission(), db => {
-    _ = db.animals.update(number, animal => match part {
+    correct(edit db, number, animal => match part {
       "name" => animal.particulars.name = "Another"
       "tag" => animal.particulars.tag = "Another"
       "estancia" => animal.particulars.estancia = "Another"
@@ -162,6 +177,48 @@ test "only a founder is corrected, and not in what its calves rest on" {
 
   is_allowed = number == mora or (number != 5 and part is "name" | "tag" | "estancia" | "report")
   expect if is_allowed { broken is none } else { broken == rule }
+}
+
+test "every change to a founder is on its record" {
+  var before = sample()
+  if each(false, true) {
+    correct(edit before, mora, animal => { animal.share = share_of("1/4") })
+  }
+
+  is_renamed = each(false, true)
+  expect broken_rule("rita", before, db => {
+    _ = db.animals.update(mora, animal => {
+      if is_renamed { animal.particulars.name = "Another" } else { animal.share = share_of("1") }
+    })
+  }) == "every change to a founder is on its record"
+}
+
+test "a founder's record is only added to, and says what was done" {
+  var before = sample()
+  correct(edit before, mora, animal => { animal.share = share_of("1/4") })
+  slip = each("none", "erased", "rewritten", "by", "at", "was", "now", "unchanged", "invented")
+  broken = broken_rule("rita", before, db => {
+    correct(edit db, mora, it => {
+      it.share = share_of(if slip == "unchanged" { "1/4" } else { "1" })
+    })
+
+    var latest = db.corrections.get((mora, 1)) else never
+    match slip {
+      "erased" => db.corrections.remove((mora, 0))
+      "rewritten" => db.corrections.put((mora, 0), latest)
+      "invented" => db.corrections.put((mora, 2), latest)
+      "by" => latest.by = "ana"
+      "at" => latest.at = noon - 1h
+      "was" => latest.was.share = share_of("1/2")
+      "now" => latest.now.share = share_of("1/2")
+      else => {}
+    }
+
+    db.corrections.put((mora, 1), latest)
+  })
+
+  rule = "a founder's record is only added to, and says what was done"
+  expect if slip == "none" { broken is none } else { broken == rule }
 }
 
 test "an admitted application never changes" {
