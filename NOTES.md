@@ -33,6 +33,7 @@
 - No animal leaves the book, and an admitted calf's record never changes.
 - Once a founder has a calf in the book, its sex, birth date, markers and share never change.
 - The book says who entered each animal and when, and that never changes.
+- Every change to a founder is on its record, with who made it, when, and the old and new values. That record is only ever added to.
 - No two animals in the book have the same ear tag.
 
 ### Applications
@@ -53,6 +54,7 @@
 - A birth can't be before 1900, or later than today in Argentina.
 - Animals are numbered in the order that they enter the book.
 - A founder's name, ear tag, estancia and lab report can always be corrected.
+- A founder's page shows everyone its corrections, oldest first, apart from any that were made before the book recorded them. A save that changes nothing adds none. 6/8 for 3/4 is no change, but swapping a marker's two values is one.
 - An application whose markers don't fit can be sent, but can't be admitted. It lists up to six animals that would fit in one parent's place.
 - A waiting application is checked against the book as it is now, so correcting a founder can change its result.
 - A breeder can have only one waiting or refused application for an ear tag. Two breeders can each have one, and the first to be admitted takes the tag.

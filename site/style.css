@@ -79,6 +79,8 @@ main > .facts { margin-block: 1.25rem 1.5rem }
 .history li { margin: 0; border-inline-start: 2px solid var(--border); padding-inline-start: .75rem }
 .history p { margin: 0 }
 .history li:last-child { border-color: var(--primary) }
+.change { overflow-wrap: anywhere }
+.change bdi { font-weight: 600 }
 .hints ul { margin: .25rem 0 0; padding-inline-start: 1.25rem; list-style: disc }
 
 /* A registrar's decision. The app's own red would read as a refusal, so Admit is green. */

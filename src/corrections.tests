@@ -1,12 +1,15 @@
 // The record of a founder's corrections.
+import calls { Edit }
+import tasks
 import test_tabs { css }
 import server/scenarios { kill, start, wait }
 import ./account { joined, signed_in }
 import ./applications
 import ./decisions { admitting }
-import ./founders { correct_now }
+import ./founders { Founder, correct_now }
 import ./herd { aurora, cacique, date, founding_herd, mora, paloma, pampero }
 import ./main { play_with_herd }
+import ./pedigree
 import ./people { invited }
 
 with scenarios, test_tabs
@@ -85,5 +88,22 @@ test "corrections are shown oldest first, and stay even if they're undone" {
       "Lab report from Report SR 40 to R-9",
       "Sex from Bull to Cow",
     ]
+  })
+}
+
+test "when two registrars correct a founder at once, the record has just the one that was saved" {
+  play_with_herd(() => {
+    (registrars, was) = ([signed_in("admin"), invited("rita", :registrar).0], founding_herd()[0])
+    corrected = [Founder { ..was, share: "1/2" }, Founder { ..was, share: "1/4" }]
+    replies = simulate(only: [], () => {
+      tasks.map_index(2, i => {
+        registrars[i].post_call(Server.founders.correct(pampero, Edit.of(was, corrected[i])))
+      })
+    })
+
+    expect replies.count(reply => reply.status() < 300) == 1
+    page = registrars[0].send(Server.pedigree.page(pampero))
+    expect page.corrections.map(line => (line.by, line.now.share.fraction()))
+      == [if replies[0].status() < 300 { ("Admin", "1/2") } else { ("rita", "1/4") }]
   })
 }

@@ -4,7 +4,7 @@ import server/backend { Staff, Tx }
 import ../share/breed { Share, ShareText }
 import ../share/cattle { Particulars }
 import ./entries
-import ./state { Animal, State }
+import ./state { Animal, Correction, State }
 
 pub data Founder { particulars: Particulars, share: ShareText }
 
@@ -89,6 +89,12 @@ export mutation correct(
   }
 
   entries.check(db, founder.particulars, tx.now, own_number: number)
+  (was, now) = (saved.details(), corrected.details())
+  if now != was {
+    correction = Correction { was, now, by: tx.user_id, at: tx.now }
+    db.corrections.insert((number, db.corrections.count_under(number)), correction)
+  }
+
   db.animals.put(number, corrected)
   Founder(corrected)
 }

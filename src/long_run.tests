@@ -15,7 +15,7 @@ import ./desk
 import ./founders { Founder }
 import ./herd { animal, date, founding_herd }
 import ./main { play_with_herd }
-import ./model { Answer, Beast, Case, Person, Register, whole }
+import ./model { Amendment, Answer, Beast, Case, Person, Register, whole }
 import ./pedigree
 import ./people { invited }
 
@@ -345,6 +345,15 @@ fn Run.compare_animal(self, number: Int) {
   expect page.entered_by.lower_ascii() == beast.entered_by.name
   expect page.calves.map(calf => calf.number) == @register.calves_of(number)
   expect page.ancestors.map(it => (it.place, it.animal.number)) == @tree(number, 1).sorted()[1..]
+
+  amendments = @register.amendments.filter(it => it.number == number)
+  expect page.corrections.size == amendments.size
+  for i, line in page.corrections {
+    Amendment { was, now, by, at, .. } = amendments[i]
+    expect line.by.lower_ascii() == by.name and at <= line.at < at + 1s
+    expect [line.was, line.now].map(it => (it.particulars, it.share.fraction()))
+      == [was, now].map(it => (it.particulars, model.fraction(it.share)))
+  }
 }
 
 fn Run.tree(self, number: Int, place: Int) -> List<(Int, Int)> {

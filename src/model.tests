@@ -24,6 +24,8 @@ pub data Beast {
   entered_by: Person = :admin,
 }
 
+pub data Amendment { number: Int, was: Beast, now: Beast, by: Person, at: Moment }
+
 pub data Line { step: Step, by: Person, at: Moment }
 
 pub data Case { breeder: Person, calf: Calf, status: Status, steps: List<Line> }
@@ -31,7 +33,7 @@ pub data Case { breeder: Person, calf: Calf, status: Status, steps: List<Line> }
 pub fn Case.updated(self) -> Moment { (@steps.last() else never).at }
 
 // An animal's number is its place in `book`, counting from 1. A case is named by its index.
-pub data Register { book: List<Beast>, cases: List<Case> = [], now: Moment = Moment.epoch() }
+pub data Register { book: List<Beast>, cases: List<Case> = [], amendments: List<Amendment> = [], now: Moment = Moment.epoch() }
 
 pub fn Register.beast(self, number: Int) -> Beast { @book[number - 1] }
 
@@ -100,6 +102,7 @@ pub fn Register.correct(edit self, who: Person, number: Int, founder: Beast) -> 
   keeps_facts = (was.share, a.sex, a.born, a.profile) == (founder.share, b.sex, b.born, b.profile)
   if not (keeps_facts or @calves_of(number).is_empty()) { return :invalid }
   if not @may_be_in_book(founder.particulars, number) { return :invalid }
+  if founder != was { @amendments.push(Amendment { number, was, now: founder, by: who, at: @now }) }
   @book[number - 1] = founder
   :done
 }

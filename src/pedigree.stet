@@ -4,7 +4,7 @@ import server/backend { User }
 import ./access
 import ./account
 import ./book { Entry, Listed }
-import ./state { State }
+import ./state { Details, State }
 
 // Places are numbered as genealogists do it. The calf is 1, and the parents of whoever is at place
 // n are at 2n and 2n + 1, with the sire first.
@@ -36,6 +36,8 @@ pub fn ancestors(db: State, sire: Int, dam: Int) -> List<Ancestor> {
 
 pub data Parents { sire: Entry, dam: Entry }
 
+pub data CorrectionLine { was: Details, now: Details, by: Text, at: Moment }
+
 pub data AnimalPage {
   entry: Entry,
   parents: Parents?,
@@ -44,6 +46,7 @@ pub data AnimalPage {
   may_correct: Bool,
   entered_by: Text,
   entered_at: Moment,
+  corrections: List<CorrectionLine>,  // The oldest comes first.
 }
 
 export query page(user: User, db: State, number: Int) -> AnimalPage {
@@ -61,5 +64,11 @@ export query page(user: User, db: State, number: Int) -> AnimalPage {
     may_correct: access.is_registrar(user) and animal.admission is none,
     entered_by: account.name_of(db, animal.entered_by),
     entered_at: animal.entered_at,
+    corrections: db.corrections_of(number).map(it => CorrectionLine {
+      was: it.was,
+      now: it.now,
+      by: account.name_of(db, it.by),
+      at: it.at,
+    }),
   }
 }

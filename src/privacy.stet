@@ -37,6 +37,7 @@ fn is_hidden(db: State, trial: Trial) -> Bool {
 fn replace_hidden(edit db: State, trial: Trial) {
   proved require is_hidden(db, trial)
   claim identical(db.animals, old db.animals) and identical(db.names, old db.names)
+  claim identical(db.corrections, old db.corrections)
   claim identical(
     access.own_applications(db, trial.user),
     access.own_applications(old db, trial.user),

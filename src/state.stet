@@ -111,6 +111,11 @@ pub fn State.animal(self, number: Int) -> Animal {
   @animals.get(number) else panic("no animal ever leaves the book")
 }
 
+// The oldest comes first.
+pub fn State.corrections_of(self, number: Int) -> List<Correction> {
+  @corrections.all().under(number).values()
+}
+
 pub fn State.has_calves(self, number: Int) -> Bool {
   claim result == any other: Int {
     @animals.row(other)?.admission is some(admission)

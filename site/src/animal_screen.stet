@@ -7,6 +7,7 @@ import ../../share/markers { Marker, Profile }
 import ../../src/book { Listed }
 import ../../src/pedigree
 import ./animal_table { AnimalCell, animal_columns }
+import ./corrections { Corrections }
 import ./facts { AnimalLink, Facts }
 import ./family_tree { CalfCard, FamilyTree }
 import ./layout { Shell }
@@ -63,6 +64,7 @@ view AnimalScreen(number: Int) at "/book/{number}" in Shell {
       }
     </div>
   </div>
+  <Corrections lines={@record.corrections}/>
   <Calves calves={@record.calves}/>
 }
 
