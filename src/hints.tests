@@ -3,9 +3,10 @@ import server/scenarios
 import ./account { joined, signed_in }
 import ./applications { case_file }
 import ./decisions { admit_calf, admitting }
-import ./herd { aurora, cacique, date, founding_herd, lucero, mora, pair, paloma }
+import ./herd { aurora, cacique, date, founding_herd, lucero, mora, pair, paloma, pampero }
 import ./main { play_with_herd }
-import ./founders
+import ./founders { correct_now }
+import ./people { invited }
 
 with scenarios, test_tabs
 
@@ -98,5 +99,51 @@ test "a younger brother isn't suggested as the sire, though his markers would fi
     elder.particulars.born = date("2021-09-09")
     file = case_file(ana, ana.send(Server.applications.apply(elder)))
     expect file.alternative_parents.map(animal => animal.particulars.name) == ["Pampero"]
+  })
+}
+
+test "an application is flagged if its breeder corrected the sire, and can still be admitted" {
+  play_with_herd(() => {
+    (admin, (rita, _)) = (signed_in("admin"), invited("rita", :registrar))
+    id = rita.send(Server.applications.apply(paloma()))
+    correct_now(rita, pampero, sire => {
+      sire.particulars.profile = founding_herd()[cacique - 1].particulars.profile
+      sire.share = "7/8"
+    })
+
+    tab = admin.open_tab("/applications/{id}")
+    expect tab.is_visible("Parentage passes at all 6 markers.")
+    expect tab.texts(css(".large-share")) == ["7/16 43.75%"]
+    expect tab.texts(css(".cautions li"))
+      == ["Its breeder corrected Pampero (HB 0001): markers, share."]
+    expect admin.send(admitting(admin, id)) == 5
+  })
+}
+
+test "an application is flagged if its breeder entered a parent, but not if they only renamed it" {
+  play_with_herd(() => {
+    (admin, (rita, _)) = (signed_in("admin"), invited("rita", :registrar))
+    correct_now(rita, aurora, dam => { dam.particulars.name = "Aurora II" })
+    (ritas, admins) = (
+      rita.send(Server.applications.apply(lucero())),
+      admin.send(Server.applications.apply(lucero())),
+    )
+    expect case_file(admin, ritas).evidence.cautions.is_empty()
+    expect case_file(rita, admins).evidence.cautions == [
+      "Its breeder entered Pampero (HB 0001) as a founder.",
+      "Its breeder entered Aurora II (HB 0002) as a founder.",
+    ]
+  })
+}
+
+test "a breeder's correction is flagged even if it was undone, or they're no longer a registrar" {
+  play_with_herd(() => {
+    (admin, (rita, _)) = (signed_in("admin"), invited("rita", :registrar))
+    correct_now(rita, aurora, dam => { dam.particulars.born = date("2019-08-01") })
+    correct_now(rita, aurora, dam => { dam.particulars.sex = :bull })
+    correct_now(admin, aurora, dam => { dam = founding_herd()[aurora - 1] })
+    admin.open_tab("/people").click("Make rita@example.com breeder")
+    expect case_file(admin, rita.send(Server.applications.apply(lucero()))).evidence.cautions
+      == ["Its breeder corrected Aurora (HB 0002): sex, birth date."]
   })
 }
