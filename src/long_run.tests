@@ -35,6 +35,9 @@ test "a long run meets every answer to every kind of step, and breeds several ge
       expect Answer.all.filter(answer => run.met.has((move, answer))) == move.answers
     }
 
+    flags = run.register.cases.flat_map(case => run.register.flags_on_breeder(case))
+    expect ["entered", "corrected"].all(word => flags.any(flag => flag.contains(word)))
+
     numbers = List.filled_by(run.register.book.size, i => i + 1)
     expect numbers.any(number => run.tree(number, 1).any(((place, _)) => place >= 8))
   })
@@ -332,6 +335,8 @@ fn Run.compare_case(self, at: Int) {
     expect file.breeder.lower_ascii() == case.breeder.name
     expect (file.obstacle is none)
       == (case.status is :admitted or @register.is_admissible(case.calf))
+    expect file.evidence.cautions.filter(flag => flag.starts_with("Its breeder"))
+      == @register.flags_on_breeder(case)
     expect file.may_decide == (@register.bar_to_deciding(who, at, false) is none)
     expect file.may_withdraw == (who == case.breeder and case.status is :waiting | :refused)
     expect (file.change_refusal is none) == (who == case.breeder and case.status is not :admitted)

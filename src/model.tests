@@ -134,6 +134,33 @@ pub fn Register.is_admissible(self, calf: Calf) -> Bool {
   @has_parents(calf) and @markers_fit(calf) and @may_be_in_book(calf.particulars, none)
 }
 
+// The flags that say what part a breeder had in the parents' entries.
+pub fn Register.flags_on_breeder(self, case: Case) -> List<Text> {
+  var flags = List<Text>()
+  if case.status is :admitted { return flags }
+  for number in [case.calf.sire, case.calf.dam] {
+    parent = @beast(number)
+    name = "{parent.particulars.name} (HB {number.zero_pad(4)})"
+    if parent.parents is none and parent.entered_by == case.breeder {
+      flags.push("Its breeder entered {name} as a founder.")
+    }
+
+    var touched = Set<Text>()
+    for it in @amendments {
+      if it.number != number or it.by != case.breeder { continue }
+      if it.was.particulars.sex != it.now.particulars.sex { touched.add("sex") }
+      if it.was.particulars.born != it.now.particulars.born { touched.add("birth date") }
+      if it.was.particulars.profile != it.now.particulars.profile { touched.add("markers") }
+      if it.was.share != it.now.share { touched.add("share") }
+    }
+
+    which = ["sex", "birth date", "markers", "share"].filter(word => touched.has(word))
+    if not which.is_empty() { flags.push("Its breeder corrected {name}: {which.join(", ")}.") }
+  }
+
+  flags
+}
+
 pub fn Register.bar_to_deciding(self, who: Person, at: Int, is_stale: Bool) -> Answer? {
   case = @cases[at]
   if who == case.breeder { return :forbidden }
