@@ -3,7 +3,6 @@
 ## Open questions about the spec
 - **Should anyone be able to join?** They can, and each breeder is limited to 2,000 applications that aren't admitted. Someone with a hundred or so addresses could still fill a tray until it won't load, and it can only be emptied one refusal at a time. share/joining.stet can make it by invitation only.
 - **Are 2,000 unadmitted applications, and 100 steps in each, enough?** The brief has no limits. These keep one account from filling the server.
-- **Should a correction to a founder leave a record?** It leaves none. Until its first calf, any registrar can change its markers or share, even so that their own application passes, and the book still names only whoever entered it. A registrar can also enter their own animal as a founder, with nobody else's approval.
 - **Should an impossible birth be refused?** A parent that's one day older than its calf is only flagged. One animal applied for twice is only flagged if both name the same dam, and a lab report that's used twice isn't flagged.
 - **Should a registrar see who a breeder really is?** An application shows only a name, which its breeder can change to anyone else's. It could show their email address too.
 - **Should invisible characters be refused?** A name or a reason may hold them, such as the marks that reverse text, and may even hold nothing else. Refusing them would need the saved rows to be checked first.
@@ -62,6 +61,7 @@
 - An application with 100 steps in its history can't be changed again. It can still be decided or withdrawn.
 - Changing an application puts it at the back of the queue. One that was withdrawn can be sent back in the same way.
 - An application is flagged, but can still be admitted, if a parent was under 18 months old, or if the dam has a calf in the book with the same markers or born within 9 months. Births a day apart count as twins.
+- It's also flagged if its own breeder entered a parent as a founder, or ever corrected that parent's sex, birth date, markers or share, even if that was undone. The flag names the parent and says which. Entering or correcting a founder needs no second registrar.
 - The family tree goes back to the great-grandparents, and each ancestor links to its own.
 - A breeder is mailed each decision, unless their account is disabled.
 - People can change their names, and the book and each history show the current one.

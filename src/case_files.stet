@@ -23,7 +23,7 @@ pub fn evidence(db: State, filed: Filed) -> Evidence {
     version: Version { id: filed.id, revision: filed.application.revision() },
     sire: book.entry(db, calf.sire),
     dam: book.entry(db, calf.dam),
-    cautions: if is_admitted { [] } else { hints.cautions(db, calf) },
+    cautions: if is_admitted { [] } else { hints.cautions(db, filed.breeder_id, calf) },
   }
 }
 

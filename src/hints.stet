@@ -10,9 +10,9 @@ const months_of_gestation = 9
 const youngest_parent_in_months = 18
 
 // Gives what's unusual enough for a registrar to ask about.
-pub fn cautions(db: State, calf: Calf) -> List<Text> {
+pub fn cautions(db: State, breeder_id: Str, calf: Calf) -> List<Text> {
   (young, dam) = (calf.particulars, db.animal(calf.dam).particulars)
-  var found = List<Text>()
+  var found = breeders_part(db, breeder_id, calf.sire) + breeders_part(db, breeder_id, calf.dam)
   for parent in [db.animal(calf.sire).particulars, copy dam] {
     if is_within(youngest_parent_in_months, parent.born, young.born) {
       found.push("{parent.name} was under {youngest_parent_in_months} months old at this birth.")
@@ -29,6 +29,31 @@ pub fn cautions(db: State, calf: Calf) -> List<Text> {
     if are_too_close(sibling.born, young.born) {
       found.push("{dam.name} had {name} within {months_of_gestation} months of this birth.")
     }
+  }
+
+  found
+}
+
+// A registrar may breed too, and could make a founder suit their own calf.
+fn breeders_part(db: State, breeder_id: Str, number: Int) -> List<Text> {
+  parent = db.animal(number)
+  name = "{parent.particulars.name} ({cattle.book_number(number)})"
+  var found = List<Text>()
+  if parent.admission is none and parent.entered_by == breeder_id {
+    found.push("Its breeder entered {name} as a founder.")
+  }
+
+  own = db.corrections_of(number).filter(it => it.by == breeder_id)
+  var facts = List<Str>()
+  if own.any(it => it.was.particulars.sex != it.now.particulars.sex) { facts.push("sex") }
+  if own.any(it => it.was.particulars.born != it.now.particulars.born) { facts.push("birth date") }
+  if own.any(it => it.was.particulars.profile != it.now.particulars.profile) {
+    facts.push("markers")
+  }
+
+  if own.any(it => it.was.share != it.now.share) { facts.push("share") }
+  if not facts.is_empty() {
+    found.push("Its breeder corrected {name}: {facts.join(", ")}.")
   }
 
   found
