@@ -6,7 +6,7 @@ import ../share/cattle { Particulars }
 import ./account { signed_in }
 import ./applications { case_file }
 import ./book
-import ./decisions { admitting }
+import ./decisions { admitting, refusing }
 import ./desk
 import ./herd { aurora, date, founding_herd, lucero, mora, pampero }
 import ./main { play }
@@ -73,5 +73,14 @@ test "someone with an invisible name still signs in, and a calf with one is stil
     expect bo.send(Server.account.me()).name == "\u{202e}"
     expect rita.send(admitting(rita, application_for(rita, "SR77"))) == 6
     expect bo.send(Server.pedigree.page(6)).entry.particulars.name == "\u{3164}"
+  })
+}
+
+test "a calf that was waiting when it was one day younger than its dam can only be refused" {
+  play_with_old_book(() => {
+    rita = signed_in("rita")
+    id = application_for(rita, "SR78")
+    expect rita.send(admitting(rita, id)) fails e and e.message.contains("was too young")
+    rita.send(refusing(rita, id))
   })
 }
