@@ -75,6 +75,10 @@ const max_alternatives = 6
 // Where several bulls run with one herd, the wrong one is often named. So if the check fails, this
 // gives animals that would pass it in the place of one claimed parent, with the newest first.
 pub fn alternative_parents(db: State, calf: Calf) -> List<Entry> {
+  claim every other in result {
+    other.particulars.born.day_number() + 270 <= calf.particulars.born.day_number()
+  }
+
   young = calf.particulars
   (sire, dam) = (db.animal(calf.sire).particulars, db.animal(calf.dam).particulars)
   if parentage.passes(young.profile, sire.profile, dam.profile) { return [] }

@@ -251,8 +251,9 @@ fn Run.draw_calf(edit self) -> Calf {
   }
 
   younger = if bull.born < cow.born { cow.born } else { bull.born }
-  born =
-    younger.plus_days(@rng.choice([0, 1, 1, 30, 30, 30, 200, 200, 200, 600]) else never) else never
+  born = younger.plus_days(
+    @rng.choice([0, 1, 269, 270, 270, 270, 270, 270, 271, 271, 300, 300, 300, 600]) else never
+  ) else never
   particulars = @draw_particulars("{born}", results.join(" "))
   Calf { particulars, sire: if @rng.chance(0.02) { 999 } else { sire }, dam }
 }

@@ -188,7 +188,8 @@ fn Register.has_parents(self, calf: Calf) -> Bool {
   [(calf.sire, Sex.bull), (calf.dam, Sex.cow)].all(((number, sex)) => {
     @book.get(number - 1) is some(parent)
       and parent.particulars.sex == sex
-      and parent.particulars.born < calf.particulars.born
+      and parent.particulars.born.plus_days(270) is some(earliest)
+      and earliest <= calf.particulars.born
   })
 }
 

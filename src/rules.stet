@@ -153,6 +153,17 @@ pub State is saved_state.Stored {
       tx.keeps_rule("an admitted calf is in the book as it was applied for", as_applied_for)
     proved require kept_as_applied_for
 
+    // This isn't an invariant, since calves that were admitted before the rule stay in the book.
+    old_enough = animals.all_changes(before.animals, (_, _, now) => {
+      calf = now else return true
+      admission = calf.admission else return true
+      after.is_old_enough(admission.sire, calf) and after.is_old_enough(admission.dam, calf)
+    })
+
+    kept_old_enough =
+      tx.keeps_rule("a calf is only admitted if its parents are 270 days older", old_enough)
+    proved require kept_old_enough
+
     // Each rule looks only at the rows that changed. This shows that no change spoils another
     // animal's record either, as correcting its parent might, or takes its ear tag.
     if not tx.skips_proof {
@@ -224,6 +235,12 @@ fn State.fits_parents(self, calf: Animal) -> Bool {
     and cow.sex is :cow
     and bull.born < young.born
     and cow.born < young.born
+}
+
+// `fits_parents` refuses a parent that's missing.
+fn State.is_old_enough(self, parent_number: Int, calf: Animal) -> Bool {
+  parent = @animals.get(parent_number) else return true
+  parent.particulars.born.day_number() + 270 <= calf.particulars.born.day_number()
 }
 
 // A correction is checked by `Animal.breeds_like`. This doesn't call that, and lists what may

@@ -262,19 +262,34 @@ test "an admitted calf is in the book as it was applied for" {
 }
 
 test "a calf's markers, share and birth fit its parents" {
-  var premature = lucero()
-  premature.particulars.born = date("2019-08-15")
   (calf, share) = each(
     (paloma(), "1/2"),
     (lucero(), "1"),
     (Calf { ..lucero(), sire: aurora, dam: pampero }, "7/8"),
     (Calf { ..lucero(), sire: 99 }, "7/8"),
-    (premature, "7/8"),
   )
   var before = sample()
   file(edit before, "ana", Application { ..applied("ana"), calf })
   expect broken_rule("rita", before, db => admit(edit db, calf, share))
     == "a calf's markers, share and birth fit its parents"
+}
+
+// A change meets the rule on 270 days first, but the rows that a release starts on don't.
+test "a calf that's as old as its dam doesn't fit its parents" {
+  var premature = after_admission().animal(5)
+  expect after_admission().fits_parents(premature)
+  premature.particulars.born = date("2019-08-15")
+  expect not after_admission().fits_parents(premature)
+}
+
+// Lucero was born on 2021-09-10, which is 270 days after 2020-12-14.
+test "a calf is only admitted if its parents are 270 days older" {
+  (parent, born) = (each(pampero, aurora), each("2020-12-14", "2020-12-15", "2021-09-10"))
+  var before = sample()
+  correct(edit before, parent, animal => { animal.particulars.born = date(born) })
+  broken = broken_rule("rita", before, db => admit(edit db))
+  rule = "a calf is only admitted if its parents are 270 days older"
+  expect if born == "2020-12-14" { broken is none } else { broken == rule }
 }
 
 test "no breeder saves applications or changes without end" {
