@@ -3,7 +3,6 @@
 ## Open questions about the spec
 - **Should anyone be able to join?** They can, and each breeder is limited to 2,000 applications that aren't admitted. Someone with a hundred or so addresses could still fill a tray until it won't load, and it can only be emptied one refusal at a time. share/joining.stet can make it by invitation only.
 - **Are 2,000 unadmitted applications, and 100 steps in each, enough?** The brief has no limits. These keep one account from filling the server.
-- **Should an impossible birth be refused?** A parent that's one day older than its calf is only flagged. One animal applied for twice is only flagged if both name the same dam, and a lab report that's used twice isn't flagged.
 - **Should a registrar see who a breeder really is?** An application shows only a name, which its breeder can change to anyone else's. It could show their email address too.
 - **Should invisible characters be refused?** A name or a reason may hold them, such as the marks that reverse text, and may even hold nothing else. Refusing them would need the saved rows to be checked first.
 - **Should two changes to one account be checked against each other?** If a role is given or an account enabled from two devices, the last to arrive wins, even if it was sent first.
@@ -27,6 +26,7 @@
 - A calf gets into the book only if, at every marker, one of its values can come from its sire and the other from its dam.
 - A calf's share of the breed is exactly the average of its parents' shares. It's never rounded.
 - A calf's sire is a bull in the book and its dam is a cow in the book, and both were born before it.
+- No calf is admitted unless both parents are at least 270 days older. One that was admitted before this rule stays.
 - Only a registrar writes in the book.
 - A calf gets into the book only when its application is admitted, and exactly as it was applied for.
 - No animal leaves the book, and an admitted calf's record never changes.
@@ -54,13 +54,14 @@
 - Animals are numbered in the order that they enter the book.
 - A founder's name, ear tag, estancia and lab report can always be corrected.
 - A founder's page shows everyone its corrections, oldest first, apart from any that were made before the book recorded them. A save that changes nothing adds none. 6/8 for 3/4 is no change, but swapping a marker's two values is one.
-- An application whose markers don't fit can be sent, but can't be admitted. It lists up to six animals that would fit in one parent's place.
-- A waiting application is checked against the book as it is now, so correcting a founder can change its result.
+- An application whose markers don't fit can be sent, but can't be admitted. It lists up to six animals that would fit in one parent's place, and are old enough.
+- An application can't be sent or changed with a parent that's under 270 days older than the calf. The refusal names that parent.
+- A waiting application is checked against the book as it is now, so correcting a founder can change its result. If it can't be admitted, it tells the registrars and its breeder why, and can still be refused, withdrawn or corrected.
 - A breeder can have only one waiting or refused application for an ear tag. Two breeders can each have one, and the first to be admitted takes the tag.
 - A breeder can have up to 2,000 applications that aren't admitted, counting refused and withdrawn ones, which can be changed to another calf.
 - An application with 100 steps in its history can't be changed again. It can still be decided or withdrawn.
 - Changing an application puts it at the back of the queue. One that was withdrawn can be sent back in the same way.
-- An application is flagged, but can still be admitted, if a parent was under 18 months old, or if the dam has a calf in the book with the same markers or born within 9 months. Births a day apart count as twins.
+- An application is flagged, but can still be admitted, if a parent was under 18 months old, or if the dam has a calf in the book with the same markers or born within 9 months. Births a day apart count as twins. A reused lab report isn't flagged, since one covers many calves, and nor is the same animal under another dam.
 - It's also flagged if its own breeder entered a parent as a founder, or ever corrected that parent's sex, birth date, markers or share, even if that was undone. The flag names the parent and says which. Entering or correcting a founder needs no second registrar.
 - The family tree goes back to the great-grandparents, and each ancestor links to its own.
 - A breeder is mailed each decision, unless their account is disabled.

@@ -55,7 +55,7 @@ test "a parent that's missing or too young is pointed out, and a reload loses no
   play_with_herd(() => {
     tab = joined("ana").open_tab("/")
     fill_in_lucero(tab)
-    tab.type("Born", "2019-01-01")
+    tab.type("Born", "2019-08-01")
     tab.reload()
     tab.click("Send to the registrar")
     expect tab.texts(css(".parent-picker .field-error")) == ["Aurora wasn't born before this calf."]

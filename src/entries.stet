@@ -41,6 +41,12 @@ pub fn tag_conflict(db: State, tag: Str, own_number: Int? = none) -> Text? {
 // No animal ever leaves the book, so the numbers have no gaps.
 pub fn next_number(db: State) -> Int { db.animals.size() + 1 }
 
+const least_days_older = 270
+
+pub fn is_old_enough(parent: Particulars, calf: Particulars) -> Bool {
+  calf.born.day_number() - parent.born.day_number() >= least_days_older
+}
+
 // Says why the animal with this number can't be the calf's sire, if `sex` is bull, or else its dam.
 pub fn parent_problem(db: State, calf: Calf, number: Int, sex: Sex) -> Text? {
   role = if sex is :bull { "sire" } else { "dam" }
@@ -51,6 +57,11 @@ pub fn parent_problem(db: State, calf: Calf, number: Int, sex: Sex) -> Text? {
   }
 
   if parent.born >= calf.particulars.born { return "{parent.name} wasn't born before this calf." }
+  if not is_old_enough(parent, calf.particulars) {
+    rule = "a parent must be at least {least_days_older} days older than its calf"
+    return "{parent.name} was too young: {rule}."
+  }
+
   none
 }
 
@@ -61,6 +72,8 @@ pub spec fn has_possible_parents(db: State, calf: Calf) -> Bool {
     and cow.particulars.sex is :cow
     and bull.particulars.born < calf.particulars.born
     and cow.particulars.born < calf.particulars.born
+    and bull.particulars.born.day_number() + 270 <= calf.particulars.born.day_number()
+    and cow.particulars.born.day_number() + 270 <= calf.particulars.born.day_number()
 }
 
 pub spec fn may_be_admitted(db: State, calf: Calf) -> Bool {

@@ -4,6 +4,7 @@ import ../share/applying { Calf }
 import ../share/cattle { Particulars }
 import ../share/parentage
 import ./book { Entry }
+import ./entries
 import ./state { State }
 
 const months_of_gestation = 9
@@ -94,7 +95,7 @@ pub fn alternative_parents(db: State, calf: Calf) -> List<Entry> {
 }
 
 fn would_fit(other: Particulars, calf: Particulars, sire: Particulars, dam: Particulars) -> Bool {
-  other.born < calf.born and match other.sex {
+  entries.is_old_enough(other, calf) and match other.sex {
     :bull => parentage.passes(calf.profile, other.profile, dam.profile)
     :cow => parentage.passes(calf.profile, sire.profile, other.profile)
   }

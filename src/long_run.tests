@@ -141,7 +141,7 @@ fn Run.act_on_case(edit self, move: Move) -> (Answer, Answer) {
   }
 
   now = @read(at)
-  seen = if @rng.chance(0.3) { copy @first_readings[at] } else { copy now }
+  seen = if @rng.chance(0.6) { copy @first_readings[at] } else { copy now }
   has_moved = seen.step_count != now.step_count
   evidence = seen.file.evidence
   is_stale =
@@ -258,10 +258,11 @@ fn Run.draw_calf(edit self) -> Calf {
   Calf { particulars, sire: if @rng.chance(0.02) { 999 } else { sire }, dam }
 }
 
-// Newer animals are likelier, so that pedigrees grow deep.
+// Newer animals are likelier, so that pedigrees grow deep, unless their calves would be unborn.
 fn Run.draw_parent(edit self, sex: Sex) -> Int {
   for i, beast in reverse @register.book {
-    if @rng.chance(if beast.particulars.sex == sex { 0.4 } else { 0.02 }) { return i + 1 }
+    is_suitable = beast.particulars.sex == sex and beast.particulars.born.year < 2026
+    if @rng.chance(if is_suitable { 0.4 } else { 0.02 }) { return i + 1 }
   }
 
   Int(sex) + 1

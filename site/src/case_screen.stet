@@ -120,6 +120,11 @@ view Outcome(file: CaseFile) {
         " by {latest.by}: {reason}"
       </span>
     </p>
+
+    // Whoever may decide is told in the decision form.
+    :applied | :changed if not file.may_decide and file.obstacle is some(obstacle) => {
+      <p class="alert danger typed">"It can't be admitted. {obstacle}"</p>
+    }
     else => {}
   }
 }
