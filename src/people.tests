@@ -1,5 +1,5 @@
-import test_tabs { open_tab }
-import server/scenarios { TestClient, anonymous, checkpoint }
+import test_tabs { BrowserTab, css, open_tab }
+import server/scenarios { TestClient, anonymous, checkpoint, wait }
 import ./account { mailed_code, signed_in }
 import ./main { play }
 import ./people
@@ -14,10 +14,12 @@ pub fn invited(name: Str, role: Role = :breeder) -> (TestClient, Text) {
   (signed_in(name), id_of(admin, name))
 }
 
-fn id_of(staff: TestClient, name: Str) -> Text {
+fn listed(staff: TestClient, name: Str) -> Person {
   everyone = staff.send(Server.people.list())
-  copy (everyone.first_where(it => it.email == "{name}@example.com") else panic("not listed")).id
+  copy (everyone.first_where(it => it.email == "{name}@example.com") else panic("not listed"))
 }
+
+fn id_of(staff: TestClient, name: Str) -> Text { listed(staff, name).id }
 
 test "an admin invites someone as a registrar, demotes them, and disables them"
     with scenarios, test_tabs {
@@ -56,5 +58,68 @@ test "an admin can disable another, even the first, but not themselves" with sce
     ann.send(Server.people.set_disabled(id_of(ann, "admin"), true))
     expect first.send(Server.people.list()) fails e and e.kind is :signed_out
     expect ann.send(Server.people.set_disabled(ann_id, true)) fails e and e.kind is :forbidden
+  })
+}
+
+test "a late Make admin is refused after another device has given a role, even the old one again"
+    with scenarios, test_tabs {
+  play(() => {
+    (admin, _) = (signed_in("admin"), invited("ana"))
+    (office, phone) = (admin.open_tab("/people"), admin.open_tab("/people", browser: "phone"))
+    office.set_network(:late_request(5s))
+    office.click("Make ana@example.com admin")
+    phone.click("Make ana@example.com registrar")
+    wanted = each(Role.registrar, Role.breeder)
+    if wanted is :breeder { phone.click("Make ana@example.com breeder") }
+    wait(10s)
+    expect listed(admin, "ana").role == wanted
+    expect office.has_text(css("body"), "has changed since")
+
+    office.click("Make ana@example.com admin")
+    expect listed(admin, "ana").role is :admin
+  })
+}
+
+test "a late Enable is refused after another device has enabled and disabled the account"
+    with scenarios, test_tabs {
+  play(() => {
+    (admin, _) = (signed_in("admin"), invited("ana"))
+    office = admin.open_tab("/people")
+    office.click("Disable ana@example.com")
+    phone = admin.open_tab("/people", browser: "phone")
+    office.set_network(:late_request(5s))
+    office.click("Enable ana@example.com")
+    phone.click("Enable ana@example.com")
+    phone.click("Disable ana@example.com")
+    wait(10s)
+    expect listed(admin, "ana").is_disabled
+    expect office.has_text(css("body"), "has changed since")
+  })
+}
+
+fn invite_by_form(tab: BrowserTab, name: Str, role: Role) {
+  tab.type("Their name", name)
+  tab.type("Their email", "{name}@example.com")
+  tab.type("Their role", role.name)
+  tab.click("Invite")
+}
+
+// Inviting someone again gives them the role that's in the form.
+test "a late invitation as an admin doesn't override a later one as a registrar"
+    with scenarios, test_tabs {
+  play(() => {
+    admin = signed_in("admin")
+    office = admin.open_tab("/people")
+    if each(false, true) { invite_by_form(office, "ana", :breeder) }
+    phone = admin.open_tab("/people", browser: "phone")
+    office.set_network(:late_request(5s))
+    invite_by_form(office, "ana", :admin)
+    invite_by_form(phone, "ana", :registrar)
+    wait(10s)
+    expect listed(admin, "ana").role is :registrar
+    expect office.has_text(css("body"), "has changed since")
+
+    office.click("Invite")
+    expect listed(admin, "ana").role is :admin
   })
 }
