@@ -11,6 +11,7 @@ import server/compression
 import server/config
 import server/earlier_pages
 import server/http
+import server/members
 import server/private_rows
 import server/saved_state
 import ./access
@@ -22,6 +23,11 @@ import ./state { database }
 
 // Only access.open and the store's rules can look inside a saved application.
 claim never uses private_rows.read_as except [access.open, state.State.rules]
+
+// An account is only changed by the function that checks what the caller saw of it.
+claim never uses members.set_role except [people.change_account]
+claim never uses members.enable except [people.change_account]
+claim never uses members.disable except [people.change_account]
 
 // A table's query is only read by the functions that limit its length.
 claim never uses Query.filter_values except [searching.filter_values]

@@ -4,6 +4,7 @@
 //
 // Nothing here sets a password or an address, since whoever can do that can sign in as anyone, and
 // read what's private to them. People choose their own passwords, by a link that's mailed to them.
+import calls { Seen }
 import server/backend { After, Staff, Tx }
 import server/members
 import server/password_reset
@@ -24,6 +25,39 @@ pub fn add_first_admin() {
     Role.admin.rank(),
     (draft, admin) => { draft.state.names.insert(admin.id, "Admin") },
   )
+}
+
+// An account as a screen showed it. A change that's undone still makes a new revision.
+pub data Version { id: Text, revision: Int }
+
+fn version_of(db: State, id: Str) -> Version { Version { id, revision: db.account_revisions.get(id) else 0 } }
+
+spec fn revision(db: State, id: Str) -> Int { db.account_revisions.row(id) else 0 }
+
+type AccountChange = give(Role) | enable | disable
+
+// This is the only way to give a role, enable or disable, as main.stet claims.
+fn change_account(staff: Staff, edit db: State, edit tx: Tx, seen: Seen<Version>, change: AccountChange) {
+  spec shown = seen.value
+  claim if succeeds {
+    revision(old db, shown.id) == shown.revision and revision(db, shown.id) == shown.revision + 1
+  }
+
+  claim if succeeds { db.account_revisions.differs_only_at(old db.account_revisions, shown.id) }
+
+  (id, permission) = (seen.value.id, members.as_staff(staff))
+  current = version_of(db, id)
+  seen.check_unchanged(
+    current,
+    message: "That account has changed since you saw it, so nothing was done. Check it, and try again.",
+  )
+  match change {
+    :give(role) => members.set_role(edit tx, id, role.rank(), permission, database)
+    :enable => members.enable(edit tx, id, permission, database)
+    :disable => members.disable(edit tx, id, permission, database)
+  }
+
+  db.account_revisions.put(id, current.revision + 1)
 }
 
 pub data Person {

@@ -13,7 +13,7 @@ pub State is saved_state.Stored {
 
   // In each closure, `was` is none for a row that's added, and `now` for one that's removed.
   fn rules(before: State, after: State, edit tx: saved_state.Tx) {
-    State { names, animals, corrections, applications } = after
+    State { names, account_revisions: _, animals, corrections, applications } = after
     is_registrar = tx.role >= Role.registrar.rank()
 
     only_own_name = names.all_changes(before.names, (member_id, _, _) => member_id == tx.user_id)

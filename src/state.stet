@@ -92,6 +92,9 @@ pub type State {
   // By user id. Show these to others, and not email addresses.
   pub names: store.Table<Text, UserName> = store.Table(),
 
+  // By user id, how many times each account has been given a role, enabled or disabled.
+  pub account_revisions: store.Table<Text, Int> = store.Table(),
+
   // By herd book number. Everyone who is signed in may read these.
   pub animals: store.Table<Int, Animal, store.InMemory, AnimalIndexes> = store.Table(),
 
