@@ -5,7 +5,6 @@
 - **Are 2,000 unadmitted applications, and 100 steps in each, enough?** The brief has no limits. These keep one account from filling the server.
 - **Should a registrar see who a breeder really is?** An application shows only a name, which its breeder can change to anyone else's. It could show their email address too.
 - **Should invisible characters be refused?** A name or a reason may hold them, such as the marks that reverse text, and may even hold nothing else. Refusing them would need the saved rows to be checked first.
-- **Should two changes to one account be checked against each other?** If a role is given or an account enabled from two devices, the last to arrive wins, even if it was sent first.
 - **Does an admission need a reason, or only a refusal?** "Admits or refuses it with a reason" reads both ways. Both need one.
 - **Is a refusal final?** Breeders may change an application "before admission", so a refused one can be corrected and sent back.
 - **Which markers?** The brief says "a few". Every animal is tested at the same six of ISAG's cattle markers: BM1824, BM2113, ETH10, ETH225, INRA23 and TGLA227. A result that lacks one can't be entered.
@@ -21,6 +20,7 @@
 - A breeder reads the whole herd book, applies to enter calves, and sees only their own applications. No count, list or refusal tells them of another's, and an admitted calf's note, history and reason stay private.
 - A registrar also enters founding animals, sees every application, and admits or refuses them.
 - An admin is a registrar who also gives out roles.
+- An account isn't given a role, enabled or disabled if it has had any of those since the screen showed it, even if that was undone. Whoever pressed the button is told. Inviting someone again counts as giving a role.
 
 ### The herd book
 - A calf gets into the book only if, at every marker, one of its values can come from its sire and the other from its dam.

@@ -48,8 +48,8 @@ test "only staff can tell what a member's email address is" with scenarios {
     _ = worlds.secretly_either(
       owner: admin,
       outsiders: [bo, anonymous()],
-      () => admin.post_call(Server.people.invite("Ann", "ann@example.com", :breeder)),
-      () => admin.post_call(Server.people.invite("Ann", "amy@example.com", :breeder)),
+      () => admin.post_call(Server.people.invite([], "Ann", "ann@example.com", :breeder)),
+      () => admin.post_call(Server.people.invite([], "Ann", "amy@example.com", :breeder)),
     )
     try_other_calls(bo)
   })
@@ -171,7 +171,7 @@ const only_for_admins = """
 fn set_up_users(name: Str) -> Customer {
   (user, signed_out, admin) = (joined(name), joined("old-{name}"), signed_in("admin"))
   expect signed_out.post("/_calls/sign_out", "").status() == 204
-  ((clerk, _), (leaver, leaver_id)) =
+  ((clerk, _), (leaver, leaver_account)) =
     (invited("clerk-{name}", :registrar), invited("left-{name}", :registrar))
   var calf = lucero()
   calf.particulars.name = "Calf of {name}"
@@ -187,6 +187,6 @@ fn set_up_users(name: Str) -> Customer {
     staff: [copy admin, copy clerk],  // They may see every user's data.
     staff_only: ["/_calls/people/*", "/_calls/founders/*", "/_calls/decisions/*"],
     refused: [(signed_out, "/_calls/account/me"), (clerk, only_for_admins)],
-    leavers: [(leaver, admin.new_call(Server.people.set_disabled(leaver_id, true)))],
+    leavers: [(leaver, admin.new_call(Server.people.set_disabled(leaver_account, true)))],
   }
 }

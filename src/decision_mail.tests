@@ -38,9 +38,9 @@ test "a breeder is mailed each decision with its reason, even across a restart" 
 
 test "a breeder whose account is disabled isn't mailed" {
   play_with_herd(() => {
-    (registrar, (ana, ana_id)) = (signed_in("admin"), invited("ana"))
+    (registrar, (ana, account)) = (signed_in("admin"), invited("ana"))
     id = ana.send(Server.applications.apply(paloma()))
-    registrar.send(Server.people.set_disabled(ana_id, true))
+    registrar.send(Server.people.set_disabled(account, true))
     since = checkpoint()
     registrar.send(refusing(registrar, id))
     expect mail_to("ana", since).is_empty()

@@ -67,14 +67,14 @@ test "an empty book tells each person what comes first" {
 
 test "a registrar's open screen is sent no more applications once they're demoted or disabled" {
   play_with_herd(() => {
-    (admin, ana, (rita, rita_id)) = (signed_in("admin"), joined("ana"), invited("rita", :registrar))
+    (admin, ana, (rita, account)) = (signed_in("admin"), joined("ana"), invited("rita", :registrar))
     tab = rita.open_tab("/")
     _ = ana.send(Server.applications.apply(paloma()))
     wait(2s)
     expect tab.is_visible("Paloma")
 
     admin.send(
-      each(Server.people.set_role(rita_id, :breeder), Server.people.set_disabled(rita_id, true))
+      each(Server.people.set_role(account, :breeder), Server.people.set_disabled(account, true))
     )
     _ = ana.send(Server.applications.apply(lucero()))
     for _ in 0..100 {

@@ -30,20 +30,30 @@ pub fn add_first_admin() {
 // An account as a screen showed it. A change that's undone still makes a new revision.
 pub data Version { id: Text, revision: Int }
 
-fn version_of(db: State, id: Str) -> Version { Version { id, revision: db.account_revisions.get(id) else 0 } }
+fn version_of(db: State, id: Str) -> Version {
+  Version { id, revision: db.account_revisions.get(id) else 0 }
+}
 
 spec fn revision(db: State, id: Str) -> Int { db.account_revisions.row(id) else 0 }
 
 type AccountChange = give(Role) | enable | disable
 
 // This is the only way to give a role, enable or disable, as main.stet claims.
-fn change_account(staff: Staff, edit db: State, edit tx: Tx, seen: Seen<Version>, change: AccountChange) {
+fn change_account(
+  staff: Staff,
+  edit db: State,
+  edit tx: Tx,
+  seen: Seen<Version>,
+  change: AccountChange,
+) {
   spec shown = seen.value
   claim if succeeds {
     revision(old db, shown.id) == shown.revision and revision(db, shown.id) == shown.revision + 1
   }
 
-  claim if succeeds { db.account_revisions.differs_only_at(old db.account_revisions, shown.id) }
+  claim if succeeds {
+    db.account_revisions.differs_only_at(old db.account_revisions, shown.id)
+  }
 
   (id, permission) = (seen.value.id, members.as_staff(staff))
   current = version_of(db, id)
@@ -62,6 +72,7 @@ fn change_account(staff: Staff, edit db: State, edit tx: Tx, seen: Seen<Version>
 
 pub data Person {
   key id: Text,
+  version: Version,
   name: Text,
   email: Text,
   role: Role,
@@ -71,9 +82,12 @@ pub data Person {
 }
 
 export query list(staff: Staff) -> List<Person> {
+  // This is read first, so that a role is never older than the revision that it's shown with.
+  db = database.state()
   database.members().list().items.map(member => Person {
     id: member.id,
-    name: account.name_of(database.state(), member.id),
+    version: version_of(db, member.id),
+    name: account.name_of(db, member.id),
     email: member.name,
     role: roles.with_rank(member.role),
     is_invited: member.invited,
@@ -84,20 +98,31 @@ export query list(staff: Staff) -> List<Person> {
 }
 
 // Adds a member, and mails them a link. Until they've used it, inviting them again sends a new one.
+// That also sets their role, so `pending` has the invited accounts that the screen showed.
 // Checking the mail settings needs a port, which a transaction can't use. So this returns `After`,
 // and Invitation's `save` is the transaction.
-export mutation invite(_: Staff, name: UserName, email: Text, role: Role) -> After<Invitation, ()> {
+export mutation invite(
+  _: Staff,
+  pending: List<Version>,
+  name: UserName,
+  email: Text,
+  role: Role,
+) -> After<Invitation, ()> {
   account_mail.check_can_send()
-  After(Invitation { name, email, role })
+  After(Invitation { pending, name, email, role })
 }
 
-data Invitation { name: UserName, email: Text, role: Role }
+data Invitation { pending: List<Version>, name: UserName, email: Text, role: Role }
 
 Invitation is backend.Change {
   fn save(self, staff: Staff, edit db: State, edit tx: Tx) {
     if @role is not :breeder { roles.check_at_least(staff.role, :admin) }
     member = password_reset.invite(edit tx, @email, members.as_staff(staff), database)
-    members.set_role(edit tx, member.id, @role.rank(), members.as_staff(staff), database)
+    shown = @pending.first_where(it => it.id == member.id)
+      else Version { id: member.id, revision: 0 }
+
+    // allow(unchecked-edit): this came from the page, and isn't read afresh
+    change_account(staff, edit db, edit tx, Seen.of(shown), :give(@role))
     db.names.put(member.id, @name)
   }
 }
@@ -106,24 +131,27 @@ Invitation is backend.Change {
 export mutation withdraw(staff: Staff, edit db: State, edit tx: Tx, id: Text) {
   members.withdraw_invitation(edit tx, id, members.as_staff(staff), database)
   db.names.remove(id)
+  db.account_revisions.remove(id)
 }
 
-export mutation set_role(staff: Staff, edit _db: State, edit tx: Tx, id: Text, role: Role) {
+export mutation set_role(
+  staff: Staff,
+  edit db: State,
+  edit tx: Tx,
+  seen: Seen<Version>,
+  role: Role,
+) {
   roles.check_at_least(staff.role, :admin)
-  members.set_role(edit tx, id, role.rank(), members.as_staff(staff), database)
+  change_account(staff, edit db, edit tx, seen, :give(role))
 }
 
 // For someone who has left. They're signed out and can't sign in, and their rows stay.
 export mutation set_disabled(
   staff: Staff,
-  edit _db: State,
+  edit db: State,
   edit tx: Tx,
-  id: Text,
+  seen: Seen<Version>,
   is_disabled: Bool,
 ) {
-  if is_disabled {
-    members.disable(edit tx, id, members.as_staff(staff), database)
-  } else {
-    members.enable(edit tx, id, members.as_staff(staff), database)
-  }
+  change_account(staff, edit db, edit tx, seen, if is_disabled { :disable } else { :enable })
 }

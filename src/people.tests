@@ -1,3 +1,4 @@
+import tasks
 import test_tabs { BrowserTab, css, open_tab }
 import server/scenarios { TestClient, anonymous, checkpoint, wait }
 import ./account { mailed_code, signed_in }
@@ -6,12 +7,12 @@ import ./people
 import ./reset
 import ./roles { Role }
 
-// Returns someone whom the admin has invited, and their account's id.
-pub fn invited(name: Str, role: Role = :breeder) -> (TestClient, Text) {
+// Returns someone whom the admin has invited, and their account as it's then shown.
+pub fn invited(name: Str, role: Role = :breeder) -> (TestClient, Seen<Version>) {
   (admin, since) = (signed_in("admin"), checkpoint())
-  admin.send(Server.people.invite(name, "{name}@example.com", role))
+  admin.send(Server.people.invite([], name, "{name}@example.com", role))
   anonymous().send(Server.reset.set_password(mailed_code(name, since), "a-password"))
-  (signed_in(name), id_of(admin, name))
+  (signed_in(name), as_shown(admin, name))
 }
 
 fn listed(staff: TestClient, name: Str) -> Person {
@@ -19,7 +20,7 @@ fn listed(staff: TestClient, name: Str) -> Person {
   copy (everyone.first_where(it => it.email == "{name}@example.com") else panic("not listed"))
 }
 
-fn id_of(staff: TestClient, name: Str) -> Text { listed(staff, name).id }
+fn as_shown(staff: TestClient, name: Str) -> Seen<Version> { Seen.of(listed(staff, name).version) }
 
 test "an admin invites someone as a registrar, demotes them, and disables them"
     with scenarios, test_tabs {
@@ -44,20 +45,21 @@ test "an admin invites someone as a registrar, demotes them, and disables them"
 test "a registrar can't give a role, or change their equals or an admin" with scenarios {
   play(() => {
     ((ann, _), _) = (invited("ann", :registrar), invited("bo", :registrar))
-    inviting = Server.people.invite("cy", "cy@example.com", :registrar)
+    inviting = Server.people.invite([], "cy", "cy@example.com", :registrar)
     expect ann.send(inviting) fails e and e.kind is :forbidden
     for person in ann.send(Server.people.list()) {
-      expect ann.send(Server.people.set_disabled(person.id, true)) fails e and e.kind is :forbidden
+      expect ann.send(Server.people.set_disabled(Seen.of(person.version), true)) fails e
+        and e.kind is :forbidden
     }
   })
 }
 
 test "an admin can disable another, even the first, but not themselves" with scenarios {
   play(() => {
-    ((ann, ann_id), first) = (invited("ann", :admin), signed_in("admin"))
-    ann.send(Server.people.set_disabled(id_of(ann, "admin"), true))
+    ((ann, own_account), first) = (invited("ann", :admin), signed_in("admin"))
+    ann.send(Server.people.set_disabled(as_shown(ann, "admin"), true))
     expect first.send(Server.people.list()) fails e and e.kind is :signed_out
-    expect ann.send(Server.people.set_disabled(ann_id, true)) fails e and e.kind is :forbidden
+    expect ann.send(Server.people.set_disabled(own_account, true)) fails e and e.kind is :forbidden
   })
 }
 
@@ -121,5 +123,24 @@ test "a late invitation as an admin doesn't override a later one as a registrar"
 
     office.click("Invite")
     expect listed(admin, "ana").role is :admin
+  })
+}
+
+test "of several changes that were made from one reading of an account, just one is saved"
+    with scenarios {
+  play(() => {
+    (admin, (rita, _), (_, seen)) = (signed_in("admin"), invited("rita", :admin), invited("ana"))
+    replies = simulate(only: [], () => {
+      tasks.map_index(3, i => match i {
+        0 => admin.post_call(Server.people.set_role(seen, :admin))
+        1 => rita.post_call(Server.people.set_role(seen, :registrar))
+        else => rita.post_call(Server.people.set_disabled(seen, true))
+      })
+    })
+
+    ana = listed(admin, "ana")
+    expect replies.count(reply => reply.contains("changed_elsewhere")) == 2
+    expect replies.map(reply => reply.status() < 300)
+      == [ana.role is :admin, ana.role is :registrar, ana.is_disabled]
   })
 }

@@ -1,5 +1,6 @@
 // The registrars' list of accounts. For anyone else the query is refused, and they get the error
 // page.
+import calls
 import ../../src/account
 import ../../src/people { Person }
 import ../../src/roles { Role }
@@ -9,6 +10,7 @@ view PeopleScreen() at "/people" in Shell {
   live everyone = await Server.people.list()
   live me = await Server.account.me()
   live is_admin = @me.role is :admin
+  live pending = @everyone.filter(person => person.is_invited).map(person => person.version)
 
   <title>"People"</title>
   <hgroup>
@@ -22,7 +24,7 @@ view PeopleScreen() at "/people" in Shell {
   <form
     class="card short-form"
     on.submit={
-      await Server.people.invite(form)
+      await Server.people.invite(@pending, form)
       form.reset()
     }
   >
@@ -44,6 +46,8 @@ view PeopleScreen() at "/people" in Shell {
 }
 
 view PersonRow(person: Person, is_admin: Bool) {
+  live decision = calls.deciding_on(person.version)
+
   <li tabindex="-1">
     <div>
       "{person.name} ({person.email})"
@@ -56,7 +60,7 @@ view PersonRow(person: Person, is_admin: Bool) {
       for role in Role.all.filter(it => is_admin and it != person.role) key role {
         <button
           aria-label="Make {person.email} {role.name}"
-          on.click={await Server.people.set_role(person.id, role)}
+          on.click={await Server.people.set_role(@decision.seen, role)}
         >
           "Make {role.name}"
         </button>
@@ -64,7 +68,7 @@ view PersonRow(person: Person, is_admin: Bool) {
       verb = if person.is_disabled { "Enable" } else { "Disable" }
       <button
         aria-label="{verb} {person.email}"
-        on.click={await Server.people.set_disabled(person.id, not person.is_disabled)}
+        on.click={await Server.people.set_disabled(@decision.seen, not person.is_disabled)}
       >
         {verb}
       </button>
