@@ -5,6 +5,7 @@ import ./account { joined, signed_in }
 import ./decisions { admitting, refusing }
 import ./herd { lucero, paloma, pair }
 import ./main { play_with_herd }
+import ./people { invited }
 
 with scenarios, test_tabs
 
@@ -86,5 +87,23 @@ test "a history and the book show a person's current name" {
     expect ana.send(Server.case_files.get(id)).history.map(line => line.by)
       == ["ana", "Rita Etchart"]
     expect ana.send(Server.pedigree.page(number)).entered_by == "Rita Etchart"
+  })
+}
+
+test "a registrar sees the address of a breeder who has taken another's name, and ana never does" {
+  play_with_herd(() => {
+    (ana, bo, (rita, _)) = (joined("ana"), joined("bo"), invited("rita", :registrar))
+    _ = bo.send(Server.account.rename(Edit.of("bo", "ana")))
+    id = bo.send(Server.applications.apply(lucero()))
+    expect rita.open_tab("/applications/{id}", browser: "office").texts(css("hgroup p"))
+      == ["ana (bo@example.com)'s application to enter this calf in the herd book"]
+
+    number = rita.send(admitting(rita, id))
+    tab = ana.open_tab("/")
+    for address in ["/book", "/applications/{id}", "/people", "/book/{number}"] {
+      tab.visit(address)
+    }
+
+    expect tab.received_text().contains("Lucero") and not tab.received_text().contains("bo@")
   })
 }
