@@ -4,12 +4,13 @@ import server/scenarios { Reply, TestClient, anonymous, served_routes, wait }
 import server/two_worlds
 import ../share/applying { Calf, Reason }
 import ../share/cattle { Sex }
-import ./account { joined, signed_in }
+import ./account { UserName, joined, signed_in }
 import ./applications { Version, case_file, change_to, withdraw_now }
 import ./book
 import ./case_files { Evidence }
 import ./decisions { admitting, refusing }
-import ./herd { lucero, paloma }
+import ./founders
+import ./herd { cacique, founding_herd, lucero, paloma }
 import ./main { play_with_herd }
 import ./people { invited }
 import ./pedigree
@@ -53,6 +54,36 @@ test "only staff can tell what a member's email address is" with scenarios {
     )
     try_other_calls(bo)
   })
+}
+
+// The outsiders know the scene's one password, so they could sign in as her.
+test "a breeder can't tell the address of another, whose calf is in the book" with scenarios {
+  set_time_limit(5m)
+  two_worlds.run(
+    play_with_herd,
+    worlds => {
+      (admin, (bo, _)) = (signed_in("admin"), invited("bo"))
+      _ = worlds.secretly_either(
+        owner: admin,
+        outsiders: [bo, anonymous()],
+        () => admit_as_ann(admin, "ann"),
+        () => admit_as_ann(admin, "amy"),
+      )
+      _ = bo.send(Server.pedigree.page(5))
+      founder = founding_herd()[0]
+      _ = bo.post_call(Server.founders.correct(1, Edit.of(founder, founder)))
+    },
+    except: ["POST /_calls/account/sign_in"],
+  )
+}
+
+// The address is made from `name`.
+fn admit_as_ann(registrar: TestClient, name: Str) -> Reply {
+  due = Clock.now() + 1m
+  (ann, _) = invited(name)
+  _ = ann.send(Server.account.rename(Edit.of(UserName.of(name) else never, "Ann")))
+  id = ann.send(Server.applications.apply(Calf { ..paloma(), sire: cacique }))
+  admit_at(due, registrar, id, "In order.")
 }
 
 test "a breeder can't tell what another has applied for" with scenarios {

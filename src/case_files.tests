@@ -1,7 +1,7 @@
 import calls { Edit }
 import test_tabs { BrowserTab, css }
 import server/scenarios { becomes_true, wait }
-import ./account { joined, signed_in }
+import ./account { UserName, joined, signed_in }
 import ./decisions { admitting, refusing }
 import ./herd { lucero, paloma, pair }
 import ./main { play_with_herd }
@@ -105,5 +105,18 @@ test "a registrar sees the address of a breeder who has taken another's name, an
     }
 
     expect tab.received_text().contains("Lucero") and not tab.received_text().contains("bo@")
+  })
+}
+
+test "whatever a breeder is called, every registrar is shown their address, set apart from that" {
+  play_with_herd(() => {
+    (bo, _) = invited("bo", each(:breeder, :registrar))
+    name = each("ana", "Admin", "ana@example.com", "ana (ana@example.com)")
+    _ = bo.send(Server.account.rename(Edit.of("bo", UserName.of(name) else never)))
+    (admin, id) = (signed_in("admin"), bo.send(Server.applications.apply(lucero())))
+    if each(false, true) { _ = admin.send(admitting(admin, id)) }
+    for registrar in [admin, invited("rita", :registrar).0] {
+      expect registrar.open_tab("/applications/{id}").texts(css(".address")) == ["bo@example.com"]
+    }
   })
 }
