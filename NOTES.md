@@ -3,7 +3,6 @@
 ## Open questions about the spec
 - **Should anyone be able to join?** They can, and each breeder is limited to 2,000 applications that aren't admitted. Someone with a hundred or so addresses could still fill a tray until it won't load, and it can only be emptied one refusal at a time. share/joining.stet can make it by invitation only.
 - **Are 2,000 unadmitted applications, and 100 steps in each, enough?** The brief has no limits. These keep one account from filling the server.
-- **Should a registrar see who a breeder really is?** An application shows only a name, which its breeder can change to anyone else's. It could show their email address too.
 - **Should invisible characters be refused?** A name or a reason may hold them, such as the marks that reverse text, and may even hold nothing else. Refusing them would need the saved rows to be checked first.
 - **Does an admission need a reason, or only a refusal?** "Admits or refuses it with a reason" reads both ways. Both need one.
 - **Is a refusal final?** Breeders may change an application "before admission", so a refused one can be corrected and sent back.
@@ -18,6 +17,7 @@
 ### Who may see and do what
 - A visitor sees nothing but the forms to sign in and join. Whoever joins is a breeder.
 - A breeder reads the whole herd book, applies to enter calves, and sees only their own applications. No count, list or refusal tells them of another's, and an admitted calf's note, history and reason stay private.
+- A breeder never learns anyone else's email address.
 - A registrar also enters founding animals, sees every application, and admits or refuses them.
 - An admin is a registrar who also gives out roles.
 - An account isn't given a role, enabled or disabled if it has had any of those since the screen showed it, even if that was undone. Whoever pressed the button is told. Inviting someone again counts as giving a role.
@@ -65,4 +65,4 @@
 - It's also flagged if its own breeder entered a parent as a founder, or ever corrected that parent's sex, birth date, markers or share, even if that was undone. The flag names the parent and says which. Entering or correcting a founder needs no second registrar.
 - The family tree goes back to the great-grandparents, and each ancestor links to its own.
 - A breeder is mailed each decision, unless their account is disabled.
-- People can change their names, and the book and each history show the current one.
+- People can change their names, and the book and each history show the current one. Names needn't be unique, so an application shows a registrar its breeder's email address beside the name.

@@ -65,6 +65,9 @@ input.short { max-width: 10rem }
 
 /* An animal or an application */
 h1 .badge { margin-inline-start: .75rem; vertical-align: middle; font-family: var(--font-sans); letter-spacing: 0 }
+/* In a box of its own, an old name with a mark that reverses text can't reverse the address too. */
+.breeder { display: inline-block }
+.address { color: var(--foreground) }
 .facts { display: flex; flex-wrap: wrap; gap: .75rem 2.25rem }
 .facts dt { color: var(--muted-foreground); font-size: .85rem; font-weight: 400 }
 .facts dd { margin: 0; font-weight: 500; overflow-wrap: anywhere }

@@ -2,6 +2,7 @@
 // test the user themselves.
 import calls
 import server/backend { User }
+import server/members { Members }
 import server/private_rows { Private }
 import ../share/applying { Status, Tray }
 import ./roles { Role }
@@ -39,6 +40,18 @@ pub fn application(db: State, user: User, id: Str) -> Filed {
   }
 
   fail calls.not_found("That application wasn't found.")
+}
+
+// Gives the email address of an application's breeder, which for anyone but a registrar is their
+// own.
+pub fn breeder_address(db: State, accounts: Members, user: User, id: Str) -> Text? {
+  claim if succeeds {
+    db.applications.row(id) is some(stored)
+      and (stored.owner == user.id or user.role >= Role.registrar.rank())
+      and result == accounts.get(stored.owner)?.name
+  }
+
+  accounts.get(application(db, user, id).breeder_id)?.name
 }
 
 pub fn own_applications(db: State, user: User) -> List<Filed> {

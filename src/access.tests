@@ -170,6 +170,7 @@ fn admit_at(due: Moment, registrar: TestClient, id: Str, reason: Reason) -> Repl
 fn guess_at(stranger: TestClient, evidence: Evidence) {
   id = evidence.version.id
   _ = stranger.post_call(Server.case_files.get(id))
+  _ = stranger.post_call(Server.case_files.breeder_address(id))
   for revision in 1..=4 {
     for calf in [lucero(), paloma()] {
       _ = stranger.post_call(Server.applications.change(id, Seen.of(revision), Edit.of(calf, calf)))

@@ -9,7 +9,7 @@ import ./entries
 import ./hints
 import ./pedigree { Ancestor }
 import ./roles { Role }
-import ./state { State }
+import ./state { State, database }
 
 pub data HistoryLine { step: Step, by: Text, at: Moment }
 
@@ -63,6 +63,12 @@ export query get(user: User, db: State, id: Text) -> CaseFile {
   }
 
   CaseFile(db, user, access.application(db, user, id))
+}
+
+// Names needn't be unique, so this is what tells a registrar whose application it is. It's apart
+// from `get` since a query that takes `db` can't read the accounts.
+export query breeder_address(user: User, id: Text) -> Text? {
+  access.breeder_address(database.state(), database.members(), user, id)
 }
 
 fn CaseFile.new(db: State, user: User, filed: Filed) -> CaseFile {

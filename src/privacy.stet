@@ -4,6 +4,7 @@
 import calls { Edit, Seen }
 import extra/data_table { Query }
 import server/backend { Tx, User }
+import server/members { Members }
 import server/private_rows { Private }
 import ../share/applying { Calf, Reason, Tray }
 import ../share/cattle { Sex }
@@ -79,6 +80,13 @@ pub fn case_file(edit db: State, trial: Trial, id: Text) -> ProofOnly<Bool> {
   claim result
 
   is_unmoved(edit db, trial, state => case_files.get(trial.user, state, id))
+}
+
+// The export only fetches the State and the accounts, and passes them to this.
+pub fn breeder_address(edit db: State, accounts: Members, trial: Trial, id: Text) -> ProofOnly<Bool> {
+  claim result
+
+  is_unmoved(edit db, trial, state => access.breeder_address(state, accounts, trial.user, id))
 }
 
 pub fn desk_list(edit db: State, trial: Trial, tray: Tray?, query: Query) -> ProofOnly<Bool> {

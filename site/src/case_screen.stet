@@ -4,6 +4,7 @@ import locale
 import widgets/dialog
 import ../../share/breed
 import ../../share/cattle
+import ../../src/account
 import ../../src/applications
 import ../../src/case_files { CaseFile, HistoryLine }
 import ../../src/desk
@@ -17,6 +18,8 @@ import ./share_meter { ShareWorking }
 
 view CaseScreen(id: Text) at "/applications/{id}" in Shell {
   live file = await Server.case_files.get(id)
+  live address = await Server.case_files.breeder_address(id)
+  live me = await Server.account.me()
   live next_id = await Server.desk.next_to_decide()
   live calf = @file.calf.particulars
   live sire = @file.evidence.sire
@@ -30,7 +33,11 @@ view CaseScreen(id: Text) at "/applications/{id}" in Shell {
   <header>
     <hgroup>
       <h1>{@calf.name} <StatusBadge status={@file.status}/></h1>
-      <p>"{@file.breeder}'s application to enter this calf in the herd book"</p>
+      <p>
+        <span class="breeder">{@file.breeder}</span>
+        if @me.is_registrar and @address is some(address) { " (" <strong class="address">{address}</strong> ")" }
+        "'s application to enter this calf in the herd book"
+      </p>
     </hgroup>
     <BreederButtons file={@file}/>
     if not @file.may_decide and @next_id is some(next_id) {
