@@ -118,6 +118,26 @@ pub State is saved_state.Stored {
     kept_reason = tx.keeps_rule("every decision has a reason", has_reason)
     proved require kept_reason
 
+    // An admitted calf's text is its application's, which may be older than this rule.
+    is_readable = names.all_changes(
+      before.names,
+      (_, was, now) => is_kept_or_readable(now else return true, was),
+    )
+      and animals.all_changes(before.animals, (_, was, now) => {
+        animal = now else return true
+        animal.admission is not none or adds_readable_text(animal.particulars, was?.particulars)
+      })
+      and applications.all_changes(before.applications, (_, was, now) => {
+        Application { calf, latest, .. } = contents(now else return true)
+        match latest.step {
+          :refused(reason) | :admitted(reason, _) => wording.is_readable(reason, :prose)
+          else => adds_readable_text(calf.particulars, was.map(it => contents(it).calf.particulars))
+        }
+      })
+
+    kept_readable = tx.keeps_rule("every new name and reason can be read", is_readable)
+    proved require kept_readable
+
     is_truthful = applications.all_changes(before.applications, (_, was, now) => {
       now is some(stored) and step_says_what_was_done(was, stored)
     })
@@ -284,6 +304,16 @@ fn step_says_what_was_done(was: Private<Application>?, stored: Private<Applicati
   Application { calf, latest, .. } = contents(stored)
   previous = contents(was else return latest.step is :applied)
   latest.step is not :applied and (calf == previous.calf or latest.step is :changed)
+}
+
+fn adds_readable_text(now: Particulars, was: Particulars?) -> Bool {
+  is_kept_or_readable(now.name, was?.name)
+    and is_kept_or_readable(now.estancia, was?.estancia)
+    and is_kept_or_readable(now.lab_report, was?.lab_report)
+}
+
+fn is_kept_or_readable(now: Str, was: Str?) -> Bool {
+  was == now or wording.is_readable(now, :line)
 }
 
 fn is_decided(stored: Private<Application>) -> Bool {

@@ -10,6 +10,7 @@ import ../share/applying { Calf, Status, Step }
 import ../share/breed { Share }
 import ../share/cattle { Particulars }
 import ../share/parentage
+import ../share/wording
 import ./roles { Role }
 
 pub type UserName = Text

@@ -1,7 +1,9 @@
 // These tests break each rule in rules.stet on purpose. The mutations never do, so nothing else
 // would notice if a rule were weakened or removed. Ana and Beto are breeders, and Rita is a
 // registrar.
+import ../share/applying { Reason }
 import ../share/breed { share_of }
+import ../share/cattle { LabReport, Name }
 import ./herd { aurora, date, founding_herd, lucero, mora, paloma, pampero }
 
 const noon = Moment.epoch() + 12h
@@ -290,6 +292,35 @@ test "a calf is only admitted if its parents are 270 days older" {
   broken = broken_rule("rita", before, db => admit(edit db))
   rule = "a calf is only admitted if its parents are 270 days older"
   expect if born == "2020-12-14" { broken is none } else { broken == rule }
+}
+
+test "every new name and reason can be read" {
+  text = each("Ñandú 3", "\u{3164}", "ok\u{202e}", "a\nb")
+  place = each("person", "refusal", "admission", "founder", "correction", "application", "change")
+  var particulars = lucero().particulars
+  match each("name", "estancia", "report") {
+    "name" => particulars.name = Name.of(text) else never
+    "estancia" => particulars.estancia = Name.of(text) else never
+    else => particulars.lab_report = LabReport.of(text) else never
+  }
+
+  (calf, reason) = (Calf { ..lucero(), particulars }, Reason.of(text) else never)
+  broken = broken_rule(if place == "change" { "ana" } else { "rita" }, sample(), db => match place {
+    "person" => db.names.put("ana", UserName.of(text) else never)
+    "refusal" => file(edit db, "ana", applied("ana").after(event(:refused(reason), "rita")))
+    "admission" => {
+      admit(edit db)
+      file(edit db, "ana", applied("ana").after(event(:admitted(reason, 5), "rita")))
+    }
+    "founder" => db.animals.put(5, Animal { ..db.animal(mora), particulars })
+    "correction" => correct(edit db, mora, animal => { animal.particulars = particulars })
+    "application" => file(edit db, "rita", Application { ..applied("rita"), calf }, "new")
+    else =>
+      file(edit db, "ana", Application { ..applied("ana").after(event(:changed, "ana")), calf })
+  })
+
+  is_allowed = text == "Ñandú 3" or (text == "a\nb" and place is "refusal" | "admission")
+  expect if is_allowed { broken is none } else { broken == "every new name and reason can be read" }
 }
 
 test "no breeder saves applications or changes without end" {

@@ -1,0 +1,36 @@
+// What a name, an estancia, a lab report or a reason may hold. Their types can't say this, since
+// text that was saved before the rule has to stay.
+import unicode
+
+// A reason is prose, which may have tabs and line breaks. The others are each one line.
+pub type Form = line | prose
+
+pub fn is_readable(text: Str, form: Form) -> Bool {
+  first_forbidden(text, form) is none and has_letter_or_digit(text)
+}
+
+fn first_forbidden(text: Str, form: Form) -> Char? {
+  for c in text.chars {
+    if is_forbidden(c, form) { return c }
+  }
+
+  none
+}
+
+// These are the control characters, and the marks that change the direction of what follows.
+table is_forbidden(c: Char, form: Form) -> Bool {
+  '\t' or '\n' or '\r'                      | :prose     => false
+  '\u{0}'..='\u{1f}' or '\u{7f}'..='\u{9f}' | _          => true
+  '\u{202a}'..='\u{202e}' or '\u{2066}'..='\u{2069}' | _ => true
+  _                                         | _          => false
+}
+
+fn has_letter_or_digit(text: Str) -> Bool {
+  for c in text.chars {
+    // Unicode counts these as letters, but they're drawn as nothing.
+    if c is '\u{115f}' | '\u{1160}' | '\u{3164}' | '\u{ffa0}' { continue }
+    if unicode.is_letter(c) or unicode.is_digit(c) { return true }
+  }
+
+  false
+}
