@@ -3,7 +3,6 @@
 ## Open questions about the spec
 - **Should anyone be able to join?** They can, and each breeder is limited to 2,000 applications that aren't admitted. Someone with a hundred or so addresses could still fill a tray until it won't load, and it can only be emptied one refusal at a time. share/joining.stet can make it by invitation only.
 - **Are 2,000 unadmitted applications, and 100 steps in each, enough?** The brief has no limits. These keep one account from filling the server.
-- **Should invisible characters be refused?** A name or a reason may hold them, such as the marks that reverse text, and may even hold nothing else. Refusing them would need the saved rows to be checked first.
 - **Does an admission need a reason, or only a refusal?** "Admits or refuses it with a reason" reads both ways. Both need one.
 - **Is a refusal final?** Breeders may change an application "before admission", so a refused one can be corrected and sent back.
 - **Which markers?** The brief says "a few". Every animal is tested at the same six of ISAG's cattle markers: BM1824, BM2113, ETH10, ETH225, INRA23 and TGLA227. A result that lacks one can't be entered.
@@ -48,6 +47,9 @@
 - Ear tags are compared and searched without their spaces, hyphens or case.
 - A parent's picker offers up to 20 animals. First come those whose whole ear tag, number or name was typed, in that order, and then the newest that match.
 - A search uses only its first 1,000 bytes.
+- A reason, an animal's or a person's name, an estancia and a lab report must each hold a letter or a digit of some script. The blank fillers U+115F, U+1160, U+3164 and U+FFA0 don't count.
+- None of those may hold a control character, or one from U+202A–U+202E or U+2066–U+2069, except that a reason may hold tabs, line feeds and carriage returns. The field says what's wrong.
+- Text that was saved before those two rules stays. It doesn't stop anyone signing in or an application being decided, and a form that changes something else can leave it as it is.
 - A marker's value is a whole number from 1 to 999.
 - A founder's share is any fraction from 0 to 1. A percentage is cut at three decimals and never rounded up, so only a purebred shows 100%.
 - A birth can't be before 1900, or later than today in Argentina.

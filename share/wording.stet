@@ -1,5 +1,6 @@
 // What a name, an estancia, a lab report or a reason may hold. Their types can't say this, since
 // text that was saved before the rule has to stay.
+import calls
 import unicode
 
 // A reason is prose, which may have tabs and line breaks. The others are each one line.
@@ -7,6 +8,30 @@ pub type Form = line | prose
 
 pub fn is_readable(text: Str, form: Form) -> Bool {
   first_forbidden(text, form) is none and has_letter_or_digit(text)
+}
+
+pub fn check(text: Str, form: Form, field: Str) {
+  claim succeeds == is_readable(text, form)
+
+  if first_forbidden(text, form) is some(c) {
+    code = "U+{u32(c).hex(4).upper_ascii()}"
+    message = "This holds a hidden control character, {code}. Clear it, and type it again."
+    fail calls.invalid(message, field: field)
+  }
+
+  if not has_letter_or_digit(text) {
+    fail calls.invalid("Include a letter or a digit.", field: field)
+  }
+}
+
+// This is for a reason that the page writes, which may quote an old name.
+pub fn without_forbidden(text: Str) -> Text {
+  var kept = ""
+  for c in text.chars {
+    if not is_forbidden(c, :prose) { kept.push_char(c) }
+  }
+
+  kept
 }
 
 fn first_forbidden(text: Str, form: Form) -> Char? {

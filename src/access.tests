@@ -4,7 +4,7 @@ import server/scenarios { Reply, TestClient, anonymous, served_routes, wait }
 import server/two_worlds
 import ../share/applying { Calf, Reason }
 import ../share/cattle { Sex }
-import ./account { UserName, joined, signed_in }
+import ./account { joined, rename_to, signed_in }
 import ./applications { Version, case_file, change_to, withdraw_now }
 import ./book
 import ./case_files { Evidence }
@@ -21,6 +21,7 @@ test "each route keeps users apart" with scenarios {
   set_time_limit(5m)
   access_test.run(play_with_herd, set_up_users, [
     :shared("/_calls/account/join"),
+    :shared_input("POST /_calls/account/rename", "name"),  // Names needn't be unique.
     :shared("/_calls/reset/*"),
     :shared("/_calls/book/*"),
     :shared("/_calls/pedigree/*"),
@@ -81,7 +82,7 @@ test "a breeder can't tell the address of another, whose calf is in the book" wi
 fn admit_as_ann(registrar: TestClient, name: Str) -> Reply {
   due = Clock.now() + 1m
   (ann, _) = invited(name)
-  _ = ann.send(Server.account.rename(Edit.of(UserName.of(name) else never, "Ann")))
+  rename_to(ann, "Ann")
   id = ann.send(Server.applications.apply(Calf { ..paloma(), sire: cacique }))
   admit_at(due, registrar, id, "In order.")
 }

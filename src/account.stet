@@ -2,6 +2,7 @@
 import calls { Edit }
 import server/backend { Password, Session, User }
 import ../share/joining { anyone_may_join }
+import ../share/wording
 import ./access
 import ./account_mail
 import ./roles { Role }
@@ -25,10 +26,15 @@ export query me(user: User, db: State) -> Me {
   }
 }
 
-export mutation rename(user: User, edit db: State, name: Edit<UserName>) -> UserName {
-  new_name = name.over(own_name(db, user))
-  db.names.put(user.id, new_name)
-  new_name
+// This is a record so that a refusal can name its field.
+pub data OwnName { name: UserName }
+
+export mutation rename(user: User, edit db: State, change: Edit<OwnName>) -> OwnName {
+  saved = OwnName { name: own_name(db, user) }
+  typed = change.over(saved)
+  if typed != saved { wording.check(typed.name, :line, "name") }
+  db.names.put(user.id, typed.name)
+  typed
 }
 
 // The page calls this twice: the first call mails a code, and the second brings it. Without that, a
@@ -45,6 +51,7 @@ export mutation join(
   safe to repeat
 
   if not anyone_may_join { fail calls.forbidden("You need an invitation to join.") }
+  wording.check(name, :line, "name")
   account_mail.check_can_send()
   backend.sign_up_with_code(edit session, email, password, code, database, (draft, user) => {
     draft.state.names.insert(user.id, name)

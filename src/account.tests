@@ -34,6 +34,12 @@ pub fn signed_in(name: Str) -> TestClient {
   as_user(name).with_login(anonymous().post_call(signing_in))
 }
 
+pub fn rename_to(member: TestClient, name: Str) {
+  was = OwnName { name: member.send(Server.account.me()).name }
+  now = OwnName { name: UserName.of(name) else panic("the page wouldn't send that") }
+  _ = member.send(Server.account.rename(Edit.of(was, now)))
+}
+
 pub fn join_by_form(tab: BrowserTab, name: Str) {
   if not anyone_may_join {
     _ = invited(name)

@@ -33,6 +33,7 @@ spec fn is_open_with_tag(db: State, user: User, id: Str, tag: Str) -> Bool {
 export mutation apply(user: User, edit db: State, edit tx: Tx, calf: Calf) -> Text {
   claim succeeds
     == (is_valid(old db, user, none, calf, old tx.now)
+      and entries.is_well_worded(calf.particulars, none)
       and access.own_unadmitted_count(old db, user) < 2_000)
   claim if succeeds {
     db.application(result) is some(saved) and saved.calf == calf and saved.latest.step is :applied
@@ -48,6 +49,7 @@ export mutation apply(user: User, edit db: State, edit tx: Tx, calf: Calf) -> Te
   }
 
   id = tx.new_id()
+  entries.check_wording(calf.particulars)
   check_calf(db, user, id, calf, tx.now)
   latest = Event { step: :applied, by: user.id, at: tx.now }
   db.applications.insert(id, Private(user.id, Application { calf, latest }))
@@ -69,7 +71,9 @@ export mutation change(
       and (old db).application(id) is some(was)
       and revision.value == was.earlier.size + 1
       and change.over(was.calf) returns typed
-      and ((is_valid(old db, user, id, typed, old tx.now) and was.earlier.size + 1 < 100)
+      and ((is_valid(old db, user, id, typed, old tx.now)
+          and entries.is_well_worded(typed.particulars, was.calf.particulars)
+          and was.earlier.size + 1 < 100)
         or (typed == was.calf and was.latest.step is :applied | :changed)))
   claim if succeeds {
     (old db).application(id) is some(was)
@@ -92,6 +96,7 @@ export mutation change(
     fail calls.invalid("This has been changed too many times. Once it's withdrawn, apply afresh.")
   }
 
+  entries.check_wording(calf.particulars, was: saved.calf.particulars)
   check_calf(db, user, id, calf, tx.now)
   changed = Application { ..saved.after(Event { step: :changed, by: user.id, at: tx.now }), calf }
   db.applications.put(id, Private(user.id, changed))

@@ -1,7 +1,6 @@
-import calls { Edit }
 import test_tabs { BrowserTab, css }
 import server/scenarios { becomes_true, wait }
-import ./account { UserName, joined, signed_in }
+import ./account { joined, rename_to, signed_in }
 import ./decisions { admitting, refusing }
 import ./herd { lucero, paloma, pair }
 import ./main { play_with_herd }
@@ -83,7 +82,7 @@ test "a history and the book show a person's current name" {
     (registrar, ana) = (signed_in("admin"), joined("ana"))
     id = ana.send(Server.applications.apply(lucero()))
     number = registrar.send(admitting(registrar, id))
-    _ = registrar.send(Server.account.rename(Edit.of("Admin", "Rita Etchart")))
+    rename_to(registrar, "Rita Etchart")
     expect ana.send(Server.case_files.get(id)).history.map(line => line.by)
       == ["ana", "Rita Etchart"]
     expect ana.send(Server.pedigree.page(number)).entered_by == "Rita Etchart"
@@ -93,7 +92,7 @@ test "a history and the book show a person's current name" {
 test "a registrar sees the address of a breeder who has taken another's name, and ana never does" {
   play_with_herd(() => {
     (ana, bo, (rita, _)) = (joined("ana"), joined("bo"), invited("rita", :registrar))
-    _ = bo.send(Server.account.rename(Edit.of("bo", "ana")))
+    rename_to(bo, "ana")
     id = bo.send(Server.applications.apply(lucero()))
     expect rita.open_tab("/applications/{id}", browser: "office").texts(css("hgroup p"))
       == ["ana (bo@example.com)'s application to enter this calf in the herd book"]
@@ -111,8 +110,7 @@ test "a registrar sees the address of a breeder who has taken another's name, an
 test "whatever a breeder is called, every registrar is shown their address, set apart from that" {
   play_with_herd(() => {
     (bo, _) = invited("bo", each(:breeder, :registrar))
-    name = each("ana", "Admin", "ana@example.com", "ana (ana@example.com)")
-    _ = bo.send(Server.account.rename(Edit.of("bo", UserName.of(name) else never)))
+    rename_to(bo, each("ana", "Admin", "ana@example.com", "ana (ana@example.com)"))
     (admin, id) = (signed_in("admin"), bo.send(Server.applications.apply(lucero())))
     if each(false, true) { _ = admin.send(admitting(admin, id)) }
     for registrar in [admin, invited("rita", :registrar).0] {

@@ -5,6 +5,7 @@ import server/private_rows { Private }
 import ../share/applying { Reason, Step }
 import ../share/breed
 import ../share/cattle
+import ../share/wording
 import ./access { Filed }
 import ./book { Entry }
 import ./case_files { Evidence }
@@ -43,6 +44,7 @@ export mutation admit(
   spec id = seen.value.version.id
   claim succeeds
     == (may_decide_on(old db, user, seen.value)
+      and wording.is_readable(reason, :prose)
       and (old db).application(id) is some(waiting)
       and entries.may_be_admitted(old db, waiting.calf))
   claim if succeeds { is_as_read(old db, seen.value) }
@@ -57,6 +59,7 @@ export mutation admit(
   claim if succeeds { db.animals.differs_only_at(old db.animals, result) }
 
   filed = waiting_as_seen(db, user, seen)
+  wording.check(reason, :prose, "reason")
   calf = filed.application.calf
   if entries.obstacle(db, calf) is some(obstacle) { fail calls.invalid(obstacle) }
 
@@ -82,7 +85,8 @@ export mutation refuse(
   reason: Reason,
 ) {
   spec id = seen.value.version.id
-  claim succeeds == may_decide_on(old db, user, seen.value)
+  claim succeeds
+    == (may_decide_on(old db, user, seen.value) and wording.is_readable(reason, :prose))
   claim if succeeds { is_as_read(old db, seen.value) }
   claim if succeeds {
     db.has_next_step(old db, id, Event { step: :refused(reason), by: tx.user_id, at: tx.now })
@@ -91,6 +95,7 @@ export mutation refuse(
   claim identical(db.animals, old db.animals)
 
   filed = waiting_as_seen(db, user, seen)
+  wording.check(reason, :prose, "reason")
   record(edit db, tx, filed, :refused(reason))
   decision_mail.queue(edit tx, filed, "refused", reason)
 }

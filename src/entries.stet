@@ -5,6 +5,7 @@ import tzdata
 import ../share/applying { Calf }
 import ../share/cattle { Particulars, Sex }
 import ../share/parentage
+import ../share/wording
 import ./state { State }
 
 // The book keeps Argentina's calendar, whose evening is already tomorrow in UTC.
@@ -28,6 +29,22 @@ pub fn check(db: State, particulars: Particulars, now: Moment, own_number: Int? 
   if tag_conflict(db, particulars.tag, own_number) is some(message) {
     fail calls.invalid(message, field: "particulars.tag")
   }
+}
+
+// `was` is what's saved, if this is a change. Text that's left as it was isn't checked.
+pub spec fn is_well_worded(animal: Particulars, was: Particulars?) -> Bool {
+  (was?.name == animal.name or wording.is_readable(animal.name, :line))
+    and (was?.estancia == animal.estancia or wording.is_readable(animal.estancia, :line))
+    and (was?.lab_report == animal.lab_report or wording.is_readable(animal.lab_report, :line))
+}
+
+pub fn check_wording(animal: Particulars, was: Particulars? = none) {
+  claim succeeds == is_well_worded(animal, was)
+
+  Particulars { name, estancia, lab_report, .. } = animal
+  if was?.name != name { wording.check(name, :line, "particulars.name") }
+  if was?.estancia != estancia { wording.check(estancia, :line, "particulars.estancia") }
+  if was?.lab_report != lab_report { wording.check(lab_report, :line, "particulars.lab_report") }
 }
 
 pub fn tag_conflict(db: State, tag: Str, own_number: Int? = none) -> Text? {

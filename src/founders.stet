@@ -25,7 +25,9 @@ spec fn is_saved_as_typed(animal: Animal, founder: Founder) -> Bool {
 
 // Returns the founder's number in the book.
 export mutation enter(_: Staff, edit db: State, edit tx: Tx, founder: Founder) -> Int {
-  claim succeeds == entries.may_enter(old db, founder.particulars, old tx.now, none)
+  claim succeeds
+    == (entries.may_enter(old db, founder.particulars, old tx.now, none)
+      and entries.is_well_worded(founder.particulars, none))
   claim if succeeds {
     db.animals.row(result) is some(animal) and is_saved_as_typed(animal, founder)
   }
@@ -36,6 +38,7 @@ export mutation enter(_: Staff, edit db: State, edit tx: Tx, founder: Founder) -
 
   claim identical(db.applications, old db.applications)
 
+  entries.check_wording(founder.particulars)
   entries.check(db, founder.particulars, tx.now)
   number = entries.next_number(db)
   db.animals.insert(number, Animal {
@@ -68,6 +71,7 @@ export mutation correct(
       and was.admission is none
       and change.over(Founder(was)) returns typed
       and entries.may_enter(old db, typed.particulars, old tx.now, number)
+      and entries.is_well_worded(typed.particulars, was.particulars)
       and (keeps_the_facts(was, typed) or not (old db).has_calves(number)))
   claim if succeeds {
     (old db).animals.row(number) is some(was)
@@ -88,6 +92,7 @@ export mutation correct(
     )
   }
 
+  entries.check_wording(founder.particulars, was: saved.particulars)
   entries.check(db, founder.particulars, tx.now, own_number: number)
   (was, now) = (saved.details(), corrected.details())
   if now != was {

@@ -33,7 +33,12 @@ pub data Case { breeder: Person, calf: Calf, status: Status, steps: List<Line> }
 pub fn Case.updated(self) -> Moment { (@steps.last() else never).at }
 
 // An animal's number is its place in `book`, counting from 1. A case is named by its index.
-pub data Register { book: List<Beast>, cases: List<Case> = [], amendments: List<Amendment> = [], now: Moment = Moment.epoch() }
+pub data Register {
+  book: List<Beast>,
+  cases: List<Case> = [],
+  amendments: List<Amendment> = [],
+  now: Moment = Moment.epoch(),
+}
 
 pub fn Register.beast(self, number: Int) -> Beast { @book[number - 1] }
 
@@ -102,7 +107,10 @@ pub fn Register.correct(edit self, who: Person, number: Int, founder: Beast) -> 
   keeps_facts = (was.share, a.sex, a.born, a.profile) == (founder.share, b.sex, b.born, b.profile)
   if not (keeps_facts or @calves_of(number).is_empty()) { return :invalid }
   if not @may_be_in_book(founder.particulars, number) { return :invalid }
-  if founder != was { @amendments.push(Amendment { number, was, now: founder, by: who, at: @now }) }
+  if founder != was {
+    @amendments.push(Amendment { number, was, now: founder, by: who, at: @now })
+  }
+
   @book[number - 1] = founder
   :done
 }
@@ -155,7 +163,9 @@ pub fn Register.flags_on_breeder(self, case: Case) -> List<Text> {
     }
 
     which = ["sex", "birth date", "markers", "share"].filter(word => touched.has(word))
-    if not which.is_empty() { flags.push("Its breeder corrected {name}: {which.join(", ")}.") }
+    if not which.is_empty() {
+      flags.push("Its breeder corrected {name}: {which.join(", ")}.")
+    }
   }
 
   flags

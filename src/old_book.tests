@@ -1,13 +1,16 @@
 // test/old_book is a store that the server saved when it took any text that wasn't blank, and any
 // parent that was born before its calf. Today's server can't save such rows, so don't remake it.
+import test_tabs { css }
 import extra/data_table { Query }
-import server/scenarios { TestClient }
+import server/scenarios { TestClient, wait }
+import ../share/applying { Calf }
 import ../share/cattle { Particulars }
 import ./account { signed_in }
-import ./applications { case_file }
+import ./applications { case_file, change_to }
 import ./book
 import ./decisions { admitting, refusing }
 import ./desk
+import ./founders { correct_now }
 import ./herd { aurora, date, founding_herd, lucero, mora, pampero }
 import ./main { play }
 import ./pedigree
@@ -25,7 +28,11 @@ fn play_with_old_book(scene: fn()) {
     ("data/state.1", journal),
     ("data/state.end", journal_end),
   ]
-  play(files: files, scene)
+  play(files: files, () => {
+    // A scene saved it, with the idempotency keys that this one will use. Those last for a day.
+    wait(48h)
+    scene()
+  })
 }
 
 fn application_for(registrar: TestClient, tag: Str) -> Text {
@@ -82,5 +89,33 @@ test "a calf that was waiting when it was one day younger than its dam can only 
     id = application_for(rita, "SR78")
     expect rita.send(admitting(rita, id)) fails e and e.message.contains("was too young")
     rita.send(refusing(rita, id))
+  })
+}
+
+test "the check's finding can be the reason, though it names a dam with a hidden character"
+    with test_tabs {
+  play_with_old_book(() => {
+    rita = signed_in("rita")
+    tab = rita.open_tab("/applications/{application_for(rita, "SR77")}")
+    tab.click("Use the check's finding")
+    tab.click("Admit")
+    tab.click("Admit the calf")
+    expect tab.texts(css(".outcome"))
+      == ["Admitted as HB 0006 by rita: The markers fit Cacique and Mora at all 6 places tested."]
+  })
+}
+
+test "old text can stay when something else is changed, but what replaces it is checked" {
+  play_with_old_book(() => {
+    (rita, bo) = (signed_in("rita"), signed_in("bo"))
+    correct_now(rita, mora, cow => { cow.share = "1/2" })
+    expect correct_now(rita, mora, cow => { cow.particulars.estancia = "??" }) fails e
+      and e.field == "particulars.estancia"
+
+    id = application_for(rita, "SR77")
+    var calf = Calf { ..case_file(bo, id).calf, note: "Any news?" }
+    change_to(bo, id, calf)
+    calf.particulars.name = "\u{ffa0}"
+    expect change_to(bo, id, calf) fails e and e.field == "particulars.name"
   })
 }

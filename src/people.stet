@@ -8,6 +8,7 @@ import calls { Seen }
 import server/backend { After, Staff, Tx }
 import server/members
 import server/password_reset
+import ../share/wording
 import ./account
 import ./account { UserName }
 import ./account_mail
@@ -23,7 +24,13 @@ pub fn add_first_admin() {
     "ADMIN_PASSWORD",
     database,
     Role.admin.rank(),
-    (draft, admin) => { draft.state.names.insert(admin.id, "Admin") },
+    (draft, admin) => {
+      name = "Admin"
+
+      // The store's rule asks for this, and the prover can't look up Unicode's tables.
+      if not wording.is_readable(name, :line) { panic("that name has letters") }
+      draft.state.names.insert(admin.id, name)
+    },
   )
 }
 
@@ -117,6 +124,7 @@ data Invitation { pending: List<Version>, name: UserName, email: Text, role: Rol
 Invitation is backend.Change {
   fn save(self, staff: Staff, edit db: State, edit tx: Tx) {
     if @role is not :breeder { roles.check_at_least(staff.role, :admin) }
+    wording.check(@name, :line, "name")
     member = password_reset.invite(edit tx, @email, members.as_staff(staff), database)
     shown = @pending.first_where(it => it.id == member.id)
       else Version { id: member.id, revision: 0 }

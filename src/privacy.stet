@@ -9,7 +9,7 @@ import server/private_rows { Private }
 import ../share/applying { Calf, Reason, Tray }
 import ../share/cattle { Sex }
 import ./access
-import ./account
+import ./account { OwnName }
 import ./applications { Version }
 import ./book
 import ./case_files { Evidence }
@@ -17,7 +17,7 @@ import ./decisions
 import ./desk
 import ./pedigree
 import ./roles { Role }
-import ./state { Application, State, UserName }
+import ./state { Application, State }
 
 // `user` is asking, and the application with this id is added, replaced or removed.
 pub data Trial { user: User, id: Text, replacement: Private<Application>? }
@@ -83,7 +83,12 @@ pub fn case_file(edit db: State, trial: Trial, id: Text) -> ProofOnly<Bool> {
 }
 
 // The export only fetches the State and the accounts, and passes them to this.
-pub fn breeder_address(edit db: State, accounts: Members, trial: Trial, id: Text) -> ProofOnly<Bool> {
+pub fn breeder_address(
+  edit db: State,
+  accounts: Members,
+  trial: Trial,
+  id: Text,
+) -> ProofOnly<Bool> {
   claim result
 
   is_unmoved(edit db, trial, state => access.breeder_address(state, accounts, trial.user, id))
@@ -146,7 +151,7 @@ fn dry_run<T: Owned, E>(db: State, tx: Tx, call: fn(edit State, edit Tx) -> T fa
   call(edit state, edit own_tx)
 }
 
-pub fn rename(edit db: State, tx: Tx, trial: Trial, name: Edit<UserName>) -> ProofOnly<Bool> {
+pub fn rename(edit db: State, tx: Tx, trial: Trial, name: Edit<OwnName>) -> ProofOnly<Bool> {
   claim result
 
   is_unmoved(edit db, trial, saved => dry_run(saved, tx, (state, _) => {

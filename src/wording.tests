@@ -1,8 +1,7 @@
 // A reason, a name, an estancia or a lab report has to be something that people can read.
-import calls { Edit, Seen }
 import test_tabs { css, open_tab }
-import server/scenarios { checkpoint }
-import ./account { joined, signed_in }
+import server/scenarios { checkpoint, wait }
+import ./account { joined, rename_to, signed_in }
 import ./applications { case_file }
 import ./herd { lucero }
 import ./main { play, play_with_herd }
@@ -46,10 +45,11 @@ test "a name may be in any script, but not on two lines" {
     var calf = lucero()
     calf.particulars.name = "a\nb"
     expect ana.send(Server.applications.apply(calf)) fails e and e.message.contains("U+000A")
-    expect ana.send(Server.account.rename(Edit.of("ana", "a\nb"))) fails e and e.kind is :invalid
+    expect rename_to(ana, "a\nb") fails e and e.kind is :invalid
     calf.particulars.name = "Ñandú 3"
     expect case_file(ana, ana.send(Server.applications.apply(calf))).calf == calf
-    expect ana.send(Server.account.rename(Edit.of("ana", "Ñandú 3"))) == "Ñandú 3"
+    rename_to(ana, "Ñandú 3")
+    expect ana.send(Server.account.me()).name == "Ñandú 3"
   })
 }
 
@@ -83,7 +83,7 @@ test "each form shows the refusal at the field, and joining mails no code for it
     visitor.type("Password", "a-password")
     visitor.click("Join")
     expect visitor.texts(css(".field-error")) == [no_letter] and visitor.is_focused("Name")
-    scenarios.wait(1m)
+    wait(1m)
     expect since.outgoing_calls("MAIL").is_empty()
   })
 }

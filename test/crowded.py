@@ -46,7 +46,7 @@ def joined(name, log):
 
 
 def animal(tag, sex, born):
-    text = "🐄" * 60
+    text = "𝐖" * 60  # Each of these letters takes four bytes.
     profile = {marker: dict(first=1, second=2) for marker in MARKERS}
     return dict(
         name=text, tag=tag, sex=sex, born=born, estancia=text, lab_report=text, profile=profile

@@ -1,7 +1,7 @@
 // A user's own account.
 import editing { Draft }
 import widgets/toasts
-import ../../src/account { UserName }
+import ../../src/account { OwnName }
 import ./layout { Field, Shell }
 
 view AccountScreen() at "/account" in Shell {
@@ -10,7 +10,7 @@ view AccountScreen() at "/account" in Shell {
 
   <title>"Your account"</title>
   <h1>"Your account"</h1>
-  <NameForm name={@me.name}/>
+  <NameForm saved={OwnName { name: @me.name }}/>
   <form
     class="card short-form"
     on.submit={
@@ -41,8 +41,8 @@ view AccountScreen() at "/account" in Shell {
   </form>
 }
 
-view NameForm(name: UserName) {
-  var draft = Draft.of(name)
+view NameForm(saved: OwnName) {
+  var draft = Draft.of(saved)
 
   <form
     class="card short-form"
@@ -53,7 +53,7 @@ view NameForm(name: UserName) {
       toasts.show("Your name has been changed.", kind: :success)
     }
   >
-    <Field label="Your name" value={edit @draft} required autocomplete="name"/>
+    <Field label="Your name" value={edit @draft.name} required autocomplete="name"/>
     <button>"Change name"</button>
   </form>
 }

@@ -35,7 +35,9 @@ view CaseScreen(id: Text) at "/applications/{id}" in Shell {
       <h1>{@calf.name} <StatusBadge status={@file.status}/></h1>
       <p>
         <span class="breeder">{@file.breeder}</span>
-        if @me.is_registrar and @address is some(address) { " (" <strong class="address">{address}</strong> ")" }
+        if @me.is_registrar and @address is some(address) {
+          " (" <strong class="address">{address}</strong> ")"
+        }
         "'s application to enter this calf in the herd book"
       </p>
     </hgroup>

@@ -5,6 +5,7 @@ import widgets/dialog
 import ../../share/applying { Reason }
 import ../../share/markers { Marker }
 import ../../share/parentage
+import ../../share/wording
 import ../../src/case_files { CaseFile, Evidence }
 import ../../src/decisions
 import ./marker_table { marker_list }
@@ -38,7 +39,9 @@ pub view DecisionForm(file: CaseFile, edit opened_on: Evidence) {
       <button
         type="button"
         class="link"
-        on.click={await form_state.enter("decision", "reason", finding(file))}
+        on.click={
+          await form_state.enter("decision", "reason", wording.without_forbidden(finding(file)))
+        }
       >
         "Use the check's finding"
       </button>
