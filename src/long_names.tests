@@ -1,11 +1,13 @@
 // These measure the page, so they run in Chromium.
 import test_tabs { css }
 import server/scenarios
-import ../share/cattle { Name }
-import ./account { joined, rename_to }
+import ../share/applying { Calf }
+import ../share/cattle { LabReport, Name, Particulars }
+import ./account { joined, rename_to, signed_in }
 import ./applications
-import ./decisions { admitting }
-import ./herd { lucero }
+import ./decisions { admit_calf, admitting }
+import ./founders { correct_now }
+import ./herd { aurora, cacique, date, lucero, mora, paloma, pampero }
 import ./main { play_with_herd }
 import ./people { invited }
 
@@ -31,5 +33,44 @@ test "a name of 60 Ws fits in its heading, on its application and on its page" {
       expect tab.has_text(css("h1"), longest_name()) and heading.x + heading.width <= F64(width)
       expect not tab.overflows_horizontally(css("h1, html"))
     }
+  })
+}
+
+fn lengthen(edit animal: Particulars) {
+  (animal.name, animal.estancia) = (longest_name(), longest_name())
+  animal.lab_report = LabReport.of(longest_name()) else never
+}
+
+test "with every name at its longest, nothing spills out of any screen" {
+  set_time_limit(3m)
+  play_with_herd(() => {
+    (admin, (rita, _)) = (signed_in("admin"), invited("rita", :registrar))
+    for member in [copy admin, copy rita] { rename_to(member, "W".repeat(100)) }
+    for number in [pampero, aurora, cacique, mora] {
+      correct_now(rita, number, founder => lengthen(edit founder.particulars))
+    }
+
+    var calves: List<Calf> = [lucero(), paloma()]
+    for edit calf in calves { lengthen(edit calf.particulars) }
+    number = admit_calf(rita, calves[0])
+
+    // This one has a flag, a parent that's too young and a suggested sire.
+    id = rita.send(Server.applications.apply(calves[1]))
+    correct_now(rita, mora, dam => { dam.particulars.born = date("2021-10-01") })
+
+    tab = each(copy admin, copy rita).open_tab("/")
+    tab.resize(each(390, 1280), 800)
+    var spilling = List<Text>()
+    for address in [
+      "/", "/applications/{id}", "/applications/{id}/change", "/book", "/book/{number}",
+      "/book/{mora}", "/book/{mora}/correct", "/people", "/account",
+    ] {
+      tab.visit(address)
+      if tab.overflows_horizontally(css("html, h1, hgroup, .alert, .card, .kin, .list")) {
+        spilling.push(address.replace(id, "ID"))
+      }
+    }
+
+    expect spilling == []
   })
 }
