@@ -65,6 +65,7 @@
 - Changing an application puts it at the back of the queue. One that was withdrawn can be sent back in the same way.
 - An application is flagged, but can still be admitted, if a parent was under 18 months old, or if the dam has a calf in the book with the same markers or born within 9 months. Births a day apart count as twins. A reused lab report isn't flagged, since one covers many calves, and nor is the same animal under another dam.
 - It's also flagged if its own breeder entered a parent as a founder, or ever corrected that parent's sex, birth date, markers or share, even if that was undone. The flag names the parent and says which. Entering or correcting a founder needs no second registrar.
+- A long name wraps, even if it has no spaces.
 - The family tree goes back to the great-grandparents, and each ancestor links to its own.
 - A breeder is mailed each decision, unless their account is disabled.
 - People can change their names, and the book and each history show the current one. Names needn't be unique, so an application shows a registrar its breeder's email address beside the name.

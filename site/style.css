@@ -14,8 +14,12 @@
 
 h2 { font-family: var(--font-heading); font-size: 1.3rem }
 
+/* A name may be one long word. */
+h1, hgroup, .alert, .me, .hints, .history, .decision p, .kin, .candidate, dialog { overflow-wrap: anywhere }
+
 .brand { font-family: var(--font-heading); font-size: 1.15rem }
 .me { display: flex; align-items: center; gap: .5rem; color: inherit; text-decoration: none; line-height: 1.15 }
+.me .wide-only { max-width: 20rem; white-space: normal }
 .me small { display: block; color: var(--muted-foreground); text-transform: capitalize }
 .alert { max-width: none }
 .short-form { max-width: 30rem }
@@ -82,7 +86,6 @@ main > .facts { margin-block: 1.25rem 1.5rem }
 .history li { margin: 0; border-inline-start: 2px solid var(--border); padding-inline-start: .75rem }
 .history p { margin: 0 }
 .history li:last-child { border-color: var(--primary) }
-.change { overflow-wrap: anywhere }
 .change bdi { font-weight: 600 }
 .hints ul { margin: .25rem 0 0; padding-inline-start: 1.25rem; list-style: disc }
 
