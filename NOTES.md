@@ -1,21 +1,13 @@
 # Notes
 
 ## Open questions about the spec
-- **Should anyone be able to join?** They can, and each breeder is limited to 2,000 applications that aren't admitted. Someone with a hundred or so addresses could still fill a tray until it won't load, and it can only be emptied one refusal at a time. share/joining.stet can make it by invitation only.
-- **Are 2,000 unadmitted applications, and 100 steps in each, enough?** The brief has no limits. These keep one account from filling the server.
-- **Does an admission need a reason, or only a refusal?** "Admits or refuses it with a reason" reads both ways. Both need one.
-- **Is a refusal final?** Breeders may change an application "before admission", so a refused one can be corrected and sent back.
-- **Which markers?** The brief says "a few". Every animal is tested at the same six of ISAG's cattle markers: BM1824, BM2113, ETH10, ETH225, INRA23 and TGLA227. A result that lacks one can't be entered.
-- **Who may see an animal's markers?** Everyone who is signed in, so that a breeder can see why a check failed. A dishonest breeder could then invent results that pass. The app can't tell, so an application names its lab report, for the registrar to compare.
-- **Is there a least share for admission?** The brief gives none, so the registrar decides.
-- **Must a breeder own the parents?** No, since semen and embryos are sold. Any bull and cow in the book may be named.
-- **What if an admission was a mistake?** It can't be undone, since later calves' records rest on it.
-- **Should the screens be in Spanish?** They're in the brief's language, English.
+- **Should a form be refused for old text that it leaves as it is?** It isn't, since "text already saved stays". So a breeder can send back an old application whose calf has an invisible name, and a registrar can correct a founder's share without touching its name.
+- **Should a founder's corrections be limited?** They aren't, since only registrars make them. Its page shows them all, so a registrar who scripted tens of thousands would make that page too large to use.
 
 ## Rules that must always hold
 ### Who may see and do what
-- A visitor sees nothing but the forms to sign in and join. Whoever joins is a breeder.
-- A breeder reads the whole herd book, applies to enter calves, and sees only their own applications. No count, list or refusal tells them of another's, and an admitted calf's note, history and reason stay private.
+- A visitor sees nothing but the forms to sign in and join. Anyone may join, and whoever does is a breeder.
+- A breeder reads the whole herd book, with every animal's markers, applies to enter calves, and sees only their own applications. No count, list or refusal tells them of another's, and an admitted calf's note, history and reason stay private.
 - A breeder never learns anyone else's email address.
 - A registrar also enters founding animals, sees every application, and admits or refuses them.
 - An admin is a registrar who also gives out roles.
@@ -28,43 +20,50 @@
 - No calf is admitted unless both parents are at least 270 days older. One that was admitted before this rule stays.
 - Only a registrar writes in the book.
 - A calf gets into the book only when its application is admitted, and exactly as it was applied for.
-- No animal leaves the book, and an admitted calf's record never changes.
+- No animal leaves the book, and an admitted calf's record never changes. Not even a mistaken admission can be undone.
 - Once a founder has a calf in the book, its sex, birth date, markers and share never change.
 - The book says who entered each animal and when, and that never changes.
 - Every change to a founder is on its record, with who made it, when, and the old and new values. That record is only ever added to.
 - No two animals in the book have the same ear tag.
+- A book that an earlier release saved still opens, with every animal, application and account as it was.
 
 ### Applications
 - Only its own breeder can make, change or withdraw an application.
 - A change never undoes a withdrawal or a refusal that came after the breeder opened the form, until they've been told.
 - An admitted application never changes.
 - Only a registrar admits or refuses an application, only while it's waiting, and never their own.
-- Every decision has a reason.
+- Every decision has a reason, whether it admits or refuses.
 - A registrar never decides on an application that has changed since they opened it, until they've been told.
 - An application's history says who did what and when, and is only ever added to.
 
 ## Other rules that a user would notice
+- The screens are in English.
 - Ear tags are compared and searched without their spaces, hyphens or case.
 - A parent's picker offers up to 20 animals. First come those whose whole ear tag, number or name was typed, in that order, and then the newest that match.
 - A search uses only its first 1,000 bytes.
 - A reason, an animal's or a person's name, an estancia and a lab report must each hold a letter or a digit of some script. The blank fillers U+115F, U+1160, U+3164 and U+FFA0 don't count.
 - None of those may hold a control character, or one from U+202A–U+202E or U+2066–U+2069, except that a reason may hold tabs, line feeds and carriage returns. The field says what's wrong.
 - Text that was saved before those two rules stays. It doesn't stop anyone signing in or an application being decided, and a form that changes something else can leave it as it is.
+- Every animal is tested at the same six of ISAG's cattle markers: BM1824, BM2113, ETH10, ETH225, INRA23 and TGLA227. A result that lacks one can't be entered.
 - A marker's value is a whole number from 1 to 999.
 - A founder's share is any fraction from 0 to 1. A percentage is cut at three decimals and never rounded up, so only a purebred shows 100%.
 - A birth can't be before 1900, or later than today in Argentina.
 - Animals are numbered in the order that they enter the book.
 - A founder's name, ear tag, estancia and lab report can always be corrected.
 - A founder's page shows everyone its corrections, oldest first, apart from any that were made before the book recorded them. A save that changes nothing adds none. 6/8 for 3/4 is no change, but swapping a marker's two values is one.
+- Any bull and cow in the book may be named as parents, whoever owns them, since semen and embryos are sold.
+- There's no least share for admission, so the registrar decides.
+- The app can't tell invented results from real ones, so an application names its lab report, for the registrar to compare.
 - An application whose markers don't fit can be sent, but can't be admitted. It lists up to six animals that would fit in one parent's place, and are old enough.
 - An application can't be sent or changed with a parent that's under 270 days older than the calf. The refusal names that parent.
 - A waiting application is checked against the book as it is now, so correcting a founder can change its result. If it can't be admitted, it tells the registrars and its breeder why, and can still be refused, withdrawn or corrected.
 - A breeder can have only one waiting or refused application for an ear tag. Two breeders can each have one, and the first to be admitted takes the tag.
 - A breeder can have up to 2,000 applications that aren't admitted, counting refused and withdrawn ones, which can be changed to another calf.
 - An application with 100 steps in its history can't be changed again. It can still be decided or withdrawn.
-- Changing an application puts it at the back of the queue. One that was withdrawn can be sent back in the same way.
+- Changing an application puts it at the back of the queue. One that was refused or withdrawn can be sent back in the same way.
 - An application is flagged, but can still be admitted, if a parent was under 18 months old, or if the dam has a calf in the book with the same markers or born within 9 months. Births a day apart count as twins. A reused lab report isn't flagged, since one covers many calves, and nor is the same animal under another dam.
 - It's also flagged if its own breeder entered a parent as a founder, or ever corrected that parent's sex, birth date, markers or share, even if that was undone. The flag names the parent and says which. Entering or correcting a founder needs no second registrar.
+- An admitted application no longer shows its flags.
 - A long name wraps, even if it has no spaces.
 - The family tree goes back to the great-grandparents, and each ancestor links to its own.
 - A breeder is mailed each decision, unless their account is disabled.

@@ -8,7 +8,9 @@ A cattle breed register. Breeders apply to enter calves, naming the parents and 
 
 That needs Node 22.15 or later. Open http://127.0.0.1:8081, sign in as the admin, and enter a bull and a cow as founders. Then create an account in another browser to apply as a breeder, since nobody decides on their own application. `stet run` prints the mail, which has the code to join.
 
-Anyone can join as a breeder, unless share/joining.stet says otherwise. Registrars can invite and disable breeders. Admins give out roles, and can demote or disable each other.
+Anyone can join as a breeder. Registrars can invite and disable breeders. Admins give out roles, and can demote or disable each other.
+
+Make it by invitation only if you already know all your breeders, or as soon as strangers start joining or sending junk. Each account can have 2,000 applications that aren't admitted, so someone with a hundred or so addresses could fill a tray until it won't load, and it's only emptied one refusal at a time. Set `anyone_may_join` to false in share/joining.stet, and release again. Those who have already joined stay, until they're disabled.
 
 ## What's proved
 `stet prove` shows these for every input.
@@ -22,22 +24,27 @@ Anyone can join as a breeder, unless share/joining.stet says otherwise. Registra
 
 **Every change that the server can save,** even by a mutation that's added later
 - Every calf in the book passes the check, has the average of its parents' shares, and has a bull and a cow born before it as its parents.
+- No calf is admitted unless both parents are at least 270 days older. Those that were admitted before this rule stay.
 - No two animals have the same ear tag, ignoring spaces, hyphens and case.
 - Only a registrar writes in the book. No animal leaves it, and an admitted calf is there as it was applied for and never changes.
 - The book names whoever entered each animal, and when.
+- Every change to a founder adds one line to its record, with who made it, when, and the true old and new details. Nothing else adds a line, and none is ever changed or removed. Showing them is only tested.
 - Once a founder has a calf, its sex, birth date, markers and share never change.
 - Only its breeder makes, changes or withdraws an application, and never once it's admitted.
 - Only a registrar decides, only on a waiting application, never on their own, and always with a reason.
 - An application's history is only added to, with the name and time of whoever acts. It begins with applying, and only a step that says "changed" alters the calf.
 - No new application takes a breeder past 2,000 that aren't admitted, and none with 100 steps is changed. That the count is of the right applications is only tested.
 - Only a registrar can set someone else's name.
+- Every new name, estancia, lab report and reason passes the check that it can be read. That the check judges each character rightly is only tested, on all of them.
 
 **Each of today's mutations**
 - Applying, changing, withdrawing, admitting, refusing, and entering or correcting a founder are each refused just when a rule in NOTES.md says so, or when what the caller saw is out of date. Otherwise each saves what was asked for, and changes no other animal or application.
 - Nothing is admitted or refused if the application or either parent differs from the version that the registrar sends back. That the page sends back the version that it opened on, until it has warned of a change, is only tested. Leaving the screen and coming back counts as opening it again.
+- An account is only given a role, enabled or disabled at the revision that the caller sends back, and each of those makes a new revision. That the page sends back the one that it showed is only tested.
+- No animal that's under 270 days older than a calf is suggested in its parent's place.
 
 **What a breeder can learn**
-- An application can only be opened for its breeder or a registrar.
+- An application can only be opened for its breeder or a registrar, and the same goes for looking up its breeder's email address. That no other reply gives a breeder anyone's address is only tested.
 - Adding, changing or removing someone else's application makes no difference to the reply or the refusal that a breeder gets from any export that's listed in src/privacy.stet. Those are all that a breeder may call and that read the app's tables. An admitted calf is in the book, which everyone reads.
 
 ### Where the proofs stop
@@ -48,8 +55,10 @@ Anyone can join as a breeder, unless share/joining.stet says otherwise. Registra
 
 ## What's only tested
 `stet test` runs the real server and page together, with several people, lost replies, races and crashes.
-- Long runs of drawn steps by two breeders and two registrars, with power cuts. Every answer, and the trays, histories and family trees, are compared with a plain register in src/model.tests.
-- All that the screens show, including the family tree, the searches, the suggested parents and the flags on unusual births.
+- Long runs of drawn steps by two breeders and two registrars, with power cuts. Every answer, and the trays, histories, corrections, flags on a breeder and family trees, are compared with a plain register in src/model.tests.
+- All that the screens show, including the family tree, the searches, the suggested parents and the flags.
+- That the longest names fit on the screens, at 390 and 1,280 pixels wide. Those tests need Chromium.
+- That a book from before the rules on 270 days and readable text opens unchanged, and its waiting applications can be decided. test/old_book is such a book.
 - That fractions are in their lowest terms, and the limits on a marker's value and a birth date.
 - That the whole server sends a breeder the same bytes whatever another's applications, refusals, notes and histories are, and that a reason is mailed only to its breeder.
 - That a registrar can still list and decide with 32,000 of the largest applications waiting. test/crowded.py tries that on the built server, and needs Python 3.9 or later.
@@ -57,10 +66,10 @@ Anyone can join as a breeder, unless share/joining.stet says otherwise. Registra
 
 A test run has two kinds of note under "Not tested". The access test can't judge `desk/next_to_decide`, which never gives a breeder anything, and two_worlds doesn't try every input of `book/suggest`. The privacy proof covers both, as far as applications go.
 
-Searches read the whole book. With 20,000 animals, one took about 20 ms when measured by hand.
+Searches read the whole book. With 20,000 animals, one took about 20 ms when measured by hand. A founder's page has all its corrections, and with 10,000 of the largest it was 11 MB and took the server 70 ms.
 
 ## Reading the code
-- share/ has the parentage check and the arithmetic, which the page and the server both run.
+- share/ has the parentage check and the arithmetic, which the page and the server both run, and the rule on readable text.
 - src/ is the server. Start with state.stet, rules.stet and access.stet. Each mutation's claims are at its top, and privacy.stet is only a proof.
 - site/src/ is the page, which starts in app.stet.
 
@@ -75,3 +84,5 @@ For a hosting service, run `stet release --verify --target x86_64-linux-gnu` and
 - DATA is the folder that it saves in, which has to be on a disk that lasts. After the first start, set DATA_THERE=1, so that it won't start empty if that disk is missing. Back it up with `out/backup --from FOLDER --to NEW_FOLDER`, and never with cp.
 - ADMIN_EMAIL and ADMIN_PASSWORD add an admin. Use an address that's yours, since its mail can reset the password. If no admin can sign in, a new address adds another.
 - SMTP is the mail relay's HOST:PORT, and SMTP_LOGIN is user:password@HOST if it needs a login. MAIL_FROM is the sender's address, and SITE_URL is where a mail's links lead.
+
+Take a backup before you upgrade. A release that doesn't record corrections won't start on data in which one has been recorded, or in which an account has since been invited, given a role, enabled or disabled.
