@@ -40,7 +40,7 @@ Make it by invitation only if you already know all your breeders, or as soon as 
 **Each of today's mutations**
 - Applying, changing, withdrawing, admitting, refusing, and entering or correcting a founder are each refused just when a rule in NOTES.md says so, or when what the caller saw is out of date. Otherwise each saves what was asked for, and changes no other animal or application.
 - Nothing is admitted or refused if the application or either parent differs from the version that the registrar sends back. That the page sends back the version that it opened on, until it has warned of a change, is only tested. Leaving the screen and coming back counts as opening it again.
-- An account is only given a role, enabled or disabled at the revision that the caller sends back, and each of those makes a new revision. That the page sends back the one that it showed is only tested.
+- An account is only given a role, enabled or disabled at the revision that the caller sends back, and each of those makes a new revision. That the page sends back the one that it showed, and that the account then gets the change that was asked for, are only tested.
 - No animal that's under 270 days older than a calf is suggested in its parent's place.
 
 **What a breeder can learn**
