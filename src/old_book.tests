@@ -1,5 +1,7 @@
 // test/old_book is a store that the server saved when it took any text that wasn't blank, and any
 // parent that was born before its calf. Today's server can't save such rows, so don't remake it.
+// test/corrected_book is the same store, after a server that asked for no reason had corrected
+// Pampero's lab report and Mora's share.
 import test_tabs { css }
 import extra/data_table { Query }
 import server/scenarios { TestClient, wait }
@@ -21,16 +23,18 @@ with scenarios
 const first_file: [u8] = embed "../test/old_book/state.0"
 const journal: [u8] = embed "../test/old_book/state.1"
 const journal_end: [u8] = embed "../test/old_book/state.end"
+const corrected_journal: [u8] = embed "../test/corrected_book/state.1"
+const corrected_end: [u8] = embed "../test/corrected_book/state.end"
 
-fn play_with_old_book(scene: fn()) {
+fn play_with_old_book(is_corrected: Bool = false, scene: fn()) {
   files: [(Str, [u8])] = [
     ("data/state.0", first_file),
-    ("data/state.1", journal),
-    ("data/state.end", journal_end),
+    ("data/state.1", if is_corrected { corrected_journal } else { journal }),
+    ("data/state.end", if is_corrected { corrected_end } else { journal_end }),
   ]
   play(files: files, () => {
-    // A scene saved it, with the idempotency keys that this one will use. Those last for a day.
-    wait(48h)
+    // Scenes saved it, with the idempotency keys that this one will use. Those last for a day.
+    wait(96h)
     scene()
   })
 }
@@ -117,5 +121,18 @@ test "old text can stay when something else is changed, but what replaces it is 
     change_to(bo, id, calf)
     calf.particulars.name = "\u{ffa0}"
     expect change_to(bo, id, calf) fails e and e.field == "particulars.name"
+  })
+}
+
+test "corrections from before reasons are shown as they were, without one" with test_tabs {
+  play_with_old_book(is_corrected: true, () => {
+    tab = signed_in("ana").open_tab("/book/{pampero}")
+    expect tab.texts(css(".corrections li > *"))
+      == ["rita corrected it", "Lab report from Report LM 101 to R-101", "Mar 3, 2027, 9:00 AM"]
+    tab.visit("/book/{mora}")
+    expect tab.texts(css(".corrections li > *"))
+      == ["rita corrected it", "Share of the breed from 0 to 1/4", "Mar 3, 2027, 9:00 AM"]
+    tab.visit("/book/5")
+    expect tab.texts(css(".large-share")) == ["7/8 87.5%"] and not tab.is_visible("Corrections")
   })
 }
