@@ -72,7 +72,7 @@ test "a breeder can't tell the address of another, whose calf is in the book" wi
       )
       _ = bo.send(Server.pedigree.page(5))
       founder = founding_herd()[0]
-      _ = bo.post_call(Server.founders.correct(1, Edit.of(founder, founder)))
+      _ = bo.post_call(Server.founders.correct(1, Edit.of(founder, founder), "A guess."))
     },
     except: ["POST /_calls/account/sign_in"],
   )

@@ -32,7 +32,7 @@ test "a correction that makes a registrar's own calf pass is on the sire's page,
     expect tab.texts(css(".large-share")) == ["7/16 43.75%"]
     tab.visit("/book/{pampero}")
     expect tab.is_visible("Entered as a founder by Admin on Mar 1, 2027")
-    expect tab.texts(css(".corrections p")) == ["rita corrected it"]
+    expect tab.texts(css(".corrections p")) == ["rita corrected it: “Mistyped.”"]
     expect tab.texts(css(".corrections small")) == ["Mar 1, 2027, 10:30 AM"]
     expect tab.texts(css(".corrections .change")) == [
       "Share of the breed from 1 to 7/8",
@@ -51,16 +51,18 @@ test "a save that changes nothing adds no correction, and nor does one that's se
     tab = invited("rita", :registrar).0.open_tab("/book/{aurora}")
     tab.click("Correct")
     tab.type("Name", "Aurora II")
+    tab.type("Reason", "Mistyped.")
     tab.set_network(each(:ok, :lost_reply(1)))
     tab.click("Save")
     wait(5s)
     for share in ["3/4", "6/8"] {
       tab.click("Correct")
       tab.type("Share of the breed", share)
+      tab.type("Reason", "Mistyped.")
       tab.click("Save")
     }
 
-    expect tab.texts(css(".corrections p")) == ["rita corrected it"]
+    expect tab.texts(css(".corrections p")) == ["rita corrected it: “Mistyped.”"]
     expect tab.texts(css(".corrections .change")) == ["Name from Aurora to Aurora II"]
     tab.visit("/book/{pampero}")
     expect not tab.is_visible("Corrections")
@@ -79,7 +81,8 @@ test "corrections are shown oldest first, and stay even if they're undone" {
 
     correct_now(signed_in("admin"), mora, cow => { cow.particulars.sex = :cow })
     tab = joined("ana").open_tab("/book/{mora}")
-    expect tab.texts(css(".corrections p")) == ["rita corrected it", "Admin corrected it"]
+    expect tab.texts(css(".corrections p"))
+      == ["rita corrected it: “Mistyped.”", "Admin corrected it: “Mistyped.”"]
     expect tab.texts(css(".corrections .change")) == [
       "Ear tag from SR 40 to SR 41",
       "Sex from Cow to Bull",
@@ -97,7 +100,9 @@ test "when two registrars correct a founder at once, the record has just the one
     corrected = [Founder { ..was, share: "1/2" }, Founder { ..was, share: "1/4" }]
     replies = simulate(only: [], () => {
       tasks.map_index(2, i => {
-        registrars[i].post_call(Server.founders.correct(pampero, Edit.of(was, corrected[i])))
+        registrars[i].post_call(
+          Server.founders.correct(pampero, Edit.of(was, corrected[i]), "Mistyped.")
+        )
       })
     })
 
@@ -105,5 +110,23 @@ test "when two registrars correct a founder at once, the record has just the one
     page = registrars[0].send(Server.pedigree.page(pampero))
     expect page.corrections.map(line => (line.by, line.now.share.fraction()))
       == [if replies[0].status() < 300 { ("Admin", "1/2") } else { ("rita", "1/4") }]
+  })
+}
+
+test "a correction needs a reason that can be read, and the form says who can read it" {
+  play_with_herd(() => {
+    tab = signed_in("admin").open_tab("/book/{aurora}/correct")
+    expect tab.is_visible("Everyone who is signed in can read it, on the animal's page.")
+    tab.type("Name", "Aurora II")
+    for (reason, problem) in [
+      ("", "Give a reason, in up to 1,000 characters."),
+      ("...", "Include a letter or a digit."),
+    ] {
+      tab.type("Reason", reason)
+      tab.click("Save")
+      expect tab.texts(css(".field-error")) == [problem] and tab.is_focused("Reason")
+    }
+
+    expect signed_in("admin").send(Server.pedigree.page(aurora)).corrections.is_empty()
   })
 }

@@ -1,8 +1,10 @@
 // The founding animals, which a registrar enters with no parents.
 import calls { Edit }
 import server/backend { Staff, Tx }
+import ../share/applying { Reason }
 import ../share/breed { Share, ShareText }
 import ../share/cattle { Particulars }
+import ../share/wording
 import ./entries
 import ./state { Animal, Correction, State }
 
@@ -65,10 +67,12 @@ export mutation correct(
   edit tx: Tx,
   number: Int,
   change: Edit<Founder>,
+  reason: Reason,
 ) -> Founder {
   claim succeeds
     == ((old db).animals.row(number) is some(was)
       and was.admission is none
+      and wording.is_readable(reason, :prose)
       and change.over(Founder(was)) returns typed
       and entries.may_enter(old db, typed.particulars, old tx.now, number)
       and entries.is_well_worded(typed.particulars, was.particulars)
@@ -94,9 +98,10 @@ export mutation correct(
 
   entries.check_wording(founder.particulars, was: saved.particulars)
   entries.check(db, founder.particulars, tx.now, own_number: number)
+  wording.check(reason, :prose, "reason")
   (was, now) = (saved.details(), corrected.details())
   if now != was {
-    correction = Correction { was, now, by: tx.user_id, at: tx.now }
+    correction = Correction { was, now, by: tx.user_id, at: tx.now, cause: :corrected(reason) }
     db.corrections.insert((number, db.corrections.count_under(number)), correction)
   }
 

@@ -74,7 +74,7 @@ pub fn correct_now(registrar: TestClient, number: Int, make_edit: fn(edit Founde
   was = registrar.send(Server.founders.get(number)).founder
   var now = copy was
   make_edit(edit now)
-  _ = registrar.send(Server.founders.correct(number, Edit.of(was, now)))
+  _ = registrar.send(Server.founders.correct(number, Edit.of(was, now), "Mistyped."))
 }
 
 test "a founder's share can be corrected until its first calf, and its name at any time"
@@ -83,11 +83,13 @@ test "a founder's share can be corrected until its first calf, and its name at a
     tab = found_herd().open_tab("/book/{aurora}")
     tab.click("Correct")
     tab.type("Share of the breed", "2/4")
+    tab.type("Reason", "Mistyped.")
     tab.click("Save")
     expect tab.texts(css(".large-share")) == ["1/2 50%"]
 
     calf = admit_calf(joined("ana"), lucero())
     tab.visit("/book/{aurora}/correct")
+    tab.type("Reason", "Mistyped.")
     tab.type("Share of the breed", "1")
     tab.click("Save")
     expect tab.texts(css(".form-error"))
@@ -106,9 +108,10 @@ test "a breeder can't correct a founder, and nobody can correct a calf" with tes
     (registrar, ana) = (found_herd(), joined("ana"))
     expect not ana.open_tab("/book/{pampero}").is_visible("Correct")
     change = Edit.of(founding_herd()[0], Founder { ..founding_herd()[0], share: "0" })
-    expect ana.send(Server.founders.correct(pampero, change)) fails e and e.kind is :forbidden
+    expect ana.send(Server.founders.correct(pampero, change, "Mistyped.")) fails e
+      and e.kind is :forbidden
     calf = admit_calf(ana, lucero())
-    expect registrar.send(Server.founders.correct(calf, change)) fails e
+    expect registrar.send(Server.founders.correct(calf, change, "Mistyped.")) fails e
       and e.message == "An admitted calf's record can't be changed."
   })
 }
@@ -135,7 +138,8 @@ test "when an admission, a founder and a correction want one ear tag, just one g
     var newcomer = copy founding_herd()[0], retagged = copy founding_herd()[mora - 1]
     newcomer.particulars.tag = "lm-204"
     retagged.particulars.tag = "L M204"
-    correct_it = Server.founders.correct(mora, Edit.of(founding_herd()[mora - 1], retagged))
+    correct_it =
+      Server.founders.correct(mora, Edit.of(founding_herd()[mora - 1], retagged), "Lost.")
     replies = simulate(only: [], () => {
       tasks.map_index(3, i => match i {
         0 => registrar.post_call(admit_it)

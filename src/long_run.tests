@@ -195,8 +195,9 @@ fn Run.correct(edit self) -> (Answer, Answer) {
     else => now.particulars.lab_report = other.particulars.lab_report
   }
 
-  call = Server.founders.correct(number, Edit.of(typed(was), typed(now)))
-  (@register.correct(who, number, now), ask(@client(who), call))
+  reason: Reason = "Reason {@rng.below(1000)}"
+  call = Server.founders.correct(number, Edit.of(typed(was), typed(now)), reason)
+  (@register.correct(who, number, now, reason), ask(@client(who), call))
 }
 
 fn typed(founder: Beast) -> Founder {
@@ -356,7 +357,8 @@ fn Run.compare_animal(self, number: Int) {
   amendments = @register.amendments.filter(it => it.number == number)
   expect page.corrections.size == amendments.size
   for i, line in page.corrections {
-    Amendment { was, now, by, at, .. } = amendments[i]
+    Amendment { was, now, by, at, reason, .. } = amendments[i]
+    expect line.cause == :corrected(reason)
     expect line.by.lower_ascii() == by.name and at <= line.at < at + 1s
     expect [line.was, line.now].map(it => (it.particulars, it.share.fraction()))
       == [was, now].map(it => (it.particulars, model.fraction(it.share)))

@@ -24,7 +24,7 @@ pub data Beast {
   entered_by: Person = :admin,
 }
 
-pub data Amendment { number: Int, was: Beast, now: Beast, by: Person, at: Moment }
+pub data Amendment { number: Int, was: Beast, now: Beast, by: Person, at: Moment, reason: Reason }
 
 pub data Line { step: Step, by: Person, at: Moment }
 
@@ -100,7 +100,7 @@ pub fn Register.enter(edit self, who: Person, founder: Beast) -> Answer {
   :done
 }
 
-pub fn Register.correct(edit self, who: Person, number: Int, founder: Beast) -> Answer {
+pub fn Register.correct(edit self, who: Person, number: Int, founder: Beast, reason: Reason) -> Answer {
   was = @beast(number)
   if not who.is_registrar or was.parents is not none { return :forbidden }
   (a, b) = (was.particulars, founder.particulars)
@@ -108,7 +108,7 @@ pub fn Register.correct(edit self, who: Person, number: Int, founder: Beast) -> 
   if not (keeps_facts or @calves_of(number).is_empty()) { return :invalid }
   if not @may_be_in_book(founder.particulars, number) { return :invalid }
   if founder != was {
-    @amendments.push(Amendment { number, was, now: founder, by: who, at: @now })
+    @amendments.push(Amendment { number, was, now: founder, by: who, at: @now, reason })
   }
 
   @book[number - 1] = founder

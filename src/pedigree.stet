@@ -4,7 +4,7 @@ import server/backend { User }
 import ./access
 import ./account
 import ./book { Entry, Listed }
-import ./state { Details, State }
+import ./state { Cause, Details, State }
 
 // Places are numbered as genealogists do it. The calf is 1, and the parents of whoever is at place
 // n are at 2n and 2n + 1, with the sire first.
@@ -36,7 +36,7 @@ pub fn ancestors(db: State, sire: Int, dam: Int) -> List<Ancestor> {
 
 pub data Parents { sire: Entry, dam: Entry }
 
-pub data CorrectionLine { was: Details, now: Details, by: Text, at: Moment }
+pub data CorrectionLine { was: Details, now: Details, by: Text, at: Moment, cause: Cause }
 
 pub data AnimalPage {
   entry: Entry,
@@ -69,6 +69,7 @@ export query page(user: User, db: State, number: Int) -> AnimalPage {
       now: it.now,
       by: account.name_of(db, it.by),
       at: it.at,
+      cause: it.cause,
     }),
   }
 }

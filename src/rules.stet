@@ -71,6 +71,16 @@ pub State is saved_state.Stored {
       tx.keeps_rule("a founder's record is only added to, and says what was done", record_grows)
     proved require kept_record
 
+    is_explained = corrections.all_changes(before.corrections, (_, _, now) => {
+      match (now else return true).cause {
+        :unexplained => false
+        :corrected(reason) => wording.is_readable(reason, :prose)
+      }
+    })
+
+    kept_explained = tx.keeps_rule("every new line of a record says why", is_explained)
+    proved require kept_explained
+
     history_grows = applications.all_changes(before.applications, (_, was, now) => {
       now is some(stored) and adds_one_event(was, stored, tx.user_id, tx.now)
     })

@@ -6,7 +6,7 @@ import server/members
 import server/private_rows { Private }
 import server/saved_state
 import server/store
-import ../share/applying { Calf, Status, Step }
+import ../share/applying { Calf, Reason, Status, Step }
 import ../share/breed { Share }
 import ../share/cattle { Particulars }
 import ../share/parentage
@@ -42,8 +42,18 @@ pub data Details { particulars: Particulars, share: Share }
 
 pub fn Animal.details(self) -> Details { Details { particulars: @particulars, share: @share } }
 
+pub type Cause =
+  | unexplained  // An earlier release saved it, and asked for no reason.
+  | corrected(reason: Reason)
+
 // One line of a founder's record. `by` is a user's id.
-pub data Correction { was: Details, now: Details, by: Text, at: Moment }
+pub data Correction {
+  was: Details,
+  now: Details,
+  by: Text,
+  at: Moment,
+  cause: Cause = :unexplained,
+}
 
 pub data AnimalIndexes { tag: store.Index<Text>, parent: store.Index<Int> }
 

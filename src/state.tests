@@ -64,7 +64,14 @@ fn broken_rule(user_id: Str, before: State, make_edit: fn(edit State)) -> Text? 
 fn correct(edit db: State, number: Int, make_edit: fn(edit Animal)) {
   was = db.animal(number).details()
   _ = db.animals.update(number, make_edit)
-  correction = Correction { was, now: db.animal(number).details(), by: "rita", at: noon }
+  correction = Correction {
+    was,
+    now: db.animal(number).details(),
+    by: "rita",
+    at: noon,
+    cause: :corrected("Mistyped."),
+  }
+
   db.corrections.put((number, db.corrections.count_under(number)), correction)
 }
 
@@ -221,6 +228,14 @@ test "a founder's record is only added to, and says what was done" {
 
   rule = "a founder's record is only added to, and says what was done"
   expect if slip == "none" { broken is none } else { broken == rule }
+}
+
+test "every new line of a record says why" {
+  cause = each(Cause.unexplained, Cause.corrected("..."), Cause.corrected("ok\u{202e}"))
+  expect broken_rule("rita", sample(), db => {
+    correct(edit db, mora, animal => { animal.share = share_of("1/4") })
+    _ = db.corrections.update((mora, 0), line => { line.cause = copy cause })
+  }) == "every new line of a record says why"
 }
 
 test "an admitted application never changes" {

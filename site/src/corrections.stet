@@ -12,7 +12,10 @@ pub view Corrections(lines: List<CorrectionLine>) {
     <ol class="history corrections">
       for i, line in lines key i {
         <li>
-          <p>"{line.by} corrected it"</p>
+          match line.cause {
+            :unexplained => <p>"{line.by} corrected it"</p>
+            :corrected(reason) => <p class="typed">"{line.by} corrected it: “{reason}”"</p>
+          }
           after = written_out(line.now)
           for place, (label, was) in written_out(line.was) key place {
             now = after[place].1

@@ -62,6 +62,10 @@ view CorrectFounder(number: Int) at "/book/{number}/correct" in Shell {
     }
   >
     <FounderFields founder={edit @draft}/>
+    <div>
+      <label>"Reason" <textarea name="reason"></textarea></label>
+      <small class="muted">"Everyone who is signed in can read it, on the animal's page."</small>
+    </div>
     <footer>
       <button class="primary">"Save"</button>
       <button type="button" on.click={router.push("/book/{number}")}>"Cancel"</button>
