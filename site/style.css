@@ -15,7 +15,7 @@
 h2 { font-family: var(--font-heading); font-size: 1.3rem }
 
 /* A name may be one long word. */
-h1, hgroup, .alert, .me, .hints, .history, .decision p, .kin, .candidate, dialog { overflow-wrap: anywhere }
+h1, hgroup, .alert, .me, .hints, .history, .change, .decision p, .kin, .candidate, dialog { overflow-wrap: anywhere }
 
 .brand { font-family: var(--font-heading); font-size: 1.15rem }
 .me { display: flex; align-items: center; gap: .5rem; color: inherit; text-decoration: none; line-height: 1.15 }

@@ -8,8 +8,8 @@ import ./account { joined, rename_to, signed_in }
 import ./applications { Version, case_file, change_to, withdraw_now }
 import ./book
 import ./case_files { Evidence }
+import ./corrections { correct_now, correcting }
 import ./decisions { admitting, refusing }
-import ./founders
 import ./herd { cacique, founding_herd, lucero, paloma }
 import ./main { play_with_herd }
 import ./people { invited }
@@ -71,8 +71,7 @@ test "a breeder can't tell the address of another, whose calf is in the book" wi
         () => admit_as_ann(admin, "amy"),
       )
       _ = bo.send(Server.pedigree.page(5))
-      founder = founding_herd()[0]
-      _ = bo.post_call(Server.founders.correct(1, Edit.of(founder, founder), "A guess."))
+      _ = bo.post_call(correcting(admin, 1, _ => {}))
     },
     except: ["POST /_calls/account/sign_in"],
   )
@@ -215,10 +214,13 @@ fn set_up_users(name: Str) -> Customer {
     change_to(user, id, calf)
   }
 
+  correct_now(clerk, cacique, bull => { bull.particulars.lab_report = "Report {Clock.now()}" })
   Customer {
     people: [user],
     staff: [copy admin, copy clerk],  // They may see every user's data.
-    staff_only: ["/_calls/people/*", "/_calls/founders/*", "/_calls/decisions/*"],
+    staff_only: [
+      "/_calls/people/*", "/_calls/founders/*", "/_calls/corrections/*", "/_calls/decisions/*",
+    ],
     refused: [(signed_out, "/_calls/account/me"), (clerk, only_for_admins)],
     leavers: [(leaver, admin.new_call(Server.people.set_disabled(leaver_account, true)))],
   }

@@ -1,18 +1,44 @@
-// The record of a founder's corrections.
-import calls { Edit }
+import calls { ExportCall }
 import tasks
-import test_tabs { css }
-import server/scenarios { kill, start, wait }
+import test_tabs { BrowserTab, css }
+import server/scenarios { TestClient, kill, start, wait }
 import ./account { joined, signed_in }
 import ./applications
 import ./decisions { admitting }
-import ./founders { Founder, correct_now }
 import ./herd { aurora, cacique, date, founding_herd, mora, paloma, pampero }
 import ./main { play_with_herd }
 import ./pedigree
 import ./people { invited }
 
 with scenarios, test_tabs
+
+pub fn previewed(registrar: TestClient, number: Int, make_edit: fn(edit Proposal)) -> Preview {
+  var current = registrar.send(Server.corrections.get(number))
+  make_edit(edit current.proposal)
+  registrar.send(Server.corrections.preview(current.version, current.proposal))
+}
+
+pub fn saving(preview: Preview, reason: Reason = "Mistyped.") -> ExportCall<()> {
+  Server.corrections.save(Seen.of(preview.outcome), preview.proposal, reason)
+}
+
+// This saves what's previewed when the call is made, however late it's sent.
+pub fn correcting(
+  registrar: TestClient,
+  number: Int,
+  make_edit: fn(edit Proposal),
+) -> ExportCall<()> {
+  saving(previewed(registrar, number, make_edit))
+}
+
+pub fn correct_now(registrar: TestClient, number: Int, make_edit: fn(edit Proposal)) {
+  registrar.send(correcting(registrar, number, make_edit))
+}
+
+pub fn preview_and_save(tab: BrowserTab) {
+  tab.click("Preview")
+  tab.click("Save")
+}
 
 test "a correction that makes a registrar's own calf pass is on the sire's page, for good" {
   play_with_herd(() => {
@@ -52,6 +78,7 @@ test "a save that changes nothing adds no correction, and nor does one that's se
     tab.click("Correct")
     tab.type("Name", "Aurora II")
     tab.type("Reason", "Mistyped.")
+    tab.click("Preview")
     tab.set_network(each(:ok, :lost_reply(1)))
     tab.click("Save")
     wait(5s)
@@ -59,6 +86,8 @@ test "a save that changes nothing adds no correction, and nor does one that's se
       tab.click("Correct")
       tab.type("Share of the breed", share)
       tab.type("Reason", "Mistyped.")
+      tab.click("Preview")
+      expect tab.is_visible("Nothing would change.")
       tab.click("Save")
     }
 
@@ -96,20 +125,17 @@ test "corrections are shown oldest first, and stay even if they're undone" {
 
 test "when two registrars correct a founder at once, the record has just the one that was saved" {
   play_with_herd(() => {
-    (registrars, was) = ([signed_in("admin"), invited("rita", :registrar).0], founding_herd()[0])
-    corrected = [Founder { ..was, share: "1/2" }, Founder { ..was, share: "1/4" }]
-    replies = simulate(only: [], () => {
-      tasks.map_index(2, i => {
-        registrars[i].post_call(
-          Server.founders.correct(pampero, Edit.of(was, corrected[i]), "Mistyped.")
-        )
-      })
-    })
-
+    registrars = [signed_in("admin"), invited("rita", :registrar).0]
+    saves = [
+      correcting(registrars[0], pampero, bull => { bull.share = "1/2" }),
+      correcting(registrars[1], pampero, bull => { bull.share = "1/4" }),
+    ]
+    replies = simulate(only: [], () => tasks.map_index(2, i => registrars[i].post_call(saves[i])))
     expect replies.count(reply => reply.status() < 300) == 1
     page = registrars[0].send(Server.pedigree.page(pampero))
-    expect page.corrections.map(line => (line.by, line.now.share.fraction()))
-      == [if replies[0].status() < 300 { ("Admin", "1/2") } else { ("rita", "1/4") }]
+    (winner, share) = if replies[0].status() < 300 { ("Admin", "1/2") } else { ("rita", "1/4") }
+    expect page.corrections.map(line => line.by) == [winner]
+    expect page.corrections[0].changes.map(it => it.now) == [:text(share)]
   })
 }
 
@@ -123,10 +149,62 @@ test "a correction needs a reason that can be read, and the form says who can re
       ("...", "Include a letter or a digit."),
     ] {
       tab.type("Reason", reason)
-      tab.click("Save")
+      preview_and_save(tab)
       expect tab.texts(css(".field-error")) == [problem] and tab.is_focused("Reason")
     }
 
     expect signed_in("admin").send(Server.pedigree.page(aurora)).corrections.is_empty()
+  })
+}
+
+test "the preview lists each changed detail, saves nothing, and goes when the form is edited" {
+  play_with_herd(() => {
+    registrar = signed_in("admin")
+    tab = registrar.open_tab("/book/{aurora}/correct")
+    tab.type("Born", "2019-08-01")
+    tab.type("ETH10 second value", "223")
+    expect not tab.is_visible("Save")
+    tab.press_in("Name", "enter")
+    tab.press_in("Name", "enter")
+    expect tab.texts(css(".preview .change"))
+      == ["Born from Aug 15, 2019 to Aug 1, 2019", "ETH10 from 217/221 to 217/223"]
+    expect registrar.send(Server.pedigree.page(aurora)).corrections.is_empty()
+
+    tab.type("Name", "Aurora II")
+    expect not tab.is_visible("Save") and not tab.is_visible("Before you save")
+  })
+}
+
+test "only what was previewed can be saved" {
+  play_with_herd(() => {
+    registrar = signed_in("admin")
+    var preview = previewed(registrar, aurora, cow => { cow.particulars.name = "Aurora II" })
+    preview.proposal.particulars.name = "Aurora III"
+    expect registrar.send(saving(preview)) fails e and e.code == "changed_elsewhere"
+  })
+}
+
+test "a registrar is told if the animal has changed since the form opened, even back again" {
+  play_with_herd(() => {
+    (admin, (rita, _)) = (signed_in("admin"), invited("rita", :registrar))
+    tab = rita.open_tab("/book/{aurora}/correct")
+    tab.type("Name", "Aurora II")
+    tab.type("Reason", "Renamed.")
+    (has_previewed, is_undone) = (each(false, true), each(false, true))
+    if has_previewed { tab.click("Preview") }
+    correct_now(admin, aurora, cow => { cow.particulars.tag = "LM 88" })
+    if is_undone {
+      correct_now(admin, aurora, cow => { cow.particulars.tag = "LM 87" })
+    }
+
+    wait(2s)
+
+    tab.click(if has_previewed and tab.is_visible("Save") { "Save" } else { "Preview" })
+    expect tab.texts(css(".form-error")) == [form_is_stale] and not tab.is_visible("Save")
+    expect rita.send(Server.pedigree.page(aurora)).entry.particulars.name == "Aurora"
+
+    preview_and_save(tab)
+    saved = rita.send(Server.pedigree.page(aurora)).entry.particulars
+    expect saved.name == "Aurora II" and saved.tag == if is_undone { "LM 87" } else { "LM 88" }
   })
 }

@@ -5,7 +5,7 @@ import ../share/applying { Calf }
 import ./account { joined, signed_in }
 import ./applications { case_file, change_to, withdraw_now }
 import ./decisions { refusing }
-import ./founders { correct_now }
+import ./corrections { correct_now }
 import ./herd { cacique, lucero, paloma, pampero }
 import ./main { play_with_herd }
 

@@ -4,6 +4,7 @@ import extra/data_table { Query }
 import server/scenarios { TestClient, wait }
 import ./account { joined, signed_in }
 import ./applications { case_file }
+import ./corrections { correct_now, correcting, preview_and_save }
 import ./decisions { admit_calf, admitting }
 import ./herd { aurora, date, found_herd, founding_herd, lucero, mora, pampero }
 import ./main { play }
@@ -70,13 +71,6 @@ test "a breeder can't enter a founder" with test_tabs {
   })
 }
 
-pub fn correct_now(registrar: TestClient, number: Int, make_edit: fn(edit Founder)) {
-  was = registrar.send(Server.founders.get(number)).founder
-  var now = copy was
-  make_edit(edit now)
-  _ = registrar.send(Server.founders.correct(number, Edit.of(was, now), "Mistyped."))
-}
-
 test "a founder's share can be corrected until its first calf, and its name at any time"
     with test_tabs {
   play(() => {
@@ -84,19 +78,19 @@ test "a founder's share can be corrected until its first calf, and its name at a
     tab.click("Correct")
     tab.type("Share of the breed", "2/4")
     tab.type("Reason", "Mistyped.")
-    tab.click("Save")
+    preview_and_save(tab)
     expect tab.texts(css(".large-share")) == ["1/2 50%"]
 
     calf = admit_calf(joined("ana"), lucero())
     tab.visit("/book/{aurora}/correct")
     tab.type("Reason", "Mistyped.")
     tab.type("Share of the breed", "1")
-    tab.click("Save")
+    tab.click("Preview")
     expect tab.texts(css(".form-error"))
       == ["It has a calf in the book, so its sex, birth date, share and markers can't change."]
     tab.type("Share of the breed", "1/2")
     tab.type("Name", "Alborada")
-    tab.click("Save")
+    preview_and_save(tab)
     tab.visit("/book/{calf}")
     expect tab.is_visible("Alborada (HB 0002)") and tab.texts(css(".large-share")) == ["3/4 75%"]
     expect not tab.is_visible("Correct")
@@ -107,11 +101,10 @@ test "a breeder can't correct a founder, and nobody can correct a calf" with tes
   play(() => {
     (registrar, ana) = (found_herd(), joined("ana"))
     expect not ana.open_tab("/book/{pampero}").is_visible("Correct")
-    change = Edit.of(founding_herd()[0], Founder { ..founding_herd()[0], share: "0" })
-    expect ana.send(Server.founders.correct(pampero, change, "Mistyped.")) fails e
-      and e.kind is :forbidden
+    call = correcting(registrar, pampero, bull => { bull.share = "0" })
+    expect ana.send(call) fails e and e.kind is :forbidden
     calf = admit_calf(ana, lucero())
-    expect registrar.send(Server.founders.correct(calf, change, "Mistyped.")) fails e
+    expect registrar.send(Server.corrections.get(calf)) fails e
       and e.message == "An admitted calf's record can't be changed."
   })
 }
@@ -135,11 +128,9 @@ test "when an admission, a founder and a correction want one ear tag, just one g
   play(() => {
     registrar = found_herd()
     admit_it = admitting(registrar, joined("ana").send(Server.applications.apply(lucero())))
-    var newcomer = copy founding_herd()[0], retagged = copy founding_herd()[mora - 1]
+    var newcomer = copy founding_herd()[0]
     newcomer.particulars.tag = "lm-204"
-    retagged.particulars.tag = "L M204"
-    correct_it =
-      Server.founders.correct(mora, Edit.of(founding_herd()[mora - 1], retagged), "Lost.")
+    correct_it = correcting(registrar, mora, cow => { cow.particulars.tag = "L M204" })
     replies = simulate(only: [], () => {
       tasks.map_index(3, i => match i {
         0 => registrar.post_call(admit_it)

@@ -5,8 +5,9 @@ import ./applications { case_file }
 import ./decisions { admit_calf, admitting }
 import ./herd { aurora, cacique, date, founding_herd, lucero, mora, pair, paloma, pampero }
 import ./main { play_with_herd }
-import ./founders { correct_now }
+import ./corrections { correct_now }
 import ./people { invited }
+import ./founders
 
 with scenarios, test_tabs
 
@@ -141,7 +142,7 @@ test "a breeder's correction is flagged even if it was undone, or they're no lon
     (admin, (rita, _)) = (signed_in("admin"), invited("rita", :registrar))
     correct_now(rita, aurora, dam => { dam.particulars.born = date("2019-08-01") })
     correct_now(rita, aurora, dam => { dam.particulars.sex = :bull })
-    correct_now(admin, aurora, dam => { dam = founding_herd()[aurora - 1] })
+    correct_now(admin, aurora, dam => { dam.particulars = founding_herd()[aurora - 1].particulars })
     admin.open_tab("/people").click("Make rita@example.com breeder")
     expect case_file(admin, rita.send(Server.applications.apply(lucero()))).evidence.cautions
       == ["Its breeder corrected Aurora (HB 0002): sex, birth date."]

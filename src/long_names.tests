@@ -6,7 +6,7 @@ import ../share/cattle { LabReport, Name, Particulars }
 import ./account { joined, rename_to, signed_in }
 import ./applications
 import ./decisions { admit_calf, admitting }
-import ./founders { correct_now }
+import ./corrections { correct_now }
 import ./herd { aurora, cacique, date, lucero, mora, paloma, pampero }
 import ./main { play_with_herd }
 import ./people { invited }

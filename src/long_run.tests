@@ -10,13 +10,14 @@ import ../share/cattle { Particulars, Sex }
 import ./account { joined, signed_in }
 import ./applications { case_file }
 import ./case_files { CaseFile }
+import ./corrections { Proposal, Version, saving }
 import ./decisions
 import ./desk
 import ./founders { Founder }
 import ./herd { animal, date, founding_herd }
 import ./main { play_with_herd }
 import ./model { Amendment, Answer, Beast, Case, Person, Register, whole }
-import ./pedigree
+import ./pedigree { AnimalPage }
 import ./people { invited }
 
 with scenarios
@@ -196,8 +197,15 @@ fn Run.correct(edit self) -> (Answer, Answer) {
   }
 
   reason: Reason = "Reason {@rng.below(1000)}"
-  call = Server.founders.correct(number, Edit.of(typed(was), typed(now)), reason)
-  (@register.correct(who, number, now, reason), ask(@client(who), call))
+  expected = @register.correct(who, number, now, reason)
+  version = Version { number, revision: @read_animal(number).corrections.size }
+  proposal = Proposal { particulars: now.particulars, share: model.fraction(now.share) }
+  preview = @client(who).send(Server.corrections.preview(version, proposal)) catch e {
+    return (expected, answer_for(e))
+  }
+
+  expect preview.changes == model.changes(was, now)
+  (expected, ask(@client(who), saving(preview, reason)))
 }
 
 fn typed(founder: Beast) -> Founder {
@@ -229,6 +237,10 @@ fn Run.read(self, at: Int) -> Reading {
     calf,
     parents: (@register.beast(calf.sire), @register.beast(calf.dam)),
   }
+}
+
+fn Run.read_animal(self, number: Int) -> AnimalPage {
+  @client(:ana).send(Server.pedigree.page(number))
 }
 
 // ## Drawing people and animals
@@ -347,7 +359,7 @@ fn Run.compare_case(self, at: Int) {
 }
 
 fn Run.compare_animal(self, number: Int) {
-  (beast, page) = (@register.beast(number), @client(:ana).send(Server.pedigree.page(number)))
+  (beast, page) = (@register.beast(number), @read_animal(number))
   expect page.entry.particulars == beast.particulars
   expect page.entry.share.fraction() == model.fraction(beast.share)
   expect page.entered_by.lower_ascii() == beast.entered_by.name
@@ -360,8 +372,7 @@ fn Run.compare_animal(self, number: Int) {
     Amendment { was, now, by, at, reason, .. } = amendments[i]
     expect line.cause == :corrected(reason)
     expect line.by.lower_ascii() == by.name and at <= line.at < at + 1s
-    expect [line.was, line.now].map(it => (it.particulars, it.share.fraction()))
-      == [was, now].map(it => (it.particulars, model.fraction(it.share)))
+    expect line.changes == model.changes(was, now)
   }
 }
 

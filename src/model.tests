@@ -3,6 +3,7 @@
 import ../share/applying { Calf, Reason, Status, Step }
 import ../share/cattle { Particulars, Sex }
 import ../share/markers { Pair, Profile }
+import ./changes { Change }
 import ./herd { date }
 
 pub table Person | is_registrar: Bool {
@@ -100,7 +101,13 @@ pub fn Register.enter(edit self, who: Person, founder: Beast) -> Answer {
   :done
 }
 
-pub fn Register.correct(edit self, who: Person, number: Int, founder: Beast, reason: Reason) -> Answer {
+pub fn Register.correct(
+  edit self,
+  who: Person,
+  number: Int,
+  founder: Beast,
+  reason: Reason,
+) -> Answer {
   was = @beast(number)
   if not who.is_registrar or was.parents is not none { return :forbidden }
   (a, b) = (was.particulars, founder.particulars)
@@ -216,6 +223,29 @@ fn have_one_tag(a: Particulars, b: Particulars) -> Bool {
   a.tag.bytes
     .filter(byte => byte >= '0')
     .equals_no_case_ascii(b.tag.bytes.filter(byte => byte >= '0'))
+}
+
+pub fn changes(was: Beast, now: Beast) -> List<Change> {
+  (a, b) = (was.particulars, now.particulars)
+  var all: List<Change> = [
+    in_words("Name", a.name, b.name),
+    in_words("Ear tag", a.tag, b.tag),
+    in_words("Sex", a.sex.label, b.sex.label),
+    Change { label: "Born", was: :date(a.born), now: :date(b.born) },
+    in_words("Estancia", a.estancia, b.estancia),
+    in_words("Lab report", a.lab_report, b.lab_report),
+    in_words("Share of the breed", fraction(was.share), fraction(now.share)),
+  ]
+  for i, label in ["BM1824", "BM2113", "ETH10", "ETH225", "INRA23", "TGLA227"] {
+    (first, second) = (pairs(a.profile)[i], pairs(b.profile)[i])
+    all.push(in_words(label, "{first.first}/{first.second}", "{second.first}/{second.second}"))
+  }
+
+  all.filter(it => it.was != it.now)
+}
+
+fn in_words(label: Str, was: Str, now: Str) -> Change {
+  Change { label, was: :text(was), now: :text(now) }
 }
 
 pub fn pairs(profile: Profile) -> List<Pair> {

@@ -12,7 +12,7 @@ import ./applications { case_file, change_to }
 import ./book
 import ./decisions { admitting, refusing }
 import ./desk
-import ./founders { correct_now }
+import ./corrections { correct_now }
 import ./herd { aurora, date, founding_herd, lucero, mora, pampero }
 import ./main { play }
 import ./pedigree

@@ -4,7 +4,8 @@ import server/backend { User }
 import ./access
 import ./account
 import ./book { Entry, Listed }
-import ./state { Cause, Details, State }
+import ./changes { Change }
+import ./state { Cause, State }
 
 // Places are numbered as genealogists do it. The calf is 1, and the parents of whoever is at place
 // n are at 2n and 2n + 1, with the sire first.
@@ -36,7 +37,7 @@ pub fn ancestors(db: State, sire: Int, dam: Int) -> List<Ancestor> {
 
 pub data Parents { sire: Entry, dam: Entry }
 
-pub data CorrectionLine { was: Details, now: Details, by: Text, at: Moment, cause: Cause }
+pub data CorrectionLine { changes: List<Change>, by: Text, at: Moment, cause: Cause }
 
 pub data AnimalPage {
   entry: Entry,
@@ -65,8 +66,7 @@ export query page(user: User, db: State, number: Int) -> AnimalPage {
     entered_by: account.name_of(db, animal.entered_by),
     entered_at: animal.entered_at,
     corrections: db.corrections_of(number).map(it => CorrectionLine {
-      was: it.was,
-      now: it.now,
+      changes: changes.between(it.was, it.now),
       by: account.name_of(db, it.by),
       at: it.at,
       cause: it.cause,

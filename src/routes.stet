@@ -6,6 +6,7 @@ import ./account_mail
 import ./applications
 import ./book
 import ./case_files
+import ./corrections
 import ./decision_mail
 import ./decisions
 import ./desk
@@ -28,6 +29,7 @@ pub fn add(edit router: backend.Router) {
   applications.add_routes(edit router)
   book.add_routes(edit router)
   case_files.add_routes(edit router)
+  corrections.add_routes(edit router)
   decisions.add_routes(edit router)
   desk.add_routes(edit router)
   founders.add_routes(edit router)

@@ -1,5 +1,7 @@
-// The fields that describe an animal, which a founder's form and an application share.
+// The fields that describe an animal, which the forms for founders, applications and corrections
+// share.
 import editing { Draft }
+import ../../share/breed { ShareText }
 import ../../share/cattle { Particulars, Sex }
 import ../../share/markers { Marker, Pair }
 import ./layout { Field }
@@ -19,6 +21,16 @@ pub view IdentityFields(edit animal: Draft<Particulars>) {
       </label>
     </div>
     <Field label="Born" type="date" value={edit @animal.born} required/>
+  </div>
+}
+
+pub view ShareField(edit share: Draft<ShareText>) {
+  <div>
+    <label>
+      "Share of the breed"
+      <input class="short" value={edit @share} required autocomplete="off"/>
+    </label>
+    <small class="muted">"1 is a purebred, and 0 is another breed. Fractions look like 7/8."</small>
   </div>
 }
 

@@ -7,11 +7,11 @@ import ../../share/markers { Marker, Profile }
 import ../../src/book { Listed }
 import ../../src/pedigree
 import ./animal_table { AnimalCell, animal_columns }
-import ./corrections { Corrections }
 import ./facts { AnimalLink, Facts }
 import ./family_tree { CalfCard, FamilyTree }
 import ./layout { Shell }
 import ./marker_table { MarkerTable, Values }
+import ./record { Corrections }
 import ./share_meter { LargeShare, Working }
 
 view AnimalScreen(number: Int) at "/book/{number}" in Shell {

@@ -8,6 +8,7 @@ import ./animal_screen
 import ./apply_screens
 import ./book_screen
 import ./case_screen
+import ./correct_screen
 import ./desk_screen
 import ./founder_screens
 import ./people_screen

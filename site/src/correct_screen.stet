@@ -1,0 +1,94 @@
+// Where a registrar corrects an animal, after a look at what that would change.
+import calls { CallError, Seen }
+import editing { Draft }
+import router
+import ../../src/corrections { Preview, Proposal }
+import ./animal_fields { IdentityFields, MarkerFields, ShareField }
+import ./layout { Shell }
+import ./record { Changes }
+
+view CorrectScreen(number: Int) at "/book/{number}/correct" in Shell {
+  live saved = await Server.corrections.get(number)
+  var draft = Draft.of(@saved.proposal)
+  var previewed: Preview? = none
+
+  // This only moves on once the registrar has been told that the animal has changed.
+  var opened_on = @saved.version
+
+  task drop_old_preview {
+    restart on @draft.value()
+
+    @previewed = none
+  }
+
+  fn start_again(error: CallError) {
+    if error.code != "changed_elsewhere" { return }
+    (@previewed, @opened_on) = (none, @saved.version)
+  }
+
+  <title>"Correct an animal"</title>
+  <h1>"Correct {@saved.proposal.particulars.name}"</h1>
+  <form
+    class="long-form"
+    edits={edit @draft}
+    key={number}
+    on.submit={
+      @previewed = none
+      @previewed = await Server.corrections.preview(@opened_on, form) catch error {
+        start_again(error)
+        fail error
+      }
+    }
+  >
+    <ProposalFields proposal={edit @draft}/>
+    <div>
+      <label>"Reason" <textarea name="reason"></textarea></label>
+      <small class="muted">"Everyone who is signed in can read it, on the animal's page."</small>
+    </div>
+    <footer>
+      <button class.primary={@previewed is none}>"Preview"</button>
+      <button type="button" on.click={router.push("/book/{number}")}>"Cancel"</button>
+    </footer>
+    if @previewed is some(preview) {
+      <PreviewCard preview={preview}>
+        <button
+          type="button"
+          class="primary"
+          on.click={
+            // allow(unchecked-edit): a refresh doesn't change `previewed`
+            await Server.corrections.save(Seen.of(preview.outcome), form) catch error {
+              start_again(error)
+              fail error
+            }
+
+            router.push("/book/{number}")
+          }
+        >
+          "Save"
+        </button>
+      </PreviewCard>
+    }
+  </form>
+}
+
+view ProposalFields(edit proposal: Draft<Proposal>) {
+  <div class="card stack">
+    <h2>"The animal"</h2>
+    <IdentityFields animal={edit @proposal.particulars}/>
+    <ShareField share={edit @proposal.share}/>
+  </div>
+  <div class="card stack">
+    <h2>"DNA results"</h2>
+    <MarkerFields animal={edit @proposal.particulars}/>
+  </div>
+}
+
+// `children` is the button that saves.
+view PreviewCard(preview: Preview, children: view()) {
+  <section class="card stack preview" aria-label="Before you save" tabindex="-1" autofocus>
+    <h2>"Before you save"</h2>
+    if preview.changes.is_empty() { <p>"Nothing would change."</p> }
+    <div><Changes changes={preview.changes}/></div>
+    <div class="row">children()</div>
+  </section>
+}
