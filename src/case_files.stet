@@ -14,16 +14,17 @@ import ./state { State, database }
 pub data HistoryLine { step: Step, by: Text, at: Moment }
 
 // What a decision rests on. A registrar's page sends it back, to show that it wasn't out of date.
+// Once the calf is admitted, it has the parents as they were then.
 pub data Evidence { version: Version, sire: Entry, dam: Entry, cautions: List<Text> }
 
 pub fn evidence(db: State, filed: Filed) -> Evidence {
   calf = filed.application.calf
-  is_admitted = filed.application.status() is :admitted
+  admitted = filed.application.admitted_as()
   Evidence {
     version: Version { id: filed.id, revision: filed.application.revision() },
-    sire: book.entry(db, calf.sire),
-    dam: book.entry(db, calf.dam),
-    cautions: if is_admitted { [] } else { hints.cautions(db, filed.breeder_id, calf) },
+    sire: book.entry_as_of(db, calf.sire, admitted),
+    dam: book.entry_as_of(db, calf.dam, admitted),
+    cautions: if admitted is none { hints.cautions(db, filed.breeder_id, calf) } else { [] },
   }
 }
 
@@ -73,12 +74,12 @@ export query breeder_address(user: User, id: Text) -> Text? {
 
 fn CaseFile.new(db: State, user: User, filed: Filed) -> CaseFile {
   application = filed.application
-  is_admitted = application.status() is :admitted
+  (calf, admitted) = (application.calf, application.admitted_as())
   CaseFile {
     evidence: evidence(db, filed),
-    calf: application.calf,
-    ancestors: pedigree.ancestors(db, application.calf.sire, application.calf.dam),
-    alternative_parents: hints.alternative_parents(db, application.calf),
+    calf,
+    ancestors: pedigree.ancestors(db, calf.sire, calf.dam, as_of: admitted),
+    alternative_parents: if admitted is none { hints.alternative_parents(db, calf) } else { [] },
     breeder: account.name_of(db, filed.breeder_id),
     status: application.status(),
     history: (application.earlier + [application.latest]).map(event => HistoryLine {
@@ -86,7 +87,7 @@ fn CaseFile.new(db: State, user: User, filed: Filed) -> CaseFile {
       by: account.name_of(db, event.by),
       at: event.at,
     }),
-    obstacle: if is_admitted { none } else { entries.obstacle(db, application.calf) },
+    obstacle: if admitted is none { entries.obstacle(db, calf) } else { none },
     may_decide: access.refusal(user, filed, :decide) is none,
     change_refusal: access.refusal(user, filed, :change).map(reason => Text(reason)),
     may_withdraw: access.refusal(user, filed, :withdraw) is none,

@@ -1,8 +1,9 @@
 import test_tabs { BrowserTab, css }
-import server/scenarios { becomes_true, wait }
+import server/scenarios { becomes_true, move_clock, wait }
 import ./account { joined, rename_to, signed_in }
+import ./corrections { correct_now }
 import ./decisions { admitting, refusing }
-import ./herd { lucero, paloma, pair }
+import ./herd { lucero, paloma, pair, pampero }
 import ./main { play_with_herd }
 import ./people { invited }
 
@@ -116,5 +117,25 @@ test "whatever a breeder is called, every registrar is shown their address, set 
     for registrar in [admin, invited("rita", :registrar).0] {
       expect registrar.open_tab("/applications/{id}").texts(css(".address")) == ["bo@example.com"]
     }
+  })
+}
+
+test "an admitted application keeps its parents as they were, even if the clock is set back" {
+  play_with_herd(() => {
+    (registrar, ana) = (signed_in("admin"), joined("ana"))
+    correct_now(registrar, pampero, bull => { bull.particulars.name = "Before" })
+    move_clock(-1h)
+    id = ana.send(Server.applications.apply(lucero()))
+    _ = registrar.send(admitting(registrar, id))
+    move_clock(-1h)
+    correct_now(registrar, pampero, bull => { bull.particulars.name = "After" })
+    correct_now(registrar, pampero, bull => { bull.particulars.name = "Latest" })
+    _ = ana.send(Server.applications.apply(paloma()))
+
+    tab = ana.open_tab("/applications/{id}")
+    expect tab.is_visible("Before (HB 0001)")
+    expect tab.texts(css(".tree strong")) == ["Lucero", "Before", "Aurora"]
+    tab.visit("/")
+    expect tab.is_visible("Before × Aurora") and tab.is_visible("Latest × Mora")
   })
 }

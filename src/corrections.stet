@@ -72,9 +72,17 @@ export mutation save(
   saved = db.animal(number)
   was = saved.details()
   if now == was { return }
-  correction = Correction { was, now, by: tx.user_id, at: tx.now, cause: :corrected(reason) }
+  correction = Correction {
+    was,
+    now,
+    by: tx.user_id,
+    at: tx.now,
+    cause: :corrected(reason),
+    book_size: db.animals.size(),
+  }
+
   db.corrections.insert((number, db.corrections.count_under(number)), correction)
-  db.animals.put(number, Animal { ..saved, particulars: now.particulars, share: now.share })
+  db.animals.put(number, saved.with_details(now))
 }
 
 const form_is_stale = "This animal has changed since you opened the form, so nothing was saved. Check the form, and preview it again."

@@ -48,8 +48,8 @@ export query list(user: User, db: State, chosen: Tray?, query: Query) -> Desk {
 }
 
 fn Row.new(db: State, filed: Filed) -> Row {
-  calf = filed.application.calf
-  (sire, dam) = (db.animal(calf.sire), db.animal(calf.dam))
+  (calf, admitted) = (filed.application.calf, filed.application.admitted_as())
+  (sire, dam) = (db.animal_as_of(calf.sire, admitted), db.animal_as_of(calf.dam, admitted))
   Row {
     id: filed.id,
     name: calf.particulars.name,

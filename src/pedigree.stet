@@ -14,13 +14,14 @@ pub data Ancestor { key place: Int, animal: Listed, is_founder: Bool }
 // The tree goes back to the great-grandparents, who are at 8 to 15.
 const last_place = 15
 
-pub fn ancestors(db: State, sire: Int, dam: Int) -> List<Ancestor> {
+// With `as_of`, the tree is as it was when the calf with that number was admitted.
+pub fn ancestors(db: State, sire: Int, dam: Int, as_of: Int? = none) -> List<Ancestor> {
   var numbers = Map<Int, Int>(), found = List<Ancestor>()
   numbers[2] = sire
   numbers[3] = dam
   for place in 2..=last_place {
     number = copy (numbers.get(place) else continue)
-    animal = db.animal(number)
+    animal = db.animal_as_of(number, as_of)
     found.push(Ancestor {
       place,
       animal: Listed(number, animal),

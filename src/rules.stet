@@ -62,6 +62,7 @@ pub State is saved_state.Stored {
         and place == before.corrections.count_under(number)
         and correction.by == tx.user_id
         and correction.at == tx.now
+        and correction.book_size == before.animals.size()
         and correction.was != correction.now
         and before.has_details(number, correction.was)
         and after.has_details(number, correction.now)

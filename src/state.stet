@@ -42,6 +42,10 @@ pub data Details { particulars: Particulars, share: Share }
 
 pub fn Animal.details(self) -> Details { Details { particulars: @particulars, share: @share } }
 
+pub fn Animal.with_details(self, details: Details) -> Animal {
+  Animal { ..self, particulars: details.particulars, share: details.share }
+}
+
 pub type Cause =
   | unexplained  // An earlier release saved it, and asked for no reason.
   | corrected(reason: Reason)
@@ -53,6 +57,20 @@ pub data Correction {
   by: Text,
   at: Moment,
   cause: Cause = :unexplained,
+
+  // How many animals the book had, which tells the admissions that came before this from those that
+  // came after. The time can't, since a clock may be set back. An earlier release's lines have 0,
+  // and none of those changed what a calf had been checked against.
+  book_size: Int = 0,
+}
+
+pub data CorrectionIndexes { book_size: store.Index<(Int, Int, Int)> }
+
+pub CorrectionIndexes is store.Indexes<(Int, Int), Correction> {
+  fn add_keys(edit self, key: (Int, Int), correction: Correction) {
+    (number, place) = key
+    @book_size.add((number, correction.book_size, place))
+  }
 }
 
 pub data AnimalIndexes { tag: store.Index<Text>, parent: store.Index<Int> }
@@ -72,6 +90,12 @@ pub data Event { step: Step, by: Text, at: Moment }
 pub data Application { calf: Calf, latest: Event, earlier: List<Event> = [] }
 
 pub fn Application.status(self) -> Status { @latest.step.status() }
+
+// Gives the calf's number in the book, if it has one.
+pub fn Application.admitted_as(self) -> Int? {
+  :admitted(_, number) = @latest.step else return none
+  number
+}
 
 pub fn Application.revision(self) -> Int { @earlier.size + 1 }
 
@@ -111,7 +135,8 @@ pub type State {
 
   // By the founder's number, and then by how many of its corrections came before. These are as
   // open as the book. They're apart from it so that a search doesn't copy them.
-  pub corrections: store.Table<(Int, Int), Correction> = store.Table(),
+  pub corrections: store.Table<(Int, Int), Correction, store.InMemory, CorrectionIndexes> =
+    store.Table(),
 
   // By id, which sorts them from the oldest. Each one's owner is its breeder.
   pub applications: store.Table<Text, Private<Application>, store.InMemory, ApplicationIndexes> =
@@ -123,6 +148,16 @@ pub State is store.Tables
 // This is for a number that a saved row gives, such as a parent's.
 pub fn State.animal(self, number: Int) -> Animal {
   @animals.get(number) else panic("no animal ever leaves the book")
+}
+
+// Gives the animal as it was when the calf with the number `admitted` came into the book, or as it
+// is now if that's none.
+pub fn State.animal_as_of(self, number: Int, admitted: Int?) -> Animal {
+  current = @animal(number)
+  newcomer = admitted else return current
+  later = @corrections.all_by(it => it.book_size).under(number).from((number, newcomer))
+  next = later.limit(1).values()
+  current.with_details(next.first()?.was else return current)
 }
 
 // The oldest comes first.

@@ -70,6 +70,7 @@ fn correct(edit db: State, number: Int, make_edit: fn(edit Animal)) {
     by: "rita",
     at: noon,
     cause: :corrected("Mistyped."),
+    book_size: db.animals.size(),
   }
 
   db.corrections.put((number, db.corrections.count_under(number)), correction)
@@ -205,7 +206,8 @@ test "every change to a founder is on its record" {
 test "a founder's record is only added to, and says what was done" {
   var before = sample()
   correct(edit before, mora, animal => { animal.share = share_of("1/4") })
-  slip = each("none", "erased", "rewritten", "by", "at", "was", "now", "unchanged", "invented")
+  slip =
+    each("none", "erased", "rewritten", "by", "at", "size", "was", "now", "unchanged", "invented")
   broken = broken_rule("rita", before, db => {
     correct(edit db, mora, it => {
       it.share = share_of(if slip == "unchanged" { "1/4" } else { "1" })
@@ -218,6 +220,7 @@ test "a founder's record is only added to, and says what was done" {
       "invented" => db.corrections.put((mora, 2), latest)
       "by" => latest.by = "ana"
       "at" => latest.at = noon - 1h
+      "size" => latest.book_size = 3
       "was" => latest.was.share = share_of("1/2")
       "now" => latest.now.share = share_of("1/2")
       else => {}
