@@ -50,6 +50,7 @@ fieldset[name=code] { display: contents }
 /* Forms */
 .long-form { max-width: 54rem }
 .fields { display: grid; gap: 1rem; grid-template-columns: repeat(auto-fill, minmax(13rem, 1fr)) }
+.form-error { white-space: pre-line; overflow-wrap: anywhere }
 input.short { max-width: 10rem }
 .pairs { display: grid; gap: .5rem }
 .pair { display: grid; grid-template-columns: 5rem 6.5rem 6.5rem 1fr; gap: .25rem .5rem; align-items: baseline }
@@ -108,6 +109,7 @@ main > .facts { margin-block: 1.25rem 1.5rem }
 /* Lists */
 .count { color: var(--muted-foreground); font-variant-numeric: tabular-nums; font-weight: 400 }
 @media (min-width: 44rem) { [role=tabpanel] input[type=search] { max-width: 22rem } }
+.changed-since { display: block; font-size: .85rem }
 .row-link { font-weight: 600 }
 
 /* An animal's card has its sex's color, in a form and in the family tree. */

@@ -1,7 +1,7 @@
 // Who may see and do what. Queries and mutations get their rows from these functions, and don't
 // test the user themselves.
 import calls
-import server/backend { User }
+import server/backend { Staff, User }
 import server/members { Members }
 import server/private_rows { Private }
 import ../share/applying { Status, Tray }
@@ -14,6 +14,19 @@ pub fn is_registrar(user: User) -> Bool { user.role >= Role.registrar.rank() }
 pub fn herd_book(db: State, _user: User) -> List<(Int, Animal)> { db.animals.all().to_list() }
 
 pub fn animal(db: State, _user: User, number: Int) -> Animal? { db.animals.get(number) }
+
+pub fn may_correct(db: State, user: User, animal: Animal) -> Bool {
+  is_registrar(user) and db.breeder_of(animal) != user.id
+}
+
+pub fn animal_to_correct(db: State, staff: Staff, number: Int) -> Animal {
+  found = db.animals.get(number) else fail calls.not_found("No animal in the book has that number.")
+  if db.breeder_of(found) == staff.id {
+    fail calls.forbidden("Nobody can correct a calf that they applied for.")
+  }
+
+  found
+}
 
 // An application that someone has been allowed to read.
 pub data Filed { id: Text, breeder_id: Text, application: Application }

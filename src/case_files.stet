@@ -44,6 +44,7 @@ pub data CaseFile {
   status: Status,
   history: List<HistoryLine>,  // The oldest comes first.
   obstacle: Text?,             // This says what would keep the calf out of the book.
+  has_changed: Bool,           // This is true if the calf has changed in the book since.
   may_decide: Bool,
   may_withdraw: Bool,
   change_refusal: Text?,  // This is none if the user may change it.
@@ -88,6 +89,7 @@ fn CaseFile.new(db: State, user: User, filed: Filed) -> CaseFile {
       at: event.at,
     }),
     obstacle: if admitted is none { entries.obstacle(db, calf) } else { none },
+    has_changed: admitted is some(number) and db.revision(number) > 0,
     may_decide: access.refusal(user, filed, :decide) is none,
     change_refusal: access.refusal(user, filed, :change).map(reason => Text(reason)),
     may_withdraw: access.refusal(user, filed, :withdraw) is none,

@@ -5,32 +5,30 @@ import ../share/applying { Reason }
 import ../share/breed { Share, ShareText }
 import ../share/cattle { Particulars }
 import ../share/wording
+import ./access
 import ./changes { Change }
 import ./entries
+import ./family
 import ./state { Animal, Correction, Details, State }
 
-// What the form edits.
-pub data Proposal { particulars: Particulars, share: ShareText }
+// What the form edits. Only a founder has a share here, since a calf's is never typed.
+pub data Proposal { particulars: Particulars, share: ShareText? }
 
 fn Proposal.new(animal: Animal) -> Proposal {
-  Proposal {
-    particulars: animal.particulars,
-    share: ShareText.of(animal.share.fraction()) else panic("a founder's share was typed"),
-  }
+  particulars = animal.particulars
+  if animal.admission is not none { return Proposal { particulars, share: none } }
+  share = ShareText.of(animal.share.fraction()) else panic("a founder's share was typed")
+  Proposal { particulars, share }
 }
 
-// An animal as the form opened on it. Each line of its record makes a new revision, so a change
-// that was undone still counts.
+// An animal as the form opened on it.
 pub data Version { number: Int, revision: Int }
-
-fn Version.new(db: State, number: Int) -> Version {
-  Version { number, revision: db.corrections.count_under(number) }
-}
 
 pub data Current { version: Version, proposal: Proposal }
 
-export query get(_: Staff, db: State, number: Int) -> Current {
-  Current { proposal: Proposal(founder_at(db, number)), version: Version(db, number) }
+export query get(staff: Staff, db: State, number: Int) -> Current {
+  animal = access.animal_to_correct(db, staff, number)
+  Current { version: Version { number, revision: db.revision(number) }, proposal: Proposal(animal) }
 }
 
 // All that a save would do. The page sends it back, to show that it was previewed.
@@ -39,13 +37,13 @@ pub data Outcome { version: Version, details: Details }
 pub data Preview { outcome: Outcome, proposal: Proposal, changes: List<Change> }
 
 export query preview(
-  _: Staff,
+  staff: Staff,
   db: State,
   now: Now,
   opened_on: Version,
   proposal: Proposal,
 ) -> Preview {
-  details = checked(db, now, opened_on, proposal)
+  details = checked(db, staff, now, opened_on, proposal)
   Preview {
     outcome: Outcome { version: opened_on, details },
     proposal,
@@ -54,7 +52,7 @@ export query preview(
 }
 
 export mutation save(
-  _: Staff,
+  staff: Staff,
   edit db: State,
   edit tx: Tx,
   seen: Seen<Outcome>,
@@ -64,7 +62,7 @@ export mutation save(
   claim identical(db.applications, old db.applications)
 
   version = seen.value.version
-  now = checked(db, tx.now, version, proposal)
+  now = checked(db, staff, tx.now, version, proposal)
   seen.check_unchanged(Outcome { version, details: now }, message: preview_is_stale)
   wording.check(reason, :prose, "reason")
 
@@ -81,7 +79,7 @@ export mutation save(
     book_size: db.animals.size(),
   }
 
-  db.corrections.insert((number, db.corrections.count_under(number)), correction)
+  db.corrections.insert((number, db.revision(number)), correction)
   db.animals.put(number, saved.with_details(now))
 }
 
@@ -90,31 +88,34 @@ const form_is_stale = "This animal has changed since you opened the form, so not
 const preview_is_stale = "The shares that this would change aren't as they were in the preview, so nothing was saved. Preview it again."
 
 // Gives the details that the animal would have, or says why it can't have them.
-fn checked(db: State, now: Moment, version: Version, proposal: Proposal) -> Details {
+fn checked(db: State, staff: Staff, now: Moment, version: Version, proposal: Proposal) -> Details {
   number = version.number
-  saved = founder_at(db, number)
+  saved = access.animal_to_correct(db, staff, number)
 
   // allow(unchecked-edit): this came from the page, and isn't read afresh
-  Seen.of(version).check_unchanged(Version(db, number), message: form_is_stale)
-  particulars = proposal.particulars
-  entries.check_wording(particulars, was: saved.particulars)
-  entries.check(db, particulars, now, own_number: number)
-  share = Share.parse(proposal.share) else panic("ShareText always parses")
-  if db.has_calves(number) and not Animal { ..saved, particulars, share }.breeds_like(saved) {
-    fail calls.invalid(
-      "It has a calf in the book, so its sex, birth date, share and markers can't change."
-    )
+  Seen.of(version.revision).check_unchanged(db.revision(number), message: form_is_stale)
+  entries.check_wording(proposal.particulars, was: saved.particulars)
+  entries.check(db, proposal.particulars, now, own_number: number)
+  details = proposed_details(saved, proposal)
+  if details.share != saved.share and not db.calves_of(number).is_empty() {
+    fail calls.invalid("It has a calf in the book, so its share can't change.")
   }
 
-  Details { particulars, share }
+  var after = copy db
+
+  // allow(lost-edit): this is a trial
+  after.animals.put(number, saved.with_details(details))
+  family.check(db, after, number)
+  details
 }
 
-fn founder_at(db: State, number: Int) -> Animal {
-  animal =
-    db.animals.get(number) else fail calls.not_found("No animal in the book has that number.")
-  if animal.admission is not none {
-    fail calls.forbidden("An admitted calf's record can't be changed.")
+fn proposed_details(saved: Animal, proposal: Proposal) -> Details {
+  particulars = proposal.particulars
+  if saved.admission is none {
+    typed = proposal.share else fail calls.invalid("Enter its share.", field: "share")
+    return Details { particulars, share: Share.parse(typed) else panic("ShareText always parses") }
   }
 
-  animal
+  if proposal.share is not none { fail calls.invalid("A calf's share comes from its parents.") }
+  Details { particulars, share: saved.share }
 }

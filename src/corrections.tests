@@ -4,9 +4,12 @@ import test_tabs { BrowserTab, css }
 import server/scenarios { TestClient, kill, start, wait }
 import ./account { joined, signed_in }
 import ./applications
-import ./decisions { admitting }
-import ./herd { aurora, cacique, date, founding_herd, mora, paloma, pampero }
-import ./main { play_with_herd }
+import ./decisions { admit_calf, admitting }
+import ./herd {
+  aurora, cacique, date, founding_herd, hb_lucero, hb_paloma, hb_trueno, lucero, mora, paloma,
+  pampero,
+}
+import ./main { play_with_family, play_with_herd }
 import ./pedigree
 import ./people { invited }
 
@@ -206,5 +209,72 @@ test "a registrar is told if the animal has changed since the form opened, even 
     preview_and_save(tab)
     saved = rita.send(Server.pedigree.page(aurora)).entry.particulars
     expect saved.name == "Aurora II" and saved.tag == if is_undone { "LM 87" } else { "LM 88" }
+  })
+}
+
+test "a calf's ear tag can't become another's, and its old one is free again" {
+  play_with_family((rita, ana, _) => {
+    expect correct_now(rita, hb_lucero, calf => { calf.particulars.tag = "sr-77" }) fails e
+      and e.message == "That ear tag belongs to Paloma (HB 0006)."
+    correct_now(rita, hb_lucero, calf => { calf.particulars.tag = "LM 900" })
+    expect admit_calf(ana, lucero()) == 9
+  })
+}
+
+test "a calf's share is never typed, and its new text and birth date follow the usual rules" {
+  play_with_family((rita, _, _) => {
+    expect not rita.open_tab("/book/{hb_lucero}/correct").is_visible("Share of the breed")
+    expect correct_now(rita, hb_lucero, calf => { calf.share = "1" }) fails e
+      and e.message == "A calf's share comes from its parents."
+    expect correct_now(rita, mora, cow => { cow.share = none }) fails e and e.field == "share"
+    expect correct_now(rita, hb_lucero, calf => { calf.particulars.name = "\u{3164}" }) fails e
+      and e.field == "particulars.name"
+    expect correct_now(rita, hb_trueno, calf => {
+      calf.particulars.born = date("2027-03-02")
+    }) fails e and e.message == "That date is in the future."
+  })
+}
+
+test "a breeder can't correct anything, and as a registrar still can't correct her own calf" {
+  play_with_family((rita, ana, _) => {
+    for number in [pampero, hb_lucero, hb_paloma] {
+      preview = previewed(rita, number, it => { it.particulars.name = "Another" })
+      expect not ana.open_tab("/book/{number}").is_visible("Correct")
+      expect ana.send(Server.corrections.get(number)) fails e and e.kind is :forbidden
+      expect ana.send(Server.corrections.preview(preview.outcome.version, preview.proposal)) fails e
+        and e.kind is :forbidden
+      expect ana.send(saving(preview)) fails e and e.kind is :forbidden
+    }
+
+    signed_in("admin").open_tab("/people").click("Make ana@example.com registrar")
+    (promoted, own) = (signed_in("ana"), "Nobody can correct a calf that they applied for.")
+    rename = previewed(rita, hb_lucero, it => { it.particulars.name = "Another" })
+    expect promoted.send(
+      Server.corrections.preview(rename.outcome.version, rename.proposal)
+    ) fails e and e.message == own
+    expect promoted.send(saving(rename)) fails e and e.message == own
+    expect not promoted.open_tab("/book/{hb_lucero}", browser: "office").is_visible("Correct")
+    expect promoted.open_tab("/book/{hb_paloma}", browser: "office").is_visible("Correct")
+  })
+}
+
+test "an admitted application keeps its calf's details, and links to the calf once that changes" {
+  play_with_family((rita, ana, _) => {
+    tab = ana.open_tab("/")
+    expect not tab.is_visible("Changed since")
+    correct_now(rita, hb_lucero, calf => {
+      (calf.particulars.name, calf.particulars.tag) = ("Lucerito", "LM 900")
+    })
+
+    tab.reload()
+    expect tab.attribute("Changed since", "href") == "/book/{hb_lucero}"
+    tab.click("Trueno")
+    expect not tab.is_visible("See it as it is now")
+    tab.back()
+    tab.click("Lucero")
+    expect tab.is_visible("LM 204")
+    tab.click("See it as it is now")
+    expect tab.is_visible("LM 900") and tab.is_visible("Admitted by Admin on Mar 1, 2027")
+    expect tab.texts(css("h1")) == ["LuceritoHB 0005"]
   })
 }

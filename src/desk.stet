@@ -21,6 +21,7 @@ pub data Row {
   share: Share,
   status: Status,
   updated: Moment,
+  changed_animal: Int?,  // This is the calf's number, if it has changed in the book since.
 }
 
 pub Row is fields.Fields
@@ -62,6 +63,7 @@ fn Row.new(db: State, filed: Filed) -> Row {
     share: breed.average(sire.share, dam.share),
     status: filed.application.status(),
     updated: filed.application.latest.at,
+    changed_animal: if admitted is some(number) and db.revision(number) > 0 { number } else { none },
   }
 }
 

@@ -58,7 +58,7 @@ pub fn tag_conflict(db: State, tag: Str, own_number: Int? = none) -> Text? {
 // No animal ever leaves the book, so the numbers have no gaps.
 pub fn next_number(db: State) -> Int { db.animals.size() + 1 }
 
-const least_days_older = 270
+pub const least_days_older = 270
 
 pub fn is_old_enough(parent: Particulars, calf: Particulars) -> Bool {
   calf.born.day_number() - parent.born.day_number() >= least_days_older

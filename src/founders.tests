@@ -87,25 +87,12 @@ test "a founder's share can be corrected until its first calf, and its name at a
     tab.type("Share of the breed", "1")
     tab.click("Preview")
     expect tab.texts(css(".form-error"))
-      == ["It has a calf in the book, so its sex, birth date, share and markers can't change."]
+      == ["It has a calf in the book, so its share can't change."]
     tab.type("Share of the breed", "1/2")
     tab.type("Name", "Alborada")
     preview_and_save(tab)
     tab.visit("/book/{calf}")
     expect tab.is_visible("Alborada (HB 0002)") and tab.texts(css(".large-share")) == ["3/4 75%"]
-    expect not tab.is_visible("Correct")
-  })
-}
-
-test "a breeder can't correct a founder, and nobody can correct a calf" with test_tabs {
-  play(() => {
-    (registrar, ana) = (found_herd(), joined("ana"))
-    expect not ana.open_tab("/book/{pampero}").is_visible("Correct")
-    call = correcting(registrar, pampero, bull => { bull.share = "0" })
-    expect ana.send(call) fails e and e.kind is :forbidden
-    calf = admit_calf(ana, lucero())
-    expect registrar.send(Server.corrections.get(calf)) fails e
-      and e.message == "An admitted calf's record can't be changed."
   })
 }
 

@@ -5,6 +5,7 @@ import ../share/applying { Calf }
 import ../share/cattle { Particulars, Sex }
 import ../share/markers { Pair, Profile }
 import ./account { signed_in }
+import ./decisions { admit_calf }
 import ./founders { Founder }
 
 pub const pampero = 1
@@ -107,4 +108,22 @@ pub fn paloma() -> Calf {
     sire: pampero,
     dam: mora,
   }
+}
+
+// The numbers of the calves that `admit_family` adds.
+pub const hb_lucero = 5
+pub const hb_paloma = 6
+pub const hb_estrella = 7
+pub const hb_trueno = 8
+
+// Pampero is both Trueno's sire and, through Lucero and Estrella, his great-grandsire.
+pub fn admit_family(ana: TestClient, bo: TestClient) {
+  estrella =
+    animal("Estrella", "SR 90", :cow, "2023-10-01", "178/188 125/137 215/217 140/146 200/214 87/93")
+  trueno =
+    animal("Trueno", "LM 300", :bull, "2025-10-01", "180/188 125/133 217/219 140/148 206/214 89/93")
+  _ = admit_calf(ana, lucero())
+  _ = admit_calf(bo, Calf { ..paloma(), sire: cacique })
+  _ = admit_calf(bo, Calf { particulars: estrella, sire: hb_lucero, dam: hb_paloma })
+  _ = admit_calf(ana, Calf { particulars: trueno, sire: pampero, dam: hb_estrella })
 }

@@ -31,7 +31,7 @@ test "the server agrees with a plain register" (seed: u32) {
 test "a long run meets every answer to every kind of step, and breeds several generations" {
   set_time_limit(5m)
   play_with_herd(() => {
-    run = run_steps(1, 600)
+    run = run_steps(1, 800)
     for move in Move.all {
       expect Answer.all.filter(answer => run.met.has((move, answer))) == move.answers
     }
@@ -40,7 +40,7 @@ test "a long run meets every answer to every kind of step, and breeds several ge
     expect ["entered", "corrected"].all(word => flags.any(flag => flag.contains(word)))
 
     numbers = List.filled_by(run.register.book.size, i => i + 1)
-    expect numbers.any(number => run.tree(number, 1).any(((place, _)) => place >= 8))
+    expect numbers.any(number => run.register.tree(number, 1).any(((place, _)) => place >= 8))
   })
 }
 
@@ -51,7 +51,7 @@ table Move | weight: F64 | answers: [Answer] {
   admit    | 6.0         | [:done, :not_found, :forbidden, :invalid, :out_of_date]
   refuse   | 2.0         | [:done, :not_found, :forbidden, :out_of_date]
   enter    | 1.0         | [:done, :forbidden, :invalid]
-  correct  | 2.0         | [:done, :forbidden, :invalid]
+  correct  | 4.0         | [:done, :forbidden, :invalid]
 }
 
 // An application as it was read, with what the register then had for it.
@@ -187,7 +187,7 @@ fn Run.correct(edit self) -> (Answer, Answer) {
   (was, other) = (@register.beast(number), @draw_founder())
   var now = copy was
   match @rng.below(7) {
-    0 => now.share = other.share
+    0 if was.parents is none => now.share = other.share
     1 => now.particulars.sex = other.particulars.sex
     2 => now.particulars.born = other.particulars.born
     3 => now.particulars.profile = other.particulars.profile
@@ -199,7 +199,8 @@ fn Run.correct(edit self) -> (Answer, Answer) {
   reason: Reason = "Reason {@rng.below(1000)}"
   expected = @register.correct(who, number, now, reason)
   version = Version { number, revision: @read_animal(number).corrections.size }
-  proposal = Proposal { particulars: now.particulars, share: model.fraction(now.share) }
+  share = if now.parents is none { some(typed(now).share) } else { none }
+  proposal = Proposal { particulars: now.particulars, share }
   preview = @client(who).send(Server.corrections.preview(version, proposal)) catch e {
     return (expected, answer_for(e))
   }
@@ -316,8 +317,10 @@ fn Run.compare_desk(self, who: Person, tray: Tray) {
   for i, row in desk.page.rows {
     case = cases[listed[i]]
     expect row.status == case.status and row.breeder.lower_ascii() == case.breeder.name
-    expect row.passes == @register.markers_fit(case.calf)
-    expect row.share.fraction() == model.fraction(@register.share_of(case.calf))
+    book = @register.as_seen_by(case)
+    expect row.changed_animal == @register.changed_animal(case)
+    expect row.passes == book.markers_fit(case.calf)
+    expect row.share.fraction() == model.fraction(book.share_of(case.calf))
   }
 
   for counted in desk.counts {
@@ -352,6 +355,15 @@ fn Run.compare_case(self, at: Int) {
       == (case.status is :admitted or @register.is_admissible(case.calf))
     expect file.evidence.cautions.filter(flag => flag.starts_with("Its breeder"))
       == @register.flags_on_breeder(case)
+    expect file.has_changed == (@register.changed_animal(case) is not none)
+    book = @register.as_seen_by(case)
+    for parent in [file.evidence.sire, file.evidence.dam] {
+      expect parent.particulars == book.beast(parent.number).particulars
+      expect parent.share.fraction() == model.fraction(book.beast(parent.number).share)
+    }
+
+    expect file.ancestors.map(it => (it.place, it.animal.number))
+      == (book.tree(case.calf.sire, 2) + book.tree(case.calf.dam, 3)).sorted()
     expect file.may_decide == (@register.bar_to_deciding(who, at, false) is none)
     expect file.may_withdraw == (who == case.breeder and case.status is :waiting | :refused)
     expect (file.change_refusal is none) == (who == case.breeder and case.status is not :admitted)
@@ -364,7 +376,8 @@ fn Run.compare_animal(self, number: Int) {
   expect page.entry.share.fraction() == model.fraction(beast.share)
   expect page.entered_by.lower_ascii() == beast.entered_by.name
   expect page.calves.map(calf => calf.number) == @register.calves_of(number)
-  expect page.ancestors.map(it => (it.place, it.animal.number)) == @tree(number, 1).sorted()[1..]
+  expect page.ancestors.map(it => (it.place, it.animal.number))
+    == @register.tree(number, 1).sorted()[1..]
 
   amendments = @register.amendments.filter(it => it.number == number)
   expect page.corrections.size == amendments.size
@@ -374,10 +387,4 @@ fn Run.compare_animal(self, number: Int) {
     expect line.by.lower_ascii() == by.name and at <= line.at < at + 1s
     expect line.changes == model.changes(was, now)
   }
-}
-
-fn Run.tree(self, number: Int, place: Int) -> List<(Int, Int)> {
-  if place >= 16 { return [] }
-  (sire, dam) = @register.beast(number).parents else return [(place, number)]
-  [(place, number)] + @tree(sire, 2 * place) + @tree(dam, 2 * place + 1)
 }

@@ -1,7 +1,8 @@
 // Scenes run the real main on a simulated network, disk and clock.
-import server/scenarios
+import server/scenarios { TestClient }
 import ./account { joined }  // so that stet eval has it
-import ./herd { found_herd }
+import ./herd { admit_family, found_herd }
+import ./people { invited }
 
 // Starts the server and runs a scene. Put any settings that the server needs here, as in "LIMIT=5".
 pub fn play(files: [(Str, [u8])] = [], scene: fn()) {
@@ -21,5 +22,14 @@ pub fn play_with_herd(scene: fn()) {
   play(() => {
     _ = found_herd()
     scene()
+  })
+}
+
+// The same, with four calves too. The scene gets Rita, a registrar, and their breeders Ana and Bo.
+pub fn play_with_family(scene: fn(TestClient, TestClient, TestClient)) {
+  play_with_herd(() => {
+    (rita, ana, bo) = (invited("rita", :registrar).0, joined("ana"), joined("bo"))
+    admit_family(ana, bo)
+    scene(rita, ana, bo)
   })
 }

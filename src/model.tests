@@ -23,13 +23,14 @@ pub data Beast {
   share: Int,
   parents: (Int, Int)? = none,
   entered_by: Person = :admin,
+  breeder: Person? = none,
 }
 
 pub data Amendment { number: Int, was: Beast, now: Beast, by: Person, at: Moment, reason: Reason }
 
 pub data Line { step: Step, by: Person, at: Moment }
 
-pub data Case { breeder: Person, calf: Calf, status: Status, steps: List<Line> }
+pub data Case { breeder: Person, calf: Calf, status: Status, steps: List<Line>, book_when_admitted: List<Beast>? = none }
 
 pub fn Case.updated(self) -> Moment { (@steps.last() else never).at }
 
@@ -42,6 +43,16 @@ pub data Register {
 }
 
 pub fn Register.beast(self, number: Int) -> Beast { @book[number - 1] }
+
+// The book that a case is shown against.
+pub fn Register.as_seen_by(self, case: Case) -> Register {
+  Register { book: case.book_when_admitted else @book }
+}
+
+pub fn Register.changed_animal(self, case: Case) -> Int? {
+  number = (try case.book_when_admitted).size + 1
+  if @amendments.any(it => it.number == number) { number } else { none }
+}
 
 pub fn Register.apply(edit self, who: Person, calf: Calf) -> Answer {
   if not @is_valid(who, calf, none) { return :invalid }
@@ -84,11 +95,13 @@ pub fn Register.admit(edit self, who: Person, at: Int, reason: Reason, is_stale:
   calf = copy @cases[at].calf
   if not @is_admissible(calf) { return :invalid }
   share = @share_of(calf)
+  @cases[at].book_when_admitted = copy @book
   @book.push(Beast {
     particulars: calf.particulars,
     share,
     parents: (calf.sire, calf.dam),
     entered_by: who,
+    breeder: @cases[at].breeder,
   })
 
   @add_step(at, who, :admitted(reason, @book.size), :admitted)
@@ -101,24 +114,22 @@ pub fn Register.enter(edit self, who: Person, founder: Beast) -> Answer {
   :done
 }
 
-pub fn Register.correct(
-  edit self,
-  who: Person,
-  number: Int,
-  founder: Beast,
-  reason: Reason,
-) -> Answer {
+pub fn Register.correct(edit self, who: Person, number: Int, now: Beast, reason: Reason) -> Answer {
   was = @beast(number)
-  if not who.is_registrar or was.parents is not none { return :forbidden }
-  (a, b) = (was.particulars, founder.particulars)
-  keeps_facts = (was.share, a.sex, a.born, a.profile) == (founder.share, b.sex, b.born, b.profile)
-  if not (keeps_facts or @calves_of(number).is_empty()) { return :invalid }
-  if not @may_be_in_book(founder.particulars, number) { return :invalid }
-  if founder != was {
-    @amendments.push(Amendment { number, was, now: founder, by: who, at: @now, reason })
+  if not who.is_registrar or was.breeder == who { return :forbidden }
+  if not @may_be_in_book(now.particulars, number) { return :invalid }
+  if was.share != now.share and not @calves_of(number).is_empty() { return :invalid }
+
+  var after = copy self
+  after.book[number - 1] = now
+  for beast in after.book {
+    (sire, dam) = beast.parents else continue
+    calf = Calf { particulars: beast.particulars, sire, dam }
+    if not (after.has_parents(calf) and after.markers_fit(calf)) { return :invalid }
   }
 
-  @book[number - 1] = founder
+  if now != was { @amendments.push(Amendment { number, was, now, by: who, at: @now, reason }) }
+  @book = after.book
   :done
 }
 
@@ -126,6 +137,12 @@ pub fn Register.calves_of(self, number: Int) -> List<Int> {
   List.filled_by(@book.size, i => i + 1).filter(calf => {
     @beast(calf).parents is some((sire, dam)) and (sire == number or dam == number)
   })
+}
+
+pub fn Register.tree(self, number: Int, place: Int) -> List<(Int, Int)> {
+  if place >= 16 { return [] }
+  (sire, dam) = @beast(number).parents else return [(place, number)]
+  [(place, number)] + @tree(sire, 2 * place) + @tree(dam, 2 * place + 1)
 }
 
 pub fn Register.share_of(self, calf: Calf) -> Int {

@@ -13,6 +13,7 @@ import ./book
 import ./decisions { admitting, refusing }
 import ./desk
 import ./corrections { correct_now }
+import ./family { misfits }
 import ./herd { aurora, date, founding_herd, lucero, mora, pampero }
 import ./main { play }
 import ./pedigree
@@ -134,5 +135,19 @@ test "corrections from before reasons are shown as they were, without one" with 
       == ["rita corrected it", "Share of the breed from 0 to 1/4", "Mar 3, 2027, 9:00 AM"]
     tab.visit("/book/5")
     expect tab.texts(css(".large-share")) == ["7/8 87.5%"] and not tab.is_visible("Corrections")
+  })
+}
+
+test "a calf that's one day younger than its dam can be corrected, while both birth dates stay" {
+  play_with_old_book(is_corrected: true, () => {
+    rita = signed_in("rita")
+    correct_now(rita, 5, calf => { calf.particulars.name = "Lucerito" })
+    correct_now(rita, aurora, dam => { dam.particulars.name = "Alborada" })
+    correct_now(rita, pampero, sire => { sire.particulars.born = date("2018-01-01") })
+
+    (number, born) = each((5, "2019-08-17"), (aurora, "2019-08-14"))
+    expect misfits(rita, number, it => { it.particulars.born = date(born) })
+      == ["Lucerito (HB 0005): its dam, Alborada, wouldn't be at least 270 days older."]
+    correct_now(rita, 5, calf => { calf.particulars.born = date("2020-05-11") })
   })
 }

@@ -63,7 +63,7 @@ export query page(user: User, db: State, number: Int) -> AnimalPage {
     }),
     ancestors: animal.admission.map(it => ancestors(db, it.sire, it.dam)) else [],
     calves: calves.map(((calf_number, calf)) => Listed(calf_number, calf)),
-    may_correct: access.is_registrar(user) and animal.admission is none,
+    may_correct: access.may_correct(db, user, animal),
     entered_by: account.name_of(db, animal.entered_by),
     entered_at: animal.entered_at,
     corrections: db.corrections_of(number).map(it => CorrectionLine {

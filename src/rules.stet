@@ -25,16 +25,14 @@ pub State is saved_state.Stored {
     kept_by_registrar = tx.keeps_rule("only a registrar writes in the book", by_registrar)
     proved require kept_by_registrar
 
-    book_lasts = animals.all_changes(before.animals, (number, was, now) => {
+    book_lasts = animals.all_changes(before.animals, (_, was, now) => {
       previous = was else return true
       corrected = now else return false
-      previous.admission is none
-        and corrected.admission is none
-        and (passes_on_the_same(previous, corrected) or not before.has_calves(number))
+      corrected.admission?.application_id == previous.admission?.application_id
     })
 
     kept_book =
-      tx.keeps_rule("only a founder is corrected, and not in what its calves rest on", book_lasts)
+      tx.keeps_rule("an animal stays in the book, as the founder or calf that it was", book_lasts)
     proved require kept_book
 
     is_signed = animals.all_changes(before.animals, (_, was, now) => {
@@ -53,7 +51,7 @@ pub State is saved_state.Stored {
         or (corrections.has(next) and not before.corrections.has(next))
     })
 
-    kept_recorded = tx.keeps_rule("every change to a founder is on its record", is_recorded)
+    kept_recorded = tx.keeps_rule("every change to an animal is on its record", is_recorded)
     proved require kept_recorded
 
     record_grows = corrections.all_changes(before.corrections, ((number, place), was, now) => {
@@ -69,7 +67,7 @@ pub State is saved_state.Stored {
     })
 
     kept_record =
-      tx.keeps_rule("a founder's record is only added to, and says what was done", record_grows)
+      tx.keeps_rule("an animal's record is only added to, and says what was done", record_grows)
     proved require kept_record
 
     is_explained = corrections.all_changes(before.corrections, (_, _, now) => {
@@ -81,6 +79,14 @@ pub State is saved_state.Stored {
 
     kept_explained = tx.keeps_rule("every new line of a record says why", is_explained)
     proved require kept_explained
+
+    not_own_calf = corrections.all_changes(before.corrections, ((number, _), _, _) => {
+      admission = animals.get(number)?.admission else return true
+      applications.get(admission.application_id)?.owner != tx.user_id
+    })
+
+    kept_not_own = tx.keeps_rule("nobody corrects a calf that they applied for", not_own_calf)
+    proved require kept_not_own
 
     history_grows = applications.all_changes(before.applications, (_, was, now) => {
       now is some(stored) and adds_one_event(was, stored, tx.user_id, tx.now)
@@ -129,14 +135,15 @@ pub State is saved_state.Stored {
     kept_reason = tx.keeps_rule("every decision has a reason", has_reason)
     proved require kept_reason
 
-    // An admitted calf's text is its application's, which may be older than this rule.
+    // A newly admitted calf's text is its application's, which may be older than this rule.
     is_readable = names.all_changes(
       before.names,
       (_, was, now) => is_kept_or_readable(now else return true, was),
     )
       and animals.all_changes(before.animals, (_, was, now) => {
         animal = now else return true
-        animal.admission is not none or adds_readable_text(animal.particulars, was?.particulars)
+        (was is none and animal.admission is not none)
+          or adds_readable_text(animal.particulars, was?.particulars)
       })
       and applications.all_changes(before.applications, (_, was, now) => {
         Application { calf, latest, .. } = contents(now else return true)
@@ -170,9 +177,9 @@ pub State is saved_state.Stored {
       tx.keeps_rule("no breeder saves applications or changes without end", is_within_limits)
     proved require kept_limits
 
-    as_applied_for = animals.all_changes(before.animals, (number, _, now) => {
+    as_applied_for = animals.all_changes(before.animals, (number, was, now) => {
       admission = now?.admission else return true
-      after.admission_agrees(admission.application_id, number)
+      was is not none or after.admission_agrees(admission.application_id, number)
     })
       and applications.all_changes(before.applications, (id, _, now) => {
         stored = now else return true
@@ -181,18 +188,19 @@ pub State is saved_state.Stored {
       })
 
     kept_as_applied_for =
-      tx.keeps_rule("an admitted calf is in the book as it was applied for", as_applied_for)
+      tx.keeps_rule("an admitted calf enters the book as it was applied for", as_applied_for)
     proved require kept_as_applied_for
 
     // This isn't an invariant, since calves that were admitted before the rule stay in the book.
-    old_enough = animals.all_changes(before.animals, (_, _, now) => {
-      calf = now else return true
-      admission = calf.admission else return true
-      after.is_old_enough(admission.sire, calf) and after.is_old_enough(admission.dam, calf)
+    old_enough = animals.all_changes(before.animals, (number, was, now) => {
+      after.adds_no_short_gap(before, number)
+        and (was is none
+          or was?.particulars.born == now?.particulars.born
+          or after.calves_of(number).all(calf => after.adds_no_short_gap(before, calf)))
     })
 
     kept_old_enough =
-      tx.keeps_rule("a calf is only admitted if its parents are 270 days older", old_enough)
+      tx.keeps_rule("no change leaves a parent newly under 270 days older", old_enough)
     proved require kept_old_enough
 
     // Each rule looks only at the rows that changed. This shows that no change spoils another
@@ -205,12 +213,20 @@ pub State is saved_state.Stored {
 
   // A new release also tests these on all the rows that it starts with.
   fn invariants(before: State, after: State, edit checks: saved_state.Checks) {
-    calves_fit = after.animals.all_changes(before.animals, (_, _, now) => {
-      after.fits_parents(now else return true)
+    calves_fit = after.animals.all_changes(before.animals, (_, was, now) => {
+      was is not none or after.fits_parents(now else return true)
     })
 
     kept_fit = checks.keeps_rule("a calf's markers, share and birth fit its parents", calves_fit)
     proved require kept_fit
+
+    family_fits = after.animals.all_changes(before.animals, (number, was, now) => {
+      was is none
+        or (after.fits_parents(now else return true)
+          and after.calves_of(number).all(calf => after.fits_parents(after.animal(calf))))
+    })
+
+    checks.guard_rule("a changed animal and its calves still fit their parents", family_fits)
   }
 }
 
@@ -268,19 +284,26 @@ fn State.fits_parents(self, calf: Animal) -> Bool {
     and cow.born < young.born
 }
 
-// `fits_parents` refuses a parent that's missing.
-fn State.is_old_enough(self, parent_number: Int, calf: Animal) -> Bool {
-  parent = @animals.get(parent_number) else return true
-  parent.particulars.born.day_number() + 270 <= calf.particulars.born.day_number()
+fn State.adds_no_short_gap(self, before: State, number: Int) -> Bool {
+  calf = @animals.get(number) else return true
+  admission = calf.admission else return true
+  was = before.animals.get(number)
+  is_unmoved = was?.particulars.born == calf.particulars.born
+  @is_fair_gap(before, admission.sire, calf, is_unmoved and was?.admission?.sire == admission.sire)
+    and @is_fair_gap(
+      before,
+      admission.dam,
+      calf,
+      is_unmoved and was?.admission?.dam == admission.dam,
+    )
 }
 
-// A correction is checked by `Animal.breeds_like`. This doesn't call that, and lists what may
-// change instead, so a detail that's added later is fixed until someone says otherwise.
-fn passes_on_the_same(previous: Animal, corrected: Animal) -> Bool {
-  Particulars { name, tag, estancia, lab_report, .. } = corrected.particulars
-  corrected.share == previous.share
-    and corrected.particulars
-      == Particulars { ..previous.particulars, name, tag, estancia, lab_report }
+// `is_as_it_was` says that the calf had this parent and this birth date before. `fits_parents`
+// refuses a parent that's missing.
+fn State.is_fair_gap(self, before: State, parent: Int, calf: Animal, is_as_it_was: Bool) -> Bool {
+  born = @animals.get(parent)?.particulars.born else return true
+  born.day_number() + 270 <= calf.particulars.born.day_number()
+    or (is_as_it_was and before.animals.get(parent)?.particulars.born == born)
 }
 
 fn State.has_details(self, number: Int, details: Details) -> Bool {

@@ -8,7 +8,7 @@ import server/saved_state
 import server/store
 import ../share/applying { Calf, Reason, Status, Step }
 import ../share/breed { Share }
-import ../share/cattle { Particulars }
+import ../share/cattle { Particulars, Sex }
 import ../share/parentage
 import ../share/wording
 import ./roles { Role }
@@ -28,13 +28,10 @@ pub data Animal {
   entered_at: Moment,
 }
 
-// Whether the two agree in all that a calf is checked against.
-pub fn Animal.breeds_like(self, other: Animal) -> Bool {
-  (mine, theirs) = (@particulars, other.particulars)
-  @share == other.share
-    and mine.profile == theirs.profile
-    and mine.sex == theirs.sex
-    and mine.born == theirs.born
+// Gives the number of its sire, if `sex` is bull, or else of its dam.
+pub fn Animal.parent(self, sex: Sex) -> Int? {
+  admission = try @admission
+  if sex is :bull { admission.sire } else { admission.dam }
 }
 
 // All that a correction can change.
@@ -50,7 +47,7 @@ pub type Cause =
   | unexplained  // An earlier release saved it, and asked for no reason.
   | corrected(reason: Reason)
 
-// One line of a founder's record. `by` is a user's id.
+// One line of an animal's record. `by` is a user's id.
 pub data Correction {
   was: Details,
   now: Details,
@@ -133,7 +130,7 @@ pub type State {
   // By herd book number. Everyone who is signed in may read these.
   pub animals: store.Table<Int, Animal, store.InMemory, AnimalIndexes> = store.Table(),
 
-  // By the founder's number, and then by how many of its corrections came before. These are as
+  // By the animal's number, and then by how many of its corrections came before. These are as
   // open as the book. They're apart from it so that a search doesn't copy them.
   pub corrections: store.Table<(Int, Int), Correction, store.InMemory, CorrectionIndexes> =
     store.Table(),
@@ -165,13 +162,16 @@ pub fn State.corrections_of(self, number: Int) -> List<Correction> {
   @corrections.all().under(number).values()
 }
 
-pub fn State.has_calves(self, number: Int) -> Bool {
-  claim result == any other: Int {
-    @animals.row(other)?.admission is some(admission)
-      and (admission.sire == number or admission.dam == number)
-  }
+// Each line of an animal's record makes a new revision, so a change that was undone still counts.
+pub fn State.revision(self, number: Int) -> Int { @corrections.count_under(number) }
 
-  @animals.count_by(it => it.parent, number) > 0
+pub fn State.calves_of(self, number: Int) -> List<Int> {
+  @animals.all_with_key(it => it.parent, number).keys()
+}
+
+// Gives the id of whoever applied for the animal, or none for a founder.
+pub fn State.breeder_of(self, animal: Animal) -> Text? {
+  @applications.get((try animal.admission).application_id)?.owner
 }
 
 pub const database = saved_state.Database<State>.new()

@@ -166,12 +166,20 @@ fn after_admission() -> State {
   db
 }
 
-test "only a founder is corrected, and not in what its calves rest on" {
-  rule = "only a founder is corrected, and not in what its calves rest on"
-  expect broken_rule("rita", sample(), db => db.animals.remove(mora)) == rule
+test "an animal stays in the book, as the founder or calf that it was" {
+  origin = Admission { sire: pampero, dam: aurora, application_id: "another" }
+  expect broken_rule("rita", after_admission(), db => match each(1, 2, 3, 4, 5) {
+    1 => db.animals.remove(mora)
+    2 => db.animals.remove(5)
+    3 => correct(edit db, 5, calf => { calf.admission = none })
+    4 => correct(edit db, 5, calf => { calf.admission = copy origin })
+    else => correct(edit db, mora, cow => { cow.admission = copy origin })
+  }) == "an animal stays in the book, as the founder or calf that it was"
+}
 
+test "a changed animal and its calves still fit their parents" {
   number = each(pampero, aurora, mora, 5)
-  part = each("name", "tag", "estancia", "report", "share", "markers", "born", "sex")
+  part = each("name", "tag", "estancia", "report", "share", "markers", "sex")
   broken = broken_rule("rita", after_admission(), db => {
     correct(edit db, number, animal => match part {
       "name" => animal.particulars.name = "Another"
@@ -180,16 +188,25 @@ test "only a founder is corrected, and not in what its calves rest on" {
       "report" => animal.particulars.lab_report = "Another"
       "share" => animal.share = share_of("1/2")
       "markers" => animal.particulars.profile = paloma().particulars.profile
-      "born" => animal.particulars.born = date("2010-01-01")
       else => animal.particulars.sex = if animal.particulars.sex is :bull { :cow } else { :bull }
     })
   })
 
-  is_allowed = number == mora or (number != 5 and part is "name" | "tag" | "estancia" | "report")
+  rule = "a changed animal and its calves still fit their parents"
+  is_allowed =
+    number == mora or part is "name" | "tag" | "estancia" | "report" or (number, part) == (5, "sex")
   expect if is_allowed { broken is none } else { broken == rule }
 }
 
-test "every change to a founder is on its record" {
+test "nobody corrects a calf that they applied for" {
+  var before = after_admission()
+  file(edit before, "rita", contents(before.applications.get("lucero") else never))
+  expect broken_rule("rita", before, db => {
+    correct(edit db, 5, calf => { calf.particulars.name = "Another" })
+  }) == "nobody corrects a calf that they applied for"
+}
+
+test "every change to an animal is on its record" {
   var before = sample()
   if each(false, true) {
     correct(edit before, mora, animal => { animal.share = share_of("1/4") })
@@ -200,10 +217,10 @@ test "every change to a founder is on its record" {
     _ = db.animals.update(mora, animal => {
       if is_renamed { animal.particulars.name = "Another" } else { animal.share = share_of("1") }
     })
-  }) == "every change to a founder is on its record"
+  }) == "every change to an animal is on its record"
 }
 
-test "a founder's record is only added to, and says what was done" {
+test "an animal's record is only added to, and says what was done" {
   var before = sample()
   correct(edit before, mora, animal => { animal.share = share_of("1/4") })
   slip =
@@ -229,7 +246,7 @@ test "a founder's record is only added to, and says what was done" {
     db.corrections.put((mora, 1), latest)
   })
 
-  rule = "a founder's record is only added to, and says what was done"
+  rule = "an animal's record is only added to, and says what was done"
   expect if slip == "none" { broken is none } else { broken == rule }
 }
 
@@ -269,7 +286,7 @@ test "a registrar only decides on someone else's waiting application" {
   expect broken_rule(user, before, db => file(edit db, breeder_id, decided)) == rule
 }
 
-test "an admitted calf is in the book as it was applied for" {
+test "an admitted calf enters the book as it was applied for" {
   expect broken_rule("rita", sample(), db => admit(edit db)) is none
   expect broken_rule("rita", sample(), db => {
     admit(edit db)
@@ -278,7 +295,7 @@ test "an admitted calf is in the book as it was applied for" {
       2 => file(edit db, "ana", applied("ana"))
       else => _ = db.animals.update(5, animal => { animal.particulars.name = "Another" })
     }
-  }) == "an admitted calf is in the book as it was applied for"
+  }) == "an admitted calf enters the book as it was applied for"
 }
 
 test "a calf's markers, share and birth fit its parents" {
@@ -308,13 +325,36 @@ test "a calf is only admitted if its parents are 270 days older" {
   var before = sample()
   correct(edit before, parent, animal => { animal.particulars.born = date(born) })
   broken = broken_rule("rita", before, db => admit(edit db))
-  rule = "a calf is only admitted if its parents are 270 days older"
-  expect if born == "2020-12-14" { broken is none } else { broken == rule }
+  expect if born == "2020-12-14" { broken is none } else { broken == no_short_gap }
+}
+
+const no_short_gap = "no change leaves a parent newly under 270 days older"
+
+test "a short gap can stay in the book, but a correction can't make or move one" {
+  var before = after_admission()
+  if each(false, true) {
+    correct(edit before, aurora, dam => { dam.particulars.born = date("2021-09-01") })
+  }
+
+  (number, born, is_allowed) = each(
+    (pampero, "2020-12-14", true),
+    (pampero, "2020-12-15", false),
+    (aurora, "2020-12-14", true),
+    (aurora, "2020-12-15", false),
+    (5, "2020-05-10", false),
+    (5, "2022-05-29", true),
+  )
+  broken = broken_rule("rita", before, db => {
+    correct(edit db, number, animal => { animal.particulars.born = date(born) })
+  })
+
+  expect if is_allowed { broken is none } else { broken == no_short_gap }
 }
 
 test "every new name and reason can be read" {
   text = each("Ñandú 3", "\u{3164}", "ok\u{202e}", "a\nb")
-  place = each("person", "refusal", "admission", "founder", "correction", "application", "change")
+  place =
+    each("person", "refusal", "admission", "founder", "correction", "calf", "application", "change")
   var particulars = lucero().particulars
   match each("name", "estancia", "report") {
     "name" => particulars.name = Name.of(text) else never
@@ -323,7 +363,8 @@ test "every new name and reason can be read" {
   }
 
   (calf, reason) = (Calf { ..lucero(), particulars }, Reason.of(text) else never)
-  broken = broken_rule(if place == "change" { "ana" } else { "rita" }, sample(), db => match place {
+  before = if place == "calf" { after_admission() } else { sample() }
+  broken = broken_rule(if place == "change" { "ana" } else { "rita" }, before, db => match place {
     "person" => db.names.put("ana", UserName.of(text) else never)
     "refusal" => file(edit db, "ana", applied("ana").after(event(:refused(reason), "rita")))
     "admission" => {
@@ -332,6 +373,7 @@ test "every new name and reason can be read" {
     }
     "founder" => db.animals.put(5, Animal { ..db.animal(mora), particulars })
     "correction" => correct(edit db, mora, animal => { animal.particulars = particulars })
+    "calf" => correct(edit db, 5, animal => { animal.particulars = particulars })
     "application" => file(edit db, "rita", Application { ..applied("rita"), calf }, "new")
     else =>
       file(edit db, "ana", Application { ..applied("ana").after(event(:changed, "ana")), calf })

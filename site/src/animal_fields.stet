@@ -1,7 +1,6 @@
 // The fields that describe an animal, which the forms for founders, applications and corrections
 // share.
 import editing { Draft }
-import ../../share/breed { ShareText }
 import ../../share/cattle { Particulars, Sex }
 import ../../share/markers { Marker, Pair }
 import ./layout { Field }
@@ -24,11 +23,11 @@ pub view IdentityFields(edit animal: Draft<Particulars>) {
   </div>
 }
 
-pub view ShareField(edit share: Draft<ShareText>) {
+pub view ShareField(...input) {
   <div>
     <label>
       "Share of the breed"
-      <input class="short" value={edit @share} required autocomplete="off"/>
+      <input class="short" required autocomplete="off" .../>
     </label>
     <small class="muted">"1 is a purebred, and 0 is another breed. Fractions look like 7/8."</small>
   </div>

@@ -122,13 +122,23 @@ view Outcome(file: CaseFile) {
 
   match latest.step {
     :refused(reason) => <p class="alert danger outcome typed">"Refused by {latest.by}: {reason}"</p>
-    :admitted(reason, number) => <p class="alert success outcome typed">
-      <span>
-        "Admitted as "
-        <a href="/book/{number}">{cattle.book_number(number)}</a>
-        " by {latest.by}: {reason}"
-      </span>
-    </p>
+    :admitted(reason, number) => {
+      <p class="alert success outcome typed">
+        <span>
+          "Admitted as "
+          <a href="/book/{number}">{cattle.book_number(number)}</a>
+          " by {latest.by}: {reason}"
+        </span>
+      </p>
+      if file.has_changed {
+        <p class="alert warning">
+          <span>
+            "This animal has changed since, and is shown here as it was admitted. "
+            <a href="/book/{number}">"See it as it is now"</a>
+          </span>
+        </p>
+      }
+    }
 
     // Whoever may decide is told in the decision form.
     :applied | :changed if not file.may_decide and file.obstacle is some(obstacle) => {

@@ -40,7 +40,7 @@ view CorrectScreen(number: Int) at "/book/{number}/correct" in Shell {
       }
     }
   >
-    <ProposalFields proposal={edit @draft}/>
+    <ProposalFields proposal={edit @draft} is_founder={@saved.proposal.share is not none}/>
     <div>
       <label>"Reason" <textarea name="reason"></textarea></label>
       <small class="muted">"Everyone who is signed in can read it, on the animal's page."</small>
@@ -71,11 +71,11 @@ view CorrectScreen(number: Int) at "/book/{number}/correct" in Shell {
   </form>
 }
 
-view ProposalFields(edit proposal: Draft<Proposal>) {
+view ProposalFields(edit proposal: Draft<Proposal>, is_founder: Bool) {
   <div class="card stack">
     <h2>"The animal"</h2>
     <IdentityFields animal={edit @proposal.particulars}/>
-    <ShareField share={edit @proposal.share}/>
+    if is_founder { <ShareField value={edit @proposal.share}/> }
   </div>
   <div class="card stack">
     <h2>"DNA results"</h2>

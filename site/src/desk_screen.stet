@@ -113,7 +113,12 @@ fn columns(is_registrar: Bool) -> List<data_table.Column> {
 view Cell(row: Row, field: Text) {
   match field {
     "name" => <a class="row-link" href="/applications/{row.id}">{row.name}</a>
-    "status" => <StatusBadge status={row.status}/>
+    "status" => {
+      <StatusBadge status={row.status}/>
+      if row.changed_animal is some(number) {
+        <a class="changed-since" href="/book/{number}">"Changed since"</a>
+      }
+    }
     "tag" => "{row.tag}"
     "breeder" => "{row.breeder}"
     "parents" => "{row.parents}"

@@ -44,7 +44,7 @@ view FounderFields(edit founder: Draft<Founder>) {
   <div class="card stack">
     <h2>"The animal"</h2>
     <IdentityFields animal={edit @founder.particulars}/>
-    <ShareField share={edit @founder.share}/>
+    <ShareField value={edit @founder.share}/>
   </div>
   <div class="card stack">
     <h2>"DNA results"</h2>

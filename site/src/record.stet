@@ -1,4 +1,4 @@
-// What has been corrected in a founder's entry, and by whom.
+// What has been corrected in an animal's entry, and by whom.
 import locale
 import ../../src/changes { Change, Value }
 import ../../src/pedigree { CorrectionLine }
