@@ -1,5 +1,8 @@
 // A registrar previews a correction to an animal in the book, and then saves it.
 import calls { Seen }
+import codec
+import fields
+import sha256
 import server/backend { Now, Staff, Tx }
 import ../share/applying { Reason }
 import ../share/breed { Share, ShareText }
@@ -7,9 +10,10 @@ import ../share/cattle { Particulars }
 import ../share/wording
 import ./access
 import ./changes { Change }
+import ./descent
 import ./entries
 import ./family
-import ./state { Animal, Correction, Details, State }
+import ./state { Animal, Cause, Correction, Details, State }
 
 // What the form edits. Only a founder has a share here, since a calf's is never typed.
 pub data Proposal { particulars: Particulars, share: ShareText? }
@@ -31,10 +35,42 @@ export query get(staff: Staff, db: State, number: Int) -> Current {
   Current { version: Version { number, revision: db.revision(number) }, proposal: Proposal(animal) }
 }
 
-// All that a save would do. The page sends it back, to show that it was previewed.
-pub data Outcome { version: Version, details: Details }
+// The animal's new details, and the new share of each descendant whose share changes.
+data Plan { details: Details, shares: Map<Int, Share> }
 
-pub data Preview { outcome: Outcome, proposal: Proposal, changes: List<Change> }
+// All that a save would do. The page sends it back, to show that it was previewed. There may be too
+// many descendants to send, so it has a hash of their numbers and their old and new shares.
+pub data Outcome { version: Version, details: Details, descendants: Text }
+
+fn Outcome.new(db: State, version: Version, plan: Plan) -> Outcome {
+  var hash = sha256.Sha256.new()
+  for number in plan.shares.keys().sorted() {
+    Follower { was, now, .. } = Follower(db, plan, number)
+    hash.add("{number} {was.fraction()} {now.fraction()}\n")
+  }
+
+  Outcome { version, details: plan.details, descendants: codec.hex(hash.digest()) }
+}
+
+// A descendant whose share would change.
+pub data Follower { key number: Int, name: Text, was: Share, now: Share }
+
+pub Follower is fields.Fields
+
+fn Follower.new(db: State, plan: Plan, number: Int) -> Follower {
+  (animal, now) = (db.animal(number), plan.shares.get(number) else panic("it's in the plan"))
+  Follower { number, name: animal.particulars.name, was: animal.share, now }
+}
+
+const max_previewed = 20
+
+pub data Preview {
+  outcome: Outcome,
+  proposal: Proposal,
+  changes: List<Change>,
+  follower_count: Int,
+  first_followers: List<Follower>,
+}
 
 export query preview(
   staff: Staff,
@@ -43,11 +79,15 @@ export query preview(
   opened_on: Version,
   proposal: Proposal,
 ) -> Preview {
-  details = checked(db, staff, now, opened_on, proposal)
+  plan = checked(db, staff, now, opened_on, proposal)
+  var lowest = plan.shares.keys().sorted()
+  lowest.truncate(max_previewed)
   Preview {
-    outcome: Outcome { version: opened_on, details },
+    outcome: Outcome(db, opened_on, plan),
     proposal,
-    changes: changes.between(db.animal(opened_on.number).details(), details),
+    changes: changes.between(db.animal(opened_on.number).details(), plan.details),
+    follower_count: plan.shares.size,
+    first_followers: lowest.map(number => Follower(db, plan, number)),
   }
 }
 
@@ -62,24 +102,30 @@ export mutation save(
   claim identical(db.applications, old db.applications)
 
   version = seen.value.version
-  now = checked(db, staff, tx.now, version, proposal)
-  seen.check_unchanged(Outcome { version, details: now }, message: preview_is_stale)
+  plan = checked(db, staff, tx.now, version, proposal)
+  seen.check_unchanged(Outcome(db, version, plan), message: preview_is_stale)
   wording.check(reason, :prose, "reason")
 
   number = version.number
+  if plan.details == db.animal(number).details() { return }
+  amend(edit db, tx, number, plan.details, :corrected(reason))
+  for descendant, share in plan.shares {
+    details = Details { ..db.animal(descendant).details(), share }
+    amend(edit db, tx, descendant, details, :followed(number))
+  }
+}
+
+fn amend(edit db: State, tx: Tx, number: Int, now: Details, cause: Cause) {
   saved = db.animal(number)
-  was = saved.details()
-  if now == was { return }
-  correction = Correction {
-    was,
+  db.corrections.insert((number, db.revision(number)), Correction {
+    was: saved.details(),
     now,
     by: tx.user_id,
     at: tx.now,
-    cause: :corrected(reason),
+    cause,
     book_size: db.animals.size(),
-  }
+  })
 
-  db.corrections.insert((number, db.revision(number)), correction)
   db.animals.put(number, saved.with_details(now))
 }
 
@@ -87,8 +133,8 @@ const form_is_stale = "This animal has changed since you opened the form, so not
 
 const preview_is_stale = "The shares that this would change aren't as they were in the preview, so nothing was saved. Preview it again."
 
-// Gives the details that the animal would have, or says why it can't have them.
-fn checked(db: State, staff: Staff, now: Moment, version: Version, proposal: Proposal) -> Details {
+// Gives what the correction would do, or says why it can't be made.
+fn checked(db: State, staff: Staff, now: Moment, version: Version, proposal: Proposal) -> Plan {
   number = version.number
   saved = access.animal_to_correct(db, staff, number)
 
@@ -97,16 +143,13 @@ fn checked(db: State, staff: Staff, now: Moment, version: Version, proposal: Pro
   entries.check_wording(proposal.particulars, was: saved.particulars)
   entries.check(db, proposal.particulars, now, own_number: number)
   details = proposed_details(saved, proposal)
-  if details.share != saved.share and not db.calves_of(number).is_empty() {
-    fail calls.invalid("It has a calf in the book, so its share can't change.")
-  }
-
   var after = copy db
 
   // allow(lost-edit): this is a trial
   after.animals.put(number, saved.with_details(details))
   family.check(db, after, number)
-  details
+  shares = if details.share == saved.share { Map() } else { descent.new_shares(after, number) }
+  Plan { details, shares }
 }
 
 fn proposed_details(saved: Animal, proposal: Proposal) -> Details {

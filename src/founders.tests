@@ -71,8 +71,7 @@ test "a breeder can't enter a founder" with test_tabs {
   })
 }
 
-test "a founder's share can be corrected until its first calf, and its name at any time"
-    with test_tabs {
+test "a founder's share and name can be corrected, before and after its first calf" with test_tabs {
   play(() => {
     tab = found_herd().open_tab("/book/{aurora}")
     tab.click("Correct")
@@ -85,14 +84,11 @@ test "a founder's share can be corrected until its first calf, and its name at a
     tab.visit("/book/{aurora}/correct")
     tab.type("Reason", "Mistyped.")
     tab.type("Share of the breed", "1")
-    tab.click("Preview")
-    expect tab.texts(css(".form-error"))
-      == ["It has a calf in the book, so its share can't change."]
-    tab.type("Share of the breed", "1/2")
     tab.type("Name", "Alborada")
     preview_and_save(tab)
     tab.visit("/book/{calf}")
-    expect tab.is_visible("Alborada (HB 0002)") and tab.texts(css(".large-share")) == ["3/4 75%"]
+    expect tab.is_visible("Alborada (HB 0002)")
+      and tab.texts(css(".large-share")) == ["Purebred 100%"]
   })
 }
 

@@ -39,6 +39,8 @@ test "a long run meets every answer to every kind of step, and breeds several ge
     flags = run.register.cases.flat_map(case => run.register.flags_on_breeder(case))
     expect ["entered", "corrected"].all(word => flags.any(flag => flag.contains(word)))
 
+    expect run.register.amendments.any(it => it.number != it.corrected)
+
     numbers = List.filled_by(run.register.book.size, i => i + 1)
     expect numbers.any(number => run.register.tree(number, 1).any(((place, _)) => place >= 8))
   })
@@ -197,6 +199,7 @@ fn Run.correct(edit self) -> (Answer, Answer) {
   }
 
   reason: Reason = "Reason {@rng.below(1000)}"
+  recorded = @register.amendments.size
   expected = @register.correct(who, number, now, reason)
   version = Version { number, revision: @read_animal(number).corrections.size }
   share = if now.parents is none { some(typed(now).share) } else { none }
@@ -205,7 +208,13 @@ fn Run.correct(edit self) -> (Answer, Answer) {
     return (expected, answer_for(e))
   }
 
-  expect preview.changes == model.changes(was, now)
+  followed = @register.amendments[recorded..].filter(it => it.number != number)
+  expect preview.changes == model.changes(was, @register.beast(number))
+  expect preview.follower_count == followed.size
+  expect preview.first_followers.map(it => (it.number, it.was.fraction(), it.now.fraction()))
+    == followed[..min(20, followed.size)].map(
+      it => (it.number, model.fraction(it.was.share), model.fraction(it.now.share))
+    )
   (expected, ask(@client(who), saving(preview, reason)))
 }
 
@@ -382,8 +391,9 @@ fn Run.compare_animal(self, number: Int) {
   amendments = @register.amendments.filter(it => it.number == number)
   expect page.corrections.size == amendments.size
   for i, line in page.corrections {
-    Amendment { was, now, by, at, reason, .. } = amendments[i]
-    expect line.cause == :corrected(reason)
+    Amendment { was, now, by, at, reason, corrected, .. } = amendments[i]
+    expect line.reason == if corrected == number { some(Text(reason)) } else { none }
+    expect line.ancestor?.number == if corrected == number { none } else { some(corrected) }
     expect line.by.lower_ascii() == by.name and at <= line.at < at + 1s
     expect line.changes == model.changes(was, now)
   }

@@ -26,7 +26,8 @@ pub data Beast {
   breeder: Person? = none,
 }
 
-pub data Amendment { number: Int, was: Beast, now: Beast, by: Person, at: Moment, reason: Reason }
+// `corrected` is the animal that the correction was of, which may be an ancestor.
+pub data Amendment { number: Int, was: Beast, now: Beast, by: Person, at: Moment, reason: Reason, corrected: Int }
 
 pub data Line { step: Step, by: Person, at: Moment }
 
@@ -118,7 +119,6 @@ pub fn Register.correct(edit self, who: Person, number: Int, now: Beast, reason:
   was = @beast(number)
   if not who.is_registrar or was.breeder == who { return :forbidden }
   if not @may_be_in_book(now.particulars, number) { return :invalid }
-  if was.share != now.share and not @calves_of(number).is_empty() { return :invalid }
 
   var after = copy self
   after.book[number - 1] = now
@@ -128,9 +128,27 @@ pub fn Register.correct(edit self, who: Person, number: Int, now: Beast, reason:
     if not (after.has_parents(calf) and after.markers_fit(calf)) { return :invalid }
   }
 
-  if now != was { @amendments.push(Amendment { number, was, now, by: who, at: @now, reason }) }
-  @book = after.book
+  for i, old_beast in copy @book {
+    beast = Beast { ..after.book[i], share: after.share_from_founders(i + 1) }
+    if beast == old_beast { continue }
+    @book[i] = beast
+    @amendments.push(Amendment {
+      number: i + 1,
+      was: old_beast,
+      now: beast,
+      by: who,
+      at: @now,
+      reason,
+      corrected: number,
+    })
+  }
+
   :done
+}
+
+fn Register.share_from_founders(self, number: Int) -> Int {
+  (sire, dam) = @beast(number).parents else return @beast(number).share
+  (@share_from_founders(sire) + @share_from_founders(dam)) / 2
 }
 
 pub fn Register.calves_of(self, number: Int) -> List<Int> {

@@ -144,6 +144,9 @@ test "a calf that's one day younger than its dam can be corrected, while both bi
     correct_now(rita, 5, calf => { calf.particulars.name = "Lucerito" })
     correct_now(rita, aurora, dam => { dam.particulars.name = "Alborada" })
     correct_now(rita, pampero, sire => { sire.particulars.born = date("2018-01-01") })
+    correct_now(rita, pampero, sire => { sire.share = "1/2" })
+    expect rita.send(Server.pedigree.page(5)).entry.share.fraction() == "5/8"
+    expect case_file(rita, application_for(rita, "LM204")).evidence.sire.share.fraction() == "1"
 
     (number, born) = each((5, "2019-08-17"), (aurora, "2019-08-14"))
     expect misfits(rita, number, it => { it.particulars.born = date(born) })

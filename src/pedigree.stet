@@ -5,7 +5,7 @@ import ./access
 import ./account
 import ./book { Entry, Listed }
 import ./changes { Change }
-import ./state { Cause, State }
+import ./state { State }
 
 // Places are numbered as genealogists do it. The calf is 1, and the parents of whoever is at place
 // n are at 2n and 2n + 1, with the sire first.
@@ -38,7 +38,15 @@ pub fn ancestors(db: State, sire: Int, dam: Int, as_of: Int? = none) -> List<Anc
 
 pub data Parents { sire: Entry, dam: Entry }
 
-pub data CorrectionLine { changes: List<Change>, by: Text, at: Moment, cause: Cause }
+pub data CorrectionLine {
+  changes: List<Change>,
+  by: Text,
+  at: Moment,
+  reason: Text?,
+  ancestor: Named?,  // This is the animal that was corrected, if the share only followed.
+}
+
+pub data Named { number: Int, name: Text }
 
 pub data AnimalPage {
   entry: Entry,
@@ -70,7 +78,8 @@ export query page(user: User, db: State, number: Int) -> AnimalPage {
       changes: changes.between(it.was, it.now),
       by: account.name_of(db, it.by),
       at: it.at,
-      cause: it.cause,
+      reason: if it.cause is :corrected(reason) { reason } else { none },
+      ancestor: if it.cause is :followed(ancestor) { Named { number: ancestor, name: db.animal(ancestor).particulars.name } } else { none },
     }),
   }
 }

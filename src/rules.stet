@@ -70,19 +70,27 @@ pub State is saved_state.Stored {
       tx.keeps_rule("an animal's record is only added to, and says what was done", record_grows)
     proved require kept_record
 
-    is_explained = corrections.all_changes(before.corrections, (_, _, now) => {
-      match (now else return true).cause {
+    is_explained = corrections.all_changes(before.corrections, ((number, _), _, now) => {
+      correction = now else return true
+      match correction.cause {
         :unexplained => false
         :corrected(reason) => wording.is_readable(reason, :prose)
+        :followed(ancestor) => {
+          animals.get(number)?.admission is not none
+            and correction.now == Details { ..correction.was, share: correction.now.share }
+            and corrections.get((ancestor, before.corrections.count_under(ancestor)))?.cause
+              is some(:corrected(_))
+        }
       }
     })
 
     kept_explained = tx.keeps_rule("every new line of a record says why", is_explained)
     proved require kept_explained
 
-    not_own_calf = corrections.all_changes(before.corrections, ((number, _), _, _) => {
+    not_own_calf = corrections.all_changes(before.corrections, ((number, _), _, now) => {
       admission = animals.get(number)?.admission else return true
-      applications.get(admission.application_id)?.owner != tx.user_id
+      now?.cause is some(:followed(_))
+        or applications.get(admission.application_id)?.owner != tx.user_id
     })
 
     kept_not_own = tx.keeps_rule("nobody corrects a calf that they applied for", not_own_calf)

@@ -46,6 +46,7 @@ pub fn Animal.with_details(self, details: Details) -> Animal {
 pub type Cause =
   | unexplained  // An earlier release saved it, and asked for no reason.
   | corrected(reason: Reason)
+  | followed(ancestor: Int)  // Its share followed the correction of the animal with this number.
 
 // One line of an animal's record. `by` is a user's id.
 pub data Correction {

@@ -258,6 +258,40 @@ test "every new line of a record says why" {
   }) == "every new line of a record says why"
 }
 
+// Halves Pampero's share as Rita would, and has Lucero's follow.
+fn halve_sire(edit db: State) {
+  correct(edit db, pampero, sire => { sire.share = share_of("1/2") })
+  correct(edit db, 5, calf => { calf.share = share_of("5/8") })
+  _ = db.corrections.update((5, 0), line => { line.cause = :followed(pampero) })
+}
+
+test "only a calf's share follows, even a registrar's own, and only from a new correction" {
+  var before = after_admission()
+  file(edit before, "rita", contents(before.applications.get("lucero") else never))
+  slip = each("none", "ancestor", "renamed", "founder")
+  broken = broken_rule("rita", before, db => {
+    halve_sire(edit db)
+    match slip {
+      "ancestor" => _ = db.corrections.update((5, 0), line => { line.cause = :followed(aurora) })
+      "renamed" => {
+        _ = db.animals.update(5, calf => { calf.particulars.name = "Another" })
+        _ = db.corrections.update((5, 0), line => { line.now.particulars.name = "Another" })
+      }
+      "founder" => {
+        correct(edit db, mora, cow => { cow.share = share_of("1") })
+        _ = db.corrections.update((mora, 0), line => { line.cause = :followed(pampero) })
+      }
+      else => {}
+    }
+  })
+
+  expect if slip == "none" {
+    broken is none
+  } else {
+    broken == "every new line of a record says why"
+  }
+}
+
 test "an admitted application never changes" {
   admitted = contents(after_admission().applications.get("lucero") else never)
   (user, step) = each(("ana", Step.changed), ("ana", Step.withdrawn), ("rita", Step.refused("No.")))

@@ -2,7 +2,9 @@
 import calls { CallError, Seen }
 import editing { Draft }
 import router
-import ../../src/corrections { Preview, Proposal }
+import extra/data_table { column }
+import ../../share/cattle
+import ../../src/corrections { Follower, Preview, Proposal }
 import ./animal_fields { IdentityFields, MarkerFields, ShareField }
 import ./layout { Shell }
 import ./record { Changes }
@@ -89,6 +91,44 @@ view PreviewCard(preview: Preview, children: view()) {
     <h2>"Before you save"</h2>
     if preview.changes.is_empty() { <p>"Nothing would change."</p> }
     <div><Changes changes={preview.changes}/></div>
+    <Followers count={preview.follower_count} first={preview.first_followers}/>
     <div class="row">children()</div>
   </section>
+}
+
+view Followers(count: Int, first: List<Follower>) {
+  live table = data_table.table(first, row => "{row.number}", follower_columns())
+
+  if count == 0 {
+    <p>"No descendant's share will change."</p>
+    return
+  }
+
+  <p>
+    if count == 1 {
+      "1 descendant's share will change."
+    } else {
+      "{count.with_commas()} descendants' shares will change."
+    }
+    if count > first.size { " These are the {first.size} with the lowest numbers." }
+  </p>
+  <data_table.Table table={@table} label="Descendants">
+    view cell(row, field) {
+      match field {
+        "name" => "{row.name}"
+        "number" => "{cattle.book_number(row.number)}"
+        "was" => <span class="fraction">{row.was.fraction()}</span>
+        else => <span class="fraction">{row.now.fraction()}</span>
+      }
+    }
+  </data_table.Table>
+}
+
+fn follower_columns() -> List<data_table.Column> {
+  [
+    column("name", "Descendant", sortable: false, cell_class: "wrap"),
+    column("number", "Number", sortable: false),
+    column("was", "Old share", cell_class: "wrap", has_data: false),
+    column("now", "New share", cell_class: "wrap", has_data: false),
+  ]
 }

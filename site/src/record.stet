@@ -1,5 +1,6 @@
 // What has been corrected in an animal's entry, and by whom.
 import locale
+import ../../share/cattle
 import ../../src/changes { Change, Value }
 import ../../src/pedigree { CorrectionLine }
 
@@ -10,9 +11,17 @@ pub view Corrections(lines: List<CorrectionLine>) {
     <ol class="history corrections">
       for i, line in lines key i {
         <li>
-          match line.cause {
-            :unexplained => <p>"{line.by} corrected it"</p>
-            :corrected(reason) => <p class="typed">"{line.by} corrected it: “{reason}”"</p>
+          if line.ancestor is some(ancestor) {
+            <p>
+              "{line.by} corrected its ancestor "
+              <a href="/book/{ancestor.number}">
+                "{ancestor.name} ({cattle.book_number(ancestor.number)})"
+              </a>
+            </p>
+          } else if line.reason is some(reason) {
+            <p class="typed">"{line.by} corrected it: “{reason}”"</p>
+          } else {
+            <p>"{line.by} corrected it"</p>
           }
           <Changes changes={line.changes}/>
           <small class="muted">{locale.date_time(line.at)}</small>
