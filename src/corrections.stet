@@ -13,16 +13,16 @@ import ./changes { Change }
 import ./descent
 import ./entries
 import ./family
-import ./state { Animal, Cause, Correction, Details, State }
+import ./state { Animal, Cause, Correction, Details, Mating, State }
 
-// What the form edits. Only a founder has a share here, since a calf's is never typed.
-pub data Proposal { particulars: Particulars, share: ShareText? }
+// What the form edits. A founder has a share here, and a calf has parents instead.
+pub data Proposal { particulars: Particulars, share: ShareText?, parents: Mating? }
 
 fn Proposal.new(animal: Animal) -> Proposal {
-  particulars = animal.particulars
-  if animal.admission is not none { return Proposal { particulars, share: none } }
-  share = ShareText.of(animal.share.fraction()) else panic("a founder's share was typed")
-  Proposal { particulars, share }
+  Details { particulars, share, parents } = animal.details()
+  if parents is not none { return Proposal { particulars, share: none, parents } }
+  typed = ShareText.of(share.fraction()) else panic("a founder's share was typed")
+  Proposal { particulars, share: typed, parents: none }
 }
 
 // An animal as the form opened on it.
@@ -85,7 +85,7 @@ export query preview(
   Preview {
     outcome: Outcome(db, opened_on, plan),
     proposal,
-    changes: changes.between(db.animal(opened_on.number).details(), plan.details),
+    changes: changes.between(db, db.animal(opened_on.number).details(), plan.details),
     follower_count: plan.shares.size,
     first_followers: lowest.map(number => Follower(db, plan, number)),
   }
@@ -142,7 +142,7 @@ fn checked(db: State, staff: Staff, now: Moment, version: Version, proposal: Pro
   Seen.of(version.revision).check_unchanged(db.revision(number), message: form_is_stale)
   entries.check_wording(proposal.particulars, was: saved.particulars)
   entries.check(db, proposal.particulars, now, own_number: number)
-  details = proposed_details(saved, proposal)
+  details = proposed_details(db, saved, proposal)
   var after = copy db
 
   // allow(lost-edit): this is a trial
@@ -152,13 +152,19 @@ fn checked(db: State, staff: Staff, now: Moment, version: Version, proposal: Pro
   Plan { details, shares }
 }
 
-fn proposed_details(saved: Animal, proposal: Proposal) -> Details {
+fn proposed_details(db: State, saved: Animal, proposal: Proposal) -> Details {
   particulars = proposal.particulars
   if saved.admission is none {
+    if proposal.parents is not none { fail calls.invalid("A founder can't be given parents.") }
     typed = proposal.share else fail calls.invalid("Enter its share.", field: "share")
     return Details { particulars, share: Share.parse(typed) else panic("ShareText always parses") }
   }
 
   if proposal.share is not none { fail calls.invalid("A calf's share comes from its parents.") }
-  Details { particulars, share: saved.share }
+  parents = proposal.parents else fail calls.invalid("Choose its sire and dam.")
+  sire = db.animals.get(parents.sire)
+    else fail calls.invalid("The sire isn't in the herd book.", field: "parents.sire")
+  dam = db.animals.get(parents.dam)
+    else fail calls.invalid("The dam isn't in the herd book.", field: "parents.dam")
+  Details { particulars, share: breed.average(sire.share, dam.share), parents }
 }

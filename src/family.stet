@@ -36,7 +36,7 @@ fn misfit(before: State, after: State, number: Int) -> Text? {
   }
 
   if reasons.is_empty() { return none }
-  "{calf.particulars.name} ({cattle.book_number(number)}): {reasons.join("; ")}."
+  "{after.title(number)}: {reasons.join("; ")}."
 }
 
 fn parent_problems(

@@ -3,11 +3,17 @@ import server/scenarios { TestClient }
 import ../share/applying { Calf }
 import ./account { joined, signed_in }
 import ./applications { case_file }
-import ./corrections { Proposal, correct_now, preview_and_save }
+import ./corrections { Proposal, correct_now, correcting, preview_and_save }
 import ./decisions { admit_calf, admitting }
-import ./herd { date, hb_lucero, hb_paloma, hb_trueno, lucero, pair, pampero }
+import ./descent { calves_shares }
+import ./founders
+import ./herd {
+  aurora, cacique, date, hb_lucero, hb_paloma, hb_trueno, lucero, mora, pair, pampero, zonda,
+}
 import ./main { play_with_family, play_with_herd }
 import ./pedigree
+import ./state { Mating }
+import ./typing { pick_parent }
 
 with scenarios, test_tabs
 
@@ -104,5 +110,84 @@ test "a refusal names 20 animals, and counts the rest" {
 
     expect misfits(registrar, pampero, it => { it.particulars.sex = :cow })
       == if count == 20 { named } else { named + ["And 3 more."] }
+  })
+}
+
+test "a calf is given its true sire, which its shares and trees follow, but not its application" {
+  play_with_family((rita, ana, _) => {
+    expect misfits(rita, hb_lucero, it => { it.parents = Mating { sire: cacique, dam: aurora } })
+      == [
+        "Lucero (HB 0005): its markers wouldn't fit Cacique and Aurora at ETH10, ETH225, TGLA227.",
+      ]
+    expect misfits(rita, pampero, it => { it.particulars.profile.tgla227 = pair("89/95") })
+      == ["Lucero (HB 0005): its markers wouldn't fit Pampero and Aurora at TGLA227."]
+
+    hb_zonda = rita.send(Server.founders.enter(zonda()))
+    tab = rita.open_tab("/book/{hb_lucero}/correct")
+    tab.click("Change the sire")
+    pick_parent(tab, "Sire", "Zonda")
+    tab.type("Reason", "The wrong bull was named.")
+    tab.click("Preview")
+    changes: List<Text> = [
+      "Sire from Pampero (HB 0001) to Zonda (HB 0009)",
+      "Share of the breed from 7/8 to 5/8",
+    ]
+    expect tab.texts(css(".preview .change")) == changes
+    tab.click("Save")
+    expect tab.texts(css(".corrections .change")) == changes
+    expect calves_shares(ana) == "5/8 7/16 17/32 49/64"
+
+    tab.visit("/book/{hb_zonda}")
+    expect tab.texts(css(".row-link")) == ["Lucero"]
+    tab.visit("/book/{pampero}")
+    expect tab.texts(css(".row-link")) == ["Trueno"]
+    tab.visit("/book/{hb_trueno}")
+    expect tab.texts(css("[data-place='12'] small")) == ["Great-grandsire · HB 0009 · founder"]
+
+    correct_now(rita, pampero, it => { it.particulars.profile.tgla227 = pair("89/95") })
+    home = ana.open_tab("/")
+    expect home.texts(css("td .status")) == ["Passes", "Passes"]
+      and home.is_visible("Pampero × Aurora")
+    home.click("Lucero")
+    expect home.is_visible("Pampero (HB 0001)")
+      and home.texts(css(".markers .values"))[15] == "89 91"
+    expect home.is_visible("Parentage passes at all 6 markers.")
+    expect home.texts(css(".large-share")) == ["7/8 87.5%"] and home.count(css(".hints")) == 0
+
+    correct_now(rita, hb_zonda, it => { it.share = "1/4" })
+    expect calves_shares(ana) == "1/2 7/16 15/32 47/64"
+  })
+}
+
+test "no animal becomes its own ancestor, whatever birth date goes with that" {
+  play_with_family((rita, _, _) => {
+    (sire, born) = (each(hb_lucero, hb_trueno), each("2021-09-10", "2027-01-01"))
+    expect misfits(rita, hb_lucero, it => {
+      (it.parents, it.particulars.born) = (Mating { sire, dam: aurora }, date(born))
+    }).any(line => line.contains("wouldn't be at least 270 days older"))
+  })
+}
+
+test "a founder stays a founder, and a calf has two parents in the book" {
+  play_with_family((rita, _, _) => {
+    (number, parents, refusal) = each(
+      (mora, some(Mating { sire: pampero, dam: aurora }), "A founder can't be given parents."),
+      (hb_lucero, none, "Choose its sire and dam."),
+      (hb_lucero, some(Mating { sire: 9, dam: aurora }), "The sire isn't in the herd book."),
+      (hb_lucero, some(Mating { sire: pampero, dam: 0 }), "The dam isn't in the herd book."),
+    )
+    expect correct_now(rita, number, it => { it.parents = copy parents }) fails e
+      and e.message == refusal
+  })
+}
+
+test "a save is refused if the new sire's share has changed since the preview" {
+  play_with_herd(() => {
+    registrar = signed_in("admin")
+    calf = admit_calf(joined("ana"), lucero())
+    sire = registrar.send(Server.founders.enter(zonda()))
+    save = correcting(registrar, calf, it => { it.parents = Mating { sire, dam: aurora } })
+    correct_now(registrar, sire, it => { it.share = "1/4" })
+    expect registrar.send(save) fails e and e.code == "changed_elsewhere"
   })
 }

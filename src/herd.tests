@@ -127,3 +127,9 @@ pub fn admit_family(ana: TestClient, bo: TestClient) {
   _ = admit_calf(bo, Calf { particulars: estrella, sire: hb_lucero, dam: hb_paloma })
   _ = admit_calf(ana, Calf { particulars: trueno, sire: pampero, dam: hb_estrella })
 }
+
+// Lucero's markers fit this bull too.
+pub fn zonda() -> Founder {
+  results = "180/186 133/139 217/223 150/152 206/210 91/97"
+  Founder { particulars: animal("Zonda", "LM 102", :bull, "2018-09-20", results), share: "1/2" }
+}

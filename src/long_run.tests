@@ -19,6 +19,7 @@ import ./main { play_with_herd }
 import ./model { Amendment, Answer, Beast, Case, Person, Register, whole }
 import ./pedigree { AnimalPage }
 import ./people { invited }
+import ./state { Mating }
 
 with scenarios
 
@@ -40,6 +41,7 @@ test "a long run meets every answer to every kind of step, and breeds several ge
     expect ["entered", "corrected"].all(word => flags.any(flag => flag.contains(word)))
 
     expect run.register.amendments.any(it => it.number != it.corrected)
+    expect run.register.amendments.any(it => it.was.parents != it.now.parents)
 
     numbers = List.filled_by(run.register.book.size, i => i + 1)
     expect numbers.any(number => run.register.tree(number, 1).any(((place, _)) => place >= 8))
@@ -188,8 +190,11 @@ fn Run.correct(edit self) -> (Answer, Answer) {
   number = @rng.between(1, @register.book.size)
   (was, other) = (@register.beast(number), @draw_founder())
   var now = copy was
-  match @rng.below(7) {
-    0 if was.parents is none => now.share = other.share
+  match @rng.below(9) {
+    0 | 7 | 8 => match was.parents {
+      none => now.share = other.share
+      some(parents) => now.parents = @draw_other_parents(was, parents)
+    }
     1 => now.particulars.sex = other.particulars.sex
     2 => now.particulars.born = other.particulars.born
     3 => now.particulars.profile = other.particulars.profile
@@ -203,13 +208,18 @@ fn Run.correct(edit self) -> (Answer, Answer) {
   expected = @register.correct(who, number, now, reason)
   version = Version { number, revision: @read_animal(number).corrections.size }
   share = if now.parents is none { some(typed(now).share) } else { none }
-  proposal = Proposal { particulars: now.particulars, share }
+  proposal = Proposal {
+    particulars: now.particulars,
+    share,
+    parents: now.parents.map(((sire, dam)) => Mating { sire, dam }),
+  }
+
   preview = @client(who).send(Server.corrections.preview(version, proposal)) catch e {
     return (expected, answer_for(e))
   }
 
   followed = @register.amendments[recorded..].filter(it => it.number != number)
-  expect preview.changes == model.changes(was, @register.beast(number))
+  expect preview.changes == @register.changes(was, @register.beast(number))
   expect preview.follower_count == followed.size
   expect preview.first_followers.map(it => (it.number, it.was.fraction(), it.now.fraction()))
     == followed[..min(20, followed.size)].map(
@@ -279,6 +289,17 @@ fn Run.draw_calf(edit self) -> Calf {
   ) else never
   particulars = @draw_particulars("{born}", results.join(" "))
   Calf { particulars, sire: if @rng.chance(0.02) { 999 } else { sire }, dam }
+}
+
+// One parent changes, if possible to an animal whose markers fit.
+fn Run.draw_other_parents(edit self, calf: Beast, parents: (Int, Int)) -> (Int, Int) {
+  numbers = List.filled_by(@register.book.size, i => i + 1)
+  others = numbers.flat_map(it => [(it, parents.1), (parents.0, it)]).filter(it => it != parents)
+  fitting = others.filter(((sire, dam)) => {
+    @register.markers_fit(Calf { particulars: calf.particulars, sire, dam })
+  })
+
+  @rng.choice(if fitting.is_empty() { others } else { fitting }) else never
 }
 
 // Newer animals are likelier, so that pedigrees grow deep, unless their calves would be unborn.
@@ -395,6 +416,6 @@ fn Run.compare_animal(self, number: Int) {
     expect line.reason == if corrected == number { some(Text(reason)) } else { none }
     expect line.ancestor?.number == if corrected == number { none } else { some(corrected) }
     expect line.by.lower_ascii() == by.name and at <= line.at < at + 1s
-    expect line.changes == model.changes(was, now)
+    expect line.changes == @register.changes(was, now)
   }
 }

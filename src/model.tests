@@ -260,7 +260,7 @@ fn have_one_tag(a: Particulars, b: Particulars) -> Bool {
     .equals_no_case_ascii(b.tag.bytes.filter(byte => byte >= '0'))
 }
 
-pub fn changes(was: Beast, now: Beast) -> List<Change> {
+pub fn Register.changes(self, was: Beast, now: Beast) -> List<Change> {
   (a, b) = (was.particulars, now.particulars)
   var all: List<Change> = [
     in_words("Name", a.name, b.name),
@@ -269,6 +269,8 @@ pub fn changes(was: Beast, now: Beast) -> List<Change> {
     Change { label: "Born", was: :date(a.born), now: :date(b.born) },
     in_words("Estancia", a.estancia, b.estancia),
     in_words("Lab report", a.lab_report, b.lab_report),
+    in_words("Sire", @title(was.parents?.0), @title(now.parents?.0)),
+    in_words("Dam", @title(was.parents?.1), @title(now.parents?.1)),
     in_words("Share of the breed", fraction(was.share), fraction(now.share)),
   ]
   for i, label in ["BM1824", "BM2113", "ETH10", "ETH225", "INRA23", "TGLA227"] {
@@ -277,6 +279,11 @@ pub fn changes(was: Beast, now: Beast) -> List<Change> {
   }
 
   all.filter(it => it.was != it.now)
+}
+
+fn Register.title(self, animal: Int?) -> Text {
+  number = animal else return ""
+  "{@beast(number).particulars.name} (HB {number.zero_pad(4)})"
 }
 
 fn in_words(label: Str, was: Str, now: Str) -> Change {

@@ -14,10 +14,12 @@ import ./decisions { admitting, refusing }
 import ./desk
 import ./corrections { correct_now }
 import ./family { misfits }
-import ./herd { aurora, date, founding_herd, lucero, mora, pampero }
+import ./founders
+import ./herd { aurora, date, founding_herd, lucero, mora, pampero, zonda }
 import ./main { play }
 import ./pedigree
 import ./people
+import ./state { Mating }
 
 with scenarios
 
@@ -152,5 +154,18 @@ test "a calf that's one day younger than its dam can be corrected, while both bi
     expect misfits(rita, number, it => { it.particulars.born = date(born) })
       == ["Lucerito (HB 0005): its dam, Alborada, wouldn't be at least 270 days older."]
     correct_now(rita, 5, calf => { calf.particulars.born = date("2020-05-11") })
+  })
+}
+
+test "a short gap doesn't pass to another dam, even one who was born on the same day" {
+  play_with_old_book(() => {
+    rita = signed_in("rita")
+    var twin = copy founding_herd()[aurora - 1]
+    twin.particulars.tag = "LM 88"
+    (sire, dam) =
+      (rita.send(Server.founders.enter(zonda())), rita.send(Server.founders.enter(twin)))
+    correct_now(rita, 5, calf => { calf.parents = Mating { sire, dam: aurora } })
+    expect misfits(rita, 5, calf => { calf.parents = Mating { sire, dam } })
+      == ["Lucero (HB 0005): its dam, Aurora, wouldn't be at least 270 days older."]
   })
 }

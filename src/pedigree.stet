@@ -46,7 +46,7 @@ pub data CorrectionLine {
   ancestor: Named?,  // This is the animal that was corrected, if the share only followed.
 }
 
-pub data Named { number: Int, name: Text }
+pub data Named { number: Int, title: Text }
 
 pub data AnimalPage {
   entry: Entry,
@@ -75,11 +75,11 @@ export query page(user: User, db: State, number: Int) -> AnimalPage {
     entered_by: account.name_of(db, animal.entered_by),
     entered_at: animal.entered_at,
     corrections: db.corrections_of(number).map(it => CorrectionLine {
-      changes: changes.between(it.was, it.now),
+      changes: changes.between(db, it.was, it.now),
       by: account.name_of(db, it.by),
       at: it.at,
       reason: if it.cause is :corrected(reason) { reason } else { none },
-      ancestor: if it.cause is :followed(ancestor) { Named { number: ancestor, name: db.animal(ancestor).particulars.name } } else { none },
+      ancestor: if it.cause is :followed(ancestor) { Named { number: ancestor, title: db.title(ancestor) } } else { none },
     }),
   }
 }

@@ -47,8 +47,7 @@ pub State is saved_state.Stored {
     is_recorded = animals.all_changes(before.animals, (number, was, now) => {
       (previous, corrected) = (was else return true, now else return true)
       next = (number, before.corrections.count_under(number))
-      (previous.particulars == corrected.particulars and previous.share == corrected.share)
-        or (corrections.has(next) and not before.corrections.has(next))
+      previous == corrected or (corrections.has(next) and not before.corrections.has(next))
     })
 
     kept_recorded = tx.keeps_rule("every change to an animal is on its record", is_recorded)
@@ -316,7 +315,10 @@ fn State.is_fair_gap(self, before: State, parent: Int, calf: Animal, is_as_it_wa
 
 fn State.has_details(self, number: Int, details: Details) -> Bool {
   animal = @animals.get(number) else return false
-  animal.particulars == details.particulars and animal.share == details.share
+  animal.particulars == details.particulars
+    and animal.share == details.share
+    and animal.admission?.sire == details.parents?.sire
+    and animal.admission?.dam == details.parents?.dam
 }
 
 // Whether this application was admitted as this animal, and the two say the same.

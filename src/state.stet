@@ -16,7 +16,7 @@ import ./roles { Role }
 pub type UserName = Text
   where not it.is_blank() and it.char_count() <= 100, "Enter a name of up to 100 characters."
 
-// How a calf came into the book. Its parents are given by their numbers.
+// How a calf came into the book, and the numbers of the parents that it has now.
 pub data Admission { sire: Int, dam: Int, application_id: Text }
 
 // An entry in the herd book. A founder has no admission.
@@ -34,13 +34,23 @@ pub fn Animal.parent(self, sex: Sex) -> Int? {
   if sex is :bull { admission.sire } else { admission.dam }
 }
 
-// All that a correction can change.
-pub data Details { particulars: Particulars, share: Share }
+pub data Mating { sire: Int, dam: Int }
 
-pub fn Animal.details(self) -> Details { Details { particulars: @particulars, share: @share } }
+// All that a correction can change. A founder has no parents.
+pub data Details { particulars: Particulars, share: Share, parents: Mating? = none }
+
+pub fn Animal.details(self) -> Details {
+  parents = @admission.map(it => Mating { sire: it.sire, dam: it.dam })
+  Details { particulars: @particulars, share: @share, parents }
+}
 
 pub fn Animal.with_details(self, details: Details) -> Animal {
-  Animal { ..self, particulars: details.particulars, share: details.share }
+  var animal = Animal { ..self, particulars: details.particulars, share: details.share }
+  if @admission is some(admission) and details.parents is some(parents) {
+    animal.admission = Admission { ..admission, sire: parents.sire, dam: parents.dam }
+  }
+
+  animal
 }
 
 pub type Cause =
@@ -146,6 +156,10 @@ pub State is store.Tables
 // This is for a number that a saved row gives, such as a parent's.
 pub fn State.animal(self, number: Int) -> Animal {
   @animals.get(number) else panic("no animal ever leaves the book")
+}
+
+pub fn State.title(self, number: Int) -> Text {
+  "{@animal(number).particulars.name} ({cattle.book_number(number)})"
 }
 
 // Gives the animal as it was when the calf with the number `admitted` came into the book, or as it

@@ -198,6 +198,26 @@ test "a changed animal and its calves still fit their parents" {
   expect if is_allowed { broken is none } else { broken == rule }
 }
 
+test "a calf's new sire is on its record, and has to be 270 days older" {
+  var before = after_admission(), twin = before.animal(pampero)
+  (born, is_recorded) = (each("2020-12-14", "2020-12-15"), each(true, false))
+  (twin.particulars.tag, twin.particulars.born) = ("Another", date(born))
+  before.animals.put(6, twin)
+  broken = broken_rule("rita", before, db => {
+    correct(edit db, 5, calf => {
+      calf.admission = Admission { sire: 6, dam: aurora, application_id: "lucero" }
+    })
+
+    if not is_recorded { db.corrections.remove((5, 0)) }
+  })
+
+  expect match (is_recorded, born) {
+    (false, _) => broken == "every change to an animal is on its record"
+    (true, "2020-12-15") => broken == no_short_gap
+    else => broken is none
+  }
+}
+
 test "nobody corrects a calf that they applied for" {
   var before = after_admission()
   file(edit before, "rita", contents(before.applications.get("lucero") else never))

@@ -4,9 +4,11 @@ import editing { Draft }
 import router
 import extra/data_table { column }
 import ../../share/cattle
+import ../../src/book
 import ../../src/corrections { Follower, Preview, Proposal }
 import ./animal_fields { IdentityFields, MarkerFields, ShareField }
 import ./layout { Shell }
+import ./parent_picker { ParentPicker }
 import ./record { Changes }
 
 view CorrectScreen(number: Int) at "/book/{number}/correct" in Shell {
@@ -79,9 +81,23 @@ view ProposalFields(edit proposal: Draft<Proposal>, is_founder: Bool) {
     <IdentityFields animal={edit @proposal.particulars}/>
     if is_founder { <ShareField value={edit @proposal.share}/> }
   </div>
+  if not is_founder { <ParentFields proposal={edit @proposal}/> }
   <div class="card stack">
     <h2>"DNA results"</h2>
     <MarkerFields animal={edit @proposal.particulars}/>
+  </div>
+}
+
+view ParentFields(edit proposal: Draft<Proposal>) {
+  live sire = Server.book.find(@proposal.parents.sire.value())
+  live dam = Server.book.find(@proposal.parents.dam.value())
+
+  <div class="card stack">
+    <h2>"Its parents"</h2>
+    <div class="columns">
+      <ParentPicker sex={:bull} number={edit @proposal.parents.sire} chosen={@sire else none}/>
+      <ParentPicker sex={:cow} number={edit @proposal.parents.dam} chosen={@dam else none}/>
+    </div>
   </div>
 }
 

@@ -1,6 +1,5 @@
 // What has been corrected in an animal's entry, and by whom.
 import locale
-import ../../share/cattle
 import ../../src/changes { Change, Value }
 import ../../src/pedigree { CorrectionLine }
 
@@ -14,9 +13,7 @@ pub view Corrections(lines: List<CorrectionLine>) {
           if line.ancestor is some(ancestor) {
             <p>
               "{line.by} corrected its ancestor "
-              <a href="/book/{ancestor.number}">
-                "{ancestor.name} ({cattle.book_number(ancestor.number)})"
-              </a>
+              <a href="/book/{ancestor.number}">{ancestor.title}</a>
             </p>
           } else if line.reason is some(reason) {
             <p class="typed">"{line.by} corrected it: “{reason}”"</p>
