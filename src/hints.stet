@@ -35,7 +35,7 @@ pub fn cautions(db: State, breeder_id: Str, calf: Calf) -> List<Text> {
   found
 }
 
-// A registrar may breed too, and could make a founder suit their own calf.
+// A registrar may breed too, and could make a parent suit their own calf.
 fn breeders_part(db: State, breeder_id: Str, number: Int) -> List<Text> {
   parent = db.animal(number)
   name = "{parent.particulars.name} ({cattle.book_number(number)})"
@@ -44,7 +44,8 @@ fn breeders_part(db: State, breeder_id: Str, number: Int) -> List<Text> {
     found.push("Its breeder entered {name} as a founder.")
   }
 
-  own = db.corrections_of(number).filter(it => it.by == breeder_id)
+  caused = db.corrections_of(number).filter(it => it.by == breeder_id)
+  own = caused.filter(it => it.cause is not :followed(_))
   var facts = List<Str>()
   if own.any(it => it.was.particulars.sex != it.now.particulars.sex) { facts.push("sex") }
   if own.any(it => it.was.particulars.born != it.now.particulars.born) { facts.push("birth date") }
@@ -52,9 +53,15 @@ fn breeders_part(db: State, breeder_id: Str, number: Int) -> List<Text> {
     facts.push("markers")
   }
 
+  if own.any(it => it.was.parents?.sire != it.now.parents?.sire) { facts.push("sire") }
+  if own.any(it => it.was.parents?.dam != it.now.parents?.dam) { facts.push("dam") }
   if own.any(it => it.was.share != it.now.share) { facts.push("share") }
   if not facts.is_empty() {
     found.push("Its breeder corrected {name}: {facts.join(", ")}.")
+  }
+
+  if own.size < caused.size {
+    found.push("Its breeder changed the share of {name}, by correcting an ancestor.")
   }
 
   found

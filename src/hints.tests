@@ -3,10 +3,16 @@ import server/scenarios
 import ./account { joined, signed_in }
 import ./applications { case_file }
 import ./decisions { admit_calf, admitting }
-import ./herd { aurora, cacique, date, founding_herd, lucero, mora, pair, paloma, pampero }
-import ./main { play_with_herd }
+import ./herd {
+  aurora, cacique, date, founding_herd, hb_lucero, hb_paloma, lucero, mora, pair, paloma, pampero,
+  zonda,
+}
+import ./main { play_with_family, play_with_herd }
 import ./corrections { correct_now }
+import ./descent { calves_shares }
+import ./pedigree { calf_of }
 import ./people { invited }
+import ./state { Mating }
 import ./founders
 
 with scenarios, test_tabs
@@ -146,5 +152,42 @@ test "a breeder's correction is flagged even if it was undone, or they're no lon
     admin.open_tab("/people").click("Make rita@example.com breeder")
     expect case_file(admin, rita.send(Server.applications.apply(lucero()))).evidence.cautions
       == ["Its breeder corrected Aurora (HB 0002): sex, birth date."]
+  })
+}
+
+test "a breeder's correction of a founder reaches her own calf, and flags her on its descendants" {
+  play_with_family((rita, _, bo) => {
+    signed_in("admin").open_tab("/people").click("Make ana@example.com registrar")
+    ana = signed_in("ana")
+    correct_now(ana, mora, cow => { cow.share = "1/2" })
+    expect calves_shares(bo) == "7/8 11/16 25/32 57/64"
+
+    var calf = calf_of(bo, "Nube", :cow, pampero, hb_paloma)
+    calf.particulars.born = date("2026-01-01")
+    expect case_file(rita, ana.send(Server.applications.apply(calf))).evidence.cautions
+      == ["Its breeder changed the share of Paloma (HB 0006), by correcting an ancestor."]
+    expect case_file(rita, bo.send(Server.applications.apply(calf))).evidence.cautions.is_empty()
+  })
+}
+
+test "an application is flagged if its breeder corrected an admitted parent, or that parent's own" {
+  play_with_family((rita, _, _) => {
+    admin = signed_in("admin")
+    var twin = copy founding_herd()[aurora - 1]
+    twin.particulars.tag = "LM 88"
+    (sire, dam) =
+      (admin.send(Server.founders.enter(zonda())), admin.send(Server.founders.enter(twin)))
+    (parents, born, facts) = each(
+      (Mating { sire, dam: aurora }, "2021-09-10", "sire, share"),
+      (Mating { sire: pampero, dam }, "2021-09-10", "dam"),
+      (Mating { sire: pampero, dam: aurora }, "2021-09-11", "birth date"),
+    )
+    correct_now(rita, hb_lucero, it => {
+      (it.parents, it.particulars.born) = (copy parents, date(born))
+    })
+
+    id = rita.send(Server.applications.apply(calf_of(rita, "Nube", :cow, hb_lucero, mora)))
+    expect case_file(admin, id).evidence.cautions.filter(it => it.starts_with("Its breeder"))
+      == ["Its breeder corrected Lucero (HB 0005): {facts}."]
   })
 }

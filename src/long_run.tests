@@ -38,7 +38,7 @@ test "a long run meets every answer to every kind of step, and breeds several ge
     }
 
     flags = run.register.cases.flat_map(case => run.register.flags_on_breeder(case))
-    expect ["entered", "corrected"].all(word => flags.any(flag => flag.contains(word)))
+    expect ["entered", "corrected", "ancestor"].all(word => flags.any(flag => flag.contains(word)))
 
     expect run.register.amendments.any(it => it.number != it.corrected)
     expect run.register.amendments.any(it => it.was.parents != it.now.parents)

@@ -198,15 +198,26 @@ pub fn Register.flags_on_breeder(self, case: Case) -> List<Text> {
     var touched = Set<Text>()
     for it in @amendments {
       if it.number != number or it.by != case.breeder { continue }
+      if it.corrected != number {
+        touched.add("ancestor")
+        continue
+      }
+
+      if it.was.parents?.0 != it.now.parents?.0 { touched.add("sire") }
+      if it.was.parents?.1 != it.now.parents?.1 { touched.add("dam") }
       if it.was.particulars.sex != it.now.particulars.sex { touched.add("sex") }
       if it.was.particulars.born != it.now.particulars.born { touched.add("birth date") }
       if it.was.particulars.profile != it.now.particulars.profile { touched.add("markers") }
       if it.was.share != it.now.share { touched.add("share") }
     }
 
-    which = ["sex", "birth date", "markers", "share"].filter(word => touched.has(word))
+    which = ["sex", "birth date", "markers", "sire", "dam", "share"].filter(word => touched.has(word))
     if not which.is_empty() {
       flags.push("Its breeder corrected {name}: {which.join(", ")}.")
+    }
+
+    if touched.has("ancestor") {
+      flags.push("Its breeder changed the share of {name}, by correcting an ancestor.")
     }
   }
 
