@@ -24,7 +24,7 @@ pub fn check(text: Str, form: Form, field: Str) {
   }
 }
 
-// This is for a reason that the page writes, which may quote an old name.
+// This is for prose that the app writes, which may quote an old name.
 pub fn without_forbidden(text: Str) -> Text {
   var kept = ""
   for c in text.chars {

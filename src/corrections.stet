@@ -10,6 +10,7 @@ import ../share/cattle { Particulars }
 import ../share/wording
 import ./access
 import ./changes { Change }
+import ./correction_mail
 import ./descent
 import ./entries
 import ./family
@@ -113,6 +114,8 @@ export mutation save(
     details = Details { ..db.animal(descendant).details(), share }
     amend(edit db, tx, descendant, details, :followed(number))
   }
+
+  correction_mail.queue(edit tx, db, number, plan.shares.keys(), reason)
 }
 
 fn amend(edit db: State, tx: Tx, number: Int, now: Details, cause: Cause) {

@@ -1,12 +1,10 @@
 // Tells a breeder of a decision by mail, since they may not open the app for weeks.
-import error
 import json { Json }
-import smtp
 import server/backend { Tx }
 import server/jobs
-import server/mail
 import ./access { Filed }
 import ./account_mail
+import ./breeder_mail
 import ./mail_settings { Mailer }
 import ./state { database }
 
@@ -23,10 +21,9 @@ Letters is jobs.Queue {
 
 // The letter is saved in the same change as the decision, so a crash can't lose one of the two.
 pub fn queue(edit tx: Tx, filed: Filed, outcome: Str, reason: Str) {
-  breeder = tx.members.get(filed.breeder_id) else return
-  if breeder.disabled { return }
+  to = breeder_mail.address_of(tx, filed.breeder_id) else return
   subject = "Your application for ear tag {filed.application.calf.particulars.tag} was {outcome}"
-  letter = Letter { to: breeder.name, subject, reason, application_id: filed.id }
+  letter = Letter { to, subject, reason, application_id: filed.id }
   Letters {}.add(edit tx, filed.breeder_id, letter)
 }
 
@@ -39,15 +36,7 @@ pub fn send_queued() {
 
 fn send(mailer: Mailer, site_url: Href, job: jobs.Job<Letter>) {
   letter = job.value
-  address =
-    smtp.Address.parse_international(letter.to) else fail jobs.give_up(error.other("bad address"))
   link: Href = "{site_url}/applications/{letter.application_id}"
-  message = smtp.Mail {
-    sender: smtp.Mailbox { name: "Herd Book", address: mailer.sender },
-    to: [smtp.Mailbox { name: "", address }],
-    subject: letter.subject,
-    text: "{letter.subject}. The registrar's reason:\n\n{letter.reason}\n\n{link}\n",
-  }
-
-  jobs.require_sent(mail.try_send_smtp(mailer.relay, job.idempotency_key, message))
+  text = "{letter.subject}. The registrar's reason:\n\n{letter.reason}\n\n{link}\n"
+  breeder_mail.send(mailer, job.idempotency_key, letter.to, letter.subject, text)
 }

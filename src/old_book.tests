@@ -4,7 +4,7 @@
 // Pampero's lab report and Mora's share.
 import test_tabs { css }
 import extra/data_table { Query }
-import server/scenarios { TestClient, wait }
+import server/scenarios { TestClient, checkpoint, last_as_reply, wait }
 import ../share/applying { Calf }
 import ../share/cattle { Particulars }
 import ./account { signed_in }
@@ -167,5 +167,18 @@ test "a short gap doesn't pass to another dam, even one who was born on the same
     correct_now(rita, 5, calf => { calf.parents = Mating { sire, dam: aurora } })
     expect misfits(rita, 5, calf => { calf.parents = Mating { sire, dam } })
       == ["Lucero (HB 0005): its dam, Aurora, wouldn't be at least 270 days older."]
+  })
+}
+
+test "a mail about an old name leaves out its hidden character" {
+  play_with_old_book(() => {
+    rita = signed_in("rita")
+    _ = rita.send(admitting(rita, application_for(rita, "SR77")))
+    wait(2m)
+    since = checkpoint()
+    correct_now(rita, mora, cow => { cow.share = "1/2" })
+    wait(2m)
+    expect last_as_reply(since.outgoing_calls("MAIL bo@example.com")).body
+      .starts_with("Mora (HB 0004) was")
   })
 }

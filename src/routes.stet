@@ -6,6 +6,7 @@ import ./account_mail
 import ./applications
 import ./book
 import ./case_files
+import ./correction_mail
 import ./corrections
 import ./decision_mail
 import ./decisions
@@ -40,6 +41,7 @@ pub fn add(edit router: backend.Router) {
   router.background(() => account_mail.send_codes(database))
   router.background(() => account_mail.send_links(database))
   router.background(() => decision_mail.send_queued())
+  router.background(() => correction_mail.send_queued())
 }
 
 // Says who sent each request.
