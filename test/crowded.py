@@ -1,56 +1,10 @@
 #!/usr/bin/env python3
 # Has breeders fill the built server with the largest applications that it accepts, and checks that
 # a registrar can still work. Only the built server is fast enough to reach a request's memory limit.
-import http.client, json, os, re, subprocess, tempfile, time, uuid
+import tempfile
 from concurrent.futures import ThreadPoolExecutor
 
-PASSWORD = "a long password"
-MARKERS = ["bm1824", "bm2113", "eth10", "eth225", "inra23", "tgla227"]
-
-
-class Client:
-    def __init__(self):
-        self.connection = http.client.HTTPConnection("127.0.0.1", os.environ["PORT"], timeout=60)
-        self.cookie = ""
-
-    def call(self, export, **arguments):
-        body = json.dumps(arguments, ensure_ascii=False).encode()
-        self.connection.request("POST", f"/_calls/{export}", body, {
-            "content-type": "application/json",
-            "cookie": self.cookie,
-            "idempotency-key": str(uuid.uuid4()),
-        })
-        reply = self.connection.getresponse()
-        text = reply.read().decode()
-        assert reply.status < 300, f"{export} got {reply.status}: {text}"
-        if cookies := reply.headers.get_all("set-cookie"):
-            self.cookie = "; ".join(cookie.split(";")[0] for cookie in cookies)
-        return json.loads(text or "null")
-
-
-def wait_for(pattern, log):
-    for _ in range(3000):
-        with open(log) as lines:
-            if found := re.search(pattern, lines.read()):
-                return found
-        time.sleep(0.01)
-    raise TimeoutError(f"the server never logged {pattern}")
-
-
-def joined(name, log):
-    breeder, email = Client(), f"{name}@example.com"
-    breeder.call("account/join", name=name, email=email, password=PASSWORD)
-    code = wait_for(rf'to "{email}"[\s\S]*?mail: +(\S+)', log)[1]
-    breeder.call("account/join", name=name, email=email, password=PASSWORD, code=code)
-    return breeder
-
-
-def animal(tag, sex, born):
-    text = "𝐖" * 60  # Each of these letters takes four bytes.
-    profile = {marker: dict(first=1, second=2) for marker in MARKERS}
-    return dict(
-        name=text, tag=tag, sex=sex, born=born, estancia=text, lab_report=text, profile=profile
-    )
+from built_server import admin, animal, joined, running
 
 
 def apply_often(breeder):
@@ -65,9 +19,7 @@ def desk(registrar, tray, search="", sort=""):
 
 
 def check(log):
-    wait_for("listening", log)
-    registrar = Client()
-    registrar.call("account/sign_in", email="admin@example.com", password=PASSWORD)
+    registrar = admin()
     for sex in ["bull", "cow"]:
         founder = dict(particulars=animal(sex, sex, "2015-01-01"), share="1")
         registrar.call("founders/enter", founder=founder)
@@ -86,15 +38,5 @@ def check(log):
     assert registrar.call("decisions/admit", seen=oldest["evidence"], reason="In order.") == 3
 
 
-with tempfile.TemporaryDirectory() as folder, open(f"{folder}/log", "w") as output:
-    settings = dict(
-        DATA=f"{folder}/data", SMTP="log", ADMIN_EMAIL="admin@example.com", ADMIN_PASSWORD=PASSWORD
-    )
-    server = subprocess.Popen(
-        os.environ["PROGRAM"], env=os.environ | settings, stdout=output, stderr=output
-    )
-    try:
-        check(output.name)
-    finally:
-        server.terminate()
-        server.wait()
+with tempfile.TemporaryDirectory() as folder, running(folder) as (_, log):
+    check(log)
