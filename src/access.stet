@@ -1,7 +1,7 @@
 // Who may see and do what. Queries and mutations get their rows from these functions, and don't
 // test the user themselves.
 import calls
-import server/backend { Staff, User }
+import server/backend { User }
 import server/members { Members }
 import server/private_rows { Private }
 import ../share/applying { Status, Tray }
@@ -19,9 +19,22 @@ pub fn may_correct(db: State, user: User, animal: Animal) -> Bool {
   is_registrar(user) and db.breeder_of(animal) != user.id
 }
 
-pub fn animal_to_correct(db: State, staff: Staff, number: Int) -> Animal {
+// Whether the animal is in the book, and isn't a calf that they applied for.
+pub spec fn is_open_to(db: State, registrar_id: Str, number: Int) -> Bool {
+  found = db.animals.row(number) else return false
+  admission = found.admission else return true
+  db.applications.row(admission.application_id)?.owner != registrar_id
+}
+
+// This is for an export that takes `Staff`.
+pub fn animal_to_correct(db: State, registrar_id: Str, number: Int) -> Animal {
+  claim succeeds == is_open_to(db, registrar_id, number)
+  claim if succeeds {
+    db.animals.row(number) is some(saved) and identical(saved, result)
+  }
+
   found = db.animals.get(number) else fail calls.not_found("No animal in the book has that number.")
-  if db.breeder_of(found) == staff.id {
+  if db.breeder_of(found) == registrar_id {
     fail calls.forbidden("Nobody can correct a calf that they applied for.")
   }
 

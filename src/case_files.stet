@@ -89,7 +89,7 @@ fn CaseFile.new(db: State, user: User, filed: Filed) -> CaseFile {
       at: event.at,
     }),
     obstacle: if admitted is none { entries.obstacle(db, calf) } else { none },
-    has_changed: admitted is some(number) and db.revision(number) > 0,
+    has_changed: db.if_changed(admitted) is not none,
     may_decide: access.refusal(user, filed, :decide) is none,
     change_refusal: access.refusal(user, filed, :change).map(reason => Text(reason)),
     may_withdraw: access.refusal(user, filed, :withdraw) is none,

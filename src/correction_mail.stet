@@ -8,7 +8,7 @@ import ./account_mail
 import ./breeder_mail
 import ./changes { Value }
 import ./mail_settings { Mailer }
-import ./state { State, database }
+import ./state { Correction, State, database }
 
 // `number` is the corrected animal's.
 data Notice { to: Text, number: Int, text: Text }
@@ -24,10 +24,11 @@ Notices is jobs.Queue {
 
 const max_listed = 20
 
-// Call this in the change that saves the correction, once each of these animals has its new line.
-pub fn queue(edit tx: Tx, db: State, number: Int, descendants: [Int], reason: Str) {
+// Call this once `lines`, which go by their animals' numbers, have been added to `db`. The notices
+// are saved in the same change, so a crash can't lose one of the two.
+pub fn queue(edit tx: Tx, db: State, number: Int, lines: Map<Int, Correction>, reason: Str) {
   var calves_by_breeder = Map<Text, List<Int>>()
-  for changed in [number] + descendants.sorted() {
+  for changed in lines.keys().sorted_by(it => (it != number, it)) {
     breeder_id = db.breeder_of(db.animal(changed)) else continue
     calves_by_breeder.get_or_insert(breeder_id, []).push(changed)
   }
@@ -37,16 +38,22 @@ pub fn queue(edit tx: Tx, db: State, number: Int, descendants: [Int], reason: St
     Notices {}.add(edit tx, breeder_id, Notice {
       to,
       number,
-      text: text_for(db, number, calves, reason),
+      text: text_for(db, number, lines, calves, reason),
     })
   }
 }
 
-fn text_for(db: State, number: Int, calves: [Int], reason: Str) -> Text {
+fn text_for(
+  db: State,
+  number: Int,
+  lines: Map<Int, Correction>,
+  calves: [Int],
+  reason: Str,
+) -> Text {
   var text = "{db.title(number)} was corrected in the herd book. The registrar's reason:\n\n"
   text.add("{reason}\n\nWhat changed in your calves:\n\n")
   for calf in calves[..min(calves.size, max_listed)] {
-    line = db.corrections.get((calf, db.revision(calf) - 1)) else panic("it has just changed")
+    line = lines.get(calf) else panic("the calves came from the lines")
     text.add("{db.title(calf)}\n")
     for change in changes.between(db, line.was, line.now) {
       text.add("- {change.label} from {written(change.was)} to {written(change.now)}\n")

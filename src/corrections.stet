@@ -11,10 +11,10 @@ import ../share/wording
 import ./access
 import ./changes { Change }
 import ./correction_mail
-import ./descent
 import ./entries
 import ./family
-import ./state { Animal, Cause, Correction, Details, Mating, State }
+import ./plans { Plan }
+import ./state { Animal, Details, Mating, State }
 
 // What the form edits. A founder has a share here, and a calf has parents instead.
 pub data Proposal { particulars: Particulars, share: ShareText?, parents: Mating? }
@@ -32,12 +32,9 @@ pub data Version { number: Int, revision: Int }
 pub data Current { version: Version, proposal: Proposal }
 
 export query get(staff: Staff, db: State, number: Int) -> Current {
-  animal = access.animal_to_correct(db, staff, number)
+  animal = access.animal_to_correct(db, staff.id, number)
   Current { version: Version { number, revision: db.revision(number) }, proposal: Proposal(animal) }
 }
-
-// The animal's new details, and the new share of each descendant whose share changes.
-data Plan { details: Details, shares: Map<Int, Share> }
 
 // All that a save would do. The page sends it back, to show that it was previewed. There may be too
 // many descendants to send, so it has a hash of their numbers and their old and new shares.
@@ -80,7 +77,7 @@ export query preview(
   opened_on: Version,
   proposal: Proposal,
 ) -> Preview {
-  plan = checked(db, staff, now, opened_on, proposal)
+  plan = checked(db, staff.id, now, opened_on, proposal)
   var lowest = plan.shares.keys().sorted()
   lowest.truncate(max_previewed)
   Preview {
@@ -93,69 +90,87 @@ export query preview(
 }
 
 export mutation save(
-  staff: Staff,
+  _: Staff,
   edit db: State,
   edit tx: Tx,
   seen: Seen<Outcome>,
   proposal: Proposal,
   reason: Reason,
 ) {
+  spec shown = seen.value
+  claim succeeds
+    == (checked(old db, old tx.user_id, old tx.now, shown.version, proposal) returns plan
+      and shown == Outcome(old db, shown.version, plan)
+      and wording.is_readable(reason, :prose))
+  claim if succeeds {
+    (old db).corrections.count_in(:under(shown.version.number)) == shown.version.revision
+      and db.animals.row(shown.version.number) is some(animal)
+      and is_as_typed(animal.details(), proposal)
+      and animal.details() == shown.details
+  }
+
+  claim plans.keeps_all_but_shares(old db, db, shown.version.number)
   claim identical(db.applications, old db.applications)
 
   version = seen.value.version
-  plan = checked(db, staff, tx.now, version, proposal)
+  plan = checked(db, tx.user_id, tx.now, version, proposal)
   seen.check_unchanged(Outcome(db, version, plan), message: preview_is_stale)
   wording.check(reason, :prose, "reason")
 
-  number = version.number
-  if plan.details == db.animal(number).details() { return }
-  amend(edit db, tx, number, plan.details, :corrected(reason))
-  for descendant, share in plan.shares {
-    details = Details { ..db.animal(descendant).details(), share }
-    amend(edit db, tx, descendant, details, :followed(number))
-  }
-
-  correction_mail.queue(edit tx, db, number, plan.shares.keys(), reason)
-}
-
-fn amend(edit db: State, tx: Tx, number: Int, now: Details, cause: Cause) {
-  saved = db.animal(number)
-  db.corrections.insert((number, db.revision(number)), Correction {
-    was: saved.details(),
-    now,
-    by: tx.user_id,
-    at: tx.now,
-    cause,
-    book_size: db.animals.size(),
-  })
-
-  db.animals.put(number, saved.with_details(now))
+  if plan.details == db.animal(plan.number).details() { return }
+  lines = plan.carry_out(edit db, tx, reason)
+  correction_mail.queue(edit tx, db, plan.number, lines, reason)
 }
 
 const form_is_stale = "This animal has changed since you opened the form, so nothing was saved. Check the form, and preview it again."
 
 const preview_is_stale = "The shares that this would change aren't as they were in the preview, so nothing was saved. Preview it again."
 
+spec fn is_as_typed(details: Details, proposal: Proposal) -> Bool {
+  details.particulars == proposal.particulars
+    and details.parents == proposal.parents
+    and if proposal.share is some(typed) { details.share.is_typed_as(typed) }
+}
+
 // Gives what the correction would do, or says why it can't be made.
-fn checked(db: State, staff: Staff, now: Moment, version: Version, proposal: Proposal) -> Plan {
+fn checked(db: State, by: Str, now: Moment, version: Version, proposal: Proposal) -> Plan {
+  claim succeeds
+    == (access.is_open_to(db, by, version.number)
+      and db.animals.row(version.number) is some(was)
+      and version.revision == db.corrections.count_in(:under(version.number))
+      and entries.is_well_worded(proposal.particulars, was.particulars)
+      and entries.may_enter(db, proposal.particulars, now, version.number)
+      and proposed_details(db, was, proposal) returns details
+      and family.fits(db, plans.trial(db, version.number, details), version.number))
+  claim if succeeds {
+    result.number == version.number and result.suits(db) and is_as_typed(result.details, proposal)
+  }
+
   number = version.number
-  saved = access.animal_to_correct(db, staff, number)
+  saved = access.animal_to_correct(db, by, number)
 
   // allow(unchecked-edit): this came from the page, and isn't read afresh
   Seen.of(version.revision).check_unchanged(db.revision(number), message: form_is_stale)
   entries.check_wording(proposal.particulars, was: saved.particulars)
   entries.check(db, proposal.particulars, now, own_number: number)
-  details = proposed_details(db, saved, proposal)
-  var after = copy db
-
-  // allow(lost-edit): this is a trial
-  after.animals.put(number, saved.with_details(details))
-  family.check(db, after, number)
-  shares = if details.share == saved.share { Map() } else { descent.new_shares(after, number) }
-  Plan { details, shares }
+  Plan(db, number, proposed_details(db, saved, proposal))
 }
 
 fn proposed_details(db: State, saved: Animal, proposal: Proposal) -> Details {
+  claim succeeds
+    == if saved.admission is none {
+      proposal.share is not none and proposal.parents is none
+    } else {
+      proposal.share is none
+        and proposal.parents is some(parents)
+        and db.animals.row(parents.sire) is not none
+        and db.animals.row(parents.dam) is not none
+    }
+
+  claim if succeeds {
+    is_as_typed(result, proposal) and plans.is_derived(db, saved, result)
+  }
+
   particulars = proposal.particulars
   if saved.admission is none {
     if proposal.parents is not none { fail calls.invalid("A founder can't be given parents.") }

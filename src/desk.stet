@@ -63,7 +63,7 @@ fn Row.new(db: State, filed: Filed) -> Row {
     share: breed.average(sire.share, dam.share),
     status: filed.application.status(),
     updated: filed.application.latest.at,
-    changed_animal: if admitted is some(number) and db.revision(number) > 0 { number } else { none },
+    changed_animal: db.if_changed(admitted),
   }
 }
 

@@ -7,8 +7,48 @@ import ./state { Animal, State }
 
 const max_named = 20
 
-// `after` is the book with the animal corrected.
+// The rule from NOTES.md. `after` is the book with the animal corrected.
+pub spec fn fits(before: State, after: State, number: Int) -> Bool {
+  every other: Int {
+    if other == number or after.is_parent(number, other) { fits_parents(before, after, other) }
+  }
+}
+
+spec fn fits_parents(before: State, after: State, number: Int) -> Bool {
+  calf = after.animals.row(number) else return false
+  admission = calf.admission else return true
+  after.animals.row(admission.sire) is some(bull)
+    and after.animals.row(admission.dam) is some(cow)
+    and bull.particulars.sex is :bull
+    and cow.particulars.sex is :cow
+    and parentage.passes(
+      calf.particulars.profile, bull.particulars.profile, cow.particulars.profile,
+    )
+    and has_fair_gap(before, after, number, admission.sire, :bull)
+    and has_fair_gap(before, after, number, admission.dam, :cow)
+}
+
+spec fn has_fair_gap(before: State, after: State, calf: Int, parent: Int, sex: Sex) -> Bool {
+  birth = after.animals.row(calf)?.particulars.born else return false
+  parents_birth = after.animals.row(parent)?.particulars.born else return false
+  parents_birth.day_number() + 270 <= birth.day_number()
+    or (before.animals.row(calf) is some(was)
+      and was.admission is some(admission)
+      and parent == (if sex is :bull { admission.sire } else { admission.dam })
+      and was.particulars.born == birth
+      and before.animals.row(parent)?.particulars.born == parents_birth)
+}
+
+pub proof fn keeps_parents_older(before: State, after: State, number: Int) {
+  require before.animals.row(number) is not none
+    and after.animals.differs_only_at(before.animals, number)
+  require fits(before, after, number)
+  claim if before.is_sound() { after.has_older_parents() }
+}
+
 pub fn check(before: State, after: State, number: Int) {
+  claim succeeds == fits(before, after, number)
+
   misfits = ([number] + after.calves_of(number)).filter_map(it => misfit(before, after, it))
   if misfits.is_empty() { return }
 
@@ -23,6 +63,8 @@ pub fn check(before: State, after: State, number: Int) {
 
 // Names the animal and says why it wouldn't fit its parents, if it wouldn't.
 fn misfit(before: State, after: State, number: Int) -> Text? {
+  claim (result is none) == fits_parents(before, after, number)
+
   calf = after.animal(number)
   admission = try calf.admission
   var reasons = parent_problems(before, after, number, admission.sire, :bull)
@@ -46,6 +88,10 @@ fn parent_problems(
   parent_number: Int,
   sex: Sex,
 ) -> List<Text> {
+  claim result.is_empty()
+    == (after.animals.row(parent_number)?.particulars.sex == sex
+      and has_fair_gap(before, after, calf_number, parent_number, sex))
+
   (calf, parent) = (after.animal(calf_number).particulars, after.animal(parent_number).particulars)
   subject = "its {if sex is :bull { "sire" } else { "dam" }}, {parent.name},"
   var found = List<Text>()

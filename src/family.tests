@@ -1,6 +1,5 @@
 import test_tabs { css }
 import server/scenarios { TestClient }
-import ../share/applying { Calf }
 import ./account { joined, signed_in }
 import ./applications { case_file }
 import ./corrections { Proposal, correct_now, correcting, preview_and_save }

@@ -27,11 +27,25 @@ pub data Beast {
 }
 
 // `corrected` is the animal that the correction was of, which may be an ancestor.
-pub data Amendment { number: Int, was: Beast, now: Beast, by: Person, at: Moment, reason: Reason, corrected: Int }
+pub data Amendment {
+  number: Int,
+  was: Beast,
+  now: Beast,
+  by: Person,
+  at: Moment,
+  reason: Reason,
+  corrected: Int,
+}
 
 pub data Line { step: Step, by: Person, at: Moment }
 
-pub data Case { breeder: Person, calf: Calf, status: Status, steps: List<Line>, book_when_admitted: List<Beast>? = none }
+pub data Case {
+  breeder: Person,
+  calf: Calf,
+  status: Status,
+  steps: List<Line>,
+  book_when_admitted: List<Beast>? = none,
+}
 
 pub fn Case.updated(self) -> Moment { (@steps.last() else never).at }
 
@@ -211,7 +225,8 @@ pub fn Register.flags_on_breeder(self, case: Case) -> List<Text> {
       if it.was.share != it.now.share { touched.add("share") }
     }
 
-    which = ["sex", "birth date", "markers", "sire", "dam", "share"].filter(word => touched.has(word))
+    which =
+      ["sex", "birth date", "markers", "sire", "dam", "share"].filter(word => touched.has(word))
     if not which.is_empty() {
       flags.push("Its breeder corrected {name}: {which.join(", ")}.")
     }

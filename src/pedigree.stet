@@ -79,7 +79,11 @@ export query page(user: User, db: State, number: Int) -> AnimalPage {
       by: account.name_of(db, it.by),
       at: it.at,
       reason: if it.cause is :corrected(reason) { reason } else { none },
-      ancestor: if it.cause is :followed(ancestor) { Named { number: ancestor, title: db.title(ancestor) } } else { none },
+      ancestor: if it.cause is :followed(ancestor) {
+        Named { number: ancestor, title: db.title(ancestor) }
+      } else {
+        none
+      },
     }),
   }
 }

@@ -20,7 +20,9 @@ fn listed(staff: TestClient, name: Str) -> Person {
   copy (everyone.first_where(it => it.email == "{name}@example.com") else panic("not listed"))
 }
 
-pub fn as_shown(staff: TestClient, name: Str) -> Seen<Version> { Seen.of(listed(staff, name).version) }
+pub fn as_shown(staff: TestClient, name: Str) -> Seen<Version> {
+  Seen.of(listed(staff, name).version)
+}
 
 test "an admin invites someone as a registrar, demotes them, and disables them"
     with scenarios, test_tabs {

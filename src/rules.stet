@@ -237,7 +237,7 @@ pub State is saved_state.Stored {
   }
 }
 
-spec fn State.is_sound(self) -> Bool {
+pub spec fn State.is_sound(self) -> Bool {
   every number: Int {
     if @animals.row(number) is some(animal) { @is_true_to_parents(animal) }
   }
@@ -255,6 +255,34 @@ spec fn State.is_true_to_parents(self, calf: Animal) -> Bool {
     and dam.particulars.sex is :cow
     and sire.particulars.born < calf.particulars.born
     and dam.particulars.born < calf.particulars.born
+}
+
+pub spec fn State.is_older(self, elder: Int, younger: Int) -> Bool {
+  @animals.row(elder) is some(first)
+    and @animals.row(younger) is some(second)
+    and first.particulars.born < second.particulars.born
+}
+
+pub spec fn State.has_older_parents(self) -> Bool {
+  every number: Int {
+    if @animals.row(number)?.admission is some(admission) {
+      @is_older(admission.sire, number) and @is_older(admission.dam, number)
+    }
+  }
+}
+
+pub spec fn State.is_parent(self, parent: Int, calf: Int) -> Bool {
+  @animals.row(calf)?.admission is some(admission)
+    and (admission.sire == parent or admission.dam == parent)
+}
+
+// `line` goes from an animal to one of its parents, and so on.
+pub proof fn nobody_is_its_own_ancestor(db: State, line: [Int]) {
+  require db.is_sound() and line.size >= 2
+  require every i in 1..line.size { db.is_parent(line[i], line[i - 1]) }
+  claim line[line.size - 1] != line[0]
+
+  prove every i in 1..line.size { db.is_older(line[i], line[0]) }
 }
 
 // Whether no animal in the book wears this tag, apart from the one with `own_number`.
@@ -291,7 +319,7 @@ fn State.fits_parents(self, calf: Animal) -> Bool {
     and cow.born < young.born
 }
 
-fn State.adds_no_short_gap(self, before: State, number: Int) -> Bool {
+pub fn State.adds_no_short_gap(self, before: State, number: Int) -> Bool {
   calf = @animals.get(number) else return true
   admission = calf.admission else return true
   was = before.animals.get(number)

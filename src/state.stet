@@ -180,7 +180,14 @@ pub fn State.corrections_of(self, number: Int) -> List<Correction> {
 // Each line of an animal's record makes a new revision, so a change that was undone still counts.
 pub fn State.revision(self, number: Int) -> Int { @corrections.count_under(number) }
 
+// Gives back an admitted calf's number if it has changed since its admission.
+pub fn State.if_changed(self, admitted: Int?) -> Int? {
+  if @corrections.has((try admitted, 0)) { admitted } else { none }
+}
+
 pub fn State.calves_of(self, number: Int) -> List<Int> {
+  claim every calf: Int { result.has(calf) == @is_parent(number, calf) }
+
   @animals.all_with_key(it => it.parent, number).keys()
 }
 

@@ -13,6 +13,8 @@ import ./record { Changes }
 
 view CorrectScreen(number: Int) at "/book/{number}/correct" in Shell {
   live saved = await Server.corrections.get(number)
+
+  // allow(unchecked-edit): the server checks `opened_on`, which notices an undone change too
   var draft = Draft.of(@saved.proposal)
   var previewed: Preview? = none
 
