@@ -9,8 +9,8 @@ import ./applications { Version, case_file, change_to, withdraw_now }
 import ./book
 import ./case_files { Evidence }
 import ./corrections { correct_now, correcting }
-import ./decisions { admitting, refusing }
-import ./herd { cacique, founding_herd, lucero, paloma }
+import ./decisions { admit_calf, admitting, refusing }
+import ./herd { cacique, lucero, mora, paloma }
 import ./main { play_with_herd }
 import ./people { invited }
 import ./pedigree
@@ -19,13 +19,20 @@ import ./pedigree
 // each export by itself. Whatever the app is meant to share is listed here.
 test "each route keeps users apart" with scenarios {
   set_time_limit(5m)
-  access_test.run(play_with_herd, set_up_users, [
+  access_test.run(play_with_calf, set_up_users, [
     :shared("/_calls/account/join"),
     :shared_input("POST /_calls/account/rename", "name"),  // Names needn't be unique.
     :shared("/_calls/reset/*"),
     :shared("/_calls/book/*"),
     :shared("/_calls/pedigree/*"),
   ])
+}
+
+fn play_with_calf(scene: fn()) {
+  play_with_herd(() => {
+    _ = admit_calf(joined("neighbor"), Calf { ..paloma(), sire: cacique })
+    scene()
+  })
 }
 
 // The book is `:shared` above, which would let it be opened to visitors unnoticed.
@@ -190,6 +197,7 @@ fn try_other_calls(breeder: TestClient) {
   _ = breeder.post_call(admitting(breeder, id))
   _ = breeder.post_call(refusing(breeder, id))
   _ = breeder.send(Server.book.suggest(:bull, "Lucero"))
+  _ = breeder.post_call(correcting(signed_in("admin"), 1, _ => {}))
 }
 
 // List what a lower role may use after `except`, so that a route that's added later is refused too.
@@ -214,7 +222,10 @@ fn set_up_users(name: Str) -> Customer {
     change_to(user, id, calf)
   }
 
-  correct_now(clerk, cacique, bull => { bull.particulars.lab_report = "Report {Clock.now()}" })
+  for number in [cacique, mora, 5] {
+    correct_now(clerk, number, it => { it.particulars.lab_report = "Report {Clock.now()}" })
+  }
+
   Customer {
     people: [user],
     staff: [copy admin, copy clerk],  // They may see every user's data.

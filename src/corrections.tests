@@ -87,6 +87,7 @@ test "a save that changes nothing adds no correction, and nor does one that's se
     wait(5s)
     for share in ["3/4", "6/8"] {
       tab.click("Correct")
+      expect tab.value("Reason") == ""
       tab.type("Share of the breed", share)
       tab.type("Reason", "Mistyped.")
       tab.click("Preview")

@@ -7,8 +7,8 @@ import ./account { joined, rename_to, signed_in }
 import ./applications
 import ./decisions { admit_calf, admitting }
 import ./corrections { correct_now }
-import ./herd { aurora, cacique, date, lucero, mora, paloma, pampero }
-import ./main { play_with_herd }
+import ./herd { aurora, cacique, date, hb_lucero, lucero, mora, paloma, pampero }
+import ./main { play_with_family, play_with_herd }
 import ./people { invited }
 
 with scenarios, test_tabs
@@ -72,5 +72,41 @@ test "with every name at its longest, nothing spills out of any screen" {
     }
 
     expect spilling == []
+  })
+}
+
+test "with the longest names and reason, nothing spills out of a correction or its records" {
+  set_time_limit(3m)
+  play_with_family((rita, ana, _) => {
+    for number in 1..=8 {
+      correct_now(rita, number, it => lengthen(edit it.particulars))
+    }
+
+    office = rita.open_tab("/book/{hb_lucero}/correct")
+    width = each(390, 1280)
+    office.resize(width, 800)
+    boxes = css("html, h1, .alert, .card, .kin, .form-error")
+    office.type("Sex", "Cow")
+    office.click("Preview")
+    expect office.is_visible(css(".form-error")) and not office.overflows_horizontally(boxes)
+
+    office.visit("/book/{pampero}/correct")
+    office.type("Name", "M".repeat(60))
+    office.type("Share of the breed", "1/99999999999999999999")
+    office.type("Reason", "W".repeat(1_000))
+    office.click("Preview")
+    expect office.is_visible("Before you save") and not office.overflows_horizontally(boxes)
+    office.click("Save")
+    expect office.is_visible("Corrections") and not office.overflows_horizontally(boxes)
+
+    home = ana.open_tab("/book/{hb_lucero}")
+    home.resize(width, 800)
+    expect home.is_visible(css(".corrections a")) and not home.overflows_horizontally(boxes)
+    home.visit("/")
+    expect home.count("Changed since") == 2 and not home.overflows_horizontally(boxes)
+
+    // The rest of its row leads to the application.
+    home.click(css("a[href='/book/{hb_lucero}']"))
+    expect home.address() == "/book/{hb_lucero}"
   })
 }
