@@ -20,10 +20,6 @@ pub fn Entry.new(number: Int, animal: Animal) -> Entry {
 
 pub fn entry(db: State, number: Int) -> Entry { Entry(number, db.animal(number)) }
 
-pub fn entry_as_of(db: State, number: Int, admitted: Int?) -> Entry {
-  Entry(number, db.animal_as_of(number, admitted))
-}
-
 // An animal, as a list shows it.
 pub data Listed {
   key number: Int,

@@ -9,21 +9,31 @@ import ./entries
 import ./hints
 import ./pedigree { Ancestor }
 import ./roles { Role }
-import ./state { State, database }
+import ./state { Mating, State, database }
 
 pub data HistoryLine { step: Step, by: Text, at: Moment }
 
 // What a decision rests on. A registrar's page sends it back, to show that it wasn't out of date.
 // Once the calf is admitted, it has the parents as they were then.
-pub data Evidence { version: Version, sire: Entry, dam: Entry, cautions: List<Text> }
+pub data Evidence {
+  version: Version,
+  sire: Entry,
+  dam: Entry,
+  sires_parents: Mating?,
+  dams_parents: Mating?,
+  cautions: List<Text>,
+}
 
 pub fn evidence(db: State, filed: Filed) -> Evidence {
   calf = filed.application.calf
   admitted = filed.application.admitted_as()
+  (sire, dam) = (db.animal_as_of(calf.sire, admitted), db.animal_as_of(calf.dam, admitted))
   Evidence {
     version: Version { id: filed.id, revision: filed.application.revision() },
-    sire: book.entry_as_of(db, calf.sire, admitted),
-    dam: book.entry_as_of(db, calf.dam, admitted),
+    sire: Entry(calf.sire, sire),
+    dam: Entry(calf.dam, dam),
+    sires_parents: sire.details().parents,
+    dams_parents: dam.details().parents,
     cautions: if admitted is none { hints.cautions(db, filed.breeder_id, calf) } else { [] },
   }
 }

@@ -11,7 +11,7 @@ import ./book { Entry }
 import ./case_files { Evidence }
 import ./decision_mail
 import ./entries
-import ./state { Admission, Animal, Event, State }
+import ./state { Admission, Animal, Event, Mating, State }
 
 // Whether the user may decide, and has sent back the evidence that they'd be shown now.
 spec fn may_decide_on(db: State, user: User, shown: Evidence) -> Bool {
@@ -23,14 +23,16 @@ spec fn may_decide_on(db: State, user: User, shown: Evidence) -> Bool {
 spec fn is_as_read(db: State, shown: Evidence) -> Bool {
   db.application(shown.version.id) is some(application)
     and shown.version.revision == application.earlier.size + 1
-    and is_as_shown(db, application.calf.sire, shown.sire)
-    and is_as_shown(db, application.calf.dam, shown.dam)
+    and is_as_shown(db, application.calf.sire, shown.sire, shown.sires_parents)
+    and is_as_shown(db, application.calf.dam, shown.dam, shown.dams_parents)
 }
 
-spec fn is_as_shown(db: State, number: Int, shown: Entry) -> Bool {
+spec fn is_as_shown(db: State, number: Int, shown: Entry, parents: Mating?) -> Bool {
   db.animals.row(number) is some(animal)
     and shown.particulars == animal.particulars
     and shown.share == animal.share
+    and parents?.sire == animal.admission?.sire
+    and parents?.dam == animal.admission?.dam
 }
 
 // Returns the calf's number in the book.
