@@ -2,6 +2,8 @@
 
 A cattle breed register. Breeders apply to enter calves, naming the parents and giving the DNA results at six markers. The app checks the parentage as they type, works out the calf's exact share of the breed and draws its family tree. A registrar then admits or refuses it with a reason, which is mailed to the breeder. NOTES.md has the rules and the open questions.
 
+A registrar can correct any animal from its page, with a reason and after a preview, and its descendants' shares follow. One animal is corrected at a time, and its family has to fit after each save. So a mistake that was made in both a parent and its calf may take several corrections, and can't be mended if no order of them fits at every step.
+
 ## Starting it
 
     ADMIN_EMAIL=you@example.com ADMIN_PASSWORD='a long password' stet run --watch
@@ -23,13 +25,14 @@ Make it by invitation only if you already know all your breeders, or as soon as 
 - The check, and reading, averaging and writing a share as a percentage, never panic, short of running out of stack or memory.
 
 **Every change that the server can save,** even by a mutation that's added later
-- Every calf in the book passes the check, has the average of its parents' shares, and has a bull and a cow born before it as its parents.
-- No calf is admitted unless both parents are at least 270 days older. Those that were admitted before this rule stay.
+- Every calf in the book passes the check, has the average of its parents' shares, and has a bull and a cow born before it as its parents. So no animal is its own ancestor.
+- No change leaves a parent under 270 days older than its calf, unless that parent and both birth dates are as they were.
 - No two animals have the same ear tag, ignoring spaces, hyphens and case.
-- Only a registrar writes in the book. No animal leaves it, and an admitted calf is there as it was applied for and never changes.
+- Only a registrar writes in the book. No animal leaves it, a calf enters it as it was applied for, and a founder stays a founder and a calf a calf.
 - The book names whoever entered each animal, and when.
-- Every change to a founder adds one line to its record, with who made it, when, and the true old and new details. Nothing else adds a line, and none is ever changed or removed. Showing them is only tested.
-- Once a founder has a calf, its sex, birth date, markers and share never change.
+- Every change to an animal adds one line to its record, with who made it, when, and the true old and new details. Nothing else adds a line, and none is ever changed or removed. Showing them is only tested.
+- Each new line has a reason that can be read, or else changes only a calf's share and names an animal that the same save corrected. That this animal is the calf's ancestor is only tested.
+- Nobody changes a calf that they applied for, except by its share following from its parents'.
 - Only its breeder makes, changes or withdraws an application, and never once it's admitted.
 - Only a registrar decides, only on a waiting application, never on their own, and always with a reason.
 - An application's history is only added to, with the name and time of whoever acts. It begins with applying, and only a step that says "changed" alters the calf.
@@ -38,8 +41,9 @@ Make it by invitation only if you already know all your breeders, or as soon as 
 - Every new name, estancia, lab report and reason passes the check that it can be read. That the check judges each character rightly is only tested, on all of them.
 
 **Each of today's mutations**
-- Applying, changing, withdrawing, admitting, refusing, and entering or correcting a founder are each refused just when a rule in NOTES.md says so, or when what the caller saw is out of date. Otherwise each saves what was asked for, and changes no other animal or application.
+- Applying, changing, withdrawing, admitting, refusing, entering a founder and correcting an animal are each refused just when a rule in NOTES.md says so, or when what the caller saw is out of date. Otherwise each saves what was asked for, and changes no other application, and no other animal but for the shares that follow a correction. What a refusal says is only tested.
 - Nothing is admitted or refused if the application or either parent differs from the version that the registrar sends back. That the page sends back the version that it opened on, until it has warned of a change, is only tested. Leaving the screen and coming back counts as opening it again.
+- A correction is only saved at the animal's revision that the caller sends back, and only if its new details and a hash of its descendants' shares are as they send them too. That the hash covers each of those shares, that the preview shows them, and that the page sends back what it showed, are only tested.
 - An account is only given a role, enabled or disabled at the revision that the caller sends back, and each of those makes a new revision. That the page sends back the one that it showed, and that the account then gets the change that was asked for, are only tested.
 - No animal that's under 270 days older than a calf is suggested in its parent's place.
 
@@ -55,22 +59,26 @@ Make it by invitation only if you already know all your breeders, or as soon as 
 
 ## What's only tested
 `stet test` runs the real server and page together, with several people, lost replies, races and crashes.
-- Long runs of drawn steps by two breeders and two registrars, with power cuts. Every answer, and the trays, histories, corrections, flags on a breeder and family trees, are compared with a plain register in src/model.tests.
+- Long runs of drawn steps by two breeders and two registrars, with power cuts. Every answer, and the trays, histories, previews, corrections, shares, flags on a breeder and family trees, are compared with a plain register in src/model.tests.
 - All that the screens show, including the family tree, the searches, the suggested parents and the flags.
+- That an admitted application shows its parents, check, share and tree as they were. Those are read back from the animals' records.
+- That a correction is saved whole or not at all, through a crash or a power cut, and who is mailed what about it. test/large_family.py corrects a bull with 5,000 descendants on the built server, and kills it during further saves. Power cuts are simulated, on a family of eight.
 - That the longest names fit on the screens, at 390 and 1,280 pixels wide. Those tests need Chromium.
-- That a book from before the rules on 270 days and readable text opens unchanged, and its waiting applications can be decided. test/old_book is such a book.
+- That a book from before the rules on 270 days and readable text opens unchanged, and its waiting applications can be decided. test/old_book is such a book, and test/corrected_book adds corrections from before they had reasons.
 - That fractions are in their lowest terms, and the limits on a marker's value and a birth date.
 - That the whole server sends a breeder the same bytes whatever another's applications, refusals, notes and histories are, and that a reason is mailed only to its breeder.
-- That a registrar can still list and decide with 32,000 of the largest applications waiting. test/crowded.py tries that on the built server, and needs Python 3.9 or later.
+- That a registrar can still list and decide with 32,000 of the largest applications waiting. test/crowded.py tries that on the built server. Both scripts need Python 3.9 or later.
 - That a visitor is turned away, and signing in, giving out roles, and mail. So is that an open screen gets no more of others' applications once its registrar is demoted.
 
 A test run has two kinds of note under "Not tested". The access test can't judge `desk/next_to_decide`, which never gives a breeder anything, and two_worlds doesn't try every input of `book/suggest`. The privacy proof covers both, as far as applications go.
 
-Searches read the whole book. With 20,000 animals, one took about 20 ms when measured by hand. A founder's page has all its corrections, and with 10,000 of the largest it was 11 MB and took the server 70 ms.
+Searches read the whole book. With 20,000 animals, one took about 20 ms when measured by hand. An animal's page has all its corrections, and with 3,000 that had the longest names and reasons it was 14 MB and took the server 60 ms.
+
+Correcting a share took 0.15 s with 5,000 descendants, and 1.3 s with 55,000. Other saves wait meanwhile. The store writes at most 64 MiB in one save, so where every name, estancia and lab report was at its longest, 19,000 descendants were saved and 28,000 were refused, with nothing changed. `max_change_bytes` and a request's `memory` raise that (`stet doc SERVER-DEFAULTS`).
 
 ## Reading the code
 - share/ has the parentage check and the arithmetic, which the page and the server both run, and the rule on readable text.
-- src/ is the server. Start with state.stet, rules.stet and access.stet. Each mutation's claims are at its top, and privacy.stet is only a proof.
+- src/ is the server. Start with state.stet, rules.stet and access.stet. Each mutation's claims are at its top, and privacy.stet and plan_proofs.stet are only proofs. A correction goes from corrections.stet to plans.stet, which uses family.stet and descent.stet.
 - site/src/ is the page, which starts in app.stet.
 
 The page uses Stet's look, data tables, combobox, tabs, dialogs and toasts. The family tree is drawn by hand. extra/tree_view is an outline that folds, where breeders expect a bracket that prints, and extra/zoomable isn't needed, since the tree rearranges itself on a phone. The People screen is still the starter's list.
@@ -85,4 +93,4 @@ For a hosting service, run `stet release --verify --target x86_64-linux-gnu` and
 - ADMIN_EMAIL and ADMIN_PASSWORD add an admin. Use an address that's yours, since its mail can reset the password. If no admin can sign in, a new address adds another.
 - SMTP is the mail relay's HOST:PORT, and SMTP_LOGIN is user:password@HOST if it needs a login. MAIL_FROM is the sender's address, and SITE_URL is where a mail's links lead.
 
-Take a backup before you upgrade. A release that doesn't record corrections won't start on data in which one has been recorded, or in which an account has since been invited, given a role, enabled or disabled.
+Take a backup before you upgrade. A release that asks no reason for a correction won't start on data in which one has been saved with a reason. One that doesn't record corrections won't start on any that's recorded, or once an account has been invited, given a role, enabled or disabled.
