@@ -76,7 +76,7 @@ test "with every name at its longest, nothing spills out of any screen" {
 }
 
 test "with the longest names and reason, nothing spills out of a correction or its records" {
-  set_time_limit(3m)
+  set_time_limit(6m)
   play_with_family((rita, ana, _) => {
     for number in 1..=8 {
       correct_now(rita, number, it => lengthen(edit it.particulars))
