@@ -136,6 +136,22 @@ pub fn count_in(db: State, user: User, tray: Tray) -> Int {
   db.applications.count_by(it => it.status, status.name)
 }
 
+pub data Queue { count: Int, first: List<Filed> }
+
+// Counts the waiting applications that name this animal as a parent, and gives those that have
+// waited longest. A registrar's queue has everyone's, and a breeder's has their own.
+pub fn waiting_with_parent(db: State, user: User, parent: Int, limit: Int) -> Queue {
+  (count, rows) = if is_registrar(user) {
+    all = db.applications.all_by(it => it.waiting).under(parent)
+    ((copy all).count(), all.limit(limit).to_list())
+  } else {
+    own = db.applications.all_by(it => it.own_waiting).under((user.id, parent))
+    ((copy own).count(), own.limit(limit).to_list())
+  }
+
+  Queue { count, first: rows.filter_map(((id, stored)) => open(user, id, stored)) }
+}
+
 pub type Action = change | withdraw | decide
 
 // The rules from NOTES.md, in terms of the saved steps. The code goes by the table below.

@@ -14,6 +14,7 @@ import ./herd { cacique, lucero, mora, paloma }
 import ./main { play_with_herd }
 import ./people { invited }
 import ./pedigree
+import ./waiting_calves
 
 // This fails if a user can see or change what's another's, or use what's only for staff. It finds
 // each export by itself. Whatever the app is meant to share is listed here.
@@ -25,6 +26,7 @@ test "each route keeps users apart" with scenarios {
     :shared("/_calls/reset/*"),
     :shared("/_calls/book/*"),
     :shared("/_calls/pedigree/*"),
+    :shared_input("POST /_calls/waiting_calves/list", "parent"),  // Anyone may name any animal.
   ])
 }
 
@@ -197,6 +199,7 @@ fn try_other_calls(breeder: TestClient) {
   _ = breeder.post_call(admitting(breeder, id))
   _ = breeder.post_call(refusing(breeder, id))
   _ = breeder.send(Server.book.suggest(:bull, "Lucero"))
+  for parent in 1..=4 { _ = breeder.send(Server.waiting_calves.list(parent)) }
   _ = breeder.post_call(correcting(signed_in("admin"), 1, _ => {}))
 }
 

@@ -20,6 +20,7 @@ import ./model { Amendment, Answer, Beast, Case, Person, Register, whole }
 import ./pedigree { AnimalPage }
 import ./people { invited }
 import ./state { Mating }
+import ./waiting_calves
 
 with scenarios
 
@@ -96,7 +97,11 @@ fn run_steps(seed: u32, count: Int) -> Run {
 
   for who in Person.all { run.compare_desk(who, :everything) }
   for at in 0..run.ids.size { run.compare_case(at) }
-  for number in 1..=run.register.book.size { run.compare_animal(number) }
+  for number in 1..=run.register.book.size {
+    run.compare_animal(number)
+    for who in Person.all { run.compare_waiting(who, number) }
+  }
+
   run
 }
 
@@ -175,7 +180,11 @@ fn Run.act_on_case(edit self, move: Move) -> (Answer, Answer) {
     }
   }
 
-  if answers.0 == answers.1 { @compare_case(at) }
+  if answers.0 == answers.1 {
+    @compare_case(at)
+    for parent in [now.calf.sire, now.calf.dam] { @compare_waiting(who, parent) }
+  }
+
   answers
 }
 
@@ -417,5 +426,21 @@ fn Run.compare_animal(self, number: Int) {
     expect line.ancestor?.number == if corrected == number { none } else { some(corrected) }
     expect line.by.lower_ascii() == by.name and at <= line.at < at + 1s
     expect line.changes == @register.changes(was, now)
+  }
+}
+
+fn Run.compare_waiting(self, who: Person, number: Int) {
+  listed = @register.waiting_on_page(who, number)
+  waiting = @client(who).send(Server.waiting_calves.list(number))
+  expect waiting.count == listed.size
+  expect waiting.first.map(row => row.id) == listed[..min(20, listed.size)].map(at => @ids[at])
+  for i, row in waiting.first {
+    Case { calf, breeder, .. } = @register.cases[listed[i]]
+    Particulars { name, tag, born, .. } = calf.particulars
+    expect row.name == name and row.tag == tag and row.born == born
+    expect row.other_parent
+      == @register.title([calf.sire, calf.dam].first_where(it => it != number))
+    expect row.breeder.lower_ascii() == breeder.name
+    expect row.failing.map(marker => Text(marker.label)) == @register.failing_markers(calf)
   }
 }

@@ -181,17 +181,34 @@ pub fn Register.share_of(self, calf: Calf) -> Int {
   (@beast(calf.sire).share + @beast(calf.dam).share) / 2
 }
 
-pub fn Register.markers_fit(self, calf: Calf) -> Bool {
+pub fn Register.markers_fit(self, calf: Calf) -> Bool { @failing_markers(calf).is_empty() }
+
+const marker_labels: [Str] = ["BM1824", "BM2113", "ETH10", "ETH225", "INRA23", "TGLA227"]
+
+pub fn Register.failing_markers(self, calf: Calf) -> List<Text> {
   bull = pairs(@beast(calf.sire).particulars.profile)
   cow = pairs(@beast(calf.dam).particulars.profile)
+  var failing = List<Text>()
   for i, pair in pairs(calf.particulars.profile) {
     possible = values(bull[i]).flat_map(a => values(cow[i]).map(b => (min(a, b), max(a, b))))
     if not possible.has((min(pair.first, pair.second), max(pair.first, pair.second))) {
-      return false
+      failing.push(marker_labels[i])
     }
   }
 
-  true
+  failing
+}
+
+// The cases that this person sees waiting on an animal's page, starting with the oldest.
+pub fn Register.waiting_on_page(self, who: Person, number: Int) -> List<Int> {
+  listed = List.filled_by(@cases.size, at => at).filter(at => {
+    case = @cases[at]
+    case.status is :waiting
+      and [case.calf.sire, case.calf.dam].has(number)
+      and (who.is_registrar or case.breeder == who)
+  })
+
+  listed.sorted_by(at => @cases[at].updated())
 }
 
 pub fn Register.is_admissible(self, calf: Calf) -> Bool {
@@ -299,7 +316,7 @@ pub fn Register.changes(self, was: Beast, now: Beast) -> List<Change> {
     in_words("Dam", @title(was.parents?.1), @title(now.parents?.1)),
     in_words("Share of the breed", fraction(was.share), fraction(now.share)),
   ]
-  for i, label in ["BM1824", "BM2113", "ETH10", "ETH225", "INRA23", "TGLA227"] {
+  for i, label in marker_labels {
     (first, second) = (pairs(a.profile)[i], pairs(b.profile)[i])
     all.push(in_words(label, "{first.first}/{first.second}", "{second.first}/{second.second}"))
   }
@@ -307,7 +324,7 @@ pub fn Register.changes(self, was: Beast, now: Beast) -> List<Change> {
   all.filter(it => it.was != it.now)
 }
 
-fn Register.title(self, animal: Int?) -> Text {
+pub fn Register.title(self, animal: Int?) -> Text {
   number = animal else return ""
   "{@beast(number).particulars.name} (HB {number.zero_pad(4)})"
 }

@@ -20,6 +20,7 @@ import ./main { play }
 import ./pedigree
 import ./people
 import ./state { Mating }
+import ./waiting_calves
 
 with scenarios
 
@@ -78,6 +79,15 @@ test "an old book opens with every animal, application and account as it was" {
       "di, breeder, true, false",
       "rita, registrar, false, false",
     ]
+  })
+}
+
+test "the calves that are waiting in an old book are listed under their parents" {
+  play_with_old_book(() => {
+    (rita, ana) = (signed_in("rita"), signed_in("ana"))
+    expect rita.send(Server.waiting_calves.list(mora)).first.map(calf => calf.tag)
+      == ["SR 77", "SR 78"]
+    expect ana.send(Server.waiting_calves.list(mora)).first.map(calf => calf.tag) == ["SR 78"]
   })
 }
 

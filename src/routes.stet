@@ -16,6 +16,7 @@ import ./pedigree
 import ./people
 import ./reset
 import ./state { database }
+import ./waiting_calves
 
 // To keep one user from filling the server, add `calls_per_tenant` (`stet doc OVERLOAD`).
 pub fn config() -> http.Config {
@@ -37,6 +38,7 @@ pub fn add(edit router: backend.Router) {
   pedigree.add_routes(edit router)
   people.add_routes(edit router)
   reset.add_routes(edit router)
+  waiting_calves.add_routes(edit router)
   backend.add_sign_out(edit router, database)
   router.background(() => account_mail.send_codes(database))
   router.background(() => account_mail.send_links(database))

@@ -120,6 +120,10 @@ pub data ApplicationIndexes {
   breeder: store.Index<Text>,
   unadmitted: store.Index<Text>,  // by breeder too
   status: store.Index<Text>,
+
+  // A waiting application is in these under each parent's number, with when it joined the queue.
+  waiting: store.Index<(Int, Moment)>,
+  own_waiting: store.Index<(Text, Int, Moment)>,  // by breeder first
 }
 
 pub ApplicationIndexes is store.Indexes<Text, Private<Application>> {
@@ -128,6 +132,12 @@ pub ApplicationIndexes is store.Indexes<Text, Private<Application>> {
     status = stored.read_for_index(@status).status()
     @status.add(status.name)
     if status is not :admitted { @unadmitted.add(stored.owner) }
+    if status is not :waiting { return }
+    Application { calf, latest, .. } = stored.read_for_index(@waiting)
+    @waiting.add((calf.sire, latest.at))
+    @waiting.add((calf.dam, latest.at))
+    @own_waiting.add((stored.owner, calf.sire, latest.at))
+    @own_waiting.add((stored.owner, calf.dam, latest.at))
   }
 }
 
