@@ -6,6 +6,7 @@ import ../../share/cattle
 import ../../share/markers { Marker, Profile }
 import ../../src/book { Listed }
 import ../../src/pedigree
+import ../../src/waiting_calves
 import ./animal_table { AnimalCell, animal_columns }
 import ./facts { AnimalLink, Facts }
 import ./family_tree { CalfCard, FamilyTree }
@@ -13,9 +14,11 @@ import ./layout { Shell }
 import ./marker_table { MarkerTable, Values }
 import ./record { Corrections }
 import ./share_meter { LargeShare, Working }
+import ./waiting_table { WaitingTable }
 
 view AnimalScreen(number: Int) at "/book/{number}" in Shell {
   live record = await Server.pedigree.page(number)
+  live waiting = await Server.waiting_calves.list(number)
   live animal = @record.entry.particulars
 
   <title>"{@animal.name}, {cattle.book_number(number)}"</title>
@@ -66,6 +69,7 @@ view AnimalScreen(number: Int) at "/book/{number}" in Shell {
   </div>
   <Corrections lines={@record.corrections}/>
   <Calves calves={@record.calves}/>
+  if @waiting.count > 0 { <WaitingTable calves={@waiting}/> }
 }
 
 view FounderMarkers(profile: Profile) {
