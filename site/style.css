@@ -111,6 +111,8 @@ main > .facts { margin-block: 1.25rem 1.5rem }
 @media (min-width: 44rem) { [role=tabpanel] input[type=search] { max-width: 22rem } }
 .changed-since { display: block; font-size: .85rem }
 .row-link { font-weight: 600 }
+.waiting-calves .wrap { overflow-wrap: anywhere }
+.waiting-calves .status { white-space: normal }
 
 /* An animal's card has its sex's color, in a form and in the family tree. */
 .kin { border: 1px solid var(--border); border-inline-start: 4px solid var(--edge); border-radius: var(--radius); padding: .5rem .75rem; background: var(--card) }

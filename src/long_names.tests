@@ -7,9 +7,10 @@ import ./account { joined, rename_to, signed_in }
 import ./applications
 import ./decisions { admit_calf, admitting }
 import ./corrections { correct_now }
-import ./herd { aurora, cacique, date, hb_lucero, lucero, mora, paloma, pampero }
+import ./herd { aurora, cacique, date, hb_lucero, lucero, mora, paloma, pampero, profile }
 import ./main { play_with_family, play_with_herd }
 import ./people { invited }
+import ./waiting_calves { brisa, sol }
 
 with scenarios, test_tabs
 
@@ -108,5 +109,32 @@ test "with the longest names and reason, nothing spills out of a correction or i
     // The rest of its row leads to the application.
     home.click(css("a[href='/book/{hb_lucero}']"))
     expect home.address() == "/book/{hb_lucero}"
+  })
+}
+
+test "with the longest names, the waiting calves fit on an animal's page, and aren't printed" {
+  set_time_limit(3m)
+  play_with_family((rita, ana, _) => {
+    rename_to(ana, "W".repeat(100))
+    for number in [aurora, mora] {
+      correct_now(rita, number, it => lengthen(edit it.particulars))
+    }
+
+    var calves: List<Calf> = [brisa(), Calf { ..sol(), dam: mora }]
+    calves[1].particulars.tag = "W".repeat(20)
+    calves[1].particulars.profile = profile("1/1 1/1 1/1 1/1 1/1 1/1")
+    for edit calf in calves {
+      lengthen(edit calf.particulars)
+      _ = ana.send(Server.applications.apply(calf))
+    }
+
+    tab = rita.open_tab("/book/{pampero}")
+    width = each(390, 1280)
+    tab.resize(width, 800)
+    expect tab.count(css(".waiting-calves a")) == 2
+    expect not tab.overflows_horizontally(css("html, .waiting-calves, .waiting-calves *"))
+
+    tab.set_printing(true)
+    expect tab.is_visible("DNA results") and not tab.is_visible(css(".waiting-calves"))
   })
 }

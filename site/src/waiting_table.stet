@@ -18,8 +18,8 @@ pub view WaitingTable(calves: WaitingCalves) {
 // The rows stay in the queue's order, since the page has only the first of them.
 fn columns() -> List<data_table.Column> {
   [
-    column("name", "Calf", sortable: false),
-    column("tag", "Ear tag", sortable: false),
+    column("name", "Calf", sortable: false, cell_class: "wrap"),
+    column("tag", "Ear tag", sortable: false, cell_class: "wrap"),
     column("born", "Born", sortable: false),
     column("other_parent", "Other parent", sortable: false, cell_class: "wrap"),
     column("breeder", "Breeder", sortable: false, cell_class: "wrap"),
