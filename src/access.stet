@@ -138,18 +138,77 @@ pub fn count_in(db: State, user: User, tray: Tray) -> Int {
 
 pub data Queue { count: Int, first: List<Filed> }
 
+fn Queue.new(take waiting: List<Filed>, limit: Size) -> Queue {
+  count = waiting.size
+  waiting.sort_by(filed => filed.application.latest.at)
+  waiting.truncate(limit)
+  Queue { count, first: waiting }
+}
+
+// Whether the application is waiting, names this animal as a parent, and is one that the user may
+// see.
+pub spec fn is_waiting_for(db: State, user: User, parent: Int, id: Str) -> Bool {
+  db.application(id) is some(saved)
+    and saved.latest.step is :applied | :changed
+    and (saved.calf.sire == parent or saved.calf.dam == parent)
+    and (db.applications.row(id)?.owner == user.id or user.role >= Role.registrar.rank())
+}
+
 // Counts the waiting applications that name this animal as a parent, and gives those that have
 // waited longest. A registrar's queue has everyone's, and a breeder's has their own.
-pub fn waiting_with_parent(db: State, user: User, parent: Int, limit: Int) -> Queue {
-  (count, rows) = if is_registrar(user) {
-    all = db.applications.all_by(it => it.waiting).under(parent)
-    ((copy all).count(), all.limit(limit).to_list())
-  } else {
-    own = db.applications.all_by(it => it.own_waiting).under((user.id, parent))
-    ((copy own).count(), own.limit(limit).to_list())
+pub fn waiting_with_parent(db: State, user: User, parent: Int, limit: Size) -> Queue {
+  claim every filed in result.first {
+    is_saved(db, filed) and is_waiting_for(db, user, parent, filed.id)
   }
 
+  if is_registrar(user) { return everyones_waiting(db, user, parent, limit) }
+  Queue(own_waiting(db, user, parent), limit)
+}
+
+// There may be any number of these, so only the first are read.
+fn everyones_waiting(db: State, user: User, parent: Int, limit: Size) -> Queue {
+  proved require is_registrar(user)
+  claim every filed in result.first {
+    is_saved(db, filed) and is_waiting_for(db, user, parent, filed.id)
+  }
+
+  count = db.applications.all_by(it => it.waiting).under(parent).count()
+  rows = db.applications.all_by(it => it.waiting).under(parent).limit(limit).to_list()
+  prove every (id, _) in rows { is_waiting_for(db, user, parent, id) }
   Queue { count, first: rows.filter_map(((id, stored)) => open(user, id, stored)) }
+}
+
+// A breeder has at most 2,000 waiting, so these are all read. privacy.stet can then show that they
+// don't depend on anyone else's, which it couldn't for a walk in the queue's order.
+pub fn own_waiting(db: State, user: User, parent: Int) -> List<Filed> {
+  claim every filed in result {
+    filed.breeder_id == user.id
+      and is_saved(db, filed)
+      and is_waiting_for(db, user, parent, filed.id)
+  }
+
+  claim every id: Text {
+    if db.applications.row(id)?.owner == user.id and is_waiting_for(db, user, parent, id) {
+      any filed in result { filed.id == id }
+    }
+  }
+
+  claim result.strictly_sorted((a, b) => a.id < b.id)
+
+  rows = db.applications.all_with_key(it => it.own_waiting, (user.id, parent)).to_list()
+  prove every (_, stored) in rows { stored.owner == user.id }
+  prove every (id, _) in rows { is_waiting_for(db, user, parent, id) }
+  prove every id: Text {
+    if db.applications.row(id)?.owner == user.id and is_waiting_for(db, user, parent, id) {
+      any row in rows { row.0 == id }
+    }
+  }
+
+  prove every j in 0..rows.size {
+    every i in 0..j { rows[i].0 < rows[j].0 }
+  }
+
+  rows.filter_map(((id, stored)) => open(user, id, stored))
 }
 
 pub type Action = change | withdraw | decide

@@ -18,6 +18,7 @@ import ./desk
 import ./pedigree
 import ./roles { Role }
 import ./state { Application, State }
+import ./waiting_calves
 
 // `user` is asking, and the application with this id is added, replaced or removed.
 pub data Trial { user: User, id: Text, replacement: Private<Application>? }
@@ -45,6 +46,13 @@ fn replace_hidden(edit db: State, trial: Trial) {
   )
   claim access.own_unadmitted_count(db, trial.user)
     == access.own_unadmitted_count(old db, trial.user)
+  claim every parent: Int {
+    identical(
+      access.own_waiting(db, trial.user, parent),
+      access.own_waiting(old db, trial.user, parent),
+    )
+  }
+
   claim every id: Text {
     id == trial.id or identical(db.applications.row(id), (old db).applications.row(id))
   }
@@ -59,6 +67,18 @@ fn replace_hidden(edit db: State, trial: Trial) {
 
   after = access.own_applications(db, trial.user)
   proof same_members_sorted(before, after, (a, b) => a.id < b.id)
+  prove every parent: Int {
+    identical(
+      access.own_waiting(db, trial.user, parent),
+      access.own_waiting(old db, trial.user, parent),
+    )
+  } by {
+    same_members_sorted(
+      access.own_waiting(db, trial.user, parent),
+      access.own_waiting(old db, trial.user, parent),
+      (a, b) => a.id < b.id,
+    )
+  }
 }
 
 // A refusal is compared too, word for word.
@@ -134,6 +154,12 @@ pub fn animal_page(edit db: State, trial: Trial, number: Int) -> ProofOnly<Bool>
   claim result
 
   is_unmoved(edit db, trial, state => pedigree.page(trial.user, state, number))
+}
+
+pub fn waiting_calves_list(edit db: State, trial: Trial, parent: Int) -> ProofOnly<Bool> {
+  claim result
+
+  is_unmoved(edit db, trial, state => waiting_calves.list(trial.user, state, parent))
 }
 
 pub fn me(edit db: State, trial: Trial) -> ProofOnly<Bool> {

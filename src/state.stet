@@ -121,9 +121,10 @@ pub data ApplicationIndexes {
   unadmitted: store.Index<Text>,  // by breeder too
   status: store.Index<Text>,
 
-  // A waiting application is in these under each parent's number, with when it joined the queue.
+  // A waiting application is in these under each parent's number: with the time that it joined the
+  // queue, and with its breeder.
   waiting: store.Index<(Int, Moment)>,
-  own_waiting: store.Index<(Text, Int, Moment)>,  // by breeder first
+  own_waiting: store.Index<(Text, Int)>,
 }
 
 pub ApplicationIndexes is store.Indexes<Text, Private<Application>> {
@@ -136,8 +137,8 @@ pub ApplicationIndexes is store.Indexes<Text, Private<Application>> {
     Application { calf, latest, .. } = stored.read_for_index(@waiting)
     @waiting.add((calf.sire, latest.at))
     @waiting.add((calf.dam, latest.at))
-    @own_waiting.add((stored.owner, calf.sire, latest.at))
-    @own_waiting.add((stored.owner, calf.dam, latest.at))
+    @own_waiting.add((stored.owner, calf.sire))
+    @own_waiting.add((stored.owner, calf.dam))
   }
 }
 

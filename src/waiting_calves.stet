@@ -7,6 +7,7 @@ import ../share/markers { Marker }
 import ../share/parentage
 import ./access { Filed }
 import ./account
+import ./case_files
 import ./state { State }
 
 pub data WaitingCalf {
@@ -27,6 +28,18 @@ pub data WaitingCalves { count: Int, first: List<WaitingCalf> }
 const max_listed = 20
 
 export query list(user: User, db: State, parent: Int) -> WaitingCalves {
+  claim succeeds and every row in result.first { access.is_waiting_for(db, user, parent, row.id) }
+
+  // Each row has the result that the application's own screen works out from its case file.
+  claim succeeds and every row in result.first {
+    if case_files.get(user, db, row.id) returns file {
+      row.failing == parentage.failing_markers(
+        file.calf.particulars.profile, file.evidence.sire.particulars.profile,
+        file.evidence.dam.particulars.profile,
+      )
+    }
+  }
+
   queue = access.waiting_with_parent(db, user, parent, max_listed)
   WaitingCalves {
     count: queue.count,

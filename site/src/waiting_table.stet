@@ -9,7 +9,9 @@ pub view WaitingTable(calves: WaitingCalves) {
   live unlisted = calves.count - calves.first.size
 
   <div class="card stack no-print waiting-calves">
-    <h2>"Calves waiting for a decision " <span class="count">{calves.count.with_commas()}</span></h2>
+    <h2>
+      "Calves waiting for a decision " <span class="count">{calves.count.with_commas()}</span>
+    </h2>
     <data_table.Table table={@table} label="Waiting calves" cell={Cell}/>
     if @unlisted > 0 { <p class="muted">"And {@unlisted.with_commas()} more."</p> }
   </div>
