@@ -37,7 +37,8 @@ def wait_for(pattern, log):
 def joined(name, log):
     breeder, email = Client(), f"{name}@example.com"
     breeder.call("account/join", name=name, email=email, password=PASSWORD)
-    code = wait_for(rf'to "{email}"[\s\S]*?mail: +(\S+)', log)[1]
+    # The log may be read when only part of the code's line has been written.
+    code = wait_for(rf'to "{email}"[\s\S]*?mail: +(\S+)\n', log)[1]
     breeder.call("account/join", name=name, email=email, password=PASSWORD, code=code)
     return breeder
 
