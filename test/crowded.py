@@ -34,6 +34,17 @@ def check(log):
             assert desk(registrar, tray, sort=sort)["total"] == total
             assert desk(registrar, tray, "breeder007", sort)["total"] == min(total, 200)
 
+    queue = [row["id"] for row in desk(registrar, "waiting")["rows"][:20]]
+    for parent in [1, 2]:
+        assert registrar.call("pedigree/page", number=parent)["calves"] == []
+        waiting = registrar.call("waiting_calves/list", parent=parent)
+        assert waiting["count"] == 32_000 and [calf["id"] for calf in waiting["first"]] == queue
+
+    breeders[-1].connection.close()  # It may have timed out, and the next call opens another.
+    own = breeders[-1].call("waiting_calves/list", parent=1)
+    assert own["count"] == 200
+    assert [calf["breeder"] for calf in own["first"]] == ["breeder159"] * 20
+
     oldest = registrar.call("case_files/get", id=registrar.call("desk/next_to_decide"))
     assert registrar.call("decisions/admit", seen=oldest["evidence"], reason="In order.") == 3
 
