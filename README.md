@@ -4,6 +4,8 @@ A cattle breed register. Breeders apply to enter calves, naming the parents and 
 
 A registrar can correct any animal from its page, with a reason and after a preview, and its descendants' shares follow. One animal is corrected at a time, and its family has to fit after each save. So a mistake that was made in both a parent and its calf may take several corrections, and can't be mended if no order of them fits at every step.
 
+An animal's page also lists its calves that are waiting for a decision, with the markers at which each fails. A registrar sees everyone's there, and a breeder sees their own.
+
 ## Starting it
 
     ADMIN_EMAIL=you@example.com ADMIN_PASSWORD='a long password' stet run --watch
@@ -47,6 +49,9 @@ Make it by invitation only if you already know all your breeders, or as soon as 
 - An account is only given a role, enabled or disabled at the revision that the caller sends back, and each of those makes a new revision. That the page sends back the one that it showed, and that the account then gets the change that was asked for, are only tested.
 - No animal that's under 270 days older than a calf is suggested in its parent's place.
 
+**An animal's waiting calves**
+- Each one that's sent to its page is waiting, names that animal as its sire or dam, and is the caller's own unless they're a registrar. Its failing markers are what the check gives for the calf and the parents on its own application. That none is left out, their order and count, and the rest of each row are only tested.
+
 **What a breeder can learn**
 - An application can only be opened for its breeder or a registrar, and the same goes for looking up its breeder's email address. That no other reply gives a breeder anyone's address is only tested.
 - Adding, changing or removing someone else's application makes no difference to the reply or the refusal that a breeder gets from any export that's listed in src/privacy.stet. Those are all that a breeder may call and that read the app's tables. An admitted calf is in the book, which everyone reads.
@@ -59,20 +64,20 @@ Make it by invitation only if you already know all your breeders, or as soon as 
 
 ## What's only tested
 `stet test` runs the real server and page together, with several people, lost replies, races and crashes.
-- Long runs of drawn steps by two breeders and two registrars, with power cuts. Every answer, and the trays, histories, previews, corrections, shares, flags on a breeder and family trees, are compared with a plain register in src/model.tests.
+- Long runs of drawn steps by two breeders and two registrars, with power cuts. Every answer, and the trays, histories, previews, corrections, shares, flags on a breeder, waiting calves and family trees, are compared with a plain register in src/model.tests.
 - All that the screens show, including the family tree, the searches, the suggested parents and the flags.
 - That an admitted application shows its parents, check, share and tree as they were. Those are read back from the animals' records.
 - That a correction is saved whole or not at all, through a crash or a power cut, and who is mailed what about it. test/large_family.py corrects a bull with 5,000 descendants on the built server, and kills it during further saves. Power cuts are simulated, on a family of eight.
-- That the longest names fit on the screens, at 390 and 1,280 pixels wide. Those tests need Chromium.
+- That the longest names fit on the screens, at 390 and 1,280 pixels wide, and that an animal's waiting calves aren't printed. Those tests need Chromium.
 - That a book from before the rules on 270 days and readable text opens unchanged, and its waiting applications can be decided. test/old_book is such a book, and test/corrected_book adds corrections from before they had reasons.
 - That fractions are in their lowest terms, and the limits on a marker's value and a birth date.
 - That the whole server sends a breeder the same bytes whatever another's applications, refusals, notes and histories are, and that a reason is mailed only to its breeder.
-- That a registrar can still list and decide with 32,000 of the largest applications waiting. test/crowded.py tries that on the built server. Both scripts need Python 3.9 or later.
+- That a registrar can still list, decide and open a parent's page with 32,000 of the largest applications waiting. test/crowded.py tries that on the built server. Both scripts need Python 3.9 or later.
 - That a visitor is turned away, and signing in, giving out roles, and mail. So is that an open screen gets no more of others' applications once its registrar is demoted.
 
 A test run has two kinds of note under "Not tested". The access test can't judge `desk/next_to_decide`, which never gives a breeder anything, and two_worlds doesn't try every input of `book/suggest`. The privacy proof covers both, as far as applications go.
 
-Searches read the whole book. With 20,000 animals, one took about 20 ms when measured by hand. An animal's page has all its corrections, and with 3,000 that had the longest names and reasons it was 14 MB and took the server 60 ms.
+Searches read the whole book. With 20,000 animals, one took about 20 ms when measured by hand. An animal's page has all its corrections, and with 3,000 that had the longest names and reasons it was 14 MB and took the server 60 ms. Listing a bull's waiting calves took under 1 ms for a registrar with 32,000 of them, and 4 ms for a breeder with 2,000 of their own.
 
 Correcting a share took 0.15 s with 5,000 descendants, and 1.3 s with 55,000. Other saves wait meanwhile. The store writes at most 64 MiB in one save, so where every name, estancia and lab report was at its longest, 19,000 descendants were saved and 28,000 were refused, with nothing changed. `max_change_bytes` and a request's `memory` raise that (`stet doc SERVER-DEFAULTS`).
 
