@@ -20,7 +20,7 @@ Make it by invitation only if you already know all your breeders, or as soon as 
 `stet prove` shows these for every input.
 
 **The check and the arithmetic**
-- The parentage check passes just when, at every marker, one of the calf's values can be the sire's and the other the dam's.
+- The parentage check passes just when, at every marker, one of the calf's values can be the sire's and the other the dam's. Which markers it names as failing is only tested.
 - A calf's share is exactly the average of its parents', and is 1 only if both of theirs are.
 - A founder's share is the fraction that was typed. Any fraction from 0 to 1 is accepted, with up to 20 digits above and below the line.
 - A share is written as "Purebred" or as 100% just when it's exactly 1. The digits of other percentages are only tested.
@@ -28,37 +28,40 @@ Make it by invitation only if you already know all your breeders, or as soon as 
 
 **Every change that the server can save,** even by a mutation that's added later
 - Every calf in the book passes the check, has the average of its parents' shares, and has a bull and a cow born before it as its parents. So no animal is its own ancestor.
-- No change leaves a parent under 270 days older than its calf, unless that parent and both birth dates are as they were.
+- A parent is at least 270 days older than its calf. A shorter gap that was already in the book may stay, until that parent or either birth date is changed.
 - No two animals have the same ear tag, ignoring spaces, hyphens and case.
 - Only a registrar writes in the book. No animal leaves it, a calf enters it as it was applied for, and a founder stays a founder and a calf a calf.
 - The book names whoever entered each animal, and when.
 - Every change to an animal adds one line to its record, with who made it, when, and the true old and new details. Nothing else adds a line, and none is ever changed or removed. Showing them is only tested.
-- Each new line has a reason that can be read, or else changes only a calf's share and names an animal that the same save corrected. That this animal is the calf's ancestor is only tested.
+- Each new line gives a reason, unless it only changes a calf's share. Then it names an animal that was corrected in the same save. That the reason is the one that was typed, and that the named animal is the calf's ancestor, are only tested.
 - Nobody changes a calf that they applied for, except by its share following from its parents'.
 - Only its breeder makes, changes or withdraws an application, and never once it's admitted.
 - Only a registrar decides, only on a waiting application, never on their own, and always with a reason.
 - An application's history is only added to, with the name and time of whoever acts. It begins with applying, and only a step that says "changed" alters the calf.
-- No new application takes a breeder past 2,000 that aren't admitted, and none with 100 steps is changed. That the count is of the right applications is only tested.
+- A breeder who has 2,000 applications that aren't admitted can't make another. Counting them is only tested.
+- An application with 100 steps in its history can't be changed again.
 - Only a registrar can set someone else's name.
-- Every new name, estancia, lab report and reason passes the check that it can be read. That the check judges each character rightly is only tested, on all of them.
+- Every new name, estancia, lab report and reason passes the check for readable text. Which characters that check accepts is only tested, though on every character.
 
 **Each of today's mutations**
 - Applying, changing, withdrawing, admitting, refusing, entering a founder and correcting an animal are each refused just when a rule in NOTES.md says so, or when what the caller saw is out of date. Otherwise each saves what was asked for, and changes no other application, and no other animal but for the shares that follow a correction. What a refusal says is only tested.
-- Nothing is admitted or refused if the application or either parent differs from the version that the registrar sends back. That the page sends back the version that it opened on, until it has warned of a change, is only tested. Leaving the screen and coming back counts as opening it again.
-- A correction is only saved at the animal's revision that the caller sends back, and only if its new details and a hash of its descendants' shares are as they send them too. That the hash covers each of those shares, that the preview shows them, and that the page sends back what it showed, are only tested.
-- An account is only given a role, enabled or disabled at the revision that the caller sends back, and each of those makes a new revision. That the page sends back the one that it showed, and that the account then gets the change that was asked for, are only tested.
-- No animal that's under 270 days older than a calf is suggested in its parent's place.
+- Nothing is admitted or refused if the application or either parent differs from the version that was seen.
+- A correction isn't saved if the animal has changed since the version that was seen, or if its new details aren't those in the preview. That its descendants get the shares in the preview is only tested.
+- An account isn't given a role, enabled or disabled if it has had any of those since the version that was seen. That it then gets the change that was asked for, and who may ask, are only tested.
+- When an application's markers don't fit, the other possible parents that it lists are all at least 270 days older than the calf. The form's pickers offer animals of any age.
 
 **An animal's waiting calves**
-- Each one that's sent to its page is waiting, names that animal as its sire or dam, and is the caller's own unless they're a registrar. Its failing markers are what the check gives for the calf and the parents on its own application. That none is left out, their order and count, and the rest of each row are only tested.
+- Each calf that's listed is waiting, names that animal as its sire or dam, and fails at the same markers as on its own application. A breeder's list has only their own. That none is left out, their order and count, and the rest of each row are only tested.
 
 **What a breeder can learn**
 - An application can only be opened for its breeder or a registrar, and the same goes for looking up its breeder's email address. That no other reply gives a breeder anyone's address is only tested.
-- Adding, changing or removing someone else's application makes no difference to the reply or the refusal that a breeder gets from any export that's listed in src/privacy.stet. Those are all that a breeder may call and that read the app's tables. An admitted calf is in the book, which everyone reads.
+- No reply or refusal that a breeder gets depends on anyone else's application, except that an admitted calf is in the book, which everyone reads. This covers the calls listed in src/privacy.stet, which today are all those by which a breeder can read the app's tables.
 
 ### Where the proofs stop
 - They take the store and Stet's other libraries at their word, including who is signed in and with what role.
-- Most are about calls that return. That a valid call to the server doesn't panic is only tested, and so is working out today's date in Argentina.
+- They go by accounts, and not by people. A registrar who applies from a second account can admit and correct that calf.
+- The server compares a version of the application, animal or account with what's saved. That this is really the version that the person saw when the screen opened, or was since warned of, is only tested. Reloading a screen, or leaving it and coming back, counts as opening it again, with no warning.
+- Most are about calls that return. That a valid call to the server doesn't panic is only tested, and so is working out today's date in Argentina. The server's limits on size can also refuse a valid call, such as a very large correction.
 - The store's rules are about changes. When a release starts on rows that another saved, it checks that each calf fits its parents and that no ear tag is used twice, and takes the rest on trust.
 - The privacy proof doesn't cover timing, mail or the log. A new export is only covered once it's added to src/privacy.stet, though the tests find it by themselves.
 
