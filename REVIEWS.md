@@ -42,3 +42,41 @@ README.md or NOTES.md allows each of these. Each was tried, and could hurt someo
 - Shares were compared with Python's fractions, and were exact up to 9,004 digits. A calf of two such parents couldn't be admitted, since the server wouldn't read their shares back. That took 1,024 founders with unrelated 20-digit fractions, so it isn't counted as a bug.
 - In scenes: two registrars correcting one field, a stale preview, a double press, lost replies, a restart while applying, a change after a withdrawal, refusal or admission, two tabs applying at once, two people on one browser, and two parents with one name. Also odd marker values, addresses and searches, paging a bull's calves, and inviting someone who has an account or a higher role.
 - The waiting calves' code was read against the ticket, and looked at on a phone.
+
+## 2027-01-09, a second review, at a9d958a
+This looked where the first didn't: README.md's steps for putting it online, accounts, failing mail, and real typing and printing. Two more bugs were found. Neither lost data, gave a wrong share or parentage result, or showed one breeder another's application. The code hasn't changed since the first review, so its three bugs are still open.
+
+### Bugs, worst first
+**1. The book can't be released by invitation only, which is README.md's one remedy for junk.**
+- Input: in a fresh clone, follow README.md. Set `anyone_may_join` to false in share/joining.stet, change nothing else, and run `stet release --verify --target x86_64-linux-gnu`.
+- Right answer: a release in which strangers can't join. README.md tells the owner to do just this "as soon as strangers start joining or sending junk". With the setting left true, the same command made a release.
+- What it did: "The release wasn't built." Each check below failed with that setting, so `--no-tests` doesn't get round it, and the gate would be red too. The server from `stet build` did work: it turned a stranger away, and let an invited breeder in.
+
+| Command | What it said |
+|-|-|
+| `stet release --verify …`, and `stet test` | The test at src/wording.tests:56 fails: `Nothing on the page matches "Create an account"`. In `stet test`, the other 195 passed |
+| `stet release --no-tests`, and `stet prove --thorough` | The claim at src/rules.stet:164, "every new name and reason can be read", isn't proved for `join` |
+| test/crowded.py and test/large_family.py | `account/join got 403`, "You need an invitation to join." |
+
+**2. An admin whose address has an ñ in its domain can't sign in from Chromium.**
+- Input: start the built server on a new folder with `ADMIN_EMAIL=rita@cabaña.com.ar`. Argentina's domains may have an ñ. In Chromium, sign in with that address and the right password, and then try "Forgot your password?".
+- Right answer: she's signed in, since the server accepted that address and made her its admin.
+- What it did: it said "Those details don't match an account." The other form said that a link was on its way if the address had an account, and none was sent. So the only admin can't get in from that browser, and nothing says why. Chromium sends the address as rita@xn--cabaa-rta.com.ar, and the same password worked when posted with the ñ. One person could also join under both spellings, and get two accounts.
+
+### For the owner to decide
+Nothing in README.md or NOTES.md clearly rules these out. Each was tried, and could hurt someone.
+- **A breeder's last mail can say "refused" of a calf that's admitted.** Rita refused a calf while the relay was down for two minutes. Once it was back, Ana sent the calf again and Rita admitted it. The admission's mail came first, and then the refusal's, whose text doesn't say when it was decided.
+- **A decision's mail is dropped if the relay is down for days.** In a scene, it arrived after an outage of 48 hours, and not after one of 90. The queue's default is to give up after 72. NOTES.md says only that each decision is mailed.
+- **A registrar can sign a correction with a colleague's name.** Raul renamed himself "rita" and made Aurora a purebred. Her page said "rita corrected it", and even an admin was shown nothing there that told the two apart. Only an application's breeder is shown with an address.
+- **A cow can have any number of twins.** Sixteen calves of Aurora's, all born on one day, were admitted one after another, and none was flagged.
+- **A calf can be invented from the book alone.** Ana made one's markers from Pampero's and Aurora's, which every breeder can read, and gave Pampero's own lab report number. It passed with no flag, and was admitted.
+
+### What else was tried, and held
+- In Chromium, on the built server: an application typed with the keyboard, in a browser set to es-AR and Argentina's time. Also impossible dates, searching on a slow line, sorting by share, the "Changed since" link, Back after signing out, and printing a full tree and in dark mode.
+- A bull's page with 20,000 calves, and the People screen with 5,000 accounts, each opened in about a second.
+- The server refused to start on a journal that was cut short or missing, and on an empty folder with DATA_THERE=1. It opened a folder through a link.
+- Mail reached addresses with an apostrophe, a plus sign or 190 characters. A recipient whom the relay refused didn't hold up another.
+- In scenes, on accounts: joining while invited, deleting an invitation as it's accepted, double presses, and two admins demoting each other at once.
+- In scenes, on decisions and corrections: Back with a confirmation open, and an application changing while the registrar's tab was hidden, offline or signed out. Also two registrars correcting different fields, a reload in the middle of a correction, the pickers offline, and random presses from nine screens.
+
+Not tried: `stet deploy docker`, out/backup and the extra check that `--verify` makes, since this toolchain lacks their files.
