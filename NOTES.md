@@ -15,6 +15,9 @@
 - An admin is a registrar who also gives out roles.
 - An account isn't given a role, enabled or disabled if it has had any of those since the screen showed it, even if that was undone. Whoever pressed the button is told. Inviting someone again counts as giving a role.
 
+### Forms
+- Nobody is told that their typing may be lost when it wasn't. Typing that is lost is shown to them.
+
 ### The herd book
 - At every marker of every calf in the book, one of its values can come from its sire and the other from its dam. This and the next two rules hold at every moment, even after a crash.
 - A calf's share of the breed is exactly the average of its parents' shares. It's never rounded or typed, so a correction works out every descendant's afresh in the same save.

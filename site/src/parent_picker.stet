@@ -10,12 +10,17 @@ import ./share_meter { ShareMeter, share_name }
 pub view ParentPicker(sex: Sex, edit number: Draft<Int>, chosen: Entry?) {
   var typed = ""
   var was_changed = false
+
+  // A choice shows at once. If it waited for `chosen`, new data would remove the search field, and
+  // the page would warn that its text was lost.
+  var picked: Entry? = none
+  live shown = if chosen is none and @picked?.number == @number.value() { @picked } else { chosen }
   live role = if sex is :bull { "Sire" } else { "Dam" }
   live latest = Server.book.suggest(sex, @typed)
   live matches = calls.keep_previous(@latest)
 
   <div class="parent-picker">
-    if chosen is some(animal) {
+    if @shown is some(animal) {
       <span class="role">{@role}</span>
       <div class="chosen kin {sex.name}">
         <div>
@@ -51,7 +56,7 @@ pub view ParentPicker(sex: Sex, edit number: Draft<Int>, chosen: Entry?) {
         on.input={@typed = value}
         on.pick={
           @number.set(value.number)
-          @was_changed = true
+          (@typed, @picked, @was_changed) = ("", value, true)
         }
       >
         view row(animal) {
