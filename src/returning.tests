@@ -1,10 +1,14 @@
 // A registrar is told once of each change to an application, wherever they've been in between.
+import random
 import test_tabs { BrowserTab, css }
 import server/scenarios { TestClient, wait }
 import ../share/applying { Calf }
 import ../share/cattle { Name }
-import ./applications { case_file, change_to }
-import ./corrections { preview_and_save }
+import ./account { signed_in }
+import ./applications { case_file, change_to, withdraw_now }
+import ./corrections { correct_now, preview_and_save }
+import ./decisions { refusing }
+import ./herd { pampero }
 import ./main { play_with_family }
 import ./pedigree
 import ./waiting_calves { brisa, sol }
@@ -102,4 +106,100 @@ test "each change that's made while the confirmation is open stops a registrar j
     expect decide(tab, "Admit") == admitted
     expect ana.send(Server.pedigree.page(9)).entry.particulars.name == "Solito"
   })
+}
+
+type Move =
+  | change
+  | withdrawal
+  | colleagues_refusal
+  | correction
+  | leave
+  | go_back
+  | follow_link
+  | reload
+  | refuse
+  | refuse_across_change  // The change overtakes the refusal on its way to the server.
+  | admit_across_change   // The change is made while the confirmation is open.
+
+// One tab of Rita's, and what NOTES.md says that she has yet to be told there.
+data Visit {
+  tab: BrowserTab,
+  id: Text,
+  rita: TestClient,
+  ana: TestClient,
+  is_there: Bool = true,
+  is_undecided: Bool = true,  // She has seen it waiting, and hasn't decided since.
+  owed_change: Bool = false,
+  owed_correction: Bool = false,
+}
+
+test "wherever a registrar goes, a press is stopped just when there's a change to tell them of" (
+  seed: u32,
+) {
+  set_time_limit(5m)
+  play_with_family((rita, ana, _) => {
+    id = ana.send(Server.applications.apply(sol()))
+    var visit = Visit { tab: rita.open_tab("/applications/{id}"), id, rita, ana }
+    var rng = random.new(seed)
+    for _ in 0..30 { visit.make(rng.choice(Move.all) else never) }
+  })
+}
+
+fn Visit.make(edit self, move: Move) {
+  is_waiting = case_file(@ana, @id).status is :waiting
+  match move {
+    :change => @change()
+    :withdrawal if is_waiting => withdraw_now(@ana, @id)
+    :colleagues_refusal if is_waiting => {
+      colleague = signed_in("admin")
+      colleague.send(refusing(colleague, @id))
+    }
+    :correction => {
+      correct_now(@rita, pampero, sire => { sire.particulars.lab_report = "{Clock.now()}" })
+      @owed_correction = @is_there
+    }
+    :leave if @is_there => {
+      @tab.click("Pampero (HB 0001)")
+      (@is_there, @owed_change, @owed_correction) = (false, @owed_change and @is_undecided, false)
+    }
+    :go_back | :follow_link if not @is_there =>
+      @come_back(by_link: move is :follow_link and is_waiting)
+    :reload => {
+      @tab.reload()
+      (@is_undecided, @owed_change, @owed_correction) = (false, false, false)
+    }
+    :refuse | :refuse_across_change | :admit_across_change => {
+      if not is_waiting { @make(:change) }
+      if not @is_there { @make(:go_back) }
+      @press(move)
+    }
+    else => {}
+  }
+
+  wait(2s)
+  if @is_there and case_file(@ana, @id).status is :waiting { @is_undecided = true }
+}
+
+fn Visit.change(edit self) {
+  amend(@ana, @id, calf => { calf.note = "Sent at {Clock.now()}." })
+  if @is_there or @is_undecided { @owed_change = true }
+}
+
+fn Visit.come_back(edit self, by_link: Bool = false) {
+  if by_link { @tab.click("Sol") } else { @tab.back() }
+  @is_there = true
+}
+
+fn Visit.press(edit self, move: Move) {
+  @tab.type("Reason", "I've read it.")
+  if move is :refuse_across_change { @tab.set_network(:late_request(1s)) }
+  @tab.click(if move is :admit_across_change { "Admit" } else { "Refuse" })
+  if move is not :refuse { @change() }
+  if move is :admit_across_change { @tab.click("Admit the calf") }
+  wait(2s)
+
+  must_stop = @owed_change or @owed_correction
+  expect case_file(@ana, @id).status == if must_stop { :waiting } else { :refused }
+  expect is_stopped(@tab.texts(css(".form-error"))) == must_stop
+  (@is_undecided, @owed_change, @owed_correction) = (must_stop, false, false)
 }
