@@ -39,7 +39,8 @@
 - An admitted application never changes. On its screen and in lists, it keeps the details, parents, parentage check and share that it was admitted with.
 - Only a registrar admits or refuses an application, only while it's waiting, and never their own.
 - Every decision has a reason, whether it admits or refuses.
-- A registrar never decides on an application that has changed since they opened it, until they've been told.
+- A registrar never decides on an application that has changed since they opened it, until they've been told. Once told, they aren't stopped again unless something more changes.
+- Within one tab, that holds for its breeder's changes even if the registrar left it waiting and came back, by Back or by any link.
 - An application's history says who did what and when, and is only ever added to.
 - Every waiting calf on an animal's page is waiting, names that animal as a parent, and has the same parentage result as on its own application.
 - A waiting calf is never counted among the calves in the book, and never stops a correction.
@@ -73,6 +74,7 @@
 - A breeder can have only one waiting or refused application for an ear tag. Two breeders can each have one, and the first to be admitted takes the tag.
 - A breeder can have up to 2,000 applications that aren't admitted, counting refused and withdrawn ones, which can be changed to another calf.
 - An application with 100 steps in its history can't be changed again. It can still be decided or withdrawn.
+- A registrar starts afresh on an application after a reload, in another tab, or if they open it again after deciding on it or after seeing it only while it wasn't waiting. A parent that's corrected while they're on another screen doesn't stop them.
 - Changing an application puts it at the back of the queue. One that was refused or withdrawn can be sent back in the same way.
 - An application is flagged, but can still be admitted, if a parent was under 18 months old, or if the dam has a calf in the book with the same markers or born within 9 months. Births a day apart count as twins. A reused lab report isn't flagged, since one covers many calves, and nor is the same animal under another dam.
 - It's also flagged if its own breeder entered a parent as a founder, or ever corrected a parent's sex, birth date, markers, sire, dam or share, or changed its share by correcting an ancestor, even if that was undone. The flag names the parent and says which. Entering a founder or correcting an animal needs no second registrar.

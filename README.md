@@ -2,6 +2,8 @@
 
 A cattle breed register. Breeders apply to enter calves, naming the parents and giving the DNA results at six markers. The app checks the parentage as they type, works out the calf's exact share of the breed and draws its family tree. A registrar then admits or refuses it with a reason, which is mailed to the breeder. NOTES.md has the rules and the open questions.
 
+If a breeder changes a waiting application after a registrar has opened it, the registrar's first Admit or Refuse is stopped, and they're told why. That's so even if they've been to other screens in that tab meanwhile. A reload or another tab starts afresh, with no warning.
+
 A registrar can correct any animal from its page, with a reason and after a preview, and its descendants' shares follow. One animal is corrected at a time, and its family has to fit after each save. So a mistake that was made in both a parent and its calf may take several corrections, and can't be mended if no order of them fits at every step.
 
 An animal's page also lists its calves that are waiting for a decision, with the markers at which each fails. A registrar sees everyone's there, and a breeder sees their own.
@@ -60,7 +62,7 @@ Make it by invitation only if you already know all your breeders, or as soon as 
 ### Where the proofs stop
 - They take the store and Stet's other libraries at their word, including who is signed in and with what role.
 - They go by accounts, and not by people. A registrar who applies from a second account can admit and correct that calf.
-- The server compares a version of the application, animal or account with what's saved. That this is really the version that the person saw when the screen opened, or was since warned of, is only tested. Reloading a screen, or leaving it and coming back, counts as opening it again, with no warning.
+- The server compares a version of the application, animal or account with what's saved. That this is really the version that the person saw when the screen opened, or was since warned of, is only tested. A tab remembers the version of a waiting application that a registrar leaves undecided. Any other screen starts afresh when it's left and opened again, and so does every screen after a reload or in another tab.
 - Most are about calls that return. That a valid call to the server doesn't panic is only tested, and so is working out today's date in Argentina. The server's limits on size can also refuse a valid call, such as a very large correction.
 - The store's rules are about changes. When a release starts on rows that another saved, it checks that each calf fits its parents and that no ear tag is used twice, and takes the rest on trust.
 - The privacy proof doesn't cover timing, mail or the log. A new export is only covered once it's added to src/privacy.stet, though the tests find it by themselves.
@@ -68,6 +70,8 @@ Make it by invitation only if you already know all your breeders, or as soon as 
 ## What's only tested
 `stet test` runs the real server and page together, with several people, lost replies, races and crashes.
 - Long runs of drawn steps by two breeders and two registrars, with power cuts. Every answer, and the trays, histories, previews, corrections, shares, flags on a breeder, waiting calves and family trees, are compared with a plain register in src/model.tests.
+- That a registrar is stopped once for each change and never otherwise, over drawn runs of leaving, coming back and reloading.
+- That choosing a parent, or sending a form, never warns of lost typing, and that a reason which is lost is shown.
 - All that the screens show, including the family tree, the searches, the suggested parents and the flags.
 - That an admitted application shows its parents, check, share and tree as they were. Those are read back from the animals' records.
 - That a correction is saved whole or not at all, through a crash or a power cut, and who is mailed what about it. test/large_family.py corrects a bull with 5,000 descendants on the built server, and kills it during further saves. Power cuts are simulated, on a family of eight.

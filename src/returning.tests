@@ -78,6 +78,22 @@ test "a registrar who leaves to correct the sire isn't stopped" {
   })
 }
 
+test "a correction doesn't stop a registrar who goes Back, even if the queue has moved too" {
+  play_with_family((rita, ana, _) => {
+    ahead = ana.send(Server.applications.apply(brisa()))
+    _ = ana.send(Server.applications.apply(sol()))
+    tab = rita.open_tab("/")
+    tab.click("Sol")
+    tab.click(each("Pampero (HB 0001)", "Applications"))
+    wait(each(0s, 2s))
+    withdraw_now(ana, ahead)
+    correct_now(rita, pampero, sire => { sire.particulars.name = "Pampero Viejo" })
+    tab.back()
+    wait(2s)
+    expect decide(tab, "Admit") == admitted
+  })
+}
+
 test "a registrar who refused a calf isn't stopped when they open it again, once it's sent back" {
   play_with_family((rita, ana, _) => {
     id = ana.send(Server.applications.apply(sol()))
@@ -202,4 +218,64 @@ fn Visit.press(edit self, move: Move) {
   expect case_file(@ana, @id).status == if must_stop { :waiting } else { :refused }
   expect is_stopped(@tab.texts(css(".form-error"))) == must_stop
   (@is_undecided, @owed_change, @owed_correction) = (must_stop, false, false)
+}
+
+test "a calf that's sent back before its refusal is answered is still undecided in that tab" {
+  play_with_family((rita, ana, _) => {
+    id = ana.send(Server.applications.apply(sol()))
+    tab = rita.open_tab("/applications/{id}")
+    tab.type("Reason", "Send the report.")
+    tab.set_network(:late_reply(1s))
+    tab.click("Refuse")
+    amend(ana, id, calf => { calf.note = "Here it is." })
+    expect case_file(ana, id).history.size == 3
+    tab.click("Pampero (HB 0001)")
+    amend(ana, id, calf => { calf.particulars.tag = "LM 999" })
+    tab.click("Sol")
+    expect is_stopped(decide(tab, "Admit"))
+    expect decide(tab, "Admit") == admitted
+  })
+}
+
+test "a refusal counts, or its warning does, though the registrar left before it was answered" {
+  play_with_family((rita, ana, _) => {
+    id = ana.send(Server.applications.apply(sol()))
+    tab = rita.open_tab("/applications/{id}")
+    was_changed = each(false, true)
+    if was_changed {
+      amend(ana, id, calf => { calf.particulars.tag = "LM 999" })
+    }
+
+    tab.type("Reason", "Send the report.")
+    tab.set_network(:late_reply(1s))
+    tab.click("Refuse")
+    tab.click("Applications")
+    wait(3s)
+    expect tab.screen().contains("has changed since") == was_changed
+    if not was_changed {
+      amend(ana, id, calf => { calf.note = "Here it is." })
+    }
+
+    tab.click("Sol")
+    _ = decide(tab, "Admit")
+    expect case_file(ana, id).status is :admitted
+  })
+}
+
+// Back shows the screen as it was left, until the server has answered.
+test "a registrar who presses before Back has brought the change is stopped just once" {
+  play_with_family((rita, ana, _) => {
+    id = ana.send(Server.applications.apply(sol()))
+    tab = rita.open_tab("/applications/{id}")
+    tab.click("Pampero (HB 0001)")
+    amend(ana, id, calf => { calf.particulars.tag = "LM 999" })
+    tab.set_network(:late_reply(1500ms), only: "case_files/get")
+    tab.back()
+    expect tab.is_visible("LM 251")
+    _ = decide(tab, each("Admit", "Refuse"))
+    expect tab.screen().contains("has changed since") and tab.is_visible("LM 999")
+    wait(5s)
+    _ = decide(tab, "Admit")
+    expect case_file(ana, id).status is :admitted
+  })
 }

@@ -8,7 +8,7 @@ import ../../src/account
 import ../../src/applications
 import ../../src/case_files { CaseFile, HistoryLine }
 import ../../src/desk
-import ./decision_form { DecisionForm }
+import ./decision_form { DecisionForm, mark_as_read }
 import ./facts { AnimalLink, Facts, StatusBadge }
 import ./family_tree { CalfCard, FamilyTree }
 import ./hint_lists { Alternatives, Cautions }
@@ -20,7 +20,10 @@ view CaseScreen(id: Text) at "/applications/{id}" in Shell {
   live file = await Server.case_files.get(id)
   live address = await Server.case_files.breeder_address(id)
   live me = await Server.account.me()
-  live next_id = await Server.desk.next_to_decide()
+
+  // After Back, the screen starts over at the first awaited result that has changed. If this one
+  // came before `file`, `opened_on` would keep what the screen had when it was left.
+  live next_id = Server.desk.next_to_decide()
   live calf = @file.calf.particulars
   live sire = @file.evidence.sire
   live dam = @file.evidence.dam
@@ -42,7 +45,7 @@ view CaseScreen(id: Text) at "/applications/{id}" in Shell {
       </p>
     </hgroup>
     <BreederButtons file={@file}/>
-    if not @file.may_decide and @next_id is some(next_id) {
+    if not @file.may_decide and @next_id is some(some(next_id)) {
       <a class="button" href="/applications/{next_id}">"Next waiting application"</a>
     }
   </header>
@@ -57,7 +60,16 @@ view CaseScreen(id: Text) at "/applications/{id}" in Shell {
   <div class="with-sidebar">
     <Parentage file={@file}/>
     <div class="stack">
-      if @file.may_decide { <DecisionForm file={@file} opened_on={edit @opened_on}/> }
+      if @file.may_decide {
+        <DecisionForm
+          file={@file}
+          opened_on={@opened_on}
+          on.told={
+            @opened_on = @file.evidence
+            mark_as_read(@opened_on.version)
+          }
+        />
+      }
       <div class="card stack">
         <h2>"Share of the breed"</h2>
         <ShareWorking sire={@sire.share} dam={@dam.share}/>
