@@ -1,8 +1,14 @@
 # What the scripts share to start the built server and call it.
-import contextlib, http.client, json, os, re, subprocess, time, uuid
+import contextlib, http.client, json, os, re, socket, subprocess, time, uuid
 
 PASSWORD = "a long password"
 MARKERS = ["bm1824", "bm2113", "eth10", "eth225", "inra23", "tgla227"]
+
+
+class Refusal(Exception):
+    def __init__(self, export, status, text):
+        super().__init__(f"{export} got {status}: {text}")
+        self.status = status
 
 
 class Client:
@@ -19,7 +25,8 @@ class Client:
         })
         reply = self.connection.getresponse()
         text = reply.read().decode()
-        assert reply.status < 300, f"{export} got {reply.status}: {text}"
+        if reply.status >= 300:
+            raise Refusal(export, reply.status, text)
         if cookies := reply.headers.get_all("set-cookie"):
             self.cookie = "; ".join(cookie.split(";")[0] for cookie in cookies)
         return json.loads(text or "null")
@@ -34,13 +41,25 @@ def wait_for(pattern, log):
     raise TimeoutError(f"the server never logged {pattern}")
 
 
-def joined(name, log):
+def signed_up(name, log):
     breeder, email = Client(), f"{name}@example.com"
     breeder.call("account/join", name=name, email=email, password=PASSWORD)
     # The log may be read when only part of the code's line has been written.
     code = wait_for(rf'to "{email}"[\s\S]*?mail: +(\S+)\n', log)[1]
     breeder.call("account/join", name=name, email=email, password=PASSWORD, code=code)
     return breeder
+
+
+def invited(name, log):
+    email = f"{name}@example.com"
+    admin().call("people/invite", pending=[], name=name, email=email, role="breeder")
+    code = wait_for(rf'to "{email}"[\s\S]*?/reset#(\S+)\n', log)[1]
+    Client().call("reset/set_password", code=code, password=PASSWORD)
+    return signed_in(name)
+
+
+def joined(name, log):
+    return signed_up(name, log)
 
 
 def animal(tag, sex, born):
@@ -51,10 +70,20 @@ def animal(tag, sex, born):
     )
 
 
-def admin():
+def signed_in(name):
     client = Client()
-    client.call("account/sign_in", email="admin@example.com", password=PASSWORD)
+    client.call("account/sign_in", email=f"{name}@example.com", password=PASSWORD)
     return client
+
+
+def admin():
+    return signed_in("admin")
+
+
+# stet gives the scripts in test/ a program and a port. Those in slow/ call this instead.
+def use(program):
+    with socket.create_server(("127.0.0.1", 0)) as free:
+        os.environ.update(PROGRAM=str(program), PORT=str(free.getsockname()[1]))
 
 
 # Gives the server's process, and the path of a new log that has its mail too.
