@@ -8,6 +8,7 @@
 ## Rules that must always hold
 ### Who may see and do what
 - A visitor sees nothing but the forms to sign in and join. Anyone may join, and whoever does is a breeder.
+- A book that's released by invitation only keeps every other rule, and no stranger can join it.
 - A breeder reads the whole herd book, with every animal's markers, applies to enter calves, and sees only their own applications. No count, list or refusal tells them of another's, and an admitted calf's note, history and reason stay private.
 - A breeder never learns anyone else's email address.
 - A registrar also enters founding animals, sees every application, and admits or refuses them.

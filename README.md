@@ -16,7 +16,7 @@ That needs Node 22.15 or later. Open http://127.0.0.1:8081, sign in as the admin
 
 Anyone can join as a breeder. Registrars can invite and disable breeders. Admins give out roles, and can demote or disable each other.
 
-Make it by invitation only if you already know all your breeders, or as soon as strangers start joining or sending junk. Each account can have 2,000 applications that aren't admitted, so someone with a hundred or so addresses could fill a tray until it won't load, and it's only emptied one refusal at a time. Set `anyone_may_join` to false in share/joining.stet, and release again. Those who have already joined stay, until they're disabled.
+Make it by invitation only if you already know all your breeders, or as soon as strangers start joining or sending junk. Each account can have 2,000 applications that aren't admitted, so someone with a hundred or so addresses could fill a tray until it won't load, and it's only emptied one refusal at a time. Set `anyone_may_join` to false in share/joining.stet, change nothing else, and release again as in "Putting it online". Registrars then invite each breeder from the People screen, which mails them a link. Those who have already joined stay, until they're disabled.
 
 ## What's proved
 `stet prove` shows these for every input.
@@ -50,6 +50,7 @@ Make it by invitation only if you already know all your breeders, or as soon as 
 - Nothing is admitted or refused if the application or either parent differs from the version that was seen.
 - A correction isn't saved if the animal has changed since the version that was seen, or if its new details aren't those in the preview. That its descendants get the shares in the preview is only tested.
 - An account isn't given a role, enabled or disabled if it has had any of those since the version that was seen. That it then gets the change that was asked for, and who may ask, are only tested.
+- By invitation only, every request to join is refused, and nothing else signs anyone up. That only a registrar can invite is only tested.
 - When an application's markers don't fit, the other possible parents that it lists are all at least 270 days older than the calf. The form's pickers offer animals of any age.
 
 **An animal's waiting calves**
@@ -80,6 +81,7 @@ Make it by invitation only if you already know all your breeders, or as soon as 
 - That fractions are in their lowest terms, and the limits on a marker's value and a birth date.
 - That the whole server sends a breeder the same bytes whatever another's applications, refusals, notes and histories are, and that a reason is mailed only to its breeder.
 - That a registrar can still list, decide and open a parent's page with 32,000 of the largest applications waiting. test/crowded.py tries that on the built server. Both scripts need Python 3.9 or later.
+- That the book can be released by invitation only. slow/invitation_only.py does that in a copy, runs every proof and test there, and tries the release. It takes about ten minutes, so `stet test` leaves it out.
 - That a visitor is turned away, and signing in, giving out roles, and mail. So is that an open screen gets no more of others' applications once its registrar is demoted.
 
 A test run has two kinds of note under "Not tested". The access test can't judge `desk/next_to_decide`, which never gives a breeder anything, and two_worlds doesn't try every input of `book/suggest`. The privacy proof covers both, as far as applications go.

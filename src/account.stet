@@ -50,10 +50,14 @@ export mutation join(
 ) by anyone {
   safe to repeat
 
+  claim anyone_may_join or fails
+
   if not anyone_may_join { fail calls.forbidden("You need an invitation to join.") }
   wording.check(name, :line, "name")
   account_mail.check_can_send()
   backend.sign_up_with_code(edit session, email, password, code, database, (draft, user) => {
+    // The store's rule asks for this. When no call gets here, its proof can't see the check above.
+    if not wording.is_readable(name, :line) { panic("the name was checked") }
     draft.state.names.insert(user.id, name)
   })
 }

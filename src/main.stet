@@ -14,6 +14,7 @@ import server/http
 import server/members
 import server/private_rows
 import server/saved_state
+import ../share/joining
 import ./access
 import ./people
 import ./privacy  // so that its claims are proved
@@ -28,6 +29,10 @@ claim never uses private_rows.read_as except [access.open, state.State.rules]
 claim never uses members.set_role except [people.change_account]
 claim never uses members.enable except [people.change_account]
 claim never uses members.disable except [people.change_account]
+
+// By invitation only, nothing signs a stranger up, or mails them a code to do so.
+claim before backend.sign_up_with_code(_, _, _, _, _, _) { joining.anyone_may_join }
+claim never uses backend.sign_up
 
 // A table's query is only read by the functions that limit its length.
 claim never uses Query.filter_values except [searching.filter_values]

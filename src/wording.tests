@@ -1,6 +1,7 @@
 // A reason, a name, an estancia or a lab report has to be something that people can read.
 import test_tabs { css, open_tab }
 import server/scenarios { checkpoint, wait }
+import ../share/joining { anyone_may_join }
 import ./account { joined, rename_to, signed_in }
 import ./applications { case_file }
 import ./herd { lucero }
@@ -77,12 +78,15 @@ test "each form shows the refusal at the field, and joining mails no code for it
     office.click("Invite")
     expect office.texts(css(".field-error")) == [no_letter] and office.is_focused("Their name")
 
-    visitor.click("Create an account")
-    visitor.type("Email", "bo@example.com")
-    visitor.type("Name", "\u{3164}")
-    visitor.type("Password", "a-password")
-    visitor.click("Join")
-    expect visitor.texts(css(".field-error")) == [no_letter] and visitor.is_focused("Name")
+    if anyone_may_join {
+      visitor.click("Create an account")
+      visitor.type("Email", "bo@example.com")
+      visitor.type("Name", "\u{3164}")
+      visitor.type("Password", "a-password")
+      visitor.click("Join")
+      expect visitor.texts(css(".field-error")) == [no_letter] and visitor.is_focused("Name")
+    }
+
     wait(1m)
     expect since.outgoing_calls("MAIL").is_empty()
   })

@@ -1,5 +1,5 @@
 # What the scripts share to start the built server and call it.
-import contextlib, http.client, json, os, re, socket, subprocess, time, uuid
+import contextlib, http.client, json, os, pathlib, re, socket, subprocess, time, uuid
 
 PASSWORD = "a long password"
 MARKERS = ["bm1824", "bm2113", "eth10", "eth225", "inra23", "tgla227"]
@@ -58,8 +58,11 @@ def invited(name, log):
     return signed_in(name)
 
 
+# This goes by the setting, so that a server which wrongly refuses to let someone join is noticed.
 def joined(name, log):
-    return signed_up(name, log)
+    setting = pathlib.Path(__file__).resolve().parent.parent / "share/joining.stet"
+    anyone_may_join = re.search(r"anyone_may_join *= *(true|false)", setting.read_text())[1]
+    return signed_up(name, log) if anyone_may_join == "true" else invited(name, log)
 
 
 def animal(tag, sex, born):
