@@ -167,6 +167,16 @@ test "no animal becomes its own ancestor, whatever birth date goes with that" {
   })
 }
 
+test "an animal that's made its own parent is named once" {
+  play_with_family((rita, _, _) => {
+    expect misfits(rita, hb_lucero, it => { it.parents = Mating { sire: hb_lucero, dam: aurora } })
+      == ["Lucero (HB 0005): its sire, Lucero, wouldn't be at least 270 days older."]
+    expect misfits(rita, hb_paloma, it => { it.parents = Mating { sire: cacique, dam: hb_paloma } })
+      == ["Paloma (HB 0006): its dam, Paloma, wouldn't be at least 270 days older."]
+    expect line_counts(rita) == [0, 0, 0, 0, 0, 0, 0, 0]
+  })
+}
+
 test "a founder stays a founder, and a calf has two parents in the book" {
   play_with_family((rita, _, _) => {
     (number, parents, refusal) = each(
