@@ -1,8 +1,9 @@
 import test_tabs { css }
 import server/scenarios { TestClient }
+import ../share/cattle { Particulars }
 import ./account { joined, signed_in }
 import ./applications { case_file }
-import ./corrections { Proposal, correct_now, correcting, preview_and_save }
+import ./corrections { Proposal, correct_now, correcting, preview_and_save, previewed }
 import ./decisions { admit_calf, admitting }
 import ./descent { calves_shares }
 import ./founders { Founder }
@@ -10,6 +11,7 @@ import ./herd {
   aurora, cacique, date, hb_lucero, hb_paloma, hb_trueno, lucero, mora, pair, pampero, zonda,
 }
 import ./main { play_with_family, play_with_herd }
+import ./model { Beast, Register }
 import ./pedigree { calf_of }
 import ./state { Mating }
 import ./typing { pick_parent }
@@ -174,6 +176,34 @@ test "an animal that's made its own parent is named once" {
     expect misfits(rita, hb_paloma, it => { it.parents = Mating { sire: cacique, dam: hb_paloma } })
       == ["Paloma (HB 0006): its dam, Paloma, wouldn't be at least 270 days older."]
     expect line_counts(rita) == [0, 0, 0, 0, 0, 0, 0, 0]
+  })
+}
+
+test "whatever parents a calf is given, a refusal names each animal that wouldn't fit, once" {
+  set_time_limit(3m)
+  play_with_family((rita, _, _) => {
+    book = List.filled_by(8, i => {
+      page = rita.send(Server.pedigree.page(i + 1))
+      parents = page.parents.map(it => (it.sire.number, it.dam.number))
+      Beast { particulars: page.entry.particulars, share: 0, parents }
+    })
+
+    (number, sex) = (each(hb_lucero..=hb_trueno), each(Sex.bull, Sex.cow))
+    particulars = Particulars { ..book[number - 1].particulars, sex }
+    for sire in 1..=8 {
+      for dam in 1..=8 {
+        var named = List<Text>()
+        _ = previewed(rita, number, it => {
+          (it.particulars, it.parents) = (copy particulars, Mating { sire, dam })
+        }) catch e {
+          named = e.message.lines()[1..].map(line => Text(line.cut(':').0))
+        }
+
+        (register, now) = (Register { book }, Beast { particulars, share: 0, parents: (sire, dam) })
+        expect (sire, dam, named)
+          == (sire, dam, register.misfits(number, now).map(it => register.title(it)))
+      }
+    }
   })
 }
 

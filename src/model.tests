@@ -134,14 +134,10 @@ pub fn Register.correct(edit self, who: Person, number: Int, now: Beast, reason:
   if not who.is_registrar or was.breeder == who { return :forbidden }
   if not @may_be_in_book(now.particulars, number) { return :invalid }
 
+  if not @misfits(number, now).is_empty() { return :invalid }
+
   var after = copy self
   after.book[number - 1] = now
-  for beast in after.book {
-    (sire, dam) = beast.parents else continue
-    calf = Calf { particulars: beast.particulars, sire, dam }
-    if not (after.has_parents(calf) and after.markers_fit(calf)) { return :invalid }
-  }
-
   for i, old_beast in copy @book {
     beast = Beast { ..after.book[i], share: after.share_from_founders(i + 1) }
     if beast == old_beast { continue }
@@ -158,6 +154,19 @@ pub fn Register.correct(edit self, who: Person, number: Int, now: Beast, reason:
   }
 
   :done
+}
+
+// The animals that a correction's refusal names, starting with the corrected one.
+pub fn Register.misfits(self, number: Int, now: Beast) -> List<Int> {
+  var after = copy self, found = List<Int>()
+  after.book[number - 1] = now
+  for i, beast in after.book {
+    (sire, dam) = beast.parents else continue
+    calf = Calf { particulars: beast.particulars, sire, dam }
+    if not (after.has_parents(calf) and after.markers_fit(calf)) { found.push(i + 1) }
+  }
+
+  found.sorted_by(misfit => misfit != number)
 }
 
 fn Register.share_from_founders(self, number: Int) -> Int {
