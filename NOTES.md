@@ -60,7 +60,7 @@
 - A birth can't be before 1900, or later than today in Argentina.
 - Animals are numbered in the order that they enter the book.
 - A correction can change an animal's name, ear tag, sex, birth date, estancia, lab report and markers, a founder's share, and a calf's sire and dam. The usual rules for each apply, and its reason follows the rules for a decision's.
-- A correction is refused if the animal wouldn't fit its parents, or a calf wouldn't fit it. The refusal says why for up to 20 animals, starting with the corrected one and then by number, and counts the rest.
+- A correction is refused if the animal wouldn't fit its parents, or a calf wouldn't fit it. The refusal says why for up to 20 animals, starting with the corrected one and then by number, and counts the rest. Each is named or counted once.
 - Before it's saved, a correction shows each changed detail, how many descendants' shares will change, and the old and new shares of the 20 with the lowest numbers. A descendant that's only renamed meanwhile doesn't stop the save.
 - An animal's page shows everyone its corrections, oldest first, apart from any that were made before the book recorded them. A share that followed has one line, which links to the corrected animal. Other animals go by their current names there.
 - An animal's page counts the waiting calves that name it as sire or dam, and lists the first 20 in the queue's order. A registrar sees everyone's, and a breeder only their own. With none, the section is left out, and it's never printed.

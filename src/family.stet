@@ -49,7 +49,9 @@ pub proof fn keeps_parents_older(before: State, after: State, number: Int) {
 pub fn check(before: State, after: State, number: Int) {
   claim succeeds == fits(before, after, number)
 
-  misfits = ([number] + after.calves_of(number)).filter_map(it => misfit(before, after, it))
+  // A correction may name the animal as its own parent.
+  calves = after.calves_of(number).filter(calf => calf != number)
+  misfits = ([number] + calves).filter_map(it => misfit(before, after, it))
   if misfits.is_empty() { return }
 
   var lines: List<Text> = ["The family wouldn't fit, so nothing was saved."]
