@@ -3,7 +3,6 @@
 ## Open questions about the spec
 - **Should a form be refused for old text that it leaves as it is?** It isn't, since "text already saved stays". So a breeder can send back an old application whose calf has an invisible name, and a registrar can correct a founder's share without touching its name.
 - **Should an animal's corrections be limited?** They aren't, since only registrars make them. Its page shows them all, so a registrar who scripted tens of thousands would make that page too large to use.
-- **Should a breeder see other breeders' waiting calves on an animal's page?** They don't, not even in the count, since no list may tell them of another's application. So a breeder can't tell there whether someone else has sent in a cow's calf.
 
 ## Rules that must always hold
 ### Who may see and do what
@@ -63,7 +62,7 @@
 - A correction is refused if the animal wouldn't fit its parents, or a calf wouldn't fit it. The refusal says why for up to 20 animals, starting with the corrected one and then by number, and counts the rest. Each is named or counted once.
 - Before it's saved, a correction shows each changed detail, how many descendants' shares will change, and the old and new shares of the 20 with the lowest numbers. A descendant that's only renamed meanwhile doesn't stop the save.
 - An animal's page shows everyone its corrections, oldest first, apart from any that were made before the book recorded them. A share that followed has one line, which links to the corrected animal. Other animals go by their current names there.
-- An animal's page counts the waiting calves that name it as sire or dam, and lists the first 20 in the queue's order. A registrar sees everyone's, and a breeder only their own. With none, the section is left out, and it's never printed.
+- An animal's page counts the waiting calves that name it as sire or dam, and lists the first 20 in the queue's order. A registrar sees everyone's. A breeder sees and counts only their own, under the heading "Your calves waiting for a decision". With none, the section is left out, and it's never printed.
 - Each of those rows gives the calf's name, which links to its application, its ear tag, birth date, other parent and breeder, and any markers that fail against the book as it is now. A calf that passes there may still be kept out by something else, such as a taken ear tag.
 - A save that changes nothing adds no line and mails nobody. 6/8 for 3/4 is no change, but swapping a marker's two values is one.
 - Any bull and cow in the book may be named as parents, whoever owns them, since semen and embryos are sold.

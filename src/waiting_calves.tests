@@ -66,8 +66,9 @@ fn results(tab: BrowserTab) -> List<Text> { tab.texts(css(".waiting-calves .stat
 
 test "both parents' pages list the waiting calves, for their breeder and for a registrar" {
   play_with_two_waiting(it => {
-    tab = page_of(pampero, each(copy it.ana, copy it.rita))
-    expect tab.texts(css("h2"))[2..] == ["Calves in the book 2", "Calves waiting for a decision 2"]
+    (member, whose) = each((copy it.ana, "Your calves"), (copy it.rita, "Calves"))
+    tab = page_of(pampero, member)
+    expect tab.texts(css("h2"))[2..] == ["Calves in the book 2", "{whose} waiting for a decision 2"]
     expect rows(tab) == [
       "Brisa | LM 250 | Sep 15, 2022 | Aurora (HB 0002) | ana | Fails at BM1824",
       "Sol | LM 251 | Sep 20, 2023 | Aurora (HB 0002) | ana | Passes",

@@ -4,6 +4,7 @@ import locale
 import extra/data_table
 import ../../share/cattle
 import ../../share/markers { Marker, Profile }
+import ../../src/account
 import ../../src/book { Listed }
 import ../../src/pedigree
 import ../../src/waiting_calves
@@ -19,6 +20,7 @@ import ./waiting_table { WaitingTable }
 view AnimalScreen(number: Int) at "/book/{number}" in Shell {
   live record = await Server.pedigree.page(number)
   live waiting = await Server.waiting_calves.list(number)
+  live me = await Server.account.me()
   live animal = @record.entry.particulars
 
   <title>"{@animal.name}, {cattle.book_number(number)}"</title>
@@ -69,7 +71,7 @@ view AnimalScreen(number: Int) at "/book/{number}" in Shell {
   </div>
   <Corrections lines={@record.corrections}/>
   <Calves calves={@record.calves}/>
-  if @waiting.count > 0 { <WaitingTable calves={@waiting}/> }
+  if @waiting.count > 0 { <WaitingTable calves={@waiting} is_registrar={@me.is_registrar}/> }
 }
 
 view FounderMarkers(profile: Profile) {

@@ -4,13 +4,14 @@ import extra/data_table { column }
 import ../../src/waiting_calves { WaitingCalf, WaitingCalves }
 import ./marker_table { marker_list }
 
-pub view WaitingTable(calves: WaitingCalves) {
+pub view WaitingTable(calves: WaitingCalves, is_registrar: Bool) {
   live table = data_table.table(calves.first, calf => calf.id, columns())
   live unlisted = calves.count - calves.first.size
 
   <div class="card stack no-print waiting-calves">
     <h2>
-      "Calves waiting for a decision " <span class="count">{calves.count.with_commas()}</span>
+      if is_registrar { "Calves waiting for a decision " } else { "Your calves waiting for a decision " }
+      <span class="count">{calves.count.with_commas()}</span>
     </h2>
     <data_table.Table table={@table} label="Waiting calves" cell={Cell}/>
     if @unlisted > 0 { <p class="muted">"And {@unlisted.with_commas()} more."</p> }
