@@ -50,10 +50,10 @@ def signed_up(name, log):
     return breeder
 
 
-def invited(name, log):
+def invited(name, log, role="breeder"):
     email = f"{name}@example.com"
-    admin().call("people/invite", pending=[], name=name, email=email, role="breeder")
-    code = wait_for(rf'to "{email}"[\s\S]*?/reset#(\S+)\n', log)[1]
+    admin().call("people/invite", pending=[], name=name, email=email, role=role)
+    code = wait_for(rf'to "{email}"[\s\S]*?/reset#(\w+)"\n', log)[1]
     Client().call("reset/set_password", code=code, password=PASSWORD)
     return signed_in(name)
 
