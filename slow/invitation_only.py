@@ -35,7 +35,7 @@ def check_closed(log):
             )
             raise AssertionError("a stranger could ask to join")
         except Refusal as refusal:
-            assert refusal.status == 403 and "You need an invitation" in str(refusal)
+            assert "got 403" in str(refusal) and "You need an invitation" in str(refusal)
 
     assert signed_in("ana").call("account/me")["role"] == "breeder"
     registrar = admin()

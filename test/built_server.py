@@ -6,9 +6,7 @@ MARKERS = ["bm1824", "bm2113", "eth10", "eth225", "inra23", "tgla227"]
 
 
 class Refusal(Exception):
-    def __init__(self, export, status, text):
-        super().__init__(f"{export} got {status}: {text}")
-        self.status = status
+    pass
 
 
 class Client:
@@ -26,7 +24,7 @@ class Client:
         reply = self.connection.getresponse()
         text = reply.read().decode()
         if reply.status >= 300:
-            raise Refusal(export, reply.status, text)
+            raise Refusal(f"{export} got {reply.status}: {text}")
         if cookies := reply.headers.get_all("set-cookie"):
             self.cookie = "; ".join(cookie.split(";")[0] for cookie in cookies)
         return json.loads(text or "null")
