@@ -10,8 +10,9 @@ import ./state { Animal, Application, State }
 
 pub fn is_registrar(user: User) -> Bool { user.role >= Role.registrar.rank() }
 
-// The herd book is open to everyone who is signed in.
-pub fn herd_book(db: State, _user: User) -> List<(Int, Animal)> { db.animals.all().to_list() }
+// The herd book is open to everyone who is signed in. This gives only the animals' numbers, in
+// order, since the animals wouldn't fit in a request's memory.
+pub fn herd_book(db: State, _user: User) -> List<Int> { db.animals.all().keys() }
 
 pub fn animal(db: State, _user: User, number: Int) -> Animal? { db.animals.get(number) }
 

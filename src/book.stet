@@ -38,31 +38,40 @@ pub fn Listed.new(number: Int, animal: Animal) -> Listed {
   Listed { number, name, tag, sex, born, estancia, share: animal.share }
 }
 
-fn Listed.is_found_by(self, search: Search) -> Bool {
-  search.finds("{cattle.book_number(@number)} {@name} {@estancia}", @tag)
+fn is_found(number: Int, animal: Particulars, search: Search) -> Bool {
+  search.is_empty()
+    or search.finds("{cattle.book_number(number)} {animal.name} {animal.estancia}", animal.tag)
 }
 
 export query list(user: User, db: State, query: Query) -> ServerPage<Listed> {
   (search, sexes) = (Search(query.search), searching.filter_values(query, "sex"))
-  var found = access.herd_book(db, user).map(((number, animal)) => Listed(number, animal))
-  found.retain(animal => animal.is_found_by(search))
-  found.retain(animal => sexes.is_empty() or sexes.has(animal.sex.name))
+  var found = access.herd_book(db, user)
+  if not (search.is_empty() and sexes.is_empty()) {
+    found.retain(number => {
+      animal = db.animal(number).particulars
+      (sexes.is_empty() or sexes.has(animal.sex.name)) and is_found(number, animal, search)
+    })
+  }
 
   order = searching.order(query, "-number")
-  sort_by_column(edit found, order.field)
+  sort_by_column(db, edit found, order.field)
   if order.is_descending { found.reverse() }
-  query.page_of(found)
+  searching.page_of(query, found, number => Listed(number, db.animal(number)))
 }
 
-// The animals come in the order of their numbers, which settles ties.
-fn sort_by_column(edit animals: List<Listed>, column: Str) {
+// The numbers come in order, which settles ties.
+fn sort_by_column(db: State, edit numbers: List<Int>, column: Str) {
   match column {
-    "name" => text_order.sort_by(edit animals, animal => animal.name)
-    "tag" => text_order.sort_by(edit animals, animal => animal.tag)
-    "estancia" => text_order.sort_by(edit animals, animal => animal.estancia)
-    "sex" => animals.sort_by(animal => Int(animal.sex))
-    "born" => animals.sort_by(animal => animal.born)
-    "share" => animals.sort_with((a, b) => a.share.is_less_than(b.share))
+    "name" => text_order.sort_by(edit numbers, it => db.animal(it).particulars.name)
+    "tag" => text_order.sort_by(edit numbers, it => db.animal(it).particulars.tag)
+    "estancia" => text_order.sort_by(edit numbers, it => db.animal(it).particulars.estancia)
+    "sex" => numbers.sort_by(it => Int(db.animal(it).particulars.sex))
+    "born" => numbers.sort_by(it => db.animal(it).particulars.born)
+    "share" => {
+      var shares = numbers.map(it => (db.animal(it).share, it))
+      shares.sort_with((a, b) => a.0.is_less_than(b.0))
+      numbers = shares.map(((_, number)) => number)
+    }
     else => {}
   }
 }
@@ -82,13 +91,16 @@ export query suggest(user: User, db: State, sex: Sex, typed: Text) -> List<Entry
   typed_number = (tag.strip_prefix("HB") else tag).to_int()
 
   var found = List<(Int, Int)>()  // Each is a rank and an animal's number.
-  for _, (number, animal) in reverse access.herd_book(db, user) {
-    if animal.particulars.sex != sex { continue }
+  for _, number in reverse access.herd_book(db, user) {
+    // Every open form asks again after each save, usually with nothing typed.
+    if typed.is_empty() and found.size == max_suggestions { break }
+    animal = db.animal(number).particulars
+    if animal.sex != sex { continue }
     likenesses = [
-      cattle.tag_key(animal.particulars.tag) == tag,
+      cattle.tag_key(animal.tag) == tag,
       typed_number == number,
-      name_key(animal.particulars.name) == name,
-      Listed(number, animal).is_found_by(search),
+      name_key(animal.name) == name,
+      is_found(number, animal, search),
     ]
     found.push((likenesses.find(true) else continue, number))
   }

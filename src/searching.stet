@@ -1,6 +1,6 @@
 // How every list is searched, filtered and sorted.
 import text_search
-import extra/data_table { Query, Sort }
+import extra/data_table { Query, ServerPage, Sort }
 import ../share/cattle
 
 // A caller can send a query of any length, and the time to read it grows with the square of that.
@@ -20,6 +20,8 @@ pub fn Search.new(typed: Str) -> Search {
   Search { words: words.map(text => Word { text, as_tag: cattle.tag_key(text) }) }
 }
 
+pub fn Search.is_empty(self) -> Bool { @words.is_empty() }
+
 // Each word has to be in the text or in the ear tag.
 pub fn Search.finds(self, text: Str, tag: Str) -> Bool {
   key = cattle.tag_key(tag)
@@ -31,3 +33,13 @@ pub fn filter_values(query: Query, column: Str) -> List<Text> {
 }
 
 pub fn order(query: Query, usual: Str) -> Sort { Query { sort: limited(query.sort) }.order(usual) }
+
+// A long list is sorted as keys, and only the rows of the page that's asked for are made.
+pub fn page_of<K: Copy + Owned, T: Owned, E>(
+  query: Query,
+  keys: [K],
+  row_for: fn(K) -> T fails E,
+) -> ServerPage<T> fails E {
+  page = query.page_of(keys)
+  ServerPage { rows: page.rows.map(row_for), total: page.total, query: page.query }
+}
