@@ -71,7 +71,9 @@ view AnimalScreen(number: Int) at "/book/{number}" in Shell {
   </div>
   <Corrections lines={@record.corrections}/>
   <Calves calves={@record.calves}/>
-  if @waiting.count > 0 { <WaitingTable calves={@waiting} is_registrar={@me.is_registrar}/> }
+  if @waiting.count > 0 {
+    <WaitingTable calves={@waiting} is_registrar={@me.is_registrar}/>
+  }
 }
 
 view FounderMarkers(profile: Profile) {

@@ -10,7 +10,11 @@ pub view WaitingTable(calves: WaitingCalves, is_registrar: Bool) {
 
   <div class="card stack no-print waiting-calves">
     <h2>
-      if is_registrar { "Calves waiting for a decision " } else { "Your calves waiting for a decision " }
+      if is_registrar {
+        "Calves waiting for a decision "
+      } else {
+        "Your calves waiting for a decision "
+      }
       <span class="count">{calves.count.with_commas()}</span>
     </h2>
     <data_table.Table table={@table} label="Waiting calves" cell={Cell}/>
