@@ -73,20 +73,26 @@ pub fn new_shares(db: State, ancestor: Int) -> Map<Int, Share> {
 
   // A parent was born before its calf, so it's settled first, however many lines lead to the calf.
   // The numbers wouldn't do, since a calf can be given a parent that was entered after it.
-  oldest_first = db.animals.all().to_list().sorted_by(((_, animal)) => animal.particulars.born)
+  family = descendants(db, ancestor)
+  oldest_first = family.keys().sorted_by(number => db.animal(number).particulars.born)
+  prove every j in 0..oldest_first.size {
+    every i in 0..j { not db.is_older(oldest_first[j], oldest_first[i]) }
+  }
 
   var shares = Map<Int, Share>()
-  for done, (number, animal) in oldest_first {
+  for done, number in oldest_first {
     invariant are_new(db, ancestor, shares)
-    invariant every i in done..oldest_first.size { not shares.has(oldest_first[i].0) }
+    invariant every changed, _ in shares { family.has(changed) }
+    invariant every i in done..oldest_first.size { not shares.has(oldest_first[i]) }
     invariant if db.has_older_parents() { are_younger(db, ancestor, shares) }
     invariant if db.has_older_parents() {
       every i in 0..done {
-        oldest_first[i].0 == ancestor or is_settled(db, ancestor, shares, oldest_first[i].0)
+        oldest_first[i] == ancestor or is_settled(db, ancestor, shares, oldest_first[i])
       }
     }
 
     if number == ancestor { continue }
+    animal = db.animal(number)
     admission = animal.admission else continue
     (sire, dam) = (admission.sire, admission.dam)
     if not (sire == ancestor or dam == ancestor or shares.has(sire) or shares.has(dam)) { continue }
@@ -95,6 +101,34 @@ pub fn new_shares(db: State, ancestor: Int) -> Map<Int, Share> {
   }
 
   shares
+}
+
+// Gives the animal's own number too.
+fn descendants(db: State, ancestor: Int) -> Set<Int> {
+  claim result.has(ancestor)
+  claim every parent: Int {
+    every calf: Int {
+      if result.has(parent) and db.is_parent(parent, calf) { result.has(calf) }
+    }
+  }
+
+  var found = Set.of([ancestor]), unvisited: List<Int> = [ancestor]
+  while unvisited.pop() is some(next) {
+    invariant found.has(ancestor)
+    invariant every parent: Int {
+      every calf: Int {
+        if found.has(parent) and db.is_parent(parent, calf) {
+          found.has(calf) or unvisited.has(parent)
+        }
+      }
+    }
+
+    calves = db.calves_of(next).filter(calf => not found.has(calf))
+    found.extend(calves)
+    unvisited.extend(calves)
+  }
+
+  found
 }
 
 fn share_of(db: State, shares: Map<Int, Share>, number: Int) -> Share {
