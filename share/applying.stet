@@ -47,3 +47,5 @@ pub table Tray | label: Str  | status: Status? | usual_order: Str {
   admitted     | "Admitted"  | :admitted       | "-updated"
   withdrawn    | "Withdrawn" | :withdrawn      | "-updated"
 }
+
+pub fn Tray.holds(self, status: Status) -> Bool { @status is none or @status == status }

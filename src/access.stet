@@ -61,12 +61,12 @@ pub fn open(user: User, id: Str, stored: Private<Application>) -> Filed? {
 }
 
 // Another breeder gets the same answer as for an id that doesn't exist.
-pub fn application(db: State, user: User, id: Str) -> Filed {
-  if db.applications.get(id) is some(stored) and open(user, id, stored) is some(filed) {
-    return filed
-  }
+pub fn find(db: State, user: User, id: Str) -> Filed? {
+  open(user, id, try db.applications.get(id))
+}
 
-  fail calls.not_found("That application wasn't found.")
+pub fn application(db: State, user: User, id: Str) -> Filed {
+  find(db, user, id) else fail calls.not_found("That application wasn't found.")
 }
 
 // Gives the email address of an application's breeder, which for anyone but a registrar is their
@@ -81,17 +81,46 @@ pub fn breeder_address(db: State, accounts: Members, user: User, id: Str) -> Tex
   accounts.get(application(db, user, id).breeder_id)?.name
 }
 
-pub fn own_applications(db: State, user: User) -> List<Filed> {
-  claim every filed in result { filed.breeder_id == user.id and is_saved(db, filed) }
+// The oldest comes first. There's no limit on how many of a breeder's calves are admitted, so their
+// applications aren't all read at once.
+pub fn own_ids(db: State, user: User) -> List<Text> {
   claim every id: Text {
-    if db.applications.row(id)?.owner == user.id {
+    result.has(id) == (db.applications.row(id)?.owner == user.id)
+  }
+
+  claim result.strictly_sorted((a, b) => a < b)
+
+  db.applications.all_with_key(it => it.breeder, user.id).keys()
+}
+
+spec fn is_own_unadmitted(db: State, user: User, id: Str) -> Bool {
+  db.applications.row(id)?.owner == user.id
+    and db.application(id) is some(saved)
+    and saved.latest.step is not :admitted(_, _)
+}
+
+// There are at most 2,000 of these.
+pub fn own_unadmitted(db: State, user: User) -> List<Filed> {
+  claim every filed in result {
+    filed.breeder_id == user.id and is_saved(db, filed) and is_own_unadmitted(db, user, filed.id)
+  }
+
+  claim every id: Text {
+    if is_own_unadmitted(db, user, id) {
       any filed in result { filed.id == id }
     }
   }
 
   claim result.strictly_sorted((a, b) => a.id < b.id)
 
-  rows = db.applications.all_with_key(it => it.breeder, user.id).to_list()
+  rows = db.applications.all_with_key(it => it.unadmitted, user.id).to_list()
+  prove every (_, stored) in rows { stored.owner == user.id }
+  prove every (id, _) in rows { is_own_unadmitted(db, user, id) }
+  prove every id: Text {
+    if is_own_unadmitted(db, user, id) {
+      any row in rows { row.0 == id }
+    }
+  }
 
   // The order is claimed so that privacy.stet can show that two such lists are the same.
   prove every j in 0..rows.size {
@@ -105,34 +134,56 @@ pub fn own_unadmitted_count(db: State, user: User) -> Int {
   db.applications.count_by(it => it.unadmitted, user.id)
 }
 
-// A registrar's trays have everyone's applications, and a breeder's have their own. Everyone's
-// notes and histories wouldn't fit in a request's memory, so only what `summarize` gives is kept.
+// A registrar's trays have everyone's applications, and a breeder's have their own. They wouldn't
+// all fit in a request's memory, so only what `summarize` gives is kept. The oldest comes first.
 pub fn summaries_in<T: Owned>(
   db: State,
   user: User,
   tray: Tray,
-  summarize: fn(Filed) -> T,
+  summarize: fn(Filed) -> T?,
 ) -> List<T> {
-  if not is_registrar(user) { return own_in(db, user, tray).map(summarize) }
-
-  ids = match tray.status {
-    some(status) => db.applications.all_with_key(it => it.status, status.name).keys()
-    none => db.applications.all().keys()
+  ids = if not is_registrar(user) {
+    own_ids(db, user)
+  } else if tray.status is some(status) {
+    db.applications.all_with_key(it => it.status, status.name).keys()
+  } else {
+    db.applications.all().keys()
   }
 
-  ids.filter_map(id => {
-    stored = db.applications.get(id) else panic("the id was just listed")
-    open(user, id, stored).map(summarize)
-  })
+  // This isn't one `filter_map`, which privacy.stet couldn't compare item by item.
+  without_nones(summaries_of(db, user, ids, filed => {
+    if tray.holds(filed.application.status()) { summarize(filed) } else { none }
+  }))
 }
 
-fn own_in(db: State, user: User, tray: Tray) -> List<Filed> {
-  own_applications(db, user)
-    .filter(filed => tray.status is none or tray.status == filed.application.status())
+// This is for ids that one of the user's own lists has just given.
+pub fn summaries_of<T: Owned>(
+  db: State,
+  user: User,
+  ids: [Text],
+  summarize: fn(Filed) -> T,
+) -> List<T> {
+  ids.map(id => summarize(find(db, user, id) else panic("the id was just listed")))
 }
 
-pub fn count_in(db: State, user: User, tray: Tray) -> Int {
-  if not is_registrar(user) { return own_in(db, user, tray).size }
+fn without_nones<T: Owned>(take items: List<T?>) -> List<T> {
+  var kept = List<T>()
+  for item in take items { kept.push(item else continue) }
+  kept
+}
+
+pub data TrayCount { tray: Tray, count: Int }
+
+pub fn tray_counts(db: State, user: User) -> List<TrayCount> {
+  if is_registrar(user) {
+    return Tray.all.map(tray => TrayCount { tray, count: everyones_count(db, tray) })
+  }
+
+  statuses = summaries_in(db, user, :everything, filed => some(filed.application.status()))
+  Tray.all.map(tray => TrayCount { tray, count: statuses.count(status => tray.holds(status)) })
+}
+
+fn everyones_count(db: State, tray: Tray) -> Int {
   status = tray.status else return db.applications.size()
   db.applications.count_by(it => it.status, status.name)
 }

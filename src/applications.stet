@@ -124,7 +124,8 @@ export mutation withdraw(user: User, edit db: State, edit tx: Tx, seen: Seen<Ver
 
 // Gives the estancia of the breeder's newest application, to start the next one with.
 export query usual_estancia(user: User, db: State) -> Text {
-  access.own_applications(db, user).last()?.application.calf.particulars.estancia else ""
+  newest = copy (access.own_ids(db, user).last() else return "")
+  access.application(db, user, newest).application.calf.particulars.estancia
 }
 
 fn check_calf(db: State, user: User, id: Str, calf: Calf, now: Moment) {
@@ -140,7 +141,7 @@ fn check_calf(db: State, user: User, id: Str, calf: Calf, now: Moment) {
   }
 
   // Only the breeder's own are compared, since a refusal mustn't reveal anyone else's.
-  check_not_applied_for(access.own_applications(db, user), id, calf)
+  check_not_applied_for(access.own_unadmitted(db, user), id, calf)
 }
 
 fn check_not_applied_for(others: [Filed], id: Str, calf: Calf) {

@@ -23,6 +23,11 @@ pub fn withdraw_now(breeder: TestClient, id: Str) {
   breeder.send(Server.applications.withdraw(Seen.of(case_file(breeder, id).evidence.version)))
 }
 
+// This is all that applying reads, for a test that can't edit its State.
+pub fn check_new_calf(db: State, breeder: User, calf: Calf) {
+  check_calf(db, breeder, "new", calf, time.parse("2027-03-01T12:00:00Z") else never)
+}
+
 test "a breeder changes, withdraws and sends back an application, and each step is kept" {
   play_with_herd(() => {
     ana = joined("ana")

@@ -56,7 +56,9 @@ export query list(user: User, db: State, query: Query) -> ServerPage<Listed> {
   order = searching.order(query, "-number")
   sort_by_column(db, edit found, order.field)
   if order.is_descending { found.reverse() }
-  searching.page_of(query, found, number => Listed(number, db.animal(number)))
+  shown = query.page_of(found)
+  rows = shown.rows.map(number => Listed(number, db.animal(number)))
+  ServerPage { rows, total: shown.total, query: shown.query }
 }
 
 // The numbers come in order, which settles ties.

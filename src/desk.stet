@@ -6,7 +6,7 @@ import server/backend { User }
 import ../share/applying { Status, Tray }
 import ../share/breed { Share }
 import ../share/parentage
-import ./access { Filed }
+import ./access { Filed, TrayCount }
 import ./account
 import ./searching { Search }
 import ./state { State }
@@ -26,26 +26,20 @@ pub data Row {
 
 pub Row is fields.Fields
 
-pub data TrayCount { tray: Tray, count: Int }
 pub data Desk { tray: Tray, counts: List<TrayCount>, page: ServerPage<Row>, is_book_empty: Bool }
 
 // Until they choose a tray, a registrar sees what's waiting, and a breeder sees everything.
 export query list(user: User, db: State, chosen: Tray?, query: Query) -> Desk {
   tray = chosen else if access.is_registrar(user) { Tray.waiting } else { Tray.everything }
-  search = Search(query.search)
-  var rows = access.summaries_in(db, user, tray, filed => Row(db, filed))
-  rows.retain(row => search.finds("{row.name} {row.breeder} {row.parents}", row.tag))
-
   order = searching.order(query, tray.usual_order)
-  sort_by_column(edit rows, order.field)
-  if order.is_descending { rows.reverse() }
+  var ids = sorted_ids(db, user, tray, Search(query.search), order.field)
+  if order.is_descending { ids.reverse() }
+  shown = query.page_of(ids)
+  rows = access.summaries_of(db, user, shown.rows, filed => Row(db, filed))
+  page = ServerPage { rows, total: shown.total, query: shown.query }
 
-  counts = Tray.all.map(each_tray => TrayCount {
-    tray: each_tray,
-    count: access.count_in(db, user, each_tray),
-  })
-
-  Desk { tray, counts, page: query.page_of(rows), is_book_empty: db.animals.size() == 0 }
+  counts = access.tray_counts(db, user)
+  Desk { tray, counts, page, is_book_empty: db.animals.size() == 0 }
 }
 
 fn Row.new(db: State, filed: Filed) -> Row {
@@ -67,24 +61,43 @@ fn Row.new(db: State, filed: Filed) -> Row {
   }
 }
 
-fn sort_by_column(edit rows: List<Row>, column: Str) {
+fn sorted_ids(db: State, user: User, tray: Tray, search: Search, column: Str) -> List<Text> {
+  var places = access.summaries_in(db, user, tray, filed => place_of(db, filed, search, column))
+  places.sort()
+  places.map(place => place.id)
+}
+
+// Where an application goes in a list. Only the field for the list's column is set, and the id
+// settles ties.
+data Place { text: Text = "", passes: Bool = false, updated: Moment = Moment.epoch(), id: Text }
+
+Place is Ordered
+
+// This is none if the search doesn't find it.
+fn place_of(db: State, filed: Filed, search: Search, column: Str) -> Place? {
+  if not (search.is_empty() or Row(db, filed).is_found_by(search)) { return none }
+  (id, application) = (filed.id, filed.application)
   match column {
-    "name" => text_order.sort_by(edit rows, row => row.name)
-    "breeder" => text_order.sort_by(edit rows, row => row.breeder)
-    "passes" => rows.sort_by(row => row.passes)
-    else => rows.sort_by(row => row.updated)
+    "name" => Place { text: text_order.sort_key(application.calf.particulars.name), id }
+    "breeder" => Place { text: text_order.sort_key(account.name_of(db, filed.breeder_id)), id }
+    "passes" => Place { passes: Row(db, filed).passes, id }
+    else => Place { updated: application.latest.at, id }
   }
 }
 
-data Queued { id: Text, since: Moment, may_decide: Bool }
+fn Row.is_found_by(self, search: Search) -> Bool {
+  search.finds("{@name} {@breeder} {@parents}", @tag)
+}
 
 // Gives the id of the application that has waited longest, of those that the user may decide on.
 export query next_to_decide(user: User, db: State) -> Text? {
-  waiting = access.summaries_in(db, user, :waiting, filed => Queued {
-    id: filed.id,
-    since: filed.application.latest.at,
-    may_decide: access.refusal(user, filed, :decide) is none,
+  waiting = access.summaries_in(db, user, :waiting, filed => {
+    if access.refusal(user, filed, :decide) is none {
+      some((filed.application.latest.at, filed.id))
+    } else {
+      none
+    }
   })
 
-  waiting.filter(queued => queued.may_decide).min_by(queued => queued.since)?.id
+  waiting.min()?.1
 }

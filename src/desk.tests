@@ -5,8 +5,9 @@ import ./account { joined, signed_in }
 import ./applications { change_to }
 import ./decisions { admit_calf, refusing }
 import ./herd { lucero, paloma }
-import ./main { play, play_with_herd }
+import ./main { play, play_with_family, play_with_herd }
 import ./people { invited }
+import ./waiting_calves { brisa }
 
 with scenarios, test_tabs
 
@@ -51,6 +52,21 @@ test "a registrar starts with what's waiting, the longest first" {
     tab.type("Search", "beto")
     wait(1s)
     expect tab.texts(css(".row-link")) == ["Paloma"]
+  })
+}
+
+test "a registrar sorts a tray by each column, and the older application settles a tie" {
+  play_with_family((rita, ana, _) => {
+    _ = ana.send(Server.applications.apply(brisa()))
+    (sort, names) = each(
+      ("name", "Brisa Estrella Lucero Paloma Trueno"),
+      ("breeder", "Lucero Trueno Brisa Paloma Estrella"),
+      ("-breeder", "Estrella Paloma Brisa Trueno Lucero"),
+      ("passes", "Brisa Lucero Paloma Estrella Trueno"),
+      ("-updated", "Brisa Trueno Estrella Paloma Lucero"),
+    )
+    rows = rita.send(Server.desk.list(:everything, Query { sort })).page.rows
+    expect rows.map(row => row.name).join(" ") == names
   })
 }
 

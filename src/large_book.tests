@@ -7,11 +7,10 @@ import extra/data_table { Query }
 import extra/text_order
 import server/backend { User }
 import server/private_rows { Private }
-import server/saved_state
 import ../share/applying { Calf, Step, Tray }
 import ../share/breed { Share, share_of }
 import ../share/cattle { Sex }
-import ./applications
+import ./applications { check_new_calf }
 import ./book { Listed }
 import ./descent
 import ./desk { Row }
@@ -67,7 +66,9 @@ const tray_columns: [Str] = ["name", "breeder", "passes", "updated"]
 // A request may use 256 MiB. This is 10,000 animals' part of that, in a book of a million.
 const memory = (256 << 20) / 100
 
-fn within_memory(call: concurrent fn()) { tasks.isolated(limits: tasks.Limits { memory }, call) }
+fn within_memory(call: concurrent fn()) {
+  expect tasks.isolated(limits: tasks.Limits { memory }, call) succeeds
+}
 
 test "each call that reads the whole book would fit in a request's memory, with a million animals" {
   set_time_limit(3m)
@@ -92,11 +93,8 @@ test "each call that reads the whole book would fit in a request's memory, with 
   within_memory(() => { _ = descent.new_shares(db, 1) })
   within_memory(() => { _ = desk.next_to_decide(ana(), db) })
   within_memory(() => { _ = applications.usual_estancia(ana(), db) })
-  within_memory(() => {
-    var after = copy db, tx = saved_state.fake_tx("ana", Clock.now())
-    calf = Calf { particulars: lucero().particulars, sire: 1, dam: 2 }
-    _ = applications.apply(ana(), edit after, edit tx, calf)
-  })
+  calf = Calf { particulars: lucero().particulars, sire: 1, dam: 2 }
+  within_memory(() => check_new_calf(db, ana(), calf))
 }
 
 // The tests below sort whole rows, as a small book can.

@@ -40,10 +40,8 @@ fn replace_hidden(edit db: State, trial: Trial) {
   proved require is_hidden(db, trial)
   claim identical(db.animals, old db.animals) and identical(db.names, old db.names)
   claim identical(db.corrections, old db.corrections)
-  claim identical(
-    access.own_applications(db, trial.user),
-    access.own_applications(old db, trial.user),
-  )
+  claim identical(access.own_ids(db, trial.user), access.own_ids(old db, trial.user))
+  claim identical(access.own_unadmitted(db, trial.user), access.own_unadmitted(old db, trial.user))
   claim access.own_unadmitted_count(db, trial.user)
     == access.own_unadmitted_count(old db, trial.user)
   claim every parent: Int {
@@ -57,16 +55,25 @@ fn replace_hidden(edit db: State, trial: Trial) {
     id == trial.id or identical(db.applications.row(id), (old db).applications.row(id))
   }
 
+  claim every id: Text {
+    identical(access.find(db, trial.user, id), access.find(old db, trial.user, id))
+  }
+
   claim db.applications.row(trial.id)?.owner != trial.user.id
 
-  before = access.own_applications(db, trial.user)
+  before = access.own_ids(db, trial.user)
   match trial.replacement {
     some(stored) => db.applications.put(trial.id, stored)
     none => _ = db.applications.remove(trial.id)
   }
 
-  after = access.own_applications(db, trial.user)
-  proof same_members_sorted(before, after, (a, b) => a.id < b.id)
+  after = access.own_ids(db, trial.user)
+  proof same_members_sorted(before, after, (a, b) => a < b)
+  proof same_members_sorted(
+    access.own_unadmitted(db, trial.user),
+    access.own_unadmitted(old db, trial.user),
+    (a, b) => a.id < b.id,
+  )
   prove every parent: Int {
     identical(
       access.own_waiting(db, trial.user, parent),

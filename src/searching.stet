@@ -1,6 +1,6 @@
 // How every list is searched, filtered and sorted.
 import text_search
-import extra/data_table { Query, ServerPage, Sort }
+import extra/data_table { Query, Sort }
 import ../share/cattle
 
 // A caller can send a query of any length, and the time to read it grows with the square of that.
@@ -33,13 +33,3 @@ pub fn filter_values(query: Query, column: Str) -> List<Text> {
 }
 
 pub fn order(query: Query, usual: Str) -> Sort { Query { sort: limited(query.sort) }.order(usual) }
-
-// A long list is sorted as keys, and only the rows of the page that's asked for are made.
-pub fn page_of<K: Copy + Owned, T: Owned, E>(
-  query: Query,
-  keys: [K],
-  row_for: fn(K) -> T fails E,
-) -> ServerPage<T> fails E {
-  page = query.page_of(keys)
-  ServerPage { rows: page.rows.map(row_for), total: page.total, query: page.query }
-}
