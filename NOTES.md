@@ -31,6 +31,7 @@
 - Every new correction has a reason, which everyone who is signed in can read. A refused correction changes nothing.
 - A correction isn't saved if the animal has changed since the form opened, even if that was undone, or if it would give any animal another share than the preview worked out. The registrar is told.
 - No two animals in the book have the same ear tag.
+- With 500,000 animals of ordinary names, the book's list, its searches, the trays, the parents' pickers and a correction's preview all answer, in every order, with no setting changed.
 - A book that an earlier release saved still opens, with every animal, application and account as it was. Its corrections show without a reason.
 
 ### Applications

@@ -16,7 +16,7 @@ That needs Node 22.15 or later. Open http://127.0.0.1:8081, sign in as the admin
 
 Anyone can join as a breeder. Registrars can invite and disable breeders. Admins give out roles, and can demote or disable each other.
 
-Make it by invitation only if you already know all your breeders, or as soon as strangers start joining or sending junk. Each account can have 2,000 applications that aren't admitted, so someone with a hundred or so addresses could fill a tray until it won't load, and it's only emptied one refusal at a time. Set `anyone_may_join` to false in share/joining.stet, change nothing else, and release again as in "Putting it online". Registrars then invite each breeder from the People screen, which mails them a link. Those who have already joined stay, until they're disabled.
+Make it by invitation only if you already know all your breeders, or as soon as strangers start joining or sending junk. Each account can have 2,000 applications that aren't admitted, and one mailbox can have any number of accounts. The queue still loaded when 80 of them had sent 160,000, but enough would stop it, and it's only emptied one refusal at a time. Set `anyone_may_join` to false in share/joining.stet, change nothing else, and release again as in "Putting it online". Registrars then invite each breeder from the People screen, which mails them a link. Those who have already joined stay, until they're disabled.
 
 ## What's proved
 `stet prove` shows these for every input.
@@ -50,7 +50,7 @@ Make it by invitation only if you already know all your breeders, or as soon as 
 - Nothing is admitted or refused if the application or either parent differs from the version that was seen.
 - A correction isn't saved if the animal has changed since the version that was seen, or if its new details aren't those in the preview. That its descendants get the shares in the preview is only tested.
 - An account isn't given a role, enabled or disabled if it has had any of those since the version that was seen. That it then gets the change that was asked for, and who may ask, are only tested.
-- By invitation only, every request to join is refused, and nothing else signs anyone up. That only a registrar can invite is only tested.
+- Once the book is set to invitation only, every request to join is refused. That a stranger has no other way in, and who may invite, are only tested.
 - When an application's markers don't fit, the other possible parents that it lists are all at least 270 days older than the calf. The form's pickers offer animals of any age.
 
 **An animal's waiting calves**
@@ -80,13 +80,16 @@ Make it by invitation only if you already know all your breeders, or as soon as 
 - That a book from before the rules on 270 days and readable text opens unchanged, and its waiting applications can be decided. test/old_book is such a book, and test/corrected_book adds corrections from before they had reasons.
 - That fractions are in their lowest terms, and the limits on a marker's value and a birth date.
 - That the whole server sends a breeder the same bytes whatever another's applications, refusals, notes and histories are, and that a reason is mailed only to its breeder.
-- That a registrar can still list, decide and open a parent's page with 32,000 of the largest applications waiting. test/crowded.py tries that on the built server. Both scripts need Python 3.9 or later.
-- That the book can be released by invitation only. slow/invitation_only.py does that in a copy, runs every proof and test there, and tries the release. It takes about ten minutes, so `stet test` leaves it out.
+- That a registrar can still list, decide and open a parent's page with 32,000 of the largest applications waiting. test/crowded.py tries that on the built server. The scripts need Python 3.9 or later.
+- That a large book can be listed, searched and corrected. slow/large_book.py grows one of 500,000 founders on the built server, and one of 500,000 animals that are nearly all admitted calves. That takes about a quarter of an hour, so `stet test` only checks the memory that each call needs for 10,000.
+- That the book can be released by invitation only. slow/invitation_only.py does that in a copy, runs every proof and test there, and tries the release. It takes about a quarter of an hour, so `stet test` leaves it out.
 - That a visitor is turned away, and signing in, giving out roles, and mail. So is that an open screen gets no more of others' applications once its registrar is demoted.
 
 A test run has two kinds of note under "Not tested". The access test can't judge `desk/next_to_decide`, which never gives a breeder anything, and two_worlds doesn't try every input of `book/suggest`. The privacy proof covers both, as far as applications go.
 
-Searches read the whole book. With 20,000 animals, one took about 20 ms when measured by hand. An animal's page has all its corrections, and with 3,000 that had the longest names and reasons it was 14 MB and took the server 60 ms. Listing a bull's waiting calves took under 1 ms for a registrar with 32,000 of them, and 4 ms for a breeder with 2,000 of their own.
+The largest book that was tried had 500,000 animals with ordinary names, and no setting was changed. Its list opened in 0.02 s, and any other order, a search or a parent's picker took up to 0.7 s. With that many admitted calves, a registrar's tray took 0.4 to 1.4 s, and up to 2.3 s to search. The server held about 750 MB, and started in under 5 s. Searching and sorting read the whole book, so they slow down as it grows.
+
+An animal's page lists all its calves, which has only been tried with 20,000. It has all its corrections too, and with 3,000 that had the longest names and reasons it was 14 MB and took the server 60 ms. Listing a bull's waiting calves took under 1 ms for a registrar with 32,000 of them, and 4 ms for a breeder with 2,000 of their own.
 
 Correcting a share took 0.15 s with 5,000 descendants, and 1.3 s with 55,000. Other saves wait meanwhile. The store writes at most 64 MiB in one save, so where every name, estancia and lab report was at its longest, 19,000 descendants were saved and 28,000 were refused, with nothing changed. `max_change_bytes` and a request's `memory` raise that (`stet doc SERVER-DEFAULTS`).
 
