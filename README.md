@@ -81,8 +81,8 @@ Make it by invitation only if you already know all your breeders, or as soon as 
 - That fractions are in their lowest terms, and the limits on a marker's value and a birth date.
 - That the whole server sends a breeder the same bytes whatever another's applications, refusals, notes and histories are, and that a reason is mailed only to its breeder.
 - That a registrar can still list, decide and open a parent's page with 32,000 of the largest applications waiting. test/crowded.py tries that on the built server. The scripts need Python 3.9 or later.
-- That a large book can be listed, searched and corrected. slow/large_book.py grows one of 500,000 founders on the built server, and one of 500,000 animals that are nearly all admitted calves. That takes about a quarter of an hour, so `stet test` only checks the memory that each call needs for 10,000.
-- That the book can be released by invitation only. slow/invitation_only.py does that in a copy, runs every proof and test there, and tries the release. It takes about a quarter of an hour, so `stet test` leaves it out.
+- That a large book can be listed, searched and corrected. slow/large_book.py grows one of 500,000 founders on the built server, and one of 500,000 animals that are nearly all admitted calves. That takes about ten minutes, so `stet test` only checks the memory that each call needs for 10,000.
+- That the book can be released by invitation only. slow/invitation_only.py does that in a copy, runs every proof and test there, and tries the release. It takes several minutes, so `stet test` leaves it out.
 - That a visitor is turned away, and signing in, giving out roles, and mail. So is that an open screen gets no more of others' applications once its registrar is demoted.
 
 A test run has two kinds of note under "Not tested". The access test can't judge `desk/next_to_decide`, which never gives a breeder anything, and two_worlds doesn't try every input of `book/suggest`. The privacy proof covers both, as far as applications go.

@@ -38,16 +38,16 @@ def check_closed(log):
             assert "got 403" in str(refusal) and "You need an invitation" in str(refusal)
 
     assert signed_in("ana").call("account/me")["role"] == "breeder"
-    registrar = admin()
+    registrar = invited("rita", admin(), log, "registrar")
     for sex in ["bull", "cow"]:
         founder = dict(particulars=animal(sex, sex, "2015-01-01"), share="1")
         registrar.call("founders/enter", founder=founder)
 
-    bo = invited("bo", log)
+    bo = invited("bo", registrar, log)
     calf = dict(particulars=animal("LM 251", "bull", "2023-09-20"), sire=1, dam=2, note="")
     id = bo.call("applications/apply", calf=calf)
     assert registrar.call("case_files/get", id=id)["breeder"] == "bo"
-    assert len(registrar.call("people/list")) == 3
+    assert len(registrar.call("people/list")) == 4
 
 
 with tempfile.TemporaryDirectory() as folder:

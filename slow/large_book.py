@@ -7,7 +7,7 @@ from fractions import Fraction
 PROJECT = pathlib.Path(__file__).resolve().parent.parent
 sys.path.insert(0, f"{PROJECT}/test")
 
-from built_server import MARKERS, Client, invited, running, signed_in, use
+from built_server import MARKERS, Client, admin, invited, running, signed_in, use
 
 PAMPERO, AURORA = 1, 2
 FOUNDERS = [
@@ -78,7 +78,8 @@ def grow_herd(herd, count, registrar_cookie, breeder_cookies):
 
 
 def grow(size, has_calves, log):
-    rita, ana = invited("rita", log, "registrar"), invited("ana", log)
+    office = admin()
+    rita, ana = invited("rita", office, log, "registrar"), invited("ana", office, log)
     for *facts, share in FOUNDERS:
         enter(rita, particulars(*facts), share)
     for *facts, sire, dam in CALVES:
@@ -92,8 +93,9 @@ def grow(size, has_calves, log):
     for herd in range(HERDS):
         count = len(range(herd, size - len(rows), HERDS))
         serials = range(count // CALVES_EACH + 1 if has_calves else 0)
-        breeders = [invited(f"breeder{herd}-{serial}", log).cookie for serial in serials]
-        herds.append((herd, count, invited(f"clerk{herd}", log, "registrar").cookie, breeders))
+        breeders = [invited(f"breeder{herd}-{serial}", office, log).cookie for serial in serials]
+        clerk = invited(f"clerk{herd}", office, log, "registrar")
+        herds.append((herd, count, clerk.cookie, breeders))
     with multiprocessing.Pool(HERDS) as pool:
         rows += [row for herd in pool.starmap(grow_herd, herds) for row in herd]
     return sorted(rows, key=lambda row: row["number"])

@@ -48,19 +48,19 @@ def signed_up(name, log):
     return breeder
 
 
-def invited(name, log, role="breeder"):
+def invited(name, inviter, log, role="breeder"):
     email = f"{name}@example.com"
-    admin().call("people/invite", pending=[], name=name, email=email, role=role)
+    inviter.call("people/invite", pending=[], name=name, email=email, role=role)
     code = wait_for(rf'to "{email}"[\s\S]*?/reset#(\w+)"\n', log)[1]
     Client().call("reset/set_password", code=code, password=PASSWORD)
     return signed_in(name)
 
 
 # This goes by the setting, so that a server which wrongly refuses to let someone join is noticed.
-def joined(name, log):
+def joined(name, registrar, log):
     setting = pathlib.Path(__file__).resolve().parent.parent / "share/joining.stet"
     anyone_may_join = re.search(r"anyone_may_join *= *(true|false)", setting.read_text())[1]
-    return signed_up(name, log) if anyone_may_join == "true" else invited(name, log)
+    return signed_up(name, log) if anyone_may_join == "true" else invited(name, registrar, log)
 
 
 def animal(tag, sex, born):

@@ -24,7 +24,7 @@ def check(log):
         founder = dict(particulars=animal(sex, sex, "2015-01-01"), share="1")
         registrar.call("founders/enter", founder=founder)
 
-    breeders = [joined(f"breeder{serial:03}", log) for serial in range(160)]
+    breeders = [joined(f"breeder{serial:03}", registrar, log) for serial in range(160)]
     with ThreadPoolExecutor(8) as pool:
         list(pool.map(apply_often, breeders))
 

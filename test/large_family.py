@@ -13,7 +13,8 @@ COW_SHARE = Fraction(1, 3)
 
 # Gives each calf's parents, by its number.
 def breed(log):
-    registrar, ana = admin(), joined("ana", log)
+    registrar = admin()
+    ana = joined("ana", registrar, log)
     for sex, share in [("bull", 1), ("cow", COW_SHARE)]:
         founder = dict(particulars=animal(sex, sex, "2000-01-01"), share=str(share))
         registrar.call("founders/enter", founder=founder)
