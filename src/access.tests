@@ -98,40 +98,40 @@ fn admit_as_ann(registrar: TestClient, name: Str) -> Reply {
 test "a breeder can't tell what another has applied for" with scenarios {
   set_time_limit(5m)
   two_worlds.run(play_with_herd, worlds => {
-    (ana, (beto, _)) = (joined("ana"), invited("beto"))
+    (ana, (bo, _)) = (joined("ana"), invited("bo"))
     _ = worlds.secretly_either(
       owner: ana,
-      outsiders: [beto, anonymous()],
+      outsiders: [bo, anonymous()],
       () => ana.post_call(Server.applications.apply(lucero())),
       () => ana.post_call(Server.applications.apply(paloma())),
     )
-    try_other_calls(beto)
+    try_other_calls(bo)
   })
 }
 
 test "a breeder can't tell whether another has applications, in any status" with scenarios {
   set_time_limit(5m)
   two_worlds.run(play_with_herd, worlds => {
-    (registrar, ana, (beto, _)) = (signed_in("admin"), joined("ana"), invited("beto"))
-    _ = worlds.secretly(owner: ana, outsiders: [beto, anonymous()], () => {
+    (registrar, ana, (bo, _)) = (signed_in("admin"), joined("ana"), invited("bo"))
+    _ = worlds.secretly(owner: ana, outsiders: [bo, anonymous()], () => {
       withdraw_now(ana, ana.send(Server.applications.apply(lucero())))
       registrar.send(refusing(registrar, ana.send(Server.applications.apply(paloma()))))
       ana.post_call(Server.applications.apply(lucero()))
     })
 
-    try_other_calls(beto)
+    try_other_calls(bo)
   })
 }
 
 test "a breeder who has its id can't tell what became of another's application" with scenarios {
   set_time_limit(5m)
   two_worlds.run(play_with_herd, worlds => {
-    (registrar, ana, (beto, _)) = (signed_in("admin"), joined("ana"), invited("beto"))
+    (registrar, ana, (bo, _)) = (signed_in("admin"), joined("ana"), invited("bo"))
     id = ana.send(Server.applications.apply(lucero()))
     evidence = case_file(ana, id).evidence
     _ = worlds.secretly_either(
       owner: ana,
-      outsiders: [beto, anonymous()],
+      outsiders: [bo, anonymous()],
       () => registrar.post_call(refusing(registrar, id)),
       () => {
         change_to(ana, id, paloma())
@@ -139,8 +139,8 @@ test "a breeder who has its id can't tell what became of another's application" 
       },
     )
 
-    guess_at(beto, evidence)
-    try_other_calls(beto)
+    guess_at(bo, evidence)
+    try_other_calls(bo)
   })
 }
 
@@ -148,12 +148,12 @@ test "a breeder who has its id can't tell what became of another's application" 
 test "a breeder can't tell an admitted calf's note, history or reason" with scenarios {
   set_time_limit(5m)
   two_worlds.run(play_with_herd, worlds => {
-    (registrar, ana, (beto, _)) = (signed_in("admin"), joined("ana"), invited("beto"))
+    (registrar, ana, (bo, _)) = (signed_in("admin"), joined("ana"), invited("bo"))
     id = ana.send(Server.applications.apply(lucero()))
     (evidence, due) = (case_file(ana, id).evidence, Clock.now() + 1s)
     _ = worlds.secretly_either(
       owner: ana,
-      outsiders: [beto, anonymous()],
+      outsiders: [bo, anonymous()],
       () => {
         registrar.send(refusing(registrar, id))
         change_to(ana, id, Calf { ..lucero(), note: "The first sample was spoiled." })
@@ -162,9 +162,9 @@ test "a breeder can't tell an admitted calf's note, history or reason" with scen
       () => admit_at(due, registrar, id, "In order."),
     )
 
-    guess_at(beto, evidence)
-    _ = beto.send(Server.pedigree.page(5))
-    for word in ["Lucero", "sample"] { _ = beto.send(Server.book.suggest(:bull, word)) }
+    guess_at(bo, evidence)
+    _ = bo.send(Server.pedigree.page(5))
+    for word in ["Lucero", "sample"] { _ = bo.send(Server.book.suggest(:bull, word)) }
   })
 }
 

@@ -1,7 +1,7 @@
 import time
 import server/saved_state
 import server/scenarios { TestClient, kill, start }
-import ../share/applying { Status, Step }
+import ../share/applying { Step }
 import ./account { joined, signed_in }
 import ./case_files { CaseFile }
 import ./decisions { refusing }
@@ -79,16 +79,16 @@ test "a breeder can't apply twice for one ear tag, until they withdraw the first
 
 test "another breeder can't find an application, and a registrar can read but not change it" {
   play_with_herd(() => {
-    (registrar, ana, beto) = (signed_in("admin"), joined("ana"), joined("beto"))
+    (registrar, ana, bo) = (signed_in("admin"), joined("ana"), joined("bo"))
     id = ana.send(Server.applications.apply(lucero()))
     file = case_file(registrar, id)
     expect file.change_refusal is not none and not file.may_withdraw
     changing = Server.applications.change(id, Seen.of(1), Edit.of(lucero(), paloma()))
     withdrawing = Server.applications.withdraw(Seen.of(file.evidence.version))
 
-    expect case_file(beto, id) fails e and e.kind is :not_found
-    expect beto.send(changing) fails e and e.kind is :not_found
-    expect beto.send(withdrawing) fails e and e.kind is :not_found
+    expect case_file(bo, id) fails e and e.kind is :not_found
+    expect bo.send(changing) fails e and e.kind is :not_found
+    expect bo.send(withdrawing) fails e and e.kind is :not_found
     expect registrar.send(changing) fails e and e.kind is :forbidden
     expect registrar.send(withdrawing) fails e and e.kind is :forbidden
   })
@@ -106,7 +106,7 @@ test "an application is made once, even if it's sent again after the server is k
 
 test "a breeder can have 2,000 applications that aren't admitted, and no more" {
   (breeder, backlog, is_accepted) =
-    each(("ana", 1_999, true), ("ana", 2_000, false), ("beto", 2_000, true))
+    each(("ana", 1_999, true), ("ana", 2_000, false), ("bo", 2_000, true))
   var db = with_backlog(backlog)
   var tx = saved_state.fake_tx(breeder, time.parse("2027-03-01T12:00:00Z") else never)
   user = backend.fake_user(breeder)

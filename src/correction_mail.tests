@@ -4,9 +4,8 @@ import ./account { joined, signed_in }
 import ./applications
 import ./corrections { correct_now }
 import ./decisions { admitting }
-import ./herd { aurora, date, hb_lucero, hb_trueno, pair, pampero }
+import ./herd { aurora, calf_of, date, hb_lucero, hb_trueno, pair, pampero }
 import ./main { play_with_family, play_with_herd }
-import ./pedigree { calf_of }
 import ./people { as_shown }
 
 with scenarios, test_tabs

@@ -18,7 +18,7 @@ fn mail_to(name: Str, since: Checkpoint) -> List<Text> {
 
 test "a breeder is mailed each decision with its reason, even across a restart" {
   play_with_herd(() => {
-    (registrar, ana, _) = (signed_in("admin"), joined("ana"), joined("beto"))
+    (registrar, ana, _) = (signed_in("admin"), joined("ana"), joined("bo"))
     since = checkpoint()
     id = ana.send(Server.applications.apply(paloma()))
     registrar.send(refusing(registrar, id))
@@ -32,7 +32,7 @@ test "a breeder is mailed each decision with its reason, even across a restart" 
 
     _ = admit_calf(ana, lucero())
     expect mail_to("ana", since)[0].contains("LM 204 was admitted as HB 0005.")
-    expect mail_to("beto", since).is_empty()
+    expect mail_to("bo", since).is_empty()
   })
 }
 
@@ -49,7 +49,7 @@ test "a breeder whose account is disabled isn't mailed" {
 
 test "a reason goes only to its breeder's mail, and a breeder's note to no mail or log" {
   play_with_herd(() => {
-    (registrar, ana, _) = (signed_in("admin"), joined("ana"), joined("beto"))
+    (registrar, ana, _) = (signed_in("admin"), joined("ana"), joined("bo"))
     (since, note) = (checkpoint(), "The first sample was spoiled.")
     id = ana.send(Server.applications.apply(Calf { ..paloma(), note }))
     expect registrar.send(admitting(registrar, id)) fails e and e.kind is :invalid

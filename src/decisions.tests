@@ -111,7 +111,7 @@ test "a breeder can't decide, and nor can a registrar on their own application" 
 test "of two breeders' calves with one ear tag, only the first is admitted" {
   play_with_herd(() => {
     registrar = signed_in("admin")
-    second = joined("beto").send(Server.applications.apply(lucero()))
+    second = joined("bo").send(Server.applications.apply(lucero()))
     _ = admit_calf(joined("ana"), lucero())
     expect registrar.send(admitting(registrar, second)) fails e
       and e.message == "That ear tag belongs to Lucero (HB 0005)."

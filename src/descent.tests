@@ -1,21 +1,18 @@
 import tasks
 import test_tabs { css }
-import server/scenarios { TestClient, kill, start, wait }
+import server/scenarios { kill, start, wait }
 import ./account { joined, signed_in }
 import ./applications
 import ./corrections { correct_now, correcting, previewed, saving }
 import ./decisions { admit_calf, admitting }
-import ./family { line_counts }
-import ./herd { aurora, cacique, date, hb_estrella, hb_lucero, hb_trueno, mora, pampero }
+import ./herd {
+  aurora, cacique, calf_of, calves_shares, date, hb_estrella, hb_lucero, hb_trueno, line_counts,
+  mora, pampero,
+}
 import ./main { play_with_family, play_with_herd }
-import ./pedigree { calf_of }
+import ./pedigree
 
 with scenarios, test_tabs
-
-// Gives the shares of Lucero, Paloma, Estrella and Trueno.
-pub fn calves_shares(member: TestClient) -> Text {
-  [5, 6, 7, 8].map(it => member.send(Server.pedigree.page(it)).entry.share.fraction()).join(" ")
-}
 
 const at_first = "7/8 7/16 21/32 53/64"
 const with_half_bred_pampero = "5/8 7/16 17/32 33/64"

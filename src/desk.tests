@@ -4,18 +4,17 @@ import ../share/applying { Calf }
 import ./account { joined, signed_in }
 import ./applications { change_to }
 import ./decisions { admit_calf, refusing }
-import ./herd { lucero, paloma }
+import ./herd { brisa, lucero, paloma }
 import ./main { play, play_with_family, play_with_herd }
 import ./people { invited }
-import ./waiting_calves { brisa }
 
 with scenarios, test_tabs
 
 test "a breeder's list and counts have only their own applications" {
   play_with_herd(() => {
-    (ana, beto) = (joined("ana"), joined("beto"))
+    (ana, bo) = (joined("ana"), joined("bo"))
     tab = ana.open_tab("/")
-    _ = beto.send(Server.applications.apply(paloma()))
+    _ = bo.send(Server.applications.apply(paloma()))
     expect tab.is_visible("There are no applications here.")
 
     _ = admit_calf(ana, lucero())
@@ -36,9 +35,9 @@ test "a breeder's list and counts have only their own applications" {
 
 test "a registrar starts with what's waiting, the longest first" {
   play_with_herd(() => {
-    (registrar, ana, beto) = (signed_in("admin"), joined("ana"), joined("beto"))
+    (registrar, ana, bo) = (signed_in("admin"), joined("ana"), joined("bo"))
     first = ana.send(Server.applications.apply(lucero()))
-    second = beto.send(Server.applications.apply(paloma()))
+    second = bo.send(Server.applications.apply(paloma()))
     registrar.send(refusing(registrar, ana.send(Server.applications.apply(paloma()))))
     tab = registrar.open_tab("/")
     expect tab.texts(css("[role=tab]"))
@@ -49,7 +48,7 @@ test "a registrar starts with what's waiting, the longest first" {
     wait(2s)
     expect tab.texts(css(".row-link")) == ["Paloma", "Lucero"]
     expect registrar.send(Server.desk.next_to_decide()) == second
-    tab.type("Search", "beto")
+    tab.type("Search", "bo")
     wait(1s)
     expect tab.texts(css(".row-link")) == ["Paloma"]
   })

@@ -5,14 +5,14 @@ import ./account { joined, signed_in }
 import ./applications { case_file }
 import ./corrections { Proposal, correct_now, correcting, preview_and_save, previewed }
 import ./decisions { admit_calf, admitting }
-import ./descent { calves_shares }
 import ./founders { Founder }
 import ./herd {
-  aurora, cacique, date, hb_lucero, hb_paloma, hb_trueno, lucero, mora, pair, pampero, zonda,
+  aurora, cacique, calf_of, calves_shares, date, hb_lucero, hb_paloma, hb_trueno, line_counts,
+  lucero, mora, pair, pampero, zonda,
 }
 import ./main { play_with_family, play_with_herd }
 import ./model { Beast, Register }
-import ./pedigree { calf_of }
+import ./pedigree
 import ./state { Mating }
 import ./typing { pick_parent }
 
@@ -25,10 +25,6 @@ pub fn misfits(registrar: TestClient, number: Int, make_edit: fn(edit Proposal))
   }
 
   []
-}
-
-pub fn line_counts(member: TestClient) -> List<Int> {
-  List.filled_by(8, i => member.send(Server.pedigree.page(i + 1)).corrections.size)
 }
 
 test "a bull's mistyped marker can be corrected to what his calves fit, and a true calf then passes" {

@@ -3,10 +3,11 @@ import time
 import server/scenarios { TestClient }
 import ../share/applying { Calf }
 import ../share/cattle { Particulars, Sex }
-import ../share/markers { Pair, Profile }
+import ../share/markers { Marker, Pair, Profile }
 import ./account { signed_in }
 import ./decisions { admit_calf }
 import ./founders { Founder }
+import ./pedigree
 
 pub const pampero = 1
 pub const aurora = 2
@@ -110,6 +111,35 @@ pub fn paloma() -> Calf {
   }
 }
 
+// She is claimed as a calf of Pampero and Aurora, but fails at BM1824, where neither has 184.
+pub fn brisa() -> Calf {
+  results = "184/188 125/133 217/217 140/150 206/214 91/93"
+  Calf {
+    particulars: animal("Brisa", "LM 250", :cow, "2022-09-15", results),
+    sire: pampero,
+    dam: aurora,
+  }
+}
+
+// Another true calf of Pampero and Aurora.
+pub fn sol() -> Calf {
+  results = "182/188 135/139 219/221 146/148 208/214 81/89"
+  Calf {
+    particulars: animal("Sol", "LM 251", :bull, "2023-09-20", results),
+    sire: pampero,
+    dam: aurora,
+  }
+}
+
+// Makes a true calf of any two animals in the book. It has the first value of each of their pairs.
+pub fn calf_of(breeder: TestClient, name: Str, sex: Sex, sire: Int, dam: Int) -> Calf {
+  [bull, cow] =
+    [sire, dam].map(n => breeder.send(Server.pedigree.page(n)).entry.particulars) else never
+  pairs = Marker.all.map(it => "{bull.profile.at(it).first}/{cow.profile.at(it).first}")
+  born = "{max(bull.born.year, cow.born.year) + 2}-02-20"
+  Calf { particulars: animal(name, "LM {name}", sex, born, pairs.join(" ")), sire, dam }
+}
+
 // The numbers of the calves that `admit_family` adds.
 pub const hb_lucero = 5
 pub const hb_paloma = 6
@@ -126,6 +156,16 @@ pub fn admit_family(ana: TestClient, bo: TestClient) {
   _ = admit_calf(bo, Calf { ..paloma(), sire: cacique })
   _ = admit_calf(bo, Calf { particulars: estrella, sire: hb_lucero, dam: hb_paloma })
   _ = admit_calf(ana, Calf { particulars: trueno, sire: pampero, dam: hb_estrella })
+}
+
+// Gives the shares of Lucero, Paloma, Estrella and Trueno.
+pub fn calves_shares(member: TestClient) -> Text {
+  [5, 6, 7, 8].map(it => member.send(Server.pedigree.page(it)).entry.share.fraction()).join(" ")
+}
+
+// Gives the number of lines on each of the eight animals' records.
+pub fn line_counts(member: TestClient) -> List<Int> {
+  List.filled_by(8, i => member.send(Server.pedigree.page(i + 1)).corrections.size)
 }
 
 // Lucero's markers fit this bull too.

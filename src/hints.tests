@@ -4,13 +4,11 @@ import ./account { joined, signed_in }
 import ./applications { case_file }
 import ./decisions { admit_calf, admitting }
 import ./herd {
-  aurora, cacique, date, founding_herd, hb_lucero, hb_paloma, lucero, mora, pair, paloma, pampero,
-  zonda,
+  aurora, cacique, calf_of, calves_shares, date, founding_herd, hb_lucero, hb_paloma, lucero, mora,
+  pair, paloma, pampero, zonda,
 }
 import ./main { play_with_family, play_with_herd }
 import ./corrections { correct_now }
-import ./descent { calves_shares }
-import ./pedigree { calf_of }
 import ./people { invited }
 import ./state { Mating }
 import ./founders

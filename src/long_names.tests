@@ -7,10 +7,11 @@ import ./account { joined, rename_to, signed_in }
 import ./applications
 import ./decisions { admit_calf, admitting }
 import ./corrections { correct_now }
-import ./herd { aurora, cacique, date, hb_lucero, lucero, mora, paloma, pampero, profile }
+import ./herd {
+  aurora, brisa, cacique, date, hb_lucero, lucero, mora, paloma, pampero, profile, sol,
+}
 import ./main { play_with_family, play_with_herd }
 import ./people { invited }
-import ./waiting_calves { brisa, sol }
 
 with scenarios, test_tabs
 

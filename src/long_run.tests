@@ -14,7 +14,7 @@ import ./corrections { Proposal, Version, saving }
 import ./decisions
 import ./desk
 import ./founders { Founder }
-import ./herd { animal, date, founding_herd }
+import ./herd { animal, founding_herd }
 import ./main { play_with_herd }
 import ./model { Amendment, Answer, Beast, Case, Person, Register, whole }
 import ./pedigree { AnimalPage }
@@ -80,7 +80,7 @@ fn run_steps(seed: u32, count: Int) -> Run {
 
   var run = Run {
     rng: random.new(seed),
-    clients: [joined("ana"), joined("beto"), invited("rita", :registrar).0, signed_in("admin")],
+    clients: [joined("ana"), joined("bo"), invited("rita", :registrar).0, signed_in("admin")],
     register: Register { book },
   }
 

@@ -5,10 +5,9 @@ import ../share/cattle { Sex }
 import ./applications { case_file, withdraw_now }
 import ./corrections { preview_and_save }
 import ./founders
-import ./herd { hb_lucero, zonda }
+import ./herd { brisa, hb_lucero, sol, zonda }
 import ./main { play_with_family }
 import ./typing { pick_parent, type_particulars }
-import ./waiting_calves { brisa, sol }
 
 with scenarios, test_tabs
 

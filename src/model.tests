@@ -8,7 +8,7 @@ import ./herd { date }
 
 pub table Person | is_registrar: Bool {
   ana            | false
-  beto           | false
+  bo             | false
   rita           | true
   admin          | true
 }

@@ -8,10 +8,9 @@ import ./account { signed_in }
 import ./applications { case_file, change_to, withdraw_now }
 import ./corrections { correct_now, preview_and_save }
 import ./decisions { refusing }
-import ./herd { pampero }
+import ./herd { brisa, pampero, sol }
 import ./main { play_with_family }
 import ./pedigree
-import ./waiting_calves { brisa, sol }
 
 with scenarios, test_tabs
 

@@ -1,5 +1,5 @@
 // These tests break each rule in rules.stet on purpose. The mutations never do, so nothing else
-// would notice if a rule were weakened or removed. Ana and Beto are breeders, and Rita is a
+// would notice if a rule were weakened or removed. Ana and Bo are breeders, and Rita is a
 // registrar.
 import ../share/applying { Reason }
 import ../share/breed { share_of }
@@ -78,7 +78,7 @@ fn correct(edit db: State, number: Int, make_edit: fn(edit Animal)) {
 
 test "only a registrar can set someone else's name" {
   expect broken_rule(each("ana", "rita"), sample(), db => db.names.put("ana", "Ana")) is none
-  expect broken_rule("beto", sample(), db => db.names.put("ana", "Ana"))
+  expect broken_rule("bo", sample(), db => db.names.put("ana", "Ana"))
     == "only a registrar can set someone else's name"
 }
 
@@ -114,10 +114,10 @@ test "the book says who entered each animal, and when" {
 
 test "only its breeder makes, changes or withdraws an application" {
   rule = "only its breeder makes, changes or withdraws an application"
-  expect broken_rule("beto", sample(), db => file(edit db, "beto", applied("beto"), "new")) is none
-  expect broken_rule("beto", sample(), db => file(edit db, "ana", applied("beto"), "new")) == rule
+  expect broken_rule("bo", sample(), db => file(edit db, "bo", applied("bo"), "new")) is none
+  expect broken_rule("bo", sample(), db => file(edit db, "ana", applied("bo"), "new")) == rule
 
-  (user, step) = (each("ana", "beto", "rita"), each(Step.changed, Step.withdrawn))
+  (user, step) = (each("ana", "bo", "rita"), each(Step.changed, Step.withdrawn))
   next = applied("ana").after(event(step, user))
   expect broken_rule(user, sample(), db => file(edit db, user, next))
     == (if user == "ana" { none } else { some(Text(rule)) })
@@ -129,7 +129,7 @@ test "an application's history is only added to, in the name of whoever acts" {
   forged = each(
     Application { ..applied("ana"), calf: paloma() },
     Application { calf: lucero(), latest: event(:changed, "ana") },
-    applied("ana").after(event(:changed, "beto")),
+    applied("ana").after(event(:changed, "bo")),
     applied("ana").after(Event { step: :changed, by: "ana", at: noon - 1h }),
   )
   expect broken_rule("ana", sample(), db => file(edit db, "ana", forged)) == rule
@@ -324,12 +324,12 @@ test "a registrar only decides on someone else's waiting application" {
   rule = "a registrar only decides on someone else's waiting application"
   refused = applied("ana").after(event(:refused("No."), "rita"))
   expect broken_rule("rita", sample(), db => file(edit db, "ana", refused)) is none
-  expect broken_rule("rita", sample(), db => file(edit db, "beto", refused)) == rule
+  expect broken_rule("rita", sample(), db => file(edit db, "bo", refused)) == rule
   altered = Application { ..refused, calf: paloma() }
   expect broken_rule("rita", sample(), db => file(edit db, "ana", altered)) == rule
 
   (user, breeder_id, previous) = each(
-    ("beto", "ana", applied("ana")),
+    ("bo", "ana", applied("ana")),
     ("rita", "rita", applied("rita")),
     ("rita", "ana", applied("ana").after(event(:withdrawn, "ana"))),
     ("rita", "ana", refused),

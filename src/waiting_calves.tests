@@ -2,33 +2,14 @@ import tasks
 import test_tabs { BrowserTab, css }
 import server/scenarios { TestClient, kill, start, wait }
 import ../share/applying { Calf }
-import ./applications { case_file, change_to, withdraw_now }
+import ./applications { change_to, withdraw_now }
 import ./corrections { correct_now }
 import ./decisions { admitting, refusing }
-import ./herd { animal, aurora, cacique, hb_lucero, mora, pair, pampero, zonda }
+import ./herd { animal, aurora, brisa, cacique, hb_lucero, mora, pair, pampero, sol, zonda }
 import ./main { play_with_family }
 import ./founders
 
 with scenarios, test_tabs
-
-// She fails at BM1824, where neither parent has 184.
-pub fn brisa() -> Calf {
-  results = "184/188 125/133 217/217 140/150 206/214 91/93"
-  Calf {
-    particulars: animal("Brisa", "LM 250", :cow, "2022-09-15", results),
-    sire: pampero,
-    dam: aurora,
-  }
-}
-
-pub fn sol() -> Calf {
-  results = "182/188 135/139 219/221 146/148 208/214 81/89"
-  Calf {
-    particulars: animal("Sol", "LM 251", :bull, "2023-09-20", results),
-    sire: pampero,
-    dam: aurora,
-  }
-}
 
 fn nube() -> Calf {
   results = "178/180 133/137 215/217 146/150 200/206 87/89"
