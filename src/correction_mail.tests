@@ -1,7 +1,8 @@
 import test_tabs
-import server/scenarios { Checkpoint, checkpoint, kill, last_as_reply, set_peer, start, wait }
+import server/scenarios { checkpoint, kill, set_peer, start, wait }
 import ./account { joined, signed_in }
 import ./applications
+import ./breeder_mail { only_mail_to }
 import ./corrections { correct_now }
 import ./decisions { admitting }
 import ./herd { aurora, calf_of, date, hb_lucero, hb_trueno, pair, pampero }
@@ -9,15 +10,6 @@ import ./main { play_with_family, play_with_herd }
 import ./people { as_shown }
 
 with scenarios, test_tabs
-
-// Gives the lines of the one mail that they've had, or nothing if they've had none.
-fn only_mail_to(name: Str, since: Checkpoint) -> List<Text> {
-  wait(2m)
-  calls = since.outgoing_calls("MAIL {name}@example.com")
-  if calls.is_empty() { return [] }
-  expect calls.size == 1
-  last_as_reply(calls).body.lines().filter(line => not line.is_blank()).map(line => Text(line))
-}
 
 test "each breeder gets one mail about their own calves, though the reply is lost" {
   play_with_family((rita, _, _) => {

@@ -1,6 +1,6 @@
 import calls { ExportCall }
 import tasks
-import test_tabs { BrowserTab, css }
+import test_tabs { css }
 import server/scenarios { TestClient, kill, start, wait }
 import ./account { joined, signed_in }
 import ./applications
@@ -12,6 +12,7 @@ import ./herd {
 import ./main { play_with_family, play_with_herd }
 import ./pedigree
 import ./people { invited }
+import ./typing { preview_and_save }
 
 with scenarios, test_tabs
 
@@ -36,11 +37,6 @@ pub fn correcting(
 
 pub fn correct_now(registrar: TestClient, number: Int, make_edit: fn(edit Proposal)) {
   registrar.send(correcting(registrar, number, make_edit))
-}
-
-pub fn preview_and_save(tab: BrowserTab) {
-  tab.click("Preview")
-  tab.click("Save")
 }
 
 test "a correction that makes a registrar's own calf pass is on the sire's page, for good" {

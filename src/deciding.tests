@@ -1,5 +1,5 @@
 // Admitting and refusing, through the page.
-import test_tabs { BrowserTab, css }
+import test_tabs { css }
 import server/scenarios { TestClient, wait }
 import ../share/applying { Calf }
 import ./account { joined, signed_in }
@@ -8,6 +8,7 @@ import ./decisions { refusing }
 import ./corrections { correct_now }
 import ./herd { cacique, lucero, paloma, pampero }
 import ./main { play_with_herd }
+import ./typing { decide }
 
 with scenarios, test_tabs
 
@@ -99,10 +100,11 @@ test "whatever happens after the screen opens, the first press is stopped and th
     for next in later { interrupt(registrar, ana, id, next else continue) }
     if case_file(ana, id).status is not :waiting { interrupt(registrar, ana, id, :change) }
 
-    decide_by_form(tab, admits)
+    button = if admits { "Admit" } else { "Refuse" }
+    _ = decide(tab, button)
     expect case_file(ana, id).status is :waiting
     expect tab.has_text(css("body"), "has changed since")
-    decide_by_form(tab, admits)
+    _ = decide(tab, button)
     expect case_file(ana, id).status == if admits { :admitted } else { :refused }
   })
 }
@@ -118,12 +120,5 @@ fn interrupt(registrar: TestClient, breeder: TestClient, id: Str, interruption: 
     else => change_to(breeder, id, Calf { ..lucero(), note: "Sent at {Clock.now()}." })
   }
 
-  wait(2s)
-}
-
-fn decide_by_form(tab: BrowserTab, admits: Bool) {
-  tab.type("Reason", "I've read it.")
-  tab.click(if admits { "Admit" } else { "Refuse" })
-  if admits { tab.click("Admit the calf") }
   wait(2s)
 }

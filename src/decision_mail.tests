@@ -1,20 +1,14 @@
-import server/scenarios { Checkpoint, checkpoint, kill, last_as_reply, start, wait }
+import server/scenarios { checkpoint, kill, start, wait }
 import ../share/applying { Calf }
 import ./account { joined, signed_in }
 import ./applications
+import ./breeder_mail { only_mail_to }
 import ./decisions { admit_calf, admitting, refusing }
 import ./herd { lucero, paloma }
 import ./main { play_with_herd }
 import ./people { invited }
 
 with scenarios
-
-fn mail_to(name: Str, since: Checkpoint) -> List<Text> {
-  wait(2m)
-  calls = since.outgoing_calls("MAIL {name}@example.com")
-  if calls.is_empty() { return [] }
-  last_as_reply(calls).body.lines().filter(line => not line.is_blank()).map(line => Text(line))
-}
 
 test "a breeder is mailed each decision with its reason, even across a restart" {
   play_with_herd(() => {
@@ -24,15 +18,16 @@ test "a breeder is mailed each decision with its reason, even across a restart" 
     registrar.send(refusing(registrar, id))
     kill()
     start([])
-    expect mail_to("ana", since) == [
+    expect only_mail_to("ana", since) == [
       "Your application for ear tag SR 77 was refused. The registrar's reason:",
       "The sire is ruled out.",
       "https://app.example/applications/{id}",
     ]
 
+    since_refusal = checkpoint()
     _ = admit_calf(ana, lucero())
-    expect mail_to("ana", since)[0].contains("LM 204 was admitted as HB 0005.")
-    expect mail_to("bo", since).is_empty()
+    expect only_mail_to("ana", since_refusal)[0].contains("LM 204 was admitted as HB 0005.")
+    expect only_mail_to("bo", since).is_empty()
   })
 }
 
@@ -43,7 +38,7 @@ test "a breeder whose account is disabled isn't mailed" {
     registrar.send(Server.people.set_disabled(account, true))
     since = checkpoint()
     registrar.send(refusing(registrar, id))
-    expect mail_to("ana", since).is_empty()
+    expect only_mail_to("ana", since).is_empty()
   })
 }
 

@@ -3,7 +3,7 @@ import server/scenarios { TestClient }
 import ../share/cattle { Particulars }
 import ./account { joined, signed_in }
 import ./applications { case_file }
-import ./corrections { Proposal, correct_now, correcting, preview_and_save, previewed }
+import ./corrections { Proposal, correct_now, correcting, previewed }
 import ./decisions { admit_calf, admitting }
 import ./founders { Founder }
 import ./herd {
@@ -14,7 +14,7 @@ import ./main { play_with_family, play_with_herd }
 import ./model { Beast, Register }
 import ./pedigree
 import ./state { Mating }
-import ./typing { pick_parent }
+import ./typing { pick_parent, preview_and_save }
 
 with scenarios, test_tabs
 

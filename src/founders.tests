@@ -1,14 +1,14 @@
 import tasks
 import test_tabs { css }
 import extra/data_table { Query }
-import server/scenarios { TestClient, wait }
+import server/scenarios { wait }
 import ./account { joined, signed_in }
 import ./applications { case_file }
-import ./corrections { correct_now, correcting, preview_and_save }
+import ./corrections { correct_now, correcting }
 import ./decisions { admit_calf, admitting }
 import ./herd { aurora, date, found_herd, founding_herd, lucero, mora, pampero }
 import ./main { play }
-import ./typing { type_particulars }
+import ./typing { preview_and_save, type_particulars }
 import ./book
 
 with scenarios

@@ -3,11 +3,10 @@ import test_tabs { BrowserTab, css }
 import server/scenarios { wait }
 import ../share/cattle { Sex }
 import ./applications { case_file, withdraw_now }
-import ./corrections { preview_and_save }
 import ./founders
 import ./herd { brisa, hb_lucero, sol, zonda }
 import ./main { play_with_family }
-import ./typing { pick_parent, type_particulars }
+import ./typing { pick_parent, preview_and_save, type_particulars }
 
 with scenarios, test_tabs
 

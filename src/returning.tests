@@ -6,28 +6,14 @@ import ../share/applying { Calf }
 import ../share/cattle { Name }
 import ./account { signed_in }
 import ./applications { case_file, change_to, withdraw_now }
-import ./corrections { correct_now, preview_and_save }
+import ./corrections { correct_now }
 import ./decisions { refusing }
 import ./herd { brisa, pampero, sol }
 import ./main { play_with_family }
 import ./pedigree
+import ./typing { decide, preview_and_save }
 
 with scenarios, test_tabs
-
-fn do_nothing() {}
-
-// Gives what the page then says.
-fn decide(tab: BrowserTab, button: Str, while_confirming: fn() = do_nothing) -> List<Text> {
-  tab.type("Reason", "I've read it.")
-  tab.click(button)
-  if button == "Admit" {
-    while_confirming()
-    tab.click("Admit the calf")
-  }
-
-  wait(2s)
-  tab.texts(css(".outcome, .form-error, #notices"))
-}
 
 fn is_stopped(said: [Text]) -> Bool { said is [only] and only.contains("has changed since") }
 

@@ -1,4 +1,4 @@
-// Filling in the page's forms, for the scenes.
+// Filling in the page's forms and sending them, for the scenes.
 import test_tabs { BrowserTab, css, wait }
 import ../share/cattle { Particulars }
 import ../share/markers { Marker }
@@ -21,4 +21,24 @@ pub fn pick_parent(tab: BrowserTab, role: Str, typed: Str) {
   wait(1s)
   tab.click(css("[role=option]"))
   wait(1s)
+}
+
+pub fn preview_and_save(tab: BrowserTab) {
+  tab.click("Preview")
+  tab.click("Save")
+}
+
+pub fn do_nothing() {}
+
+// Gives a reason and presses Admit or Refuse. Returns what the page then says.
+pub fn decide(tab: BrowserTab, button: Str, while_confirming: fn() = do_nothing) -> List<Text> {
+  tab.type("Reason", "I've read it.")
+  tab.click(button)
+  if button == "Admit" {
+    while_confirming()
+    tab.click("Admit the calf")
+  }
+
+  wait(2s)
+  tab.texts(css(".outcome, .form-error, #notices"))
 }
