@@ -1,10 +1,13 @@
 import calls { ExportCall }
 import tasks
 import test_tabs { css }
+import extra/data_table { Query }
 import server/scenarios { TestClient, kill, start, wait }
 import ./account { joined, signed_in }
-import ./applications
+import ./applications { case_file }
+import ./book
 import ./decisions { admit_calf, admitting }
+import ./founders
 import ./herd {
   aurora, cacique, date, founding_herd, hb_lucero, hb_paloma, hb_trueno, lucero, mora, paloma,
   pampero,
@@ -37,6 +40,38 @@ pub fn correcting(
 
 pub fn correct_now(registrar: TestClient, number: Int, make_edit: fn(edit Proposal)) {
   registrar.send(correcting(registrar, number, make_edit))
+}
+
+test "a founder's share and name can be corrected, before and after its first calf" {
+  play_with_herd(() => {
+    tab = signed_in("admin").open_tab("/book/{aurora}")
+    tab.click("Correct")
+    tab.type("Share of the breed", "2/4")
+    tab.type("Reason", "Mistyped.")
+    preview_and_save(tab)
+    expect tab.texts(css(".large-share")) == ["1/2 50%"]
+
+    calf = admit_calf(joined("ana"), lucero())
+    tab.visit("/book/{aurora}/correct")
+    tab.type("Reason", "Mistyped.")
+    tab.type("Share of the breed", "1")
+    tab.type("Name", "Alborada")
+    preview_and_save(tab)
+    tab.visit("/book/{calf}")
+    expect tab.is_visible("Alborada (HB 0002)")
+      and tab.texts(css(".large-share")) == ["Purebred 100%"]
+  })
+}
+
+test "a waiting application is checked again when a parent is corrected" {
+  play_with_herd(() => {
+    registrar = signed_in("admin")
+    id = joined("ana").send(Server.applications.apply(lucero()))
+    correct_now(registrar, pampero, founder => { founder.particulars.sex = :cow })
+    obstacle = "Pampero is a cow, so can't be the sire."
+    expect case_file(registrar, id).obstacle == obstacle
+    expect registrar.send(admitting(registrar, id)) fails e and e.message == obstacle
+  })
 }
 
 test "a correction that makes a registrar's own calf pass is on the sire's page, for good" {
@@ -215,6 +250,27 @@ test "a calf's ear tag can't become another's, and its old one is free again" {
       and e.message == "That ear tag belongs to Paloma (HB 0006)."
     correct_now(rita, hb_lucero, calf => { calf.particulars.tag = "LM 900" })
     expect admit_calf(ana, lucero()) == 9
+  })
+}
+
+test "when an admission, a founder and a correction want one ear tag, just one gets it" {
+  play_with_herd(() => {
+    registrar = signed_in("admin")
+    admit_it = admitting(registrar, joined("ana").send(Server.applications.apply(lucero())))
+    var newcomer = copy founding_herd()[0]
+    newcomer.particulars.tag = "lm-204"
+    correct_it = correcting(registrar, mora, cow => { cow.particulars.tag = "L M204" })
+    replies = simulate(only: [], () => {
+      tasks.map_index(3, i => match i {
+        0 => registrar.post_call(admit_it)
+        1 => registrar.post_call(Server.founders.enter(newcomer))
+        else => registrar.post_call(correct_it)
+      })
+    })
+
+    expect replies.count(reply => reply.status() < 300) == 1
+    expect replies.count(reply => reply.contains("That ear tag belongs to")) == 2
+    expect registrar.send(Server.book.list(Query { search: "LM204" })).total == 1
   })
 }
 

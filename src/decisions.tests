@@ -1,5 +1,7 @@
+// Admitting and refusing. stopped_decisions.tests has what happens when there's been a change.
 import calls { ExportCall }
 import tasks
+import test_tabs { css }
 import extra/data_table { Query }
 import server/scenarios { TestClient }
 import ../share/applying { Calf }
@@ -10,7 +12,7 @@ import ./herd { cacique, lucero, paloma }
 import ./main { play_with_herd }
 import ./people { invited }
 
-with scenarios
+with scenarios, test_tabs
 
 // These calls decide on the application as it is when they're made, however late they're sent.
 pub fn admitting(registrar: TestClient, id: Str) -> ExportCall<Int> {
@@ -56,33 +58,6 @@ test "a calf whose markers don't fit is refused, and admitted once its sire is c
     expect case_file(ana, id).status is :refused and book_size(ana) == 4
 
     change_to(ana, id, Calf { ..paloma(), sire: cacique })
-    expect registrar.send(admitting(registrar, id)) == 5
-  })
-}
-
-test "nothing is decided on an application that has changed or been withdrawn since it was read" {
-  play_with_herd(() => {
-    (registrar, ana) = (signed_in("admin"), joined("ana"))
-    id = ana.send(Server.applications.apply(lucero()))
-    (admit_old, refuse_old) = (admitting(registrar, id), refusing(registrar, id))
-    change_to(ana, id, Calf { ..paloma(), sire: cacique })
-    expect registrar.send(admit_old) fails e and e.code == "changed_elsewhere"
-    expect registrar.send(refuse_old) fails e and e.code == "changed_elsewhere"
-
-    withdraw_now(ana, id)
-    expect registrar.send(admitting(registrar, id)) fails e
-      and e.message == "Its breeder has withdrawn this application."
-  })
-}
-
-test "an application that was changed and then put back still has to be read again" {
-  play_with_herd(() => {
-    (registrar, ana) = (signed_in("admin"), joined("ana"))
-    id = ana.send(Server.applications.apply(lucero()))
-    admit_old = admitting(registrar, id)
-    if each(true, false) { withdraw_now(ana, id) } else { change_to(ana, id, paloma()) }
-    change_to(ana, id, lucero())
-    expect registrar.send(admit_old) fails e and e.code == "changed_elsewhere"
     expect registrar.send(admitting(registrar, id)) == 5
   })
 }
@@ -147,5 +122,42 @@ test "a calf is admitted once, even if the server crashes or its disk fails" {
     _ = simulate(() => sender.post_call(call))
     expect sender.send(call) == 5
     expect book_size(ana) == 5 and case_file(ana, id).status is :admitted
+  })
+}
+
+test "a registrar admits one calf, goes on to the next, and refuses it" {
+  play_with_herd(() => {
+    ana = joined("ana")
+    for calf in [lucero(), paloma()] { _ = ana.send(Server.applications.apply(calf)) }
+    tab = signed_in("admin").open_tab("/")
+    tab.click("Lucero")
+    tab.click("Use the check's finding")
+    tab.click("Admit")
+    tab.click("Admit the calf")
+    expect tab.texts(css(".outcome")) == [
+      "Admitted as HB 0005 by Admin: The markers fit Pampero and Aurora at all 6 places tested.",
+    ]
+
+    tab.click("Next waiting application")
+    expect tab.is_disabled("Admit")
+    expect tab.is_visible("It can't be admitted. The calf's markers don't fit its claimed parents.")
+    tab.click("Use the check's finding")
+    tab.click("Refuse")
+    expect tab.texts(css(".outcome"))
+      == ["Refused by Admin: The markers don't fit Pampero and Mora at ETH10, ETH225, and TGLA227."]
+    expect not tab.is_visible("Next waiting application") and not tab.is_visible("Your decision")
+  })
+}
+
+test "neither decision is made without a reason, and the breeder isn't offered one" {
+  play_with_herd(() => {
+    ana = joined("ana")
+    id = ana.send(Server.applications.apply(lucero()))
+    expect not ana.open_tab("/applications/{id}", browser: "ana's").is_visible("Your decision")
+    tab = signed_in("admin").open_tab("/applications/{id}")
+    tab.type("Reason", "  ")
+    tab.click(each("Admit", "Refuse"))
+    expect tab.is_visible("Give a reason, in up to 1,000 characters.")
+    expect case_file(ana, id).status is :waiting
   })
 }

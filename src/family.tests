@@ -5,10 +5,10 @@ import ./account { joined, signed_in }
 import ./applications { case_file }
 import ./corrections { Proposal, correct_now, correcting, previewed }
 import ./decisions { admit_calf, admitting }
-import ./founders { Founder }
+import ./founders
 import ./herd {
-  aurora, cacique, calf_of, calves_shares, date, hb_lucero, hb_paloma, hb_trueno, line_counts,
-  lucero, mora, pair, pampero, zonda,
+  aurora, cacique, calves_shares, date, hb_lucero, hb_paloma, hb_trueno, line_counts, lucero, mora,
+  pair, pampero, zonda,
 }
 import ./main { play_with_family, play_with_herd }
 import ./model { Beast, Register }
@@ -224,16 +224,5 @@ test "a save is refused if the new sire's share has changed since the preview" {
     save = correcting(registrar, calf, it => { it.parents = Mating { sire, dam: aurora } })
     correct_now(registrar, sire, it => { it.share = "1/4" })
     expect registrar.send(save) fails e and e.code == "changed_elsewhere"
-  })
-}
-
-test "a decision is stopped if a parent has been given another sire, even with the same share" {
-  play_with_family((rita, ana, _) => {
-    sire = rita.send(Server.founders.enter(Founder { ..zonda(), share: "1" }))
-    id = ana.send(Server.applications.apply(calf_of(ana, "Nube", :cow, hb_lucero, mora)))
-    admit_as_read = admitting(rita, id)
-    correct_now(rita, hb_lucero, it => { it.parents = Mating { sire, dam: aurora } })
-    expect rita.send(admit_as_read) fails e and e.code == "changed_elsewhere"
-    expect rita.send(admitting(rita, id)) == 10
   })
 }

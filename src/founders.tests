@@ -1,14 +1,10 @@
-import tasks
 import test_tabs { css }
 import extra/data_table { Query }
 import server/scenarios { wait }
 import ./account { joined, signed_in }
-import ./applications { case_file }
-import ./corrections { correct_now, correcting }
-import ./decisions { admit_calf, admitting }
-import ./herd { aurora, date, found_herd, founding_herd, lucero, mora, pampero }
+import ./herd { date, found_herd, founding_herd }
 import ./main { play }
-import ./typing { preview_and_save, type_particulars }
+import ./typing { type_particulars }
 import ./book
 
 with scenarios
@@ -68,62 +64,5 @@ test "a breeder can't enter a founder" with test_tabs {
     expect ana.open_tab("/book/new-founder").is_visible("Only a registrar can enter a founder.")
     expect ana.send(Server.founders.enter(founding_herd()[0])) fails e and e.kind is :forbidden
     expect ana.send(Server.book.list(Query {})).total == 0
-  })
-}
-
-test "a founder's share and name can be corrected, before and after its first calf" with test_tabs {
-  play(() => {
-    tab = found_herd().open_tab("/book/{aurora}")
-    tab.click("Correct")
-    tab.type("Share of the breed", "2/4")
-    tab.type("Reason", "Mistyped.")
-    preview_and_save(tab)
-    expect tab.texts(css(".large-share")) == ["1/2 50%"]
-
-    calf = admit_calf(joined("ana"), lucero())
-    tab.visit("/book/{aurora}/correct")
-    tab.type("Reason", "Mistyped.")
-    tab.type("Share of the breed", "1")
-    tab.type("Name", "Alborada")
-    preview_and_save(tab)
-    tab.visit("/book/{calf}")
-    expect tab.is_visible("Alborada (HB 0002)")
-      and tab.texts(css(".large-share")) == ["Purebred 100%"]
-  })
-}
-
-test "a waiting application is checked again when a parent is corrected" {
-  play(() => {
-    registrar = found_herd()
-    id = joined("ana").send(Server.applications.apply(lucero()))
-    admit_as_read = admitting(registrar, id)
-    correct_now(registrar, pampero, founder => { founder.share = "1/2" })
-    expect registrar.send(admit_as_read) fails e and e.code == "changed_elsewhere"
-
-    correct_now(registrar, pampero, founder => { founder.particulars.sex = :cow })
-    obstacle = "Pampero is a cow, so can't be the sire."
-    expect case_file(registrar, id).obstacle == obstacle
-    expect registrar.send(admitting(registrar, id)) fails e and e.message == obstacle
-  })
-}
-
-test "when an admission, a founder and a correction want one ear tag, just one gets it" {
-  play(() => {
-    registrar = found_herd()
-    admit_it = admitting(registrar, joined("ana").send(Server.applications.apply(lucero())))
-    var newcomer = copy founding_herd()[0]
-    newcomer.particulars.tag = "lm-204"
-    correct_it = correcting(registrar, mora, cow => { cow.particulars.tag = "L M204" })
-    replies = simulate(only: [], () => {
-      tasks.map_index(3, i => match i {
-        0 => registrar.post_call(admit_it)
-        1 => registrar.post_call(Server.founders.enter(newcomer))
-        else => registrar.post_call(correct_it)
-      })
-    })
-
-    expect replies.count(reply => reply.status() < 300) == 1
-    expect replies.count(reply => reply.contains("That ear tag belongs to")) == 2
-    expect registrar.send(Server.book.list(Query { search: "LM204" })).total == 1
   })
 }

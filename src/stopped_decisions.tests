@@ -1,16 +1,21 @@
-// A registrar is told once of each change to an application, wherever they've been in between.
+// A decision is stopped once for each change to the application or its parents, wherever the
+// registrar has been in between.
 import random
 import test_tabs { BrowserTab, css }
 import server/scenarios { TestClient, wait }
 import ../share/applying { Calf }
 import ../share/cattle { Name }
-import ./account { signed_in }
+import ./account { joined, signed_in }
 import ./applications { case_file, change_to, withdraw_now }
 import ./corrections { correct_now }
-import ./decisions { refusing }
-import ./herd { brisa, pampero, sol }
-import ./main { play_with_family }
+import ./decisions { admitting, refusing }
+import ./founders { Founder }
+import ./herd {
+  aurora, brisa, cacique, calf_of, hb_lucero, lucero, mora, paloma, pampero, sol, zonda,
+}
+import ./main { play_with_family, play_with_herd }
 import ./pedigree
+import ./state { Mating }
 import ./typing { decide, preview_and_save }
 
 with scenarios, test_tabs
@@ -25,6 +30,151 @@ fn amend(breeder: TestClient, id: Str, make_edit: fn(edit Calf)) {
   change_to(breeder, id, calf)
   wait(2s)
 }
+
+// ## What the server refuses
+
+test "nothing is decided on an application that has changed or been withdrawn since it was read" {
+  play_with_herd(() => {
+    (registrar, ana) = (signed_in("admin"), joined("ana"))
+    id = ana.send(Server.applications.apply(lucero()))
+    (admit_old, refuse_old) = (admitting(registrar, id), refusing(registrar, id))
+    change_to(ana, id, Calf { ..paloma(), sire: cacique })
+    expect registrar.send(admit_old) fails e and e.code == "changed_elsewhere"
+    expect registrar.send(refuse_old) fails e and e.code == "changed_elsewhere"
+
+    withdraw_now(ana, id)
+    expect registrar.send(admitting(registrar, id)) fails e
+      and e.message == "Its breeder has withdrawn this application."
+  })
+}
+
+test "an application that was changed and then put back still has to be read again" {
+  play_with_herd(() => {
+    (registrar, ana) = (signed_in("admin"), joined("ana"))
+    id = ana.send(Server.applications.apply(lucero()))
+    admit_old = admitting(registrar, id)
+    if each(true, false) { withdraw_now(ana, id) } else { change_to(ana, id, paloma()) }
+    change_to(ana, id, lucero())
+    expect registrar.send(admit_old) fails e and e.code == "changed_elsewhere"
+    expect registrar.send(admitting(registrar, id)) == 5
+  })
+}
+
+test "a decision is stopped if a parent has been corrected since it was read" {
+  play_with_herd(() => {
+    registrar = signed_in("admin")
+    admit_as_read = admitting(registrar, joined("ana").send(Server.applications.apply(lucero())))
+    correct_now(registrar, pampero, founder => { founder.share = "1/2" })
+    expect registrar.send(admit_as_read) fails e and e.code == "changed_elsewhere"
+  })
+}
+
+test "a decision is stopped if a parent has been given another sire, even with the same share" {
+  play_with_family((rita, ana, _) => {
+    sire = rita.send(Server.founders.enter(Founder { ..zonda(), share: "1" }))
+    id = ana.send(Server.applications.apply(calf_of(ana, "Nube", :cow, hb_lucero, mora)))
+    admit_as_read = admitting(rita, id)
+    correct_now(rita, hb_lucero, it => { it.parents = Mating { sire, dam: aurora } })
+    expect rita.send(admit_as_read) fails e and e.code == "changed_elsewhere"
+    expect rita.send(admitting(rita, id)) == 10
+  })
+}
+
+// ## While the registrar stays on the screen
+
+test "a registrar is stopped if the application changes while they're confirming" {
+  play_with_herd(() => {
+    ana = joined("ana")
+    id = ana.send(Server.applications.apply(lucero()))
+    tab = signed_in("admin").open_tab("/applications/{id}")
+    tab.type("Reason", "In order.")
+    tab.click("Admit")
+    change_to(ana, id, Calf { ..paloma(), sire: cacique })
+    wait(2s)
+    tab.click("Admit the calf")
+    expect tab.has_text(css("body"), "has changed since")
+    expect case_file(ana, id).status is :waiting
+  })
+}
+
+test "each change that's made while the confirmation is open stops a registrar just once" {
+  play_with_family((rita, ana, _) => {
+    id = ana.send(Server.applications.apply(sol()))
+    tab = rita.open_tab("/applications/{id}")
+    names: List<Name> = each(["Solito"], ["Solcito", "Solito"])
+    for name in names {
+      expect is_stopped(decide(tab, "Admit", while_confirming: () => {
+        amend(ana, id, calf => { calf.particulars.name = name })
+      }))
+
+      wait(1m)
+    }
+
+    expect decide(tab, "Admit") == admitted
+    expect ana.send(Server.pedigree.page(9)).entry.particulars.name == "Solito"
+  })
+}
+
+test "a registrar is stopped if the application was withdrawn and came back as another calf" {
+  play_with_herd(() => {
+    ana = joined("ana")
+    id = ana.send(Server.applications.apply(lucero()))
+    tab = signed_in("admin").open_tab("/applications/{id}")
+    withdraw_now(ana, id)
+    wait(1s)
+    change_to(ana, id, Calf { ..paloma(), sire: cacique })
+    wait(2s)
+    tab.type("Reason", "It agrees with the lab's report.")
+    tab.click("Admit")
+    tab.click("Admit the calf")
+    expect case_file(ana, id).status is :waiting
+    expect tab.has_text(css("body"), "has changed since")
+  })
+}
+
+type Interruption = change | withdrawal | refusal | correction
+
+// The registrar's own steps here are made on another device, so their page didn't make them.
+test "whatever happens after the screen opens, the first press is stopped and the second decides" (
+  before_opening: Interruption,
+  first: Interruption,
+  later: [Interruption?; 2],
+  admits: Bool,
+) {
+  set_time_limit(5m)
+  play_with_herd(() => {
+    (registrar, ana) = (signed_in("admin"), joined("ana"))
+    id = ana.send(Server.applications.apply(lucero()))
+    interrupt(registrar, ana, id, before_opening)
+    tab = registrar.open_tab("/applications/{id}")
+    interrupt(registrar, ana, id, first)
+    for next in later { interrupt(registrar, ana, id, next else continue) }
+    if case_file(ana, id).status is not :waiting { interrupt(registrar, ana, id, :change) }
+
+    button = if admits { "Admit" } else { "Refuse" }
+    _ = decide(tab, button)
+    expect case_file(ana, id).status is :waiting
+    expect tab.has_text(css("body"), "has changed since")
+    _ = decide(tab, button)
+    expect case_file(ana, id).status == if admits { :admitted } else { :refused }
+  })
+}
+
+fn interrupt(registrar: TestClient, breeder: TestClient, id: Str, interruption: Interruption) {
+  is_waiting = case_file(breeder, id).status is :waiting
+  match interruption {
+    :withdrawal if is_waiting => withdraw_now(breeder, id)
+    :refusal if is_waiting => registrar.send(refusing(registrar, id))
+    :correction => correct_now(registrar, pampero, sire => {
+      sire.particulars.name = "{sire.particulars.name}I"
+    })
+    else => change_to(breeder, id, Calf { ..lucero(), note: "Sent at {Clock.now()}." })
+  }
+
+  wait(2s)
+}
+
+// ## When they leave and come back
 
 test "a change that's made while the registrar is on the sire's page stops them once" {
   play_with_family((rita, ana, _) => {
@@ -88,24 +238,6 @@ test "a registrar who refused a calf isn't stopped when they open it again, once
     amend(ana, id, calf => { calf.note = "Here is the report." })
     tab.click("Sol")
     expect decide(tab, "Admit") == admitted
-  })
-}
-
-test "each change that's made while the confirmation is open stops a registrar just once" {
-  play_with_family((rita, ana, _) => {
-    id = ana.send(Server.applications.apply(sol()))
-    tab = rita.open_tab("/applications/{id}")
-    names: List<Name> = each(["Solito"], ["Solcito", "Solito"])
-    for name in names {
-      expect is_stopped(decide(tab, "Admit", while_confirming: () => {
-        amend(ana, id, calf => { calf.particulars.name = name })
-      }))
-
-      wait(1m)
-    }
-
-    expect decide(tab, "Admit") == admitted
-    expect ana.send(Server.pedigree.page(9)).entry.particulars.name == "Solito"
   })
 }
 
