@@ -6,7 +6,9 @@ import os, pathlib, shutil, subprocess, sys, tempfile, urllib.request
 PROJECT = pathlib.Path(__file__).resolve().parent.parent
 sys.path.insert(0, f"{PROJECT}/test")
 
-from built_server import Client, Refusal, admin, animal, invited, running, signed_in, signed_up, use
+from built_server import (
+    Client, Refusal, admin, animal, apply, enter, invited, running, signed_in, signed_up, use,
+)
 
 
 def copy_project(copy):
@@ -40,12 +42,10 @@ def check_closed(log):
     assert signed_in("ana").call("account/me")["role"] == "breeder"
     registrar = invited("rita", admin(), log, "registrar")
     for sex in ["bull", "cow"]:
-        founder = dict(particulars=animal(sex, sex, "2015-01-01"), share="1")
-        registrar.call("founders/enter", founder=founder)
+        enter(registrar, animal(sex, sex, "2015-01-01"), share=1)
 
     bo = invited("bo", registrar, log)
-    calf = dict(particulars=animal("LM 251", "bull", "2023-09-20"), sire=1, dam=2, note="")
-    id = bo.call("applications/apply", calf=calf)
+    id = apply(bo, animal("LM 251", "bull", "2023-09-20"), sire=1, dam=2)
     assert registrar.call("case_files/get", id=id)["breeder"] == "bo"
     assert len(registrar.call("people/list")) == 4
 

@@ -7,7 +7,9 @@ from fractions import Fraction
 PROJECT = pathlib.Path(__file__).resolve().parent.parent
 sys.path.insert(0, f"{PROJECT}/test")
 
-from built_server import MARKERS, Client, admin, invited, running, signed_in, use
+from built_server import (
+    MARKERS, Client, admin, admit, apply, enter, fraction, invited, running, signed_in, use,
+)
 
 PAMPERO, AURORA = 1, 2
 FOUNDERS = [
@@ -37,26 +39,10 @@ def particulars(name, tag, sex, born, results, estancia="La Martina"):
     )
 
 
-def enter(registrar, animal, share):
-    return registrar.call("founders/enter", founder=dict(particulars=animal, share=str(share)))
-
-
-def admit(breeder, registrar, animal, sire, dam):
-    id = breeder.call("applications/apply", calf=dict(particulars=animal, sire=sire, dam=dam, note=""))
-    evidence = registrar.call("case_files/get", id=id)["evidence"]
-    return registrar.call("decisions/admit", seen=evidence, reason="The report is in order.")
-
-
-def with_cookie(cookie):
-    client = Client()
-    client.cookie = cookie
-    return client
-
-
 # Adds `count` animals. With breeders, all but the first 50 are calves of the generation before.
 # Gives each as the book should list it.
 def grow_herd(herd, count, registrar_cookie, breeder_cookies):
-    rng, registrar, rows = random.Random(herd), with_cookie(registrar_cookie), []
+    rng, registrar, rows = random.Random(herd), Client(registrar_cookie), []
     for i in range(count):
         generation, sex = (i - 50) // GENERATION + 1, ["bull", "cow"][i % 2]
         name = f"{rng.choice(WORDS)} {rng.choice(WORDS)} {rng.randrange(10_000)}"
@@ -69,10 +55,10 @@ def grow_herd(herd, count, registrar_cookie, breeder_cookies):
             if (i - 50) % GENERATION == 0:
                 elders = rows[-GENERATION:]
             if (i - 50) % CALVES_EACH == 0:
-                breeder = with_cookie(breeder_cookies[i // CALVES_EACH])
+                breeder = Client(breeder_cookies[i // CALVES_EACH])
             sire, dam = (elders[rng.randrange(first, len(elders), 2)] for first in [0, 1])
             share, is_calf = (sire["share"] + dam["share"]) / 2, True
-            number = admit(breeder, registrar, animal, sire["number"], dam["number"])
+            number = admit(registrar, apply(breeder, animal, sire["number"], dam["number"]))
         rows.append(dict(animal, profile=None, number=number, share=share, is_calf=is_calf))
     return rows
 
@@ -83,7 +69,7 @@ def grow(size, has_calves, log):
     for *facts, share in FOUNDERS:
         enter(rita, particulars(*facts), share)
     for *facts, sire, dam in CALVES:
-        admit(ana, rita, particulars(*facts), sire, dam)
+        admit(rita, apply(ana, particulars(*facts), sire, dam))
     rows = [
         dict(row, share=fraction(row["share"]), is_calf=row["number"] > 4)
         for row in ana.call("book/list", query=query())["rows"]
@@ -99,10 +85,6 @@ def grow(size, has_calves, log):
     with multiprocessing.Pool(HERDS) as pool:
         rows += [row for herd in pool.starmap(grow_herd, herds) for row in herd]
     return sorted(rows, key=lambda row: row["number"])
-
-
-def fraction(share):
-    return Fraction(int(share["numerator"]), int(share["denominator"]))
 
 
 def query(**given):

@@ -1,5 +1,6 @@
 # What the scripts share to start the built server and call it.
 import contextlib, http.client, json, os, pathlib, re, socket, subprocess, time, uuid
+from fractions import Fraction
 
 PASSWORD = "a long password"
 MARKERS = ["bm1824", "bm2113", "eth10", "eth225", "inra23", "tgla227"]
@@ -10,9 +11,9 @@ class Refusal(Exception):
 
 
 class Client:
-    def __init__(self):
+    def __init__(self, cookie=""):
         self.connection = http.client.HTTPConnection("127.0.0.1", os.environ["PORT"], timeout=60)
-        self.cookie = ""
+        self.cookie = cookie
 
     def call(self, export, **arguments):
         body = json.dumps(arguments, ensure_ascii=False).encode()
@@ -79,6 +80,25 @@ def signed_in(name):
 
 def admin():
     return signed_in("admin")
+
+
+def enter(registrar, particulars, share):
+    founder = dict(particulars=particulars, share=str(share))
+    return registrar.call("founders/enter", founder=founder)
+
+
+def apply(breeder, particulars, sire, dam, note=""):
+    calf = dict(particulars=particulars, sire=sire, dam=dam, note=note)
+    return breeder.call("applications/apply", calf=calf)
+
+
+def admit(registrar, id):
+    evidence = registrar.call("case_files/get", id=id)["evidence"]
+    return registrar.call("decisions/admit", seen=evidence, reason="The report is in order.")
+
+
+def fraction(share):
+    return Fraction(int(share["numerator"]), int(share["denominator"]))
 
 
 # stet gives the scripts in test/ a program and a port. Those in slow/ call this instead.

@@ -4,13 +4,12 @@
 import tempfile
 from concurrent.futures import ThreadPoolExecutor
 
-from built_server import admin, animal, joined, running
+from built_server import admin, admit, animal, apply, enter, joined, running
 
 
 def apply_often(breeder):
     for serial in range(200):
-        calf = dict(particulars=animal(f"{serial}", "cow", "2020-01-01"), sire=1, dam=2)
-        breeder.call("applications/apply", calf=dict(calf, note="🐄" * 1000))
+        apply(breeder, animal(f"{serial}", "cow", "2020-01-01"), sire=1, dam=2, note="🐄" * 1000)
 
 
 def desk(registrar, tray, search="", sort=""):
@@ -21,8 +20,7 @@ def desk(registrar, tray, search="", sort=""):
 def check(log):
     registrar = admin()
     for sex in ["bull", "cow"]:
-        founder = dict(particulars=animal(sex, sex, "2015-01-01"), share="1")
-        registrar.call("founders/enter", founder=founder)
+        enter(registrar, animal(sex, sex, "2015-01-01"), share=1)
 
     breeders = [joined(f"breeder{serial:03}", registrar, log) for serial in range(160)]
     with ThreadPoolExecutor(8) as pool:
@@ -45,8 +43,7 @@ def check(log):
     assert own["count"] == 200
     assert [calf["breeder"] for calf in own["first"]] == ["breeder159"] * 20
 
-    oldest = registrar.call("case_files/get", id=registrar.call("desk/next_to_decide"))
-    assert registrar.call("decisions/admit", seen=oldest["evidence"], reason="In order.") == 3
+    assert admit(registrar, registrar.call("desk/next_to_decide")) == 3
 
 
 with tempfile.TemporaryDirectory() as folder, running(folder) as (_, log):

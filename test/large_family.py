@@ -5,7 +5,9 @@ import http.client, random, re, tempfile, threading, time
 from concurrent.futures import ThreadPoolExecutor
 from fractions import Fraction
 
-from built_server import Client, admin, animal, joined, running, wait_for
+from built_server import (
+    Client, admin, admit, animal, apply, enter, fraction, joined, running, wait_for,
+)
 
 PAMPERO, COW = 1, 2
 COW_SHARE = Fraction(1, 3)
@@ -16,16 +18,12 @@ def breed(log):
     registrar = admin()
     ana = joined("ana", registrar, log)
     for sex, share in [("bull", 1), ("cow", COW_SHARE)]:
-        founder = dict(particulars=animal(sex, sex, "2000-01-01"), share=str(share))
-        registrar.call("founders/enter", founder=founder)
+        enter(registrar, animal(sex, sex, "2000-01-01"), share)
 
-    def admit(calf):
-        breeder, decider = Client(), Client()
-        breeder.cookie, decider.cookie = ana.cookie, registrar.cookie
-        id = breeder.call("applications/apply", calf=calf)
+    def add_to_book(calf):
+        id = apply(Client(ana.cookie), **calf)
         with one_at_a_time:  # A new sibling would change the flags that were read.
-            evidence = decider.call("case_files/get", id=id)["evidence"]
-            return decider.call("decisions/admit", seen=evidence, reason="In order.")
+            return admit(Client(registrar.cookie), id)
 
     one_at_a_time, choose = threading.Lock(), random.Random(1).choice
     parents, bulls, cows = {}, [PAMPERO], [COW]
@@ -35,19 +33,14 @@ def breed(log):
                 particulars=animal(f"G{generation}N{i}", sex, f"{2000 + 2 * generation}-01-01"),
                 sire=choose(bulls),
                 dam=choose(cows),
-                note="",
             )
             for i, sex in enumerate(["bull", "cow"] * 250)
         ]
         with ThreadPoolExecutor(4) as pool:
-            numbers = list(pool.map(admit, calves))
+            numbers = list(pool.map(add_to_book, calves))
         parents |= {number: (calf["sire"], calf["dam"]) for number, calf in zip(numbers, calves)}
         bulls, cows = numbers[0::2] + [PAMPERO] * 50, numbers[1::2]
     return parents
-
-
-def fraction(share):
-    return Fraction(int(share["numerator"]), int(share["denominator"]))
 
 
 def shares_given(pamperos_share, parents):
