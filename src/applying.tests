@@ -2,11 +2,11 @@
 import test_tabs { BrowserTab, css }
 import server/scenarios { becomes_true, wait }
 import ./account { joined, signed_in }
-import ./applications { case_file, withdraw_now }
+import ./applications { case_file, change_to, withdraw_now }
 import ./decisions { admitting, refusing }
-import ./herd { cacique, lucero, paloma }
-import ./main { play_with_herd }
-import ./typing { pick_parent, type_particulars }
+import ./herd { brisa, cacique, lucero, paloma, sol }
+import ./main { play_with_family, play_with_herd }
+import ./typing { pick_parent, type_particulars, warnings }
 
 with scenarios, test_tabs
 
@@ -114,5 +114,41 @@ test "a change that arrives after its breeder has withdrawn doesn't undo the wit
 
     tab.click("Send to the registrar")
     expect tab.texts(css("h1")) == ["LuceritoWaiting"]
+  })
+}
+
+test "Cancel drops what was typed in either form, with no warning" {
+  play_with_family((_, ana, _) => {
+    id = ana.send(Server.applications.apply(sol()))
+    tab = ana.open_tab("/applications/{id}")
+    tab.click("Change")
+    tab.type("Name", "Solito")
+    tab.click("Cancel")
+    expect tab.texts(css(".history p")) == ["ana applied"] and warnings(tab) == []
+    tab.click("Change")
+    expect tab.value("Name") == "Sol"
+
+    tab.click("Applications")
+    tab.click("Apply for a calf")
+    tab.type("Name", "Brisa")
+    pick_parent(tab, "Sire", "Pampero")
+    tab.click("Cancel")
+    expect tab.address() == "/" and warnings(tab) == []
+    tab.click("Apply for a calf")
+    expect tab.value("Name") == "" and tab.value("Sire") == ""
+    expect tab.value("Estancia") == "La Martina" and warnings(tab) == []
+  })
+}
+
+test "a form starts with the estancia of the last calf applied for, whatever has happened since" {
+  play_with_family((rita, ana, _) => {
+    var first = brisa(), second = sol()
+    second.particulars.estancia = "El Tala"
+    first_id = ana.send(Server.applications.apply(first))
+    withdraw_now(ana, ana.send(Server.applications.apply(second)))
+    first.particulars.estancia = "El Ombú"
+    change_to(ana, first_id, first)
+    expect ana.open_tab("/applications/new").value("Estancia") == "El Tala"
+    expect rita.open_tab("/applications/new", browser: "office").value("Estancia") == ""
   })
 }

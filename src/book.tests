@@ -3,7 +3,7 @@ import test_tabs { open_tab }
 import server/scenarios { TestClient, anonymous }
 import ./account { join_by_form }
 import ./herd { found_herd, founding_herd }
-import ./main { play }
+import ./main { play, play_with_family }
 import ./founders
 
 test "the book starts empty, and is closed to visitors" with scenarios, test_tabs {
@@ -31,6 +31,13 @@ test "the book is searched by name, number, tag or estancia, and sorted" with sc
     expect names_for(reader, Query { sort: "born" }) == ["Cacique", "Pampero", "Mora", "Aurora"]
     expect names_for(reader, Query { sort: "tag" }) == ["Aurora", "Pampero", "Cacique", "Mora"]
     expect names_for(reader, Query { sort: "name", page: 2, page_size: 3 }) == ["Pampero"]
+  })
+}
+
+test "a descending order reverses its ties too" with scenarios {
+  play_with_family((rita, _, _) => {
+    expect names_for(rita, Query { sort: "-sex" })
+      == ["Estrella", "Paloma", "Mora", "Aurora", "Trueno", "Lucero", "Cacique", "Pampero"]
   })
 }
 

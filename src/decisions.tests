@@ -8,9 +8,10 @@ import ../share/applying { Calf }
 import ./account { joined, signed_in }
 import ./applications { case_file, change_to, withdraw_now }
 import ./book
-import ./herd { cacique, lucero, paloma }
-import ./main { play_with_herd }
+import ./herd { brisa, cacique, lucero, paloma, sol }
+import ./main { play_with_family, play_with_herd }
 import ./people { invited }
+import ./typing { decide }
 
 with scenarios, test_tabs
 
@@ -146,6 +147,21 @@ test "a registrar admits one calf, goes on to the next, and refuses it" {
     expect tab.texts(css(".outcome"))
       == ["Refused by Admin: The markers don't fit Pampero and Mora at ETH10, ETH225, and TGLA227."]
     expect not tab.is_visible("Next waiting application") and not tab.is_visible("Your decision")
+  })
+}
+
+test "a registrar's own application offers no decision, and is never their next" {
+  play_with_family((rita, ana, _) => {
+    own_id = rita.send(Server.applications.apply(brisa()))
+    id = ana.send(Server.applications.apply(sol()))
+    tab = rita.open_tab("/applications/{own_id}")
+    expect not tab.is_visible("Your decision")
+
+    tab.click("Next waiting application")
+    expect tab.address() == "/applications/{id}"
+    expect decide(tab, "Admit") == ["Admitted as HB 0009 by rita: I've read it."]
+    expect not tab.is_visible("Next waiting application")
+    expect case_file(rita, own_id).status is :waiting
   })
 }
 

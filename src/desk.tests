@@ -1,10 +1,12 @@
 import test_tabs { css }
-import server/scenarios { wait }
+import server/scenarios { TestClient, wait }
 import ../share/applying { Calf }
 import ./account { joined, signed_in }
 import ./applications { change_to }
+import ./book
+import ./corrections { correct_now }
 import ./decisions { admit_calf, refusing }
-import ./herd { brisa, lucero, paloma }
+import ./herd { brisa, lucero, paloma, pampero, sol }
 import ./main { play, play_with_family, play_with_herd }
 import ./people { invited }
 
@@ -54,6 +56,10 @@ test "a registrar starts with what's waiting, the longest first" {
   })
 }
 
+fn names_in_all(registrar: TestClient, query: Query) -> Text {
+  registrar.send(Server.desk.list(:everything, query)).page.rows.map(row => row.name).join(" ")
+}
+
 test "a registrar sorts a tray by each column, and the older application settles a tie" {
   play_with_family((rita, ana, _) => {
     _ = ana.send(Server.applications.apply(brisa()))
@@ -64,8 +70,35 @@ test "a registrar sorts a tray by each column, and the older application settles
       ("passes", "Brisa Lucero Paloma Estrella Trueno"),
       ("-updated", "Brisa Trueno Estrella Paloma Lucero"),
     )
-    rows = rita.send(Server.desk.list(:everything, Query { sort })).page.rows
-    expect rows.map(row => row.name).join(" ") == names
+    expect names_in_all(rita, Query { sort }) == names
+  })
+}
+
+test "a descending tray reverses its ties, and an unknown column or page has a fallback" {
+  play_with_family((rita, ana, _) => {
+    for calf in [brisa(), sol()] { _ = ana.send(Server.applications.apply(calf)) }
+    expect names_in_all(rita, Query { sort: "-passes" })
+      == "Sol Trueno Estrella Paloma Lucero Brisa"
+    expect names_in_all(rita, Query { sort: "colour" }) == "Lucero Paloma Estrella Trueno Brisa Sol"
+
+    past_the_end = Query { sort: "name", page: 99, page_size: 4 }
+    expect names_in_all(rita, past_the_end) == "Sol Trueno"
+    expect rita.send(Server.desk.list(:everything, past_the_end)).page.total == 6
+  })
+}
+
+test "a renamed sire goes by his new name, except on applications that were already admitted" {
+  play_with_family((rita, ana, _) => {
+    for calf in [brisa(), sol()] { _ = ana.send(Server.applications.apply(calf)) }
+    correct_now(rita, pampero, sire => { sire.particulars.name = "Viento" })
+    expect names_in_all(rita, Query { search: "viento", sort: "name" }) == "Brisa Sol"
+    expect names_in_all(rita, Query { search: "pampero", sort: "name" }) == "Lucero Trueno"
+    expect rita.send(Server.book.list(Query { search: "pampero" })).total == 0
+
+    var calf = sol()
+    calf.particulars.tag = "lm101"
+    expect ana.send(Server.applications.apply(calf)) fails e
+      and e.message == "That ear tag belongs to Viento (HB 0001)."
   })
 }
 

@@ -6,11 +6,9 @@ import ./applications { case_file, withdraw_now }
 import ./founders
 import ./herd { brisa, hb_lucero, sol, zonda }
 import ./main { play_with_family }
-import ./typing { pick_parent, preview_and_save, type_particulars }
+import ./typing { pick_parent, preview_and_save, type_particulars, warnings }
 
 with scenarios, test_tabs
-
-fn warnings(tab: BrowserTab) -> List<Text> { tab.texts(css("#notices > *")) }
 
 // This measures the page, so it runs in Chromium.
 test "two calves are applied for on a phone, and no warning covers the form or the navigation" {

@@ -1,8 +1,8 @@
 import tasks
-import test_tabs { BrowserTab, css, open_tab }
+import test_tabs { BrowserTab, css }
 import server/scenarios { TestClient, anonymous, checkpoint, wait }
 import ./account { mailed_code, signed_in }
-import ./main { play }
+import ./main { play, play_with_family }
 import ./people
 import ./reset
 import ./roles { Role }
@@ -106,6 +106,24 @@ fn invite_by_form(tab: BrowserTab, name: Str, role: Role) {
   tab.type("Their email", "{name}@example.com")
   tab.type("Their role", role.name)
   tab.click("Invite")
+}
+
+test "a deleted invitation's link stops working, and they can be invited again"
+    with scenarios, test_tabs {
+  play_with_family((rita, _, _) => {
+    (tab, since) = (rita.open_tab("/people"), checkpoint())
+    invite_by_form(tab, "cy", :breeder)
+    code = mailed_code("cy", since)
+    tab.click("Delete cy@example.com")
+    expect not tab.screen().contains("cy@example.com")
+    expect anonymous().send(Server.reset.set_password(code, "a-password")) fails e
+      and e.message == "This link has been used or has expired."
+
+    since_deletion = checkpoint()
+    invite_by_form(tab, "cy", :breeder)
+    anonymous().send(Server.reset.set_password(mailed_code("cy", since_deletion), "a-password"))
+    expect signed_in("cy").send(Server.account.me()).role is :breeder
+  })
 }
 
 // Inviting someone again gives them the role that's in the form.

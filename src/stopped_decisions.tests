@@ -115,6 +115,20 @@ test "each change that's made while the confirmation is open stops a registrar j
   })
 }
 
+test "a registrar who cancels the confirmation keeps their reason, and is stopped the next time" {
+  play_with_family((rita, ana, _) => {
+    id = ana.send(Server.applications.apply(sol()))
+    tab = rita.open_tab("/applications/{id}")
+    tab.type("Reason", "In order.")
+    tab.click("Admit")
+    amend(ana, id, calf => { calf.note = "Here is the report." })
+    tab.click("Cancel")
+    expect tab.value("Reason") == "In order."
+    expect is_stopped(decide(tab, "Admit"))
+    expect decide(tab, "Admit") == admitted
+  })
+}
+
 test "a registrar is stopped if the application was withdrawn and came back as another calf" {
   play_with_herd(() => {
     ana = joined("ana")
@@ -188,6 +202,23 @@ test "a change that's made while the registrar is on the sire's page stops them 
 
     expect decide(tab, "Admit") == admitted
     expect ana.send(Server.pedigree.page(9)).entry.particulars.tag == "LM 999"
+  })
+}
+
+test "a change to an application that a registrar has left stops that decision, and no other" {
+  play_with_family((rita, ana, _) => {
+    id = ana.send(Server.applications.apply(sol()))
+    _ = ana.send(Server.applications.apply(brisa()))
+    tab = rita.open_tab("/applications/{id}")
+    tab.click("Applications")
+    tab.click("Brisa")
+    amend(ana, id, calf => { calf.note = "Here is the report." })
+    expect decide(tab, "Refuse") == ["Refused by rita: I've read it."]
+
+    tab.click("Next waiting application")
+    expect tab.address() == "/applications/{id}"
+    expect is_stopped(decide(tab, "Admit"))
+    expect decide(tab, "Admit") == admitted
   })
 }
 

@@ -42,3 +42,6 @@ pub fn decide(tab: BrowserTab, button: Str, while_confirming: fn() = do_nothing)
   wait(2s)
   tab.texts(css(".outcome, .form-error, #notices"))
 }
+
+// Gives the warnings that the page shows, such as that typing was lost.
+pub fn warnings(tab: BrowserTab) -> List<Text> { tab.texts(css("#notices > *")) }
