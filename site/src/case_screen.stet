@@ -8,12 +8,13 @@ import ../../src/account
 import ../../src/applications
 import ../../src/case_files { CaseFile, HistoryLine }
 import ../../src/desk
-import ./decision_form { DecisionForm, mark_as_read }
+import ./decision_form { DecisionForm }
 import ./facts { AnimalLink, Facts, StatusBadge }
 import ./family_tree { CalfCard, FamilyTree }
 import ./hint_lists { Alternatives, Cautions }
 import ./layout { Shell }
 import ./marker_table { MarkerTable, Verdict }
+import ./reading { reading_of }
 import ./share_meter { ShareWorking }
 
 view CaseScreen(id: Text) at "/applications/{id}" in Shell {
@@ -22,15 +23,12 @@ view CaseScreen(id: Text) at "/applications/{id}" in Shell {
   live me = await Server.account.me()
 
   // After Back, the screen starts over at the first awaited result that has changed. If this one
-  // came before `file`, `opened_on` would keep what the screen had when it was left.
+  // came before `file`, `reading` would keep what the screen had when it was left.
   live next_id = Server.desk.next_to_decide()
   live calf = @file.calf.particulars
   live sire = @file.evidence.sire
   live dam = @file.evidence.dam
-
-  // The decision form is only drawn while the application is waiting, so `calls.deciding_on` would
-  // miss the change that brings the form back.
-  var opened_on = @file.evidence
+  live reading = reading_of(() => @file.evidence, @file.may_decide)
 
   <title>"Application for {@calf.name}"</title>
   <header>
@@ -60,16 +58,7 @@ view CaseScreen(id: Text) at "/applications/{id}" in Shell {
   <div class="with-sidebar">
     <Parentage file={@file}/>
     <div class="stack">
-      if @file.may_decide {
-        <DecisionForm
-          file={@file}
-          opened_on={@opened_on}
-          on.told={
-            @opened_on = @file.evidence
-            mark_as_read(@opened_on.version)
-          }
-        />
-      }
+      if @file.may_decide { <DecisionForm file={@file} reading={@reading}/> }
       <div class="card stack">
         <h2>"Share of the breed"</h2>
         <ShareWorking sire={@sire.share} dam={@dam.share}/>
