@@ -1,18 +1,19 @@
-// Who may see and do what. Queries and mutations get their rows from these functions, and don't
-// test the user themselves.
+// Who may see and do what. Every test of who the user is belongs here, and other code asks.
 import calls
 import server/backend { User }
 import server/members { Members }
 import server/private_rows { Private }
-import ../share/applying { Status, Tray }
+import ../share/applying { Status }
 import ./roles { Role }
 import ./state { Animal, Application, State }
 
 pub fn is_registrar(user: User) -> Bool { user.role >= Role.registrar.rank() }
 
-// The herd book is open to everyone who is signed in. This gives only the animals' numbers, in
-// order, since the animals wouldn't fit in a request's memory.
-pub fn herd_book(db: State, _user: User) -> List<Int> { db.animals.all().keys() }
+// ## Animals
+
+// The herd book is open to everyone who is signed in. The numbers are in order. The animals
+// themselves wouldn't fit in a request's memory.
+pub fn animal_numbers(db: State, _user: User) -> List<Int> { db.animals.all().keys() }
 
 pub fn animal(db: State, _user: User, number: Int) -> Animal? { db.animals.get(number) }
 
@@ -42,6 +43,11 @@ pub fn animal_to_correct(db: State, registrar_id: Str, number: Int) -> Animal {
   found
 }
 
+// ## Reading applications
+
+// Whether the user's lists and counts have everyone's applications, or else only their own.
+pub fn sees_everyones(user: User) -> Bool { is_registrar(user) }
+
 // An application that someone has been allowed to read.
 pub data Filed { id: Text, breeder_id: Text, application: Application }
 
@@ -55,7 +61,7 @@ pub spec fn is_saved(db: State, filed: Filed) -> Bool {
 pub fn open(user: User, id: Str, stored: Private<Application>) -> Filed? {
   claim (result is not none) == (stored.owner == user.id or user.role >= Role.registrar.rank())
 
-  owner = if is_registrar(user) { stored.owner } else { user.id }
+  owner = if sees_everyones(user) { stored.owner } else { user.id }
   application = try stored.read(private_rows.read_as(owner))
   Filed { id, breeder_id: stored.owner, application }
 }
@@ -81,187 +87,7 @@ pub fn breeder_address(db: State, accounts: Members, user: User, id: Str) -> Tex
   accounts.get(application(db, user, id).breeder_id)?.name
 }
 
-// The oldest comes first. There's no limit on how many of a breeder's calves are admitted, so their
-// applications aren't all read at once.
-pub fn own_ids(db: State, user: User) -> List<Text> {
-  claim every id: Text {
-    result.has(id) == (db.applications.row(id)?.owner == user.id)
-  }
-
-  claim result.strictly_sorted((a, b) => a < b)
-
-  db.applications.all_with_key(it => it.breeder, user.id).keys()
-}
-
-spec fn is_own_unadmitted(db: State, user: User, id: Str) -> Bool {
-  db.applications.row(id)?.owner == user.id
-    and db.application(id) is some(saved)
-    and saved.latest.step is not :admitted(_, _)
-}
-
-// There are at most 2,000 of these.
-pub fn own_unadmitted(db: State, user: User) -> List<Filed> {
-  claim every filed in result {
-    filed.breeder_id == user.id and is_saved(db, filed) and is_own_unadmitted(db, user, filed.id)
-  }
-
-  claim every id: Text {
-    if is_own_unadmitted(db, user, id) {
-      any filed in result { filed.id == id }
-    }
-  }
-
-  claim result.strictly_sorted((a, b) => a.id < b.id)
-
-  rows = db.applications.all_with_key(it => it.unadmitted, user.id).to_list()
-  prove every (_, stored) in rows { stored.owner == user.id }
-  prove every (id, _) in rows { is_own_unadmitted(db, user, id) }
-  prove every id: Text {
-    if is_own_unadmitted(db, user, id) {
-      any row in rows { row.0 == id }
-    }
-  }
-
-  // The order is claimed so that privacy.stet can show that two such lists are the same.
-  prove every j in 0..rows.size {
-    every i in 0..j { rows[i].0 < rows[j].0 }
-  }
-
-  rows.filter_map(((id, stored)) => open(user, id, stored))
-}
-
-pub fn own_unadmitted_count(db: State, user: User) -> Int {
-  db.applications.count_by(it => it.unadmitted, user.id)
-}
-
-// A registrar's trays have everyone's applications, and a breeder's have their own. They wouldn't
-// all fit in a request's memory, so only what `summarize` gives is kept. The oldest comes first.
-pub fn summaries_in<T: Owned>(
-  db: State,
-  user: User,
-  tray: Tray,
-  summarize: fn(Filed) -> T?,
-) -> List<T> {
-  ids = if not is_registrar(user) {
-    own_ids(db, user)
-  } else if tray.status is some(status) {
-    db.applications.all_with_key(it => it.status, status.name).keys()
-  } else {
-    db.applications.all().keys()
-  }
-
-  // This isn't one `filter_map`, which privacy.stet couldn't compare item by item.
-  without_nones(summaries_of(db, user, ids, filed => {
-    if tray.holds(filed.application.status()) { summarize(filed) } else { none }
-  }))
-}
-
-// This is for ids that one of the user's own lists has just given.
-pub fn summaries_of<T: Owned>(
-  db: State,
-  user: User,
-  ids: [Text],
-  summarize: fn(Filed) -> T,
-) -> List<T> {
-  ids.map(id => summarize(find(db, user, id) else panic("the id was just listed")))
-}
-
-fn without_nones<T: Owned>(take items: List<T?>) -> List<T> {
-  var kept = List<T>()
-  for item in take items { kept.push(item else continue) }
-  kept
-}
-
-pub data TrayCount { tray: Tray, count: Int }
-
-pub fn tray_counts(db: State, user: User) -> List<TrayCount> {
-  if is_registrar(user) {
-    return Tray.all.map(tray => TrayCount { tray, count: everyones_count(db, tray) })
-  }
-
-  statuses = summaries_in(db, user, :everything, filed => some(filed.application.status()))
-  Tray.all.map(tray => TrayCount { tray, count: statuses.count(status => tray.holds(status)) })
-}
-
-fn everyones_count(db: State, tray: Tray) -> Int {
-  status = tray.status else return db.applications.size()
-  db.applications.count_by(it => it.status, status.name)
-}
-
-pub data Queue { count: Int, first: List<Filed> }
-
-fn Queue.new(take waiting: List<Filed>, limit: Size) -> Queue {
-  count = waiting.size
-  waiting.sort_by(filed => filed.application.latest.at)
-  waiting.truncate(limit)
-  Queue { count, first: waiting }
-}
-
-// Whether the application is waiting, names this animal as a parent, and is one that the user may
-// see.
-pub spec fn is_waiting_for(db: State, user: User, parent: Int, id: Str) -> Bool {
-  db.application(id) is some(saved)
-    and saved.latest.step is :applied | :changed
-    and (saved.calf.sire == parent or saved.calf.dam == parent)
-    and (db.applications.row(id)?.owner == user.id or user.role >= Role.registrar.rank())
-}
-
-// Counts the waiting applications that name this animal as a parent, and gives those that have
-// waited longest. A registrar's queue has everyone's, and a breeder's has their own.
-pub fn waiting_with_parent(db: State, user: User, parent: Int, limit: Size) -> Queue {
-  claim every filed in result.first {
-    is_saved(db, filed) and is_waiting_for(db, user, parent, filed.id)
-  }
-
-  if is_registrar(user) { return everyones_waiting(db, user, parent, limit) }
-  Queue(own_waiting(db, user, parent), limit)
-}
-
-// There may be any number of these, so only the first are read.
-fn everyones_waiting(db: State, user: User, parent: Int, limit: Size) -> Queue {
-  proved require is_registrar(user)
-  claim every filed in result.first {
-    is_saved(db, filed) and is_waiting_for(db, user, parent, filed.id)
-  }
-
-  count = db.applications.all_by(it => it.waiting).under(parent).count()
-  rows = db.applications.all_by(it => it.waiting).under(parent).limit(limit).to_list()
-  prove every (id, _) in rows { is_waiting_for(db, user, parent, id) }
-  Queue { count, first: rows.filter_map(((id, stored)) => open(user, id, stored)) }
-}
-
-// A breeder has at most 2,000 waiting, so these are all read. privacy.stet can then show that they
-// don't depend on anyone else's, which it couldn't for a walk in the queue's order.
-pub fn own_waiting(db: State, user: User, parent: Int) -> List<Filed> {
-  claim every filed in result {
-    filed.breeder_id == user.id
-      and is_saved(db, filed)
-      and is_waiting_for(db, user, parent, filed.id)
-  }
-
-  claim every id: Text {
-    if db.applications.row(id)?.owner == user.id and is_waiting_for(db, user, parent, id) {
-      any filed in result { filed.id == id }
-    }
-  }
-
-  claim result.strictly_sorted((a, b) => a.id < b.id)
-
-  rows = db.applications.all_with_key(it => it.own_waiting, (user.id, parent)).to_list()
-  prove every (_, stored) in rows { stored.owner == user.id }
-  prove every (id, _) in rows { is_waiting_for(db, user, parent, id) }
-  prove every id: Text {
-    if db.applications.row(id)?.owner == user.id and is_waiting_for(db, user, parent, id) {
-      any row in rows { row.0 == id }
-    }
-  }
-
-  prove every j in 0..rows.size {
-    every i in 0..j { rows[i].0 < rows[j].0 }
-  }
-
-  rows.filter_map(((id, stored)) => open(user, id, stored))
-}
+// ## Changing and deciding on them
 
 pub type Action = change | withdraw | decide
 

@@ -3,10 +3,11 @@ import calls { Edit, Seen }
 import server/backend { Tx, User }
 import server/private_rows { Private }
 import ../share/applying { Calf }
-import ../share/cattle { Sex }
 import ./access { Filed }
 import ./entries
+import ./listings
 import ./state { Application, Event, State, max_steps_to_change, max_unadmitted }
+import ../share/cattle
 
 // An application as someone saw it when they chose to withdraw it. Every step makes a new revision.
 pub data Version { id: Text, revision: Int }
@@ -34,7 +35,7 @@ export mutation apply(user: User, edit db: State, edit tx: Tx, calf: Calf) -> Te
   claim succeeds
     == (is_valid(old db, user, none, calf, old tx.now)
       and entries.is_well_worded(calf.particulars, none)
-      and access.own_unadmitted_count(old db, user) < 2_000)
+      and listings.own_unadmitted_count(old db, user) < 2_000)
   claim if succeeds {
     db.application(result) is some(saved) and saved.calf == calf and saved.latest.step is :applied
   }
@@ -43,7 +44,7 @@ export mutation apply(user: User, edit db: State, edit tx: Tx, calf: Calf) -> Te
 
   claim identical(db.animals, old db.animals)
 
-  if access.own_unadmitted_count(db, user) >= max_unadmitted {
+  if listings.own_unadmitted_count(db, user) >= max_unadmitted {
     count = "You have {max_unadmitted.with_commas()} applications that haven't been admitted."
     fail calls.invalid("{count} Wait for the registrar, or change one that you no longer need.")
   }
@@ -124,7 +125,7 @@ export mutation withdraw(user: User, edit db: State, edit tx: Tx, seen: Seen<Ver
 
 // Gives the estancia of the breeder's newest application, to start the next one with.
 export query usual_estancia(user: User, db: State) -> Text {
-  newest = copy (access.own_ids(db, user).last() else return "")
+  newest = copy (listings.own_ids(db, user, :all).last() else return "")
   access.application(db, user, newest).application.calf.particulars.estancia
 }
 
@@ -141,7 +142,7 @@ fn check_calf(db: State, user: User, id: Str, calf: Calf, now: Moment) {
   }
 
   // Only the breeder's own are compared, since a refusal mustn't reveal anyone else's.
-  check_not_applied_for(access.own_unadmitted(db, user), id, calf)
+  check_not_applied_for(listings.own(db, user, :unadmitted), id, calf)
 }
 
 fn check_not_applied_for(others: [Filed], id: Str, calf: Calf) {

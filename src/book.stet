@@ -45,7 +45,7 @@ fn is_found(number: Int, animal: Particulars, search: Search) -> Bool {
 
 export query list(user: User, db: State, query: Query) -> ServerPage<Listed> {
   (search, sexes) = (Search(query.search), searching.filter_values(query, "sex"))
-  var found = access.herd_book(db, user)
+  var found = access.animal_numbers(db, user)
   if not (search.is_empty() and sexes.is_empty()) {
     found.retain(number => {
       animal = db.animal(number).particulars
@@ -93,7 +93,7 @@ export query suggest(user: User, db: State, sex: Sex, typed: Text) -> List<Entry
   typed_number = (tag.strip_prefix("HB") else tag).to_int()
 
   var found = List<(Int, Int)>()  // Each is a rank and an animal's number.
-  for _, number in reverse access.herd_book(db, user) {
+  for _, number in reverse access.animal_numbers(db, user) {
     // Every open form asks again after each save, usually with nothing typed.
     if typed.is_empty() and found.size == max_suggestions { break }
     animal = db.animal(number).particulars

@@ -6,8 +6,9 @@ import server/backend { User }
 import ../share/applying { Status, Tray }
 import ../share/breed { Share }
 import ../share/parentage
-import ./access { Filed, TrayCount }
+import ./access { Filed }
 import ./account
+import ./listings
 import ./searching { Search }
 import ./state { State }
 
@@ -26,6 +27,8 @@ pub data Row {
 
 pub Row is fields.Fields
 
+pub data TrayCount { tray: Tray, count: Int }
+
 pub data Desk { tray: Tray, counts: List<TrayCount>, page: ServerPage<Row>, is_book_empty: Bool }
 
 // Until they choose a tray, a registrar sees what's waiting, and a breeder sees everything.
@@ -35,10 +38,10 @@ export query list(user: User, db: State, chosen: Tray?, query: Query) -> Desk {
   var ids = sorted_ids(db, user, tray, Search(query.search), order.field)
   if order.is_descending { ids.reverse() }
   shown = query.page_of(ids)
-  rows = access.summaries_of(db, user, shown.rows, filed => Row(db, filed))
+  rows = shown.rows.map(id => Row(db, listings.listed(db, user, id)))
   page = ServerPage { rows, total: shown.total, query: shown.query }
 
-  counts = access.tray_counts(db, user)
+  counts = tray_counts(db, user)
   Desk { tray, counts, page, is_book_empty: db.animals.size() == 0 }
 }
 
@@ -62,7 +65,7 @@ fn Row.new(db: State, filed: Filed) -> Row {
 }
 
 fn sorted_ids(db: State, user: User, tray: Tray, search: Search, column: Str) -> List<Text> {
-  var places = access.summaries_in(db, user, tray, filed => place_of(db, filed, search, column))
+  var places = listings.summaries_in(db, user, tray, filed => place_of(db, filed, search, column))
   places.sort()
   places.map(place => place.id)
 }
@@ -89,9 +92,23 @@ fn Row.is_found_by(self, search: Search) -> Bool {
   search.finds("{@name} {@breeder} {@parents}", @tag)
 }
 
+fn tray_counts(db: State, user: User) -> List<TrayCount> {
+  if access.sees_everyones(user) {
+    return Tray.all.map(tray => TrayCount { tray, count: everyones_count(db, tray) })
+  }
+
+  statuses = listings.summaries_in(db, user, :everything, filed => some(filed.application.status()))
+  Tray.all.map(tray => TrayCount { tray, count: statuses.count(status => tray.holds(status)) })
+}
+
+fn everyones_count(db: State, tray: Tray) -> Int {
+  status = tray.status else return db.applications.size()
+  db.applications.count_by(it => it.status, status.name)
+}
+
 // Gives the id of the application that has waited longest, of those that the user may decide on.
 export query next_to_decide(user: User, db: State) -> Text? {
-  waiting = access.summaries_in(db, user, :waiting, filed => {
+  waiting = listings.summaries_in(db, user, :waiting, filed => {
     if access.refusal(user, filed, :decide) is none {
       some((filed.application.latest.at, filed.id))
     } else {

@@ -15,6 +15,7 @@ import ./book
 import ./case_files { Evidence }
 import ./decisions
 import ./desk
+import ./listings { Selection }
 import ./pedigree
 import ./roles { Role }
 import ./state { Application, State }
@@ -40,17 +41,17 @@ fn replace_hidden(edit db: State, trial: Trial) {
   proved require is_hidden(db, trial)
   claim identical(db.animals, old db.animals) and identical(db.names, old db.names)
   claim identical(db.corrections, old db.corrections)
-  claim identical(access.own_ids(db, trial.user), access.own_ids(old db, trial.user))
-  claim identical(access.own_unadmitted(db, trial.user), access.own_unadmitted(old db, trial.user))
-  claim access.own_unadmitted_count(db, trial.user)
-    == access.own_unadmitted_count(old db, trial.user)
-  claim every parent: Int {
-    identical(
-      access.own_waiting(db, trial.user, parent),
-      access.own_waiting(old db, trial.user, parent),
-    )
+  claim every selection: Selection { has_same_ids(old db, db, trial.user, selection) }
+  claim every selection: Selection {
+    selection is :all
+      or identical(
+        listings.own(db, trial.user, selection),
+        listings.own(old db, trial.user, selection),
+      )
   }
 
+  claim listings.own_unadmitted_count(db, trial.user)
+    == listings.own_unadmitted_count(old db, trial.user)
   claim every id: Text {
     id == trial.id or identical(db.applications.row(id), (old db).applications.row(id))
   }
@@ -61,31 +62,22 @@ fn replace_hidden(edit db: State, trial: Trial) {
 
   claim db.applications.row(trial.id)?.owner != trial.user.id
 
-  before = access.own_ids(db, trial.user)
   match trial.replacement {
     some(stored) => db.applications.put(trial.id, stored)
     none => _ = db.applications.remove(trial.id)
   }
 
-  after = access.own_ids(db, trial.user)
-  proof same_members_sorted(before, after, (a, b) => a < b)
-  proof same_members_sorted(
-    access.own_unadmitted(db, trial.user),
-    access.own_unadmitted(old db, trial.user),
-    (a, b) => a.id < b.id,
-  )
-  prove every parent: Int {
-    identical(
-      access.own_waiting(db, trial.user, parent),
-      access.own_waiting(old db, trial.user, parent),
-    )
-  } by {
+  prove every selection: Selection { has_same_ids(old db, db, trial.user, selection) } by {
     same_members_sorted(
-      access.own_waiting(db, trial.user, parent),
-      access.own_waiting(old db, trial.user, parent),
-      (a, b) => a.id < b.id,
+      listings.own_ids(old db, trial.user, selection),
+      listings.own_ids(db, trial.user, selection),
+      (a, b) => a < b,
     )
   }
+}
+
+spec fn has_same_ids(before: State, after: State, user: User, selection: Selection) -> Bool {
+  identical(listings.own_ids(before, user, selection), listings.own_ids(after, user, selection))
 }
 
 // A refusal is compared too, word for word.
