@@ -38,31 +38,15 @@ pub fn Listed.new(number: Int, animal: Animal) -> Listed {
   Listed { number, name, tag, sex, born, estancia, share: animal.share }
 }
 
-fn is_found(number: Int, animal: Particulars, search: Search) -> Bool {
-  search.is_empty()
-    or search.finds("{cattle.book_number(number)} {animal.name} {animal.estancia}", animal.tag)
-}
-
 export query list(user: User, db: State, query: Query) -> ServerPage<Listed> {
-  (search, sexes) = (Search(query.search), searching.filter_values(query, "sex"))
-  var found = access.animal_numbers(db, user)
-  if not (search.is_empty() and sexes.is_empty()) {
-    found.retain(number => {
-      animal = db.animal(number).particulars
-      (sexes.is_empty() or sexes.has(animal.sex.name)) and is_found(number, animal, search)
-    })
-  }
-
   order = searching.order(query, "-number")
-  sort_by_column(db, edit found, order.field)
-  if order.is_descending { found.reverse() }
-  shown = query.page_of(found)
-  rows = shown.rows.map(number => Listed(number, db.animal(number)))
-  ServerPage { rows, total: shown.total, query: shown.query }
+  numbers = sorted_numbers(db, user, query, order.field)
+  searching.page(query, order, numbers, number => Listed(number, db.animal(number)))
 }
 
-// The numbers come in order, which settles ties.
-fn sort_by_column(db: State, edit numbers: List<Int>, column: Str) {
+// The number settles ties.
+fn sorted_numbers(db: State, user: User, query: Query, column: Str) -> List<Int> {
+  var numbers = found_numbers(db, user, query)
   match column {
     "name" => text_order.sort_by(edit numbers, it => db.animal(it).particulars.name)
     "tag" => text_order.sort_by(edit numbers, it => db.animal(it).particulars.tag)
@@ -76,6 +60,25 @@ fn sort_by_column(db: State, edit numbers: List<Int>, column: Str) {
     }
     else => {}
   }
+
+  numbers
+}
+
+fn found_numbers(db: State, user: User, query: Query) -> List<Int> {
+  (search, sexes) = (Search(query.search), searching.filter_values(query, "sex"))
+  var numbers = access.animal_numbers(db, user)
+  if search.is_empty() and sexes.is_empty() { return numbers }
+  numbers.retain(number => {
+    animal = db.animal(number).particulars
+    (sexes.is_empty() or sexes.has(animal.sex.name)) and is_found(number, animal, search)
+  })
+
+  numbers
+}
+
+fn is_found(number: Int, animal: Particulars, search: Search) -> Bool {
+  search.is_empty()
+    or search.finds("{cattle.book_number(number)} {animal.name} {animal.estancia}", animal.tag)
 }
 
 // This takes none too, for a form in which no animal has been chosen yet.
@@ -86,30 +89,41 @@ export query find(user: User, db: State, number: Int?) -> Entry? {
 
 const max_suggestions = 20
 
-// Gives the bulls or cows that match what has been typed. One whose whole ear tag, number or name
-// that is comes first, however old it is. The rest are the newest that have its words.
-export query suggest(user: User, db: State, sex: Sex, typed: Text) -> List<Entry> {
-  (search, tag, name) = (Search(typed), cattle.tag_key(typed), name_key(typed))
-  typed_number = (tag.strip_prefix("HB") else tag).to_int()
+// How an animal matches what has been typed. The closest come first.
+type Likeness = whole_tag | whole_number | whole_name | has_words
 
-  var found = List<(Int, Int)>()  // Each is a rank and an animal's number.
+// Gives the bulls or cows that match, by their likeness and then from the newest.
+export query suggest(user: User, db: State, sex: Sex, typed: Text) -> List<Entry> {
+  sought = Sought(typed)
+  var found = List<(Likeness, Int)>()
   for _, number in reverse access.animal_numbers(db, user) {
     // Every open form asks again after each save, usually with nothing typed.
     if typed.is_empty() and found.size == max_suggestions { break }
     animal = db.animal(number).particulars
-    if animal.sex != sex { continue }
-    likenesses = [
-      cattle.tag_key(animal.tag) == tag,
-      typed_number == number,
-      name_key(animal.name) == name,
-      is_found(number, animal, search),
-    ]
-    found.push((likenesses.find(true) else continue, number))
+    if animal.sex == sex and sought.likeness(number, animal) is some(likeness) {
+      found.push((likeness, number))
+    }
   }
 
-  found.sort_by(((rank, _)) => rank)
+  found.sort_by(((likeness, _)) => Int(likeness))
   found.truncate(max_suggestions)
   found.map(((_, number)) => entry(db, number))
+}
+
+// What has been typed, read in each way that it may be meant.
+data Sought { tag: Text, number: Int?, name: Text, search: Search }
+
+fn Sought.new(typed: Str) -> Sought {
+  tag = cattle.tag_key(typed)
+  number = (tag.strip_prefix("HB") else tag).to_int()
+  Sought { tag, number, name: name_key(typed), search: Search(typed) }
+}
+
+fn Sought.likeness(self, number: Int, animal: Particulars) -> Likeness? {
+  if cattle.tag_key(animal.tag) == @tag { return :whole_tag }
+  if @number == number { return :whole_number }
+  if name_key(animal.name) == @name { return :whole_name }
+  if is_found(number, animal, @search) { :has_words } else { none }
 }
 
 fn name_key(name: Str) -> Text { text_search.fold(name.trim()) }

@@ -3,14 +3,14 @@ import fields
 import extra/data_table { Query, ServerPage }
 import extra/text_order
 import server/backend { User }
-import ../share/applying { Status, Tray }
+import ../share/applying { Calf, Status, Tray }
 import ../share/breed { Share }
 import ../share/parentage
 import ./access { Filed }
 import ./account
 import ./listings
 import ./searching { Search }
-import ./state { State }
+import ./state { Animal, Application, State }
 
 pub data Row {
   key id: Text,
@@ -35,61 +35,78 @@ pub data Desk { tray: Tray, counts: List<TrayCount>, page: ServerPage<Row>, is_b
 export query list(user: User, db: State, chosen: Tray?, query: Query) -> Desk {
   tray = chosen else if access.is_registrar(user) { Tray.waiting } else { Tray.everything }
   order = searching.order(query, tray.usual_order)
-  var ids = sorted_ids(db, user, tray, Search(query.search), order.field)
-  if order.is_descending { ids.reverse() }
-  shown = query.page_of(ids)
-  rows = shown.rows.map(id => Row(db, listings.listed(db, user, id)))
-  page = ServerPage { rows, total: shown.total, query: shown.query }
+  ids = sorted_ids(db, user, tray, Search(query.search), order.field)
+  page = searching.page(query, order, ids, id => Row(db, listings.listed(db, user, id)))
+  Desk { tray, counts: tray_counts(db, user), page, is_book_empty: db.animals.size() == 0 }
+}
 
-  counts = tray_counts(db, user)
-  Desk { tray, counts, page, is_book_empty: db.animals.size() == 0 }
+// The id settles ties.
+fn sorted_ids(db: State, user: User, tray: Tray, search: Search, column: Str) -> List<Text> {
+  match column {
+    "name" => found_ids_by(db, user, tray, search, filed => {
+      text_order.sort_key(filed.application.calf.particulars.name)
+    })
+    "breeder" => found_ids_by(db, user, tray, search, filed => {
+      text_order.sort_key(account.name_of(db, filed.breeder_id))
+    })
+    "passes" => found_ids_by(db, user, tray, search, filed => {
+      Parents(db, filed.application).fit(filed.application.calf)
+    })
+    else => found_ids_by(db, user, tray, search, filed => filed.application.latest.at)
+  }
+}
+
+// Opening an application copies it, so it's searched and given its sort key in one pass.
+fn found_ids_by<K: Ordered + Owned>(
+  db: State,
+  user: User,
+  tray: Tray,
+  search: Search,
+  key_of: fn(Filed) -> K,
+) -> List<Text> {
+  var found = listings.summaries_in(db, user, tray, filed => {
+    if is_found(db, filed, search) { some((key_of(filed), filed.id)) } else { none }
+  })
+
+  found.sort()
+  found.map(((_, id)) => id)
+}
+
+fn is_found(db: State, filed: Filed, search: Search) -> Bool {
+  if search.is_empty() { return true }
+  (calf, breeder) = (filed.application.calf.particulars, account.name_of(db, filed.breeder_id))
+  search.finds("{calf.name} {breeder} {Parents(db, filed.application).names()}", calf.tag)
 }
 
 fn Row.new(db: State, filed: Filed) -> Row {
-  (calf, admitted) = (filed.application.calf, filed.application.admitted_as())
-  (sire, dam) = (db.animal_as_of(calf.sire, admitted), db.animal_as_of(calf.dam, admitted))
+  application = filed.application
+  parents = Parents(db, application)
   Row {
     id: filed.id,
-    name: calf.particulars.name,
-    tag: calf.particulars.tag,
+    name: application.calf.particulars.name,
+    tag: application.calf.particulars.tag,
     breeder: account.name_of(db, filed.breeder_id),
-    parents: "{sire.particulars.name} × {dam.particulars.name}",
-    passes: parentage.passes(
-      calf.particulars.profile, sire.particulars.profile, dam.particulars.profile,
-    ),
-    share: breed.average(sire.share, dam.share),
-    status: filed.application.status(),
-    updated: filed.application.latest.at,
-    changed_animal: db.if_changed(admitted),
+    parents: parents.names(),
+    passes: parents.fit(application.calf),
+    share: breed.average(parents.sire.share, parents.dam.share),
+    status: application.status(),
+    updated: application.latest.at,
+    changed_animal: db.if_changed(application.admitted_as()),
   }
 }
 
-fn sorted_ids(db: State, user: User, tray: Tray, search: Search, column: Str) -> List<Text> {
-  var places = listings.summaries_in(db, user, tray, filed => place_of(db, filed, search, column))
-  places.sort()
-  places.map(place => place.id)
+// Once the calf is admitted, these are as they were then.
+data Parents { sire: Animal, dam: Animal }
+
+fn Parents.new(db: State, application: Application) -> Parents {
+  (calf, admitted) = (application.calf, application.admitted_as())
+  Parents { sire: db.animal_as_of(calf.sire, admitted), dam: db.animal_as_of(calf.dam, admitted) }
 }
 
-// Where an application goes in a list. Only the field for the list's column is set, and the id
-// settles ties.
-data Place { text: Text = "", passes: Bool = false, updated: Moment = Moment.epoch(), id: Text }
+fn Parents.names(self) -> Text { "{@sire.particulars.name} × {@dam.particulars.name}" }
 
-Place is Ordered
-
-// This is none if the search doesn't find it.
-fn place_of(db: State, filed: Filed, search: Search, column: Str) -> Place? {
-  if not (search.is_empty() or Row(db, filed).is_found_by(search)) { return none }
-  (id, application) = (filed.id, filed.application)
-  match column {
-    "name" => Place { text: text_order.sort_key(application.calf.particulars.name), id }
-    "breeder" => Place { text: text_order.sort_key(account.name_of(db, filed.breeder_id)), id }
-    "passes" => Place { passes: Row(db, filed).passes, id }
-    else => Place { updated: application.latest.at, id }
-  }
-}
-
-fn Row.is_found_by(self, search: Search) -> Bool {
-  search.finds("{@name} {@breeder} {@parents}", @tag)
+fn Parents.fit(self, calf: Calf) -> Bool {
+  parentage.passes(calf.particulars.profile, @sire.particulars.profile, @dam.particulars.profile)
 }
 
 fn tray_counts(db: State, user: User) -> List<TrayCount> {

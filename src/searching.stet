@@ -1,6 +1,6 @@
-// How every list is searched, filtered and sorted.
+// How every list is searched, filtered, sorted and paged.
 import text_search
-import extra/data_table { Query, Sort }
+import extra/data_table { Query, ServerPage, Sort }
 import ../share/cattle
 
 // A caller can send a query of any length, and the time to read it grows with the square of that.
@@ -33,3 +33,16 @@ pub fn filter_values(query: Query, column: Str) -> List<Text> {
 }
 
 pub fn order(query: Query, usual: Str) -> Sort { Query { sort: limited(query.sort) }.order(usual) }
+
+// A list may be too long to hold as rows, so it sorts its keys in ascending order and passes them
+// here. Only the page's keys are made into rows.
+pub fn page<K: Copy + Owned, R: Owned>(
+  query: Query,
+  sort: Sort,
+  take keys: List<K>,
+  row_for: fn(K) -> R,
+) -> ServerPage<R> {
+  if sort.is_descending { keys.reverse() }
+  shown = query.page_of(keys)
+  ServerPage { rows: shown.rows.map(row_for), total: shown.total, query: shown.query }
+}
