@@ -1,6 +1,6 @@
 // What the server saves. rules.stet has the rules that every change to it must follow. Rows are
 // held in memory, and each change is synced to a log on disk before the reply is sent.
-part rules
+part rules, state_proofs
 
 import server/members
 import server/private_rows { Private }
