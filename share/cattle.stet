@@ -14,6 +14,14 @@ pub table Sex | label: Str {
   cow         | "Cow"
 }
 
+// What an animal of this sex is to its calf. A column would change the saved type.
+pub table Sex.role_label(self) -> Str {
+  :bull => "Sire"
+  :cow  => "Dam"
+}
+
+pub fn Sex.role(self) -> Text { @role_label().lower_ascii() }
+
 // The limit catches a year that was typed with two digits.
 pub type BirthDate = time.Date where it.year >= 1900, "Enter the year in full."
 
@@ -62,3 +70,8 @@ expect EarTag.of(each("", " - ", "LM·204", "123456789012345678901")) is none
 
 // An animal's number in the herd book, as it's printed.
 pub fn book_number(number: Int) -> Text { "HB {number.zero_pad(4)}" }
+
+// Names needn't be unique, so this is how a sentence or a link refers to an animal.
+pub fn title(name: Str, number: Int) -> Text { "{name} ({book_number(number)})" }
+
+expect title("Pampero", 1) == "Pampero (HB 0001)"

@@ -52,7 +52,7 @@ pub fn tag_conflict(db: State, tag: Str, own_number: Int? = none) -> Text? {
 
   (number, wearer) = try db.animals.find(it => it.tag, cattle.tag_key(tag))
   if own_number == number { return none }
-  "That ear tag belongs to {wearer.particulars.name} ({cattle.book_number(number)})."
+  "That ear tag belongs to {cattle.title(wearer.particulars.name, number)}."
 }
 
 // No animal ever leaves the book, so the numbers have no gaps.
@@ -66,11 +66,10 @@ pub fn is_old_enough(parent: Particulars, calf: Particulars) -> Bool {
 
 // Says why the animal with this number can't be the calf's sire, if `sex` is bull, or else its dam.
 pub fn parent_problem(db: State, calf: Calf, number: Int, sex: Sex) -> Text? {
-  role = if sex is :bull { "sire" } else { "dam" }
-  animal = db.animals.get(number) else return "The {role} isn't in the herd book."
+  animal = db.animals.get(number) else return "The {sex.role()} isn't in the herd book."
   parent = animal.particulars
   if parent.sex != sex {
-    return "{parent.name} is a {parent.sex.name}, so can't be the {role}."
+    return "{parent.name} is a {parent.sex.name}, so can't be the {sex.role()}."
   }
 
   if parent.born >= calf.particulars.born { return "{parent.name} wasn't born before this calf." }

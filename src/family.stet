@@ -95,7 +95,7 @@ fn parent_problems(
       and has_fair_gap(before, after, calf_number, parent_number, sex))
 
   (calf, parent) = (after.animal(calf_number).particulars, after.animal(parent_number).particulars)
-  subject = "its {if sex is :bull { "sire" } else { "dam" }}, {parent.name},"
+  subject = "its {sex.role()}, {parent.name},"
   var found = List<Text>()
   if parent.sex != sex { found.push("{subject} would be a {parent.sex.name}") }
 

@@ -22,7 +22,7 @@ pub fn cautions(db: State, breeder_id: Str, calf: Calf) -> List<Text> {
 
   for row in db.animals.all_with_key(it => it.parent, calf.dam) {
     sibling = row.value().particulars
-    name = "{sibling.name} ({cattle.book_number(row.key())})"
+    name = cattle.title(sibling.name, row.key())
     if sibling.profile.is_same_as(young.profile) {
       found.push("{name} has the same markers, so this may be the same animal.")
     }
@@ -38,7 +38,7 @@ pub fn cautions(db: State, breeder_id: Str, calf: Calf) -> List<Text> {
 // A registrar may breed too, and could make a parent suit their own calf.
 fn breeders_part(db: State, breeder_id: Str, number: Int) -> List<Text> {
   parent = db.animal(number)
-  name = "{parent.particulars.name} ({cattle.book_number(number)})"
+  name = cattle.title(parent.particulars.name, number)
   var found = List<Text>()
   if parent.admission is none and parent.entered_by == breeder_id {
     found.push("Its breeder entered {name} as a founder.")

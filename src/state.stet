@@ -170,7 +170,7 @@ pub fn State.animal(self, number: Int) -> Animal {
 }
 
 pub fn State.title(self, number: Int) -> Text {
-  "{@animal(number).particulars.name} ({cattle.book_number(number)})"
+  cattle.title(@animal(number).particulars.name, number)
 }
 
 // Gives the animal as it was when the calf with the number `admitted` came into the book, or as it

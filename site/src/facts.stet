@@ -17,9 +17,7 @@ pub view Facts(animal: Particulars, children: view()) {
 }
 
 pub view AnimalLink(animal: Entry) {
-  <a href="/book/{animal.number}">
-    "{animal.particulars.name} ({cattle.book_number(animal.number)})"
-  </a>
+  <a href="/book/{animal.number}">{cattle.title(animal.particulars.name, animal.number)}</a>
 }
 
 pub view StatusBadge(status: Status) { <span class="badge {status.tone}">{status.label}</span> }

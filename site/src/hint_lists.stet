@@ -22,7 +22,7 @@ pub view Alternatives(animals: List<Entry>) {
       for animal in animals {
         <li>
           <AnimalLink animal={animal}/>
-          if animal.particulars.sex is :bull { " as the sire" } else { " as the dam" }
+          " as the {animal.particulars.sex.role()}"
         </li>
       }
     </ul>

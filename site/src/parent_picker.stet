@@ -15,13 +15,12 @@ pub view ParentPicker(sex: Sex, edit number: Draft<Int>, chosen: Entry?) {
   // the page would warn that its text was lost.
   var picked: Entry? = none
   live shown = if chosen is none and @picked?.number == @number.value() { @picked } else { chosen }
-  live role = if sex is :bull { "Sire" } else { "Dam" }
   live latest = Server.book.suggest(sex, @typed)
   live matches = calls.keep_previous(@latest)
 
   <div class="parent-picker">
     if @shown is some(animal) {
-      <span class="role">{@role}</span>
+      <span class="role">{sex.role_label()}</span>
       <div class="chosen kin {sex.name}">
         <div>
           <strong>{animal.particulars.name}</strong>
@@ -31,7 +30,7 @@ pub view ParentPicker(sex: Sex, edit number: Draft<Int>, chosen: Entry?) {
         <button
           type="button"
           class="small"
-          aria-label="Change the {@role.lower_ascii()}"
+          aria-label="Change the {sex.role()}"
           form-part={edit @number}
           autofocus={@was_changed}
           on.click={
@@ -43,7 +42,7 @@ pub view ParentPicker(sex: Sex, edit number: Draft<Int>, chosen: Entry?) {
         </button>
       </div>
     } else {
-      <label class="role" for="pick-{sex.name}">{@role}</label>
+      <label class="role" for="pick-{sex.name}">{sex.role_label()}</label>
       <combobox.Combobox
         id="pick-{sex.name}"
         placeholder="Name, ear tag or number"
