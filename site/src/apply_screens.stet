@@ -35,19 +35,7 @@ view ApplyScreen() at "/applications/new" in Shell {
     }
   >
     <drafts.Autosave name="new application"/>
-    <CalfFields calf={edit @draft}/>
-    <footer>
-      <button class="primary">"Send to the registrar"</button>
-      <button
-        type="button"
-        on.click={
-          form.reset()
-          router.push("/")
-        }
-      >
-        "Cancel"
-      </button>
-    </footer>
+    <FormBody calf={edit @draft} cancel_to="/"/>
   </form>
 }
 
@@ -77,20 +65,25 @@ view ChangeScreen(id: Text) at "/applications/{id}/change" in Shell {
     }
   >
     <drafts.Autosave name="changed application"/>
-    <CalfFields calf={edit @draft}/>
-    <footer>
-      <button class="primary">"Send to the registrar"</button>
-      <button
-        type="button"
-        on.click={
-          form.reset()
-          router.push("/applications/{id}")
-        }
-      >
-        "Cancel"
-      </button>
-    </footer>
+    <FormBody calf={edit @draft} cancel_to="/applications/{id}"/>
   </form>
+}
+
+// Each screen draws the form's tag itself, since a draft has to be a var of that tag's view.
+view FormBody(edit calf: Draft<Calf>, cancel_to: Href) {
+  <CalfFields calf={edit @calf}/>
+  <footer>
+    <button class="primary">"Send to the registrar"</button>
+    <button
+      type="button"
+      on.click={
+        form.reset()
+        router.push(cancel_to)
+      }
+    >
+      "Cancel"
+    </button>
+  </footer>
 }
 
 view CalfFields(edit calf: Draft<Calf>) {
