@@ -59,6 +59,9 @@ export mutation admit(
   }
 
   claim if succeeds { db.animals.differs_only_at(old db.animals, result) }
+  claim if succeeds {
+    db.animals.row(result) is some(admitted) and db.fits_parents(admitted)
+  }
 
   filed = waiting_as_seen(db, user, seen)
   wording.check(reason, :prose, "reason")

@@ -330,7 +330,7 @@ fn State.is_fair_gap(self, before: State, parent: Int, calf: Animal, is_as_it_wa
 }
 
 // A founder has no parents to fit.
-fn State.fits_parents(self, calf: Animal) -> Bool {
+pub fn State.fits_parents(self, calf: Animal) -> Bool {
   claim if result { @is_true_to_parents(calf) }
 
   admission = calf.admission else return true
