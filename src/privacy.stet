@@ -67,6 +67,13 @@ fn replace_hidden(edit db: State, trial: Trial) {
     none => _ = db.applications.remove(trial.id)
   }
 
+  prove every selection: Selection {
+    every id: Text {
+      listings.own_ids(old db, trial.user, selection).has(id)
+        == listings.own_ids(db, trial.user, selection).has(id)
+    }
+  }
+
   prove every selection: Selection { has_same_ids(old db, db, trial.user, selection) } by {
     same_members_sorted(
       listings.own_ids(old db, trial.user, selection),
