@@ -78,7 +78,7 @@ The proofs take Stet's libraries at their word, including who is signed in. Most
 - A family has to fit after each correction. So a mistake that a parent and its calf share may take several corrections, or even a false one in between.
 - A save can write at most 64 MiB, and a correction that's too large still passes its preview. With the longest names, 19,000 descendants were saved and 28,000 were refused (`stet doc SERVER-DEFAULTS`).
 - A breeder can have 2,000 applications that aren't admitted, and one with 100 steps in its history can't be changed again.
-- Searches and sorts read the whole book. With 500,000 animals, they took up to 0.7 s in the book and 2.3 s in a registrar's tray, and the server held about 750 MB.
+- Searches and sorts read the whole book. With 500,000 animals, they took under a second in the book and up to 2.5 s in a registrar's tray, and the server held about 750 MB.
 - An animal's page lists all its calves and corrections, which has only been tried with 20,000 calves and 3,000 corrections.
 - After an outage, mail can arrive out of order, and it's dropped after 72 hours.
 - An admin whose address has an ñ in its domain can't sign in from Chromium.
